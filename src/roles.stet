@@ -1,4 +1,5 @@
 // What people may do. Each role includes the ones before it.
+import json { Json }
 import server/http
 
 // `level` is the role as server/members stores it.
@@ -8,6 +9,8 @@ pub table Role | level: Int {
   manager      | 2
   admin        | 3
 }
+
+pub Role is Json
 
 // main.stet makes the managers the server's staff.
 pub type Manager = http.Staff<Text>

@@ -1,0 +1,31 @@
+// Steps for the tests that run the real server on a simulated network, disk and clock.
+import json
+import server/scenarios { Reply, TestClient, anonymous, as_user }
+import ./main
+
+const first_admin: List<Text> = ["ADMIN_NAME=admin", "ADMIN_PASSWORD=admin's password"]
+
+pub fn with_server(scene: fn()) { scenarios.run(main.main, settings: first_admin, scene) }
+
+fn credentials(name: Str) -> json.Writer {
+  json.object().put("name", name).put("password", "{name}'s password")
+}
+
+pub fn logged_in(name: Str) -> TestClient {
+  as_user(name).with_login(anonymous().post("/login", credentials(name).finish()))
+}
+
+pub fn add_member(manager: TestClient, name: Str, role: Str) -> Reply {
+  manager.post("/members", credentials(name).put("role", role).finish())
+}
+
+// Adds a member and logs them in.
+pub fn hire(manager: TestClient, name: Str, role: Str) -> TestClient {
+  expect add_member(manager, name, role).status() == 201
+  logged_in(name)
+}
+
+pub fn add_ball(manager: TestClient, number: Int, limit: Int = 200) -> Reply {
+  ball = json.object().put("number", number).put("compression_limit", limit)
+  manager.post("/balls", ball.finish())
+}
