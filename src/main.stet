@@ -12,10 +12,12 @@ import server/saved_state
 import ./roles { Role }
 import ./routes/accounts
 import ./routes/balls
+import ./routes/stations
 import ./state { database }
 
 fn add_routes(edit router: http.Router<Text>) {
   accounts.add_routes(edit router)
+  stations.add_routes(edit router)
   balls.add_routes(edit router)
   router.health("/healthz", () => true)
 }

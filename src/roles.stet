@@ -1,8 +1,12 @@
-// What people may do. Each role includes the ones before it.
+// Who may call a route: a person who has a role, or a station that has a key.
+import error
 import json { Json }
+import server/api_keys
 import server/http
+import server/verbs
+import ./state { database }
 
-// `level` is the role as server/members stores it.
+// Each role includes the ones before it. `level` is the role as server/members stores it.
 pub table Role | level: Int {
   researcher   | 0
   technician   | 1
@@ -14,3 +18,18 @@ pub Role is Json
 
 // main.stet makes the managers the server's staff.
 pub type Manager = http.Staff<Text>
+
+// A station's key works only on routes that have these options, and nothing else works on those.
+pub const for_stations = http.Options { caller_kinds: ["team_key"] }
+
+// The name comes from the key, so one station can't speak for another.
+pub check StationCaller { pub readonly caller: http.SignedIn<Text>, pub readonly name: Text }
+
+pub StationCaller is verbs.Caller<Text> {
+  checks = ["station"]
+
+  fn admit(take by: http.SignedIn<Text>, _given: (), edit _tx: verbs.NoDatabase) -> StationCaller {
+    name = api_keys.team_of(database.members(), by) else fail error.forbidden(code: "not_a_station")
+    StationCaller { caller: by, name }
+  }
+}

@@ -29,3 +29,16 @@ pub fn add_ball(manager: TestClient, number: Int, limit: Int = 200) -> Reply {
   ball = json.object().put("number", number).put("compression_limit", limit)
   manager.post("/balls", ball.finish())
 }
+
+pub fn with_key(name: Str, reply: Reply) -> TestClient {
+  as_user(name).with_header("authorization", "Bearer {reply.text_at("key")}")
+}
+
+// Adds a station, and returns a client that has its key.
+pub fn add_station(manager: TestClient, name: Str) -> TestClient {
+  with_key(name, manager.post("/stations", json.object().put("name", name).finish()))
+}
+
+pub fn choose_master(manager: TestClient, name: Str) -> Reply {
+  manager.put("/master", json.object().put("station", name).finish())
+}

@@ -4,6 +4,10 @@
 fn lab() -> State {
   var state = State {}
   state.balls.insert(1, Ball { compression_limit: 3 })
+  for name in ["alpha", "beta"] {
+    state.stations.insert(name, Station { added_at: Moment.epoch() })
+  }
+
   state
 }
 
@@ -19,4 +23,8 @@ test "a ball stays on record, with the limit that it was given" {
   expect is_allowed(state => state.balls.insert(2, Ball { compression_limit: 9 }))
   expect not is_allowed(state => state.balls.remove(1))
   expect not is_allowed(state => state.balls.put(1, Ball { compression_limit: 9 }))
+}
+
+test "a station stays on record" {
+  expect not is_allowed(state => state.stations.remove("beta"))
 }
