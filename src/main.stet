@@ -12,6 +12,7 @@ import server/saved_state
 import ./roles { Role }
 import ./routes/accounts
 import ./routes/balls
+import ./routes/check_ins
 import ./routes/stations
 import ./state { database }
 
@@ -19,6 +20,7 @@ fn add_routes(edit router: http.Router<Text>) {
   accounts.add_routes(edit router)
   stations.add_routes(edit router)
   balls.add_routes(edit router)
+  check_ins.add_routes(edit router)
   router.health("/healthz", () => true)
 }
 

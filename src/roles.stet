@@ -19,6 +19,9 @@ pub Role is Json
 // main.stet makes the managers the server's staff.
 pub type Manager = http.Staff<Text>
 
+pub type Technician = verbs.HasRole<Text, 1>
+expect Role.technician.level == 1
+
 // A station's key works only on routes that have these options, and nothing else works on those.
 pub const for_stations = http.Options { caller_kinds: ["team_key"] }
 

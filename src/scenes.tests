@@ -2,6 +2,7 @@
 import json
 import server/scenarios { Reply, TestClient, anonymous, as_user }
 import ./main
+import ./reading { Points }
 
 const first_admin: List<Text> = ["ADMIN_NAME=admin", "ADMIN_PASSWORD=admin's password"]
 
@@ -41,4 +42,31 @@ pub fn add_station(manager: TestClient, name: Str) -> TestClient {
 
 pub fn choose_master(manager: TestClient, name: Str) -> Reply {
   manager.put("/master", json.object().put("station", name).finish())
+}
+
+data SentReading is json.Json { ball: Int, firmness: Points }
+
+// Checks in with one reading.
+pub fn measure(station: TestClient, ball: Int, firmness: Points) -> Reply {
+  readings = [SentReading { ball, firmness }]
+  station.post("/check-ins", json.object().put("readings", readings).finish())
+}
+
+// A lab whose master is alpha. Its balls are numbered 1 to 4.
+pub data Lab { admin: TestClient, alpha: TestClient, beta: TestClient, gamma: TestClient }
+
+pub fn with_lab(scene: fn(Lab)) {
+  with_server(() => {
+    admin = logged_in("admin")
+    lab = Lab {
+      admin,
+      alpha: add_station(admin, "alpha"),
+      beta: add_station(admin, "beta"),
+      gamma: add_station(admin, "gamma"),
+    }
+
+    expect choose_master(admin, "alpha").status() == 200
+    for number in 1..=4 { expect add_ball(admin, number).status() == 201 }
+    scene(lab)
+  })
 }

@@ -1,18 +1,35 @@
 // The routes for reference balls.
 import error
 import json { Json }
-import server/http { Created, Reply, Request, Response }
+import server/http { Created, Reply, Request, Response, SignedIn }
 import server/verbs { Verbs }
-import /src/ball { Ball, BallNumber, CompressionLimit }
-import /src/roles { Manager }
+import /src/ball { Ball, BallNumber, CompressionLimit, max_balls_in_service }
+import /src/roles { Manager, Technician }
 import /src/state { database }
+import ./paging { Page, PageSize }
 
-pub fn add_routes(edit router: http.Router<Text>) { router.write("POST /balls", add) }
+pub fn add_routes(edit router: http.Router<Text>) {
+  router.read("GET /balls", list)
+  router.write("POST /balls", add)
+  router.write("POST /balls/:number/retire", retire)
+}
 
-data BallView is Json { number: Int, compression_limit: Int, compressions: Int }
+data BallView { number: Int, compression_limit: Int, compressions: Int, retired_at: Moment? }
+BallView is Json { writes_null = true }
 
 fn view(number: Int, ball: Ball) -> BallView {
-  BallView { number, compression_limit: ball.compression_limit, compressions: ball.compressions }
+  Ball { compression_limit, compressions, retired_at } = ball
+  BallView { number, compression_limit, compressions, retired_at }
+}
+
+data Wanted is http.Query { from: Text = "", limit: PageSize = 100 }
+
+fn list(_: SignedIn<Text>, request: Request, wanted: Wanted) -> Page<BallView> {
+  database.read(request, state => {
+    paging.of(
+      state.balls.all().page(wanted.from, wanted.limit, (number, ball) => view(number, ball))
+    )
+  })
 }
 
 data NewBall is Json { number: BallNumber, compression_limit: CompressionLimit }
@@ -23,8 +40,23 @@ fn add(caller: Manager, request: Request, new: NewBall) -> Response {
       fail error.conflict("ball {new.number} already exists", code: "taken")
     }
 
+    if state.balls_in_service().size >= max_balls_in_service {
+      fail error.conflict(
+        "at most {max_balls_in_service} balls can be in service",
+        code: "too_many_balls",
+      )
+    }
+
     ball = Ball { compression_limit: new.compression_limit }
     state.balls.insert(new.number, ball)
     Created(view(new.number, ball)).respond()
+  })
+}
+
+fn retire(technician: Technician, request: Request, number: BallNumber) -> Response {
+  database.write(request, technician.caller, (state, tx) => {
+    ball = error.found(state.balls.get(number)).retired(tx.now)
+    state.balls.put(number, ball)
+    http.json_of(200, view(number, ball))
   })
 }

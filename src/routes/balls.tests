@@ -1,5 +1,5 @@
 import server/scenarios { anonymous, kill, start }
-import /src/scenes { add_ball, logged_in, with_server }
+import /src/scenes { add_ball, hire, logged_in, measure, with_lab, with_server }
 
 with scenarios
 
@@ -13,5 +13,22 @@ test "a ball's number is given out once, even after a crash" {
     kill()
     start([])
     expect add_ball(admin, 7).text_at("error") == "taken"
+  })
+}
+
+test "a technician can retire a ball early" {
+  with_lab(lab => {
+    expect hire(lab.admin, "ray", "researcher").post("/balls/1/retire", "").status() == 403
+    expect hire(lab.admin, "tom", "technician").post("/balls/1/retire", "").status() == 200
+    expect measure(lab.beta, 1, 90).text_at("error") == "ball_retired"
+  })
+}
+
+test "at most 64 balls are in service, however many are retired" {
+  with_lab(lab => {
+    for number in 5..=64 { expect add_ball(lab.admin, number).status() == 201 }
+    expect add_ball(lab.admin, 65).text_at("error") == "too_many_balls"
+    expect lab.admin.post("/balls/1/retire", "").status() == 200
+    expect add_ball(lab.admin, 65).status() == 201
   })
 }
