@@ -14,7 +14,7 @@ fn lab() -> State {
 }
 
 fn reading_of(station: Str, ball: BallNumber) -> Reading {
-  Reading { station, ball, compression: 1, firmness: 90, taken_at: Moment.epoch() }
+  Reading { id: 1, station, ball, compression: 1, firmness: 90, taken_at: Moment.epoch() }
 }
 
 fn add_reading(edit state: State, station: Str, number: BallNumber) {

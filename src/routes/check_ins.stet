@@ -4,7 +4,7 @@ import json { Json }
 import server/http { Request, Response, SignedIn }
 import server/verbs { Verbs }
 import /src/ball { BallNumber }
-import /src/reading { Firmness, Points, Reading }
+import /src/reading { Firmness, Reading }
 import /src/roles { StationCaller }
 import /src/state { State, database }
 import ./paging { Page, PageSize }
@@ -16,23 +16,24 @@ pub fn add_routes(edit router: http.Router<Text>) {
 
 data NewReading { ball: BallNumber, firmness: Firmness }
 data CheckIn is Json { readings: List<NewReading> = [] }
-data CheckedIn is Json { readings: List<ReadingView> }
+data CheckedIn is Json { readings: List<Reading> }
 
 // If any reading is refused, none is saved.
 fn check_in(station: StationCaller, request: Request, sent: CheckIn) -> Response {
   database.write(request, station.caller, (state, tx) => {
-    var readings = List<ReadingView>()
+    var readings = List<Reading>()
     for new in sent.readings { readings.push(record(edit state, station.name, new, tx.now)) }
     http.json_of(200, CheckedIn { readings })
   })
 }
 
-fn record(edit state: State, station: Str, new: NewReading, now: Moment) -> ReadingView {
+fn record(edit state: State, station: Str, new: NewReading, now: Moment) -> Reading {
   before = state.balls.get(new.ball)
     else fail error.conflict("there's no ball {new.ball}", code: "unknown_ball")
   ball = before.compressed(now)
     else fail error.conflict("ball {new.ball} is retired", code: "ball_retired")
   reading = Reading {
+    id: state.readings.size() + 1,
     station,
     ball: new.ball,
     compression: ball.compressions,
@@ -40,34 +41,19 @@ fn record(edit state: State, station: Str, new: NewReading, now: Moment) -> Read
     taken_at: now,
   }
 
-  id = state.readings.size() + 1
   state.balls.put(new.ball, ball)
-  state.readings.insert(id, reading)
-  view_reading(id, reading)
-}
-
-pub data ReadingView is Json {
-  id: Int,
-  station: Text,
-  ball: Int,
-  compression: Int,
-  firmness: Points,
-  taken_at: Moment,
-}
-
-pub fn view_reading(id: Int, reading: Reading) -> ReadingView {
-  Reading { station, ball, compression, firmness, taken_at } = reading
-  ReadingView { id, station, ball, compression, firmness, taken_at }
+  state.readings.insert(reading.id, reading)
+  reading
 }
 
 data Wanted is http.Query { station: Text?, ball: Int?, from: Text = "", limit: PageSize = 100 }
 
-fn list_readings(_: SignedIn<Text>, request: Request, wanted: Wanted) -> Page<ReadingView> {
+fn list_readings(_: SignedIn<Text>, request: Request, wanted: Wanted) -> Page<Reading> {
   database.read(request, state => {
-    paging.of(state.readings.all().reversed().page(wanted.from, wanted.limit, (id, reading) => {
+    paging.of(state.readings.all().reversed().page(wanted.from, wanted.limit, (_, reading) => {
       if wanted.station is some(name) and name != reading.station { return none }
       if wanted.ball is some(number) and number != reading.ball { return none }
-      view_reading(id, reading)
+      reading
     }))
   })
 }
