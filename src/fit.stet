@@ -1,0 +1,128 @@
+// Separates the drift of stations from the wear of balls.
+//
+// A reading is the ball's firmness, plus the station's bias, plus some scatter. A bias wanders with
+// time, and is the same for every ball. A firmness changes with each compression, at that ball's
+// own rate, and is the same at every station. The fit goes through the readings in order, and keeps
+// an estimate of every bias, firmness and rate.
+//
+// The master drifts like any other station. Only the differences between biases can be known, so it
+// comes in at the end, as the station that the others are measured from.
+import ./gaussian { Estimate, Gaussian }
+import ./policy { Policy }
+import ./reading { Reading }
+
+// A reading that's this many standard deviations from what was expected isn't put down to scatter.
+const surprising = 3.0
+
+// The variance of something that could be anywhere on the scale.
+const unknown = 1e6
+
+// `expected_variance` is how unsure the fit was of this reading before it came.
+data LastReading { station: Text, compression: Int, expected_variance: F64 }
+
+// `firmness` and `wear_rate` are positions in the fit's Gaussian.
+data TrackedBall { firmness: Int, wear_rate: Int, last: LastReading? = none }
+
+pub type Fit {
+  policy: Policy,
+  known: Gaussian,
+  biases: Map<Text, Int>,  // each station's position in `known`
+  balls: Map<Int, TrackedBall>,
+  time: Moment,
+}
+
+// Returns what's known at `now`. The readings are in the order that they were made, and are all by
+// these stations and of these balls.
+pub fn Fit.new(
+  stations: [Text],
+  balls: [Int],
+  readings: [Reading],
+  policy: Policy,
+  now: Moment,
+) -> Fit {
+  var guesses = List<Estimate>(), biases = Map<Text, Int>(), tracked = Map<Int, TrackedBall>()
+  for station in stations {
+    biases[station] = guesses.size
+    guesses.push(Estimate { mean: 0.0, variance: unknown })
+  }
+
+  for ball in balls {
+    tracked[ball] = TrackedBall { firmness: guesses.size, wear_rate: guesses.size + 1 }
+    guesses.push(Estimate { mean: 0.0, variance: unknown })
+    guesses.push(Estimate { mean: 0.0, variance: F64(policy.typical_wear).powi(2) })
+  }
+
+  time = readings.first()?.taken_at else now
+  var fit = Fit { policy, known: Gaussian(guesses), biases, balls: tracked, time }
+  for reading in readings { fit.add(reading) }
+  fit.drift_until(now)
+  fit
+}
+
+fn Fit.bias_of(self, station: Str) -> Int {
+  @biases.get(station) else panic("the fit was given every station")
+}
+
+fn Fit.tracked(self, ball: Int) -> TrackedBall {
+  @balls.get(ball) else panic("the fit was given every ball")
+}
+
+fn Fit.scatter(self) -> F64 { F64(@policy.repeatability).powi(2) }
+
+fn Fit.drift_until(edit self, time: Moment) {
+  if time <= @time { return }  // The clock may have been set back.
+  variance = F64(@policy.daily_drift).powi(2) * (time - @time).float_seconds() / 86_400.0
+  for bias in @biases.values() { @known.loosen(bias, variance) }
+  @time = time
+}
+
+// Wear isn't quite even, so the firmness also becomes a little less certain.
+fn Fit.wear(edit self, ball: TrackedBall, compressions: Int) {
+  @known.add_multiple(ball.firmness, F64(compressions), ball.wear_rate)
+  @known.loosen(ball.firmness, F64(compressions) * F64(@policy.typical_wear).powi(2))
+}
+
+fn Fit.add(edit self, reading: Reading) {
+  Reading { station, compression, .. } = reading
+  (bias, ball) = (@bias_of(station), @tracked(reading.ball))
+  @drift_until(reading.taken_at)
+  if ball.last is some(last) { @wear(ball, compression - last.compression) }
+
+  expected = @known.sum(bias, ball.firmness)
+  expected_variance = expected.variance + @scatter()
+  miss = F64(reading.firmness) - expected.mean
+  var noise = @scatter()
+  if is_surprise(miss, expected_variance) {
+    // The station was knocked, the ball was damaged or the reading is a fluke. One reading can't
+    // say which, so doubt all three, and let the next ones decide.
+    @known.loosen(bias, miss * miss)
+    @known.loosen(ball.firmness, miss * miss)
+    noise += miss * miss
+
+    // The fault may also be with the ball's last station, if it couldn't have shown at the time.
+    if ball.last is some(last) and not is_surprise(miss, last.expected_variance) {
+      @known.loosen(@bias_of(last.station), miss * miss)
+    }
+  }
+
+  @known.observe_sum(bias, ball.firmness, F64(reading.firmness), noise)
+  @balls[reading.ball] = TrackedBall {
+    ..ball,
+    last: LastReading { station, compression, expected_variance },
+  }
+}
+
+fn is_surprise(miss: F64, variance: F64) -> Bool { miss.abs() > surprising * variance.sqrt() }
+
+// What to add to the station's readings to get the master's.
+pub fn Fit.offset(self, master: Str, station: Str) -> Estimate {
+  @known.difference(@bias_of(master), @bias_of(station))
+}
+
+// What the master would make of the ball, as it was at its last reading.
+pub fn Fit.firmness(self, master: Str, ball: Int) -> Estimate {
+  @known.sum(@bias_of(master), @tracked(ball).firmness)
+}
+
+// How much each compression changes the ball's firmness.
+pub fn Fit.wear_rate(self, ball: Int) -> Estimate { @known.single(@tracked(ball).wear_rate) }

@@ -1,0 +1,133 @@
+import random
+import ./bench { Bench }
+import ./reading { Firmness }
+
+fn fit_of(bench: Bench) -> Fit {
+  Fit(bench.biases.keys(), bench.balls.keys(), bench.readings, Policy {}, bench.now)
+}
+
+fn offset_of(bench: Bench, station: Str) -> Estimate { fit_of(bench).offset("alpha", station) }
+
+// It's within `margin` of the truth, and the fit is sure of it to within a point.
+fn is_settled_at(found: Estimate, truth: F64, margin: F64) -> Bool {
+  (found.mean - truth).abs() < margin and 2.0 * found.variance.sqrt() < 1.0
+}
+
+// Every station has measured every ball twice.
+fn well_known() -> Bench {
+  var bench = Bench()
+  for round in 0..8 { bench.pass_round(round % 4 + 1, ["alpha", "beta", "gamma"]) }
+  bench
+}
+
+test "offsets add up along a chain, and so does the doubt" {
+  var bench = Bench()
+  bench.knock("beta", 3.0)
+  bench.knock("gamma", -5.0)
+  bench.pass_round(1, ["alpha", "beta"])
+  bench.pass_round(2, ["beta", "gamma"])
+  (beta, gamma) = (offset_of(bench, "beta"), offset_of(bench, "gamma"))
+  expect is_settled_at(beta, -3.0, 0.001)
+  expect (gamma.mean - 5.0).abs() < 0.001 and (gamma.variance - 2.0 * beta.variance).abs() < 0.001
+}
+
+test "a ball's wear isn't blamed on the station that measures it later" {
+  var bench = Bench()
+  bench.ball(1).wear_rate = -0.05
+  for _ in 0..40 { _ = bench.measure("alpha", 1) }
+  for _ in 0..40 { _ = bench.measure("beta", 1) }
+
+  // The averages of the two stations' readings are 2 points apart.
+  expect is_settled_at(offset_of(bench, "beta"), 0.0, 0.05)
+  expect (fit_of(bench).wear_rate(1).mean + 0.05).abs() < 0.005
+  expect is_settled_at(fit_of(bench).firmness("alpha", 1), 76.05, 0.05)
+}
+
+test "a station's drift isn't blamed on the balls, even if it's the master's" {
+  drifter = each("alpha", "beta")
+  var bench = Bench()
+  for day in 0..40 {
+    bench.now += 24h
+    bench.knock(drifter, 0.05)
+    bench.pass_round(day % 4 + 1, ["alpha", "beta", "gamma"])
+  }
+
+  expect is_settled_at(offset_of(bench, "beta"), bench.bias("alpha") - bench.bias("beta"), 0.2)
+
+  // A third of the drift is common to the whole lab, and nothing can tell that from wear.
+  for ball in 1..=4 { expect fit_of(bench).wear_rate(ball).mean.abs() < 0.025 }
+}
+
+test "a surprise puts a station in doubt, until another ball shows what happened" {
+  var bench = well_known()
+  match each("knocked", "damaged", "fluke") {
+    "knocked" => {
+      bench.knock("beta", 6.0)
+      _ = bench.measure("beta", 1)
+    }
+
+    "damaged" => {
+      bench.ball(1).firmness += 6.0
+      _ = bench.measure("beta", 1)
+    }
+
+    else => {
+      bench.knock("beta", 6.0)
+      _ = bench.measure("beta", 1)
+      bench.knock("beta", -6.0)
+    }
+  }
+
+  expect offset_of(bench, "beta").variance > 4.0
+  expect is_settled_at(offset_of(bench, "gamma"), 0.0, 0.05)
+  _ = bench.measure("beta", 2)
+  expect is_settled_at(offset_of(bench, "beta"), -bench.bias("beta"), 0.05)
+}
+
+test "a surprise on a new ball puts its first station in doubt too" {
+  var bench = Bench()
+  bench.pass_round(1, ["alpha", "beta"])
+  bench.knock("beta", 6.0)
+  bench.pass_round(2, ["beta", "alpha"])
+  _ = bench.measure("alpha", 1)
+  expect offset_of(bench, "beta").variance > 4.0
+}
+
+test "in noisy labs, the truth is within two standard deviations about 95 times in 100" {
+  var within = 0
+  for seed in 0..5000 {
+    var bench = Bench { ..Bench(), scatter: 0.3, rng: random.new(u64(seed)) }
+    for ball in 1..=4 { bench.ball(ball).wear_rate = 0.03 * bench.rng.normal() }
+    for day in 0..20 {
+      bench.now += 24h
+      for station in bench.biases.keys() { bench.knock(station, 0.1 * bench.rng.normal()) }
+      bench.pass_round(
+        day % 4 + 1,
+        if day % 2 == 0 { ["alpha", "beta"] } else { ["beta", "gamma"] },
+      )
+    }
+
+    found = offset_of(bench, "gamma")
+    miss = found.mean - (bench.bias("alpha") - bench.bias("gamma"))
+    if miss.abs() < 2.0 * found.variance.sqrt() { within += 1 }
+  }
+
+  expect 4725 <= within <= 4825
+}
+
+type Few = Int where 1 <= it <= 3
+data Wild { station: Few, ball: Few, firmness: Firmness, skipped: u16, hours_later: i16 }
+
+test "no readings or figures can make the fit blow up" (drawn: List<Wild>, policy: Policy) {
+  var readings = List<Reading>(), taken_at = Moment.epoch(), compression = 0
+  for id, Wild { station, ball, firmness, skipped, hours_later } in drawn {
+    taken_at += 1h * hours_later
+    compression += 1 + Int(skipped)
+    readings.push(Reading { id, station: "{station}", ball, compression, firmness, taken_at })
+  }
+
+  fit = Fit(["1", "2", "3"], [1, 2, 3], readings, policy, taken_at)
+  for found in [fit.offset("1", "2"), fit.firmness("1", 3), fit.wear_rate(2)] {
+    expect found.mean.abs() < 1e12 and found.variance < 1e24
+  }
+}

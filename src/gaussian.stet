@@ -1,0 +1,67 @@
+// What's known about some numbers that can't be observed directly: a mean for each, and how their
+// errors go together. These are the steps of a Kalman filter.
+
+// `covariance` is a symmetric matrix, stored by rows.
+pub type Gaussian { means: List<F64>, covariance: List<F64> }
+  where covariance.size == means.size * means.size
+
+pub data Estimate { mean: F64, variance: F64 }
+
+// Starts from independent guesses.
+pub fn Gaussian.new(guesses: [Estimate]) -> Gaussian {
+  size = guesses.size
+  var covariance = List.filled(size * size, 0.0)
+  for i, guess in guesses { covariance[i * size + i] = guess.variance }
+  Gaussian { means: guesses.map(guess => guess.mean), covariance }
+}
+
+fn Gaussian.at(self, i: Int, j: Int) -> F64 { @covariance[i * @means.size + j] }
+
+pub fn Gaussian.single(self, i: Int) -> Estimate { estimate(@means[i], @at(i, i)) }
+
+pub fn Gaussian.sum(self, i: Int, j: Int) -> Estimate {
+  estimate(@means[i] + @means[j], @at(i, i) + @at(j, j) + 2.0 * @at(i, j))
+}
+
+pub fn Gaussian.difference(self, i: Int, j: Int) -> Estimate {
+  estimate(@means[i] - @means[j], @at(i, i) + @at(j, j) - 2.0 * @at(i, j))
+}
+
+// Rounding can take a variance that's nearly 0 just below it.
+fn estimate(mean: F64, variance: F64) -> Estimate {
+  Estimate { mean, variance: max(variance, 0.0) }
+}
+
+// Number i has changed by an unknown amount, which has this variance.
+pub fn Gaussian.loosen(edit self, i: Int, variance: F64) {
+  @covariance[i * @means.size + i] += variance
+}
+
+// Number i has grown by `times` as much as number j.
+pub fn Gaussian.add_multiple(edit self, i: Int, times: F64, j: Int) {
+  size = @means.size
+  @means[i] += times * @means[j]
+  for k in 0..size { @covariance[i * size + k] += times * @at(j, k) }
+  for k in 0..size { @covariance[k * size + i] += times * @at(k, j) }
+}
+
+// The sum of numbers i and j was measured, with an error that has the variance `noise`.
+pub fn Gaussian.observe_sum(edit self, i: Int, j: Int, measured: F64, noise: F64) {
+  size = @means.size
+  expected = @sum(i, j)
+  spread = (expected.variance + noise).sqrt()
+
+  // Dividing each factor by the spread, and not their product by its square, keeps the matrix
+  // exactly symmetric.
+  gains = List.filled_by(size, k => (@at(i, k) + @at(j, k)) / spread)
+  for row, gain in gains {
+    @means[row] += gain * (measured - expected.mean) / spread
+    subtract_multiple(edit @covariance[row * size..(row + 1) * size], gain, gains)
+  }
+}
+
+fn subtract_multiple(edit row: [F64], times: F64, other: [F64]) {
+  require row.size == other.size
+
+  for k in 0..row.size { row[k] -= times * other[k] }
+}
