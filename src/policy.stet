@@ -15,3 +15,5 @@ pub data Policy {
 }
 
 pub Policy is Json
+
+pub fn Policy.window_length(self) -> Duration { 1h * @recent_hours }
