@@ -1,4 +1,5 @@
 // Links stations to the master through balls that they have both measured lately.
+import json { Json }
 import ./reading { Reading }
 
 // The time in which a reading counts as recent, which ends at `now`.
@@ -13,6 +14,7 @@ pub fn Window.has(self, reading: Reading) -> Bool {
 
 // Two stations' readings of one ball. In a chain, `near` is the one that's closer to the master.
 pub data Comparison { near: Reading, far: Reading }
+pub Comparison is Json
 
 fn Comparison.oldest(self) -> Moment { min(@near.taken_at, @far.taken_at) }
 

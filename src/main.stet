@@ -13,6 +13,7 @@ import ./roles { Role }
 import ./routes/accounts
 import ./routes/balls
 import ./routes/check_ins
+import ./routes/corrections
 import ./routes/stations
 import ./state { database }
 
@@ -21,6 +22,7 @@ fn add_routes(edit router: http.Router<Text>) {
   stations.add_routes(edit router)
   balls.add_routes(edit router)
   check_ins.add_routes(edit router)
+  corrections.add_routes(edit router)
   router.health("/healthz", () => true)
 }
 

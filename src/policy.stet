@@ -2,8 +2,8 @@
 import json { Json }
 import ./reading { Points }
 
-type Amount = Points where 0.01 <= it <= 1000
-type Hours = Int where 1 <= it <= 8784
+pub type Amount = Points where 0.01 <= it <= 1000
+pub type Hours = Int where 1 <= it <= 8784
 
 // The three that describe the equipment are standard deviations.
 pub data Policy {

@@ -70,3 +70,5 @@ pub fn with_lab(scene: fn(Lab)) {
     scene(lab)
   })
 }
+
+pub fn standing_of(station: TestClient) -> Text { station.get("/station").text_at("standing") }

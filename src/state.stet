@@ -2,21 +2,38 @@
 import server/saved_state { Tx }
 import server/store
 import ./ball { Ball, BallNumber }
+import ./chain { Window }
+import ./correction { Correction }
+import ./policy { Policy }
 import ./reading { Reading }
 import ./station { Station }
 
-pub data BallIndexes { is_retired: store.Index<Bool> }
+pub data BallIndexes { is_retired: store.Index<Bool>, retired_at: store.Index<Moment> }
 
 pub BallIndexes is store.Indexes<BallNumber, Ball> {
-  fn add_keys(edit self, _number: BallNumber, ball: Ball) { @is_retired.add(ball.is_retired()) }
+  fn add_keys(edit self, _number: BallNumber, ball: Ball) {
+    @is_retired.add(ball.is_retired())
+    if ball.retired_at is some(time) { @retired_at.add(time) }
+  }
 }
 
-// Readings are numbered from 1 in the order that they arrive, which doesn't depend on the clock.
+pub data ReadingIndexes { ball_and_station: store.Index<(Int, Text)> }
+
+pub ReadingIndexes is store.Indexes<Int, Reading> {
+  fn add_keys(edit self, _id: Int, reading: Reading) {
+    @ball_and_station.add((reading.ball, reading.station))
+  }
+}
+
+// Readings and corrections are numbered from 1 in the order that they're saved, which doesn't
+// depend on the clock.
 pub type State {
   pub master: Text? = none,  // none until a manager has chosen one
+  pub policy: Policy = Policy {},
   pub stations: store.Table<Text, Station> = store.Table(),
   pub balls: store.Table<BallNumber, Ball, store.InMemory, BallIndexes> = store.Table(),
-  pub readings: store.Table<Int, Reading> = store.Table(),
+  pub readings: store.Table<Int, Reading, store.InMemory, ReadingIndexes> = store.Table(),
+  pub corrections: store.Table<Int, Correction> = store.Table(),
 }
 
 pub State is store.Tables
@@ -25,13 +42,20 @@ pub fn State.balls_in_service(self) -> List<(BallNumber, Ball)> {
   @balls.all_with_key(it => it.is_retired, false).to_list()
 }
 
+// Returns the station's correction and its id, unless it has none that's in force.
+pub fn State.correction_for(self, station: Str, now: Moment) -> (Int, Correction)? {
+  id = try @stations.get(station)?.correction
+  correction = @corrections.get(id) else panic("a correction is never removed")
+  if correction.is_in_force(now) { (id, correction) } else { none }
+}
+
 pub const database = saved_state.Database<State>.new()
 
 pub State is saved_state.Stored {
   keeps_members = true
 
   fn rules(before: State, after: State, edit tx: Tx) {
-    State { master: _, stations, balls, readings } = after
+    State { master, policy, stations, balls, readings, corrections } = after
 
     keeps_stations = stations.all_changes(before.stations, (_, _, later) => later is not none)
     tx.guard_rule("a station stays on record", keeps_stations)
@@ -64,5 +88,31 @@ pub State is saved_state.Stored {
 
     readings_are_fixed = readings.all_old_rows(before.readings, _ => false)
     tx.guard_rule("a reading is never altered or removed", readings_are_fixed)
+
+    corrections_are_fixed = corrections.all_old_rows(before.corrections, _ => false)
+    tx.guard_rule("a correction is never altered or removed", corrections_are_fixed)
+
+    window = Window { now: tx.now, length: policy.window_length() }
+    is_linked = corrections.all_changes(before.corrections, (_, _, later) => {
+      correction = later else return true
+      master == correction.master
+        and correction.policy == policy
+        and correction.chain.connects(correction.master, correction.station)
+        and correction.chain.is_recent(window)
+    })
+
+    tx.guard_rule("a correction needs a chain of recent comparisons to the master", is_linked)
+
+    chains_are_real = corrections.all_new_values(
+      before.corrections,
+      correction => correction.chain,
+      chain => {
+        chain.links.all(
+          link => readings.get(link.near.id) == link.near and readings.get(link.far.id) == link.far
+        )
+      },
+    )
+
+    tx.guard_rule("a chain is made of stored readings", chains_are_real)
   }
 }

@@ -8,4 +8,5 @@ pub type StationName = Text
   where 1 <= it.size <= 40 and it.bytes.all(byte => byte is 'a'..='z' | '0'..='9' | '-'),
     "must be 1 to 40 lower-case letters, digits or hyphens"
 
-pub data Station { added_at: Moment }
+// `correction` is the id of its latest, which may have lapsed since.
+pub data Station { added_at: Moment, correction: Int? = none }

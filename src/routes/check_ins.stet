@@ -7,7 +7,9 @@ import /src/ball { BallNumber }
 import /src/reading { Firmness, Reading }
 import /src/roles { StationCaller }
 import /src/state { State, database }
+import /src/survey
 import ./paging { Page, PageSize }
+import ./stations { StationView }
 
 pub fn add_routes(edit router: http.Router<Text>) {
   router.with(roles.for_stations, group => group.write("POST /check-ins", check_in))
@@ -16,14 +18,15 @@ pub fn add_routes(edit router: http.Router<Text>) {
 
 data NewReading { ball: BallNumber, firmness: Firmness }
 data CheckIn is Json { readings: List<NewReading> = [] }
-data CheckedIn is Json { readings: List<Reading> }
+data CheckedIn is Json { readings: List<Reading>, station: StationView }
 
 // If any reading is refused, none is saved.
 fn check_in(station: StationCaller, request: Request, sent: CheckIn) -> Response {
   database.write(request, station.caller, (state, tx) => {
     var readings = List<Reading>()
     for new in sent.readings { readings.push(record(edit state, station.name, new, tx.now)) }
-    http.json_of(200, CheckedIn { readings })
+    if not readings.is_empty() { survey.recalibrate(edit state, tx.now) }
+    http.json_of(200, CheckedIn { readings, station: stations.view(state, station.name, tx.now) })
   })
 }
 

@@ -6,9 +6,12 @@ import server/auth
 import server/http { Created, Reply, Request, Response, SignedIn }
 import server/saved_state { Tx }
 import server/verbs { Verbs }
+import /src/correction { Standing }
 import /src/roles { Manager, StationCaller }
 import /src/state { State, database }
 import /src/station { Station, StationName, max_stations }
+import /src/survey
+import ./corrections { CorrectionView }
 
 pub fn add_routes(edit router: http.Router<Text>) {
   router.read("GET /stations", list)
@@ -19,21 +22,35 @@ pub fn add_routes(edit router: http.Router<Text>) {
   router.with(roles.for_stations, group => group.read("GET /station", show_own))
 }
 
-data StationView is Json { name: Text, is_master: Bool }
+pub data StationView {
+  name: Text,
+  is_master: Bool,
+  standing: Standing,
+  correction: CorrectionView?,
+}
+
+pub StationView is Json { writes_null = true }
+
 data StationList is Json { stations: List<StationView> }
 
-fn view(state: State, name: Str) -> StationView {
-  StationView { name, is_master: state.master is some(master) and master == name }
+pub fn view(state: State, name: Str, now: Moment) -> StationView {
+  current = state.correction_for(name, now)
+  StationView {
+    name,
+    is_master: state.master is some(master) and master == name,
+    standing: if current is some((_, correction)) { correction.standing(now) } else { :unlinked },
+    correction: current.map(((id, correction)) => corrections.view(id, correction)),
+  }
 }
 
-fn list(_: SignedIn<Text>, request: Request) -> StationList {
-  database.read(request, state => {
-    StationList { stations: state.stations.all().keys().map(name => view(state, name)) }
-  })
+// The clock is read after the state, so that no reading in that is from the future.
+fn list(_: SignedIn<Text>) -> StationList {
+  (state, now) = (database.state(), Clock.now())
+  StationList { stations: state.stations.all().keys().map(name => view(state, name, now)) }
 }
 
-fn show_own(station: StationCaller, request: Request) -> StationView {
-  database.read(request, state => view(state, station.name))
+fn show_own(station: StationCaller) -> StationView {
+  view(database.state(), station.name, Clock.now())
 }
 
 data NewStation is Json { name: StationName }
@@ -62,7 +79,7 @@ fn issue_key(state: State, edit tx: Tx, manager: Manager, name: Str) -> Response
   key = auth.new_token()
   api_keys.revoke_team_keys(edit tx, name)
   _ = api_keys.add(edit tx, http.caller_of_staff(manager), name, key, rights: :team(name))
-  Created(view(state, name)).respond().with_token("key", key)
+  Created(view(state, name, tx.now)).respond().with_token("key", key)
 }
 
 fn revoke_key(caller: Manager, request: Request, name: StationName) -> Response {
@@ -76,9 +93,10 @@ fn revoke_key(caller: Manager, request: Request, name: StationName) -> Response 
 data NewMaster is Json { station: StationName }
 
 fn set_master(caller: Manager, request: Request, new: NewMaster) -> Response {
-  database.write(request, caller, (state, _) => {
+  database.write(request, caller, (state, tx) => {
     if not state.stations.has(new.station) { fail error.not_found("there's no such station") }
     state.master = new.station
-    http.json_of(200, view(state, new.station))
+    survey.recalibrate(edit state, tx.now)
+    http.json_of(200, view(state, new.station, tx.now))
   })
 }

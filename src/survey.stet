@@ -1,0 +1,81 @@
+// Works out, from the stored readings, where the lab's stations and balls stand, and issues the
+// corrections that follow.
+import ./chain { Chain, Window }
+import ./correction { Correction }
+import ./fit { Fit }
+import ./reading { Reading }
+import ./state { State }
+
+// These keep the work of a survey from growing with the lab's history.
+const retired_balls_used = 32
+const newest_readings_used = 1000
+
+pub type Survey {
+  pub readonly master: Text,
+  pub readonly chains: Map<Text, Chain>,
+  pub readonly fit: Fit,
+}
+
+// Returns none if there's no master yet.
+pub fn take_survey(state: State, now: Moment) -> Survey? {
+  master = try state.master
+  stations = state.stations.all().keys()
+  balls = balls_used(state)
+  latest = latest_readings(state, stations, balls)
+  window = Window { now, length: state.policy.window_length() }
+  Survey {
+    master,
+    chains: chain.find_chains(master, latest, window),
+    fit: Fit(stations, balls, readings_to_fit(state, balls, latest, now), state.policy, now),
+  }
+}
+
+// A ball's readings still count after it has been retired.
+fn balls_used(state: State) -> List<Int> {
+  retired = state.balls.all_by(it => it.retired_at).reversed().limit(retired_balls_used).keys()
+  state.balls.all_with_key(it => it.is_retired, false).keys() + retired
+}
+
+// Each station's latest reading of each ball.
+fn latest_readings(state: State, stations: [Text], balls: [Int]) -> List<Reading> {
+  var latest = List<Reading>()
+  for ball in balls {
+    for station in stations {
+      of_pair = state.readings.all_with_key(it => it.ball_and_station, (ball, station))
+      latest.append(of_pair.reversed().limit(1).values())
+    }
+  }
+
+  latest
+}
+
+// Chains are made of the `latest` readings, so those are always fitted, however many newer ones a
+// busy station has sent.
+fn readings_to_fit(state: State, balls: [Int], latest: [Reading], now: Moment) -> List<Reading> {
+  var readings = state.readings.all().reversed().limit(newest_readings_used).values()
+  readings.extend(latest)
+  readings.retain(reading => balls.has(reading.ball) and reading.taken_at <= now)
+  readings.sort_by_int(reading => reading.id)
+  readings.dedup()
+  readings
+}
+
+// Gives every station that has a chain a new correction, and takes away the others'. Call it in
+// any change to the readings, the master or the policy.
+pub fn recalibrate(edit state: State, now: Moment) {
+  survey = take_survey(state, now) else return
+  for name in state.stations.all().keys() {
+    var id: Int? = none
+    if survey.chains.get(name) is some(chain) {
+      offset = survey.fit.offset(survey.master, name)
+      number = state.corrections.size() + 1
+      state.corrections.insert(
+        number,
+        Correction(name, survey.master, chain, offset, state.policy, now),
+      )
+      id = number
+    }
+
+    _ = state.stations.update(name, station => { station.correction = id })
+  }
+}
