@@ -14,6 +14,7 @@ import ./routes/accounts
 import ./routes/balls
 import ./routes/check_ins
 import ./routes/corrections
+import ./routes/results
 import ./routes/stations
 import ./state { database }
 
@@ -23,6 +24,7 @@ fn add_routes(edit router: http.Router<Text>) {
   balls.add_routes(edit router)
   check_ins.add_routes(edit router)
   corrections.add_routes(edit router)
+  results.add_routes(edit router)
   router.health("/healthz", () => true)
 }
 

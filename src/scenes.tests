@@ -72,3 +72,7 @@ pub fn with_lab(scene: fn(Lab)) {
 }
 
 pub fn standing_of(station: TestClient) -> Text { station.get("/station").text_at("standing") }
+
+pub fn report_result(station: TestClient, sample: Str, firmness: Points) -> Reply {
+  station.post("/results", json.object().put("sample", sample).put("firmness", firmness).finish())
+}

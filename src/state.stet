@@ -6,6 +6,7 @@ import ./chain { Window }
 import ./correction { Correction }
 import ./policy { Policy }
 import ./reading { Reading }
+import ./results { Result }
 import ./station { Station }
 
 pub data BallIndexes { is_retired: store.Index<Bool>, retired_at: store.Index<Moment> }
@@ -25,8 +26,8 @@ pub ReadingIndexes is store.Indexes<Int, Reading> {
   }
 }
 
-// Readings and corrections are numbered from 1 in the order that they're saved, which doesn't
-// depend on the clock.
+// Readings, corrections and results are numbered from 1 in the order that they're saved, which
+// doesn't depend on the clock.
 pub type State {
   pub master: Text? = none,  // none until a manager has chosen one
   pub policy: Policy = Policy {},
@@ -34,6 +35,7 @@ pub type State {
   pub balls: store.Table<BallNumber, Ball, store.InMemory, BallIndexes> = store.Table(),
   pub readings: store.Table<Int, Reading, store.InMemory, ReadingIndexes> = store.Table(),
   pub corrections: store.Table<Int, Correction> = store.Table(),
+  pub results: store.Table<Int, Result> = store.Table(),
 }
 
 pub State is store.Tables
@@ -46,6 +48,7 @@ pub fn State.balls_in_service(self) -> List<(BallNumber, Ball)> {
 pub fn State.correction_for(self, station: Str, now: Moment) -> (Int, Correction)? {
   id = try @stations.get(station)?.correction
   correction = @corrections.get(id) else panic("a correction is never removed")
+  if correction.station != station { panic("a station holds only its own corrections") }
   if correction.is_in_force(now) { (id, correction) } else { none }
 }
 
@@ -55,7 +58,7 @@ pub State is saved_state.Stored {
   keeps_members = true
 
   fn rules(before: State, after: State, edit tx: Tx) {
-    State { master, policy, stations, balls, readings, corrections } = after
+    State { master, policy, stations, balls, readings, corrections, results } = after
 
     keeps_stations = stations.all_changes(before.stations, (_, _, later) => later is not none)
     tx.guard_rule("a station stays on record", keeps_stations)
@@ -114,5 +117,22 @@ pub State is saved_state.Stored {
     )
 
     tx.guard_rule("a chain is made of stored readings", chains_are_real)
+
+    results_are_fixed = results.all_old_rows(before.results, _ => false)
+    tx.guard_rule("a result is never altered or removed", results_are_fixed)
+
+    names_its_correction = results.all_changes(before.results, (_, _, later) => {
+      taken = later else return true
+      corrected = taken.corrected else return taken.standing is :unlinked
+      corrections.get(corrected.correction) is some(correction)
+        and correction.station == taken.station
+        and correction.is_in_force(taken.taken_at)
+        and corrected.firmness == taken.raw + correction.offset
+    })
+
+    tx.guard_rule(
+      "a corrected result names its station's correction, which is in force",
+      names_its_correction,
+    )
   }
 }

@@ -2,6 +2,7 @@
 // would notice if a rule were weakened or removed.
 import ./chain { Chain, Comparison }
 import ./gaussian { Estimate }
+import ./results { Corrected }
 
 fn lab() -> State {
   var state = State { master: "alpha" }
@@ -14,7 +15,19 @@ fn lab() -> State {
   add_reading(edit state, "alpha", 1)
   add_reading(edit state, "beta", 1)
   state.corrections.insert(1, correction_of_beta())
+  state.results.insert(1, result_of_beta())
   state
+}
+
+fn result_of_beta() -> Result {
+  Result {
+    station: "beta",
+    sample: "lot 12",
+    raw: 85,
+    corrected: Corrected { firmness: 86, correction: 1 },
+    standing: :in_agreement,
+    taken_at: Moment.epoch(),
+  }
 }
 
 fn correction_of_beta() -> Correction {
@@ -100,4 +113,27 @@ test "a chain is made of stored readings" {
   var forged = correction_of_beta()
   forged.chain.links[0].far.firmness = 91
   expect not is_allowed(state => state.corrections.insert(2, forged))
+}
+
+test "a result is never altered or removed" {
+  expect not is_allowed(state => state.results.remove(1))
+  expect not is_allowed(state => state.results.put(1, Result {
+    ..result_of_beta(),
+    sample: "lot 13",
+  }))
+}
+
+test "a corrected result names its station's correction, which is in force" {
+  good = result_of_beta()
+  expect is_allowed(state => state.results.insert(2, good))
+
+  bad = each(
+    Result { ..good, raw: 84 },
+    Result { ..good, station: "alpha" },
+    Result { ..good, corrected: Corrected { firmness: 86, correction: 9 } },
+    Result { ..good, corrected: none },
+    Result { ..good, taken_at: Moment.epoch() + 168h },
+  )
+
+  expect not is_allowed(state => state.results.insert(2, bad))
 }

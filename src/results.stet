@@ -1,0 +1,39 @@
+// A result is a station's measurement of a researcher's sample, and not of a reference ball.
+import json { Json }
+import ./correction { Standing }
+import ./reading { Firmness, Points }
+import ./state { State }
+
+pub type SampleName = Text where 1 <= it.size <= 200
+
+// The value and the id of its correction are one record, so that neither can be left out.
+pub data Corrected is Json { firmness: Points, correction: Int }
+
+// `standing` is the station's, as far as anyone knew at the time.
+pub data Result {
+  station: Text,
+  sample: SampleName,
+  raw: Firmness,
+  corrected: Corrected?,
+  standing: Standing,
+  taken_at: Moment,
+}
+
+// Saves a result, with the correction that's in force now, if there is one.
+pub fn record(
+  edit state: State,
+  station: Str,
+  sample: SampleName,
+  raw: Firmness,
+  now: Moment,
+) -> (Int, Result) {
+  var taken = Result { station, sample, raw, corrected: none, standing: :unlinked, taken_at: now }
+  if state.correction_for(station, now) is some((id, correction)) {
+    taken.corrected = Corrected { firmness: raw + correction.offset, correction: id }
+    taken.standing = correction.standing(now)
+  }
+
+  id = state.results.size() + 1
+  state.results.insert(id, taken)
+  (id, taken)
+}

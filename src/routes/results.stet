@@ -1,0 +1,67 @@
+// The routes by which stations report results, and researchers read them.
+import error
+import json { Json }
+import server/http { Created, Reply, Request, Response, SignedIn }
+import server/verbs { Verbs }
+import /src/correction { Standing }
+import /src/reading { Firmness, Points }
+import /src/results { Corrected, Result, SampleName }
+import /src/roles { StationCaller }
+import /src/state { State, database }
+import ./paging { Page, PageSize }
+
+pub fn add_routes(edit router: http.Router<Text>) {
+  router.with(roles.for_stations, group => group.write("POST /results", report))
+  router.read("GET /results", list)
+  router.read("GET /results/:id", show)
+}
+
+data ResultView {
+  id: Int,
+  station: Text,
+  sample: Text,
+  raw: Points,
+  corrected: Corrected?,
+  standing: Standing,
+  taken_at: Moment,
+}
+
+ResultView is Json { writes_null = true }
+
+fn view(id: Int, taken: Result) -> ResultView {
+  Result { station, sample, raw, corrected, standing, taken_at } = taken
+  ResultView { id, station, sample, raw, corrected, standing, taken_at }
+}
+
+data NewResult is Json { sample: SampleName, firmness: Firmness }
+
+fn report(station: StationCaller, request: Request, new: NewResult) -> Response {
+  database.write(request, station.caller, (state, tx) => {
+    (id, taken) = results.record(edit state, station.name, new.sample, new.firmness, tx.now)
+    Created(view(id, taken)).respond()
+  })
+}
+
+fn show(_: SignedIn<Text>, id: Int) -> ResultView {
+  state = database.state()
+  view(id, error.found(state.results.get(id)))
+}
+
+data Wanted is http.Query {
+  station: Text?,
+  sample: Text?,
+  standing: Standing?,
+  from: Text = "",
+  limit: PageSize = 100,
+}
+
+fn list(_: SignedIn<Text>, request: Request, wanted: Wanted) -> Page<ResultView> {
+  database.read(request, state => {
+    paging.of(state.results.all().reversed().page(wanted.from, wanted.limit, (id, taken) => {
+      if wanted.station is some(name) and name != taken.station { return none }
+      if wanted.sample is some(name) and name != taken.sample { return none }
+      if wanted.standing is some(standing) and standing != taken.standing { return none }
+      view(id, taken)
+    }))
+  })
+}

@@ -1,0 +1,48 @@
+import server/scenarios { day, kill, start, wait }
+import /src/scenes { measure, report_result, with_lab }
+
+with scenarios
+
+test "a result is corrected only while its station is linked" {
+  with_lab(lab => {
+    early = report_result(lab.beta, "early", 85)
+    expect early.json_at("corrected") == "null" and early.text_at("standing") == "unlinked"
+
+    _ = [measure(lab.alpha, 1, 90), measure(lab.beta, 1, 91.25)]
+    linked = report_result(lab.beta, "linked", 85)
+    expect linked.json_at("raw") == "85.00" and linked.json_at("corrected.firmness") == "83.75"
+    named = lab.admin.get("/corrections/{linked.int_at("corrected.correction")}")
+    expect named.text_at("station") == "beta" and named.json_at("offset") == "-1.25"
+
+    wait(day * 7)
+    expect report_result(lab.beta, "late", 85).json_at("corrected") == "null"
+    expect report_result(lab.alpha, "master", 85).json_at("corrected.firmness") == "85.00"
+  })
+}
+
+test "neither a later correction nor a crash changes a result" {
+  with_lab(lab => {
+    _ = [measure(lab.alpha, 1, 90), measure(lab.beta, 1, 91)]
+    reported = report_result(lab.beta, "lot 12", 85)
+    _ = [measure(lab.alpha, 2, 80), measure(lab.beta, 2, 81.5)]
+    expect lab.beta.get("/station").json_at("correction.offset") != "-1.00"
+
+    kill()
+    start([])
+    expect lab.admin.get("/results/{reported.int_at("id")}").body == reported.body
+  })
+}
+
+test "results are listed by station, sample or standing" {
+  with_lab(lab => {
+    _ = [
+      report_result(lab.alpha, "a", 1),
+      report_result(lab.beta, "a", 2),
+      report_result(lab.beta, "b", 3),
+    ]
+    expect lab.admin.get("/results").int_at("items.size") == 3
+    expect lab.admin.get("/results?station=beta&sample=a").int_at("items.0.id") == 2
+    expect lab.admin.get("/results?standing=in_agreement").int_at("items.0.id") == 1
+    expect report_result(lab.admin, "a", 1).status() == 401
+  })
+}
