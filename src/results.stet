@@ -9,14 +9,14 @@ pub type SampleName = Text where 1 <= it.size <= 200
 // The value and the id of its correction are one record, so that neither can be left out.
 pub data Corrected is Json { firmness: Points, correction: Int }
 
-// `standing` is the station's, as far as anyone knew at the time.
 pub data Result {
   station: Text,
   sample: SampleName,
   raw: Firmness,
   corrected: Corrected?,
-  standing: Standing,
+  standing: Standing,  // the station's, as far as anyone knew at the time
   taken_at: Moment,
+  last_reading: Int,  // the id of the lab's latest reading at the time
 }
 
 // Saves a result, with the correction that's in force now, if there is one.
@@ -27,7 +27,16 @@ pub fn record(
   raw: Firmness,
   now: Moment,
 ) -> (Int, Result) {
-  var taken = Result { station, sample, raw, corrected: none, standing: :unlinked, taken_at: now }
+  var taken = Result {
+    station,
+    sample,
+    raw,
+    corrected: none,
+    standing: :unlinked,
+    taken_at: now,
+    last_reading: state.readings.size(),
+  }
+
   if state.correction_for(station, now) is some((id, correction)) {
     taken.corrected = Corrected { firmness: raw + correction.offset, correction: id }
     taken.standing = correction.standing(now)

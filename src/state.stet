@@ -7,6 +7,7 @@ import ./correction { Correction }
 import ./policy { Policy }
 import ./reading { Reading }
 import ./results { Result }
+import ./spells { Spell }
 import ./station { Station }
 
 pub data BallIndexes { is_retired: store.Index<Bool>, retired_at: store.Index<Moment> }
@@ -36,6 +37,7 @@ pub type State {
   pub readings: store.Table<Int, Reading, store.InMemory, ReadingIndexes> = store.Table(),
   pub corrections: store.Table<Int, Correction> = store.Table(),
   pub results: store.Table<Int, Result> = store.Table(),
+  pub spells: store.Table<(Text, Int), Spell> = store.Table(),
 }
 
 pub State is store.Tables
@@ -58,7 +60,7 @@ pub State is saved_state.Stored {
   keeps_members = true
 
   fn rules(before: State, after: State, edit tx: Tx) {
-    State { master, policy, stations, balls, readings, corrections, results } = after
+    State { master, policy, stations, balls, readings, corrections, results, spells } = after
 
     keeps_stations = stations.all_changes(before.stations, (_, _, later) => later is not none)
     tx.guard_rule("a station stays on record", keeps_stations)
@@ -134,5 +136,8 @@ pub State is saved_state.Stored {
       "a corrected result names its station's correction, which is in force",
       names_its_correction,
     )
+
+    keeps_spells = spells.all_changes(before.spells, (_, _, later) => later is not none)
+    tx.guard_rule("a spell out of agreement stays on record", keeps_spells)
   }
 }

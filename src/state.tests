@@ -16,6 +16,7 @@ fn lab() -> State {
   add_reading(edit state, "beta", 1)
   state.corrections.insert(1, correction_of_beta())
   state.results.insert(1, result_of_beta())
+  state.spells.insert(("beta", 0), Spell { shown_by: 1 })
   state
 }
 
@@ -26,6 +27,7 @@ fn result_of_beta() -> Result {
     raw: 85,
     corrected: Corrected { firmness: 86, correction: 1 },
     standing: :in_agreement,
+    last_reading: 2,
     taken_at: Moment.epoch(),
   }
 }
@@ -136,4 +138,8 @@ test "a corrected result names its station's correction, which is in force" {
   )
 
   expect not is_allowed(state => state.results.insert(2, bad))
+}
+
+test "a spell out of agreement stays on record" {
+  expect not is_allowed(state => state.spells.remove(("beta", 0)))
 }

@@ -8,5 +8,8 @@ pub type StationName = Text
   where 1 <= it.size <= 40 and it.bytes.all(byte => byte is 'a'..='z' | '0'..='9' | '-'),
     "must be 1 to 40 lower-case letters, digits or hyphens"
 
-// `correction` is the id of its latest, which may have lapsed since.
-pub data Station { added_at: Moment, correction: Int? = none }
+pub data Station {
+  added_at: Moment,
+  correction: Int? = none,   // the id of its latest, which may have lapsed since
+  last_good_check: Int = 0,  // the id of its latest reading that found it in agreement
+}

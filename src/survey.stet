@@ -4,6 +4,7 @@ import ./chain { Chain, Window }
 import ./correction { Correction }
 import ./fit { Fit }
 import ./reading { Reading }
+import ./spells
 import ./state { State }
 
 // These keep the work of a survey from growing with the lab's history.
@@ -14,6 +15,7 @@ pub type Survey {
   pub readonly master: Text,
   pub readonly chains: Map<Text, Chain>,
   pub readonly fit: Fit,
+  pub readonly recent: List<Reading>,  // each station's latest reading of each ball, if it's recent
 }
 
 // Returns none if there's no master yet.
@@ -26,6 +28,7 @@ pub fn take_survey(state: State, now: Moment) -> Survey? {
   Survey {
     master,
     chains: chain.find_chains(master, latest, window),
+    recent: latest.filter(reading => window.has(reading)),
     fit: Fit(stations, balls, readings_to_fit(state, balls, latest, now), state.policy, now),
   }
 }
@@ -60,22 +63,32 @@ fn readings_to_fit(state: State, balls: [Int], latest: [Reading], now: Moment) -
   readings
 }
 
+// Returns the id of the station's latest reading of a ball that another linked station has measured
+// too, or 0. Other readings can't show whether it agrees.
+fn Survey.latest_check(self, station: Str) -> Int {
+  by_others = @recent.filter(reading => reading.station != station and @chains.has(reading.station))
+  shared_balls = Set.of(by_others.map(reading => reading.ball))
+  checks = @recent.filter(reading => reading.station == station and shared_balls.has(reading.ball))
+  checks.map(reading => reading.id).max() else 0
+}
+
 // Gives every station that has a chain a new correction, and takes away the others'. Call it in
 // any change to the readings, the master or the policy.
 pub fn recalibrate(edit state: State, now: Moment) {
   survey = take_survey(state, now) else return
   for name in state.stations.all().keys() {
-    var id: Int? = none
-    if survey.chains.get(name) is some(chain) {
-      offset = survey.fit.offset(survey.master, name)
-      number = state.corrections.size() + 1
-      state.corrections.insert(
-        number,
-        Correction(name, survey.master, chain, offset, state.policy, now),
-      )
-      id = number
-    }
-
+    id = issue_correction(edit state, survey, name, now)
     _ = state.stations.update(name, station => { station.correction = id })
   }
+}
+
+// Returns the correction's id, or none if the station has no chain.
+fn issue_correction(edit state: State, survey: Survey, name: Str, now: Moment) -> Int? {
+  chain = try survey.chains.get(name)
+  offset = survey.fit.offset(survey.master, name)
+  correction = Correction(name, survey.master, chain, offset, state.policy, now)
+  id = state.corrections.size() + 1
+  spells.note_standing(edit state, name, correction.standing(now), id, survey.latest_check(name))
+  state.corrections.insert(id, correction)
+  id
 }

@@ -7,6 +7,7 @@ import /src/correction { Standing }
 import /src/reading { Firmness, Points }
 import /src/results { Corrected, Result, SampleName }
 import /src/roles { StationCaller }
+import /src/spells
 import /src/state { State, database }
 import ./paging { Page, PageSize }
 
@@ -16,6 +17,8 @@ pub fn add_routes(edit router: http.Router<Text>) {
   router.read("GET /results/:id", show)
 }
 
+// `standing` is what was known at the time. `out_of_agreement` also has what was found out later,
+// and `shown_by` is the correction that found it.
 data ResultView {
   id: Int,
   station: Text,
@@ -23,14 +26,18 @@ data ResultView {
   raw: Points,
   corrected: Corrected?,
   standing: Standing,
+  out_of_agreement: Bool,
+  shown_by: Int?,
   taken_at: Moment,
 }
 
 ResultView is Json { writes_null = true }
 
-fn view(id: Int, taken: Result) -> ResultView {
-  Result { station, sample, raw, corrected, standing, taken_at } = taken
-  ResultView { id, station, sample, raw, corrected, standing, taken_at }
+fn view(state: State, id: Int, taken: Result) -> ResultView {
+  Result { station, sample, raw, corrected, standing, taken_at, .. } = taken
+  shown_by = spells.shown_out_by(state, id, taken)
+  out_of_agreement = standing is :out_of_agreement or shown_by is not none
+  ResultView { id, station, sample, raw, corrected, standing, out_of_agreement, shown_by, taken_at }
 }
 
 data NewResult is Json { sample: SampleName, firmness: Firmness }
@@ -38,19 +45,20 @@ data NewResult is Json { sample: SampleName, firmness: Firmness }
 fn report(station: StationCaller, request: Request, new: NewResult) -> Response {
   database.write(request, station.caller, (state, tx) => {
     (id, taken) = results.record(edit state, station.name, new.sample, new.firmness, tx.now)
-    Created(view(id, taken)).respond()
+    Created(view(state, id, taken)).respond()
   })
 }
 
 fn show(_: SignedIn<Text>, id: Int) -> ResultView {
   state = database.state()
-  view(id, error.found(state.results.get(id)))
+  view(state, id, error.found(state.results.get(id)))
 }
 
 data Wanted is http.Query {
   station: Text?,
   sample: Text?,
   standing: Standing?,
+  out_of_agreement: Bool?,
   from: Text = "",
   limit: PageSize = 100,
 }
@@ -61,7 +69,12 @@ fn list(_: SignedIn<Text>, request: Request, wanted: Wanted) -> Page<ResultView>
       if wanted.station is some(name) and name != taken.station { return none }
       if wanted.sample is some(name) and name != taken.sample { return none }
       if wanted.standing is some(standing) and standing != taken.standing { return none }
-      view(id, taken)
+      shown = view(state, id, taken)
+      if wanted.out_of_agreement is some(is_out) and is_out != shown.out_of_agreement {
+        return none
+      }
+
+      shown
     }))
   })
 }
