@@ -80,6 +80,8 @@ pub fn Correction.standing(self, now: Moment) -> Standing {
   excess = @offset.abs() - @policy.tolerance
   if not @is_in_force(now) { return :unlinked }
   if excess > @uncertainty { return :out_of_agreement }
-  if @doubtful_from is some(from) and now >= from { return :doubtful }
+
+  // Setting the clock back mustn't settle a correction that was doubtful from the start.
+  if @doubtful_from is some(from) and max(now, @issued_at) >= from { return :doubtful }
   if excess > 0 { :out_of_agreement } else { :in_agreement }
 }

@@ -46,3 +46,9 @@ test "the master always agrees with itself" {
   correction = Correction("alpha", "alpha", Chain {}, exact, Policy {}, monday)
   expect correction.standing(monday + 100_000h) == :in_agreement and correction.offset == 0
 }
+
+test "setting the clock back doesn't settle a doubt" {
+  later = monday + 1h
+  correction = Correction { ..issued(0.0, 3.0), issued_at: later, doubtful_from: later }
+  expect correction.standing(monday) == :doubtful
+}
