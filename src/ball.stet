@@ -1,4 +1,5 @@
 // A reference ball, which wears a little each time that a station compresses it.
+import json { Json }
 
 // The fit's work grows with the square of this.
 pub const max_balls_in_service = 64
@@ -6,18 +7,47 @@ pub const max_balls_in_service = 64
 pub type BallNumber = Int where it >= 1
 pub type CompressionLimit = Int where it >= 1
 
+// Why a station needs a comparison: it has no chain, its correction is or will soon be doubtful, or
+// its chain will soon be too old.
+pub type Need = unlinked | doubtful | lapsing
+
+// A request for a comparison, for the sake of `station`. `stops` are the stations that have yet to
+// measure the ball, in order.
+pub data Assignment { station: Text, need: Need, stops: List<Text>, lapses_at: Moment }
+pub Assignment is Json
+
 pub data Ball {
   compression_limit: CompressionLimit,
   compressions: Int = 0,
   retired_at: Moment? = none,
+  location: Text? = none,  // a station, or none for the storeroom
+  assignment: Assignment? = none,
 }
   where 0 <= compressions <= compression_limit
     and (compressions < compression_limit or retired_at is not none)
+    and (if assignment is some(asked) {
+      retired_at is none and 1 <= asked.stops.size <= compression_limit - compressions
+    } else {
+      true
+    })
 
 pub fn Ball.is_retired(self) -> Bool { @retired_at is not none }
 
-// Returns the ball after one more compression, or none if it's retired.
-pub fn Ball.compressed(self, now: Moment) -> Ball? {
+pub fn Ball.compressions_left(self) -> Int {
+  if @is_retired() { 0 } else { @compression_limit - @compressions }
+}
+
+pub fn Ball.is_at(self, station: Str) -> Bool { @location is some(name) and name == station }
+
+// Its assignment, unless that has lapsed.
+pub fn Ball.open_assignment(self, now: Moment) -> Assignment? {
+  assignment = try @assignment
+  if now < assignment.lapses_at { assignment } else { none }
+}
+
+// Returns the ball after the station has compressed it, or none if it's retired. The station
+// needn't have been asked to, and the ball must be there, wherever it was thought to be.
+pub fn Ball.compressed(self, station: Str, now: Moment) -> Ball? {
   claim (result is none) == (@retired_at is not none)
   claim if result is some(ball) {
     ball.compressions == @compressions + 1
@@ -26,10 +56,24 @@ pub fn Ball.compressed(self, now: Moment) -> Ball? {
   }
 
   if @is_retired() { return none }
-  compressions = @compressions + 1
-  retired_at = if compressions == @compression_limit { some(now) } else { none }
-  Ball { ..self, compressions, retired_at }
+  left = @compressions_left() - 1
+  Ball {
+    compression_limit: @compression_limit,
+    compressions: @compressions + 1,
+    retired_at: if left == 0 { some(now) } else { none },
+    location: station,
+    assignment: @assignment_after(station, left),
+  }
+}
+
+// An assignment ends when it has no stops left, or more than the ball can take.
+fn Ball.assignment_after(self, station: Str, compressions_left: Int) -> Assignment? {
+  assignment = try @assignment
+  stops = assignment.stops.filter(stop => stop != station)
+  if 1 <= stops.size <= compressions_left { Assignment { ..assignment, stops } } else { none }
 }
 
 // Retires a ball that's lost or damaged. One that's already retired keeps its date.
-pub fn Ball.retired(self, now: Moment) -> Ball { Ball { ..self, retired_at: @retired_at else now } }
+pub fn Ball.retired(self, now: Moment) -> Ball {
+  Ball { ..self, retired_at: @retired_at else now, assignment: none }
+}

@@ -11,15 +11,23 @@ import ./paging { Page, PageSize }
 pub fn add_routes(edit router: http.Router<Text>) {
   router.read("GET /balls", list)
   router.write("POST /balls", add)
+  router.write("PUT /balls/:number/location", move)
   router.write("POST /balls/:number/retire", retire)
 }
 
-data BallView { number: Int, compression_limit: Int, compressions: Int, retired_at: Moment? }
+data BallView {
+  number: Int,
+  compression_limit: Int,
+  compressions: Int,
+  retired_at: Moment?,
+  location: Text?,
+}
+
 BallView is Json { writes_null = true }
 
 fn view(number: Int, ball: Ball) -> BallView {
-  Ball { compression_limit, compressions, retired_at } = ball
-  BallView { number, compression_limit, compressions, retired_at }
+  Ball { compression_limit, compressions, retired_at, location, .. } = ball
+  BallView { number, compression_limit, compressions, retired_at, location }
 }
 
 data Wanted is http.Query { from: Text = "", limit: PageSize = 100 }
@@ -50,6 +58,27 @@ fn add(caller: Manager, request: Request, new: NewBall) -> Response {
     ball = Ball { compression_limit: new.compression_limit }
     state.balls.insert(new.number, ball)
     Created(view(new.number, ball)).respond()
+  })
+}
+
+// A null is the storeroom.
+data NewLocation is Json { station: Text?? }
+
+fn move(
+  technician: Technician,
+  request: Request,
+  number: BallNumber,
+  new: NewLocation,
+) -> Response {
+  location = error.check_field("station", new.station, "is needed")
+  database.write(request, technician.caller, (state, _) => {
+    if location is some(name) and not state.stations.has(name) {
+      fail error.not_found("there's no such station")
+    }
+
+    ball = Ball { ..error.found(state.balls.get(number)), location }
+    state.balls.put(number, ball)
+    http.json_of(200, view(number, ball))
   })
 }
 

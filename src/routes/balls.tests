@@ -32,3 +32,15 @@ test "at most 64 balls are in service, however many are retired" {
     expect add_ball(lab.admin, 65).status() == 201
   })
 }
+
+test "a ball is where a technician left it, or where it was last measured" {
+  with_lab(lab => {
+    technician = hire(lab.admin, "tom", "technician")
+    expect technician.put("/balls/1/location", `{"station":"beta"}`).text_at("location") == "beta"
+    expect technician.put("/balls/1/location", `{"station":"delta"}`).status() == 404
+    expect technician.put("/balls/1/location", `{}`).status() == 400
+    _ = measure(lab.gamma, 1, 90)
+    expect technician.get("/balls").text_at("items.0.location") == "gamma"
+    expect technician.put("/balls/1/location", `{"station":null}`).json_at("location") == "null"
+  })
+}

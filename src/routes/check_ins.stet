@@ -33,7 +33,7 @@ fn check_in(station: StationCaller, request: Request, sent: CheckIn) -> Response
 fn record(edit state: State, station: Str, new: NewReading, now: Moment) -> Reading {
   before = state.balls.get(new.ball)
     else fail error.conflict("there's no ball {new.ball}", code: "unknown_ball")
-  ball = before.compressed(now)
+  ball = before.compressed(station, now)
     else fail error.conflict("ball {new.ball} is retired", code: "ball_retired")
   reading = Reading {
     id: state.readings.size() + 1,
