@@ -114,6 +114,25 @@ fn Fit.add(edit self, reading: Reading) {
 
 fn is_surprise(miss: F64, variance: F64) -> Bool { miss.abs() > surprising * variance.sqrt() }
 
+// Returns the fit as it would be if these stations measured the ball now, and there were no
+// surprises. Its variances don't depend on what they'd read.
+pub fn Fit.after_visits(self, number: Int, stations: [Text]) -> Fit {
+  var later = copy self
+  ball = @tracked(number)
+  for station in stations {
+    bias = @bias_of(station)
+    later.wear(ball, 1)
+    later.known.observe_sum(
+      bias,
+      ball.firmness,
+      later.known.sum(bias, ball.firmness).mean,
+      @scatter(),
+    )
+  }
+
+  later
+}
+
 // What to add to the station's readings to get the master's.
 pub fn Fit.offset(self, master: Str, station: Str) -> Estimate {
   @known.difference(@bias_of(master), @bias_of(station))

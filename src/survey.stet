@@ -3,6 +3,7 @@
 import ./chain { Chain, Window }
 import ./correction { Correction }
 import ./fit { Fit }
+import ./policy { Policy }
 import ./reading { Reading }
 import ./spells
 import ./state { State }
@@ -13,6 +14,8 @@ const newest_readings_used = 1000
 
 pub type Survey {
   pub readonly master: Text,
+  pub readonly policy: Policy,
+  pub readonly now: Moment,
   pub readonly chains: Map<Text, Chain>,
   pub readonly fit: Fit,
   pub readonly recent: List<Reading>,  // each station's latest reading of each ball, if it's recent
@@ -27,6 +30,8 @@ pub fn take_survey(state: State, now: Moment) -> Survey? {
   window = Window { now, length: state.policy.window_length() }
   Survey {
     master,
+    policy: state.policy,
+    now,
     chains: chain.find_chains(master, latest, window),
     recent: latest.filter(reading => window.has(reading)),
     fit: Fit(stations, balls, readings_to_fit(state, balls, latest, now), state.policy, now),
@@ -63,6 +68,17 @@ fn readings_to_fit(state: State, balls: [Int], latest: [Reading], now: Moment) -
   readings
 }
 
+// How much longer a reading from this time will be recent.
+pub fn Survey.time_recent(self, taken_at: Moment) -> Duration {
+  @policy.window_length() - (@now - taken_at)
+}
+
+// How much longer the station's chain will be recent, or 0 if it has none.
+pub fn Survey.time_linked(self, station: Str) -> Duration {
+  found = @chains.get(station) else return 0s
+  @time_recent(found.oldest() else @now)
+}
+
 // Returns the id of the station's latest reading of a ball that another linked station has measured
 // too, or 0. Other readings can't show whether it agrees.
 fn Survey.latest_check(self, station: Str) -> Int {
@@ -77,18 +93,24 @@ fn Survey.latest_check(self, station: Str) -> Int {
 pub fn recalibrate(edit state: State, now: Moment) {
   survey = take_survey(state, now) else return
   for name in state.stations.all().keys() {
-    id = issue_correction(edit state, survey, name, now)
+    id = issue_correction(edit state, survey, name)
     _ = state.stations.update(name, station => { station.correction = id })
   }
 }
 
 // Returns the correction's id, or none if the station has no chain.
-fn issue_correction(edit state: State, survey: Survey, name: Str, now: Moment) -> Int? {
+fn issue_correction(edit state: State, survey: Survey, name: Str) -> Int? {
   chain = try survey.chains.get(name)
   offset = survey.fit.offset(survey.master, name)
-  correction = Correction(name, survey.master, chain, offset, state.policy, now)
+  correction = Correction(name, survey.master, chain, offset, survey.policy, survey.now)
   id = state.corrections.size() + 1
-  spells.note_standing(edit state, name, correction.standing(now), id, survey.latest_check(name))
+  spells.note_standing(
+    edit state,
+    name,
+    correction.standing(survey.now),
+    id,
+    survey.latest_check(name),
+  )
   state.corrections.insert(id, correction)
   id
 }

@@ -1,0 +1,101 @@
+import ./bench { Bench }
+import ./state { State }
+import ./station { Station }
+
+fn state_of(bench: Bench) -> State {
+  var state = State { master: "alpha" }
+  for name, _ in bench.biases { state.stations.insert(name, Station { added_at: bench.now }) }
+  for number in 1..=4 { state.balls.insert(number, Ball { compression_limit: 1000 }) }
+  for reading in bench.readings {
+    state.readings.insert(reading.id, reading)
+    ball = state.balls.get(reading.ball)?.compressed(reading.station, reading.taken_at)
+    state.balls.put(reading.ball, ball else panic("the ball has compressions left"))
+  }
+
+  state
+}
+
+fn plan_in(state: State, station: Str, now: Moment) -> Plan? {
+  choose(try survey.take_survey(state, now), station, state.balls_in_service())
+}
+
+fn plan_for(bench: Bench, station: Str) -> Plan? { plan_in(state_of(bench), station, bench.now) }
+
+fn need_after(bench: Bench, station: Str, later: Duration, policy: Policy = Policy {}) -> Need? {
+  var state = state_of(bench)
+  state.policy = policy
+  survey.recalibrate(edit state, bench.now)
+  need_of(state.correction_for(station, bench.now + later).map(found => found.1), bench.now + later)
+}
+
+test "a station needs a comparison a day before it would be doubtful or unlinked" {
+  var bench = Bench()
+  bench.pass_round(1, ["alpha", "beta"])
+  expect need_after(bench, "gamma", 0s) == :unlinked
+  expect need_after(bench, "alpha", 1000h) is none
+  expect need_after(bench, "beta", 48h) is none
+  expect need_after(bench, "beta", 60h) == :doubtful
+  expect need_after(bench, "beta", 143h, Policy { tolerance: 9 }) is none
+  expect need_after(bench, "beta", 144h, Policy { tolerance: 9 }) is not none
+}
+
+test "in a new lab, a ball goes to the station and then to the master" {
+  expect plan_for(Bench(), "beta") == Plan { ball: 1, stops: ["beta", "alpha"] }
+}
+
+test "a comparison that's half made is finished" {
+  var bench = Bench()
+  bench.pass_round(2, ["beta"])
+  expect plan_for(bench, "beta") == Plan { ball: 2, stops: ["alpha"] }
+  bench.pass_round(3, ["alpha"])
+  expect plan_for(bench, "gamma") == Plan { ball: 3, stops: ["gamma"] }
+}
+
+test "a well linked station can stand in for the master" {
+  var bench = Bench()
+  for _ in 0..6 { bench.pass_round(1, ["alpha", "beta"]) }
+  bench.pass_round(2, ["beta", "beta", "beta"])
+  var state = state_of(bench)
+  _ = state.balls.update(1, ball => { ball = ball.retired(bench.now) })
+  expect plan_in(state, "gamma", bench.now) == Plan { ball: 2, stops: ["gamma"] }
+}
+
+test "a reading that's about to lapse isn't built on" {
+  var bench = Bench()
+  for _ in 0..9 { bench.pass_round(2, ["alpha"]) }
+  bench.now += 160h
+  expect plan_for(bench, "beta")?.stops.size == 2
+}
+
+test "a surprise is followed up with another ball" {
+  var bench = Bench()
+  for ball in [1, 2, 1, 2] { bench.pass_round(ball, ["beta", "alpha"]) }
+  bench.knock("beta", 6.0)
+  bench.pass_round(1, ["beta"])
+  expect plan_for(bench, "beta") == Plan { ball: 2, stops: ["beta"] }
+}
+
+test "a surprise that may be the master's fault goes to the master too" {
+  var bench = Bench()
+  for ball in 1..=2 { bench.pass_round(ball, ["beta", "alpha"]) }
+  bench.knock("beta", 6.0)
+  bench.pass_round(1, ["beta"])
+  expect plan_for(bench, "beta") == Plan { ball: 1, stops: ["beta", "alpha"] }
+}
+
+test "a ball isn't planned past its limit" {
+  var state = state_of(Bench())
+  for number in 1..=4 { state.balls.put(number, Ball { compression_limit: 1 }) }
+  expect plan_in(state, "beta", Moment.epoch()) is none
+}
+
+test "a tolerance that can't be met doesn't use up the balls" {
+  var bench = Bench()
+  loop {
+    var state = state_of(bench)
+    state.policy.tolerance = 0.01
+    plan = plan_in(state, "beta", bench.now) else break
+    for stop in plan.stops { _ = bench.measure(stop, plan.ball) }
+    expect bench.readings.size <= 24
+  }
+}
