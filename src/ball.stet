@@ -10,11 +10,11 @@ pub type CompressionLimit = Int where it >= 1
 // Why a station needs a comparison: it has no chain, its correction is or will soon be doubtful, or
 // its chain will soon be too old.
 pub type Need = unlinked | doubtful | lapsing
+pub Need is Json
 
 // A request for a comparison, for the sake of `station`. `stops` are the stations that have yet to
 // measure the ball, in order.
 pub data Assignment { station: Text, need: Need, stops: List<Text>, lapses_at: Moment }
-pub Assignment is Json
 
 pub data Ball {
   compression_limit: CompressionLimit,

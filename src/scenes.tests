@@ -76,3 +76,11 @@ pub fn standing_of(station: TestClient) -> Text { station.get("/station").text_a
 pub fn report_result(station: TestClient, sample: Str, firmness: Points) -> Reply {
   station.post("/results", json.object().put("sample", sample).put("firmness", firmness).finish())
 }
+
+// Checks in without a reading, and returns the JSON of what the station is to do next.
+pub fn ask(station: TestClient) -> Text { station.post("/check-ins", `{}`).json_at("next") }
+
+pub fn carry(technician: TestClient, ball: Int, station: Str) {
+  location = json.object().put("station", station).finish()
+  expect technician.put("/balls/{ball}/location", location).status() == 200
+}

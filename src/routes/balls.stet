@@ -1,9 +1,10 @@
-// The routes for reference balls.
+// The routes for reference balls, and for the technicians who carry them.
 import error
 import json { Json }
 import server/http { Created, Reply, Request, Response, SignedIn }
 import server/verbs { Verbs }
 import /src/ball { Ball, BallNumber, CompressionLimit, max_balls_in_service }
+import /src/dispatch { Move }
 import /src/roles { Manager, Technician }
 import /src/state { database }
 import ./paging { Page, PageSize }
@@ -11,6 +12,7 @@ import ./paging { Page, PageSize }
 pub fn add_routes(edit router: http.Router<Text>) {
   router.read("GET /balls", list)
   router.write("POST /balls", add)
+  router.read("GET /moves", list_moves)
   router.write("PUT /balls/:number/location", move)
   router.write("POST /balls/:number/retire", retire)
 }
@@ -59,6 +61,12 @@ fn add(caller: Manager, request: Request, new: NewBall) -> Response {
     state.balls.insert(new.number, ball)
     Created(view(new.number, ball)).respond()
   })
+}
+
+data MoveList is Json { moves: List<Move> }
+
+fn list_moves(_: SignedIn<Text>) -> MoveList {
+  MoveList { moves: dispatch.moves(database.state(), Clock.now()) }
 }
 
 // A null is the storeroom.

@@ -1,9 +1,11 @@
-// The route by which stations report their readings of reference balls, and the list of those.
+// The route by which stations report their readings of reference balls and ask what to measure
+// next, and the list of those readings.
 import error
 import json { Json }
 import server/http { Request, Response, SignedIn }
 import server/verbs { Verbs }
 import /src/ball { BallNumber }
+import /src/dispatch { Instruction }
 import /src/reading { Firmness, Reading }
 import /src/roles { StationCaller }
 import /src/state { State, database }
@@ -18,7 +20,7 @@ pub fn add_routes(edit router: http.Router<Text>) {
 
 data NewReading { ball: BallNumber, firmness: Firmness }
 data CheckIn is Json { readings: List<NewReading> = [] }
-data CheckedIn is Json { readings: List<Reading>, station: StationView }
+data CheckedIn is Json { readings: List<Reading>, station: StationView, next: Instruction }
 
 // If any reading is refused, none is saved.
 fn check_in(station: StationCaller, request: Request, sent: CheckIn) -> Response {
@@ -26,7 +28,13 @@ fn check_in(station: StationCaller, request: Request, sent: CheckIn) -> Response
     var readings = List<Reading>()
     for new in sent.readings { readings.push(record(edit state, station.name, new, tx.now)) }
     if not readings.is_empty() { survey.recalibrate(edit state, tx.now) }
-    http.json_of(200, CheckedIn { readings, station: stations.view(state, station.name, tx.now) })
+    dispatch.assign(edit state, station.name, tx.now)
+    next = dispatch.next_for(state, station.name, tx.now)
+    http.json_of(200, CheckedIn {
+      readings,
+      station: stations.view(state, station.name, tx.now),
+      next,
+    })
   })
 }
 

@@ -6,7 +6,9 @@ import server/auth
 import server/http { Created, Reply, Request, Response, SignedIn }
 import server/saved_state { Tx }
 import server/verbs { Verbs }
+import /src/ball { Need }
 import /src/correction { Standing }
+import /src/dispatch
 import /src/roles { Manager, StationCaller }
 import /src/state { State, database }
 import /src/station { Station, StationName, max_stations }
@@ -26,6 +28,7 @@ pub data StationView {
   name: Text,
   is_master: Bool,
   standing: Standing,
+  need: Need?,
   correction: CorrectionView?,
 }
 
@@ -39,6 +42,7 @@ pub fn view(state: State, name: Str, now: Moment) -> StationView {
     name,
     is_master: state.master is some(master) and master == name,
     standing: if current is some((_, correction)) { correction.standing(now) } else { :unlinked },
+    need: dispatch.need_of(state, name, now),
     correction: current.map(((id, correction)) => corrections.view(id, correction)),
   }
 }
@@ -86,6 +90,7 @@ fn revoke_key(caller: Manager, request: Request, name: StationName) -> Response 
   database.write(request, caller, (state, tx) => {
     _ = error.found(state.stations.get(name))
     api_keys.revoke_team_keys(edit tx, name)
+    dispatch.withdraw(edit state, name)
     http.empty(204)
   })
 }
@@ -95,6 +100,10 @@ data NewMaster is Json { station: StationName }
 fn set_master(caller: Manager, request: Request, new: NewMaster) -> Response {
   database.write(request, caller, (state, tx) => {
     if not state.stations.has(new.station) { fail error.not_found("there's no such station") }
+    if state.master is some(former) and former != new.station {
+      dispatch.withdraw(edit state, former)
+    }
+
     state.master = new.station
     survey.recalibrate(edit state, tx.now)
     http.json_of(200, view(state, new.station, tx.now))
