@@ -34,8 +34,8 @@ pub fn Correction.new(
     station,
     master,
     issued_at: now,
-    offset: to_points(offset.mean),
-    uncertainty: to_points(2.0 * offset.variance.sqrt()),
+    offset: gaussian.rounded(offset.mean),
+    uncertainty: gaussian.rounded(offset.uncertainty()),
     doubtful_from: if station == master {
       none
     } else {
@@ -44,10 +44,6 @@ pub fn Correction.new(
     chain,
     policy,
   }
-}
-
-pub fn to_points(number: F64) -> Points {
-  Points.from_float(number, :half_even) else panic("the fit's numbers are finite")
 }
 
 // How long an offset with this variance will stay settled, which means that its uncertainty is

@@ -7,6 +7,13 @@ pub type Gaussian { means: List<F64>, covariance: List<F64> }
 
 pub data Estimate { mean: F64, variance: F64 }
 
+// Two standard deviations, so the truth is within this of the mean about 95 times in 100.
+pub fn Estimate.uncertainty(self) -> F64 { 2.0 * @variance.sqrt() }
+
+pub fn rounded<D: Decimal>(number: F64) -> D {
+  D.from_float(number, :half_even) else panic("estimates stay finite")
+}
+
 // Starts from independent guesses.
 pub fn Gaussian.new(guesses: [Estimate]) -> Gaussian {
   size = guesses.size

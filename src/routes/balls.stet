@@ -5,13 +5,17 @@ import server/http { Created, Reply, Request, Response, SignedIn }
 import server/verbs { Verbs }
 import /src/ball { Ball, BallNumber, CompressionLimit, max_balls_in_service }
 import /src/dispatch { Move }
+import /src/gaussian
+import /src/reading { Points }
 import /src/roles { Manager, Technician }
 import /src/state { database }
+import /src/survey { Survey }
 import ./paging { Page, PageSize }
 
 pub fn add_routes(edit router: http.Router<Text>) {
   router.read("GET /balls", list)
   router.write("POST /balls", add)
+  router.read("GET /wear", list_wear)
   router.read("GET /moves", list_moves)
   router.write("PUT /balls/:number/location", move)
   router.write("POST /balls/:number/retire", retire)
@@ -61,6 +65,35 @@ fn add(caller: Manager, request: Request, new: NewBall) -> Response {
     state.balls.insert(new.number, ball)
     Created(view(new.number, ball)).respond()
   })
+}
+
+type WearRate = Decimal(4)
+
+// `firmness` is on the master's scale. `uncertainty` is two standard deviations of the rate.
+data Wear is Json { ball: Int, firmness: Points, per_compression: WearRate, uncertainty: WearRate }
+data WearList is Json { balls: List<Wear> }
+
+fn list_wear(_: SignedIn<Text>, request: Request) -> WearList {
+  (state, now) = (database.state(), Clock.now())
+  request.compute(() => {
+    found = survey.take_survey(state, now) else return WearList { balls: [] }
+    WearList { balls: state.balls_in_service().filter_map(((number, _)) => wear_of(found, number)) }
+  })
+}
+
+// Returns none unless a linked station has measured the ball lately.
+fn wear_of(found: Survey, ball: Int) -> Wear? {
+  if not found.recent.any(reading => reading.ball == ball and found.chains.has(reading.station)) {
+    return none
+  }
+
+  rate = found.fit.wear_rate(ball)
+  Wear {
+    ball,
+    firmness: gaussian.rounded(found.fit.firmness(found.master, ball).mean),
+    per_compression: gaussian.rounded(rate.mean),
+    uncertainty: gaussian.rounded(rate.uncertainty()),
+  }
 }
 
 data MoveList is Json { moves: List<Move> }

@@ -44,3 +44,19 @@ test "a ball is where a technician left it, or where it was last measured" {
     expect technician.put("/balls/1/location", `{"station":null}`).json_at("location") == "null"
   })
 }
+
+test "a ball's wear is shown apart from the stations' offsets" {
+  with_lab(lab => {
+    _ = measure(lab.gamma, 2, 80)
+    for round in 0..20 {
+      firmness = Points.units(9000 - 10 * round)
+      _ = [measure(lab.alpha, 1, firmness), measure(lab.beta, 1, firmness - 0.05 + 1.5)]
+    }
+
+    wear = lab.admin.get("/wear")
+    expect wear.int_at("balls.size") == 1
+    rate = wear.json_at("balls.0.per_compression").to_float()
+    expect rate is some(points) and -0.055 < points < -0.045
+    expect lab.beta.get("/station").json_at("correction.offset") == "-1.50"
+  })
+}
