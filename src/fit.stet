@@ -5,8 +5,8 @@
 // own rate, and is the same at every station. The fit goes through the readings in order, and keeps
 // an estimate of every bias, firmness and rate.
 //
-// The master drifts like any other station. Only the differences between biases can be known, so it
-// comes in at the end, as the station that the others are measured from.
+// The master drifts like any other station. Only the differences between biases can be known, so
+// the answers are measured from the master's.
 import ./gaussian { Estimate, Gaussian }
 import ./policy { Policy }
 import ./reading { Reading }
@@ -24,16 +24,19 @@ data LastReading { station: Text, compression: Int, expected_variance: F64 }
 data TrackedBall { firmness: Int, wear_rate: Int, last: LastReading? = none }
 
 pub type Fit {
+  master: Text,
   policy: Policy,
   known: Gaussian,
   biases: Map<Text, Int>,  // each station's position in `known`
   balls: Map<Int, TrackedBall>,
   time: Moment,
+  pub readonly last_surprise: Int = 0,  // the id of the latest reading that was one
 }
 
 // Returns what's known at `now`. The readings are in the order that they were made, and are all by
 // these stations and of these balls.
 pub fn Fit.new(
+  master: Str,
   stations: [Text],
   balls: [Int],
   readings: [Reading],
@@ -53,7 +56,7 @@ pub fn Fit.new(
   }
 
   time = readings.first()?.taken_at else now
-  var fit = Fit { policy, known: Gaussian(guesses), biases, balls: tracked, time }
+  var fit = Fit { master, policy, known: Gaussian(guesses), biases, balls: tracked, time }
   for reading in readings { fit.add(reading) }
   fit.drift_until(now)
   fit
@@ -94,14 +97,16 @@ fn Fit.add(edit self, reading: Reading) {
   var noise = @scatter()
   if is_surprise(miss, expected_variance) {
     // The station was knocked, the ball was damaged or the reading is a fluke. One reading can't
-    // say which, so doubt all three, and let the next ones decide.
-    @known.loosen(bias, miss * miss)
-    @known.loosen(ball.firmness, miss * miss)
+    // say which, so doubt all three. Whatever damaged this ball, such as heat, may have reached the
+    // others, so doubt those too. Then only a fresh comparison can put the blame on the station.
+    @last_surprise = reading.id
+    @doubt(station, miss * miss)
+    for each_ball in @balls.values() { @known.loosen(each_ball.firmness, miss * miss) }
     noise += miss * miss
 
     // The fault may also be with the ball's last station, if it couldn't have shown at the time.
     if ball.last is some(last) and not is_surprise(miss, last.expected_variance) {
-      @known.loosen(@bias_of(last.station), miss * miss)
+      @doubt(last.station, miss * miss)
     }
   }
 
@@ -110,6 +115,13 @@ fn Fit.add(edit self, reading: Reading) {
     ..ball,
     last: LastReading { station, compression, expected_variance },
   }
+}
+
+// If the master is in doubt, so is each station by itself. Otherwise the first to be compared with
+// the master would decide for all the rest, even if it had changed too.
+fn Fit.doubt(edit self, station: Str, variance: F64) {
+  doubted = if station == @master { @biases.values() } else { [@bias_of(station)] }
+  for bias in doubted { @known.loosen(bias, variance) }
 }
 
 fn is_surprise(miss: F64, variance: F64) -> Bool { miss.abs() > surprising * variance.sqrt() }
@@ -134,13 +146,13 @@ pub fn Fit.after_visits(self, number: Int, stations: [Text]) -> Fit {
 }
 
 // What to add to the station's readings to get the master's.
-pub fn Fit.offset(self, master: Str, station: Str) -> Estimate {
-  @known.difference(@bias_of(master), @bias_of(station))
+pub fn Fit.offset(self, station: Str) -> Estimate {
+  @known.difference(@bias_of(@master), @bias_of(station))
 }
 
 // What the master would make of the ball, as it was at its last reading.
-pub fn Fit.firmness(self, master: Str, ball: Int) -> Estimate {
-  @known.sum(@bias_of(master), @tracked(ball).firmness)
+pub fn Fit.firmness(self, ball: Int) -> Estimate {
+  @known.sum(@bias_of(@master), @tracked(ball).firmness)
 }
 
 // How much each compression changes the ball's firmness.

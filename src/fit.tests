@@ -3,10 +3,10 @@ import ./bench { Bench }
 import ./reading { Firmness }
 
 fn fit_of(bench: Bench) -> Fit {
-  Fit(bench.biases.keys(), bench.balls.keys(), bench.readings, Policy {}, bench.now)
+  Fit("alpha", bench.biases.keys(), bench.balls.keys(), bench.readings, Policy {}, bench.now)
 }
 
-fn offset_of(bench: Bench, station: Str) -> Estimate { fit_of(bench).offset("alpha", station) }
+fn offset_of(bench: Bench, station: Str) -> Estimate { fit_of(bench).offset(station) }
 
 // It's within `margin` of the truth, and the fit is sure of it to within a point.
 fn is_settled_at(found: Estimate, truth: F64, margin: F64) -> Bool {
@@ -40,7 +40,7 @@ test "a ball's wear isn't blamed on the station that measures it later" {
   // The averages of the two stations' readings are 2 points apart.
   expect is_settled_at(offset_of(bench, "beta"), 0.0, 0.05)
   expect (fit_of(bench).wear_rate(1).mean + 0.05).abs() < 0.005
-  expect is_settled_at(fit_of(bench).firmness("alpha", 1), 76.05, 0.05)
+  expect is_settled_at(fit_of(bench).firmness(1), 76.05, 0.05)
 }
 
 test "a station's drift isn't blamed on the balls, even if it's the master's" {
@@ -58,7 +58,7 @@ test "a station's drift isn't blamed on the balls, even if it's the master's" {
   for ball in 1..=4 { expect fit_of(bench).wear_rate(ball).mean.abs() < 0.025 }
 }
 
-test "a surprise puts a station in doubt, until another ball shows what happened" {
+test "a surprise puts a station in doubt, until a fresh comparison shows what happened" {
   var bench = well_known()
   match each("knocked", "damaged", "fluke") {
     "knocked" => {
@@ -80,8 +80,26 @@ test "a surprise puts a station in doubt, until another ball shows what happened
 
   expect offset_of(bench, "beta").variance > 4.0
   expect is_settled_at(offset_of(bench, "gamma"), 0.0, 0.05)
-  _ = bench.measure("beta", 2)
+  bench.pass_round(each(1, 2), ["beta", "alpha"])
   expect is_settled_at(offset_of(bench, "beta"), -bench.bias("beta"), 0.05)
+}
+
+test "damage to every ball isn't blamed on the station that meets it first" {
+  var bench = well_known()
+  for ball in 1..=4 { bench.ball(ball).firmness -= 5.0 }
+  for ball in 1..=4 { _ = bench.measure("beta", ball) }
+  expect offset_of(bench, "beta").variance > 1.0
+  for ball in 1..=4 { _ = bench.measure("alpha", ball) }
+  expect is_settled_at(offset_of(bench, "beta"), 0.0, 0.05)
+}
+
+test "when the master is in doubt, one station's comparison doesn't decide for another" {
+  var bench = well_known()
+  bench.ball(1).firmness -= 5.0
+  bench.knock("beta", -5.0)
+  bench.pass_round(1, ["alpha", "alpha", "beta"])
+  expect is_settled_at(offset_of(bench, "beta"), 5.0, 0.05)
+  expect offset_of(bench, "gamma").variance > 4.0
 }
 
 test "a surprise on a new ball puts its first station in doubt too" {
@@ -126,8 +144,8 @@ test "no readings or figures can make the fit blow up" (drawn: List<Wild>, polic
     readings.push(Reading { id, station: "{station}", ball, compression, firmness, taken_at })
   }
 
-  fit = Fit(["1", "2", "3"], [1, 2, 3], readings, policy, taken_at)
-  for found in [fit.offset("1", "2"), fit.firmness("1", 3), fit.wear_rate(2)] {
+  fit = Fit("1", ["1", "2", "3"], [1, 2, 3], readings, policy, taken_at)
+  for found in [fit.offset("2"), fit.firmness(3), fit.wear_rate(2)] {
     expect found.mean.abs() < 1e12 and found.variance < 1e24
   }
 }

@@ -1,9 +1,13 @@
-// Tests of the whole server. They find each route by themselves, including any that's added later.
+// Tests of the whole server.
+import random
 import server/access_test { Customer }
 import server/request_search
-import server/scenarios
-import ./scenes { add_ball, add_member, add_station, ask, carry, choose_master, hire, logged_in }
-import ./scenes { measure, report_result, with_server }
+import server/scenarios { Reply, TestClient, wait }
+import ./bench { Bench, TrueBall }
+import ./scenes {
+  Lab, add_ball, add_member, add_station, ask, carry, choose_master, hire, logged_in,
+}
+import ./scenes { measure, report_result, with_lab, with_server }
 
 with scenarios
 
@@ -13,7 +17,10 @@ fn set_up(name: Str) -> Customer {
   manager = hire(admin, "{name}-manager", "manager")
   technician = hire(manager, "{name}-technician", "technician")
   researcher = hire(manager, "{name}-researcher", "researcher")
-  _ = add_member(manager, "{name}-spare", "researcher")
+  _ = [
+    add_member(manager, "{name}-spare", "researcher"),
+    add_member(admin, "{name}-admin", "admin"),
+  ]
   (master, station) = (add_station(manager, "{name}-master"), add_station(manager, "{name}-bay"))
   _ = choose_master(manager, "{name}-master")
 
@@ -44,4 +51,77 @@ test "each role is kept to its own routes" {
 // a panic or gets a 500.
 test "no sequence of requests breaks a rule" (seed: request_search.Seed) {
   request_search.run(with_server, seed, set_up)
+}
+
+fn stations_of(lab: Lab) -> List<TestClient> { [lab.alpha, lab.beta, lab.gamma] }
+
+// The technician makes the trips that are listed, and each station measures what it's told to.
+fn do_as_directed(lab: Lab, edit bench: Bench) {
+  listed = lab.admin.get("/moves")
+  for i in 0..listed.int_at("moves.size") {
+    carry(lab.admin, listed.int_at("moves.{i}.ball"), listed.text_at("moves.{i}.to"))
+  }
+
+  for station in stations_of(lab) {
+    var reply = station.post("/check-ins", `{}`)
+    while reply.text_at("next.action") == "measure" {
+      ball = reply.int_at("next.ball")
+      reply = measure(station, ball, bench.measure(station.name, ball))
+    }
+  }
+}
+
+// What the server isn't told: how far the result's station really was from the master.
+data TrueResult { id: Int, station: Text, day: Int, offset: F64 }
+
+// Every station wanders and every ball wears. Beta is knocked out on day 10 and repaired on day 17,
+// and all of the balls are left in the sun on day 21.
+fn run_four_weeks(lab: Lab, edit bench: Bench) -> List<TrueResult> {
+  var truths = List<TrueResult>()
+  for day in 0..28 {
+    if day == 10 { bench.knock("beta", 6.0) }
+    if day == 17 { bench.knock("beta", -6.0) }
+    if day == 21 {
+      for ball in bench.balls.keys() { bench.ball(ball).firmness -= 1.0 + 2.0 * F64(ball) }
+    }
+
+    for station in stations_of(lab) {
+      bench.knock(station.name, 0.05 * bench.rng.normal())
+      id = report_result(station, "day {day}", 85).int_at("id")
+      offset = bench.bias("alpha") - bench.bias(station.name)
+      truths.push(TrueResult { id, station: station.name, day, offset })
+    }
+
+    for _ in 0..6 {
+      do_as_directed(lab, edit bench)
+      wait(4h)
+    }
+  }
+
+  truths
+}
+
+test "a lab that does as it's directed for four weeks catches a fault, and blames nothing else" {
+  seed = each(0..4)
+  with_lab(lab => {
+    var bench = Bench { ..Bench(), scatter: 0.3, rng: random.new(u64(seed)) }
+    for ball in 1..=4 { bench.ball(ball).wear_rate = -0.02 * F64(ball) }
+    for truth in run_four_weeks(lab, edit bench) {
+      shown = lab.admin.get("/results/{truth.id}")
+      is_flagged = shown.json_at("out_of_agreement") == "true"
+      if truth.offset.abs() > 2.0 { expect is_flagged }
+
+      // A spell reaches out to the checks on either side, which are up to five days apart.
+      if truth.station != "beta" or not (5 <= truth.day <= 22) { expect not is_flagged }
+
+      if truth.day > 0 { expect shown.text_at("standing") != "unlinked" }
+      if shown.text_at("standing") == "in_agreement" and not is_flagged {
+        corrected = shown.json_at("corrected.firmness").to_float() else panic("it's a number")
+        expect (corrected - (85.0 + truth.offset)).abs() < 1.0
+      }
+    }
+
+    // That's less than one compression a day for each station.
+    expect bench.readings.size < 3 * 28
+  })
 }

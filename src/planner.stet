@@ -60,18 +60,30 @@ fn routes(ball: Ball, station: Str, master: Str) -> List<List<Text>> {
 
 // Returns none if the plan isn't worth its compressions.
 fn rank_of(survey: Survey, station: Str, plan: Plan, ball: Ball) -> Rank? {
+  if not involves_station(survey, station, plan) { return none }
+
   // A plan should leave the station alone for at least as long as the notice for the next one.
   enough = notice(survey.policy) * 2
   is_linked_enough = survey.time_linked(station) >= enough
   if not is_linked_enough and time_linked_by(survey, station, plan) < enough { return none }
 
-  before = survey.fit.offset(survey.master, station).variance
-  variance = survey.fit.after_visits(plan.ball, plan.stops).offset(survey.master, station).variance
+  before = survey.fit.offset(station).variance
+  variance = survey.fit.after_visits(plan.ball, plan.stops).offset(station).variance
   falls_short = correction.settled_for(variance, survey.policy) < enough
   if falls_short and is_linked_enough and variance > before * (1.0 - least_gain) { return none }
 
   trips = plan.stops.size - if ball.is_at(plan.stops[0]) { 1 } else { 0 }
   Rank { falls_short, stops: plan.stops.size, trips, variance }
+}
+
+// The master alone can narrow an offset a little, but it wouldn't notice that the station had been
+// knocked. So the station has to measure the ball too, unless it has only just done so.
+fn involves_station(survey: Survey, station: Str, plan: Plan) -> Bool {
+  plan.stops.has(station) or survey.recent.any(reading => {
+    reading.station == station
+      and reading.ball == plan.ball
+      and survey.now - reading.taken_at < notice(survey.policy)
+  })
 }
 
 // How long the chain that this plan would give the station would stay recent.

@@ -60,6 +60,13 @@ test "a well linked station can stand in for the master" {
   expect plan_in(state, "gamma", bench.now) == Plan { ball: 2, stops: ["gamma"] }
 }
 
+test "a station isn't vouched for without measuring anything itself" {
+  var bench = Bench()
+  bench.pass_round(1, ["beta", "alpha"])
+  bench.now += 60h
+  expect plan_for(bench, "beta")?.stops.has("beta") == true
+}
+
 test "a reading that's about to lapse isn't built on" {
   var bench = Bench()
   for _ in 0..9 { bench.pass_round(2, ["alpha"]) }
@@ -67,12 +74,12 @@ test "a reading that's about to lapse isn't built on" {
   expect plan_for(bench, "beta")?.stops.size == 2
 }
 
-test "a surprise is followed up with another ball" {
+test "a surprise is followed up with a fresh comparison" {
   var bench = Bench()
   for ball in [1, 2, 1, 2] { bench.pass_round(ball, ["beta", "alpha"]) }
   bench.knock("beta", 6.0)
   bench.pass_round(1, ["beta"])
-  expect plan_for(bench, "beta") == Plan { ball: 2, stops: ["beta"] }
+  expect plan_for(bench, "beta") == Plan { ball: 2, stops: ["alpha", "beta"] }
 }
 
 test "a surprise that may be the master's fault goes to the master too" {

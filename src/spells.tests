@@ -65,3 +65,15 @@ test "a reading of a ball that nobody else has measured isn't a good check" {
     expect flagged(lab) == ["unnoticed"]
   })
 }
+
+test "nor is a reading of a ball that another station's surprise has put in doubt" {
+  with_lab(lab => {
+    check_beta(lab, 0)
+    _ = measure(lab.gamma, 1, 90)
+    _ = report_result(lab.beta, "unnoticed", 85)
+    _ = measure(lab.gamma, 1, 99)
+    expect measure(lab.beta, 2, 96).text_at("station.standing") == "in_agreement"
+    for _ in 0..2 { check_beta(lab, 6) }
+    expect flagged(lab) == ["unnoticed"]
+  })
+}

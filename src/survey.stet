@@ -34,7 +34,14 @@ pub fn take_survey(state: State, now: Moment) -> Survey? {
     now,
     chains: chain.find_chains(master, latest, window),
     recent: latest.filter(reading => window.has(reading)),
-    fit: Fit(stations, balls, readings_to_fit(state, balls, latest, now), state.policy, now),
+    fit: Fit(
+      master,
+      stations,
+      balls,
+      readings_to_fit(state, balls, latest, now),
+      state.policy,
+      now,
+    ),
   }
 }
 
@@ -80,11 +87,12 @@ pub fn Survey.time_linked(self, station: Str) -> Duration {
 }
 
 // Returns the id of the station's latest reading of a ball that another linked station has measured
-// too, or 0. Other readings can't show whether it agrees.
+// too, with no surprise since, or 0. Other readings can't show whether it agrees.
 fn Survey.latest_check(self, station: Str) -> Int {
-  by_others = @recent.filter(reading => reading.station != station and @chains.has(reading.station))
+  trusted = @recent.filter(reading => reading.id > @fit.last_surprise)
+  by_others = trusted.filter(reading => reading.station != station and @chains.has(reading.station))
   shared_balls = Set.of(by_others.map(reading => reading.ball))
-  checks = @recent.filter(reading => reading.station == station and shared_balls.has(reading.ball))
+  checks = trusted.filter(reading => reading.station == station and shared_balls.has(reading.ball))
   checks.map(reading => reading.id).max() else 0
 }
 
@@ -101,7 +109,7 @@ pub fn recalibrate(edit state: State, now: Moment) {
 // Returns the correction's id, or none if the station has no chain.
 fn issue_correction(edit state: State, survey: Survey, name: Str) -> Int? {
   chain = try survey.chains.get(name)
-  offset = survey.fit.offset(survey.master, name)
+  offset = survey.fit.offset(name)
   correction = Correction(name, survey.master, chain, offset, survey.policy, survey.now)
   id = state.corrections.size() + 1
   spells.note_standing(

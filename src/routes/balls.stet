@@ -90,7 +90,7 @@ fn wear_of(found: Survey, ball: Int) -> Wear? {
   rate = found.fit.wear_rate(ball)
   Wear {
     ball,
-    firmness: gaussian.rounded(found.fit.firmness(found.master, ball).mean),
+    firmness: gaussian.rounded(found.fit.firmness(ball).mean),
     per_compression: gaussian.rounded(rate.mean),
     uncertainty: gaussian.rounded(rate.uncertainty()),
   }
