@@ -1,0 +1,99 @@
+// Runs the built server with the largest lab that it allows: 32 stations, which have all measured
+// 64 balls in service and 32 retired ones. Then it kills the server, to see that the data is saved.
+import exec
+import json { Json }
+import settings
+import web
+
+const stations = 32
+const retired_balls = 32
+const balls = 96
+
+// About as many as fit in a request.
+const most_readings = 2400
+
+data SentReading is Json { ball: Int, firmness: Int }
+
+fn start() -> exec.Child {
+  program = settings.program("PROGRAM") else panic("PROGRAM isn't set")
+  options = exec.Start {
+    output: :pipe,
+    error: :inherit,
+    env: [
+      exec.Variable { name: "ADMIN_NAME", value: "admin" },
+      exec.Variable { name: "ADMIN_PASSWORD", value: "a long password" },
+    ],
+    overrides: exec.any_environment(),
+  }
+
+  :started(server) = exec.start(program, options) else panic("the server didn't start")
+  if Exec.stream(server, :output)?.next() is none { panic("the server didn't start") }
+  server
+}
+
+fn client(token: Str) -> web.Client {
+  url = settings.url("URL") else panic("URL isn't set")
+  web.Client { site: web.site(url), auth: web.bearer_from_secret(copy token, url) }
+}
+
+fn send(api: web.Client, method: Str, path: Url, body: Str) -> json.Doc {
+  started = Clock.monotonic()
+  request = web.Request { method, body: :bytes("application/json", body) }
+  reply = json.parse(api.request(path, request).body)
+  if Clock.monotonic() - started > 100ms {
+    Console.print("{method} of {body.size} bytes: {Clock.monotonic() - started}")
+  }
+
+  reply
+}
+
+fn fetch(api: web.Client, path: Url) -> json.Doc { json.parse(api.get(path).body) }
+
+// Station n reads n points too high, and ball n's firmness is n.
+fn check_in(station: web.Client, number: Int, measured: [Int]) -> json.Doc {
+  readings = measured.map(ball => SentReading { ball, firmness: ball + number })
+  send(station, "POST", "/check-ins", json.object().put("readings", readings).finish())
+}
+
+fn main() {
+  var server = start()
+  url = settings.url("URL") else panic("URL isn't set")
+  login = `{"name":"admin","password":"a long password"}`
+  admin =
+    client(send(web.Client { site: web.site(url) }, "POST", "/login", login).at("token").text())
+
+  var keys = List<Text>()
+  for number in 0..stations {
+    added = send(admin, "POST", "/stations", json.object().put("name", "bay-{number}").finish())
+    keys.push(added.at("key").text())
+  }
+
+  _ = send(admin, "PUT", "/master", `{"station":"bay-0"}`)
+  for (first, last, limit) in [(1, retired_balls, stations), (retired_balls + 1, balls, 100_000)] {
+    numbers = List.filled_by(last - first + 1, i => first + i)
+    for ball in numbers {
+      _ = send(
+        admin,
+        "POST",
+        "/balls",
+        json.object().put("number", ball).put("compression_limit", limit).finish(),
+      )
+    }
+
+    for number, key in keys { _ = check_in(client(key), number, numbers) }
+  }
+
+  // With a tolerance that can't be met, a check-in has to plan a comparison as well.
+  _ = send(admin, "PATCH", "/policy", `{"tolerance":0.01}`)
+  last_bay = client(keys[stations - 1])
+  _ = check_in(last_bay, stations - 1, List.filled_by(most_readings, i => balls - i % 64))
+  result = send(last_bay, "POST", "/results", `{"sample":"lot 1","firmness":131}`)
+  if result.at("corrected").at("firmness").float() != 100.0 { panic("the correction is wrong") }
+
+  _ = exec.stop(server, :kill, 0s)
+  server = start()
+  if fetch(admin, "/results/1").at("raw").float() != 131.0 { panic("the result is lost") }
+  if fetch(admin, "/wear").at("balls").items().count() != 64 { panic("a ball's wear is missing") }
+  for name in ["stations", "moves", "balls", "readings", "results"] { _ = fetch(admin, "/{name}") }
+  if exec.stop(server, :term, 10s) is not :exited(0) { panic("the server didn't stop cleanly") }
+}
