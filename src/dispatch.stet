@@ -6,14 +6,15 @@ import json { Json }
 import ./ball { Assignment, Ball, Need }
 import ./planner
 import ./state { State }
-import ./survey
+import ./survey { Survey }
 
 pub fn need_of(state: State, station: Str, now: Moment) -> Need? {
   planner.need_of(state.correction_for(station, now).map(((_, correction)) => correction), now)
 }
 
 // Ends the assignments that are no longer needed, and makes one for this station if it needs one.
-pub fn assign(edit state: State, station: Str, now: Moment) {
+// A survey is slow, so pass any that this change has just taken.
+pub fn assign(edit state: State, station: Str, take surveyed: Survey?, now: Moment) {
   for (number, ball) in state.balls_in_service() {
     assignment = ball.assignment else continue
     if ball.open_assignment(now) is none or need_of(state, assignment.station, now) is none {
@@ -26,7 +27,8 @@ pub fn assign(edit state: State, station: Str, now: Moment) {
   if balls.any(((_, ball)) => ball.assignment is some(open) and open.station == station) { return }
 
   free = balls.filter(((_, ball)) => ball.assignment is none)
-  plan = planner.choose(survey.take_survey(state, now) else return, station, free) else return
+  current = (surveyed else survey.take_survey(state, now)) else return
+  plan = planner.choose(current, station, free) else return
   lapses_at = now + state.policy.window_length()
   _ = state.balls.update(plan.ball, ball => {
     ball.assignment = Assignment { station, need, stops: plan.stops, lapses_at }

@@ -1,9 +1,13 @@
 // What's known about some numbers that can't be observed directly: a mean for each, and how their
 // errors go together. These are the steps of a Kalman filter.
 
-// `covariance` is a symmetric matrix, stored by rows.
+// `covariance` is a symmetric matrix, so only its lower triangle is stored, by rows.
 pub type Gaussian { means: List<F64>, covariance: List<F64> }
-  where covariance.size == means.size * means.size
+
+fn cell(i: Int, j: Int) -> Int {
+  (row, column) = (max(i, j), min(i, j))
+  row * (row + 1) / 2 + column
+}
 
 pub data Estimate { mean: F64, variance: F64 }
 
@@ -16,13 +20,12 @@ pub fn rounded<D: Decimal>(number: F64) -> D {
 
 // Starts from independent guesses.
 pub fn Gaussian.new(guesses: [Estimate]) -> Gaussian {
-  size = guesses.size
-  var covariance = List.filled(size * size, 0.0)
-  for i, guess in guesses { covariance[i * size + i] = guess.variance }
+  var covariance = List.filled(cell(guesses.size, 0), 0.0)
+  for i, guess in guesses { covariance[cell(i, i)] = guess.variance }
   Gaussian { means: guesses.map(guess => guess.mean), covariance }
 }
 
-fn Gaussian.at(self, i: Int, j: Int) -> F64 { @covariance[i * @means.size + j] }
+fn Gaussian.at(self, i: Int, j: Int) -> F64 { @covariance[cell(i, j)] }
 
 pub fn Gaussian.single(self, i: Int) -> Estimate { estimate(@means[i], @at(i, i)) }
 
@@ -40,30 +43,29 @@ fn estimate(mean: F64, variance: F64) -> Estimate {
 }
 
 // Number i has changed by an unknown amount, which has this variance.
-pub fn Gaussian.loosen(edit self, i: Int, variance: F64) {
-  @covariance[i * @means.size + i] += variance
-}
+pub fn Gaussian.loosen(edit self, i: Int, variance: F64) { @covariance[cell(i, i)] += variance }
 
 // Number i has grown by `times` as much as number j.
 pub fn Gaussian.add_multiple(edit self, i: Int, times: F64, j: Int) {
-  size = @means.size
+  require i != j
+
+  variance = @at(i, i) + 2.0 * times * @at(i, j) + times * times * @at(j, j)
   @means[i] += times * @means[j]
-  for k in 0..size { @covariance[i * size + k] += times * @at(j, k) }
-  for k in 0..size { @covariance[k * size + i] += times * @at(k, j) }
+  for k in 0..@means.size {
+    if k != i { @covariance[cell(i, k)] += times * @at(j, k) }
+  }
+
+  @covariance[cell(i, i)] = variance
 }
 
 // The sum of numbers i and j was measured, with an error that has the variance `noise`.
 pub fn Gaussian.observe_sum(edit self, i: Int, j: Int, measured: F64, noise: F64) {
-  size = @means.size
   expected = @sum(i, j)
   spread = (expected.variance + noise).sqrt()
-
-  // Dividing each factor by the spread, and not their product by its square, keeps the matrix
-  // exactly symmetric.
-  gains = List.filled_by(size, k => (@at(i, k) + @at(j, k)) / spread)
+  gains = List.filled_by(@means.size, k => (@at(i, k) + @at(j, k)) / spread)
   for row, gain in gains {
     @means[row] += gain * (measured - expected.mean) / spread
-    subtract_multiple(edit @covariance[row * size..(row + 1) * size], gain, gains)
+    subtract_multiple(edit @covariance[cell(row, 0)..cell(row + 1, 0)], gain, gains[..row + 1])
   }
 }
 

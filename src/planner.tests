@@ -24,7 +24,7 @@ fn plan_for(bench: Bench, station: Str) -> Plan? { plan_in(state_of(bench), stat
 fn need_after(bench: Bench, station: Str, later: Duration, policy: Policy = Policy {}) -> Need? {
   var state = state_of(bench)
   state.policy = policy
-  survey.recalibrate(edit state, bench.now)
+  _ = survey.recalibrate(edit state, bench.now)
   need_of(state.correction_for(station, bench.now + later).map(found => found.1), bench.now + later)
 }
 

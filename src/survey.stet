@@ -97,13 +97,15 @@ fn Survey.latest_check(self, station: Str) -> Int {
 }
 
 // Gives every station that has a chain a new correction, and takes away the others'. Call it in
-// any change to the readings, the master or the policy.
-pub fn recalibrate(edit state: State, now: Moment) {
-  survey = take_survey(state, now) else return
+// any change to the readings, the master or the policy. Returns the survey that it took.
+pub fn recalibrate(edit state: State, now: Moment) -> Survey? {
+  survey = try take_survey(state, now)
   for name in state.stations.all().keys() {
     id = issue_correction(edit state, survey, name)
     _ = state.stations.update(name, station => { station.correction = id })
   }
+
+  survey
 }
 
 // Returns the correction's id, or none if the station has no chain.

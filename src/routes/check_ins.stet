@@ -27,8 +27,8 @@ fn check_in(station: StationCaller, request: Request, sent: CheckIn) -> Response
   database.write(request, station.caller, (state, tx) => {
     var readings = List<Reading>()
     for new in sent.readings { readings.push(record(edit state, station.name, new, tx.now)) }
-    if not readings.is_empty() { survey.recalibrate(edit state, tx.now) }
-    dispatch.assign(edit state, station.name, tx.now)
+    surveyed = if readings.is_empty() { none } else { survey.recalibrate(edit state, tx.now) }
+    dispatch.assign(edit state, station.name, surveyed, tx.now)
     next = dispatch.next_for(state, station.name, tx.now)
     http.json_of(200, CheckedIn {
       readings,

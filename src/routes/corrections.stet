@@ -74,7 +74,7 @@ fn change_policy(caller: Manager, request: Request, change: PolicyChange) -> Res
       typical_wear: change.typical_wear else state.policy.typical_wear,
     }
 
-    survey.recalibrate(edit state, tx.now)
+    _ = survey.recalibrate(edit state, tx.now)
     http.json_of(200, state.policy)
   })
 }

@@ -105,7 +105,7 @@ fn set_master(caller: Manager, request: Request, new: NewMaster) -> Response {
     }
 
     state.master = new.station
-    survey.recalibrate(edit state, tx.now)
+    _ = survey.recalibrate(edit state, tx.now)
     http.json_of(200, view(state, new.station, tx.now))
   })
 }
