@@ -49,6 +49,11 @@ pub fn find_chains(master: Str, readings: [Reading], window: Window) -> Map<Text
   var chains = Map<Text, Chain>()
   chains[master] = Chain {}
   loop {
+    invariant chains.has(master)
+    invariant every station, chain in chains {
+      chain.connects(master, station) and chain.is_recent(window)
+    }
+
     link = next_link(chains, comparisons, window.now) else return chains
     base = chains.get(link.near.station) else panic("a link starts at a station that has a chain")
     chains[link.far.station] = Chain { links: base.links + [link] }
@@ -58,6 +63,8 @@ pub fn find_chains(master: Str, readings: [Reading], window: Window) -> Map<Text
 // As in Dijkstra's algorithm, picks the comparison that gives a new station the best chain: the one
 // whose oldest reading is newest, and then the shortest.
 fn next_link(chains: Map<Text, Chain>, comparisons: [Comparison], now: Moment) -> Comparison? {
+  claim if result is some(link) { comparisons.has(link) }
+
   var best: Comparison? = none, best_rank = (now, 0)
   for link in comparisons {
     if chains.has(link.far.station) { continue }
@@ -71,20 +78,31 @@ fn next_link(chains: Map<Text, Chain>, comparisons: [Comparison], now: Moment) -
 
 // Returns the newest recent comparison of each pair of stations, in both directions.
 fn newest_comparisons(readings: [Reading], window: Window) -> List<Comparison> {
+  claim every link in result { is_sound(link, window) }
+
   var newest = Map<(Text, Text), Comparison>()
-  for _, of_ball in readings
-      .filter(reading => window.has(reading))
-      .group_by(reading => reading.ball) {
+  by_ball = readings.filter(reading => window.has(reading)).group_by(reading => reading.ball)
+  for _, of_ball in by_ball {
+    invariant every _, link in newest { is_sound(link, window) }
+
     for near in of_ball {
+      invariant every _, link in newest { is_sound(link, window) }
+
       for far in of_ball {
+        invariant every _, link in newest { is_sound(link, window) }
+
         if near.station == far.station { continue }
-        link = Comparison { near, far }
+        candidate = Comparison { near, far }
         pair = (near.station, far.station)
-        if newest.get(pair) is some(known) and known.oldest() >= link.oldest() { continue }
-        newest[pair] = link
+        if newest.get(pair) is some(known) and known.oldest() >= candidate.oldest() { continue }
+        newest[pair] = candidate
       }
     }
   }
 
   newest.values()
+}
+
+spec fn is_sound(link: Comparison, window: Window) -> Bool {
+  link.near.ball == link.far.ball and window.has(link.near) and window.has(link.far)
 }

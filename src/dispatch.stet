@@ -3,7 +3,7 @@
 // A comparison is only planned for a station when it asks, so that one that's switched off doesn't
 // tie up a ball.
 import json { Json }
-import ./ball { Assignment, Ball, Need }
+import ./ball { Assignment, BallNumber, Need }
 import ./planner
 import ./state { State }
 import ./survey { Survey }
@@ -12,13 +12,30 @@ pub fn need_of(state: State, station: Str, now: Moment) -> Need? {
   planner.need_of(state.correction_for(station, now).map(((_, correction)) => correction), now)
 }
 
+// Assigning balls doesn't add, remove, compress or retire any.
+spec fn has_same_wear(after: State, before: State) -> Bool {
+  every number: BallNumber {
+    match (before.balls.row(number), after.balls.row(number)) {
+      (some(was), some(ball)) => ball.compression_limit == was.compression_limit
+        and ball.compressions == was.compressions
+        and ball.retired_at == was.retired_at
+      (none, none) => true
+      else => false
+    }
+  }
+}
+
 // Ends the assignments that are no longer needed, and makes one for this station if it needs one.
 // A survey is slow, so pass any that this change has just taken.
 pub fn assign(edit state: State, station: Str, take surveyed: Survey?, now: Moment) {
+  claim has_same_wear(state, old state)
+
   for (number, ball) in state.balls_in_service() {
+    invariant has_same_wear(state, old state)
+
     assignment = ball.assignment else continue
     if ball.open_assignment(now) is none or need_of(state, assignment.station, now) is none {
-      state.balls.put(number, Ball { ..ball, assignment: none })
+      end_assignment(edit state, number)
     }
   }
 
@@ -37,12 +54,20 @@ pub fn assign(edit state: State, station: Str, take surveyed: Survey?, now: Mome
 
 // Ends the assignments that are for this station or stop at it.
 pub fn withdraw(edit state: State, station: Str) {
+  claim has_same_wear(state, old state)
+
   for (number, ball) in state.balls_in_service() {
+    invariant has_same_wear(state, old state)
+
     assignment = ball.assignment else continue
     if assignment.station == station or assignment.stops.has(station) {
-      state.balls.put(number, Ball { ..ball, assignment: none })
+      end_assignment(edit state, number)
     }
   }
+}
+
+fn end_assignment(edit state: State, number: BallNumber) {
+  _ = state.balls.update(number, ball => { ball.assignment = none })
 }
 
 pub data OfBall { ball: Int }

@@ -27,6 +27,11 @@ pub fn record(
   raw: Firmness,
   now: Moment,
 ) -> (Int, Result) {
+  // What's saved is just what the station sent, and it's corrected whenever it can be.
+  claim state.results.row(result.0) == result.1
+  claim result.1.station == station and result.1.raw == raw and result.1.taken_at == now
+  claim (result.1.corrected is none) == ((old state).correction_for(station, now) is none)
+
   var taken = Result {
     station,
     sample,

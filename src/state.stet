@@ -62,15 +62,18 @@ pub State is saved_state.Stored {
   fn rules(before: State, after: State, edit tx: Tx) {
     State { master, policy, stations, balls, readings, corrections, results, spells } = after
 
-    keeps_stations = stations.all_changes(before.stations, (_, _, later) => later is not none)
-    tx.guard_rule("a station stays on record", keeps_stations)
+    stations_stay = stations.all_changes(before.stations, (_, _, later) => later is not none)
+    kept_stations_stay = tx.keeps_rule("a station stays on record", stations_stay)
+    proved require kept_stations_stay
 
-    keeps_limit = balls.all_changes(before.balls, (_, earlier, later) => {
+    limits_stay = balls.all_changes(before.balls, (_, earlier, later) => {
       was = earlier else return true
       later is some(ball) and ball.compression_limit == was.compression_limit
     })
 
-    tx.guard_rule("a ball stays on record, with the limit that it was given", keeps_limit)
+    kept_limits_stay =
+      tx.keeps_rule("a ball stays on record, with the limit that it was given", limits_stay)
+    proved require kept_limits_stay
 
     stays_retired = balls.all_changes(before.balls, (_, earlier, later) => {
       was = earlier else return true
@@ -78,7 +81,9 @@ pub State is saved_state.Stored {
         or later is some(ball) and ball.is_retired() and ball.compressions == was.compressions
     })
 
-    tx.guard_rule("a retired ball stays retired, and is never compressed again", stays_retired)
+    kept_stays_retired =
+      tx.keeps_rule("a retired ball stays retired, and is never compressed again", stays_retired)
+    proved require kept_stays_retired
 
     counts_compressions = readings.totals_match(
       before.readings,
@@ -89,13 +94,18 @@ pub State is saved_state.Stored {
       total: ball => ball.compressions,
     )
 
+    // `record_all` is proved to keep this, but the proof doesn't carry over to `totals_match`.
     tx.guard_rule("each reading counts as one compression of its ball", counts_compressions)
 
     readings_are_fixed = readings.all_old_rows(before.readings, _ => false)
-    tx.guard_rule("a reading is never altered or removed", readings_are_fixed)
+    kept_readings_are_fixed =
+      tx.keeps_rule("a reading is never altered or removed", readings_are_fixed)
+    proved require kept_readings_are_fixed
 
     corrections_are_fixed = corrections.all_old_rows(before.corrections, _ => false)
-    tx.guard_rule("a correction is never altered or removed", corrections_are_fixed)
+    kept_corrections_are_fixed =
+      tx.keeps_rule("a correction is never altered or removed", corrections_are_fixed)
+    proved require kept_corrections_are_fixed
 
     window = Window { now: tx.now, length: policy.window_length() }
     is_linked = corrections.all_changes(before.corrections, (_, _, later) => {
@@ -106,7 +116,9 @@ pub State is saved_state.Stored {
         and correction.chain.is_recent(window)
     })
 
-    tx.guard_rule("a correction needs a chain of recent comparisons to the master", is_linked)
+    kept_is_linked =
+      tx.keeps_rule("a correction needs a chain of recent comparisons to the master", is_linked)
+    proved require kept_is_linked
 
     chains_are_real = corrections.all_new_values(
       before.corrections,
@@ -121,7 +133,9 @@ pub State is saved_state.Stored {
     tx.guard_rule("a chain is made of stored readings", chains_are_real)
 
     results_are_fixed = results.all_old_rows(before.results, _ => false)
-    tx.guard_rule("a result is never altered or removed", results_are_fixed)
+    kept_results_are_fixed =
+      tx.keeps_rule("a result is never altered or removed", results_are_fixed)
+    proved require kept_results_are_fixed
 
     names_its_correction = results.all_changes(before.results, (_, _, later) => {
       taken = later else return true
@@ -132,12 +146,14 @@ pub State is saved_state.Stored {
         and corrected.firmness == taken.raw + correction.offset
     })
 
-    tx.guard_rule(
+    kept_names_its_correction = tx.keeps_rule(
       "a corrected result names its station's correction, which is in force",
       names_its_correction,
     )
+    proved require kept_names_its_correction
 
-    keeps_spells = spells.all_changes(before.spells, (_, _, later) => later is not none)
-    tx.guard_rule("a spell out of agreement stays on record", keeps_spells)
+    spells_stay = spells.all_changes(before.spells, (_, _, later) => later is not none)
+    kept_spells_stay = tx.keeps_rule("a spell out of agreement stays on record", spells_stay)
+    proved require kept_spells_stay
   }
 }

@@ -25,8 +25,7 @@ data CheckedIn is Json { readings: List<Reading>, station: StationView, next: In
 // If any reading is refused, none is saved.
 fn check_in(station: StationCaller, request: Request, sent: CheckIn) -> Response {
   database.write(request, station.caller, (state, tx) => {
-    var readings = List<Reading>()
-    for new in sent.readings { readings.push(record(edit state, station.name, new, tx.now)) }
+    readings = record_all(edit state, station.name, sent.readings, tx.now)
     surveyed = if readings.is_empty() { none } else { survey.recalibrate(edit state, tx.now) }
     dispatch.assign(edit state, station.name, surveyed, tx.now)
     next = dispatch.next_for(state, station.name, tx.now)
@@ -38,7 +37,46 @@ fn check_in(station: StationCaller, request: Request, sent: CheckIn) -> Response
   })
 }
 
+spec fn readings_of(state: State, number: Int) -> Int {
+  state.readings.sum(reading => if reading.ball == number { 1 } else { 0 })
+}
+
+// Each ball's count has gone up by its new readings, of which a retired ball has none.
+spec fn wears_by_readings(after: State, before: State) -> Bool {
+  every number: BallNumber {
+    added = readings_of(after, number) - readings_of(before, number)
+    match (before.balls.row(number), after.balls.row(number)) {
+      (some(was), some(ball)) => ball.compression_limit == was.compression_limit
+        and ball.compressions == was.compressions + added
+        and (was.retired_at is none or ball.retired_at is not none and added == 0)
+      (none, none) => added == 0
+      else => false
+    }
+  }
+}
+
+fn record_all(edit state: State, station: Str, sent: [NewReading], now: Moment) -> List<Reading> {
+  claim if succeeds { wears_by_readings(state, old state) }
+
+  var readings = List<Reading>()
+  for new in sent {
+    invariant wears_by_readings(state, old state)
+
+    readings.push(record(edit state, station, new, now))
+  }
+
+  readings
+}
+
 fn record(edit state: State, station: Str, new: NewReading, now: Moment) -> Reading {
+  // What's saved is just what the station sent.
+  claim if succeeds {
+    state.readings.row(result.id) == result
+      and result.station == station
+      and result.ball == new.ball
+      and result.firmness == new.firmness
+  }
+
   before = state.balls.get(new.ball)
     else fail error.conflict("there's no ball {new.ball}", code: "unknown_ball")
   ball = before.compressed(station, now)
