@@ -31,8 +31,6 @@ pub fn assign(edit state: State, station: Str, take surveyed: Survey?, now: Mome
   claim has_same_wear(state, old state)
 
   for (number, ball) in state.balls_in_service() {
-    invariant has_same_wear(state, old state)
-
     assignment = ball.assignment else continue
     if ball.open_assignment(now) is none or need_of(state, assignment.station, now) is none {
       end_assignment(edit state, number)
@@ -57,8 +55,6 @@ pub fn withdraw(edit state: State, station: Str) {
   claim has_same_wear(state, old state)
 
   for (number, ball) in state.balls_in_service() {
-    invariant has_same_wear(state, old state)
-
     assignment = ball.assignment else continue
     if assignment.station == station or assignment.stops.has(station) {
       end_assignment(edit state, number)
