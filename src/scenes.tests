@@ -46,10 +46,15 @@ pub fn choose_master(manager: TestClient, name: Str) -> Reply {
 
 data SentReading is json.Json { ball: Int, firmness: Points }
 
+// Checks in with these readings, each of which is a ball and its firmness.
+pub fn measure_all(station: TestClient, measured: [(Int, Points)]) -> Reply {
+  readings = measured.map(((ball, firmness)) => SentReading { ball, firmness })
+  station.post("/check-ins", json.object().put("readings", readings).finish())
+}
+
 // Checks in with one reading.
 pub fn measure(station: TestClient, ball: Int, firmness: Points) -> Reply {
-  readings = [SentReading { ball, firmness }]
-  station.post("/check-ins", json.object().put("readings", readings).finish())
+  measure_all(station, [(ball, firmness)])
 }
 
 // A lab whose master is alpha. Its balls are numbered 1 to 4.
@@ -83,4 +88,10 @@ pub fn ask(station: TestClient) -> Text { station.post("/check-ins", `{}`).json_
 pub fn carry(technician: TestClient, ball: Int, station: Str) {
   location = json.object().put("station", station).finish()
   expect technician.put("/balls/{ball}/location", location).status() == 200
+}
+
+// The samples that researchers are warned about, oldest first.
+pub fn flagged(lab: Lab) -> List<Text> {
+  page = lab.admin.get("/results?out_of_agreement=true")
+  List.filled_by(page.int_at("items.size"), i => page.text_at("items.{i}.sample")).reversed()
 }

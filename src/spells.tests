@@ -1,5 +1,5 @@
-import server/scenarios { day, wait }
-import ./scenes { Lab, measure, report_result, standing_of, with_lab }
+import server/scenarios { TestClient, day, kill, start, wait }
+import ./scenes { Lab, flagged, measure, measure_all, report_result, standing_of, with_lab }
 import ./reading { Points }
 
 with scenarios
@@ -9,12 +9,6 @@ fn check_beta(lab: Lab, bias: Points) {
   for ball in 1..=2 {
     _ = [measure(lab.alpha, ball, 90), measure(lab.beta, ball, 90 + bias)]
   }
-}
-
-// The samples that researchers are warned about, oldest first.
-fn flagged(lab: Lab) -> List<Text> {
-  page = lab.admin.get("/results?out_of_agreement=true")
-  List.filled_by(page.int_at("items.size"), i => page.text_at("items.{i}.sample")).reversed()
 }
 
 test "a spell runs from the last good check to the next" {
@@ -75,5 +69,111 @@ test "nor is a reading of a ball that another station's surprise has put in doub
     expect measure(lab.beta, 2, 96).text_at("station.standing") == "in_agreement"
     for _ in 0..2 { check_beta(lab, 6) }
     expect flagged(lab) == ["unnoticed"]
+  })
+}
+
+// One check-in, of ball 1 and then ball 2.
+fn read_both(station: TestClient, first: Points, second: Points) {
+  expect measure_all(station, [(1, first), (2, second)]).status() == 200
+}
+
+fn take_result(station: TestClient, sample: Str) {
+  expect report_result(station, sample, 85).status() == 201
+}
+
+// Beta agrees with the master twice, and a day later they take the results A and M.
+fn opening(lab: Lab) {
+  for station in [lab.alpha, lab.beta] { read_both(station, 90, 80) }
+  wait(1h)
+  take_result(lab.beta, "early")
+  wait(1h)
+  for station in [lab.alpha, lab.beta] { read_both(station, 90, 80) }
+  wait(day)
+  take_result(lab.beta, "A")
+  take_result(lab.alpha, "M")
+  wait(day)
+}
+
+// Each station reads both balls twice, this much higher than in the opening. Then beta takes C.
+fn closing(lab: Lab, alpha: Points = 0, beta: Points = 0) {
+  for _ in 0..2 {
+    read_both(lab.alpha, 90 + alpha, 80 + alpha)
+    read_both(lab.beta, 90 + beta, 80 + beta)
+  }
+
+  take_result(lab.beta, "C")
+}
+
+// Beta sends these readings and takes B. An hour later it reads both balls as it used to.
+fn stray(lab: Lab, readings: [(Int, Points)]) {
+  for (ball, firmness) in readings { _ = measure(lab.beta, ball, firmness) }
+  take_result(lab.beta, "B")
+  wait(1h)
+  read_both(lab.beta, 90, 80)
+}
+
+test "a station that's put right on the spot has its results marked, and otherwise unchanged" {
+  with_lab(lab => {
+    opening(lab)
+    read_both(lab.beta, 96, 86)
+    reported = report_result(lab.beta, "B", 91)
+    wait(1h)
+    read_both(lab.beta, 90, 80)
+    closing(lab)
+    expect flagged(lab) == ["A", "B"]
+
+    kill()
+    start([])
+    expect flagged(lab) == ["A", "B"]
+    marked = lab.admin.get("/results/{reported.int_at("id")}")
+    for field in ["raw", "corrected", "standing"] {
+      expect marked.json_at(field) == reported.json_at(field)
+    }
+
+    expect lab.admin.get("/corrections/{marked.int_at("shown_by")}").text_at("station") == "beta"
+  })
+}
+
+test "two odd readings of one ball are enough" {
+  with_lab(lab => {
+    opening(lab)
+    stray(lab, [(1, 84), (1, 84)])
+    closing(lab)
+    expect flagged(lab) == ["A", "B"]
+  })
+}
+
+test "a station may be out and put right within one check-in" {
+  with_lab(lab => {
+    opening(lab)
+    _ = measure_all(lab.beta, [(1, 96), (1, 96), (1, 90)])
+    closing(lab)
+    expect flagged(lab) == ["A"]
+  })
+}
+
+test "readings mark nothing unless two in a row are beyond the tolerance, on the same side" {
+  with_lab(lab => {
+    opening(lab)
+    match each("alone", "within", "just within", "either side", "apart") {
+      "alone" => stray(lab, [(1, 96)])
+      "within" => stray(lab, [(1, 91.5), (2, 81.5)])
+      "just within" => stray(lab, [(1, 92), (2, 82)])
+      "either side" => stray(lab, [(1, 96), (2, 74)])
+      else => stray(lab, [(1, 96), (2, 80), (1, 96)])
+    }
+
+    closing(lab)
+    expect flagged(lab).is_empty()
+  })
+}
+
+test "nor if the comparisons that follow show that the balls had changed" {
+  with_lab(lab => {
+    opening(lab)
+    read_both(lab.beta, 96, 86)
+    take_result(lab.beta, "B")
+    closing(lab, alpha: 6, beta: 6)
+    expect flagged(lab).is_empty()
   })
 }
