@@ -23,6 +23,11 @@ data LastReading { station: Text, compression: Int, expected_variance: F64 }
 // `firmness` and `wear_rate` are positions in the fit's Gaussian.
 data TrackedBall { firmness: Int, wear_rate: Int, last: LastReading? = none }
 
+// What the master would make of a ball, as that was known just after this reading of it.
+pub data Sighting { reading: Reading, firmness: Estimate }
+
+// A reading gives a sighting unless it leaves its ball too uncertain to judge a station by, as a
+// surprise does, or one by a station that's in doubt. Each ball's are in order.
 pub type Fit {
   master: Text,
   policy: Policy,
@@ -31,6 +36,7 @@ pub type Fit {
   balls: Map<Int, TrackedBall>,
   time: Moment,
   pub readonly last_surprise: Int = 0,  // the id of the latest reading that was one
+  pub readonly sightings: Map<Int, List<Sighting>>,
 }
 
 // Returns what's known at `now`. The readings are in the order that they were made, and are all by
@@ -56,7 +62,9 @@ pub fn Fit.new(
   }
 
   time = readings.first()?.taken_at else now
-  var fit = Fit { master, policy, known: Gaussian(guesses), biases, balls: tracked, time }
+  sightings = Map.of(balls, ball => (ball, List<Sighting>()))
+  known = Gaussian(guesses)
+  var fit = Fit { master, policy, known, biases, balls: tracked, time, sightings }
   for reading in readings { fit.add(reading) }
   fit.drift_until(now)
   fit
@@ -115,6 +123,11 @@ fn Fit.add(edit self, reading: Reading) {
     ..ball,
     last: LastReading { station, compression, expected_variance },
   }
+
+  firmness = @firmness(reading.ball)
+  if firmness.uncertainty() < F64(@policy.tolerance) {
+    @sightings.get_or_insert(reading.ball, []).push(Sighting { reading, firmness })
+  }
 }
 
 // If the master is in doubt, so is each station by itself. Otherwise the first to be compared with
@@ -125,6 +138,9 @@ fn Fit.doubt(edit self, station: Str, variance: F64) {
 }
 
 fn is_surprise(miss: F64, variance: F64) -> Bool { miss.abs() > surprising * variance.sqrt() }
+
+// Whether a difference is too large to put down to scatter.
+pub fn is_real(difference: Estimate) -> Bool { is_surprise(difference.mean, difference.variance) }
 
 // Returns the fit as it would be if these stations measured the ball now, and there were no
 // surprises. Its variances don't depend on what they'd read.
@@ -157,3 +173,23 @@ pub fn Fit.firmness(self, ball: Int) -> Estimate {
 
 // How much each compression changes the ball's firmness.
 pub fn Fit.wear_rate(self, ball: Int) -> Estimate { @known.single(@tracked(ball).wear_rate) }
+
+// A reading taken at its word, which is on the master's scale only if it's the master's.
+pub fn Fit.as_read(self, reading: Reading) -> Sighting {
+  Sighting { reading, firmness: Estimate { mean: F64(reading.firmness), variance: @scatter() } }
+}
+
+// How much firmer a ball was at one sighting than at another, beyond what its wear accounts for.
+// Either may be the earlier.
+pub fn Fit.excess(self, sighting: Sighting, over: Sighting) -> Estimate {
+  require sighting.reading.ball == over.reading.ball
+
+  compressions = F64(sighting.reading.compression - over.reading.compression)
+  rate = @wear_rate(over.reading.ball)
+  wear_variance =
+    compressions.powi(2) * rate.variance + compressions.abs() * F64(@policy.typical_wear).powi(2)
+  Estimate {
+    mean: sighting.firmness.mean - over.firmness.mean - compressions * rate.mean,
+    variance: sighting.firmness.variance + over.firmness.variance + wear_variance,
+  }
+}

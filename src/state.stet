@@ -46,6 +46,18 @@ pub fn State.balls_in_service(self) -> List<(BallNumber, Ball)> {
   @balls.all_with_key(it => it.is_retired, false).to_list()
 }
 
+// The station's last reading of the ball, of those up to and including this id.
+pub fn State.reading_through(self, station: Str, ball: Int, id: Int) -> Reading? {
+  of_pair = @readings.all_with_key(it => it.ball_and_station, (ball, station))
+  of_pair.through(id).reversed().limit(1).values().first()
+}
+
+// The station's first reading of the ball after this id.
+pub fn State.reading_after(self, station: Str, ball: Int, id: Int) -> Reading? {
+  of_pair = @readings.all_with_key(it => it.ball_and_station, (ball, station))
+  of_pair.after(id).limit(1).values().first()
+}
+
 // Returns the station's correction and its id, unless it has none that's in force.
 pub fn State.correction_for(self, station: Str, now: Moment) -> (Int, Correction)? {
   id = try @stations.get(station)?.correction
