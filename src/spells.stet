@@ -4,9 +4,11 @@
 // check, and lasts until it's found in agreement again. Both ends are ids and not times, so they
 // don't depend on the clock.
 import ./correction { Standing }
+import ./gaps
 import ./results { Result }
 import ./state { State }
 import ./station { Station }
+import ./survey { Survey }
 
 // A spell's key is its station, and the id of the reading that was that station's last good check.
 pub data Spell {
@@ -18,6 +20,7 @@ pub data Spell {
 // reading that could be compared with another station's, or 0.
 pub fn note_standing(
   edit state: State,
+  survey: Survey,
   name: Str,
   standing: Standing,
   correction: Int,
@@ -26,6 +29,11 @@ pub fn note_standing(
   station = state.stations.get(name) else panic("a correction is for a station")
   key = (Text(name), station.last_good_check)
   spell = state.spells.get(key)
+  gaps.revise(edit state, survey, name, correction)
+  if standing is :in_agreement and check > station.last_good_check and name != survey.master {
+    gaps.judge_new(edit state, survey, name, station.last_good_check, check, correction)
+  }
+
   match standing {
     :out_of_agreement => state.spells.put(key, Spell { shown_by: spell?.shown_by else correction })
     :in_agreement => {
@@ -42,8 +50,13 @@ pub fn note_standing(
   }
 }
 
-// If the result was taken during a spell, returns the id of the correction that showed it.
+// If the result was taken while its station was out, returns the id of the correction that showed
+// it.
 pub fn shown_out_by(state: State, id: Int, taken: Result) -> Int? {
+  shown_by_spell(state, id, taken) else gaps.shown_out_by(state, taken)
+}
+
+fn shown_by_spell(state: State, id: Int, taken: Result) -> Int? {
   // A station's spells end in the order that they start, so only the last to start can matter.
   started = state.spells.all().under(taken.station).through((taken.station, taken.last_reading))
   spell = try started.reversed().limit(1).values().first()

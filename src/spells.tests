@@ -1,5 +1,7 @@
 import server/scenarios { TestClient, day, kill, start, wait }
-import ./scenes { Lab, flagged, measure, measure_all, report_result, standing_of, with_lab }
+import ./scenes {
+  Lab, add_ball, choose_master, flagged, measure, measure_all, report_result, standing_of, with_lab,
+}
 import ./reading { Points }
 
 with scenarios
@@ -175,5 +177,89 @@ test "nor if the comparisons that follow show that the balls had changed" {
     take_result(lab.beta, "B")
     closing(lab, alpha: 6, beta: 6)
     expect flagged(lab).is_empty()
+  })
+}
+
+// The master and beta compare ball 2 alone.
+fn compare_second(lab: Lab, firmness: Points = 80) {
+  for station in [lab.alpha, lab.beta, lab.alpha, lab.beta] { _ = measure(station, 2, firmness) }
+  expect standing_of(lab.beta) == "in_agreement"
+}
+
+test "marks don't wait for the master to measure the odd ball, and go if that had changed" {
+  has_changed = each(false, true)
+  with_lab(lab => {
+    opening(lab)
+    _ = measure_all(lab.beta, [(1, 96), (1, 96)])
+    compare_second(lab)
+    expect flagged(lab) == ["A"]
+
+    before = lab.admin.get("/results").body
+    _ = measure(lab.alpha, 1, if has_changed { 96 } else { 90 })
+    if has_changed {
+      expect flagged(lab).is_empty()
+    } else {
+      expect lab.admin.get("/results").body == before
+    }
+  })
+}
+
+test "odd readings of a new ball are found out when the master gets to it" {
+  with_lab(lab => {
+    opening(lab)
+    stray(lab, [(3, 76), (3, 76)])
+    closing(lab)
+    expect flagged(lab).is_empty()
+    _ = measure_all(lab.alpha, [(3, 70), (3, 70)])
+    expect flagged(lab) == ["A", "B"]
+  })
+}
+
+test "a station that's linked through another is marked too" {
+  with_lab(lab => {
+    opening(lab)
+    for station in [lab.beta, lab.gamma] { _ = measure(station, 3, 70) }
+    take_result(lab.gamma, "before")
+    for station in [lab.beta, lab.gamma] { _ = measure(station, 3, 70) }
+    take_result(lab.gamma, "G")
+    _ = measure_all(lab.gamma, [(3, 76), (3, 76), (3, 70)])
+    closing(lab)
+    for _ in 0..3 {
+      for station in [lab.beta, lab.gamma] { _ = measure(station, 3, 70) }
+    }
+
+    expect standing_of(lab.gamma) == "in_agreement" and flagged(lab) == ["G"]
+  })
+}
+
+test "a flood of later readings doesn't hide the odd ones" {
+  with_lab(lab => {
+    _ = add_ball(lab.admin, 5, limit: 2000)
+    opening(lab)
+    stray(lab, [(1, 96), (2, 86)])
+    expect measure_all(each(lab.beta, lab.gamma), List.filled(1100, (5, Points(70)))).status()
+      == 200
+    closing(lab)
+    expect flagged(lab) == ["A", "B"]
+  })
+}
+
+test "a later tolerance or master neither adds old marks nor takes them away" {
+  with_lab(lab => {
+    opening(lab)
+    stray(lab, [(1, 91.75), (2, 81.75)])
+    closing(lab)
+    _ = measure_all(lab.beta, [(1, 96), (1, 96)])
+    compare_second(lab)
+    expect flagged(lab) == ["C"]
+
+    _ = match each("wider", "narrower", "master") {
+      "wider" => lab.admin.patch("/policy", `{"tolerance":9}`)
+      "narrower" => lab.admin.patch("/policy", `{"tolerance":1.5}`)
+      else => choose_master(lab.admin, "beta")
+    }
+
+    closing(lab)
+    expect flagged(lab) == ["C"]
   })
 }

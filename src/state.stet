@@ -4,6 +4,7 @@ import server/store
 import ./ball { Ball, BallNumber }
 import ./chain { Window }
 import ./correction { Correction }
+import ./gaps { Gap, GapIndexes }
 import ./policy { Policy }
 import ./reading { Reading }
 import ./results { Result }
@@ -38,6 +39,7 @@ pub type State {
   pub corrections: store.Table<Int, Correction> = store.Table(),
   pub results: store.Table<Int, Result> = store.Table(),
   pub spells: store.Table<(Text, Int), Spell> = store.Table(),
+  pub gaps: store.Table<(Text, Int), Gap, store.InMemory, GapIndexes> = store.Table(),
 }
 
 pub State is store.Tables
@@ -72,7 +74,9 @@ pub State is saved_state.Stored {
   keeps_members = true
 
   fn rules(before: State, after: State, edit tx: Tx) {
-    State { master, policy, stations, balls, readings, corrections, results, spells } = after
+    // Gaps are worked out from the readings, and later ones may change them, so they have no rule.
+    State { master, policy, stations, balls, readings, corrections, results, spells, gaps: _ } =
+      after
 
     stations_stay = stations.all_changes(before.stations, (_, _, later) => later is not none)
     kept_stations_stay = tx.keeps_rule("a station stays on record", stations_stay)

@@ -10,7 +10,7 @@ import ./state { State }
 
 // These keep the work of a survey from growing with the lab's history.
 const retired_balls_used = 32
-const newest_readings_used = 1000
+pub const newest_readings_used = 1000
 
 pub type Survey {
   pub readonly master: Text,
@@ -114,13 +114,8 @@ fn issue_correction(edit state: State, survey: Survey, name: Str) -> Int? {
   offset = survey.fit.offset(name)
   correction = Correction(name, survey.master, chain, offset, survey.policy, survey.now)
   id = state.corrections.size() + 1
-  spells.note_standing(
-    edit state,
-    name,
-    correction.standing(survey.now),
-    id,
-    survey.latest_check(name),
-  )
+  standing = correction.standing(survey.now)
   state.corrections.insert(id, correction)
+  spells.note_standing(edit state, survey, name, standing, id, survey.latest_check(name))
   id
 }

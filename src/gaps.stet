@@ -1,0 +1,147 @@
+// Finds the times when a station was out and then put right, before any correction could say so.
+//
+// A gap is a stretch of a station's readings in which none was within the tolerance. It runs from
+// one good reading to the next, and the station was out if two in a row were odd on the same side.
+import server/store
+import ./results { Result }
+import ./state { State }
+import ./survey { Survey, newest_readings_used }
+import ./verdicts { Verdict }
+
+// A gap's key is its station, and the id of the good reading before it. Its other ids are of
+// readings too, but for `correction`.
+pub data Gap {
+  until: Int,  // the good reading after it, or its own last if it hasn't ended
+  has_ended: Bool,
+  was_out: Bool,
+  correction: Int,     // the one that the station got when `was_out` was decided
+  awaited: List<Int>,  // the balls whose next readings may decide otherwise
+  judged_at: Int,      // the lab's latest reading at the time
+}
+
+pub data GapIndexes { out_until: store.Index<(Text, Int)> }
+
+pub GapIndexes is store.Indexes<(Text, Int), Gap> {
+  fn add_keys(edit self, key: (Text, Int), gap: Gap) {
+    if gap.was_out { @out_until.add((key.0, gap.until)) }
+  }
+}
+
+// Judges the station's readings from its last good check through a new one. `correction` is the id
+// of the one that it's being given.
+pub fn judge_new(
+  edit state: State,
+  survey: Survey,
+  station: Str,
+  last_good_check: Int,
+  check: Int,
+  correction: Int,
+) {
+  var from = last_good_check
+  if state.gaps.all().under(station).reversed().limit(1).to_list() is [((_, start), gap)] {
+    if not gap.has_ended and is_revisable(state, survey, gap) { from = min(from, start) }
+  }
+
+  judge(edit state, survey, station, from, check, correction)
+}
+
+// Judges each of the station's gaps again, if a ball that it awaited has been measured.
+pub fn revise(edit state: State, survey: Survey, station: Str, correction: Int) {
+  var due = List<(Int, Int)>()
+  for row in state.gaps.all().under(station).reversed() {
+    gap = row.value()
+    if not is_revisable(state, survey, gap) { break }
+
+    // The station's own readings can clear it, by showing a change in a ball, but can't convict it.
+    has_news = survey.recent.any(reading => {
+      reading.id > gap.judged_at
+        and gap.awaited.has(reading.ball)
+        and (gap.was_out or reading.station != station)
+    })
+
+    if has_news { due.push((row.key().1, gap.until)) }
+  }
+
+  for (from, through) in due {
+    judge(edit state, survey, station, from, through, correction)
+  }
+}
+
+// A gap stands once the fit has left it behind, and isn't judged by a later master or tolerance.
+fn is_revisable(state: State, survey: Survey, gap: Gap) -> Bool {
+  decided = state.corrections.get(gap.correction) else panic("a correction is never removed")
+  gap.until > state.readings.size() - newest_readings_used
+    and decided.master == survey.master
+    and decided.policy.tolerance == survey.policy.tolerance
+}
+
+// Replaces the station's gaps between two of its readings.
+fn judge(
+  edit state: State,
+  survey: Survey,
+  station: Str,
+  from: Int,
+  through: Int,
+  correction: Int,
+) {
+  replaced = state.gaps.all().from((station, from)).before((station, through)).to_list()
+  for (key, _) in replaced { state.gaps.remove(key) }
+
+  for stretch in stretches(from, verdicts.judge(state, survey, station, from, through)) {
+    var gap = Gap {
+      until: stretch.until,
+      has_ended: stretch.has_ended,
+      was_out: was_out(stretch.verdicts),
+      correction,
+      awaited: Set.of(stretch.verdicts.filter(it => not it.is_final).map(it => it.ball)).keys(),
+      judged_at: state.readings.size(),
+    }
+
+    // A mark that stays goes on naming the same correction.
+    for ((_, start), earlier) in replaced {
+      if gap.was_out and earlier.was_out and start <= stretch.from < earlier.until {
+        gap.correction = earlier.correction
+      }
+    }
+
+    may_be_out = not gap.has_ended or stretch.verdicts.size >= 2 and not gap.awaited.is_empty()
+    if gap.was_out or may_be_out { state.gaps.insert((station, stretch.from), gap) }
+  }
+}
+
+data Stretch { from: Int, until: Int, has_ended: Bool, verdicts: List<Verdict> }
+
+// Splits the verdicts at each good reading. `from` is the id of the good one before them all.
+fn stretches(from: Int, judged: [Verdict]) -> List<Stretch> {
+  var found = List<Stretch>(), start = from, since = List<Verdict>()
+  for verdict in judged {
+    if verdict.side is not :within {
+      since.push(verdict)
+      continue
+    }
+
+    found.push(Stretch { from: start, until: verdict.reading, has_ended: true, verdicts: since })
+    (start, since) = (verdict.reading, [])
+  }
+
+  if since.last() is some(last) {
+    found.push(Stretch { from: start, until: last.reading, has_ended: false, verdicts: since })
+  }
+
+  found
+}
+
+// A lone odd reading may be a fluke, or of the wrong ball. One that's unclear shows nothing either
+// way, so it doesn't part its neighbors.
+fn was_out(judged: [Verdict]) -> Bool {
+  sides = judged.map(verdict => verdict.side).filter(side => side is :high | :low)
+  sides.chunks_by(side => side).any(run => run.size >= 2)
+}
+
+// If the result was taken in a gap in which its station was out, returns that gap's correction.
+pub fn shown_out_by(state: State, taken: Result) -> Int? {
+  of_station = state.gaps.all_by(it => it.out_until).under(taken.station)
+  ended_later = of_station.after((taken.station, taken.last_reading))
+  [((_, from), gap)] = ended_later.limit(1).to_list() else return none
+  if from <= taken.last_reading { gap.correction } else { none }
+}
