@@ -263,3 +263,94 @@ test "a later tolerance or master neither adds old marks nor takes them away" {
     expect flagged(lab) == ["C"]
   })
 }
+
+// Beta checks itself without the master, and takes B. Then a day passes.
+fn check_alone(lab: Lab) {
+  read_both(lab.beta, 90, 80)
+  take_result(lab.beta, "B")
+  wait(day)
+}
+
+test "when the master has moved, marks reach back to its last reading before that" {
+  with_lab(lab => {
+    opening(lab)
+    check_alone(lab)
+    closing(lab, alpha: 4)
+    expect flagged(lab) == ["A", "B", "C"]
+
+    id = lab.admin.get("/results?sample=A").int_at("items.0.shown_by")
+    shown = lab.admin.get("/corrections/{id}")
+    expect shown.text_at("station") == "beta"
+    expect shown.text_at("standing_when_issued") == "out_of_agreement"
+  })
+}
+
+test "when the station has moved, they reach back only to its last good check" {
+  with_lab(lab => {
+    opening(lab)
+    check_alone(lab)
+    if each(false, true) { _ = measure(lab.alpha, 1, 96) }  // A fluke isn't a move.
+    closing(lab, alpha: each(0, 1.5), beta: -4)
+    expect flagged(lab) == ["B", "C"]
+  })
+}
+
+test "a small move of the master marks just the stations that it puts out" {
+  with_lab(lab => {
+    read_both(lab.alpha, 90, 80)
+    for sample in ["A", "B"] {
+      read_both(lab.beta, 88.5, 78.5)
+      read_both(lab.gamma, 91, 81)
+      take_result(lab.beta, sample)
+      take_result(lab.gamma, "gamma's")
+      wait(day)
+    }
+
+    closing(lab, alpha: 1.5, beta: -1.5)
+    read_both(lab.gamma, 91, 81)
+    expect flagged(lab) == ["A", "B", "C"]
+  })
+}
+
+test "the master's move reaches back past a fault of the station's own" {
+  with_lab(lab => {
+    read_both(lab.gamma, 90, 80)
+    opening(lab)
+    check_alone(lab)
+    read_both(lab.beta, 96, 86)
+    if each(false, true) {
+      read_both(lab.gamma, 90, 80)
+      expect standing_of(lab.beta) == "out_of_agreement"
+    }
+
+    for station in [lab.beta, lab.gamma, lab.beta] { read_both(station, 90, 80) }
+    take_result(lab.beta, "repaired")
+    read_both(lab.beta, 90, 80)
+    expect flagged(lab) == ["B"]
+    closing(lab, alpha: -4)
+    expect flagged(lab) == ["A", "B", "repaired", "C"]
+  })
+}
+
+test "it also reaches a station that's linked through another" {
+  with_lab(lab => {
+    for station in [lab.beta, lab.gamma, lab.beta, lab.gamma] { _ = measure(station, 3, 70) }
+    take_result(lab.gamma, "before")
+    opening(lab)
+    take_result(lab.gamma, "G")
+    expect measure(lab.gamma, 3, 70).text_at("station.standing") == "in_agreement"
+    closing(lab, alpha: 4)
+    for station in [lab.beta, lab.gamma] { _ = measure(station, 3, 70) }
+    expect flagged(lab) == ["A", "G", "C"]
+  })
+}
+
+test "a station that moved before it was made the master isn't a master that moved" {
+  with_lab(lab => {
+    opening(lab)
+    read_both(lab.alpha, 90, 80)
+    _ = choose_master(lab.admin, "beta")
+    closing(lab, beta: 4)
+    expect standing_of(lab.alpha) == "out_of_agreement" and flagged(lab).is_empty()
+  })
+}
