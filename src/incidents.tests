@@ -28,7 +28,12 @@ data Knock { station: NotMaster, shift: Shift, visit: Visit, is_confirmed: Bool,
 data Fluke { station: Name, shift: Shift, ball: Number }
 data Damage { balls: [Number; 4], shift: Shift, met_by: Name, visit: Visit }
 
-type Incident = knock(Knock) | fluke(Fluke) | damage(Damage)
+// The master moves after some lone checks. The others are adjusted to follow it, on the spot or
+// after a full comparison.
+data Check { station: Name, ball: Number }
+data MasterMove { checks: [Check; 3], shift: Shift, visit: Visit, is_confirmed: Bool }
+
+type Incident = knock(Knock) | fluke(Fluke) | damage(Damage) | master_move(MasterMove)
 
 // `marked` is the samples that should be.
 data Trial { lab: Lab, bench: Bench, samples: Int = 0, marked: List<Text> = [] }
@@ -97,6 +102,24 @@ fn Trial.damage(edit self, damage: Damage) {
   @take_results([])
 }
 
+fn Trial.move_master(edit self, move: MasterMove) {
+  others = [Name.beta, Name.gamma]
+  marked_before = @marked.size
+  for check in move.checks {
+    @check_in(check.station, [check.ball])
+
+    // Only its own reading can show that the master hasn't moved yet.
+    if check.station is :alpha { @marked.truncate(marked_before) }
+    @take_results(others)
+  }
+
+  @bench.knock("alpha", move.shift.points())
+  for station in Name.all { @visit(station, move.visit) }
+  if move.is_confirmed { @compare_all() }
+  @take_results(others)
+  for station in others { @bench.knock(station.name, move.shift.points()) }
+}
+
 test "just the results of stations that were out are marked" (incidents: [Incident; 3], seed: u64) {
   with_lab(lab => {
     var trial = Trial { lab, bench: Bench { ..Bench(), scatter: 0.2, rng: random.new(seed) } }
@@ -109,6 +132,7 @@ test "just the results of stations that were out are marked" (incidents: [Incide
         :knock(knock) => trial.knock(knock)
         :fluke(fluke) => trial.fluke(fluke)
         :damage(damage) => trial.damage(damage)
+        :master_move(move) => trial.move_master(move)
       }
 
       for _ in 0..2 { trial.compare_all() }
