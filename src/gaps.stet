@@ -3,6 +3,7 @@
 // A gap is a stretch of a station's readings in which none was within the tolerance. It runs from
 // one good reading to the next, and the station was out if two in a row were odd on the same side.
 import server/store
+import ./onset { Fault }
 import ./results { Result }
 import ./state { State }
 import ./survey { Survey, newest_readings_used }
@@ -13,17 +14,21 @@ import ./verdicts { Verdict }
 pub data Gap {
   until: Int,  // the good reading after it, or its own last if it hasn't ended
   has_ended: Bool,
-  was_out: Bool,
-  correction: Int,     // the one that the station got when `was_out` was decided
+  out_from: Int?,      // how far back its marks reach, if the station was out
+  correction: Int,     // the one that the station got when `out_from` was decided
   awaited: List<Int>,  // the balls whose next readings may decide otherwise
   judged_at: Int,      // the lab's latest reading at the time
 }
+
+fn Gap.was_out(self) -> Bool { @out_from is not none }
+
+fn Gap.reach_back(edit self, reading: Int) { @out_from = @out_from.map(from => min(from, reading)) }
 
 pub data GapIndexes { out_until: store.Index<(Text, Int)> }
 
 pub GapIndexes is store.Indexes<(Text, Int), Gap> {
   fn add_keys(edit self, key: (Text, Int), gap: Gap) {
-    if gap.was_out { @out_until.add((key.0, gap.until)) }
+    if gap.was_out() { @out_until.add((key.0, gap.until)) }
   }
 }
 
@@ -56,13 +61,13 @@ pub fn revise(edit state: State, survey: Survey, station: Str, correction: Int) 
     has_news = survey.recent.any(reading => {
       reading.id > gap.judged_at
         and gap.awaited.has(reading.ball)
-        and (gap.was_out or reading.station != station)
+        and (gap.was_out() or reading.station != station)
     })
 
     if has_news { due.push((row.key().1, gap.until)) }
   }
 
-  for (from, through) in due {
+  for (from, through) in reverse due {
     judge(edit state, survey, station, from, through, correction)
   }
 }
@@ -88,24 +93,34 @@ fn judge(
   for (key, _) in replaced { state.gaps.remove(key) }
 
   for stretch in stretches(from, verdicts.judge(state, survey, station, from, through)) {
+    fault = fault_in(station, stretch)
     var gap = Gap {
       until: stretch.until,
       has_ended: stretch.has_ended,
-      was_out: was_out(stretch.verdicts),
+      out_from: fault.map(found => onset.last_reading_before(state, survey, found)),
       correction,
       awaited: Set.of(stretch.verdicts.filter(it => not it.is_final).map(it => it.ball)).keys(),
       judged_at: state.readings.size(),
     }
 
-    // A mark that stays goes on naming the same correction.
+    // A mark that stays keeps its correction, and what a move of the master added to it.
     for ((_, start), earlier) in replaced {
-      if gap.was_out and earlier.was_out and start <= stretch.from < earlier.until {
+      if gap.was_out()
+          and earlier.out_from is some(reach)
+          and start <= stretch.from < earlier.until {
         gap.correction = earlier.correction
+        if reach < start { gap.reach_back(reach) }
       }
     }
 
     may_be_out = not gap.has_ended or stretch.verdicts.size >= 2 and not gap.awaited.is_empty()
-    if gap.was_out or may_be_out { state.gaps.insert((station, stretch.from), gap) }
+    if gap.was_out() or may_be_out { state.gaps.insert((station, stretch.from), gap) }
+
+    // A move of the master may reach back past earlier gaps.
+    reach = gap.out_from else continue
+    for key in state.gaps.all().after((station, reach)).before((station, stretch.from)).keys() {
+      _ = state.gaps.update(key, earlier => earlier.reach_back(reach))
+    }
   }
 }
 
@@ -133,15 +148,21 @@ fn stretches(from: Int, judged: [Verdict]) -> List<Stretch> {
 
 // A lone odd reading may be a fluke, or of the wrong ball. One that's unclear shows nothing either
 // way, so it doesn't part its neighbors.
-fn was_out(judged: [Verdict]) -> Bool {
-  sides = judged.map(verdict => verdict.side).filter(side => side is :high | :low)
-  sides.chunks_by(side => side).any(run => run.size >= 2)
+fn fault_in(station: Str, stretch: Stretch) -> Fault? {
+  odd = stretch.verdicts.filter(verdict => verdict.side is :high | :low)
+  run = try odd.chunks_by(verdict => verdict.side).first_where(alike => alike.size >= 2)
+  Fault {
+    station,
+    good_check: stretch.from,
+    out_by: run[1].reading,
+    reads_high: run[1].side is :high,
+  }
 }
 
 // If the result was taken in a gap in which its station was out, returns that gap's correction.
 pub fn shown_out_by(state: State, taken: Result) -> Int? {
   of_station = state.gaps.all_by(it => it.out_until).under(taken.station)
   ended_later = of_station.after((taken.station, taken.last_reading))
-  [((_, from), gap)] = ended_later.limit(1).to_list() else return none
-  if from <= taken.last_reading { gap.correction } else { none }
+  gap = try ended_later.limit(1).values().first()
+  if (try gap.out_from) <= taken.last_reading { gap.correction } else { none }
 }

@@ -319,11 +319,15 @@ test "the master's move reaches back past a fault of the station's own" {
     check_alone(lab)
     read_both(lab.beta, 96, 86)
     if each(false, true) {
-      read_both(lab.gamma, 90, 80)
+      for _ in 0..2 { read_both(lab.gamma, 90, 80) }
       expect standing_of(lab.beta) == "out_of_agreement"
     }
 
-    for station in [lab.beta, lab.gamma, lab.beta] { read_both(station, 90, 80) }
+    for _ in 0..2 {
+      for station in [lab.beta, lab.gamma] { read_both(station, 90, 80) }
+    }
+
+    expect standing_of(lab.beta) == "in_agreement"
     take_result(lab.beta, "repaired")
     read_both(lab.beta, 90, 80)
     expect flagged(lab) == ["B"]
@@ -352,5 +356,21 @@ test "a station that moved before it was made the master isn't a master that mov
     _ = choose_master(lab.admin, "beta")
     closing(lab, beta: 4)
     expect standing_of(lab.alpha) == "out_of_agreement" and flagged(lab).is_empty()
+  })
+}
+
+test "marks reach back just as far if the station is adjusted to the moved master on the spot" {
+  with_lab(lab => {
+    read_both(lab.gamma, 90, 80)
+    opening(lab)
+    read_both(lab.beta, 90, 80)
+    stray(lab, [(1, 96), (2, 86)])
+    for station in [lab.gamma, lab.beta, lab.gamma, lab.beta] { read_both(station, 90, 80) }
+    expect flagged(lab) == ["B"]
+
+    _ = measure_all(lab.alpha, [(1, 86), (1, 86)])
+    _ = measure_all(lab.beta, [(1, 90), (1, 90), (1, 86)])
+    closing(lab, alpha: -4, beta: -4)
+    expect flagged(lab) == ["A", "B"]
   })
 }

@@ -8,7 +8,7 @@ import ./gaps { Gap, GapIndexes }
 import ./policy { Policy }
 import ./reading { Reading }
 import ./results { Result }
-import ./spells { Spell }
+import ./spells { Spell, SpellIndexes }
 import ./station { Station }
 
 pub data BallIndexes { is_retired: store.Index<Bool>, retired_at: store.Index<Moment> }
@@ -31,14 +31,15 @@ pub ReadingIndexes is store.Indexes<Int, Reading> {
 // Readings, corrections and results are numbered from 1 in the order that they're saved, which
 // doesn't depend on the clock.
 pub type State {
-  pub master: Text? = none,  // none until a manager has chosen one
+  pub master: Text? = none,   // none until a manager has chosen one
+  pub master_since: Int = 0,  // the id of the lab's latest reading when it replaced another
   pub policy: Policy = Policy {},
   pub stations: store.Table<Text, Station> = store.Table(),
   pub balls: store.Table<BallNumber, Ball, store.InMemory, BallIndexes> = store.Table(),
   pub readings: store.Table<Int, Reading, store.InMemory, ReadingIndexes> = store.Table(),
   pub corrections: store.Table<Int, Correction> = store.Table(),
   pub results: store.Table<Int, Result> = store.Table(),
-  pub spells: store.Table<(Text, Int), Spell> = store.Table(),
+  pub spells: store.Table<(Text, Int), Spell, store.InMemory, SpellIndexes> = store.Table(),
   pub gaps: store.Table<(Text, Int), Gap, store.InMemory, GapIndexes> = store.Table(),
 }
 
@@ -75,8 +76,18 @@ pub State is saved_state.Stored {
 
   fn rules(before: State, after: State, edit tx: Tx) {
     // Gaps are worked out from the readings, and later ones may change them, so they have no rule.
-    State { master, policy, stations, balls, readings, corrections, results, spells, gaps: _ } =
-      after
+    State {
+      master,
+      master_since: _,
+      policy,
+      stations,
+      balls,
+      readings,
+      corrections,
+      results,
+      spells,
+      gaps: _,
+    } = after
 
     stations_stay = stations.all_changes(before.stations, (_, _, later) => later is not none)
     kept_stations_stay = tx.keeps_rule("a station stays on record", stations_stay)

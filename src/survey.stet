@@ -16,6 +16,7 @@ pub type Survey {
   pub readonly master: Text,
   pub readonly policy: Policy,
   pub readonly now: Moment,
+  pub readonly balls: List<Int>,
   pub readonly chains: Map<Text, Chain>,
   pub readonly fit: Fit,
   pub readonly recent: List<Reading>,  // each station's latest reading of each ball, if it's recent
@@ -32,6 +33,7 @@ pub fn take_survey(state: State, now: Moment) -> Survey? {
     master,
     policy: state.policy,
     now,
+    balls,
     chains: chain.find_chains(master, latest, window),
     recent: latest.filter(reading => window.has(reading)),
     fit: Fit(
@@ -88,7 +90,7 @@ pub fn Survey.time_linked(self, station: Str) -> Duration {
 
 // Returns the id of the station's latest reading of a ball that another linked station has measured
 // too, with no surprise since, or 0. Other readings can't show whether it agrees.
-fn Survey.latest_check(self, station: Str) -> Int {
+pub fn Survey.latest_check(self, station: Str) -> Int {
   trusted = @recent.filter(reading => reading.id > @fit.last_surprise)
   by_others = trusted.filter(reading => reading.station != station and @chains.has(reading.station))
   shared_balls = Set.of(by_others.map(reading => reading.ball))
@@ -114,8 +116,7 @@ fn issue_correction(edit state: State, survey: Survey, name: Str) -> Int? {
   offset = survey.fit.offset(name)
   correction = Correction(name, survey.master, chain, offset, survey.policy, survey.now)
   id = state.corrections.size() + 1
-  standing = correction.standing(survey.now)
   state.corrections.insert(id, correction)
-  spells.note_standing(edit state, survey, name, standing, id, survey.latest_check(name))
+  spells.note_correction(edit state, survey, id, correction)
   id
 }

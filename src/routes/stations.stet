@@ -102,6 +102,7 @@ fn set_master(caller: Manager, request: Request, new: NewMaster) -> Response {
     if not state.stations.has(new.station) { fail error.not_found("there's no such station") }
     if state.master is some(former) and former != new.station {
       dispatch.withdraw(edit state, former)
+      state.master_since = state.readings.size()
     }
 
     state.master = new.station
