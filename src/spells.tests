@@ -374,3 +374,18 @@ test "marks reach back just as far if the station is adjusted to the moved maste
     expect flagged(lab) == ["A", "B"]
   })
 }
+
+test "a change in so many balls that the fit blames the station marks nothing once it's shown" {
+  with_lab(lab => {
+    for station in [lab.alpha, lab.beta] { _ = measure_all(station, [(3, 70), (4, 60)]) }
+    opening(lab)
+    changed: List<(Int, Points)> = [(1, 87), (2, 75), (3, 63), (4, 51)]
+    _ = measure_all(lab.beta, changed)
+    reported = report_result(lab.beta, "B", 85)
+    expect reported.text_at("standing") == "out_of_agreement" and flagged(lab) == ["A", "B"]
+
+    for station in [lab.alpha, lab.beta] { _ = measure_all(station, changed[..each(1, 4)]) }
+    expect standing_of(lab.beta) == "in_agreement" and flagged(lab).is_empty()
+    expect lab.admin.get("/results?standing=out_of_agreement").text_at("items.0.sample") == "B"
+  })
+}
