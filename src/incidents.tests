@@ -26,7 +26,9 @@ data Visit { balls: [Number; 4], count: Several, is_one_check_in: Bool }
 // A station is adjusted on the spot, unless the master confirms its fault first.
 data Knock { station: NotMaster, shift: Shift, visit: Visit, is_confirmed: Bool, recheck: Number }
 data Fluke { station: Name, shift: Shift, ball: Number }
-data Damage { balls: [Number; 4], shift: Shift, met_by: Name, visit: Visit }
+
+// Each ball changes by its own amount, if at all. Without a `visit`, the station measures them all.
+data Damage { distances: [Distance?; 4], is_up: Bool, met_by: Name, visit: Visit? }
 
 // The master moves after some lone checks. The others are adjusted to follow it, on the spot or
 // after a full comparison.
@@ -97,8 +99,13 @@ fn Trial.fluke(edit self, fluke: Fluke) {
 
 fn Trial.damage(edit self, damage: Damage) {
   @take_results([])
-  for ball in Set.of(damage.balls) { @bench.ball(ball).firmness += damage.shift.points() }
-  @visit(damage.met_by, damage.visit)
+  for at, drawn in damage.distances {
+    distance = drawn else continue
+    @bench.ball(at + 1).firmness += Shift { distance, is_up: damage.is_up }.points()
+  }
+
+  @visit(damage.met_by, damage.visit
+    else Visit { balls: [1, 2, 3, 4], count: 4, is_one_check_in: false })
   @take_results([])
 }
 
