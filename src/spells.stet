@@ -10,12 +10,18 @@ import ./onset { Fault }
 import ./results { Result }
 import ./state { State }
 import ./survey { Survey, newest_readings_used }
+import ./verdicts
+
+// If many balls read oddly at one station, the fit infers that it's out before any comparison says
+// so. Such a spell is withdrawn if the balls turn out to have changed, and then marks nothing.
+pub type Basis = compared | inferred | withdrawn
 
 // A spell's key is its station, and the id of the reading that was that station's last good check.
 pub data Spell {
   shown_by: Int,             // the first correction that found the station out of agreement
   last_result: Int? = none,  // the lab's latest result when the spell ended
   from: Int? = none,         // the reading that it reaches back to, which by default is its key's
+  basis: Basis = :compared,
 }
 
 fn Spell.start(self, key: (Text, Int)) -> Int { @from else key.1 }
@@ -24,6 +30,7 @@ pub data SpellIndexes { end: store.Index<(Text, Int)> }
 
 pub SpellIndexes is store.Indexes<(Text, Int), Spell> {
   fn add_keys(edit self, key: (Text, Int), spell: Spell) {
+    if spell.basis is :withdrawn { return }
     @end.add((key.0, spell.last_result else Int.max_value()))
   }
 }
@@ -35,47 +42,58 @@ pub fn note_correction(edit state: State, survey: Survey, id: Int, correction: C
   key = (name, station.last_good_check)
   gaps.revise(edit state, survey, name, id)
   match correction.standing(survey.now) {
-    :out_of_agreement => note_out(edit state, survey, key, id, reads_high: correction.offset < 0)
+    :out_of_agreement => note_out(edit state, survey, key, id, correction)
     :in_agreement => note_agreement(edit state, survey, key, id)
     :doubtful | :unlinked => {}
   }
 }
 
 // Starts a spell, or goes on with one.
-fn note_out(
-  edit state: State,
-  survey: Survey,
-  key: (Text, Int),
-  correction: Int,
-  reads_high: Bool,
-) {
+fn note_out(edit state: State, survey: Survey, key: (Text, Int), id: Int, correction: Correction) {
   (station, good_check) = key
+  fault = Fault {
+    station,
+    good_check,
+    out_by: state.readings.size(),
+    reads_high: correction.offset < 0,
+  }
+
   known = state.spells.get(key)
+  var spell = if known is some(earlier) and earlier.basis is not :withdrawn {
+    Spell {
+      ..earlier,
+      last_result: none,
+      from: revised_start(state, survey, fault, earlier.start(key)),
+    }
+  } else {
+    Spell { shown_by: id, from: onset.last_reading_before(state, survey, fault), basis: :inferred }
+  }
 
-  // Who moved may only show later, so that's asked again until the fit has left the check behind.
-  out_by = state.readings.size()
-  is_open = known is some(spell) and spell.last_result is none
-  if is_open and good_check <= out_by - newest_readings_used { return }
-
-  found =
-    onset.last_reading_before(state, survey, Fault { station, good_check, out_by, reads_high })
-
-  // But only a move of the master is news. If the station has moved since, it was being adjusted.
-  if is_open and found >= good_check { return }
-  from = min(found, known?.start(key) else found)
-  state.spells.put(key, Spell { shown_by: known?.shown_by else correction, from })
+  if correction.uncertainty < correction.policy.tolerance { spell.basis = :compared }
+  state.spells.put(key, spell)
 
   // A move of the master may reach back past spells that have ended.
-  for earlier in state.spells.all().after((station, from)).before(key).keys() {
-    _ = state.spells.update(earlier, spell => { spell.from = min(from, spell.start(earlier)) })
+  from = spell.start(key)
+  for ended in state.spells.all().after((station, from)).before(key).keys() {
+    _ = state.spells.update(ended, past => { past.from = min(from, past.start(ended)) })
   }
+}
+
+// That the master moved may only show after a spell has begun, so it's looked for until the fit has
+// left the good check behind.
+fn revised_start(state: State, survey: Survey, fault: Fault, start: Int) -> Int {
+  if fault.good_check <= fault.out_by - newest_readings_used { return start }
+  found = onset.last_reading_before(state, survey, fault)
+  if found < fault.good_check { min(found, start) } else { start }
 }
 
 // Ends any spell, and records any new good check.
 fn note_agreement(edit state: State, survey: Survey, key: (Text, Int), correction: Int) {
   (name, good_check) = key
   if state.spells.get(key) is some(open) and open.last_result is none {
-    state.spells.put(key, Spell { ..open, last_result: state.results.size() })
+    is_mistaken = open.basis is :inferred and verdicts.balls_changed_since(survey, name, good_check)
+    basis = if is_mistaken { Basis.withdrawn } else { open.basis }
+    state.spells.put(key, Spell { ..open, last_result: state.results.size(), basis })
   }
 
   check = survey.latest_check(name)

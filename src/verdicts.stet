@@ -124,6 +124,11 @@ fn provisional_side(
   if is_sure { side } else { :unclear }
 }
 
+// Whether other stations have seen the balls change since this station's reading with this id.
+pub fn balls_changed_since(survey: Survey, station: Str, id: Int) -> Bool {
+  steps_seen_by_others(survey.fit, station).any(step => step.to > id and step.is_change)
+}
+
 // What became of a ball between one sighting and the next, whose readings have these ids.
 data Step { from: Int, to: Int, is_change: Bool }
 

@@ -36,7 +36,7 @@ ResultView is Json { writes_null = true }
 fn view(state: State, id: Int, taken: Result) -> ResultView {
   Result { station, sample, raw, corrected, standing, taken_at, .. } = taken
   shown_by = spells.shown_out_by(state, id, taken)
-  out_of_agreement = standing is :out_of_agreement or shown_by is not none
+  out_of_agreement = shown_by is not none
   ResultView { id, station, sample, raw, corrected, standing, out_of_agreement, shown_by, taken_at }
 }
 
