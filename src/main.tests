@@ -7,7 +7,7 @@ import ./bench { Bench, TrueBall }
 import ./scenes {
   Lab, add_ball, add_member, add_station, ask, carry, choose_master, hire, logged_in,
 }
-import ./scenes { measure, report_result, with_lab, with_server }
+import ./scenes { flagged, measure, report_result, with_lab, with_server }
 
 with scenarios
 
@@ -102,6 +102,7 @@ fn run_four_weeks(lab: Lab, edit bench: Bench) -> List<TrueResult> {
 }
 
 test "a lab that does as it's directed for four weeks catches a fault, and blames nothing else" {
+  set_time_limit(120s)
   seed = each(0..4)
   with_lab(lab => {
     var bench = Bench { ..Bench(), scatter: 0.3, rng: random.new(u64(seed)) }
@@ -123,5 +124,44 @@ test "a lab that does as it's directed for four weeks catches a fault, and blame
 
     // That's less than one compression a day for each station.
     expect bench.readings.size < 3 * 28
+  })
+}
+
+// Beta repeats any reading that it's asked for, is adjusted to the master, and reads the ball
+// again. Returns false if it wasn't asked for one.
+fn adjust_on_the_spot(lab: Lab, edit bench: Bench) -> Bool {
+  reply = lab.beta.post("/check-ins", `{}`)
+  if reply.text_at("next.action") == "nothing" { return false }
+  ball = reply.int_at("next.ball")
+  for _ in 0..2 { _ = measure(lab.beta, ball, bench.measure("beta", ball)) }
+  bench.knock("beta", bench.bias("alpha") - bench.bias("beta"))
+  _ = measure(lab.beta, ball, bench.measure("beta", ball))
+  true
+}
+
+test "in a lab that does as it's directed, a fault that's put right on the spot is still marked" {
+  set_time_limit(120s)
+  seed = each(0..8)
+  with_lab(lab => {
+    var bench = Bench { ..Bench(), scatter: 0.3, rng: random.new(u64(seed)) }
+    for ball in 1..=4 { bench.ball(ball).wear_rate = -0.02 * F64(ball) }
+    var expected = List<Text>(), is_adjusted = false
+    for round in 0..84 {
+      if round == 36 {
+        bench.knock("beta", if seed % 2 == 0 { 4.0 } else { -4.0 })
+      }
+
+      for station in stations_of(lab) { _ = report_result(station, "{station.name} {round}", 85) }
+      if not is_adjusted { expected.push("beta {round}") }
+      if round >= 36 and not is_adjusted { is_adjusted = adjust_on_the_spot(lab, edit bench) }
+
+      earlier = bench.readings.size
+      do_as_directed(lab, edit bench)
+      has_checked = bench.readings[earlier..].any(reading => reading.station == "beta")
+      if has_checked and round < 36 { expected.clear() }
+      wait(4h)
+    }
+
+    expect is_adjusted and flagged(lab) == expected
   })
 }

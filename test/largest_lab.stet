@@ -55,6 +55,14 @@ fn check_in(station: web.Client, number: Int, measured: [Int]) -> json.Doc {
   send(station, "POST", "/check-ins", json.object().put("readings", readings).finish())
 }
 
+// Each of the first few stations measures every ball in service, twice.
+fn compare(keys: [Text]) {
+  in_service = List.filled_by(balls - retired_balls, i => balls - i)
+  for _ in 0..2 {
+    for number, key in keys { _ = check_in(client(key), number, in_service) }
+  }
+}
+
 fn main() {
   var server = start()
   url = settings.url("URL") else panic("URL isn't set")
@@ -90,9 +98,17 @@ fn main() {
   result = send(last_bay, "POST", "/results", `{"sample":"lot 1","firmness":131}`)
   if result.at("corrected").at("firmness").float() != 100.0 { panic("the correction is wrong") }
 
+  // Station 1 is out for the whole of its largest check-in, and is then put right.
+  _ = send(admin, "PATCH", "/policy", `{"tolerance":2}`)
+  compare(keys[..2])
+  _ = send(client(keys[1]), "POST", "/results", `{"sample":"lot 2","firmness":107}`)
+  _ = check_in(client(keys[1]), 7, List.filled_by(most_readings, i => balls - i % 64))
+  compare(keys[..2])
+
   _ = exec.stop(server, :kill, 0s)
   server = start()
   if fetch(admin, "/results/1").at("raw").float() != 131.0 { panic("the result is lost") }
+  if not fetch(admin, "/results/2").at("out_of_agreement").bool() { panic("a mark is missing") }
   if fetch(admin, "/wear").at("balls").items().count() != 64 { panic("a ball's wear is missing") }
   for name in ["stations", "moves", "balls", "readings", "results"] { _ = fetch(admin, "/{name}") }
   if exec.stop(server, :term, 10s) is not :exited(0) { panic("the server didn't stop cleanly") }
