@@ -3,24 +3,31 @@
 ## Open questions
 SPEC.md is a brief, so these are decided here until the owner says otherwise.
 
-- **Is one offset enough of a correction?** A correction is a number that is added to a raw value.
-  A station whose error depends on how firm the ball is would need a slope too.
-- **What are the lab's own figures?** Firmness is taken to be in points from 0 to 1000, with two
-  decimals. "Recent" is seven days, and "out of agreement" is more than 2 points from the master.
-  A manager can change both.
-- **Do stations ever report late?** A reading or a result is dated when it arrives. A station that
-  held results back while it was offline would have them corrected as of their arrival.
+- **Should a master that's put right on the spot mark anyone?** If it moves and is moved back before
+  another station is found out of agreement with it, nothing is marked. The others' results were
+  right by the master both before and after, and the master's own stay unmarked.
+- **Should one reading that makes a station `out_of_agreement` mark its results?** It does, as in a
+  station's first comparison, or one that settles a doubt. The service has then said that it's out,
+  and rule 6 is put before the chance of a fluke.
+- **Should marks be worked out for a lab's whole past?** They're decided as readings arrive. In data
+  from a build that had no rules 8 to 10, those apply from each station's last good check on.
 
 ## Rules that must always hold
 1. A station gets a correction only when a chain of recent comparisons connects it to the master.
 2. A ball is retired when it reaches its limit of compressions. Nobody is asked to measure it
    again, and no further reading of it is accepted.
-3. A raw reading is never altered or lost, and neither is a result or a correction.
+3. A raw reading is never altered or lost, and neither is a result or a correction. Marking a result
+   doesn't change its raw value, its corrected value, its correction or its `standing`.
 4. Each corrected result names the correction used, and is its raw value plus that correction.
 5. Wear in a ball isn't blamed on a station, and a station's drift isn't blamed on a ball.
 6. Researchers can see every result that was taken while its station was out of agreement, even
-   if that was only found out afterward.
+   if that was only found out afterward, and even if the station has been put right since.
 7. Only a station itself can report its readings and results.
+8. A station was out if two or more of its readings in a row were beyond the tolerance from the
+   master's value for the ball, allowing for wear, and on the same side.
+9. A change in the balls, or one fluke, marks nobody's results.
+10. If the master's move put a station out, its marks reach back to the master's last reading before
+    the move. If the station moved, they reach back to its last good check.
 
 ## Other rules
 - If any reading in a check-in is of an unknown or retired ball, none of them is saved.
@@ -33,6 +40,14 @@ SPEC.md is a brief, so these are decided here until the owner says otherwise.
   master or the policy changes.
 - A station that's beyond the tolerance by more than its uncertainty is out of agreement, however
   large that uncertainty is.
+- A reading that can't be judged, such as one of a ball that nobody else has measured, is no good
+  check, and doesn't break a row of odd readings.
+- For a ball that the master hasn't measured, its value comes by way of a linked station.
+- The master has moved if two of its readings differ from its earlier ones by more than scatter and
+  wear explain, away from the station. If both moved, marks reach back to the earlier start.
+- A former master is judged like any other station, from its last good check on.
+- A late reading of a ball adds or withdraws marks only while the readings that it bears on are among
+  the lab's newest 1,000, and the master and the tolerance are still the same.
 - The service can't know that a station was adjusted until it measures a reference ball, so have
   it measure one before it takes more results.
 - A comparison is planned for a station when it checks in, and has one at a time. It's asked for a
