@@ -35,8 +35,24 @@ pub SpellIndexes is store.Indexes<(Text, Int), Spell> {
   }
 }
 
+pub spec fn keeps_spells(after: State, before: State) -> Bool {
+  every key: (Text, Int) {
+    before.spells.row(key) is none or after.spells.row(key) is not none
+  }
+}
+
 // Brings a station's spells and gaps up to date with its new correction, which has this id.
 pub fn note_correction(edit state: State, survey: Survey, id: Int, correction: Correction) {
+  claim keeps_spells(state, old state)
+  claim every name: Text {
+    match ((old state).stations.row(name), state.stations.row(name)) {
+      (some(was), some(station)) =>
+        station == was or name == correction.station and station.correction == was.correction
+      (none, none) => true
+      else => false
+    }
+  }
+
   name = correction.station
   station = state.stations.get(name) else panic("a correction is for a station")
   key = (name, station.last_good_check)

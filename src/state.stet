@@ -10,6 +10,7 @@ import ./reading { Reading }
 import ./results { Result }
 import ./spells { Spell, SpellIndexes }
 import ./station { Station }
+import ./validity
 
 pub data BallIndexes { is_retired: store.Index<Bool>, retired_at: store.Index<Moment> }
 
@@ -159,6 +160,32 @@ pub State is saved_state.Stored {
 
     tx.guard_rule("a chain is made of stored readings", chains_are_real)
 
+    // A station holds each correction that's issued for it, and can't be given an older one.
+    holds_latest = corrections.all_changes(before.corrections, (id, _, later) => {
+      correction = later else return true
+      stations.get(correction.station)?.correction == id
+    })
+      and stations.all_changes(before.stations, (name, earlier, later) => {
+        id = later?.correction else return true
+        earlier?.correction == id
+          or not before.corrections.has(id) and corrections.get(id)?.station == name
+      })
+
+    kept_holds_latest = tx.keeps_rule("a station holds only its latest correction", holds_latest)
+    proved require kept_holds_latest
+
+    has_news = master != before.master
+      or master is not none
+        and (policy != before.policy or readings.size() != before.readings.size())
+    is_renewed = not has_news or stations.all().keys().all(name => {
+      id = stations.get(name)?.correction else return true
+      not before.corrections.has(id)
+    })
+
+    kept_is_renewed =
+      tx.keeps_rule("no correction outlasts a new reading, master or policy", is_renewed)
+    proved require kept_is_renewed
+
     results_are_fixed = results.all_old_rows(before.results, _ => false)
     kept_results_are_fixed =
       tx.keeps_rule("a result is never altered or removed", results_are_fixed)
@@ -179,8 +206,37 @@ pub State is saved_state.Stored {
     )
     proved require kept_names_its_correction
 
+    is_up_to_date = results.all_changes(before.results, (_, _, later) => {
+      taken = later else return true
+      if taken.taken_at != tx.now or taken.last_reading != readings.size() { return false }
+      id = stations.get(taken.station)?.correction else return taken.corrected is none
+      correction = corrections.get(id) else return false
+      taken.standing == correction.standing(tx.now)
+        and (taken.corrected?.correction == id or taken.standing is :unlinked)
+    })
+
+    kept_is_up_to_date =
+      tx.keeps_rule("a result gets its station's latest correction and standing", is_up_to_date)
+    proved require kept_is_up_to_date
+
+    is_of_today = results.all_changes(before.results, (_, _, later) => {
+      corrected = later?.corrected else return true
+      corrections.get(corrected.correction) is some(correction)
+        and master == correction.master
+        and policy == correction.policy
+    })
+
+    tx.guard_rule("a result is corrected by today's master and policy", is_of_today)
+
     spells_stay = spells.all_changes(before.spells, (_, _, later) => later is not none)
     kept_spells_stay = tx.keeps_rule("a spell out of agreement stays on record", spells_stay)
     proved require kept_spells_stay
+
+    // These proofs need facts about rows that the change doesn't touch.
+    if not tx.skips_proof {
+      proved require if validity.holds_current_corrections(before) {
+        validity.holds_current_corrections(after) and is_of_today
+      }
+    }
   }
 }

@@ -14,7 +14,7 @@ fn lab() -> State {
   state.balls.insert(2, Ball { compression_limit: 5, retired_at: Moment.epoch() })
   add_reading(edit state, "alpha", 1)
   add_reading(edit state, "beta", 1)
-  state.corrections.insert(1, correction_of_beta())
+  issue(edit state, correction_of_beta())
   state.results.insert(1, result_of_beta())
   state.spells.insert(("beta", 0), Spell { shown_by: 1 })
   state
@@ -48,58 +48,80 @@ fn add_reading(edit state: State, station: Str, number: BallNumber) {
   _ = state.balls.update(number, ball => { ball.compressions += 1 })
 }
 
-fn is_allowed(make_edit: fn(edit State), later: Duration = 0s) -> Bool {
-  before = lab()
+// Takes away beta's correction, as any change to the readings, the master or the policy has to.
+fn unlink_beta(edit state: State) {
+  _ = state.stations.update("beta", station => { station.correction = none })
+}
+
+// Saves a correction, and gives it to its station.
+fn issue(edit state: State, correction: Correction) {
+  id = state.corrections.size() + 1
+  state.corrections.insert(id, correction)
+  _ = state.stations.update(correction.station, station => { station.correction = id })
+}
+
+// The name of the first rule that the edit breaks. A test names the rule that it expects, so that
+// another can't stand in for it.
+fn broken_by(make_edit: fn(edit State), later: Duration = 0s, before: State = lab()) -> Text? {
   var after = copy before, tx = saved_state.fake_tx("someone", Moment.epoch() + later)
   make_edit(edit after)
   saved_state.run_rules(before, after, edit tx)
-  tx.broken_rule is none
+  "{try tx.broken_rule}"
 }
 
 test "a ball stays on record, with the limit that it was given" {
-  expect is_allowed(state => state.balls.insert(9, Ball { compression_limit: 9 }))
-  expect not is_allowed(state => state.balls.remove(1))
-  expect not is_allowed(state => state.balls.put(1, Ball { compression_limit: 9, compressions: 2 }))
+  rule = "a ball stays on record, with the limit that it was given"
+  expect broken_by(state => state.balls.insert(9, Ball { compression_limit: 9 })) is none
+  expect broken_by(state => state.balls.remove(1)) == rule
+  expect broken_by(state => state.balls.put(1, Ball { compression_limit: 9, compressions: 2 }))
+    == rule
 }
 
 test "a station stays on record" {
-  expect not is_allowed(state => state.stations.remove("beta"))
+  expect broken_by(state => state.stations.remove("beta")) == "a station stays on record"
 }
 
 test "a retired ball stays retired, and is never compressed again" {
-  expect not is_allowed(state => state.balls.put(2, Ball { compression_limit: 5 }))
-  expect not is_allowed(state => add_reading(edit state, "beta", 2))
+  rule = "a retired ball stays retired, and is never compressed again"
+  expect broken_by(state => state.balls.put(2, Ball { compression_limit: 5 })) == rule
+  expect broken_by(state => add_reading(edit state, "beta", 2)) == rule
 }
 
 test "each reading counts as one compression of its ball" {
-  expect is_allowed(state => add_reading(edit state, "beta", 1))
-  expect not is_allowed(state => state.readings.insert(9, reading_of(9, "beta", 1)))
-  expect not is_allowed(state => state.balls.put(1, Ball { compression_limit: 5 }))
+  rule = "each reading counts as one compression of its ball"
+  expect broken_by(state => {
+    add_reading(edit state, "beta", 1)
+    unlink_beta(edit state)
+  }) is none
+
+  expect broken_by(state => state.readings.insert(9, reading_of(9, "beta", 1))) == rule
+  expect broken_by(state => state.balls.put(1, Ball { compression_limit: 5 })) == rule
 }
 
 test "a reading is never altered or removed" {
-  expect not is_allowed(state => {
+  rule = "a reading is never altered or removed"
+  expect broken_by(state => {
     _ = state.readings.update(1, reading => { reading.firmness = 91 })
-  })
+  }) == rule
 
-  expect not is_allowed(state => {
+  expect broken_by(state => {
     state.readings.remove(1)
     state.balls.put(1, Ball { compression_limit: 5, compressions: 1 })
-  })
+  }) == rule
 }
 
 test "a correction is never altered or removed" {
-  expect not is_allowed(state => state.corrections.remove(1))
-  expect not is_allowed(state => state.corrections.put(1, Correction {
-    ..correction_of_beta(),
-    offset: 0,
-  }))
+  rule = "a correction is never altered or removed"
+  altered = Correction { ..correction_of_beta(), offset: 0 }
+  expect broken_by(state => state.corrections.remove(1)) == rule
+  expect broken_by(state => state.corrections.put(1, altered)) == rule
 }
 
 test "a correction needs a chain of recent comparisons to the master" {
+  rule = "a correction needs a chain of recent comparisons to the master"
   good = correction_of_beta()
-  expect is_allowed(state => state.corrections.insert(2, good), later: 167h)
-  expect not is_allowed(state => state.corrections.insert(2, good), later: 168h)
+  expect broken_by(state => issue(edit state, good), later: 167h) is none
+  expect broken_by(state => issue(edit state, good), later: 168h) == rule
 
   bad = each(
     Correction { ..good, chain: Chain {} },
@@ -108,26 +130,65 @@ test "a correction needs a chain of recent comparisons to the master" {
     Correction { ..good, policy: Policy { recent_hours: 999 } },
   )
 
-  expect not is_allowed(state => state.corrections.insert(2, bad))
+  expect broken_by(state => issue(edit state, bad)) == rule
 }
 
 test "a chain is made of stored readings" {
   var forged = correction_of_beta()
   forged.chain.links[0].far.firmness = 91
-  expect not is_allowed(state => state.corrections.insert(2, forged))
+  expect broken_by(state => issue(edit state, forged)) == "a chain is made of stored readings"
+}
+
+// Beta's second correction has replaced its first.
+fn lab_corrected_twice() -> State {
+  var state = lab()
+  issue(edit state, correction_of_beta())
+  state
+}
+
+fn give(edit state: State, name: Str, correction: Int) {
+  _ = state.stations.update(name, station => { station.correction = correction })
+}
+
+test "a station holds only its latest correction" {
+  rule = "a station holds only its latest correction"
+  expect broken_by(state => state.corrections.insert(2, correction_of_beta())) == rule
+  expect broken_by(state => give(edit state, "beta", 1), before: lab_corrected_twice()) == rule
+  expect broken_by(state => {
+    issue(edit state, correction_of_beta())
+    give(edit state, "alpha", 2)
+  }) == rule
+}
+
+test "no correction outlasts a new reading, master or policy" {
+  (news, is_unlinked) = (each("reading", "master", "policy"), each(false, true))
+  broken = broken_by(state => {
+    match news {
+      "reading" => add_reading(edit state, "beta", 1)
+      "master" => state.master = "beta"
+      else => state.policy.tolerance = 1
+    }
+
+    if is_unlinked { unlink_beta(edit state) }
+  })
+
+  expect if is_unlinked {
+    broken is none
+  } else {
+    broken == "no correction outlasts a new reading, master or policy"
+  }
 }
 
 test "a result is never altered or removed" {
-  expect not is_allowed(state => state.results.remove(1))
-  expect not is_allowed(state => state.results.put(1, Result {
-    ..result_of_beta(),
-    sample: "lot 13",
-  }))
+  rule = "a result is never altered or removed"
+  expect broken_by(state => state.results.remove(1)) == rule
+  expect broken_by(state => state.results.put(1, Result { ..result_of_beta(), sample: "lot 13" }))
+    == rule
 }
 
 test "a corrected result names its station's correction, which is in force" {
   good = result_of_beta()
-  expect is_allowed(state => state.results.insert(2, good))
+  expect broken_by(state => state.results.insert(2, good)) is none
 
   bad = each(
     Result { ..good, raw: 84 },
@@ -137,9 +198,36 @@ test "a corrected result names its station's correction, which is in force" {
     Result { ..good, taken_at: Moment.epoch() + 168h },
   )
 
-  expect not is_allowed(state => state.results.insert(2, bad))
+  expect broken_by(state => state.results.insert(2, bad))
+    == "a corrected result names its station's correction, which is in force"
+}
+
+test "a result gets its station's latest correction and standing" {
+  rule = "a result gets its station's latest correction and standing"
+  good = result_of_beta()
+  expect broken_by(state => state.results.insert(2, good), before: lab_corrected_twice()) == rule
+
+  lapsed = Result { ..good, corrected: none, standing: :unlinked, taken_at: Moment.epoch() + 168h }
+  expect broken_by(state => state.results.insert(2, lapsed), later: 168h) is none
+
+  bad = each(
+    Result { ..good, standing: :doubtful },
+    Result { ..good, corrected: none, standing: :unlinked },
+    Result { ..good, last_reading: 1 },
+    lapsed,
+  )
+
+  expect broken_by(state => state.results.insert(2, bad)) == rule
+}
+
+test "a result is corrected by today's master and policy" {
+  var before = lab()
+  if each(false, true) { before.master = "gamma" } else { before.policy.tolerance = 1 }
+  expect broken_by(state => state.results.insert(2, result_of_beta()), before: before)
+    == "a result is corrected by today's master and policy"
 }
 
 test "a spell out of agreement stays on record" {
-  expect not is_allowed(state => state.spells.remove(("beta", 0)))
+  expect broken_by(state => state.spells.remove(("beta", 0)))
+    == "a spell out of agreement stays on record"
 }

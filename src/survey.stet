@@ -21,9 +21,16 @@ pub type Survey {
   pub readonly fit: Fit,
   pub readonly recent: List<Reading>,  // each station's latest reading of each ball, if it's recent
 }
+  claim every station, chain in @chains {
+    chain.connects(@master, station)
+      and chain.is_recent(Window { now: @now, length: @policy.window_length() })
+  }
 
 // Returns none if there's no master yet.
 pub fn take_survey(state: State, now: Moment) -> Survey? {
+  claim result?.master == state.master
+  claim if result is some(survey) { survey.policy == state.policy and survey.now == now }
+
   master = try state.master
   stations = state.stations.all().keys()
   balls = balls_used(state)
@@ -98,11 +105,71 @@ pub fn Survey.latest_check(self, station: Str) -> Int {
   checks.map(reading => reading.id).max() else 0
 }
 
+// If the station has a correction, it's one that has been issued for it since `before`.
+spec fn is_renewed(after: State, before: State, name: Text) -> Bool {
+  if after.stations.row(name)?.correction is some(id) {
+    before.corrections.row(id) is none
+      and after.corrections.row(id) is some(correction)
+      and correction.station == name
+      and after.master == correction.master
+      and after.policy == correction.policy
+  }
+}
+
+// Each correction that has been issued since `before` is held by its station.
+spec fn holds_new_corrections(after: State, before: State) -> Bool {
+  every id: Int {
+    if before.corrections.row(id) is some(was) {
+      after.corrections.row(id) == was
+    } else if after.corrections.row(id) is some(correction) {
+      after.stations.row(correction.station)?.correction == id
+    }
+  }
+}
+
+// Each correction that has been issued since `before` has a chain of recent comparisons.
+spec fn links_new_corrections(after: State, before: State, now: Moment) -> Bool {
+  every id: Int {
+    if before.corrections.row(id) is none and after.corrections.row(id) is some(correction) {
+      after.master == correction.master
+        and after.policy == correction.policy
+        and correction.chain.connects(correction.master, correction.station)
+        and correction.chain.is_recent(Window { now, length: after.policy.window_length() })
+    }
+  }
+}
+
 // Gives every station that has a chain a new correction, and takes away the others'. Call it in
 // any change to the readings, the master or the policy. Returns the survey that it took.
 pub fn recalibrate(edit state: State, now: Moment) -> Survey? {
+  claim holds_new_corrections(state, old state)
+  claim links_new_corrections(state, old state, now)
+  claim spells.keeps_spells(state, old state)
+  claim if state.master is not none {
+    every name: Text { is_renewed(state, old state, name) }
+  }
+
   survey = try take_survey(state, now)
-  for name in state.stations.all().keys() {
+  names = state.stations.all().keys()
+  for done, name in names {
+    invariant holds_new_corrections(state, old state)
+    invariant links_new_corrections(state, old state, now)
+    invariant spells.keeps_spells(state, old state)
+    invariant every i in 0..done { is_renewed(state, old state, names[i]) }
+    invariant every i in done..names.size {
+      state.stations.row(names[i]) == (old state).stations.row(names[i])
+    }
+
+    invariant every other: Text {
+      (state.stations.row(other) is none) == ((old state).stations.row(other) is none)
+    }
+
+    invariant every id: Int {
+      if (old state).corrections.row(id) is none and state.corrections.row(id) is some(correction) {
+        names[..done].has(correction.station)
+      }
+    }
+
     id = issue_correction(edit state, survey, name)
     _ = state.stations.update(name, station => { station.correction = id })
   }

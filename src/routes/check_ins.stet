@@ -57,10 +57,14 @@ spec fn wears_by_readings(after: State, before: State) -> Bool {
 
 fn record_all(edit state: State, station: Str, sent: [NewReading], now: Moment) -> List<Reading> {
   claim if succeeds { wears_by_readings(state, old state) }
+  claim if succeeds {
+    state.readings.size() == (old state).readings.size() + result.size
+  }
 
   var readings = List<Reading>()
   for new in sent {
     invariant wears_by_readings(state, old state)
+    invariant state.readings.size() == (old state).readings.size() + readings.size
 
     readings.push(record(edit state, station, new, now))
   }
