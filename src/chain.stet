@@ -36,6 +36,10 @@ pub fn Chain.connects(self, master: Str, station: Str) -> Bool {
     and every i in 1..@links.size { @links[i - 1].far.station == @links[i].near.station }
 }
 
+pub spec fn Comparison.is_from(self, readings: [Reading]) -> Bool {
+  readings.has(@near) and readings.has(@far)
+}
+
 // Returns a chain for each station that has one. Of a station's chains, it's one that will stay
 // recent the longest. The work grows with the square of each ball's readings, so pass just the
 // latest from each station.
@@ -45,6 +49,10 @@ pub fn find_chains(master: Str, readings: [Reading], window: Window) -> Map<Text
     chain.connects(master, station) and chain.is_recent(window)
   }
 
+  claim every _, chain in result {
+    every link in chain.links { link.is_from(readings) }
+  }
+
   comparisons = newest_comparisons(readings, window)
   var chains = Map<Text, Chain>()
   chains[master] = Chain {}
@@ -52,6 +60,10 @@ pub fn find_chains(master: Str, readings: [Reading], window: Window) -> Map<Text
     invariant chains.has(master)
     invariant every station, chain in chains {
       chain.connects(master, station) and chain.is_recent(window)
+    }
+
+    invariant every _, chain in chains {
+      every link in chain.links { link.is_from(readings) }
     }
 
     link = next_link(chains, comparisons, window.now) else return chains
@@ -78,18 +90,18 @@ fn next_link(chains: Map<Text, Chain>, comparisons: [Comparison], now: Moment) -
 
 // Returns the newest recent comparison of each pair of stations, in both directions.
 fn newest_comparisons(readings: [Reading], window: Window) -> List<Comparison> {
-  claim every link in result { is_sound(link, window) }
+  claim every link in result { is_sound(link, readings, window) }
 
   var newest = Map<(Text, Text), Comparison>()
   by_ball = readings.filter(reading => window.has(reading)).group_by(reading => reading.ball)
   for _, of_ball in by_ball {
-    invariant every _, link in newest { is_sound(link, window) }
+    invariant every _, link in newest { is_sound(link, readings, window) }
 
     for near in of_ball {
-      invariant every _, link in newest { is_sound(link, window) }
+      invariant every _, link in newest { is_sound(link, readings, window) }
 
       for far in of_ball {
-        invariant every _, link in newest { is_sound(link, window) }
+        invariant every _, link in newest { is_sound(link, readings, window) }
 
         if near.station == far.station { continue }
         candidate = Comparison { near, far }
@@ -103,6 +115,9 @@ fn newest_comparisons(readings: [Reading], window: Window) -> List<Comparison> {
   newest.values()
 }
 
-spec fn is_sound(link: Comparison, window: Window) -> Bool {
-  link.near.ball == link.far.ball and window.has(link.near) and window.has(link.far)
+spec fn is_sound(link: Comparison, readings: [Reading], window: Window) -> Bool {
+  link.is_from(readings)
+    and link.near.ball == link.far.ball
+    and window.has(link.near)
+    and window.has(link.far)
 }

@@ -122,7 +122,7 @@ pub State is saved_state.Stored {
       total: ball => ball.compressions,
     )
 
-    // `record_all` is proved to keep this, but the proof doesn't carry over to `totals_match`.
+    // The prover can't follow `totals_match` through a check-in, so this is proved below, as a sum.
     tx.guard_rule("each reading counts as one compression of its ball", counts_compressions)
 
     readings_are_fixed = readings.all_old_rows(before.readings, _ => false)
@@ -236,6 +236,14 @@ pub State is saved_state.Stored {
     if not tx.skips_proof {
       proved require if validity.holds_current_corrections(before) {
         validity.holds_current_corrections(after) and is_of_today
+      }
+
+      proved require if validity.has_readings_by_id(before) {
+        validity.has_readings_by_id(after) and chains_are_real
+      }
+
+      proved require every number: BallNumber {
+        validity.uncounted_readings(after, number) == validity.uncounted_readings(before, number)
       }
     }
   }

@@ -7,6 +7,7 @@ import ./policy { Policy }
 import ./reading { Reading }
 import ./spells
 import ./state { State }
+import ./validity
 
 // These keep the work of a survey from growing with the lab's history.
 const retired_balls_used = 32
@@ -26,10 +27,21 @@ pub type Survey {
       and chain.is_recent(Window { now: @now, length: @policy.window_length() })
   }
 
+spec fn is_stored(state: State, reading: Reading) -> Bool {
+  if validity.has_readings_by_id(state) { state.readings.row(reading.id) == reading }
+}
+
+spec fn is_real(state: State, chain: Chain) -> Bool {
+  every link in chain.links { is_stored(state, link.near) and is_stored(state, link.far) }
+}
+
 // Returns none if there's no master yet.
 pub fn take_survey(state: State, now: Moment) -> Survey? {
   claim result?.master == state.master
   claim if result is some(survey) { survey.policy == state.policy and survey.now == now }
+  claim if result is some(survey) {
+    every _, chain in survey.chains { is_real(state, chain) }
+  }
 
   master = try state.master
   stations = state.stations.all().keys()
@@ -62,6 +74,8 @@ fn balls_used(state: State) -> List<Int> {
 
 // Each station's latest reading of each ball.
 fn latest_readings(state: State, stations: [Text], balls: [Int]) -> List<Reading> {
+  claim every reading in result { is_stored(state, reading) }
+
   var latest = List<Reading>()
   for ball in balls {
     for station in stations {
@@ -135,6 +149,7 @@ spec fn links_new_corrections(after: State, before: State, now: Moment) -> Bool 
         and after.policy == correction.policy
         and correction.chain.connects(correction.master, correction.station)
         and correction.chain.is_recent(Window { now, length: after.policy.window_length() })
+        and is_real(before, correction.chain)
     }
   }
 }

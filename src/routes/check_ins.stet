@@ -10,6 +10,7 @@ import /src/reading { Firmness, Reading }
 import /src/roles { StationCaller }
 import /src/state { State, database }
 import /src/survey
+import /src/validity
 import ./paging { Page, PageSize }
 import ./stations { StationView }
 
@@ -37,14 +38,10 @@ fn check_in(station: StationCaller, request: Request, sent: CheckIn) -> Response
   })
 }
 
-spec fn readings_of(state: State, number: Int) -> Int {
-  state.readings.sum(reading => if reading.ball == number { 1 } else { 0 })
-}
-
 // Each ball's count has gone up by its new readings, of which a retired ball has none.
 spec fn wears_by_readings(after: State, before: State) -> Bool {
   every number: BallNumber {
-    added = readings_of(after, number) - readings_of(before, number)
+    added = validity.readings_of(after, number) - validity.readings_of(before, number)
     match (before.balls.row(number), after.balls.row(number)) {
       (some(was), some(ball)) => ball.compression_limit == was.compression_limit
         and ball.compressions == was.compressions + added
@@ -57,6 +54,7 @@ spec fn wears_by_readings(after: State, before: State) -> Bool {
 
 fn record_all(edit state: State, station: Str, sent: [NewReading], now: Moment) -> List<Reading> {
   claim if succeeds { wears_by_readings(state, old state) }
+  claim if validity.has_readings_by_id(old state) { validity.has_readings_by_id(state) }
   claim if succeeds {
     state.readings.size() == (old state).readings.size() + result.size
   }
@@ -64,6 +62,7 @@ fn record_all(edit state: State, station: Str, sent: [NewReading], now: Moment) 
   var readings = List<Reading>()
   for new in sent {
     invariant wears_by_readings(state, old state)
+    invariant if validity.has_readings_by_id(old state) { validity.has_readings_by_id(state) }
     invariant state.readings.size() == (old state).readings.size() + readings.size
 
     readings.push(record(edit state, station, new, now))
