@@ -3,6 +3,7 @@ import error
 import json { Json }
 import server/api_keys
 import server/http
+import server/saved_state { Tx }
 import server/verbs
 import ./state { database }
 
@@ -35,4 +36,18 @@ pub StationCaller is verbs.Caller<Text> {
     name = api_keys.team_of(database.members(), by) else fail error.forbidden(code: "not_a_station")
     StationCaller { caller: by, name }
   }
+}
+
+// Whether the change was asked for with the station's own key. A key's caller is "key:" and its id.
+pub fn is_by_station(tx: Tx, name: Str) -> Bool {
+  api_keys.list(tx.members, :team(name)).any(key => tx.caller_id.strip_prefix("key:") == key.id)
+}
+
+// The station that a change is for. `State.rules` only sees the change's own caller, so that has to
+// be the one that was admitted.
+pub fn StationCaller.name_in(self, tx: Tx) -> Str {
+  claim if succeeds { is_by_station(tx, result) }
+
+  if not is_by_station(tx, @name) { fail error.forbidden(code: "not_a_station") }
+  @name
 }

@@ -4,7 +4,7 @@ import server/scenarios { Reply, TestClient, anonymous, as_user }
 import ./main
 import ./reading { Points }
 
-const first_admin: List<Text> = ["ADMIN_NAME=admin", "ADMIN_PASSWORD=admin's password"]
+pub const first_admin: List<Text> = ["ADMIN_NAME=admin", "ADMIN_PASSWORD=admin's password"]
 
 pub fn with_server(scene: fn()) { scenarios.run(main.main, settings: first_admin, scene) }
 

@@ -8,6 +8,7 @@ import ./gaps { Gap, GapIndexes }
 import ./policy { Policy }
 import ./reading { Reading }
 import ./results { Result }
+import ./roles { is_by_station }
 import ./spells { Spell, SpellIndexes }
 import ./station { Station }
 import ./validity
@@ -231,6 +232,15 @@ pub State is saved_state.Stored {
     spells_stay = spells.all_changes(before.spells, (_, _, later) => later is not none)
     kept_spells_stay = tx.keeps_rule("a spell out of agreement stays on record", spells_stay)
     proved require kept_spells_stay
+
+    is_own_report = readings.all_new_values(
+      before.readings,
+      it => it.station,
+      name => is_by_station(tx, name),
+    ) and results.all_new_values(before.results, it => it.station, name => is_by_station(tx, name))
+    kept_is_own_report =
+      tx.keeps_rule("only a station reports its readings and results", is_own_report)
+    proved require kept_is_own_report
 
     // These proofs need facts about rows that the change doesn't touch.
     if not tx.skips_proof {

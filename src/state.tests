@@ -62,11 +62,19 @@ fn issue(edit state: State, correction: Correction) {
 
 // The name of the first rule that the edit breaks. A test names the rule that it expects, so that
 // another can't stand in for it.
-fn broken_by(make_edit: fn(edit State), later: Duration = 0s, before: State = lab()) -> Text? {
+fn first_broken(make_edit: fn(edit State), later: Duration = 0s, before: State = lab()) -> Text? {
   var after = copy before, tx = saved_state.fake_tx("someone", Moment.epoch() + later)
   make_edit(edit after)
   saved_state.run_rules(before, after, edit tx)
   "{try tx.broken_rule}"
+}
+
+const own_reports = "only a station reports its readings and results"
+
+// A fake change has no station's key, so this leaves out that rule. It's the last, and hides none.
+fn broken_by(make_edit: fn(edit State), later: Duration = 0s, before: State = lab()) -> Text? {
+  rule = try first_broken(make_edit, later, before)
+  if rule == own_reports { none } else { rule }
 }
 
 test "a ball stays on record, with the limit that it was given" {
@@ -230,4 +238,12 @@ test "a result is corrected by today's master and policy" {
 test "a spell out of agreement stays on record" {
   expect broken_by(state => state.spells.remove(("beta", 0)))
     == "a spell out of agreement stays on record"
+}
+
+test "only a station reports its readings and results" {
+  expect first_broken(state => state.results.insert(2, result_of_beta())) == own_reports
+  expect first_broken(state => {
+    add_reading(edit state, "beta", 1)
+    unlink_beta(edit state)
+  }) == own_reports
 }

@@ -26,15 +26,12 @@ data CheckedIn is Json { readings: List<Reading>, station: StationView, next: In
 // If any reading is refused, none is saved.
 fn check_in(station: StationCaller, request: Request, sent: CheckIn) -> Response {
   database.write(request, station.caller, (state, tx) => {
-    readings = record_all(edit state, station.name, sent.readings, tx.now)
+    name = station.name_in(tx)
+    readings = record_all(edit state, name, sent.readings, tx.now)
     surveyed = if readings.is_empty() { none } else { survey.recalibrate(edit state, tx.now) }
-    dispatch.assign(edit state, station.name, surveyed, tx.now)
-    next = dispatch.next_for(state, station.name, tx.now)
-    http.json_of(200, CheckedIn {
-      readings,
-      station: stations.view(state, station.name, tx.now),
-      next,
-    })
+    dispatch.assign(edit state, name, surveyed, tx.now)
+    next = dispatch.next_for(state, name, tx.now)
+    http.json_of(200, CheckedIn { readings, station: stations.view(state, name, tx.now), next })
   })
 }
 
@@ -52,8 +49,16 @@ spec fn wears_by_readings(after: State, before: State) -> Bool {
   }
 }
 
+spec fn adds_only_readings_of(after: State, before: State, station: Str) -> Bool {
+  every id: Int {
+    after.readings.row(id) == before.readings.row(id)
+      or before.readings.row(id) is none and after.readings.row(id)?.station == station
+  }
+}
+
 fn record_all(edit state: State, station: Str, sent: [NewReading], now: Moment) -> List<Reading> {
   claim if succeeds { wears_by_readings(state, old state) }
+  claim adds_only_readings_of(state, old state, station)
   claim if validity.has_readings_by_id(old state) { validity.has_readings_by_id(state) }
   claim if succeeds {
     state.readings.size() == (old state).readings.size() + result.size
@@ -62,6 +67,7 @@ fn record_all(edit state: State, station: Str, sent: [NewReading], now: Moment) 
   var readings = List<Reading>()
   for new in sent {
     invariant wears_by_readings(state, old state)
+    invariant adds_only_readings_of(state, old state, station)
     invariant if validity.has_readings_by_id(old state) { validity.has_readings_by_id(state) }
     invariant state.readings.size() == (old state).readings.size() + readings.size
 

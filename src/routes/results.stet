@@ -44,7 +44,8 @@ data NewResult is Json { sample: SampleName, firmness: Firmness }
 
 fn report(station: StationCaller, request: Request, new: NewResult) -> Response {
   database.write(request, station.caller, (state, tx) => {
-    (id, taken) = results.record(edit state, station.name, new.sample, new.firmness, tx.now)
+    name = station.name_in(tx)
+    (id, taken) = results.record(edit state, name, new.sample, new.firmness, tx.now)
     Created(view(state, id, taken)).respond()
   })
 }
