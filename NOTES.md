@@ -42,6 +42,8 @@ SPEC.md is a brief, so these are decided here until the owner says otherwise.
   large that uncertainty is.
 - A reading that can't be judged, such as one of a ball that nobody else has measured, is no good
   check, and doesn't break a row of odd readings.
+- One station can't clear another's reading that the master's own reading of the ball contradicts.
+  It can't be judged until the master measures the ball again.
 - For a ball that the master hasn't measured, its value comes by way of a linked station.
 - The master has moved if two of its readings differ from its earlier ones by more than scatter and
   wear explain, away from the station. If both moved, marks reach back to the earlier start.

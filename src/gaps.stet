@@ -42,12 +42,24 @@ pub fn judge_new(
   check: Int,
   correction: Int,
 ) {
-  var from = last_good_check
+  from = start_of_unended(state, survey, station, last_good_check)
+  judge(edit state, survey, station, from, check, correction)
+}
+
+// A station may seem to agree at a check that doesn't bear that out, as when the ball is in doubt.
+// Its latest gap then hasn't ended, and this returns the good reading before that.
+fn start_of_unended(state: State, survey: Survey, station: Str, last_good_check: Int) -> Int {
   if state.gaps.all().under(station).reversed().limit(1).to_list() is [((_, start), gap)] {
-    if not gap.has_ended and is_revisable(state, survey, gap) { from = min(from, start) }
+    if not gap.has_ended and is_revisable(state, survey, gap) { return min(last_good_check, start) }
   }
 
-  judge(edit state, survey, station, from, check, correction)
+  last_good_check
+}
+
+// The station's last good check, or the good reading before that if hindsight speaks against it.
+pub fn last_good_reading(state: State, survey: Survey, station: Str, check: Int) -> Int {
+  start = start_of_unended(state, survey, station, check)
+  if start < check and verdicts.is_suspect(state, survey, check) { start } else { check }
 }
 
 // Judges each of the station's gaps again, if a ball that it awaited has been measured.

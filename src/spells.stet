@@ -69,7 +69,7 @@ fn note_out(edit state: State, survey: Survey, key: (Text, Int), id: Int, correc
   (station, good_check) = key
   fault = Fault {
     station,
-    good_check,
+    good_check: gaps.last_good_reading(state, survey, station, good_check),
     out_by: state.readings.size(),
     reads_high: correction.offset < 0,
   }
@@ -79,7 +79,7 @@ fn note_out(edit state: State, survey: Survey, key: (Text, Int), id: Int, correc
     Spell {
       ..earlier,
       last_result: none,
-      from: revised_start(state, survey, fault, earlier.start(key)),
+      from: revised_start(state, survey, fault, good_check, earlier.start(key)),
     }
   } else {
     Spell { shown_by: id, from: onset.last_reading_before(state, survey, fault), basis: :inferred }
@@ -95,12 +95,12 @@ fn note_out(edit state: State, survey: Survey, key: (Text, Int), id: Int, correc
   }
 }
 
-// That the master moved may only show after a spell has begun, so it's looked for until the fit has
-// left the good check behind.
-fn revised_start(state: State, survey: Survey, fault: Fault, start: Int) -> Int {
-  if fault.good_check <= fault.out_by - newest_readings_used { return start }
+// That the master moved, or that the last check wasn't good, may only show after a spell has begun.
+// So those are looked for until the fit has left that check behind.
+fn revised_start(state: State, survey: Survey, fault: Fault, check: Int, start: Int) -> Int {
+  if check <= fault.out_by - newest_readings_used { return start }
   found = onset.last_reading_before(state, survey, fault)
-  if found < fault.good_check { min(found, start) } else { start }
+  if found < check { min(found, start) } else { start }
 }
 
 // Ends any spell, and records any new good check.

@@ -389,3 +389,42 @@ test "a change in so many balls that the fit blames the station marks nothing on
     expect lab.admin.get("/results?standing=out_of_agreement").text_at("items.0.sample") == "B"
   })
 }
+
+// Alpha, beta and gamma agree on balls 1 and 2.
+fn compare_three(lab: Lab) {
+  for station in [lab.alpha, lab.beta, lab.gamma] { read_both(station, 90, 80) }
+}
+
+test "an odd reading of a ball that's in doubt isn't where a spell starts" {
+  with_lab(lab => {
+    for _ in 0..3 { compare_three(lab) }
+    for firmness in [Points(74), 80, 80, 80] { _ = measure(lab.gamma, 2, firmness) }
+    take_result(lab.beta, "unnoticed")
+    expect measure(lab.beta, 2, 74).text_at("station.standing") == "in_agreement"
+    for _ in 0..2 {
+      read_both(lab.alpha, 90, 80)
+      read_both(lab.beta, 84, 74)
+    }
+
+    expect standing_of(lab.beta) == "out_of_agreement" and flagged(lab) == ["unnoticed"]
+  })
+}
+
+test "two stations that are out alike don't clear each other" {
+  is_put_right = each(false, true)
+  with_lab(lab => {
+    for _ in 0..3 { compare_three(lab) }
+    take_result(lab.beta, "B")
+    take_result(lab.gamma, "G")
+    for station in [lab.beta, lab.gamma, lab.gamma, lab.beta] { _ = measure(station, 1, 96) }
+    expect standing_of(lab.beta) == "in_agreement" and standing_of(lab.gamma) == "in_agreement"
+
+    bias: Points = if is_put_right { 0 } else { 6 }
+    for _ in 0..3 {
+      read_both(lab.alpha, 90, 80)
+      for station in [lab.beta, lab.gamma] { read_both(station, 90 + bias, 80 + bias) }
+    }
+
+    expect flagged(lab) == ["B", "G"]
+  })
+}

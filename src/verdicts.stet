@@ -49,6 +49,21 @@ pub fn judge(
   verdicts
 }
 
+// Whether the reading with this id is odd, or is at odds with one of the master's.
+pub fn is_suspect(state: State, survey: Survey, id: Int) -> Bool {
+  reading = state.readings.get(id) else panic("a reading is never removed")
+  judge(state, survey, reading.station, id - 1, id).any(verdict => {
+    verdict.side is :high | :low
+      or contradicts(survey, master_around(state, survey, reading), survey.fit.as_read(reading))
+  })
+}
+
+fn contradicts(survey: Survey, by_master: [Sighting], own: Sighting) -> Bool {
+  by_master.any(value => {
+    side_of(survey.fit.excess(own, value).mean, survey.policy.tolerance) is not :within
+  })
+}
+
 // The master's last reading of the same ball before this one, and its first since, if it has them.
 fn master_around(state: State, survey: Survey, reading: Reading) -> List<Sighting> {
   nearest = [
@@ -112,6 +127,8 @@ fn provisional_side(
     side_of(survey.fit.excess(own, value).mean, tolerance, margin: value.firmness.uncertainty())
   }))
 
+  // Two stations may be out alike, so only the master can clear a reading that its own contradicts.
+  if side is :within and contradicts(survey, by_master, own) { return :unclear }
   if earlier is not none and later is not none { return side }
 
   // With a witness on one side only, the wear may be the station's own drift, and the ball may have

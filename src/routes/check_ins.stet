@@ -19,7 +19,7 @@ pub fn add_routes(edit router: http.Router<Text>) {
   router.read("GET /readings", list_readings)
 }
 
-data NewReading { ball: BallNumber, firmness: Firmness }
+pub data NewReading { ball: BallNumber, firmness: Firmness }
 data CheckIn is Json { readings: List<NewReading> = [] }
 data CheckedIn is Json { readings: List<Reading>, station: StationView, next: Instruction }
 
@@ -56,7 +56,12 @@ spec fn adds_only_readings_of(after: State, before: State, station: Str) -> Bool
   }
 }
 
-fn record_all(edit state: State, station: Str, sent: [NewReading], now: Moment) -> List<Reading> {
+pub fn record_all(
+  edit state: State,
+  station: Str,
+  sent: [NewReading],
+  now: Moment,
+) -> List<Reading> {
   claim if succeeds { wears_by_readings(state, old state) }
   claim adds_only_readings_of(state, old state, station)
   claim if validity.has_readings_by_id(old state) { validity.has_readings_by_id(state) }

@@ -1,0 +1,325 @@
+// Draws labs in which things go wrong at the same time, and the master and the tolerance change
+// meanwhile. The readings can't always show who was out then, so the test works out from the truth
+// which results have to be marked and which mustn't be, and leaves the rest open.
+//
+// It works on a State without a server, so as to get through many labs.
+import random
+import ./ball { Ball }
+import ./bench { Bench }
+import ./reading { Points }
+import ./results { Result }
+import ./routes/check_ins { NewReading }
+import ./routes/stations
+import ./spells
+import ./state { State }
+import ./station { Station }
+import ./survey
+
+type Name = alpha | beta | gamma
+type Number = Int where 1 <= it <= 4
+type Count = Int where 0 <= it <= 3
+
+// A station is knocked by 6 points at a time, so it's never near the edge of any of these.
+table Tolerance | points: Int {
+  usual         | 2
+  wider         | 3
+  widest        | 9
+}
+
+// What one accident adds to each ball's firmness.
+const damage_to = [3.0, 9.25, 3.25, 9.0]
+
+// Readings in a row at one station, of the first `count` of these balls.
+data Visit { station: Name, balls: [Number; 3], count: Count }
+data Fluke { station: Name, ball: Number, is_up: Bool }
+
+// A station is knocked, or adjusted to the master, just before its visit. To `settle` is to compare
+// every station on every ball, three times over.
+type Step =
+  | visit(Visit)
+  | knock(Visit, Bool)
+  | adjust(Visit)
+  | fluke(Fluke)
+  | damage([Bool; 4])
+  | new_master(Name)
+  | new_tolerance(Tolerance)
+  | settle
+
+// How things really stood after a step. `corrections` is how many had been issued.
+data Truth {
+  step: Step,
+  master: Name,
+  tolerance: Int,
+  biases: List<F64>,
+  damages: [F64; 4],
+  corrections: Int,
+}
+
+fn Truth.bias(self, station: Name) -> F64 { @biases[Int(station)] }
+
+fn Truth.is_out(self, station: Name, master: Name, tolerance: Int) -> Bool {
+  (@bias(station) - @bias(master)).abs() > F64(tolerance)
+}
+
+// A reading, of which `error` was the station's doing.
+data Seen { step: Int, station: Name, ball: Int, error: F64 }
+
+// Every station takes a result after each step, so a step's number also stands for those.
+data Trial {
+  state: State,
+  bench: Bench,
+  master: Name = :alpha,
+  tolerance: Int = 2,
+  damages: [F64; 4] = [0.0; 4],
+  truths: List<Truth> = [],
+  seen: List<Seen> = [],
+}
+
+fn Trial.new(seed: u64) -> Trial {
+  var state = State { master: "alpha" }
+  var bench = Bench { ..Bench(), scatter: 0.2, rng: random.new(seed) }
+  for name in Name.all {
+    state.stations.insert(name.name, Station { added_at: bench.now })
+  }
+
+  for ball in 1..=4 {
+    state.balls.insert(ball, Ball { compression_limit: 1000 })
+    bench.ball(ball).wear_rate = -0.01 * F64(ball)
+  }
+
+  Trial { state, bench }
+}
+
+fn Trial.check_in(edit self, station: Name, balls: [Number]) {
+  error = @bench.bias(station.name)
+  for ball in balls {
+    @seen.push(Seen { step: @truths.size, station, ball, error })
+  }
+
+  sent = balls.map(ball => NewReading { ball, firmness: @bench.measure(station.name, ball) })
+  _ = check_ins.record_all(edit @state, station.name, sent, @bench.now)
+  _ = survey.recalibrate(edit @state, @bench.now)
+}
+
+fn Trial.visit(edit self, visit: Visit, knocked_by: F64) {
+  @bench.knock(visit.station.name, knocked_by)
+  for ball in visit.balls[..visit.count] { @check_in(visit.station, [ball]) }
+}
+
+fn shift(is_up: Bool) -> F64 {
+  if is_up { 6.0 } else { -6.0 }
+}
+
+fn Trial.take_step(edit self, step: Step) {
+  match step {
+    :visit(visit) => @visit(visit, 0.0)
+    :knock(visit, is_up) => @visit(visit, shift(is_up))
+    :adjust(visit) => @visit(visit, @bench.bias(@master.name) - @bench.bias(visit.station.name))
+    :fluke(Fluke { station, ball, is_up }) => {
+      @bench.knock(station.name, shift(is_up))
+      @check_in(station, [ball])
+      @bench.knock(station.name, -shift(is_up))
+    }
+
+    // A ball that changed and changed back would look just like a fault in whoever met it
+    // meanwhile.
+    :damage(balls) => for at, is_damaged in balls {
+      if not is_damaged { continue }
+      @bench.ball(at + 1).firmness += damage_to[at]
+      @damages[at] += damage_to[at]
+    }
+
+    :new_master(station) => {
+      stations.make_master(edit @state, station.name, @bench.now)
+      @master = station
+    }
+
+    :new_tolerance(tolerance) => {
+      @state.policy.tolerance = Points(tolerance.points)
+      _ = survey.recalibrate(edit @state, @bench.now)
+      @tolerance = tolerance.points
+    }
+
+    :settle => for _ in 0..3 {
+      for station in Name.all { @check_in(station, [1, 2, 3, 4]) }
+    }
+  }
+
+  for station in Name.all {
+    _ = results.record(edit @state, station.name, "lot", 85, @bench.now)
+  }
+
+  @truths.push(Truth {
+    step,
+    master: @master,
+    tolerance: @tolerance,
+    biases: Name.all.map(station => @bench.bias(station.name)),
+    damages: @damages,
+    corrections: @state.corrections.size(),
+  })
+
+  @bench.now += 1h
+}
+
+fn Trial.result(self, station: Name, step: Int) -> (Int, Result) {
+  id = 3 * step + Int(station) + 1
+  (id, @state.results.get(id) else panic("each step has its results"))
+}
+
+fn Trial.is_marked(self, station: Name, step: Int) -> Bool {
+  (id, taken) = @result(station, step)
+  spells.shown_out_by(@state, id, taken) is not none
+}
+
+// A slow model of that, which looks at every spell and gap.
+fn Trial.is_covered(self, station: Name, step: Int) -> Bool {
+  (id, taken) = @result(station, step)
+  in_spell = @state.spells.all().under(station.name).to_list().any((((_, check), spell)) => {
+    spell.basis is not :withdrawn
+      and (spell.from else check) <= taken.last_reading
+      and id <= (spell.last_result else id)
+  })
+
+  in_spell or @state.gaps.all().under(station.name).values().any(gap => {
+    gap.out_from is some(from) and from <= taken.last_reading < gap.until
+  })
+}
+
+// The first step after this one that settles the lab. A trial's last step always does.
+fn Trial.next_settled(self, step: Int) -> Int {
+  later = @truths[step + 1..].find_where(truth => truth.step is :settle) else return step
+  step + 1 + later
+}
+
+// The steps from the last settling at or before `from`, through the next after `to`.
+fn Trial.period(self, from: Int, to: Int) -> [Truth] {
+  first = @truths[..from + 1].find_last_where(truth => truth.step is :settle) else 0
+  @truths[first..@next_settled(to) + 1]
+}
+
+// Rule 9. The station agreed all through the period, by any of its masters and tolerances.
+fn was_sound(station: Name, period: [Truth]) -> Bool {
+  period.all(
+    truth => period.all(a => period.all(b => not truth.is_out(station, a.master, b.tolerance)))
+  )
+}
+
+// NOTES.md lets some marks stand when two things happen at once: the service may wrongly find a
+// station out, a fluke may bear out the other, or a new master or tolerance may end the inquiry.
+fn Trial.may_be_misled(self, station: Name, period: [Truth]) -> Bool {
+  (first, last) = (period[0], period[period.size - 1])
+  was_off = first.bias(station) != first.bias(first.master)
+  events = period.count(truth => truth.step is not :visit(_) | :settle)
+  if events < (if was_off { 1 } else { 2 }) { return false }
+
+  issued = @state.corrections.all().after(first.corrections).through(last.corrections).values()
+  issued.any(it => it.station == station.name and it.standing(it.issued_at) is :out_of_agreement)
+    or period.any(truth => truth.step is :fluke(_))
+    or first.damages != last.damages
+      and period.any(truth => truth.step is :new_master(_) | :new_tolerance(_))
+}
+
+// Whether the readings may show something else than what happened: the master had a fluke, moved
+// more than once or moved around the time that it was chosen, or a ball changed by just as much as
+// a knock would cancel.
+fn is_disguised(master: Name, period: [Truth]) -> Bool {
+  has_fluke = period.any(truth => truth.step is :fluke(odd) and odd.station == master)
+  moves = period.chunks_by(truth => truth.bias(master)).size - 1
+  cancels = period.any(later => period.any(earlier => [0, 1, 2, 3].any(at => {
+    change = later.damages[at] - earlier.damages[at]
+    change > 0.0 and (change - 6.0 * (change / 6.0).round()).abs() < 2.0
+  })))
+
+  was_chosen = period.any(truth => truth.master != master)
+  has_fluke or moves > 1 or moves > 0 and was_chosen or cancels
+}
+
+// The side on which a reading was beyond the tolerance from the master's readings before and after
+// it, or 0. Those only count if they show the same ball alike.
+fn Trial.odd_side(self, at: Int) -> Int {
+  own = @seen[at]
+  Truth { master, tolerance, .. } = @truths[own.step]
+  earlier = @seen[..at].last_where(it => it.station == master and it.ball == own.ball) else return 0
+  later = @seen[at..].first_where(it => it.station == master and it.ball == own.ball) else return 0
+  is_alike = earlier.error == later.error
+    and @truths[earlier.step].damages[own.ball - 1] == @truths[later.step].damages[own.ball - 1]
+  excess = own.error - earlier.error
+  if not is_alike or excess.abs() <= F64(tolerance) { 0 } else if excess > 0.0 { 1 } else { -1 }
+}
+
+// Rules 6 and 8. The station was out, and showed it by two odd readings in a row next to the
+// result. The master was true meanwhile, and it and the tolerance stayed until the lab was next
+// settled.
+fn Trial.was_seen_out(self, station: Name, step: Int) -> Bool {
+  truth = @truths[step]
+  Truth { master, tolerance, .. } = truth
+  if not truth.is_out(station, master, tolerance) { return false }
+
+  own = List.filled_by(@seen.size, at => at).filter(at => @seen[at].station == station)
+  next = own.count(at => @seen[at].step <= step)
+  for second in max(next - 1, 1)..min(next + 2, own.size) {
+    (a, b) = (own[second - 1], own[second])
+    if @odd_side(a) == 0 or @odd_side(a) != @odd_side(b) { continue }
+    (from, to) = (min(step, @seen[a].step), max(step, @seen[b].step))
+    is_true = @truths[from..to + 1].all(other => other.bias(master) == truth.bias(master))
+      and not is_disguised(master, @period(max(from - 1, 0), to))
+    stays = @truths[from..@next_settled(to) + 1].all(
+      other => other.master == master and other.tolerance == tolerance
+    )
+    if is_true and stays { return true }
+  }
+
+  false
+}
+
+// Whether the station is as it was at this step, and neither the master nor a ball has changed
+// since the lab was settled before it. Otherwise some marks may wait until it's next in agreement.
+fn Trial.is_still_out(self, station: Name, step: Int) -> Bool {
+  truth = @truths[step]
+  @truths[step..].all(later => later.bias(station) == truth.bias(station))
+    and @period(max(step - 1, 0), @truths.size - 1).all(other => {
+      other.bias(truth.master) == truth.bias(truth.master) and other.damages == truth.damages
+    })
+}
+
+// Runs a lab, and then adjusts every station to the master. Returns what's wrong with the marks.
+fn wrong_marks(steps: [Step], seed: u64) -> List<Text> {
+  var trial = Trial(seed), wrong = List<Text>()
+  trial.take_step(:settle)
+  for step in steps { trial.take_step(step) }
+  trial.take_step(:settle)
+  wrong.append(trial.judge_marks(is_put_right: false))
+
+  for station in Name.all {
+    trial.take_step(:adjust(Visit { station, balls: [1; 3], count: 0 }))
+  }
+
+  trial.take_step(:settle)
+  wrong + trial.judge_marks(is_put_right: true)
+}
+
+fn Trial.judge_marks(self, is_put_right: Bool) -> List<Text> {
+  var wrong = List<Text>()
+  for step in 0..@truths.size {
+    period = @period(step, step)
+    for station in Name.all {
+      (is_marked, which) = (@is_marked(station, step), "{station.name} after step {step}")
+      if is_marked != @is_covered(station, step) { wrong.push("looked up wrongly: {which}") }
+      if is_marked {
+        is_wrong = was_sound(station, period) and not @may_be_misled(station, period)
+        if is_wrong { wrong.push("marked: {which}") }
+      } else if @was_seen_out(station, step) and (is_put_right or @is_still_out(station, step)) {
+        wrong.push("unmarked: {which}")
+      }
+    }
+  }
+
+  wrong
+}
+
+test "whatever overlaps, a station that was seen out is marked, and a sound one isn't" (
+  labs: [[Step; 12]; 8],
+  seed: u64,
+) {
+  for steps in labs { expect wrong_marks(steps, seed) == [] }
+}
