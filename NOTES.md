@@ -46,7 +46,8 @@ SPEC.md is a brief, so these are decided here until the owner says otherwise.
   It can't be judged until the master measures the ball again.
 - For a ball that the master hasn't measured, its value comes by way of a linked station.
 - The master has moved if two of its readings differ from its earlier ones by more than scatter and
-  wear explain, away from the station. If both moved, marks reach back to the earlier start.
+  wear explain, away from the station. If both moved, marks reach back to the earlier start. A
+  reading that differs as much the other way, as of a damaged ball, doesn't date the move.
 - A former master is judged like any other station, from its last good check on.
 - A late reading of a ball adds or withdraws marks only while the readings that it bears on are among
   the lab's newest 1,000, and the master and the tolerance are still the same.

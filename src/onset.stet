@@ -41,7 +41,8 @@ fn master_move(state: State, survey: Survey, fault: Fault) -> Move? {
       so_far = retreat(survey, fault, baseline, row.value())
       if is_retreat(so_far) or so_far.mean > whole.mean / 2.0 {
         moved_readings += 1
-      } else if row.key() <= latest.id {
+      } else if row.key() <= latest.id and not fit.is_real(so_far) {
+        // A reading that went the other way, as of a damaged ball, doesn't date the move.
         after = max(after, row.key())
         break
       }

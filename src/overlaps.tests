@@ -3,6 +3,7 @@
 // which results have to be marked and which mustn't be, and leaves the rest open.
 //
 // It works on a State without a server, so as to get through many labs.
+import arrays
 import random
 import ./ball { Ball }
 import ./bench { Bench }
@@ -322,4 +323,19 @@ test "whatever overlaps, a station that was seen out is marked, and a sound one 
   seed: u64,
 ) {
   for steps in labs { expect wrong_marks(steps, seed) == [] }
+}
+
+fn at(station: Name, balls: [Number]) -> Visit {
+  Visit { station, balls: arrays.map([0, 1, 2], i => balls.get(i) else 1), count: balls.size }
+}
+
+test "a damaged ball doesn't vouch for a master that has moved" {
+  steps: List<Step> = [
+    :damage([false, true, false, false]),
+    :visit(at(:gamma, [2, 4, 1])),
+    :knock(at(:alpha, []), false),
+    :visit(at(:beta, [2, 1])),
+  ]
+
+  expect wrong_marks(steps, 1) == []
 }
