@@ -125,12 +125,16 @@ fn judge(
       }
     }
 
+    // A later gap may reach back past this one.
+    if next_out(state, station, gap.until)?.out_from is some(reach) { gap.reach_back(reach) }
+
     may_be_out = not gap.has_ended or stretch.verdicts.size >= 2 and not gap.awaited.is_empty()
     if gap.was_out() or may_be_out { state.gaps.insert((station, stretch.from), gap) }
 
-    // A move of the master may reach back past earlier gaps.
+    // A move of the master may reach back past earlier gaps, or into one.
     reach = gap.out_from else continue
-    for key in state.gaps.all().after((station, reach)).before((station, stretch.from)).keys() {
+    ended_since = state.gaps.all_by(it => it.out_until).after((station, reach))
+    for key in ended_since.through((station, stretch.from)).keys() {
       _ = state.gaps.update(key, earlier => earlier.reach_back(reach))
     }
   }
@@ -171,10 +175,15 @@ fn fault_in(station: Str, stretch: Stretch) -> Fault? {
   }
 }
 
+// The first of the station's gaps in which it was out, of those that end after this reading.
+fn next_out(state: State, station: Str, reading: Int) -> Gap? {
+  of_station = state.gaps.all_by(it => it.out_until).under(station)
+  of_station.after((station, reading)).limit(1).values().first()
+}
+
 // If the result was taken in a gap in which its station was out, returns that gap's correction.
 pub fn shown_out_by(state: State, taken: Result) -> Int? {
-  of_station = state.gaps.all_by(it => it.out_until).under(taken.station)
-  ended_later = of_station.after((taken.station, taken.last_reading))
-  gap = try ended_later.limit(1).values().first()
+  // A station's gaps start in the order that they end, so only the next to end can matter.
+  gap = try next_out(state, taken.station, taken.last_reading)
   if (try gap.out_from) <= taken.last_reading { gap.correction } else { none }
 }

@@ -58,8 +58,8 @@ data Truth {
 
 fn Truth.bias(self, station: Name) -> F64 { @biases[Int(station)] }
 
-fn Truth.is_out(self, station: Name, master: Name, tolerance: Int) -> Bool {
-  (@bias(station) - @bias(master)).abs() > F64(tolerance)
+fn Truth.is_out(self, station: Name) -> Bool {
+  (@bias(station) - @bias(@master)).abs() > F64(@tolerance)
 }
 
 // A reading, of which `error` was the station's doing.
@@ -198,11 +198,12 @@ fn Trial.period(self, from: Int, to: Int) -> [Truth] {
   @truths[first..@next_settled(to) + 1]
 }
 
-// Rule 9. The station agreed all through the period, by any of its masters and tolerances.
+// Rule 9. The station agreed all through the period, with any of its masters as they were at any
+// time, and by any of its tolerances.
 fn was_sound(station: Name, period: [Truth]) -> Bool {
-  period.all(
-    truth => period.all(a => period.all(b => not truth.is_out(station, a.master, b.tolerance)))
-  )
+  masters = period.flat_map(truth => period.map(other => other.bias(truth.master)))
+  tolerance = period.map(truth => truth.tolerance).min() else panic("a period has a step")
+  period.all(truth => masters.all(bias => (truth.bias(station) - bias).abs() <= F64(tolerance)))
 }
 
 // NOTES.md lets some marks stand when two things happen at once: the service may wrongly find a
@@ -254,7 +255,7 @@ fn Trial.odd_side(self, at: Int) -> Int {
 fn Trial.was_seen_out(self, station: Name, step: Int) -> Bool {
   truth = @truths[step]
   Truth { master, tolerance, .. } = truth
-  if not truth.is_out(station, master, tolerance) { return false }
+  if not truth.is_out(station) { return false }
 
   own = List.filled_by(@seen.size, at => at).filter(at => @seen[at].station == station)
   next = own.count(at => @seen[at].step <= step)
@@ -335,6 +336,19 @@ test "a damaged ball doesn't vouch for a master that has moved" {
     :visit(at(:gamma, [2, 4, 1])),
     :knock(at(:alpha, []), false),
     :visit(at(:beta, [2, 1])),
+  ]
+
+  expect wrong_marks(steps, 1) == []
+}
+
+test "a spell that starts late doesn't hide the next one's marks" {
+  steps: List<Step> = [
+    :knock(at(:alpha, [4]), true),
+    :visit(at(:gamma, [2, 1])),
+    :fluke(Fluke { station: :alpha, ball: 3, is_up: false }),
+    :adjust(at(:alpha, [2])),
+    :new_master(:beta),
+    :knock(at(:beta, [3]), true),
   ]
 
   expect wrong_marks(steps, 1) == []

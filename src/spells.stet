@@ -88,11 +88,22 @@ fn note_out(edit state: State, survey: Survey, key: (Text, Int), id: Int, correc
   if correction.uncertainty < correction.policy.tolerance { spell.basis = :compared }
   state.spells.put(key, spell)
 
-  // A move of the master may reach back past spells that have ended.
+  // It may reach back past the starts of spells that have ended.
   from = spell.start(key)
-  for ended in state.spells.all().after((station, from)).before(key).keys() {
+  for ended in starting_after(state, key, from) {
     _ = state.spells.update(ended, past => { past.from = min(from, past.start(ended)) })
   }
+}
+
+// The keys of the station's spells before this one that start after `from`.
+fn starting_after(state: State, key: (Text, Int), from: Int) -> List<(Text, Int)> {
+  var keys = List<(Text, Int)>()
+  for row in state.spells.all().under(key.0).before(key).reversed() {
+    if row.value().start(row.key()) <= from { break }
+    keys.push(row.key())
+  }
+
+  keys
 }
 
 // That the master moved, or that the last check wasn't good, may only show after a spell has begun.

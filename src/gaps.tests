@@ -1,0 +1,46 @@
+// `shown_out_by` only looks at the next gap to end, so an earlier gap mustn't hide a later one's
+// marks.
+import ./ball { Ball }
+import ./bench { Bench }
+import ./station { Station }
+
+// Beta's readings 2 and 4 are good, 5 and 6 are odd, and 7 is good again.
+fn lab() -> (State, Survey) {
+  var bench = Bench()
+  bench.pass_round(1, ["alpha", "beta", "alpha", "beta"])
+  bench.knock("beta", 6.0)
+  bench.pass_round(1, ["beta", "beta"])
+  bench.knock("beta", -6.0)
+  bench.pass_round(1, ["beta", "alpha", "beta"])
+
+  var state = State { master: "alpha" }
+  for name in bench.biases.keys() { state.stations.insert(name, Station { added_at: bench.now }) }
+  state.balls.insert(1, Ball { compression_limit: 99 })
+  for reading in bench.readings { state.readings.insert(reading.id, reading) }
+  found = survey.take_survey(state, bench.now) else panic("there's a master")
+  (state, found)
+}
+
+fn is_marked(state: State, last_reading: Int) -> Bool {
+  taken = Result {
+    station: "beta",
+    sample: "lot 12",
+    raw: 85,
+    corrected: none,
+    standing: :unlinked,
+    taken_at: Moment.epoch(),
+    last_reading,
+  }
+
+  shown_out_by(state, taken) is not none
+}
+
+test "a gap that's found late doesn't hide the marks that a later one reaches back to" {
+  (before, found) = lab()
+  var state = before
+  later = Gap { until: 9, has_ended: true, out_from: 3, correction: 1, awaited: [], judged_at: 9 }
+  state.gaps.insert(("beta", 7), later)
+  judge(edit state, found, "beta", 4, 7, 2)
+  expect state.gaps.get(("beta", 4))?.was_out() == true
+  expect not is_marked(state, 2) and is_marked(state, 3)
+}
