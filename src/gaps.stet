@@ -7,6 +7,7 @@ import ./onset { Fault }
 import ./results { Result }
 import ./state { State }
 import ./survey { Survey, newest_readings_used }
+import ./validity
 import ./verdicts { Verdict }
 
 // A gap's key is its station, and the id of the good reading before it. Its other ids are of
@@ -42,6 +43,8 @@ pub fn judge_new(
   check: Int,
   correction: Int,
 ) {
+  proved require validity.is_correction_of(state, correction, station)
+
   from = start_of_unended(state, survey, station, last_good_check)
   judge(edit state, survey, station, from, check, correction)
 }
@@ -64,6 +67,12 @@ pub fn last_good_reading(state: State, survey: Survey, station: Str, check: Int)
 
 // Judges each of the station's gaps again, if a ball that it awaited has been measured.
 pub fn revise(edit state: State, survey: Survey, station: Str, correction: Int) {
+  proved require validity.is_correction_of(state, correction, station)
+
+  claim if validity.marks_name_own_corrections(old state) {
+    validity.marks_name_own_corrections(state)
+  }
+
   var due = List<(Int, Int)>()
   for row in state.gaps.all().under(station).reversed() {
     gap = row.value()
@@ -101,42 +110,80 @@ fn judge(
   through: Int,
   correction: Int,
 ) {
+  proved require validity.is_correction_of(state, correction, station)
+
+  claim if validity.marks_name_own_corrections(old state) {
+    validity.marks_name_own_corrections(state)
+  }
+
   replaced = state.gaps.all().from((station, from)).before((station, through)).to_list()
-  for (key, _) in replaced { state.gaps.remove(key) }
+  prove every (key, gap) in replaced { key.0 == station and state.gaps.row(key) == gap }
+  for (key, _) in replaced {
+    invariant if validity.marks_name_own_corrections(old state) {
+      validity.marks_name_own_corrections(state)
+    }
+
+    state.gaps.remove(key)
+  }
 
   for stretch in stretches(from, verdicts.judge(state, survey, station, from, through)) {
-    fault = fault_in(station, stretch)
-    var gap = Gap {
-      until: stretch.until,
-      has_ended: stretch.has_ended,
-      out_from: fault.map(found => onset.last_reading_before(state, survey, found)),
-      correction,
-      awaited: Set.of(stretch.verdicts.filter(it => not it.is_final).map(it => it.ball)).keys(),
-      judged_at: state.readings.size(),
+    invariant if validity.marks_name_own_corrections(old state) {
+      validity.marks_name_own_corrections(state)
     }
 
-    // A mark that stays keeps its correction, and what a move of the master added to it.
-    for ((_, start), earlier) in replaced {
-      if gap.was_out()
-          and earlier.out_from is some(reach)
-          and start <= stretch.from < earlier.until {
-        gap.correction = earlier.correction
-        if reach < start { gap.reach_back(reach) }
-      }
-    }
-
-    // A later gap may reach back past this one.
-    if next_out(state, station, gap.until)?.out_from is some(reach) { gap.reach_back(reach) }
-
+    gap = gap_of(state, survey, station, stretch, replaced, correction)
     may_be_out = not gap.has_ended or stretch.verdicts.size >= 2 and not gap.awaited.is_empty()
     if gap.was_out() or may_be_out { state.gaps.insert((station, stretch.from), gap) }
+    if gap.out_from is some(reach) { widen_earlier(edit state, station, stretch.from, reach) }
+  }
+}
 
-    // A move of the master may reach back past earlier gaps, or into one.
-    reach = gap.out_from else continue
-    ended_since = state.gaps.all_by(it => it.out_until).after((station, reach))
-    for key in ended_since.through((station, stretch.from)).keys() {
-      _ = state.gaps.update(key, earlier => earlier.reach_back(reach))
+fn gap_of(
+  state: State,
+  survey: Survey,
+  station: Str,
+  stretch: Stretch,
+  replaced: [((Text, Int), Gap)],
+  correction: Int,
+) -> Gap {
+  claim result.correction == correction
+    or replaced.any(((_, earlier)) => earlier.correction == result.correction)
+
+  fault = fault_in(station, stretch)
+  var gap = Gap {
+    until: stretch.until,
+    has_ended: stretch.has_ended,
+    out_from: fault.map(found => onset.last_reading_before(state, survey, found)),
+    correction,
+    awaited: Set.of(stretch.verdicts.filter(it => not it.is_final).map(it => it.ball)).keys(),
+    judged_at: state.readings.size(),
+  }
+
+  // A mark that stays keeps its correction, and what a move of the master added to it.
+  for ((_, start), earlier) in replaced {
+    if gap.was_out() and earlier.out_from is some(reach) and start <= stretch.from < earlier.until {
+      gap.correction = earlier.correction
+      if reach < start { gap.reach_back(reach) }
     }
+  }
+
+  // A later gap may reach back past this one.
+  if next_out(state, station, gap.until) is some((_, later)) and later.out_from is some(reach) {
+    gap.reach_back(reach)
+  }
+
+  gap
+}
+
+// A move of the master may reach back past the gaps before this reading, or into one.
+fn widen_earlier(edit state: State, station: Str, reading: Int, reach: Int) {
+  claim if validity.marks_name_own_corrections(old state) {
+    validity.marks_name_own_corrections(state)
+  }
+
+  ended_since = state.gaps.all_by(it => it.out_until).after((station, reach))
+  for key in ended_since.through((station, reading)).keys() {
+    _ = state.gaps.update(key, earlier => earlier.reach_back(reach))
   }
 }
 
@@ -176,14 +223,18 @@ fn fault_in(station: Str, stretch: Stretch) -> Fault? {
 }
 
 // The first of the station's gaps in which it was out, of those that end after this reading.
-fn next_out(state: State, station: Str, reading: Int) -> Gap? {
+fn next_out(state: State, station: Str, reading: Int) -> ((Text, Int), Gap)? {
+  claim if result is some((key, gap)) {
+    state.gaps.row(key) == gap and key.0 == station and reading < gap.until
+  }
+
   of_station = state.gaps.all_by(it => it.out_until).under(station)
-  of_station.after((station, reading)).limit(1).values().first()
+  of_station.after((station, reading)).limit(1).to_list().first()
 }
 
 // If the result was taken in a gap in which its station was out, returns that gap's correction.
 pub fn shown_out_by(state: State, taken: Result) -> Int? {
   // A station's gaps start in the order that they end, so only the next to end can matter.
-  gap = try next_out(state, taken.station, taken.last_reading)
+  (_, gap) = try next_out(state, taken.station, taken.last_reading)
   if (try gap.out_from) <= taken.last_reading { gap.correction } else { none }
 }

@@ -10,6 +10,7 @@ import ./onset { Fault }
 import ./results { Result }
 import ./state { State }
 import ./survey { Survey, newest_readings_used }
+import ./validity
 import ./verdicts
 
 // If many balls read oddly at one station, the fit infers that it's out before any comparison says
@@ -43,7 +44,13 @@ pub spec fn keeps_spells(after: State, before: State) -> Bool {
 
 // Brings a station's spells and gaps up to date with its new correction, which has this id.
 pub fn note_correction(edit state: State, survey: Survey, id: Int, correction: Correction) {
+  proved require validity.is_correction_of(state, id, correction.station)
+
   claim keeps_spells(state, old state)
+  claim if validity.marks_name_own_corrections(old state) {
+    validity.marks_name_own_corrections(state)
+  }
+
   claim every name: Text {
     match ((old state).stations.row(name), state.stations.row(name)) {
       (some(was), some(station)) =>
@@ -116,6 +123,8 @@ fn revised_start(state: State, survey: Survey, fault: Fault, check: Int, start: 
 
 // Ends any spell, and records any new good check.
 fn note_agreement(edit state: State, survey: Survey, key: (Text, Int), correction: Int) {
+  proved require validity.is_correction_of(state, correction, key.0)
+
   (name, good_check) = key
   if state.spells.get(key) is some(open) and open.last_result is none {
     is_mistaken = open.basis is :inferred and verdicts.balls_changed_since(survey, name, good_check)
@@ -133,11 +142,28 @@ fn note_agreement(edit state: State, survey: Survey, key: (Text, Int), correctio
 
 // If the result was taken in a spell or a gap, returns the id of the correction that showed it.
 pub fn shown_out_by(state: State, id: Int, taken: Result) -> Int? {
+  claim if validity.marks_name_own_corrections(state) and result is some(correction) {
+    validity.is_correction_of(state, correction, taken.station)
+  }
+
   // A station's spells start in the order that they end, so only the next to end can matter.
-  unended = state.spells.all_by(it => it.end).under(taken.station).from((taken.station, id))
-  if unended.limit(1).to_list() is [(key, spell)] and spell.start(key) <= taken.last_reading {
+  if next_to_end(state, taken.station, id) is some((key, spell))
+      and spell.start(key) <= taken.last_reading {
     return spell.shown_by
   }
 
   gaps.shown_out_by(state, taken)
+}
+
+// The first of the station's spells to end, of those that hadn't before the result with this id.
+fn next_to_end(state: State, station: Str, id: Int) -> ((Text, Int), Spell)? {
+  claim if result is some((key, spell)) {
+    state.spells.row(key) == spell
+      and key.0 == station
+      and spell.basis is not :withdrawn
+      and id <= (spell.last_result else id)
+  }
+
+  unended = state.spells.all_by(it => it.end).under(station).from((station, id))
+  unended.limit(1).to_list().first()
 }

@@ -77,7 +77,6 @@ pub State is saved_state.Stored {
   keeps_members = true
 
   fn rules(before: State, after: State, edit tx: Tx) {
-    // Gaps are worked out from the readings, and later ones may change them, so they have no rule.
     State {
       master,
       master_since: _,
@@ -88,7 +87,7 @@ pub State is saved_state.Stored {
       corrections,
       results,
       spells,
-      gaps: _,
+      gaps,
     } = after
 
     stations_stay = stations.all_changes(before.stations, (_, _, later) => later is not none)
@@ -233,6 +232,17 @@ pub State is saved_state.Stored {
     kept_spells_stay = tx.keeps_rule("a spell out of agreement stays on record", spells_stay)
     proved require kept_spells_stay
 
+    marks_are_own = spells.all_changes(before.spells, (key, _, later) => {
+      spell = later else return true
+      corrections.get(spell.shown_by)?.station == key.0
+    })
+      and gaps.all_changes(before.gaps, (key, _, later) => {
+        gap = later else return true
+        corrections.get(gap.correction)?.station == key.0
+      })
+
+    tx.guard_rule("a mark names a correction of its own station", marks_are_own)
+
     is_own_report = readings.all_new_values(
       before.readings,
       it => it.station,
@@ -250,6 +260,10 @@ pub State is saved_state.Stored {
 
       proved require if validity.has_readings_by_id(before) {
         validity.has_readings_by_id(after) and chains_are_real
+      }
+
+      proved require if validity.marks_name_own_corrections(before) {
+        validity.marks_name_own_corrections(after) and marks_are_own
       }
 
       proved require every number: BallNumber {

@@ -240,6 +240,18 @@ test "a spell out of agreement stays on record" {
     == "a spell out of agreement stays on record"
 }
 
+fn gap_of_beta() -> Gap {
+  Gap { until: 2, has_ended: true, out_from: 0, correction: 1, awaited: [1], judged_at: 2 }
+}
+
+test "a mark names a correction of its own station" {
+  rule = "a mark names a correction of its own station"
+  expect broken_by(state => state.gaps.insert(("beta", 0), gap_of_beta())) is none
+  expect broken_by(state => state.gaps.insert(("gamma", 0), gap_of_beta())) == rule
+  expect broken_by(state => state.spells.insert(("gamma", 0), Spell { shown_by: 1 })) == rule
+  expect broken_by(state => state.spells.insert(("beta", 2), Spell { shown_by: 9 })) == rule
+}
+
 test "only a station reports its readings and results" {
   expect first_broken(state => state.results.insert(2, result_of_beta())) == own_reports
   expect first_broken(state => {

@@ -160,6 +160,10 @@ pub fn recalibrate(edit state: State, now: Moment) -> Survey? {
   claim holds_new_corrections(state, old state)
   claim links_new_corrections(state, old state, now)
   claim spells.keeps_spells(state, old state)
+  claim if validity.marks_name_own_corrections(old state) {
+    validity.marks_name_own_corrections(state)
+  }
+
   claim if state.master is not none {
     every name: Text { is_renewed(state, old state, name) }
   }
@@ -170,6 +174,10 @@ pub fn recalibrate(edit state: State, now: Moment) -> Survey? {
     invariant holds_new_corrections(state, old state)
     invariant links_new_corrections(state, old state, now)
     invariant spells.keeps_spells(state, old state)
+    invariant if validity.marks_name_own_corrections(old state) {
+      validity.marks_name_own_corrections(state)
+    }
+
     invariant every i in 0..done { is_renewed(state, old state, names[i]) }
     invariant every i in done..names.size {
       state.stations.row(names[i]) == (old state).stations.row(names[i])

@@ -7,6 +7,7 @@ pub proof fn new_state_is_valid() {
   claim has_readings_by_id(State {})
   claim every number: BallNumber { uncounted_readings(State {}, number) == 0 }
   claim holds_current_corrections(State {})
+  claim marks_name_own_corrections(State {})
 }
 
 // A reading is stored under its own id.
@@ -34,5 +35,17 @@ pub spec fn holds_current_corrections(state: State) -> Bool {
         and state.master == correction.master
         and state.policy == correction.policy
     }
+  }
+}
+
+pub spec fn is_correction_of(state: State, id: Int, station: Text) -> Bool {
+  state.corrections.row(id)?.station == station
+}
+
+// Each spell and gap names a correction of its own station.
+pub spec fn marks_name_own_corrections(state: State) -> Bool {
+  every key: (Text, Int) {
+    (if state.spells.row(key) is some(spell) { is_correction_of(state, spell.shown_by, key.0) })
+      and (if state.gaps.row(key) is some(gap) { is_correction_of(state, gap.correction, key.0) })
   }
 }
