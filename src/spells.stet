@@ -6,6 +6,7 @@
 import server/store
 import ./correction { Correction }
 import ./gaps
+import ./mark_rules
 import ./onset { Fault }
 import ./results { Result }
 import ./state { State }
@@ -36,28 +37,47 @@ pub SpellIndexes is store.Indexes<(Text, Int), Spell> {
   }
 }
 
-pub spec fn keeps_spells(after: State, before: State) -> Bool {
-  every key: (Text, Int) {
-    before.spells.row(key) is none or after.spells.row(key) is not none
+pub spec fn has_same_marks(after: State, before: State, name: Text) -> Bool {
+  every check: Int {
+    after.spells.row((name, check)) == before.spells.row((name, check))
   }
+}
+
+// Every other station is as it was, and so are its marks.
+pub spec fn changes_only(after: State, before: State, name: Text) -> Bool {
+  every other: Text {
+    other == name
+      or after.stations.row(other) == before.stations.row(other)
+        and has_same_marks(after, before, other)
+  }
+}
+
+// A station's marks have changed as `mark_rules` allows, for this new correction.
+pub spec fn follows(after: State, before: State, correction: Correction, now: Moment) -> Bool {
+  (name, standing) = (correction.station, correction.standing(now))
+  is_sure = correction.uncertainty < correction.policy.tolerance
+  (standing is not :out_of_agreement or mark_rules.has_open_spell(after, name, is_sure))
+    and every check: Int {
+      (earlier, later) = (before.spells.row((name, check)), after.spells.row((name, check)))
+      mark_rules.spell_keeps_marks(
+        check,
+        earlier,
+        later,
+        standing is :in_agreement,
+        after.results.size(),
+      )
+    }
 }
 
 // Brings a station's spells and gaps up to date with its new correction, which has this id.
 pub fn note_correction(edit state: State, survey: Survey, id: Int, correction: Correction) {
   proved require validity.is_correction_of(state, id, correction.station)
 
-  claim keeps_spells(state, old state)
+  claim changes_only(state, old state, correction.station)
+  claim state.stations.row(correction.station) is not none
+  claim follows(state, old state, correction, survey.now)
   claim if validity.marks_name_own_corrections(old state) {
     validity.marks_name_own_corrections(state)
-  }
-
-  claim every name: Text {
-    match ((old state).stations.row(name), state.stations.row(name)) {
-      (some(was), some(station)) =>
-        station == was or name == correction.station and station.correction == was.correction
-      (none, none) => true
-      else => false
-    }
   }
 
   name = correction.station
@@ -104,6 +124,8 @@ fn note_out(edit state: State, survey: Survey, key: (Text, Int), id: Int, correc
 
 // The keys of the station's spells before this one that start after `from`.
 fn starting_after(state: State, key: (Text, Int), from: Int) -> List<(Text, Int)> {
+  claim every found in result { found.0 == key.0 and found.1 < key.1 }
+
   var keys = List<(Text, Int)>()
   for row in state.spells.all().under(key.0).before(key).reversed() {
     if row.value().start(row.key()) <= from { break }

@@ -5,6 +5,7 @@ import ./ball { Ball, BallNumber }
 import ./chain { Window }
 import ./correction { Correction }
 import ./gaps { Gap, GapIndexes }
+import ./mark_rules
 import ./policy { Policy }
 import ./reading { Reading }
 import ./results { Result }
@@ -228,9 +229,27 @@ pub State is saved_state.Stored {
 
     tx.guard_rule("a result is corrected by today's master and policy", is_of_today)
 
-    spells_stay = spells.all_changes(before.spells, (_, _, later) => later is not none)
-    kept_spells_stay = tx.keeps_rule("a spell out of agreement stays on record", spells_stay)
+    spells_stay = spells.all_changes(before.spells, ((name, check), earlier, later) => {
+      agrees = mark_rules.standing_of(after, name, tx.now) is :in_agreement
+      mark_rules.spell_keeps_marks(check, earlier, later, agrees, results.size())
+    })
+
+    kept_spells_stay =
+      tx.keeps_rule("a spell keeps its marks, and lasts until its station agrees", spells_stay)
     proved require kept_spells_stay
+
+    opens_spell = corrections.all_changes(before.corrections, (_, _, later) => {
+      correction = later else return true
+      correction.standing(tx.now) is not :out_of_agreement
+        or mark_rules.has_open_spell(
+          after,
+          correction.station,
+          correction.uncertainty < correction.policy.tolerance,
+        )
+    })
+
+    kept_opens_spell = tx.keeps_rule("a station that's found out has an open spell", opens_spell)
+    proved require kept_opens_spell
 
     marks_are_own = spells.all_changes(before.spells, (key, _, later) => {
       spell = later else return true

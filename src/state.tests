@@ -235,9 +235,74 @@ test "a result is corrected by today's master and policy" {
     == "a result is corrected by today's master and policy"
 }
 
-test "a spell out of agreement stays on record" {
-  expect broken_by(state => state.spells.remove(("beta", 0)))
-    == "a spell out of agreement stays on record"
+// A correction that's this far off, and is uncertain by twice the deviation.
+fn beta_off_by(offset: F64, deviation: F64 = 0.3) -> Correction {
+  estimate = Estimate { mean: offset, variance: deviation * deviation }
+  Correction("beta", "alpha", correction_of_beta().chain, estimate, Policy {}, Moment.epoch())
+}
+
+const spells_stay = "a spell keeps its marks, and lasts until its station agrees"
+
+// Changes beta's spell, in a lab that has one result.
+fn broken_by_spell(was: Spell, spell: Spell, latest: Correction = correction_of_beta()) -> Text? {
+  var before = lab()
+  before.spells.put(("beta", 0), was)
+  issue(edit before, latest)
+  broken_by(state => state.spells.put(("beta", 0), spell), before: before)
+}
+
+test "a spell keeps its marks" {
+  expect broken_by(state => state.spells.remove(("beta", 0))) == spells_stay
+
+  was = Spell { shown_by: 1, from: 1, last_result: each(none, some(1)) }
+  expect broken_by_spell(was, Spell { ..was, from: 0 }) is none
+
+  bad = each(
+    Spell { ..was, from: 2 },
+    Spell { ..was, last_result: 0 },
+    Spell { ..was, shown_by: 2 },
+    Spell { ..was, basis: :inferred },
+    Spell { ..was, last_result: 1, basis: :withdrawn },
+  )
+
+  expect broken_by_spell(was, bad) == spells_stay
+}
+
+test "a spell lasts until its station agrees" {
+  (open, ended) = (Spell { shown_by: 1 }, Spell { shown_by: 1, last_result: 1 })
+  expect broken_by_spell(open, ended) is none
+  expect broken_by_spell(open, ended, each(beta_off_by(6.0), beta_off_by(0.0, 5.0))) == spells_stay
+}
+
+test "an inferred spell can be withdrawn as it ends, and at no other time" {
+  open = Spell { shown_by: 1, basis: :inferred }
+  ended = Spell { ..open, last_result: 1 }
+  expect broken_by_spell(open, Spell { ..ended, basis: :withdrawn }) is none
+
+  was = each(open, ended)
+  expect broken_by_spell(was, Spell { ..was, basis: :withdrawn }) == spells_stay
+}
+
+test "a station that's found out has an open spell" {
+  rule = "a station that's found out has an open spell"
+  var before = lab()
+  before.spells.remove(("beta", 0))
+  expect broken_by(state => issue(edit state, beta_off_by(9.0)), before: before) == rule
+
+  (spell, deviation, is_allowed) = each(
+    (Spell { shown_by: 2 }, 0.3, true),
+    (Spell { shown_by: 2, basis: :inferred }, 2.0, true),
+    (Spell { shown_by: 2, basis: :inferred }, 0.3, false),
+    (Spell { shown_by: 2, basis: :withdrawn }, 2.0, false),
+    (Spell { shown_by: 2, last_result: 1 }, 0.3, false),
+  )
+
+  broken = broken_by(before: before, state => {
+    issue(edit state, beta_off_by(9.0, deviation))
+    state.spells.insert(("beta", 0), spell)
+  })
+
+  expect if is_allowed { broken is none } else { broken == rule }
 }
 
 fn gap_of_beta() -> Gap {

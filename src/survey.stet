@@ -119,14 +119,18 @@ pub fn Survey.latest_check(self, station: Str) -> Int {
   checks.map(reading => reading.id).max() else 0
 }
 
-// If the station has a correction, it's one that has been issued for it since `before`.
-spec fn is_renewed(after: State, before: State, name: Text) -> Bool {
+// If the station has a correction, it's one that has been issued for it since `before`, and its
+// marks have followed from that.
+spec fn is_renewed(after: State, before: State, name: Text, now: Moment) -> Bool {
   if after.stations.row(name)?.correction is some(id) {
     before.corrections.row(id) is none
       and after.corrections.row(id) is some(correction)
       and correction.station == name
       and after.master == correction.master
       and after.policy == correction.policy
+      and spells.follows(after, before, correction, now)
+  } else {
+    spells.has_same_marks(after, before, name)
   }
 }
 
@@ -159,13 +163,17 @@ spec fn links_new_corrections(after: State, before: State, now: Moment) -> Bool 
 pub fn recalibrate(edit state: State, now: Moment) -> Survey? {
   claim holds_new_corrections(state, old state)
   claim links_new_corrections(state, old state, now)
-  claim spells.keeps_spells(state, old state)
   claim if validity.marks_name_own_corrections(old state) {
     validity.marks_name_own_corrections(state)
   }
 
+  claim every name: Text {
+    (state.stations.row(name) is none) == ((old state).stations.row(name) is none)
+  }
+
+  claim state.master is not none or identical(state, old state)
   claim if state.master is not none {
-    every name: Text { is_renewed(state, old state, name) }
+    every name: Text { is_renewed(state, old state, name, now) }
   }
 
   survey = try take_survey(state, now)
@@ -173,18 +181,21 @@ pub fn recalibrate(edit state: State, now: Moment) -> Survey? {
   for done, name in names {
     invariant holds_new_corrections(state, old state)
     invariant links_new_corrections(state, old state, now)
-    invariant spells.keeps_spells(state, old state)
     invariant if validity.marks_name_own_corrections(old state) {
       validity.marks_name_own_corrections(state)
     }
 
-    invariant every i in 0..done { is_renewed(state, old state, names[i]) }
-    invariant every i in done..names.size {
-      state.stations.row(names[i]) == (old state).stations.row(names[i])
+    invariant every other: Text {
+      (state.stations.row(other) is none) == ((old state).stations.row(other) is none)
     }
 
     invariant every other: Text {
-      (state.stations.row(other) is none) == ((old state).stations.row(other) is none)
+      if names[..done].has(other) {
+        is_renewed(state, old state, other, now)
+      } else {
+        state.stations.row(other) == (old state).stations.row(other)
+          and spells.has_same_marks(state, old state, other)
+      }
     }
 
     invariant every id: Int {
@@ -193,11 +204,36 @@ pub fn recalibrate(edit state: State, now: Moment) -> Survey? {
       }
     }
 
-    id = issue_correction(edit state, survey, name)
-    _ = state.stations.update(name, station => { station.correction = id })
+    prove not names[..done].has(name)
+    renew(edit state, survey, name)
   }
 
   survey
+}
+
+// Gives the station a new correction if it has a chain, and otherwise takes its last one away.
+fn renew(edit state: State, survey: Survey, name: Text) {
+  proved require state.master == survey.master and state.policy == survey.policy
+  proved require state.stations.row(name) is not none
+  proved require every _, chain in survey.chains { is_real(state, chain) }
+
+  claim state.stations.row(name) is not none
+  claim spells.changes_only(state, old state, name)
+  claim is_renewed(state, old state, name, survey.now)
+  claim every id: Int {
+    state.corrections.row(id) == (old state).corrections.row(id)
+      or (old state).corrections.row(id) is none
+        and state.corrections.row(id)?.station == name
+        and state.stations.row(name)?.correction == id
+  }
+
+  claim links_new_corrections(state, old state, survey.now)
+  claim if validity.marks_name_own_corrections(old state) {
+    validity.marks_name_own_corrections(state)
+  }
+
+  id = issue_correction(edit state, survey, name)
+  _ = state.stations.update(name, station => { station.correction = id })
 }
 
 // Returns the correction's id, or none if the station has no chain.

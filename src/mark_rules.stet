@@ -1,0 +1,45 @@
+// How spells and gaps may change, for `State.rules`. These are kept apart from the code that makes
+// the changes, and use none of it.
+import ./correction { Standing }
+import ./spells { Spell }
+import ./state { State }
+
+// The standing that the station's latest correction gives it.
+pub fn standing_of(state: State, station: Str, now: Moment) -> Standing {
+  id = state.stations.get(station)?.correction else return :unlinked
+  state.corrections.get(id)?.standing(now) else :unlinked
+}
+
+// A spell gives up no marks, unless it was only inferred and is withdrawn as it ends. It ends only
+// when its station `agrees`, and then takes in all of the lab's `results` so far.
+pub fn spell_keeps_marks(
+  check: Int,
+  earlier: Spell?,
+  later: Spell?,
+  agrees: Bool,
+  results: Int,
+) -> Bool {
+  was = earlier else return true
+  spell = later else return false
+  if was.basis is :withdrawn { return true }
+
+  keeps_end = if spell.last_result is none or spell.last_result == was.last_result {
+    spell.basis is not :withdrawn
+  } else {
+    was.last_result is none and agrees and spell.last_result == results
+  }
+
+  keeps_end
+    and spell.shown_by == was.shown_by
+    and (spell.from else check) <= (was.from else check)
+    and (was.basis is :inferred or spell.basis is :compared)
+}
+
+// Whether the station has a spell that's open, and that can't be withdrawn if the correction is
+// sure.
+pub fn has_open_spell(state: State, station: Str, is_sure: Bool) -> Bool {
+  check = state.stations.get(station)?.last_good_check else return false
+  spell = state.spells.get((station, check)) else return false
+  spell.last_result is none
+    and (spell.basis is :compared or spell.basis is :inferred and not is_sure)
+}
