@@ -3,7 +3,6 @@
 // which results have to be marked and which mustn't be, and leaves the rest open.
 //
 // It works on a State without a server, so as to get through many labs.
-import arrays
 import random
 import ./ball { Ball }
 import ./bench { Bench }
@@ -327,7 +326,9 @@ test "whatever overlaps, a station that was seen out is marked, and a sound one 
 }
 
 fn at(station: Name, balls: [Number]) -> Visit {
-  Visit { station, balls: arrays.map([0, 1, 2], i => balls.get(i) else 1), count: balls.size }
+  var visit = Visit { station, balls: [1; 3], count: balls.size }
+  for i, ball in balls { visit.balls[i] = ball }
+  visit
 }
 
 test "a damaged ball doesn't vouch for a master that has moved" {
