@@ -50,7 +50,8 @@ SPEC.md is a brief, so these are decided here until the owner says otherwise.
   reading that differs as much the other way, as of a damaged ball, doesn't date the move.
 - A former master is judged like any other station, from its last good check on.
 - A late reading of a ball adds or withdraws marks only while the readings that it bears on are among
-  the lab's newest 1,000, and the master and the tolerance are still the same.
+  the lab's newest 1,000, and the master and the tolerance are still the same. A master that's
+  chosen again, after readings under another, counts as a new one.
 - The service can't know that a station was adjusted until it measures a reference ball, so have
   it measure one before it takes more results.
 - A comparison is planned for a station when it checks in, and has one at a time. It's asked for a

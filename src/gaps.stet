@@ -3,6 +3,7 @@
 // A gap is a stretch of a station's readings in which none was within the tolerance. It runs from
 // one good reading to the next, and the station was out if two in a row were odd on the same side.
 import server/store
+import ./mark_rules
 import ./onset { Fault }
 import ./results { Result }
 import ./state { State }
@@ -33,6 +34,30 @@ pub GapIndexes is store.Indexes<(Text, Int), Gap> {
   }
 }
 
+spec fn changes_only(after: State, before: State, station: Text) -> Bool {
+  every key: (Text, Int) {
+    key.0 == station or after.gaps.row(key) == before.gaps.row(key)
+  }
+}
+
+spec fn keeps_all(after: State, before: State) -> Bool {
+  every key: (Text, Int) {
+    mark_rules.gap_stands(before.gaps.row(key), after.gaps.row(key))
+  }
+}
+
+spec fn is_unsettled(state: State, key: (Text, Int)) -> Bool {
+  gap = state.gaps.row(key) else return true
+  not mark_rules.is_settled(gap, state.corrections.row(gap.correction), state)
+}
+
+pub spec fn keeps_settled(after: State, before: State, station: Text) -> Bool {
+  every start: Int {
+    key = (station, start)
+    is_unsettled(before, key) or mark_rules.gap_stands(before.gaps.row(key), after.gaps.row(key))
+  }
+}
+
 // Judges the station's readings from its last good check through a new one. `correction` is the id
 // of the one that it's being given.
 pub fn judge_new(
@@ -44,33 +69,55 @@ pub fn judge_new(
   correction: Int,
 ) {
   proved require validity.is_correction_of(state, correction, station)
+  proved require survey.is_of(state)
 
-  from = start_of_unended(state, survey, station, last_good_check)
-  judge(edit state, survey, station, from, check, correction)
+  claim keeps_settled(state, old state, station)
+
+  if start_of_unended(state, survey, station) is some(start) {
+    judge_again(edit state, survey, station, start, check, correction)
+  } else {
+    judge(edit state, survey, station, last_good_check, check, correction)
+  }
 }
 
 // A station may seem to agree at a check that doesn't bear that out, as when the ball is in doubt.
 // Its latest gap then hasn't ended, and this returns the good reading before that.
-fn start_of_unended(state: State, survey: Survey, station: Str, last_good_check: Int) -> Int {
-  if state.gaps.all().under(station).reversed().limit(1).to_list() is [((_, start), gap)] {
-    if not gap.has_ended and is_revisable(state, survey, gap) { return min(last_good_check, start) }
-  }
+fn start_of_unended(state: State, survey: Survey, station: Str) -> Int? {
+  claim if survey.is_of(state) and result is some(start) { is_unsettled(state, (station, start)) }
 
-  last_good_check
+  ((_, start), gap) = try state.gaps.all().under(station).reversed().limit(1).to_list().first()
+  if not gap.has_ended and is_revisable(state, survey, gap) { start } else { none }
 }
 
 // The station's last good check, or the good reading before that if hindsight speaks against it.
 pub fn last_good_reading(state: State, survey: Survey, station: Str, check: Int) -> Int {
-  start = start_of_unended(state, survey, station, check)
-  if start < check and verdicts.is_suspect(state, survey, check) { start } else { check }
+  start = start_of_unended(state, survey, station) else return check
+  if verdicts.is_suspect(state, survey, check) { start } else { check }
 }
 
 // Judges each of the station's gaps again, if a ball that it awaited has been measured.
 pub fn revise(edit state: State, survey: Survey, station: Str, correction: Int) {
   proved require validity.is_correction_of(state, correction, station)
+  proved require survey.is_of(state)
 
+  claim keeps_settled(state, old state, station)
+  claim changes_only(state, old state, station)
   claim if validity.marks_name_own_corrections(old state) {
     validity.marks_name_own_corrections(state)
+  }
+
+  for (from, through) in reverse gaps_with_news(state, survey, station) {
+    invariant keeps_settled(state, old state, station)
+    invariant changes_only(state, old state, station)
+
+    judge_again(edit state, survey, station, from, through, correction)
+  }
+}
+
+// Returns the readings that each runs between, latest first.
+fn gaps_with_news(state: State, survey: Survey, station: Str) -> List<(Int, Int)> {
+  claim if survey.is_of(state) {
+    every (start, _) in result { is_unsettled(state, (station, start)) }
   }
 
   var due = List<(Int, Int)>()
@@ -88,21 +135,21 @@ pub fn revise(edit state: State, survey: Survey, station: Str, correction: Int) 
     if has_news { due.push((row.key().1, gap.until)) }
   }
 
-  for (from, through) in reverse due {
-    judge(edit state, survey, station, from, through, correction)
-  }
+  due
 }
 
 // A gap stands once the fit has left it behind, and isn't judged by a later master or tolerance.
+// A master that's chosen again counts as a later one.
 fn is_revisable(state: State, survey: Survey, gap: Gap) -> Bool {
   decided = state.corrections.get(gap.correction) else panic("a correction is never removed")
   gap.until > state.readings.size() - newest_readings_used
+    and gap.judged_at >= state.master_since
     and decided.master == survey.master
     and decided.policy.tolerance == survey.policy.tolerance
 }
 
-// Replaces the station's gaps between two of its readings.
-fn judge(
+// Replaces the station's gap that starts at `from`.
+fn judge_again(
   edit state: State,
   survey: Survey,
   station: Str,
@@ -112,42 +159,57 @@ fn judge(
 ) {
   proved require validity.is_correction_of(state, correction, station)
 
-  claim if validity.marks_name_own_corrections(old state) {
+  replaced = state.gaps.get((station, from))
+  state.gaps.remove((station, from))
+  judge(edit state, survey, station, from, through, correction, replaced)
+}
+
+// Adds the station's gaps between two of its readings, where it has none.
+fn judge(
+  edit state: State,
+  survey: Survey,
+  station: Str,
+  from: Int,
+  through: Int,
+  correction: Int,
+  replaced: Gap? = none,
+) {
+  proved require validity.is_correction_of(state, correction, station)
+
+  claim keeps_all(state, old state) and changes_only(state, old state, station)
+  claim if names_own_corrections(old state, station, replaced) {
     validity.marks_name_own_corrections(state)
   }
 
-  replaced = state.gaps.all().from((station, from)).before((station, through)).to_list()
-  prove every (key, gap) in replaced { key.0 == station and state.gaps.row(key) == gap }
-  for (key, _) in replaced {
-    invariant if validity.marks_name_own_corrections(old state) {
-      validity.marks_name_own_corrections(state)
-    }
-
-    state.gaps.remove(key)
-  }
-
   for stretch in stretches(from, verdicts.judge(state, survey, station, from, through)) {
-    invariant if validity.marks_name_own_corrections(old state) {
+    invariant keeps_all(state, old state) and changes_only(state, old state, station)
+    invariant if names_own_corrections(old state, station, replaced) {
       validity.marks_name_own_corrections(state)
     }
 
-    gap = gap_of(state, survey, station, stretch, replaced, correction)
+    gap = gap_of(state, survey, station, stretch, from, replaced, correction)
     may_be_out = not gap.has_ended or stretch.verdicts.size >= 2 and not gap.awaited.is_empty()
     if gap.was_out() or may_be_out { state.gaps.insert((station, stretch.from), gap) }
     if gap.out_from is some(reach) { widen_earlier(edit state, station, stretch.from, reach) }
   }
 }
 
+spec fn names_own_corrections(state: State, station: Text, replaced: Gap?) -> Bool {
+  validity.marks_name_own_corrections(state)
+    and if replaced is some(gap) { validity.is_correction_of(state, gap.correction, station) }
+}
+
+// `start` is where the gap that it replaces started, if there was one.
 fn gap_of(
   state: State,
   survey: Survey,
   station: Str,
   stretch: Stretch,
-  replaced: [((Text, Int), Gap)],
+  start: Int,
+  replaced: Gap?,
   correction: Int,
 ) -> Gap {
-  claim result.correction == correction
-    or replaced.any(((_, earlier)) => earlier.correction == result.correction)
+  claim result.correction == correction or replaced?.correction == result.correction
 
   fault = fault_in(station, stretch)
   var gap = Gap {
@@ -160,11 +222,12 @@ fn gap_of(
   }
 
   // A mark that stays keeps its correction, and what a move of the master added to it.
-  for ((_, start), earlier) in replaced {
-    if gap.was_out() and earlier.out_from is some(reach) and start <= stretch.from < earlier.until {
-      gap.correction = earlier.correction
-      if reach < start { gap.reach_back(reach) }
-    }
+  if gap.was_out()
+      and replaced is some(earlier)
+      and earlier.out_from is some(reach)
+      and stretch.from < earlier.until {
+    gap.correction = earlier.correction
+    if reach < start { gap.reach_back(reach) }
   }
 
   // A later gap may reach back past this one.
@@ -177,6 +240,7 @@ fn gap_of(
 
 // A move of the master may reach back past the gaps before this reading, or into one.
 fn widen_earlier(edit state: State, station: Str, reading: Int, reach: Int) {
+  claim keeps_all(state, old state) and changes_only(state, old state, station)
   claim if validity.marks_name_own_corrections(old state) {
     validity.marks_name_own_corrections(state)
   }

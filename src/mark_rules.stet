@@ -1,6 +1,7 @@
 // How spells and gaps may change, for `State.rules`. These are kept apart from the code that makes
 // the changes, and use none of it.
-import ./correction { Standing }
+import ./correction { Correction, Standing }
+import ./gaps { Gap }
 import ./spells { Spell }
 import ./state { State }
 
@@ -42,4 +43,28 @@ pub fn has_open_spell(state: State, station: Str, is_sure: Bool) -> Bool {
   spell = state.spells.get((station, check)) else return false
   spell.last_result is none
     and (spell.basis is :compared or spell.basis is :inferred and not is_sure)
+}
+
+// Whether it's too late for any reading to overturn a gap, which was `decided` with this
+// correction.
+pub fn is_settled(gap: Gap, decided: Correction?, today: State) -> Bool {
+  gap.has_ended and gap.awaited.is_empty()
+    or gap.until <= today.readings.size() - 1000
+    or gap.judged_at < today.master_since
+    or decided is some(correction)
+      and (today.master != correction.master
+        or today.policy.tolerance != correction.policy.tolerance)
+}
+
+// A gap stays as it was, except that any marks may reach further back.
+pub fn gap_stands(earlier: Gap?, later: Gap?) -> Bool {
+  was = earlier else return true
+  gap = later else return false
+  keeps_marks = match (was.out_from, gap.out_from) {
+    (some(from), some(reach)) => reach <= from
+    (none, none) => true
+    else => false
+  }
+
+  keeps_marks and gap == Gap { ..was, out_from: gap.out_from }
 }

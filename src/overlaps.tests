@@ -147,6 +147,7 @@ fn Trial.take_step(edit self, step: Step) {
 
   for station in Name.all {
     _ = results.record(edit @state, station.name, "lot", 85, @bench.now)
+    expect @are_gaps_apart(station)
   }
 
   @truths.push(Truth {
@@ -183,6 +184,15 @@ fn Trial.is_covered(self, station: Name, step: Int) -> Bool {
   in_spell or @state.gaps.all().under(station.name).values().any(gap => {
     gap.out_from is some(from) and from <= taken.last_reading < gap.until
   })
+}
+
+// A gap is judged again by itself, so no two may share a reading, or pass the last good check.
+fn Trial.are_gaps_apart(self, station: Name) -> Bool {
+  gaps = @state.gaps.all().under(station.name).to_list()
+  check = @state.stations.get(station.name)?.last_good_check else panic("the lab has each station")
+  var ends = List<Int>()
+  for ((_, start), gap) in gaps { ends.extend([start, start + 1, gap.until]) }
+  (ends + [check]).is_sorted()
 }
 
 // The first step after this one that settles the lab. A trial's last step always does.

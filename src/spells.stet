@@ -40,6 +40,7 @@ pub SpellIndexes is store.Indexes<(Text, Int), Spell> {
 pub spec fn has_same_marks(after: State, before: State, name: Text) -> Bool {
   every check: Int {
     after.spells.row((name, check)) == before.spells.row((name, check))
+      and after.gaps.row((name, check)) == before.gaps.row((name, check))
   }
 }
 
@@ -57,6 +58,7 @@ pub spec fn follows(after: State, before: State, correction: Correction, now: Mo
   (name, standing) = (correction.station, correction.standing(now))
   is_sure = correction.uncertainty < correction.policy.tolerance
   (standing is not :out_of_agreement or mark_rules.has_open_spell(after, name, is_sure))
+    and gaps.keeps_settled(after, before, name)
     and every check: Int {
       (earlier, later) = (before.spells.row((name, check)), after.spells.row((name, check)))
       mark_rules.spell_keeps_marks(
@@ -72,6 +74,7 @@ pub spec fn follows(after: State, before: State, correction: Correction, now: Mo
 // Brings a station's spells and gaps up to date with its new correction, which has this id.
 pub fn note_correction(edit state: State, survey: Survey, id: Int, correction: Correction) {
   proved require validity.is_correction_of(state, id, correction.station)
+  proved require survey.is_of(state)
 
   claim changes_only(state, old state, correction.station)
   claim state.stations.row(correction.station) is not none
@@ -146,6 +149,7 @@ fn revised_start(state: State, survey: Survey, fault: Fault, check: Int, start: 
 // Ends any spell, and records any new good check.
 fn note_agreement(edit state: State, survey: Survey, key: (Text, Int), correction: Int) {
   proved require validity.is_correction_of(state, correction, key.0)
+  proved require survey.is_of(state)
 
   (name, good_check) = key
   if state.spells.get(key) is some(open) and open.last_result is none {

@@ -428,3 +428,21 @@ test "two stations that are out alike don't clear each other" {
     expect flagged(lab) == ["B", "G"]
   })
 }
+
+test "a master that comes back doesn't judge what another did as the master meanwhile" {
+  with_lab(lab => {
+    // Beta's reading of a ball that's in doubt leaves it a gap that hasn't ended.
+    for _ in 0..3 { compare_three(lab) }
+    for firmness in [Points(74), 80, 80, 80] { _ = measure(lab.gamma, 2, firmness) }
+    _ = measure(lab.beta, 2, 74)
+
+    // Alpha is out for a while under beta, and is put right.
+    _ = choose_master(lab.admin, "beta")
+    for _ in 0..2 { closing(lab, alpha: 6) }
+    for _ in 0..3 { compare_three(lab) }
+
+    _ = choose_master(lab.admin, "alpha")
+    for _ in 0..3 { compare_three(lab) }
+    expect flagged(lab) == []
+  })
+}

@@ -251,6 +251,15 @@ pub State is saved_state.Stored {
     kept_opens_spell = tx.keeps_rule("a station that's found out has an open spell", opens_spell)
     proved require kept_opens_spell
 
+    gaps_stand = gaps.all_changes(before.gaps, (_, earlier, later) => {
+      was = earlier else return true
+      not mark_rules.is_settled(was, before.corrections.get(was.correction), after)
+        or mark_rules.gap_stands(earlier, later)
+    })
+
+    kept_gaps_stand = tx.keeps_rule("a gap that's settled keeps its marks", gaps_stand)
+    proved require kept_gaps_stand
+
     marks_are_own = spells.all_changes(before.spells, (key, _, later) => {
       spell = later else return true
       corrections.get(spell.shown_by)?.station == key.0

@@ -309,6 +309,53 @@ fn gap_of_beta() -> Gap {
   Gap { until: 2, has_ended: true, out_from: 0, correction: 1, awaited: [1], judged_at: 2 }
 }
 
+const gaps_stand = "a gap that's settled keeps its marks"
+
+test "a gap that's settled keeps its marks" {
+  var before = lab()
+  key = ("beta", 1)
+  was = Gap { ..gap_of_beta(), out_from: 1, awaited: [] }
+  before.gaps.insert(key, was)
+  expect broken_by(state => state.gaps.put(key, Gap { ..was, out_from: 0 }), before: before) is none
+  expect broken_by(state => state.gaps.remove(key), before: before) == gaps_stand
+
+  bad = each(
+    Gap { ..was, out_from: 2 },
+    Gap { ..was, out_from: none },
+    Gap { ..was, until: 1 },
+    Gap { ..was, awaited: [1] },
+    Gap { ..was, correction: 2 },
+  )
+
+  expect broken_by(state => state.gaps.put(key, bad), before: before) == gaps_stand
+}
+
+fn may_withdraw(gap: Gap, meanwhile: fn(edit State)) -> Bool {
+  var before = lab()
+  before.gaps.insert(("beta", 0), gap)
+  meanwhile(edit before)
+  rule = broken_by(state => state.gaps.remove(("beta", 0)), before: before) else return true
+  expect rule == gaps_stand
+  false
+}
+
+fn add_readings(edit state: State, count: Int) {
+  state.balls.insert(3, Ball { compression_limit: 2000 })
+  for _ in 0..count { add_reading(edit state, "alpha", 3) }
+}
+
+test "a gap is settled once it awaits nothing, is old, or has another master or tolerance" {
+  awaiting = gap_of_beta()
+  expect not may_withdraw(Gap { ..awaiting, awaited: [] }, _ => {})
+
+  gap = each(awaiting, Gap { ..awaiting, awaited: [], has_ended: false })
+  expect may_withdraw(gap, state => add_readings(edit state, 999))
+  expect not may_withdraw(gap, state => add_readings(edit state, 1000))
+  expect not may_withdraw(gap, state => { state.master = "beta" })
+  expect not may_withdraw(gap, state => { state.master_since = 3 })
+  expect not may_withdraw(gap, state => { state.policy.tolerance = 3 })
+}
+
 test "a mark names a correction of its own station" {
   rule = "a mark names a correction of its own station"
   expect broken_by(state => state.gaps.insert(("beta", 0), gap_of_beta())) is none

@@ -27,6 +27,10 @@ pub type Survey {
       and chain.is_recent(Window { now: @now, length: @policy.window_length() })
   }
 
+pub spec fn Survey.is_of(self, state: State) -> Bool {
+  state.master == @master and state.policy == @policy
+}
+
 spec fn is_stored(state: State, reading: Reading) -> Bool {
   if validity.has_readings_by_id(state) { state.readings.row(reading.id) == reading }
 }
@@ -213,7 +217,7 @@ pub fn recalibrate(edit state: State, now: Moment) -> Survey? {
 
 // Gives the station a new correction if it has a chain, and otherwise takes its last one away.
 fn renew(edit state: State, survey: Survey, name: Text) {
-  proved require state.master == survey.master and state.policy == survey.policy
+  proved require survey.is_of(state)
   proved require state.stations.row(name) is not none
   proved require every _, chain in survey.chains { is_real(state, chain) }
 
@@ -238,6 +242,8 @@ fn renew(edit state: State, survey: Survey, name: Text) {
 
 // Returns the correction's id, or none if the station has no chain.
 fn issue_correction(edit state: State, survey: Survey, name: Str) -> Int? {
+  proved require survey.is_of(state)
+
   chain = try survey.chains.get(name)
   offset = survey.fit.offset(name)
   correction = Correction(name, survey.master, chain, offset, survey.policy, survey.now)
