@@ -44,7 +44,7 @@ pub spec fn Comparison.is_from(self, readings: [Reading]) -> Bool {
 // recent the longest. The work grows with the square of each ball's readings, so pass just the
 // latest from each station.
 pub fn find_chains(master: Str, readings: [Reading], window: Window) -> Map<Text, Chain> {
-  claim result.has(master)
+  claim result.get(master) is some(own) and own.links.is_empty()
   claim every station, chain in result {
     chain.connects(master, station) and chain.is_recent(window)
   }
@@ -57,7 +57,7 @@ pub fn find_chains(master: Str, readings: [Reading], window: Window) -> Map<Text
   var chains = Map<Text, Chain>()
   chains[master] = Chain {}
   loop {
-    invariant chains.has(master)
+    invariant chains.get(master) is some(own) and own.links.is_empty()
     invariant every station, chain in chains {
       chain.connects(master, station) and chain.is_recent(window)
     }
@@ -75,7 +75,7 @@ pub fn find_chains(master: Str, readings: [Reading], window: Window) -> Map<Text
 // As in Dijkstra's algorithm, picks the comparison that gives a new station the best chain: the one
 // whose oldest reading is newest, and then the shortest.
 fn next_link(chains: Map<Text, Chain>, comparisons: [Comparison], now: Moment) -> Comparison? {
-  claim if result is some(link) { comparisons.has(link) }
+  claim if result is some(link) { comparisons.has(link) and not chains.has(link.far.station) }
 
   var best: Comparison? = none, best_rank = (now, 0)
   for link in comparisons {

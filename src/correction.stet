@@ -30,17 +30,14 @@ pub fn Correction.new(
   policy: Policy,
   now: Moment,
 ) -> Correction {
+  is_master = station == master
   Correction {
     station,
     master,
     issued_at: now,
-    offset: gaussian.rounded(offset.mean),
-    uncertainty: gaussian.rounded(offset.uncertainty()),
-    doubtful_from: if station == master {
-      none
-    } else {
-      now + settled_for(offset.variance, policy)
-    },
+    offset: if is_master { 0 } else { gaussian.rounded(offset.mean) },
+    uncertainty: if is_master { 0 } else { gaussian.rounded(offset.uncertainty()) },
+    doubtful_from: if is_master { none } else { now + settled_for(offset.variance, policy) },
     chain,
     policy,
   }
@@ -57,6 +54,11 @@ pub fn settled_for(variance: F64, policy: Policy) -> Duration {
   min(Duration.from_seconds(seconds), policy.window_length())
 }
 
+// Whether it changes no value, and never lapses or becomes doubtful, as the master's own must.
+pub fn Correction.is_neutral(self) -> Bool {
+  @offset == 0 and @uncertainty == 0 and @doubtful_from is none and @chain.links.is_empty()
+}
+
 // A correction lapses with the oldest reading in its chain.
 pub fn Correction.is_in_force(self, now: Moment) -> Bool {
   @chain.is_recent(Window { now, length: @policy.window_length() })
@@ -66,6 +68,7 @@ pub fn Correction.lapses_at(self) -> Moment? { (try @chain.oldest()) + @policy.w
 
 pub fn Correction.standing(self, now: Moment) -> Standing {
   claim (result is :unlinked) == not @is_in_force(now)
+  claim if @is_neutral() { result is :in_agreement }
 
   // Nobody is told that a station agrees when it's further out than the tolerance.
   claim if result is :in_agreement { -@policy.tolerance <= @offset <= @policy.tolerance }

@@ -187,6 +187,18 @@ pub State is saved_state.Stored {
       tx.keeps_rule("no correction outlasts a new reading, master or policy", is_renewed)
     proved require kept_is_renewed
 
+    master_is_true = if master is some(name) and stations.get(name) is some(station) {
+      is_unchanged =
+        master == before.master and station.correction == before.stations.get(name)?.correction
+      is_unchanged or station.correction is some(id) and corrections.get(id)?.is_neutral() == true
+    } else {
+      true
+    }
+
+    kept_master_is_true =
+      tx.keeps_rule("the master's correction is 0, and never lapses", master_is_true)
+    proved require kept_master_is_true
+
     results_are_fixed = results.all_old_rows(before.results, _ => false)
     kept_results_are_fixed =
       tx.keeps_rule("a result is never altered or removed", results_are_fixed)

@@ -173,7 +173,7 @@ test "no correction outlasts a new reading, master or policy" {
   broken = broken_by(state => {
     match news {
       "reading" => add_reading(edit state, "beta", 1)
-      "master" => state.master = "beta"
+      "master" => state.master = "gamma"
       else => state.policy.tolerance = 1
     }
 
@@ -185,6 +185,30 @@ test "no correction outlasts a new reading, master or policy" {
   } else {
     broken == "no correction outlasts a new reading, master or policy"
   }
+}
+
+fn correction_of_master() -> Correction {
+  exact = Estimate { mean: 0.0, variance: 0.0 }
+  Correction("alpha", "alpha", Chain {}, exact, Policy {}, Moment.epoch())
+}
+
+test "the master's correction is 0, and never lapses" {
+  rule = "the master's correction is 0, and never lapses"
+  good = correction_of_master()
+  expect broken_by(state => issue(edit state, good)) is none
+
+  own = reading_of(1, "alpha", 1)
+  bad = each(
+    Correction { ..good, offset: 0.01 },
+    Correction { ..good, doubtful_from: Moment.epoch() + 1h },
+    Correction { ..good, chain: Chain { links: [Comparison { near: own, far: own }] } },
+  )
+
+  expect broken_by(state => issue(edit state, bad)) == rule
+  expect broken_by(state => {
+    state.master = "beta"
+    unlink_beta(edit state)
+  }) == rule
 }
 
 test "a result is never altered or removed" {

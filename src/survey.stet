@@ -22,6 +22,7 @@ pub type Survey {
   pub readonly fit: Fit,
   pub readonly recent: List<Reading>,  // each station's latest reading of each ball, if it's recent
 }
+  claim @chains.get(@master) is some(own) and own.links.is_empty()
   claim every station, chain in @chains {
     chain.connects(@master, station)
       and chain.is_recent(Window { now: @now, length: @policy.window_length() })
@@ -124,7 +125,7 @@ pub fn Survey.latest_check(self, station: Str) -> Int {
 }
 
 // If the station has a correction, it's one that has been issued for it since `before`, and its
-// marks have followed from that.
+// marks have followed from that. The master always has one.
 spec fn is_renewed(after: State, before: State, name: Text, now: Moment) -> Bool {
   if after.stations.row(name)?.correction is some(id) {
     before.corrections.row(id) is none
@@ -132,9 +133,11 @@ spec fn is_renewed(after: State, before: State, name: Text, now: Moment) -> Bool
       and correction.station == name
       and after.master == correction.master
       and after.policy == correction.policy
+      and (name != correction.master or correction.is_neutral())
       and spells.follows(after, before, correction, now)
   } else {
-    spells.has_same_marks(after, before, name)
+    (after.master != name or after.stations.row(name) is none)
+      and spells.has_same_marks(after, before, name)
   }
 }
 
