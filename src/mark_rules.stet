@@ -68,3 +68,14 @@ pub fn gap_stands(earlier: Gap?, later: Gap?) -> Bool {
 
   keeps_marks and gap == Gap { ..was, out_from: gap.out_from }
 }
+
+// All that may happen to a spell of the master's is that it ends, if it was open from before.
+pub fn spell_only_ends(earlier: Spell?, later: Spell?) -> Bool {
+  earlier == later
+    or earlier is some(was)
+      and later is some(spell)
+      and was.last_result is none
+      and spell.last_result is not none
+      and spell.from == was.from
+      and (spell.basis == was.basis or spell.basis is :withdrawn)
+}

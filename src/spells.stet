@@ -71,6 +71,14 @@ pub spec fn follows(after: State, before: State, correction: Correction, now: Mo
     }
 }
 
+pub spec fn gains_no_marks(after: State, before: State, name: Text) -> Bool {
+  every check: Int {
+    key = (name, check)
+    after.gaps.row(key) == before.gaps.row(key)
+      and mark_rules.spell_only_ends(before.spells.row(key), after.spells.row(key))
+  }
+}
+
 // Brings a station's spells and gaps up to date with its new correction, which has this id.
 pub fn note_correction(edit state: State, survey: Survey, id: Int, correction: Correction) {
   proved require validity.is_correction_of(state, id, correction.station)
@@ -79,6 +87,10 @@ pub fn note_correction(edit state: State, survey: Survey, id: Int, correction: C
   claim changes_only(state, old state, correction.station)
   claim state.stations.row(correction.station) is not none
   claim follows(state, old state, correction, survey.now)
+  claim if correction.station == survey.master and correction.is_neutral() {
+    gains_no_marks(state, old state, correction.station)
+  }
+
   claim if validity.marks_name_own_corrections(old state) {
     validity.marks_name_own_corrections(state)
   }
@@ -86,7 +98,7 @@ pub fn note_correction(edit state: State, survey: Survey, id: Int, correction: C
   name = correction.station
   station = state.stations.get(name) else panic("a correction is for a station")
   key = (name, station.last_good_check)
-  gaps.revise(edit state, survey, name, id)
+  if name != survey.master { gaps.revise(edit state, survey, name, id) }
   match correction.standing(survey.now) {
     :out_of_agreement => note_out(edit state, survey, key, id, correction)
     :in_agreement => note_agreement(edit state, survey, key, id)

@@ -272,6 +272,14 @@ pub State is saved_state.Stored {
     kept_gaps_stand = tx.keeps_rule("a gap that's settled keeps its marks", gaps_stand)
     proved require kept_gaps_stand
 
+    spares_master = gaps.all_changes(before.gaps, (key, _, _) => master != key.0)
+      and spells.all_changes(before.spells, (key, earlier, later) => {
+        master != key.0 or mark_rules.spell_only_ends(earlier, later)
+      })
+
+    kept_spares_master = tx.keeps_rule("the master gains no marks", spares_master)
+    proved require kept_spares_master
+
     marks_are_own = spells.all_changes(before.spells, (key, _, later) => {
       spell = later else return true
       corrections.get(spell.shown_by)?.station == key.0

@@ -380,6 +380,22 @@ test "a gap is settled once it awaits nothing, is old, or has another master or 
   expect not may_withdraw(gap, state => { state.policy.tolerance = 3 })
 }
 
+test "the master gains no marks" {
+  rule = "the master gains no marks"
+  key = ("alpha", 1)
+  var before = lab()
+  issue(edit before, correction_of_master())
+  (open, gap) = (Spell { shown_by: 2 }, Gap { ..gap_of_beta(), correction: 2 })
+  expect broken_by(state => state.spells.insert(key, open), before: before) == rule
+  expect broken_by(state => state.gaps.insert(key, gap), before: before) == rule
+
+  before.spells.insert(key, open)
+  ended = Spell { ..open, last_result: 1 }
+  expect broken_by(state => state.spells.put(key, ended), before: before) is none
+  expect broken_by(state => state.spells.put(key, Spell { ..ended, from: 0 }), before: before)
+    == rule
+}
+
 test "a mark names a correction of its own station" {
   rule = "a mark names a correction of its own station"
   expect broken_by(state => state.gaps.insert(("beta", 0), gap_of_beta())) is none

@@ -133,7 +133,8 @@ spec fn is_renewed(after: State, before: State, name: Text, now: Moment) -> Bool
       and correction.station == name
       and after.master == correction.master
       and after.policy == correction.policy
-      and (name != correction.master or correction.is_neutral())
+      and (name != correction.master
+        or correction.is_neutral() and spells.gains_no_marks(after, before, name))
       and spells.follows(after, before, correction, now)
   } else {
     (after.master != name or after.stations.row(name) is none)
