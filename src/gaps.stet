@@ -46,6 +46,12 @@ spec fn keeps_all(after: State, before: State) -> Bool {
   }
 }
 
+pub spec fn keeps_ends_in_time(after: State, before: State) -> Bool {
+  if validity.has_readings_by_id(before) and validity.gaps_end_in_time(before) {
+    validity.gaps_end_in_time(after)
+  }
+}
+
 spec fn is_unsettled(state: State, key: (Text, Int)) -> Bool {
   gap = state.gaps.row(key) else return true
   not mark_rules.is_settled(gap, state.corrections.row(gap.correction), state)
@@ -72,6 +78,8 @@ pub fn judge_new(
   proved require survey.is_of(state)
 
   claim keeps_settled(state, old state, station)
+  claim changes_only(state, old state, station)
+  claim keeps_ends_in_time(state, old state)
 
   if start_of_unended(state, survey, station) is some(start) {
     judge_again(edit state, survey, station, start, check, correction)
@@ -102,6 +110,7 @@ pub fn revise(edit state: State, survey: Survey, station: Str, correction: Int) 
 
   claim keeps_settled(state, old state, station)
   claim changes_only(state, old state, station)
+  claim keeps_ends_in_time(state, old state)
   claim if validity.marks_name_own_corrections(old state) {
     validity.marks_name_own_corrections(state)
   }
@@ -109,6 +118,7 @@ pub fn revise(edit state: State, survey: Survey, station: Str, correction: Int) 
   for (from, through) in reverse gaps_with_news(state, survey, station) {
     invariant keeps_settled(state, old state, station)
     invariant changes_only(state, old state, station)
+    invariant keeps_ends_in_time(state, old state)
 
     judge_again(edit state, survey, station, from, through, correction)
   }
@@ -177,12 +187,14 @@ fn judge(
   proved require validity.is_correction_of(state, correction, station)
 
   claim keeps_all(state, old state) and changes_only(state, old state, station)
+  claim keeps_ends_in_time(state, old state)
   claim if names_own_corrections(old state, station, replaced) {
     validity.marks_name_own_corrections(state)
   }
 
   for stretch in stretches(from, verdicts.judge(state, survey, station, from, through)) {
     invariant keeps_all(state, old state) and changes_only(state, old state, station)
+    invariant keeps_ends_in_time(state, old state)
     invariant if names_own_corrections(old state, station, replaced) {
       validity.marks_name_own_corrections(state)
     }
@@ -241,6 +253,7 @@ fn gap_of(
 // A move of the master may reach back past the gaps before this reading, or into one.
 fn widen_earlier(edit state: State, station: Str, reading: Int, reach: Int) {
   claim keeps_all(state, old state) and changes_only(state, old state, station)
+  claim keeps_ends_in_time(state, old state)
   claim if validity.marks_name_own_corrections(old state) {
     validity.marks_name_own_corrections(state)
   }
@@ -255,6 +268,8 @@ data Stretch { from: Int, until: Int, has_ended: Bool, verdicts: List<Verdict> }
 
 // Splits the verdicts at each good reading. `from` is the id of the good one before them all.
 fn stretches(from: Int, judged: [Verdict]) -> List<Stretch> {
+  claim every stretch in result { judged.any(verdict => verdict.reading == stretch.until) }
+
   var found = List<Stretch>(), start = from, since = List<Verdict>()
   for verdict in judged {
     if verdict.side is not :within {

@@ -71,8 +71,10 @@ pub spec fn follows(after: State, before: State, correction: Correction, now: Mo
     }
 }
 
+// The station has no new marks, and any spell that it had open has ended.
 pub spec fn gains_no_marks(after: State, before: State, name: Text) -> Bool {
-  every check: Int {
+  has_ended = not validity.marks_end_in_time(before) or validity.has_no_open_spell(after, name)
+  has_ended and every check: Int {
     key = (name, check)
     after.gaps.row(key) == before.gaps.row(key)
       and mark_rules.spell_only_ends(before.spells.row(key), after.spells.row(key))
@@ -86,6 +88,7 @@ pub fn note_correction(edit state: State, survey: Survey, id: Int, correction: C
 
   claim changes_only(state, old state, correction.station)
   claim state.stations.row(correction.station) is not none
+  claim if validity.marks_end_in_time(old state) { validity.marks_end_in_time(state) }
   claim follows(state, old state, correction, survey.now)
   claim if correction.station == survey.master and correction.is_neutral() {
     gains_no_marks(state, old state, correction.station)
@@ -178,8 +181,24 @@ fn note_agreement(edit state: State, survey: Survey, key: (Text, Int), correctio
   }
 }
 
+// None of its station's spells or gaps takes in the result, which has this id.
+pub spec fn is_clear(state: State, id: Int, taken: Result) -> Bool {
+  every check: Int {
+    key = (taken.station, check)
+    in_spell = state.spells.row(key) is some(spell)
+      and spell.basis is not :withdrawn
+      and (spell.from else check) <= taken.last_reading
+      and id <= (spell.last_result else id)
+    in_gap = state.gaps.row(key) is some(gap)
+      and gap.out_from is some(from)
+      and from <= taken.last_reading < gap.until
+    not in_spell and not in_gap
+  }
+}
+
 // If the result was taken in a spell or a gap, returns the id of the correction that showed it.
 pub fn shown_out_by(state: State, id: Int, taken: Result) -> Int? {
+  claim if is_clear(state, id, taken) { result is none }
   claim if validity.marks_name_own_corrections(state) and result is some(correction) {
     validity.is_correction_of(state, correction, taken.station)
   }

@@ -10,7 +10,7 @@ import ./policy { Policy }
 import ./reading { Reading }
 import ./results { Result }
 import ./roles { is_by_station }
-import ./spells { Spell, SpellIndexes }
+import ./spells { Spell, SpellIndexes, is_clear }
 import ./station { Station }
 import ./validity
 
@@ -312,6 +312,22 @@ pub State is saved_state.Stored {
 
       proved require if validity.marks_name_own_corrections(before) {
         validity.marks_name_own_corrections(after) and marks_are_own
+      }
+
+      // A result that the master takes is unmarked, and stays so while that station is the master.
+      spec was_valid =
+        validity.marks_end_in_time(before) and validity.master_has_no_open_spell(before)
+      proved require if was_valid {
+        validity.marks_end_in_time(after) and validity.master_has_no_open_spell(after)
+      }
+
+      proved require if was_valid {
+        every id: Int {
+          if results.row(id) is some(taken) and master == taken.station {
+            was_clear = before.results.row(id) is none or is_clear(before, id, taken)
+            if was_clear { is_clear(after, id, taken) }
+          }
+        }
       }
 
       proved require every number: BallNumber {

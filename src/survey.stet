@@ -171,6 +171,7 @@ spec fn links_new_corrections(after: State, before: State, now: Moment) -> Bool 
 pub fn recalibrate(edit state: State, now: Moment) -> Survey? {
   claim holds_new_corrections(state, old state)
   claim links_new_corrections(state, old state, now)
+  claim if validity.marks_end_in_time(old state) { validity.marks_end_in_time(state) }
   claim if validity.marks_name_own_corrections(old state) {
     validity.marks_name_own_corrections(state)
   }
@@ -189,6 +190,7 @@ pub fn recalibrate(edit state: State, now: Moment) -> Survey? {
   for done, name in names {
     invariant holds_new_corrections(state, old state)
     invariant links_new_corrections(state, old state, now)
+    invariant if validity.marks_end_in_time(old state) { validity.marks_end_in_time(state) }
     invariant if validity.marks_name_own_corrections(old state) {
       validity.marks_name_own_corrections(state)
     }
@@ -236,6 +238,7 @@ fn renew(edit state: State, survey: Survey, name: Text) {
   }
 
   claim links_new_corrections(state, old state, survey.now)
+  claim if validity.marks_end_in_time(old state) { validity.marks_end_in_time(state) }
   claim if validity.marks_name_own_corrections(old state) {
     validity.marks_name_own_corrections(state)
   }

@@ -8,12 +8,13 @@ pub proof fn new_state_is_valid() {
   claim every number: BallNumber { uncounted_readings(State {}, number) == 0 }
   claim holds_current_corrections(State {})
   claim marks_name_own_corrections(State {})
+  claim marks_end_in_time(State {}) and master_has_no_open_spell(State {})
 }
 
-// A reading is stored under its own id.
+// A reading is stored under its own id, which is no more than their count.
 pub spec fn has_readings_by_id(state: State) -> Bool {
   every id: Int {
-    if state.readings.row(id) is some(reading) { reading.id == id }
+    if state.readings.row(id) is some(reading) { reading.id == id and id <= state.readings.size() }
   }
 }
 
@@ -48,4 +49,37 @@ pub spec fn marks_name_own_corrections(state: State) -> Bool {
     (if state.spells.row(key) is some(spell) { is_correction_of(state, spell.shown_by, key.0) })
       and (if state.gaps.row(key) is some(gap) { is_correction_of(state, gap.correction, key.0) })
   }
+}
+
+// Only an open spell can mark a result that's yet to be taken, and that runs from its station's
+// last good check.
+pub spec fn marks_end_in_time(state: State) -> Bool {
+  has_readings_by_id(state) and spells_end_in_time(state) and gaps_end_in_time(state)
+}
+
+pub spec fn spells_end_in_time(state: State) -> Bool {
+  every key: (Text, Int) {
+    if state.spells.row(key) is some(spell) {
+      match spell.last_result {
+        some(end) => end <= state.results.size()
+        none => state.stations.row(key.0)?.last_good_check == key.1
+      }
+    }
+  }
+}
+
+pub spec fn gaps_end_in_time(state: State) -> Bool {
+  every key: (Text, Int) {
+    if state.gaps.row(key) is some(gap) { gap.until <= state.readings.size() }
+  }
+}
+
+pub spec fn master_has_no_open_spell(state: State) -> Bool {
+  if state.master is some(name) { has_no_open_spell(state, name) }
+}
+
+pub spec fn has_no_open_spell(state: State, name: Text) -> Bool {
+  station = state.stations.row(name) else return true
+  spell = state.spells.row((name, station.last_good_check)) else return true
+  spell.last_result is not none
 }

@@ -6,6 +6,7 @@ import ./gaussian { Estimate }
 import ./reading { Points, Reading }
 import ./state { State }
 import ./survey { Survey }
+import ./validity
 
 // A reading is `high` or `low` if it's beyond the tolerance, and no change in its ball explains it.
 pub type Side = within | high | low | unclear
@@ -13,6 +14,12 @@ pub type Side = within | high | low | unclear
 // A verdict is final if the master has measured the ball both before and since. Otherwise a later
 // reading of the ball may change it.
 pub data Verdict { reading: Int, ball: Int, side: Side, is_final: Bool }
+
+spec fn are_of_past_readings(state: State, verdicts: [Verdict]) -> Bool {
+  if validity.has_readings_by_id(state) {
+    every verdict in verdicts { verdict.reading <= state.readings.size() }
+  }
+}
 
 // Judges the station's readings that have these ids, and returns the verdicts in order.
 pub fn judge(
@@ -22,9 +29,13 @@ pub fn judge(
   after: Int,
   through: Int,
 ) -> List<Verdict> {
+  claim are_of_past_readings(state, result)
+
   steps = steps_seen_by_others(survey.fit, station)
   var verdicts = List<Verdict>()
   for ball, sightings in survey.fit.sightings {
+    invariant are_of_past_readings(state, verdicts)
+
     of_pair = state.readings.all_with_key(it => it.ball_and_station, (ball, station))
     readings = of_pair.after(after).through(through).values()
     if readings.is_empty() { continue }
@@ -34,6 +45,8 @@ pub fn judge(
     }
 
     for reading in readings {
+      invariant are_of_past_readings(state, verdicts)
+
       by_master = master_around(state, survey, reading)
       own = survey.fit.as_read(reading)
       side = match by_master {
