@@ -66,9 +66,17 @@ pub fn Correction.is_in_force(self, now: Moment) -> Bool {
 
 pub fn Correction.lapses_at(self) -> Moment? { (try @chain.oldest()) + @policy.window_length() }
 
+// Whether it finds its station out of agreement, at least at first.
+pub spec fn Correction.shows_out(self) -> Bool {
+  excess = (if @offset < 0 { -@offset } else { @offset }) - @policy.tolerance
+  is_doubtful = @doubtful_from is some(from) and from <= @issued_at
+  excess > @uncertainty or excess > 0 and not is_doubtful
+}
+
 pub fn Correction.standing(self, now: Moment) -> Standing {
   claim (result is :unlinked) == not @is_in_force(now)
   claim if @is_neutral() { result is :in_agreement }
+  claim if result is :out_of_agreement { @shows_out() }
 
   // Nobody is told that a station agrees when it's further out than the tolerance.
   claim if result is :in_agreement { -@policy.tolerance <= @offset <= @policy.tolerance }

@@ -99,8 +99,10 @@ fn start_of_unended(state: State, survey: Survey, station: Str) -> Int? {
 
 // The station's last good check, or the good reading before that if hindsight speaks against it.
 pub fn last_good_reading(state: State, survey: Survey, station: Str, check: Int) -> Int {
+  claim result <= check
+
   start = start_of_unended(state, survey, station) else return check
-  if verdicts.is_suspect(state, survey, check) { start } else { check }
+  if start < check and verdicts.is_suspect(state, survey, check) { start } else { check }
 }
 
 // Judges each of the station's gaps again, if a ball that it awaited has been measured.

@@ -4,14 +4,21 @@ import ./gaussian { Estimate }
 import ./reading { Reading }
 import ./state { State }
 import ./survey { Survey }
+import ./validity
 
 // A station agreed at its reading `good_check`, and was out by the lab's reading `out_by`.
 pub data Fault { station: Str, good_check: Int, out_by: Int, reads_high: Bool }
+
+spec fn is_past(state: State, reading: Int) -> Bool {
+  if validity.has_readings_by_id(state) { reading <= state.readings.size() }
+}
 
 // Returns the id of the last reading that's known to come before the fault. If the master's move
 // put the station out, that's the master's last before the move, since the station's own checks
 // couldn't have shown it. If both moved, it's the earlier of the two.
 pub fn last_reading_before(state: State, survey: Survey, fault: Fault) -> Int {
+  claim if is_past(state, fault.good_check) { is_past(state, result) }
+
   move = master_move(state, survey, fault) else return fault.good_check
   if is_steady(state, survey, fault) { return move.after }
   is_enough_alone = move.distance > F64(survey.policy.tolerance)
@@ -26,6 +33,8 @@ data Remeasured { baseline: Reading, latest: Reading }
 
 // Returns none unless the master's own readings have moved away from the station.
 fn master_move(state: State, survey: Survey, fault: Fault) -> Move? {
+  claim if is_past(state, fault.good_check) and result is some(move) { is_past(state, move.after) }
+
   if fault.good_check <= state.master_since { return none }
   anchor = max(anchor_of(state, survey, fault.good_check), state.master_since)
   balls = survey.balls.filter_map(ball => remeasured(state, survey, fault, ball, anchor))
@@ -35,9 +44,13 @@ fn master_move(state: State, survey: Survey, fault: Fault) -> Move? {
 
   var after = anchor, moved_readings = 0
   for Remeasured { baseline, latest } in balls {
+    invariant if is_past(state, anchor) { is_past(state, after) }
+
     last = state.reading_after(survey.master, latest.ball, latest.id)?.id else latest.id
     of_pair = state.readings.all_with_key(it => it.ball_and_station, (latest.ball, survey.master))
     for row in of_pair.through(last).reversed() {
+      invariant if is_past(state, anchor) { is_past(state, after) }
+
       so_far = retreat(survey, fault, baseline, row.value())
       if is_retreat(so_far) or so_far.mean > whole.mean / 2.0 {
         moved_readings += 1
@@ -56,8 +69,14 @@ fn master_move(state: State, survey: Survey, fault: Fault) -> Move? {
 // The id of the master's reading that a good check rested on, or 0. If the check was by way of
 // another station, that's taken to be the master's latest at the time.
 fn anchor_of(state: State, survey: Survey, good_check: Int) -> Int {
+  claim is_past(state, result)
+
   check = state.readings.get(good_check) else panic("a reading is never removed")
   known = survey.balls.filter_map(ball => state.reading_through(survey.master, ball, good_check))
+  prove if validity.has_readings_by_id(state) {
+    every reading in known { reading.id <= state.readings.size() }
+  }
+
   matched = known.first_where(reading => {
     reading.ball == check.ball
       and check.taken_at - reading.taken_at < survey.policy.window_length()

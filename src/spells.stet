@@ -111,6 +111,10 @@ pub fn note_correction(edit state: State, survey: Survey, id: Int, correction: C
 
 // Starts a spell, or goes on with one.
 fn note_out(edit state: State, survey: Survey, key: (Text, Int), id: Int, correction: Correction) {
+  proved require state.stations.row(key.0)?.last_good_check == key.1
+
+  claim if validity.marks_end_in_time(old state) { validity.marks_end_in_time(state) }
+
   (station, good_check) = key
   fault = Fault {
     station,
@@ -136,6 +140,8 @@ fn note_out(edit state: State, survey: Survey, key: (Text, Int), id: Int, correc
   // It may reach back past the starts of spells that have ended.
   from = spell.start(key)
   for ended in starting_after(state, key, from) {
+    invariant if validity.marks_end_in_time(old state) { validity.marks_end_in_time(state) }
+
     _ = state.spells.update(ended, past => { past.from = min(from, past.start(ended)) })
   }
 }
@@ -156,6 +162,8 @@ fn starting_after(state: State, key: (Text, Int), from: Int) -> List<(Text, Int)
 // That the master moved, or that the last check wasn't good, may only show after a spell has begun.
 // So those are looked for until the fit has left that check behind.
 fn revised_start(state: State, survey: Survey, fault: Fault, check: Int, start: Int) -> Int {
+  claim result <= start
+
   if check <= fault.out_by - newest_readings_used { return start }
   found = onset.last_reading_before(state, survey, fault)
   if found < check { min(found, start) } else { start }

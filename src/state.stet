@@ -10,7 +10,7 @@ import ./policy { Policy }
 import ./reading { Reading }
 import ./results { Result }
 import ./roles { is_by_station }
-import ./spells { Spell, SpellIndexes, is_clear }
+import ./spells { Spell, SpellIndexes, is_clear, shown_out_by }
 import ./station { Station }
 import ./validity
 
@@ -54,6 +54,10 @@ pub fn State.balls_in_service(self) -> List<(BallNumber, Ball)> {
 
 // The station's last reading of the ball, of those up to and including this id.
 pub fn State.reading_through(self, station: Str, ball: Int, id: Int) -> Reading? {
+  claim if validity.has_readings_by_id(self) and result is some(reading) {
+    reading.id <= @readings.size()
+  }
+
   of_pair = @readings.all_with_key(it => it.ball_and_station, (ball, station))
   of_pair.through(id).reversed().limit(1).values().first()
 }
@@ -291,6 +295,14 @@ pub State is saved_state.Stored {
 
     tx.guard_rule("a mark names a correction of its own station", marks_are_own)
 
+    warns_at_once = results.all_changes(before.results, (id, _, later) => {
+      taken = later else return true
+      taken.standing is not :out_of_agreement or shown_out_by(after, id, taken) is not none
+    })
+
+    // It's proved below that a spell takes the result in, but not that the index finds that spell.
+    tx.guard_rule("a result is marked if its station is known to be out", warns_at_once)
+
     is_own_report = readings.all_new_values(
       before.readings,
       it => it.station,
@@ -326,6 +338,14 @@ pub State is saved_state.Stored {
           if results.row(id) is some(taken) and master == taken.station {
             was_clear = before.results.row(id) is none or is_clear(before, id, taken)
             if was_clear { is_clear(after, id, taken) }
+          }
+        }
+      }
+
+      proved require if was_valid and validity.out_stations_have_spells(before) {
+        validity.out_stations_have_spells(after) and every id: Int {
+          if before.results.row(id) is none and results.row(id) is some(taken) {
+            taken.standing is not :out_of_agreement or not is_clear(after, id, taken)
           }
         }
       }

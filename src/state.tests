@@ -404,6 +404,18 @@ test "a mark names a correction of its own station" {
   expect broken_by(state => state.spells.insert(("beta", 2), Spell { shown_by: 9 })) == rule
 }
 
+test "a result is marked if its station is known to be out" {
+  var before = lab()
+  issue(edit before, beta_off_by(6.0))
+  corrected = Corrected { firmness: 91, correction: 2 }
+  taken = Result { ..result_of_beta(), corrected, standing: :out_of_agreement }
+  expect broken_by(state => state.results.insert(2, taken), before: before) is none
+
+  before.spells.put(("beta", 0), Spell { shown_by: 1, last_result: 1 })
+  expect broken_by(state => state.results.insert(2, taken), before: before)
+    == "a result is marked if its station is known to be out"
+}
+
 test "only a station reports its readings and results" {
   expect first_broken(state => state.results.insert(2, result_of_beta())) == own_reports
   expect first_broken(state => {

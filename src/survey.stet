@@ -3,6 +3,7 @@
 import ./chain { Chain, Window }
 import ./correction { Correction }
 import ./fit { Fit }
+import ./mark_rules
 import ./policy { Policy }
 import ./reading { Reading }
 import ./spells
@@ -29,7 +30,9 @@ pub type Survey {
   }
 
 pub spec fn Survey.is_of(self, state: State) -> Bool {
-  state.master == @master and state.policy == @policy
+  state.master == @master
+    and state.policy == @policy
+    and every reading in @recent { is_stored(state, reading) }
 }
 
 spec fn is_stored(state: State, reading: Reading) -> Bool {
@@ -43,7 +46,7 @@ spec fn is_real(state: State, chain: Chain) -> Bool {
 // Returns none if there's no master yet.
 pub fn take_survey(state: State, now: Moment) -> Survey? {
   claim result?.master == state.master
-  claim if result is some(survey) { survey.policy == state.policy and survey.now == now }
+  claim if result is some(survey) { survey.is_of(state) and survey.now == now }
   claim if result is some(survey) {
     every _, chain in survey.chains { is_real(state, chain) }
   }
@@ -117,6 +120,8 @@ pub fn Survey.time_linked(self, station: Str) -> Duration {
 // Returns the id of the station's latest reading of a ball that another linked station has measured
 // too, with no surprise since, or 0. Other readings can't show whether it agrees.
 pub fn Survey.latest_check(self, station: Str) -> Int {
+  claim result == 0 or @recent.any(reading => reading.id == result)
+
   trusted = @recent.filter(reading => reading.id > @fit.last_surprise)
   by_others = trusted.filter(reading => reading.station != station and @chains.has(reading.station))
   shared_balls = Set.of(by_others.map(reading => reading.ball))
@@ -135,6 +140,7 @@ spec fn is_renewed(after: State, before: State, name: Text, now: Moment) -> Bool
       and after.policy == correction.policy
       and (name != correction.master
         or correction.is_neutral() and spells.gains_no_marks(after, before, name))
+      and (not correction.shows_out() or mark_rules.has_open_spell(after, name, false))
       and spells.follows(after, before, correction, now)
   } else {
     (after.master != name or after.stations.row(name) is none)

@@ -1,6 +1,7 @@
 // What's true of all the stored rows, for the proofs of `State.rules`. A new lab starts out this
 // way, and every change is proved to keep it so. None of it is checked as the server runs.
 import ./ball { BallNumber }
+import ./mark_rules
 import ./state { State }
 
 pub proof fn new_state_is_valid() {
@@ -9,6 +10,7 @@ pub proof fn new_state_is_valid() {
   claim holds_current_corrections(State {})
   claim marks_name_own_corrections(State {})
   claim marks_end_in_time(State {}) and master_has_no_open_spell(State {})
+  claim out_stations_have_spells(State {})
 }
 
 // A reading is stored under its own id, which is no more than their count.
@@ -51,16 +53,27 @@ pub spec fn marks_name_own_corrections(state: State) -> Bool {
   }
 }
 
-// Only an open spell can mark a result that's yet to be taken, and that runs from its station's
-// last good check.
+// An open spell is kept under its station's last good check, and takes in every result that the
+// station has yet to take. No other spell or gap takes in any of those.
 pub spec fn marks_end_in_time(state: State) -> Bool {
-  has_readings_by_id(state) and spells_end_in_time(state) and gaps_end_in_time(state)
+  has_readings_by_id(state)
+    and checks_are_past(state)
+    and spells_end_in_time(state)
+    and gaps_end_in_time(state)
 }
 
-pub spec fn spells_end_in_time(state: State) -> Bool {
+spec fn checks_are_past(state: State) -> Bool {
+  every name: Text {
+    if state.stations.row(name) is some(station) {
+      station.last_good_check <= state.readings.size()
+    }
+  }
+}
+
+spec fn spells_end_in_time(state: State) -> Bool {
   every key: (Text, Int) {
     if state.spells.row(key) is some(spell) {
-      match spell.last_result {
+      (spell.from else key.1) <= state.readings.size() and match spell.last_result {
         some(end) => end <= state.results.size()
         none => state.stations.row(key.0)?.last_good_check == key.1
       }
@@ -82,4 +95,13 @@ pub spec fn has_no_open_spell(state: State, name: Text) -> Bool {
   station = state.stations.row(name) else return true
   spell = state.spells.row((name, station.last_good_check)) else return true
   spell.last_result is not none
+}
+
+pub spec fn out_stations_have_spells(state: State) -> Bool {
+  every name: Text {
+    if state.stations.row(name)?.correction is some(id) {
+      state.corrections.row(id) is some(correction)
+        and (not correction.shows_out() or mark_rules.has_open_spell(state, name, false))
+    }
+  }
 }
