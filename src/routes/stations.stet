@@ -106,6 +106,8 @@ fn set_master(caller: Manager, request: Request, new: NewMaster) -> Response {
 }
 
 pub fn make_master(edit state: State, name: Str, now: Moment) {
+  require state.stations.has(name)
+
   if state.master is some(former) and former != name {
     dispatch.withdraw(edit state, former)
     state.master_since = state.readings.size()
