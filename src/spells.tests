@@ -295,6 +295,39 @@ test "when the station has moved, they reach back only to its last good check" {
   })
 }
 
+test "when both have moved, they reach back to the earlier start" {
+  with_lab(lab => {
+    opening(lab)
+    check_alone(lab)
+    closing(lab, alpha: 4, beta: -4)
+    expect flagged(lab) == ["A", "B", "C"]
+  })
+}
+
+test "a fluke isn't a move, even if it's the master's latest reading" {
+  with_lab(lab => {
+    opening(lab)
+    read_both(lab.beta, 90, 80)
+    _ = measure(lab.alpha, 1, 96)
+    stray(lab, [(2, 74), (2, 74)])
+    closing(lab)
+    expect flagged(lab) == ["B"]
+  })
+}
+
+test "a spell reaches further back if the master's move only shows after it has begun" {
+  with_lab(lab => {
+    opening(lab)
+    check_alone(lab)
+
+    // A new ball can't show which of them moved.
+    for _ in 0..3 { _ = [measure(lab.alpha, 3, 74), measure(lab.beta, 3, 70)] }
+    expect standing_of(lab.beta) == "out_of_agreement" and flagged(lab) == ["B"]
+    closing(lab, alpha: 4)
+    expect flagged(lab) == ["A", "B", "C"]
+  })
+}
+
 test "a small move of the master marks just the stations that it puts out" {
   with_lab(lab => {
     read_both(lab.alpha, 90, 80)
@@ -387,6 +420,22 @@ test "a change in so many balls that the fit blames the station marks nothing on
     for station in [lab.alpha, lab.beta] { _ = measure_all(station, changed[..each(1, 4)]) }
     expect standing_of(lab.beta) == "in_agreement" and flagged(lab).is_empty()
     expect lab.admin.get("/results?standing=out_of_agreement").text_at("items.0.sample") == "B"
+  })
+}
+
+test "if those balls hadn't changed, the marks stay as they were when the station is put right" {
+  with_lab(lab => {
+    for station in [lab.alpha, lab.beta] { _ = measure_all(station, [(3, 70), (4, 60)]) }
+    opening(lab)
+    _ = measure_all(lab.beta, [(1, 87), (2, 75), (3, 63), (4, 51)])
+    take_result(lab.beta, "B")
+    expect flagged(lab) == ["A", "B"]
+
+    marked = lab.admin.get("/results?out_of_agreement=true").body
+    _ = measure_all(lab.beta, [(1, 90), (2, 80), (3, 70), (4, 60)])
+    closing(lab)
+    expect standing_of(lab.beta) == "in_agreement"
+    expect lab.admin.get("/results?out_of_agreement=true").body == marked
   })
 }
 
