@@ -11,6 +11,11 @@ SPEC.md is a brief, so these are decided here until the owner says otherwise.
   and rule 6 is put before the chance of a fluke.
 - **Should marks be worked out for a lab's whole past?** They're decided as readings arrive. In data
   from a build that had no rules 8 to 10, those apply from each station's last good check on.
+- **Should a former master's results ever be marked?** It's judged like any other station, from its
+  last good check on. So the results that it took as the master, after that check, can be.
+- **Should marks stand when two incidents at once may have misled the service?** They do, as when a
+  fluke bears out a damaged ball, or the master or the tolerance changes before the balls are shown
+  to have changed. A sound station's results can then stay marked: rule 6 is put before rule 9.
 
 ## Rules that must always hold
 1. A station gets a correction only when a chain of recent comparisons connects it to the master.
@@ -28,6 +33,8 @@ SPEC.md is a brief, so these are decided here until the owner says otherwise.
 9. A change in the balls, or one fluke, marks nobody's results.
 10. If the master's move put a station out, its marks reach back to the master's last reading before
     the move. If the station moved, they reach back to its last good check.
+11. The master's own results stay unmarked, for as long as it's the master.
+12. A marked result names a correction of its own station.
 
 ## Other rules
 - If any reading in a check-in is of an unknown or retired ball, none of them is saved.
@@ -48,7 +55,6 @@ SPEC.md is a brief, so these are decided here until the owner says otherwise.
 - The master has moved if two of its readings differ from its earlier ones by more than scatter and
   wear explain, away from the station. If both moved, marks reach back to the earlier start. A
   reading that differs as much the other way, as of a damaged ball, doesn't date the move.
-- A former master is judged like any other station, from its last good check on.
 - A late reading of a ball adds or withdraws marks only while the readings that it bears on are among
   the lab's newest 1,000, and the master and the tolerance are still the same. A master that's
   chosen again, after readings under another, counts as a new one.
