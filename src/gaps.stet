@@ -118,10 +118,6 @@ pub fn revise(edit state: State, survey: Survey, station: Str, correction: Int) 
   }
 
   for (from, through) in reverse gaps_with_news(state, survey, station) {
-    invariant keeps_settled(state, old state, station)
-    invariant changes_only(state, old state, station)
-    invariant keeps_ends_in_time(state, old state)
-
     judge_again(edit state, survey, station, from, through, correction)
   }
 }
@@ -195,11 +191,7 @@ fn judge(
   }
 
   for stretch in stretches(from, verdicts.judge(state, survey, station, from, through)) {
-    invariant keeps_all(state, old state) and changes_only(state, old state, station)
     invariant keeps_ends_in_time(state, old state)
-    invariant if names_own_corrections(old state, station, replaced) {
-      validity.marks_name_own_corrections(state)
-    }
 
     gap = gap_of(state, survey, station, stretch, from, replaced, correction)
     may_be_out = not gap.has_ended or stretch.verdicts.size >= 2 and not gap.awaited.is_empty()

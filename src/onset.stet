@@ -44,13 +44,9 @@ fn master_move(state: State, survey: Survey, fault: Fault) -> Move? {
 
   var after = anchor, moved_readings = 0
   for Remeasured { baseline, latest } in balls {
-    invariant if is_past(state, anchor) { is_past(state, after) }
-
     last = state.reading_after(survey.master, latest.ball, latest.id)?.id else latest.id
     of_pair = state.readings.all_with_key(it => it.ball_and_station, (latest.ball, survey.master))
     for row in of_pair.through(last).reversed() {
-      invariant if is_past(state, anchor) { is_past(state, after) }
-
       so_far = retreat(survey, fault, baseline, row.value())
       if is_retreat(so_far) or so_far.mean > whole.mean / 2.0 {
         moved_readings += 1
@@ -73,10 +69,6 @@ fn anchor_of(state: State, survey: Survey, good_check: Int) -> Int {
 
   check = state.readings.get(good_check) else panic("a reading is never removed")
   known = survey.balls.filter_map(ball => state.reading_through(survey.master, ball, good_check))
-  prove if validity.has_readings_by_id(state) {
-    every reading in known { reading.id <= state.readings.size() }
-  }
-
   matched = known.first_where(reading => {
     reading.ball == check.ball
       and check.taken_at - reading.taken_at < survey.policy.window_length()

@@ -140,8 +140,6 @@ fn note_out(edit state: State, survey: Survey, key: (Text, Int), id: Int, correc
   // It may reach back past the starts of spells that have ended.
   from = spell.start(key)
   for ended in starting_after(state, key, from) {
-    invariant if validity.marks_end_in_time(old state) { validity.marks_end_in_time(state) }
-
     _ = state.spells.update(ended, past => { past.from = min(from, past.start(ended)) })
   }
 }

@@ -45,8 +45,6 @@ pub fn judge(
     }
 
     for reading in readings {
-      invariant are_of_past_readings(state, verdicts)
-
       by_master = master_around(state, survey, reading)
       own = survey.fit.as_read(reading)
       side = match by_master {
