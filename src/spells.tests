@@ -423,6 +423,21 @@ test "a change in so many balls that the fit blames the station marks nothing on
   })
 }
 
+test "nor does a change in so many that the fit is sure of it" {
+  with_lab(lab => {
+    for ball in 5..=20 { _ = add_ball(lab.admin, ball) }
+    cool = List.filled_by(20, at => (at + 1, Points(80)))
+    warm = List.filled_by(20, at => (at + 1, Points(76)))
+    for station in [lab.alpha, lab.beta, lab.alpha, lab.beta] { _ = measure_all(station, cool) }
+    take_result(lab.beta, "A")
+    _ = measure_all(lab.beta, warm)
+    take_result(lab.beta, "B")
+
+    for station in [lab.alpha, lab.beta, lab.alpha, lab.beta] { _ = measure_all(station, warm) }
+    expect standing_of(lab.beta) == "in_agreement" and flagged(lab) == []
+  })
+}
+
 test "if those balls hadn't changed, the marks stay as they were when the station is put right" {
   with_lab(lab => {
     for station in [lab.alpha, lab.beta] { _ = measure_all(station, [(3, 70), (4, 60)]) }
