@@ -1,0 +1,111 @@
+// Draws labs in which just one thing goes wrong, but whose size and routine vary. Neither may
+// change which results end up marked.
+//
+// It works on a State without a server, so as to get through many labs.
+import random
+import ./ball { Ball }
+import ./bench { Bench, TrueBall }
+import ./results
+import ./routes/check_ins { NewReading }
+import ./spells
+import ./state { State }
+import ./station { Station }
+import ./survey
+
+type Name = alpha | beta | gamma
+
+// These are far enough beyond the tolerance that scatter can't decide anything.
+type Distance = Int where 4 <= it <= 9
+data Shift { distance: Distance, is_up: Bool }
+
+fn Shift.points(self) -> F64 {
+  F64(if @is_up { @distance } else { -@distance })
+}
+
+data Trial { state: State, bench: Bench }
+
+// The master is alpha, and there are no balls yet.
+fn Trial.new(seed: u64) -> Trial {
+  bench = Bench { ..Bench(), balls: Map(), scatter: 0.2, rng: random.new(seed) }
+  var state = State { master: "alpha" }
+  for name in Name.all {
+    state.stations.insert(name.name, Station { added_at: bench.now })
+  }
+
+  Trial { state, bench }
+}
+
+// Returns their numbers.
+fn Trial.add_balls(edit self, count: Int) -> List<Int> {
+  numbers = List.filled_by(count, at => @state.balls.size() + at + 1)
+  for number in numbers {
+    @state.balls.insert(number, Ball { compression_limit: 1000 })
+    @bench.balls[number] = TrueBall { firmness: 60.0 + F64(number % 40), wear_rate: -0.02 }
+  }
+
+  numbers
+}
+
+fn Trial.check_in(edit self, station: Str, balls: [Int]) {
+  sent = balls.map(ball => NewReading { ball, firmness: @bench.measure(station, ball) })
+  _ = check_ins.record_all(edit @state, station, sent, @bench.now)
+  _ = survey.recalibrate(edit @state, @bench.now)
+  @bench.now += 1m
+}
+
+// Every station measures these balls, three times over.
+fn Trial.settle(edit self, balls: [Int]) {
+  for _ in 0..3 {
+    for station in Name.all { @check_in(station.name, balls) }
+  }
+}
+
+fn Trial.take_results(edit self, sample: Str) {
+  for station in Name.all {
+    _ = results.record(edit @state, station.name, "{station.name} {sample}", 85, @bench.now)
+  }
+}
+
+// The samples that are marked, oldest first.
+fn Trial.marked(self) -> List<Text> {
+  @state.results.all().to_list().filter_map(((id, taken)) => {
+    _ = try spells.shown_out_by(@state, id, taken)
+    "{taken.sample}"
+  })
+}
+
+// How many balls a lab has in service.
+table Stock | count: Int {
+  few       | 4
+  dozen     | 12
+  dozens    | 24
+  most      | 64
+}
+
+// Each ball changes by up to `spread` more than the `shift`. Then the stations in `met_by` measure
+// them all, before the lab is settled on one or all of them.
+data Accident { stock: Stock, shift: Shift, spread: Spread, met_by: [Name; 2], settles_all: Bool }
+type Spread = Int where 0 <= it <= 4
+
+test "however many balls change, and whoever meets them first, nobody is marked" (
+  accident: Accident,
+  seed: u64,
+) {
+  Accident { stock, shift, spread, met_by, settles_all } = accident
+  var trial = Trial(seed)
+  balls = trial.add_balls(stock.count)
+  for station in Name.all { trial.check_in(station.name, balls) }
+  trial.take_results("before")
+  for ball in balls {
+    more = F64(spread) * trial.bench.rng.float()
+    trial.bench.ball(ball).firmness += shift.points() + (if shift.is_up { more } else { -more })
+  }
+
+  for station in met_by {
+    trial.check_in(station.name, balls)
+    trial.take_results("after {station.name}")
+  }
+
+  trial.settle(if settles_all { balls } else { balls[..1] })
+  expect trial.marked() == []
+}
