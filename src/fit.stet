@@ -109,7 +109,7 @@ fn Fit.add(edit self, reading: Reading) {
     // others, so doubt those too. Then only a fresh comparison can put the blame on the station.
     @last_surprise = reading.id
     @doubt(station, miss * miss)
-    for each_ball in @balls.values() { @known.loosen(each_ball.firmness, miss * miss) }
+    @doubt_balls(miss * miss)
     noise += miss * miss
 
     // The fault may also be with the ball's last station, if it couldn't have shown at the time.
@@ -135,6 +135,14 @@ fn Fit.add(edit self, reading: Reading) {
 fn Fit.doubt(edit self, station: Str, variance: F64) {
   doubted = if station == @master { @biases.values() } else { [@bias_of(station)] }
   for bias in doubted { @known.loosen(bias, variance) }
+}
+
+// The balls may have changed alike, as well as each by itself. Otherwise enough of them would
+// outvote the station that met them first.
+fn Fit.doubt_balls(edit self, variance: F64) {
+  firmnesses = @balls.values().map(ball => ball.firmness)
+  for firmness in firmnesses { @known.loosen(firmness, variance) }
+  @known.loosen_together(firmnesses, variance)
 }
 
 fn is_surprise(miss: F64, variance: F64) -> Bool { miss.abs() > surprising * variance.sqrt() }

@@ -45,6 +45,13 @@ fn estimate(mean: F64, variance: F64) -> Estimate {
 // Number i has changed by an unknown amount, which has this variance.
 pub fn Gaussian.loosen(edit self, i: Int, variance: F64) { @covariance[cell(i, i)] += variance }
 
+// These numbers have all changed by one unknown amount, which has this variance.
+pub fn Gaussian.loosen_together(edit self, numbers: [Int], variance: F64) {
+  for at, i in numbers {
+    for j in numbers[..at + 1] { @covariance[cell(i, j)] += variance }
+  }
+}
+
 // Number i has grown by `times` as much as number j.
 pub fn Gaussian.add_multiple(edit self, i: Int, times: F64, j: Int) {
   require i != j

@@ -79,7 +79,7 @@ test "a surprise is followed up with a fresh comparison" {
   for ball in [1, 2, 1, 2] { bench.pass_round(ball, ["beta", "alpha"]) }
   bench.knock("beta", 6.0)
   bench.pass_round(1, ["beta"])
-  expect plan_for(bench, "beta") == Plan { ball: 2, stops: ["alpha", "beta"] }
+  expect plan_for(bench, "beta") == Plan { ball: 1, stops: ["beta", "alpha"] }
 }
 
 test "a surprise that may be the master's fault goes to the master too" {

@@ -104,6 +104,7 @@ test "however many balls change, and whoever meets them first, nobody is marked"
   for station in met_by {
     trial.check_in(station.name, balls)
     trial.take_results("after {station.name}")
+    expect trial.marked() == []
   }
 
   trial.settle(if settles_all { balls } else { balls[..1] })

@@ -14,8 +14,8 @@ import ./survey { Survey, newest_readings_used }
 import ./validity
 import ./verdicts
 
-// If many balls read oddly at one station, the fit infers that it's out before any comparison says
-// so. Such a spell is withdrawn if the balls turn out to have changed, and then marks nothing.
+// A station may read so far off that it's out even by balls that are in doubt. Such a spell is only
+// inferred. It's withdrawn if the balls turn out to have changed, and then marks nothing.
 pub type Basis = compared | inferred | withdrawn
 
 // A spell's key is its station, and the id of the reading that was that station's last good check.

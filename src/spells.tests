@@ -408,22 +408,21 @@ test "marks reach back just as far if the station is adjusted to the moved maste
   })
 }
 
-test "a change in so many balls that the fit blames the station marks nothing once it's shown" {
+test "a change in several balls isn't blamed on the station that meets them first" {
   with_lab(lab => {
     for station in [lab.alpha, lab.beta] { _ = measure_all(station, [(3, 70), (4, 60)]) }
     opening(lab)
     changed: List<(Int, Points)> = [(1, 87), (2, 75), (3, 63), (4, 51)]
     _ = measure_all(lab.beta, changed)
     reported = report_result(lab.beta, "B", 85)
-    expect reported.text_at("standing") == "out_of_agreement" and flagged(lab) == ["A", "B"]
+    expect reported.text_at("standing") == "doubtful" and flagged(lab).is_empty()
 
     for station in [lab.alpha, lab.beta] { _ = measure_all(station, changed[..each(1, 4)]) }
     expect standing_of(lab.beta) == "in_agreement" and flagged(lab).is_empty()
-    expect lab.admin.get("/results?standing=out_of_agreement").text_at("items.0.sample") == "B"
   })
 }
 
-test "nor does a change in so many that the fit is sure of it" {
+test "nor is a change in twenty" {
   with_lab(lab => {
     for ball in 5..=20 { _ = add_ball(lab.admin, ball) }
     cool = List.filled_by(20, at => (at + 1, Points(80)))
@@ -438,18 +437,41 @@ test "nor does a change in so many that the fit is sure of it" {
   })
 }
 
-test "if those balls hadn't changed, the marks stay as they were when the station is put right" {
+test "if those balls hadn't changed, the station is marked once it's put right" {
   with_lab(lab => {
     for station in [lab.alpha, lab.beta] { _ = measure_all(station, [(3, 70), (4, 60)]) }
     opening(lab)
     _ = measure_all(lab.beta, [(1, 87), (2, 75), (3, 63), (4, 51)])
     take_result(lab.beta, "B")
-    expect flagged(lab) == ["A", "B"]
-
-    marked = lab.admin.get("/results?out_of_agreement=true").body
     _ = measure_all(lab.beta, [(1, 90), (2, 80), (3, 70), (4, 60)])
     closing(lab)
-    expect standing_of(lab.beta) == "in_agreement"
+    expect standing_of(lab.beta) == "in_agreement" and flagged(lab) == ["A", "B"]
+  })
+}
+
+// Beta's odd reading puts the balls in doubt. Gamma's first is so far off that it's out even so.
+fn infer_gamma_out(lab: Lab) {
+  opening(lab)
+  _ = [measure(lab.beta, 1, 88), measure(lab.gamma, 2, 68)]
+  expect report_result(lab.gamma, "G", 85).text_at("standing") == "out_of_agreement"
+  expect flagged(lab) == ["G"]
+}
+
+test "a spell that rests on a ball in doubt is withdrawn once that's shown to have changed" {
+  with_lab(lab => {
+    infer_gamma_out(lab)
+    for station in [lab.alpha, lab.gamma, lab.alpha, lab.gamma] { read_both(station, 88, 68) }
+    expect standing_of(lab.gamma) == "in_agreement" and flagged(lab).is_empty()
+    expect lab.admin.get("/results?standing=out_of_agreement").text_at("items.0.sample") == "G"
+  })
+}
+
+test "if that ball hadn't changed, the marks stay as they were when the station is put right" {
+  with_lab(lab => {
+    infer_gamma_out(lab)
+    marked = lab.admin.get("/results?out_of_agreement=true").body
+    for station in [lab.gamma, lab.alpha, lab.gamma, lab.alpha] { read_both(station, 90, 80) }
+    expect standing_of(lab.gamma) == "in_agreement"
     expect lab.admin.get("/results?out_of_agreement=true").body == marked
   })
 }
