@@ -215,6 +215,24 @@ test "odd readings of a new ball are found out when the master gets to it" {
   })
 }
 
+test "the master's late reading adds or withdraws marks, even while the station is unlinked" {
+  is_new_ball = each(false, true)
+  (ball, odd, true_value) = if is_new_ball { (3, Points(76), Points(70)) } else { (1, 96, 96) }
+  with_lab(lab => {
+    opening(lab)
+    _ = measure_all(lab.beta, [(ball, odd), (ball, odd)])
+    compare_second(lab)
+    expect flagged(lab).is_empty() == is_new_ball
+
+    wait(day * 8)
+    _ = measure_all(lab.alpha, [(ball, true_value), (ball, true_value)])
+    expect standing_of(lab.beta) == "unlinked"
+    wait(day * 8)
+    compare_second(lab)
+    expect flagged(lab).has("A") == is_new_ball
+  })
+}
+
 test "a station that's linked through another is marked too" {
   with_lab(lab => {
     opening(lab)
