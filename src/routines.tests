@@ -110,3 +110,57 @@ test "however many balls change, and whoever meets them first, nobody is marked"
   trial.settle(if settles_all { balls } else { balls[..1] })
   expect trial.marked() == []
 }
+
+// Balls 1 and 2 are well known, and 3 is new. Ball 4 is kept for comparisons.
+type Number = Int where 1 <= it <= 3
+
+// Beta reads these balls oddly, because it's knocked and then put right, or because they've
+// changed.
+data OddVisit { balls: [Number; 3], shift: Shift, is_knock: Bool }
+
+// What the lab does meanwhile, none of which says anything about that visit.
+type Errand = nothing | close_for_a_week
+
+fn Trial.run_errand(edit self, errand: Errand) {
+  match errand {
+    :nothing => {}
+    :close_for_a_week => @bench.now += 24h * 8
+  }
+}
+
+fn Trial.visit_oddly(edit self, visit: OddVisit) {
+  knock = if visit.is_knock { visit.shift.points() } else { 0.0 }
+  if not visit.is_knock {
+    for ball in Set.of(visit.balls) { @bench.ball(ball).firmness += visit.shift.points() }
+  }
+
+  @bench.knock("beta", knock)
+  @check_in("beta", visit.balls.map(ball => Int(ball)))
+  @take_results("during")
+  @bench.knock("beta", -knock)
+}
+
+test "whatever the lab does until the master gets to the odd balls, the marks come out right" (
+  visit: OddVisit,
+  errands: [Errand; 5],
+  seed: u64,
+) {
+  var trial = Trial(seed)
+  _ = trial.add_balls(4)
+  trial.settle([1, 2, 4])
+  trial.take_results("before")
+  trial.visit_oddly(visit)
+  trial.run_errand(errands[0])
+  trial.settle([4])
+  trial.take_results("after")
+
+  for ball in 1..=3 {
+    trial.run_errand(errands[ball])
+    trial.check_in("alpha", [ball, ball])
+  }
+
+  trial.run_errand(errands[4])
+  trial.settle([4])
+  expected: List<Text> = if visit.is_knock { ["beta before", "beta during"] } else { [] }
+  expect trial.marked() == expected
+}
