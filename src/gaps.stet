@@ -105,9 +105,10 @@ pub fn last_good_reading(state: State, survey: Survey, station: Str, check: Int)
   if start < check and verdicts.is_suspect(state, survey, check) { start } else { check }
 }
 
-// Judges each of the station's gaps again, if a ball that it awaited has been measured.
-pub fn revise(edit state: State, survey: Survey, station: Str, correction: Int) {
-  proved require validity.is_correction_of(state, correction, station)
+// Judges each of the station's gaps again, if a ball that it awaited has been measured. An unlinked
+// station is being given no `correction`, so its gaps keep the ones that they have.
+pub fn revise(edit state: State, survey: Survey, station: Str, correction: Int?) {
+  proved require if correction is some(id) { validity.is_correction_of(state, id, station) }
   proved require survey.is_of(state)
 
   claim keeps_settled(state, old state, station)
@@ -117,18 +118,19 @@ pub fn revise(edit state: State, survey: Survey, station: Str, correction: Int) 
     validity.marks_name_own_corrections(state)
   }
 
-  for (from, through) in reverse gaps_with_news(state, survey, station) {
-    judge_again(edit state, survey, station, from, through, correction)
+  for (from, gap) in reverse gaps_with_news(state, survey, station) {
+    judge_again(edit state, survey, station, from, gap.until, correction else gap.correction)
   }
 }
 
-// Returns the readings that each runs between, latest first.
-fn gaps_with_news(state: State, survey: Survey, station: Str) -> List<(Int, Int)> {
+// Returns each with the good reading before it, latest first.
+fn gaps_with_news(state: State, survey: Survey, station: Str) -> List<(Int, Gap)> {
+  claim every (start, gap) in result { state.gaps.row((station, start)) == gap }
   claim if survey.is_of(state) {
     every (start, _) in result { is_unsettled(state, (station, start)) }
   }
 
-  var due = List<(Int, Int)>()
+  var due = List<(Int, Gap)>()
   for row in state.gaps.all().under(station).reversed() {
     gap = row.value()
     if not is_revisable(state, survey, gap) { break }
@@ -140,7 +142,7 @@ fn gaps_with_news(state: State, survey: Survey, station: Str) -> List<(Int, Int)
         and (gap.was_out() or reading.station != station)
     })
 
-    if has_news { due.push((row.key().1, gap.until)) }
+    if has_news { due.push((row.key().1, gap)) }
   }
 
   due
@@ -165,8 +167,6 @@ fn judge_again(
   through: Int,
   correction: Int,
 ) {
-  proved require validity.is_correction_of(state, correction, station)
-
   replaced = state.gaps.get((station, from))
   state.gaps.remove((station, from))
   judge(edit state, survey, station, from, through, correction, replaced)
@@ -182,11 +182,9 @@ fn judge(
   correction: Int,
   replaced: Gap? = none,
 ) {
-  proved require validity.is_correction_of(state, correction, station)
-
   claim keeps_all(state, old state) and changes_only(state, old state, station)
   claim keeps_ends_in_time(state, old state)
-  claim if names_own_corrections(old state, station, replaced) {
+  claim if names_own_corrections(old state, station, correction, replaced) {
     validity.marks_name_own_corrections(state)
   }
 
@@ -200,8 +198,9 @@ fn judge(
   }
 }
 
-spec fn names_own_corrections(state: State, station: Text, replaced: Gap?) -> Bool {
+spec fn names_own_corrections(state: State, station: Text, id: Int, replaced: Gap?) -> Bool {
   validity.marks_name_own_corrections(state)
+    and validity.is_correction_of(state, id, station)
     and if replaced is some(gap) { validity.is_correction_of(state, gap.correction, station) }
 }
 

@@ -26,7 +26,7 @@ data Trial { state: State, bench: Bench }
 
 // The master is alpha, and there are no balls yet.
 fn Trial.new(seed: u64) -> Trial {
-  bench = Bench { ..Bench(), balls: Map(), scatter: 0.2, rng: random.new(seed) }
+  bench = Bench { ..Bench(), balls: Map(), scatter: 0.1, rng: random.new(seed) }
   var state = State { master: "alpha" }
   for name in Name.all {
     state.stations.insert(name.name, Station { added_at: bench.now })

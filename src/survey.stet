@@ -3,6 +3,7 @@
 import ./chain { Chain, Window }
 import ./correction { Correction }
 import ./fit { Fit }
+import ./gaps
 import ./mark_rules
 import ./policy { Policy }
 import ./reading { Reading }
@@ -130,7 +131,8 @@ pub fn Survey.latest_check(self, station: Str) -> Int {
 }
 
 // If the station has a correction, it's one that has been issued for it since `before`, and its
-// marks have followed from that. The master always has one.
+// marks have followed from that. Otherwise only its unsettled gaps may have changed. The master
+// always has one.
 spec fn is_renewed(after: State, before: State, name: Text, now: Moment) -> Bool {
   if after.stations.row(name)?.correction is some(id) {
     before.corrections.row(id) is none
@@ -144,7 +146,11 @@ spec fn is_renewed(after: State, before: State, name: Text, now: Moment) -> Bool
       and spells.follows(after, before, correction, now)
   } else {
     (after.master != name or after.stations.row(name) is none)
-      and spells.has_same_marks(after, before, name)
+      and gaps.keeps_settled(after, before, name)
+      and every check: Int {
+        after.spells.row((name, check)) == before.spells.row((name, check))
+      }
+      and (after.master != name or spells.has_same_marks(after, before, name))
   }
 }
 
@@ -250,6 +256,7 @@ fn renew(edit state: State, survey: Survey, name: Text) {
   }
 
   id = issue_correction(edit state, survey, name)
+  if id is none { gaps.revise(edit state, survey, name, none) }
   _ = state.stations.update(name, station => { station.correction = id })
 }
 
