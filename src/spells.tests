@@ -262,6 +262,32 @@ test "a flood of later readings doesn't hide the odd ones" {
   })
 }
 
+// Retires ball 1, and then so many others that the fit no longer uses it.
+fn drop_first_ball(lab: Lab) {
+  _ = lab.admin.post("/balls/1/retire", "")
+  for ball in 5..=36 {
+    _ = add_ball(lab.admin, ball)
+    expect lab.admin.post("/balls/{ball}/retire", "").status() == 200
+  }
+}
+
+test "retiring the odd ball along with many others neither hides marks nor takes them away" {
+  is_marked_first = each(true, false)
+  with_lab(lab => {
+    opening(lab)
+    _ = measure_all(lab.beta, [(1, 96), (1, 96), (3, 76), (1, 90)])
+    if is_marked_first {
+      compare_second(lab)
+      expect flagged(lab) == ["A"]
+    }
+
+    drop_first_ball(lab)
+    _ = measure(lab.alpha, 3, 70)
+    compare_second(lab)
+    expect flagged(lab) == ["A"]
+  })
+}
+
 test "a later tolerance or master neither adds old marks nor takes them away" {
   with_lab(lab => {
     opening(lab)
