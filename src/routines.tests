@@ -46,6 +46,8 @@ fn Trial.add_balls(edit self, count: Int) -> List<Int> {
   numbers
 }
 
+fn Trial.is_in_service(self, ball: Int) -> Bool { @state.balls.get(ball)?.is_retired() == false }
+
 fn Trial.check_in(edit self, station: Str, balls: [Int]) {
   sent = balls.map(ball => NewReading { ball, firmness: @bench.measure(station, ball) })
   _ = check_ins.record_all(edit @state, station, sent, @bench.now)
@@ -119,12 +121,16 @@ type Number = Int where 1 <= it <= 3
 data OddVisit { balls: [Number; 3], shift: Shift, is_knock: Bool }
 
 // What the lab does meanwhile, none of which says anything about that visit.
-type Errand = nothing | close_for_a_week
+type Errand = nothing | close_for_a_week | replace_balls
 
-fn Trial.run_errand(edit self, errand: Errand) {
+// The `spare` balls are those that the master needn't measure again.
+fn Trial.run_errand(edit self, errand: Errand, spare: [Int]) {
   match errand {
     :nothing => {}
     :close_for_a_week => @bench.now += 24h * 8
+    :replace_balls => for ball in spare + @add_balls(32) {
+      _ = @state.balls.update(ball, it => { it = it.retired(@bench.now) })
+    }
   }
 }
 
@@ -150,16 +156,20 @@ test "whatever the lab does until the master gets to the odd balls, the marks co
   trial.settle([1, 2, 4])
   trial.take_results("before")
   trial.visit_oddly(visit)
-  trial.run_errand(errands[0])
+
+  // A known ball that hasn't changed already has the master's value.
+  var spare: List<Int> = if visit.is_knock { [1, 2] } else { [] }
+  trial.run_errand(errands[0], spare)
   trial.settle([4])
   trial.take_results("after")
 
   for ball in 1..=3 {
-    trial.run_errand(errands[ball])
-    trial.check_in("alpha", [ball, ball])
+    trial.run_errand(errands[ball], spare)
+    if trial.is_in_service(ball) { trial.check_in("alpha", [ball, ball]) }
+    spare.push_unique(ball)
   }
 
-  trial.run_errand(errands[4])
+  trial.run_errand(errands[4], spare)
   trial.settle([4])
   expected: List<Text> = if visit.is_knock { ["beta before", "beta during"] } else { [] }
   expect trial.marked() == expected
