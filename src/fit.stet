@@ -29,8 +29,8 @@ pub data Sighting { reading: Reading, firmness: Estimate }
 // A reading gives a sighting unless it leaves its ball too uncertain to judge a station by, as a
 // surprise does, or one by a station that's in doubt. Each ball's are in order.
 pub type Fit {
-  master: Text,
-  policy: Policy,
+  pub readonly master: Text,
+  pub readonly policy: Policy,
   known: Gaussian,
   biases: Map<Text, Int>,  // each station's position in `known`
   balls: Map<Int, TrackedBall>,

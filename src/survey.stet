@@ -107,6 +107,15 @@ fn readings_to_fit(state: State, balls: [Int], latest: [Reading], now: Moment) -
   readings
 }
 
+// The survey's own fit leaves out balls that were retired long ago. This is a fit of one of them,
+// by its own readings alone.
+pub fn Survey.fit_alone(self, state: State, ball: Int) -> Fit {
+  var readings = state.readings.all_by(it => it.ball_and_station).under(ball).values()
+  readings.retain(reading => reading.taken_at <= @now)
+  readings.sort_by_int(reading => reading.id)
+  Fit(@master, state.stations.all().keys(), [ball], readings, @policy, @now)
+}
+
 // How much longer a reading from this time will be recent.
 pub fn Survey.time_recent(self, taken_at: Moment) -> Duration {
   @policy.window_length() - (@now - taken_at)

@@ -1,6 +1,7 @@
 // Judges a station's readings one by one, with hindsight, against the master's value for each ball.
 //
 // The fit only says where a station stands now, so it forgets a fault that has been put right.
+import ./ball { max_balls_in_service }
 import ./fit { Fit, Sighting }
 import ./gaussian { Estimate }
 import ./reading { Points, Reading }
@@ -8,12 +9,17 @@ import ./state { State }
 import ./survey { Survey }
 import ./validity
 
+// A whole set of balls may be replaced before a station is next judged. Going further back would
+// make the work grow with the lab's history.
+const most_fitted_alone = max_balls_in_service
+
 // A reading is `high` or `low` if it's beyond the tolerance, and no change in its ball explains it.
 pub type Side = within | high | low | unclear
 
 // A verdict is final if the master has measured the ball both before and since. Otherwise a later
-// reading of the ball may change it.
-pub data Verdict { reading: Int, ball: Int, side: Side, is_final: Bool }
+// reading of the ball may change it. It's contradicted if either of the master's is beyond the
+// tolerance from it.
+pub data Verdict { reading: Int, ball: Int, side: Side, is_final: Bool, is_contradicted: Bool }
 
 spec fn are_of_past_readings(state: State, verdicts: [Verdict]) -> Bool {
   if validity.has_readings_by_id(state) {
@@ -32,27 +38,21 @@ pub fn judge(
   claim are_of_past_readings(state, result)
 
   steps = steps_seen_by_others(survey.fit, station)
+  own = state.readings.all_with_key(it => it.station, station).after(after).through(through)
+  latest_first = Set.of(own.reversed().values().map(reading => reading.ball)).keys()
+  dropped = latest_first.filter(ball => not survey.balls.has(ball)).first_items(most_fitted_alone)
   var verdicts = List<Verdict>()
-  for ball, sightings in survey.fit.sightings {
+  for ball in latest_first {
     invariant are_of_past_readings(state, verdicts)
 
     of_pair = state.readings.all_with_key(it => it.ball_and_station, (ball, station))
     readings = of_pair.after(after).through(through).values()
-    if readings.is_empty() { continue }
-    seen = Seen {
-      own: sightings.filter(sighting => sighting.reading.station == station),
-      others: sightings.filter(sighting => sighting.reading.station != station),
-    }
-
-    for reading in readings {
-      by_master = master_around(state, survey, reading)
-      own = survey.fit.as_read(reading)
-      side = match by_master {
-        [earlier, later] => final_side(survey, own, earlier, later)
-        else => provisional_side(survey, own, by_master, seen, steps)
-      }
-
-      verdicts.push(Verdict { reading: reading.id, ball, side, is_final: by_master.size == 2 })
+    if survey.balls.has(ball) {
+      verdicts.append(judge_ball(state, survey.fit, station, ball, readings, steps))
+    } else if dropped.has(ball) {
+      verdicts.append(
+        judge_ball(state, survey.fit_alone(state, ball), station, ball, readings, steps)
+      )
     }
   }
 
@@ -60,29 +60,57 @@ pub fn judge(
   verdicts
 }
 
-// Whether the reading with this id is odd, or is at odds with one of the master's.
-pub fn is_suspect(state: State, survey: Survey, id: Int) -> Bool {
-  reading = state.readings.get(id) else panic("a reading is never removed")
-  judge(state, survey, reading.station, id - 1, id).any(verdict => {
-    verdict.side is :high | :low
-      or contradicts(survey, master_around(state, survey, reading), survey.fit.as_read(reading))
+// Judges some of the station's readings of one ball.
+fn judge_ball(
+  state: State,
+  fitted: Fit,
+  station: Str,
+  ball: Int,
+  readings: [Reading],
+  steps: [Step],
+) -> List<Verdict> {
+  claim every verdict in result { readings.any(reading => reading.id == verdict.reading) }
+
+  sightings = fitted.sightings.get(ball) else panic("the fit was given this ball")
+  seen = Seen {
+    own: sightings.filter(sighting => sighting.reading.station == station),
+    others: sightings.filter(sighting => sighting.reading.station != station),
+  }
+
+  readings.map(reading => {
+    by_master = master_around(state, fitted, reading)
+    own = fitted.as_read(reading)
+    side = match by_master {
+      [earlier, later] => final_side(fitted, own, earlier, later)
+      else => provisional_side(fitted, own, by_master, seen, steps)
+    }
+
+    is_contradicted = contradicts(fitted, by_master, own)
+    Verdict { reading: reading.id, ball, side, is_final: by_master.size == 2, is_contradicted }
   })
 }
 
-fn contradicts(survey: Survey, by_master: [Sighting], own: Sighting) -> Bool {
+// Whether the reading with this id is odd, or is at odds with one of the master's.
+pub fn is_suspect(state: State, survey: Survey, id: Int) -> Bool {
+  reading = state.readings.get(id) else panic("a reading is never removed")
+  judge(state, survey, reading.station, id - 1, id)
+    .any(verdict => { verdict.side is :high | :low or verdict.is_contradicted })
+}
+
+fn contradicts(fitted: Fit, by_master: [Sighting], own: Sighting) -> Bool {
   by_master.any(value => {
-    side_of(survey.fit.excess(own, value).mean, survey.policy.tolerance) is not :within
+    side_of(fitted.excess(own, value).mean, fitted.policy.tolerance) is not :within
   })
 }
 
 // The master's last reading of the same ball before this one, and its first since, if it has them.
-fn master_around(state: State, survey: Survey, reading: Reading) -> List<Sighting> {
+fn master_around(state: State, fitted: Fit, reading: Reading) -> List<Sighting> {
   nearest = [
-    state.reading_through(survey.master, reading.ball, reading.id),
-    state.reading_after(survey.master, reading.ball, reading.id),
+    state.reading_through(fitted.master, reading.ball, reading.id),
+    state.reading_after(fitted.master, reading.ball, reading.id),
   ]
 
-  nearest.filter_map(found => survey.fit.as_read(try found))
+  nearest.filter_map(found => fitted.as_read(try found))
 }
 
 fn side_of(excess: F64, tolerance: Points, margin: F64 = 0.0) -> Side {
@@ -93,7 +121,7 @@ fn side_of(excess: F64, tolerance: Points, margin: F64 = 0.0) -> Side {
 }
 
 // The ball may have changed at any time between the master's two readings, so either will do.
-fn final_side(survey: Survey, own: Sighting, earlier: Sighting, later: Sighting) -> Side {
+fn final_side(fitted: Fit, own: Sighting, earlier: Sighting, later: Sighting) -> Side {
   // The fit takes part of a station's slow drift for wear, so it's only believed if the master has
   // seen the ball change.
   has_changed = fit.is_real(Estimate {
@@ -103,8 +131,8 @@ fn final_side(survey: Survey, own: Sighting, earlier: Sighting, later: Sighting)
 
   sides = [earlier, later].map(value => {
     unworn = own.firmness.mean - value.firmness.mean
-    excess = if has_changed { survey.fit.excess(own, value).mean } else { unworn }
-    side_of(excess, survey.policy.tolerance)
+    excess = if has_changed { fitted.excess(own, value).mean } else { unworn }
+    side_of(excess, fitted.policy.tolerance)
   })
 
   if sides.has(:within) { :within } else { unanimous(sides) }
@@ -119,13 +147,13 @@ data Seen { own: List<Sighting>, others: List<Sighting> }
 
 // The nearest sightings at other stations stand in for the readings that the master hasn't made.
 fn provisional_side(
-  survey: Survey,
+  fitted: Fit,
   own: Sighting,
   by_master: [Sighting],
   seen: Seen,
   steps: [Step],
 ) -> Side {
-  (id, tolerance) = (own.reading.id, survey.policy.tolerance)
+  (id, tolerance) = (own.reading.id, fitted.policy.tolerance)
   at = seen.others.partition_point(sighting => sighting.reading.id < id)
   (earlier, later) = (seen.others.get(at - 1), seen.others.get(at))
   witness = (earlier else later) else return :unclear
@@ -135,11 +163,11 @@ fn provisional_side(
   values = [earlier, later else own_sighting].filter_map(value => value)
     + by_master.filter(value => value.reading.id > witness.reading.id)
   side = unanimous(values.map(value => {
-    side_of(survey.fit.excess(own, value).mean, tolerance, margin: value.firmness.uncertainty())
+    side_of(fitted.excess(own, value).mean, tolerance, margin: value.firmness.uncertainty())
   }))
 
   // Two stations may be out alike, so only the master can clear a reading that its own contradicts.
-  if side is :within and contradicts(survey, by_master, own) { return :unclear }
+  if side is :within and contradicts(fitted, by_master, own) { return :unclear }
   if earlier is not none and later is not none { return side }
 
   // With a witness on one side only, the wear may be the station's own drift, and the ball may have
