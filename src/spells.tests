@@ -62,6 +62,18 @@ test "a reading of a ball that nobody else has measured isn't a good check" {
   })
 }
 
+test "nor is a reading of a ball that only a newcomer has measured, which takes the blame" {
+  bias: Points = each(6, 0)  // Beta may be put right on the spot.
+  with_lab(lab => {
+    check_beta(lab, 0)
+    _ = report_result(lab.beta, "unnoticed", 85)
+    _ = [measure(lab.beta, 3, 76), measure(lab.gamma, 3, 70)]
+    _ = measure_all(lab.beta, [(1, 96), (2, 96)])
+    for _ in 0..2 { check_beta(lab, bias) }
+    expect flagged(lab) == ["unnoticed"]
+  })
+}
+
 test "nor is a reading of a ball that another station's surprise has put in doubt" {
   with_lab(lab => {
     check_beta(lab, 0)
