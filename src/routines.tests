@@ -174,3 +174,39 @@ test "whatever the lab does until the master gets to the odd balls, the marks co
   expected: List<Text> = if visit.is_knock { ["beta before", "beta during"] } else { [] }
   expect trial.marked() == expected
 }
+
+// One reading of a new ball, by beta or by a new station.
+data Meeting { is_newcomers: Bool, is_first_ball: Bool }
+type Slight = Int where -1 <= it <= 1
+
+// Beta is knocked, and meets the newcomer before its fault shows. The newcomer has a slight `bias`,
+// and may be compared with the master before beta is.
+data Arrival { bias: Slight, meetings: [Meeting; 5], meets_master: Bool }
+
+test "whatever a newcomer makes of a station that's out, that's marked from its last good check" (
+  shift: Shift,
+  arrival: Arrival,
+  is_put_right: Bool,
+  seed: u64,
+) {
+  var trial = Trial(seed)
+  _ = trial.add_balls(4)
+  trial.settle([1, 2])
+  trial.bench.knock("beta", shift.points())
+  trial.take_results("before")
+
+  trial.state.stations.insert("delta", Station { added_at: trial.bench.now })
+  trial.bench.biases["delta"] = F64(arrival.bias)
+  for Meeting { is_newcomers, is_first_ball } in arrival.meetings {
+    trial.check_in(if is_newcomers { "delta" } else { "beta" }, [if is_first_ball { 3 } else { 4 }])
+  }
+
+  if arrival.meets_master {
+    for station in ["delta", "alpha", "delta"] { trial.check_in(station, [2]) }
+  }
+
+  trial.check_in("beta", [1, 1])
+  if is_put_right { trial.bench.knock("beta", -shift.points()) }
+  trial.settle([1, 2])
+  expect trial.marked() == ["beta before"]
+}
