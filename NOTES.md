@@ -51,6 +51,8 @@ SPEC.md is a brief, so these are decided here until the owner says otherwise.
   check, and doesn't break a row of odd readings.
 - One station can't clear another's reading that the master's own reading of the ball contradicts.
   It can't be judged until the master measures the ball again.
+- Nor can a station that's linked through another clear that one's reading, if its own offset is
+  beyond the tolerance. The fault may be with either.
 - For a ball that the master hasn't measured, its value comes by way of a linked station.
 - The master has moved if two of its readings differ from its earlier ones by more than scatter and
   wear explain, away from the station. If both moved, marks reach back to the earlier start. A

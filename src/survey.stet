@@ -127,13 +127,22 @@ pub fn Survey.time_linked(self, station: Str) -> Duration {
   @time_recent(found.oldest() else @now)
 }
 
-// Returns the id of the station's latest reading of a ball that another linked station has measured
-// too, with no surprise since, or 0. Other readings can't show whether it agrees.
+// Whether the witness's readings can bear out the station's. A witness that's linked through the
+// station gets its offset from it, so if that's beyond the tolerance, the fault may be with either.
+pub fn Survey.can_vouch(self, witness: Str, station: Str) -> Bool {
+  found = @chains.get(witness) else return false
+  is_through = station != @master and found.links.any(link => link.near.station == station)
+  not is_through or @fit.offset(witness).mean.abs() <= F64(@policy.tolerance)
+}
+
+// Returns the id of the station's latest reading of a ball that a witness has measured too, with no
+// surprise since, or 0. Other readings can't show whether it agrees.
 pub fn Survey.latest_check(self, station: Str) -> Int {
   claim result == 0 or @recent.any(reading => reading.id == result)
 
   trusted = @recent.filter(reading => reading.id > @fit.last_surprise)
-  by_others = trusted.filter(reading => reading.station != station and @chains.has(reading.station))
+  witnesses = Set.of(@chains.keys().filter(name => name != station and @can_vouch(name, station)))
+  by_others = trusted.filter(reading => witnesses.has(reading.station))
   shared_balls = Set.of(by_others.map(reading => reading.ball))
   checks = trusted.filter(reading => reading.station == station and shared_balls.has(reading.ball))
   checks.map(reading => reading.id).max() else 0

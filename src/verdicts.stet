@@ -48,10 +48,10 @@ pub fn judge(
     of_pair = state.readings.all_with_key(it => it.ball_and_station, (ball, station))
     readings = of_pair.after(after).through(through).values()
     if survey.balls.has(ball) {
-      verdicts.append(judge_ball(state, survey.fit, station, ball, readings, steps))
+      verdicts.append(judge_ball(state, survey, survey.fit, station, ball, readings, steps))
     } else if dropped.has(ball) {
       verdicts.append(
-        judge_ball(state, survey.fit_alone(state, ball), station, ball, readings, steps)
+        judge_ball(state, survey, survey.fit_alone(state, ball), station, ball, readings, steps)
       )
     }
   }
@@ -63,6 +63,7 @@ pub fn judge(
 // Judges some of the station's readings of one ball.
 fn judge_ball(
   state: State,
+  survey: Survey,
   fitted: Fit,
   station: Str,
   ball: Int,
@@ -82,7 +83,7 @@ fn judge_ball(
     own = fitted.as_read(reading)
     side = match by_master {
       [earlier, later] => final_side(fitted, own, earlier, later)
-      else => provisional_side(fitted, own, by_master, seen, steps)
+      else => provisional_side(survey, fitted, own, by_master, seen, steps)
     }
 
     is_contradicted = contradicts(fitted, by_master, own)
@@ -147,6 +148,7 @@ data Seen { own: List<Sighting>, others: List<Sighting> }
 
 // The nearest sightings at other stations stand in for the readings that the master hasn't made.
 fn provisional_side(
+  survey: Survey,
   fitted: Fit,
   own: Sighting,
   by_master: [Sighting],
@@ -168,6 +170,11 @@ fn provisional_side(
 
   // Two stations may be out alike, so only the master can clear a reading that its own contradicts.
   if side is :within and contradicts(fitted, by_master, own) { return :unclear }
+  if side is :within and by_master.is_empty() {
+    witnesses = [earlier, later].filter_map(value => value)
+    if not witnesses.any(value => vouches(survey, value, own.reading.station)) { return :unclear }
+  }
+
   if earlier is not none and later is not none { return side }
 
   // With a witness on one side only, the wear may be the station's own drift, and the ball may have
@@ -178,6 +185,16 @@ fn provisional_side(
   }
 
   if is_sure { side } else { :unclear }
+}
+
+// A sighting that took a large offset to make is only as good as that offset, which may have come
+// from the station that's being judged, or been overturned since.
+fn vouches(survey: Survey, sighting: Sighting, station: Str) -> Bool {
+  (witness, tolerance) = (sighting.reading.station, survey.policy.tolerance)
+  offset = sighting.firmness.mean - F64(sighting.reading.firmness)
+  side_of(offset, tolerance) is :within
+    or survey.can_vouch(witness, station)
+      and side_of(offset - survey.fit.offset(witness).mean, tolerance) is :within
 }
 
 // Whether other stations have seen the balls change since this station's reading with this id.
