@@ -148,6 +148,27 @@ test "a station that's put right on the spot has its results marked, and otherwi
   })
 }
 
+test "a station that slips just past the tolerance stays marked until its next good check" {
+  with_lab(lab => {
+    for _ in 0..4 {
+      read_both(lab.alpha, 90, 80)
+      read_both(lab.beta, 91.6, 81.6)
+    }
+
+    take_result(lab.beta, "A")
+    read_both(lab.beta, 92.5, 82.5)
+    take_result(lab.beta, "B")
+    read_both(lab.alpha, 90, 80)
+    take_result(lab.beta, "C")
+    expect standing_of(lab.beta) == "in_agreement" and flagged(lab) == ["A", "B", "C"]
+
+    if each(false, true) { _ = lab.admin.patch("/policy", `{"tolerance":3}`) }
+    read_both(lab.beta, 91.6, 81.6)
+    take_result(lab.beta, "D")
+    expect flagged(lab) == ["A", "B", "C"]
+  })
+}
+
 test "two odd readings of one ball are enough" {
   with_lab(lab => {
     opening(lab)
