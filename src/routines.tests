@@ -7,6 +7,7 @@ import ./ball { Ball }
 import ./bench { Bench, TrueBall }
 import ./results
 import ./routes/check_ins { NewReading }
+import ./routes/stations
 import ./spells
 import ./state { State }
 import ./station { Station }
@@ -209,4 +210,49 @@ test "whatever a newcomer makes of a station that's out, that's marked from its 
   if is_put_right { trial.bench.knock("beta", -shift.points()) }
   trial.settle([1, 2])
   expect trial.marked() == ["beta before"]
+}
+
+// Beta is a little within the tolerance for some rounds, and then goes a little beyond it. The fit
+// may be slow to follow so small a step. Both distances are in tenths of a point.
+data Slip { rounds: Rounds, within_by: Tenths, beyond_by: Tenths, is_up: Bool }
+type Rounds = Int where 2 <= it <= 6
+type Tenths = Int where 2 <= it <= 6
+
+// What the lab may change before beta is put right.
+type Change = nothing | wider_tolerance | new_master
+
+test "once a station is found out, all its results are marked until its next good check" (
+  slip: Slip,
+  readers: [Name; 4],
+  change: Change,
+) {
+  var trial = Trial(1)
+  trial.bench.scatter = 0.0
+  balls = trial.add_balls(2)
+  tenth = if slip.is_up { 0.1 } else { -0.1 }
+  trial.bench.knock("beta", tenth * F64(20 - slip.within_by))
+  for _ in 0..slip.rounds { trial.settle(balls) }
+
+  trial.bench.knock("beta", tenth * F64(slip.within_by + slip.beyond_by))
+  trial.take_results("before")
+  for station in ["beta", "alpha"] { trial.check_in(station, balls) }
+
+  var expected: List<Text> = ["beta before"]
+  for at, station in readers {
+    trial.take_results("{at}")
+    expected.push("beta {at}")
+    expect trial.marked() == expected
+    trial.check_in(station.name, balls)
+  }
+
+  match change {
+    :nothing => {}
+    :wider_tolerance => trial.state.policy.tolerance = 4
+    :new_master => stations.make_master(edit trial.state, "gamma", trial.bench.now)
+  }
+
+  trial.bench.knock("beta", -trial.bench.bias("beta"))
+  trial.settle(balls)
+  trial.take_results("after")
+  expect trial.marked() == expected
 }
