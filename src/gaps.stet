@@ -12,25 +12,32 @@ import ./validity
 import ./verdicts { Verdict }
 
 // A gap's key is its station, and the id of the good reading before it. Its other ids are of
-// readings too, but for `correction`.
+// readings too, but for `correction` and `last_result`.
 pub data Gap {
   until: Int,  // the good reading after it, or its own last if it hasn't ended
   has_ended: Bool,
-  out_from: Int?,      // how far back its marks reach, if the station was out
-  correction: Int,     // the one that the station got when `out_from` was decided
-  awaited: List<Int>,  // the balls whose next readings may decide otherwise
-  judged_at: Int,      // the lab's latest reading at the time
+  out_from: Int?,            // how far back its marks reach, if the station was out
+  correction: Int,           // the one that the station got when `out_from` was decided
+  awaited: List<Int>,        // the balls whose next readings may decide otherwise
+  judged_at: Int,            // the lab's latest reading at the time
+  last_result: Int? = none,  // if the station was still out at `until`, how far its marks go on
 }
 
 fn Gap.was_out(self) -> Bool { @out_from is not none }
 
+// Whether its marks start before the result.
+fn Gap.reaches(self, taken: Result) -> Bool {
+  @out_from is some(from) and from <= taken.last_reading
+}
+
 fn Gap.reach_back(edit self, reading: Int) { @out_from = @out_from.map(from => min(from, reading)) }
 
-pub data GapIndexes { out_until: store.Index<(Text, Int)> }
+pub data GapIndexes { out_until: store.Index<(Text, Int)>, last_result: store.Index<(Text, Int)> }
 
 pub GapIndexes is store.Indexes<(Text, Int), Gap> {
   fn add_keys(edit self, key: (Text, Int), gap: Gap) {
     if gap.was_out() { @out_until.add((key.0, gap.until)) }
+    if gap.last_result is some(id) { @last_result.add((key.0, id)) }
   }
 }
 
@@ -75,13 +82,12 @@ pub fn judge_new(
   correction: Int,
 ) {
   proved require validity.is_correction_of(state, correction, station)
-  proved require survey.is_of(state)
 
   claim keeps_settled(state, old state, station)
   claim changes_only(state, old state, station)
   claim keeps_ends_in_time(state, old state)
 
-  if start_of_unended(state, survey, station) is some(start) {
+  if start_of_unended(state, station) is some(start) {
     judge_again(edit state, survey, station, start, check, correction)
   } else {
     judge(edit state, survey, station, last_good_check, check, correction)
@@ -90,18 +96,33 @@ pub fn judge_new(
 
 // A station may seem to agree at a check that doesn't bear that out, as when the ball is in doubt.
 // Its latest gap then hasn't ended, and this returns the good reading before that.
-fn start_of_unended(state: State, survey: Survey, station: Str) -> Int? {
-  claim if survey.is_of(state) and result is some(start) { is_unsettled(state, (station, start)) }
+fn start_of_unended(state: State, station: Str) -> Int? {
+  claim if result is some(start) { is_unsettled(state, (station, start)) }
 
   ((_, start), gap) = try state.gaps.all().under(station).reversed().limit(1).to_list().first()
-  if not gap.has_ended and is_revisable(state, survey, gap) { start } else { none }
+  if not gap.has_ended and is_revisable(state, gap) { start } else { none }
+}
+
+// Whether the gap leaves its station out, with no check since.
+fn goes_on(state: State, station: Str, gap: Gap) -> Bool {
+  gap.was_out() and not gap.has_ended and state.stations.get(station)?.last_good_check == gap.until
+}
+
+// If the station's latest gap goes on, it takes in the result that the station has just saved.
+pub fn note_result(edit state: State, station: Str) {
+  if state.master == station { return }
+  key = (station, start_of_unended(state, station) else return)
+  gap = state.gaps.get(key) else panic("that gap was just found")
+  if goes_on(state, station, gap) {
+    state.gaps.put(key, Gap { ..gap, last_result: state.results.size() })
+  }
 }
 
 // The station's last good check, or the good reading before that if hindsight speaks against it.
 pub fn last_good_reading(state: State, survey: Survey, station: Str, check: Int) -> Int {
   claim result <= check
 
-  start = start_of_unended(state, survey, station) else return check
+  start = start_of_unended(state, station) else return check
   if start < check and verdicts.is_suspect(state, survey, check) { start } else { check }
 }
 
@@ -109,7 +130,6 @@ pub fn last_good_reading(state: State, survey: Survey, station: Str, check: Int)
 // station is being given no `correction`, so its gaps keep the ones that they have.
 pub fn revise(edit state: State, survey: Survey, station: Str, correction: Int?) {
   proved require if correction is some(id) { validity.is_correction_of(state, id, station) }
-  proved require survey.is_of(state)
 
   claim keeps_settled(state, old state, station)
   claim changes_only(state, old state, station)
@@ -126,14 +146,12 @@ pub fn revise(edit state: State, survey: Survey, station: Str, correction: Int?)
 // Returns each with the good reading before it, latest first.
 fn gaps_with_news(state: State, survey: Survey, station: Str) -> List<(Int, Gap)> {
   claim every (start, gap) in result { state.gaps.row((station, start)) == gap }
-  claim if survey.is_of(state) {
-    every (start, _) in result { is_unsettled(state, (station, start)) }
-  }
+  claim every (start, _) in result { is_unsettled(state, (station, start)) }
 
   var due = List<(Int, Gap)>()
   for row in state.gaps.all().under(station).reversed() {
     gap = row.value()
-    if not is_revisable(state, survey, gap) { break }
+    if not is_revisable(state, gap) { break }
 
     // The station's own readings can clear it, by showing a change in a ball, but can't convict it.
     has_news = survey.recent.any(reading => {
@@ -150,12 +168,12 @@ fn gaps_with_news(state: State, survey: Survey, station: Str) -> List<(Int, Gap)
 
 // A gap stands once the fit has left it behind, and isn't judged by a later master or tolerance.
 // A master that's chosen again counts as a later one.
-fn is_revisable(state: State, survey: Survey, gap: Gap) -> Bool {
+fn is_revisable(state: State, gap: Gap) -> Bool {
   decided = state.corrections.get(gap.correction) else panic("a correction is never removed")
   gap.until > state.readings.size() - newest_readings_used
     and gap.judged_at >= state.master_since
-    and decided.master == survey.master
-    and decided.policy.tolerance == survey.policy.tolerance
+    and state.master == decided.master
+    and decided.policy.tolerance == state.policy.tolerance
 }
 
 // Replaces the station's gap that starts at `from`.
@@ -225,6 +243,8 @@ fn gap_of(
     awaited: Set.of(stretch.verdicts.filter(it => not it.is_final).map(it => it.ball)).keys(),
     judged_at: state.readings.size(),
   }
+
+  if goes_on(state, station, gap) { gap.last_result = state.results.size() }
 
   // A mark that stays keeps its correction, and what a move of the master added to it.
   if gap.was_out()
@@ -304,9 +324,24 @@ fn next_out(state: State, station: Str, reading: Int) -> ((Text, Int), Gap)? {
   of_station.after((station, reading)).limit(1).to_list().first()
 }
 
-// If the result was taken in a gap in which its station was out, returns that gap's correction.
-pub fn shown_out_by(state: State, taken: Result) -> Int? {
+// The first of the station's gaps whose marks went on, of those that did so as far as this result.
+fn next_going_on(state: State, station: Str, id: Int) -> ((Text, Int), Gap)? {
+  claim if result is some((key, gap)) {
+    state.gaps.row(key) == gap and key.0 == station and gap.last_result is some(last) and id <= last
+  }
+
+  of_station = state.gaps.all_by(it => it.last_result).under(station)
+  of_station.from((station, id)).limit(1).to_list().first()
+}
+
+// If the result, which has this id, was taken in a gap in which its station was out, returns that
+// gap's correction.
+pub fn shown_out_by(state: State, id: Int, taken: Result) -> Int? {
   // A station's gaps start in the order that they end, so only the next to end can matter.
-  (_, gap) = try next_out(state, taken.station, taken.last_reading)
-  if (try gap.out_from) <= taken.last_reading { gap.correction } else { none }
+  if next_out(state, taken.station, taken.last_reading) is some((_, gap)) and gap.reaches(taken) {
+    return gap.correction
+  }
+
+  (_, gap) = try next_going_on(state, taken.station, id)
+  if gap.reaches(taken) { gap.correction } else { none }
 }

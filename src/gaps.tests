@@ -33,7 +33,7 @@ fn is_marked(state: State, last_reading: Int) -> Bool {
     last_reading,
   }
 
-  shown_out_by(state, taken) is not none
+  shown_out_by(state, 1, taken) is not none
 }
 
 // `shown_out_by` only looks at the next gap to end.

@@ -182,7 +182,9 @@ fn Trial.is_covered(self, station: Name, step: Int) -> Bool {
   })
 
   in_spell or @state.gaps.all().under(station.name).values().any(gap => {
-    gap.out_from is some(from) and from <= taken.last_reading < gap.until
+    gap.out_from is some(from)
+      and from <= taken.last_reading
+      and (taken.last_reading < gap.until or id <= (gap.last_result else 0))
   })
 }
 

@@ -1,6 +1,7 @@
 // A result is a station's measurement of a researcher's sample, and not of a reference ball.
 import json { Json }
 import ./correction { Standing }
+import ./gaps
 import ./reading { Firmness, Points }
 import ./state { State }
 
@@ -49,5 +50,6 @@ pub fn record(
 
   id = state.results.size() + 1
   state.results.insert(id, taken)
+  gaps.note_result(edit state, station)
   (id, taken)
 }

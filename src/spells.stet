@@ -197,7 +197,8 @@ pub spec fn is_clear(state: State, id: Int, taken: Result) -> Bool {
       and id <= (spell.last_result else id)
     in_gap = state.gaps.row(key) is some(gap)
       and gap.out_from is some(from)
-      and from <= taken.last_reading < gap.until
+      and from <= taken.last_reading
+      and (taken.last_reading < gap.until or gap.last_result is some(last) and id <= last)
     not in_spell and not in_gap
   }
 }
@@ -215,7 +216,7 @@ pub fn shown_out_by(state: State, id: Int, taken: Result) -> Int? {
     return spell.shown_by
   }
 
-  gaps.shown_out_by(state, taken)
+  gaps.shown_out_by(state, id, taken)
 }
 
 // The first of the station's spells to end, of those that hadn't before the result with this id.

@@ -148,24 +148,37 @@ test "a station that's put right on the spot has its results marked, and otherwi
   })
 }
 
+// Beta takes A, goes from just within the tolerance to just beyond it, and takes B and C.
+fn slip(lab: Lab) {
+  for _ in 0..4 {
+    read_both(lab.alpha, 90, 80)
+    read_both(lab.beta, 91.6, 81.6)
+  }
+
+  take_result(lab.beta, "A")
+  read_both(lab.beta, 92.5, 82.5)
+  take_result(lab.beta, "B")
+  read_both(lab.alpha, 90, 80)
+  take_result(lab.beta, "C")
+}
+
 test "a station that slips just past the tolerance stays marked until its next good check" {
   with_lab(lab => {
-    for _ in 0..4 {
-      read_both(lab.alpha, 90, 80)
-      read_both(lab.beta, 91.6, 81.6)
-    }
-
-    take_result(lab.beta, "A")
-    read_both(lab.beta, 92.5, 82.5)
-    take_result(lab.beta, "B")
-    read_both(lab.alpha, 90, 80)
-    take_result(lab.beta, "C")
+    slip(lab)
     expect standing_of(lab.beta) == "in_agreement" and flagged(lab) == ["A", "B", "C"]
 
     if each(false, true) { _ = lab.admin.patch("/policy", `{"tolerance":3}`) }
     read_both(lab.beta, 91.6, 81.6)
+    _ = lab.admin.patch("/policy", `{"tolerance":2}`)
     take_result(lab.beta, "D")
     expect flagged(lab) == ["A", "B", "C"]
+  })
+}
+
+test "marks that go on don't hide earlier ones" {
+  with_lab(lab => {
+    for _ in 0..2 { slip(lab) }
+    expect flagged(lab) == ["A", "B", "C", "A", "B", "C"]
   })
 }
 

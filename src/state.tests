@@ -347,6 +347,7 @@ test "a gap that's settled keeps its marks" {
     Gap { ..was, out_from: 2 },
     Gap { ..was, out_from: none },
     Gap { ..was, until: 1 },
+    Gap { ..was, last_result: 1 },
     Gap { ..was, awaited: [1] },
     Gap { ..was, correction: 2 },
   )

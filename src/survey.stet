@@ -201,6 +201,7 @@ spec fn links_new_corrections(after: State, before: State, now: Moment) -> Bool 
 pub fn recalibrate(edit state: State, now: Moment) -> Survey? {
   claim holds_new_corrections(state, old state)
   claim links_new_corrections(state, old state, now)
+  claim every name: Text { gaps.keeps_settled(state, old state, name) }
   claim if validity.marks_end_in_time(old state) { validity.marks_end_in_time(state) }
   claim if validity.marks_name_own_corrections(old state) {
     validity.marks_name_own_corrections(state)

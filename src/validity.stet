@@ -83,7 +83,9 @@ spec fn spells_end_in_time(state: State) -> Bool {
 
 pub spec fn gaps_end_in_time(state: State) -> Bool {
   every key: (Text, Int) {
-    if state.gaps.row(key) is some(gap) { gap.until <= state.readings.size() }
+    if state.gaps.row(key) is some(gap) {
+      gap.until <= state.readings.size() and (gap.last_result else 0) <= state.results.size()
+    }
   }
 }
 
