@@ -36,7 +36,7 @@ test "a station needs a comparison a day before it would be doubtful or unlinked
   expect need_after(bench, "beta", 48h) is none
   expect need_after(bench, "beta", 60h) == :doubtful
   expect need_after(bench, "beta", 143h, Policy { tolerance: 9 }) is none
-  expect need_after(bench, "beta", 144h, Policy { tolerance: 9 }) is not none
+  expect need_after(bench, "beta", 144h, Policy { tolerance: 9 }) == :lapsing
 }
 
 test "in a new lab, a ball goes to the station and then to the master" {
