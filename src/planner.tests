@@ -1,4 +1,5 @@
 import ./bench { Bench }
+import ./reading { Points }
 import ./state { State }
 import ./station { Station }
 
@@ -37,6 +38,33 @@ test "a station needs a comparison a day before it would be doubtful or unlinked
   expect need_after(bench, "beta", 60h) == :doubtful
   expect need_after(bench, "beta", 143h, Policy { tolerance: 9 }) is none
   expect need_after(bench, "beta", 144h, Policy { tolerance: 9 }) == :lapsing
+}
+
+type Rounds = Int where 1 <= it <= 4
+type Width = Int where 1 <= it <= 9
+type Age = Int where 0 <= it <= 200
+
+test "a station's need names what would happen to it within a day" (
+  rounds: Rounds,
+  tolerance: Width,
+  hours_to_issue: Age,
+  hours_later: Age,
+) {
+  var bench = Bench()
+  for _ in 0..rounds { bench.pass_round(1, ["alpha", "beta"]) }
+  var state = state_of(bench)
+  state.policy.tolerance = Points(tolerance)
+  _ = survey.recalibrate(edit state, bench.now + 1h * hours_to_issue)
+
+  now = bench.now + 1h * (hours_to_issue + hours_later)
+  current = state.correction_for("beta", now).map(found => found.1)
+  standings = List.filled_by(24 * 60 + 1, minute => current?.standing(now + 1m * minute))
+  expect need_of(current, now) == match standings.first_where(it => it != :in_agreement) {
+    none => none
+    some(some(:doubtful)) => some(Need.doubtful)
+    some(some(_)) => some(Need.lapsing)
+    some(none) => some(Need.unlinked)
+  }
 }
 
 test "in a new lab, a ball goes to the station and then to the master" {
