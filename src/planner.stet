@@ -15,7 +15,12 @@ fn notice(policy: Policy) -> Duration { min(24h, policy.window_length() / 4) }
 pub fn need_of(current: Correction?, now: Moment) -> Need? {
   correction = current else return :unlinked
   soon = now + notice(correction.policy)
-  if correction.doubtful_from is some(from) and from <= soon { return :doubtful }
+  if correction.doubtful_from is some(from)
+      and from <= soon
+      and correction.is_in_force(max(from, now)) {
+    return :doubtful
+  }
+
   if correction.lapses_at() is some(end) and end <= soon { return :lapsing }
   none
 }
