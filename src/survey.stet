@@ -163,12 +163,12 @@ spec fn is_renewed(after: State, before: State, name: Text, now: Moment) -> Bool
       and (not correction.shows_out() or mark_rules.has_open_spell(after, name, false))
       and spells.follows(after, before, correction, now)
   } else {
-    (after.master != name or after.stations.row(name) is none)
+    (after.master != name
+        or after.stations.row(name) is none and spells.has_same_marks(after, before, name))
       and gaps.keeps_settled(after, before, name)
       and every check: Int {
         after.spells.row((name, check)) == before.spells.row((name, check))
       }
-      and (after.master != name or spells.has_same_marks(after, before, name))
   }
 }
 
