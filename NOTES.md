@@ -3,19 +3,35 @@
 ## Open questions
 SPEC.md is a brief, so these are decided here until the owner says otherwise.
 
+- **Should a ball with one compression left be retired?** It isn't. A comparison takes two, so once
+  the ball's last reading is old, nobody is asked to use it up. A lab that only replaces retired balls
+  ends up with none that can be used, and its stations go unlinked while they're told to do `nothing`.
+- **Should the master be asked to measure a ball that marks are waiting for?** It isn't, since
+  comparisons are only planned for doubtful links. If that ball is retired first, as a damaged one
+  would be, a sound station's marks stand. If it was new, an unsound one's never appear.
+- **Should odd readings mark a station that's never in agreement again?** They don't, unless a
+  comparison finds it out while it's still linked. So one that's taken away for good, or made the
+  master, just after reading oddly is left unmarked.
 - **Should a master that's put right on the spot mark anyone?** If it moves and is moved back before
   another station is found out of agreement with it, nothing is marked. The others' results were
   right by the master both before and after, and the master's own stay unmarked.
 - **Should one reading that makes a station `out_of_agreement` mark its results?** It does, as in a
   station's first comparison, or one that settles a doubt. The service has then said that it's out,
-  and rule 6 is put before the chance of a fluke.
+  and rule 6 is put before the chance of a fluke. The marks also stand if the ball turns out to have
+  changed between the two halves of that comparison, although rule 9 says otherwise.
 - **Should marks be worked out for a lab's whole past?** They're decided as readings arrive. In data
   from a build that had no rules 8 to 10, those apply from each station's last good check on.
 - **Should a former master's results ever be marked?** It's judged like any other station, from its
-  last good check on. So the results that it took as the master, after that check, can be.
+  last good check on. So the results that it took as the master, after that check, can be, and they
+  stay marked if it's chosen again.
 - **Should marks stand when two incidents at once may have misled the service?** They do, as when a
   fluke bears out a damaged ball, or the master or the tolerance changes before the balls are shown
   to have changed. A sound station's results can then stay marked: rule 6 is put before rule 9.
+  It can go the other way too. If a ball later changes by as much as a station had been out, before
+  the master has measured it again, that station's marks are withdrawn.
+- **Is one changed reading enough to show that the master moved?** It isn't, and its readings of new
+  balls don't count. So if it moves as its balls are being replaced, the stations that this puts out
+  are marked from their own last good checks, and not as far back as rule 10 says.
 
 ## Rules that must always hold
 1. A station gets a correction only when a chain of recent comparisons connects it to the master.
@@ -33,7 +49,7 @@ SPEC.md is a brief, so these are decided here until the owner says otherwise.
 9. A change in the balls, or one fluke, marks nobody's results.
 10. If the master's move put a station out, its marks reach back to the master's last reading before
     the move. If the station moved, they reach back to its last good check.
-11. The master's own results stay unmarked, for as long as it's the master.
+11. The master's own results stay unmarked, until another master is chosen.
 12. A marked result names a correction of its own station.
 
 ## Other rules
@@ -68,7 +84,8 @@ SPEC.md is a brief, so these are decided here until the owner says otherwise.
 - A comparison that wouldn't settle a station is asked for only if it renews the chain, or takes a
   tenth off the variance.
 - A comparison is dropped when it's no longer needed, after `recent_hours`, when its ball is
-  retired, or when one of its stations loses its key or stops being the master.
+  retired, or when one of its stations loses its key or stops being the master. A new one may still
+  be planned with a master that has no key.
 - A lab has at most 32 stations, and 64 balls in service. A station can't be removed, and a ball's
   number can't be used again.
 - A station's name is 1 to 40 lower-case letters, digits or hyphens. A sample's is 1 to 200 bytes.
