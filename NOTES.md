@@ -90,6 +90,6 @@ SPEC.md is a brief, so these are decided here until the owner says otherwise.
   number can't be used again.
 - A station's name is 1 to 40 lower-case letters, digits or hyphens. A sample's is 1 to 200 bytes.
 - The fit uses the lab's newest 1,000 readings, and each station's latest of each ball. The fit and
-  the chains use the balls in service, and the 32 that were retired last. Marks also rest on a station's
-  readings of up to 64 balls that were retired before those, if the master has measured them.
+  the chains use the balls in service, and the 32 that were retired last. Marks also rest on a
+  station's readings of up to 64 balls that were retired earlier, if the master has measured them.
 - A reading that's dated in the future, because the clock was set back, is left out until then.
