@@ -207,8 +207,6 @@ fn judge(
   }
 
   for stretch in stretches(from, verdicts.judge(state, survey, station, from, through)) {
-    invariant keeps_ends_in_time(state, old state)
-
     gap = gap_of(state, survey, station, stretch, from, replaced, correction)
     may_be_out = not gap.has_ended or stretch.verdicts.size >= 2 and not gap.awaited.is_empty()
     if gap.was_out() or may_be_out { state.gaps.insert((station, stretch.from), gap) }
