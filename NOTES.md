@@ -1,37 +1,7 @@
 # Notes
 
 ## Open questions
-SPEC.md is a brief, so these are decided here until the owner says otherwise.
-
-- **Should a ball with one compression left be retired?** It isn't. A comparison takes two, so once
-  the ball's last reading is old, nobody is asked to use it up. A lab that only replaces retired balls
-  ends up with none that can be used, and its stations go unlinked while they're told to do `nothing`.
-- **Should the master be asked to measure a ball that marks are waiting for?** It isn't, since
-  comparisons are only planned for doubtful links. If that ball is retired first, as a damaged one
-  would be, a sound station's marks stand. If it was new, an unsound one's never appear.
-- **Should odd readings mark a station that's never in agreement again?** They don't, unless a
-  comparison finds it out while it's still linked. So one that's taken away for good, or made the
-  master, just after reading oddly is left unmarked.
-- **Should a master that's put right on the spot mark anyone?** If it moves and is moved back before
-  another station is found out of agreement with it, nothing is marked. The others' results were
-  right by the master both before and after, and the master's own stay unmarked.
-- **Should one reading that makes a station `out_of_agreement` mark its results?** It does, as in a
-  station's first comparison, or one that settles a doubt. The service has then said that it's out,
-  and rule 6 is put before the chance of a fluke. The marks also stand if the ball turns out to have
-  changed between the two halves of that comparison, although rule 9 says otherwise.
-- **Should marks be worked out for a lab's whole past?** They're decided as readings arrive. In data
-  from a build that had no rules 8 to 10, those apply from each station's last good check on.
-- **Should a former master's results ever be marked?** It's judged like any other station, from its
-  last good check on. So the results that it took as the master, after that check, can be, and they
-  stay marked if it's chosen again.
-- **Should marks stand when two incidents at once may have misled the service?** They do, as when a
-  fluke bears out a damaged ball, or the master or the tolerance changes before the balls are shown
-  to have changed. A sound station's results can then stay marked: rule 6 is put before rule 9.
-  It can go the other way too. If a ball later changes by as much as a station had been out, before
-  the master has measured it again, that station's marks are withdrawn.
-- **Is one changed reading enough to show that the master moved?** It isn't, and its readings of new
-  balls don't count. So if it moves as its balls are being replaced, the stations that this puts out
-  are marked from their own last good checks, and not as far back as rule 10 says.
+None.
 
 ## Rules that must always hold
 1. A station gets a correction only when a chain of recent comparisons connects it to the master.
@@ -46,11 +16,23 @@ SPEC.md is a brief, so these are decided here until the owner says otherwise.
 7. Only a station itself can report its readings and results.
 8. A station was out if two or more of its readings in a row were beyond the tolerance from the
    master's value for the ball, allowing for wear, and on the same side.
-9. A change in the balls, or one fluke, marks nobody's results.
+9. A change in the balls, or one fluke, marks nobody's results. Rule 6 comes first in these cases:
+   - One reading makes a station `out_of_agreement`, as in its first comparison or one that settles a
+     doubt. The marks stand even if the ball changed between the two halves of that comparison.
+   - Two incidents at once mislead the service, as when a fluke bears out a damaged ball, or the
+     master or the tolerance changes before the balls are shown to have changed.
+   - A changed ball is retired before the master has measured it.
 10. If the master's move put a station out, its marks reach back to the master's last reading before
-    the move. If the station moved, they reach back to its last good check.
+    the move. If the station moved, they reach back to its last good check. They also start at that
+    check in these cases:
+    - It came before today's master was chosen.
+    - The master's readings don't show its move. One changed reading isn't enough, and those of new
+      balls don't count, so it may move unseen as its balls are being replaced.
 11. The master's own results stay unmarked, until another master is chosen.
 12. A marked result names a correction of its own station.
+13. Once the master's readings show that a station was out, its results are marked, whether or not it
+    comes back. A station that has never had a correction stays unmarked.
+14. Nobody is asked to take a ball past its limit, and a ball has one errand at a time.
 
 ## Other rules
 - If any reading in a check-in is of an unknown or retired ball, none of them is saved.
@@ -76,6 +58,14 @@ SPEC.md is a brief, so these are decided here until the owner says otherwise.
 - A late reading of a ball adds or withdraws marks only while the readings that it bears on are among
   the lab's newest 1,000, and the master and the tolerance are still the same. A master that's
   chosen again, after readings under another, counts as a new one.
+- If a ball changes by as much as a station had been out, before the master has measured it again,
+  that station's marks are withdrawn.
+- A master that moves, and is moved back before another station is found out of agreement with it,
+  marks nobody.
+- A former master is judged like any other station, from its last good check on. So the results that
+  it took as the master, after that check, can be marked, and stay so if it's chosen again.
+- Marks are decided as readings arrive, and not for a lab's whole past. In data from a build that had
+  no rules 8 to 10, those apply from each station's last good check on.
 - The service can't know that a station was adjusted until it measures a reference ball, so have
   it measure one before it takes more results.
 - A comparison is planned for a station when it checks in, and has one at a time. It's asked for a
@@ -86,6 +76,12 @@ SPEC.md is a brief, so these are decided here until the owner says otherwise.
 - A comparison is dropped when it's no longer needed, after `recent_hours`, when its ball is
   retired, or when one of its stations loses its key or stops being the master. A new one may still
   be planned with a master that has no key.
+- When two or more of a station's readings in a row are odd or can't be judged, the master is asked
+  for each of those balls that's in service and that it hasn't measured since. The request waits
+  while a comparison holds the ball. It ends when the master measures the ball, the ball is retired,
+  or a late reading could no longer add or withdraw marks.
+- A ball with one compression left stays in service. It's listed as spent unless somebody is asked to
+  measure it.
 - A lab has at most 32 stations, and 64 balls in service. A station can't be removed, and a ball's
   number can't be used again.
 - A station's name is 1 to 40 lower-case letters, digits or hyphens. A sample's is 1 to 200 bytes.
