@@ -482,6 +482,31 @@ test "a station that moved before it was made the master isn't a master that mov
   })
 }
 
+test "marks reach back to a check from before the master was chosen, even if that has since moved" {
+  with_lab(lab => {
+    for _ in 0..2 {
+      read_both(lab.alpha, 90, 80)
+      read_both(lab.beta, 88.5, 78.5)
+      read_both(lab.gamma, 91.5, 81.5)
+    }
+
+    // The check may be the very last reading under the former master.
+    if each(false, true) { read_both(lab.beta, 88.5, 78.5) }
+    wait(day * 8)
+    _ = choose_master(lab.admin, "gamma")
+    take_result(lab.beta, "A")
+    read_both(lab.gamma, 91.5, 81.5)
+    take_result(lab.beta, "B")
+    wait(day)
+    for _ in 0..2 {
+      read_both(lab.gamma, 95.5, 85.5)
+      read_both(lab.beta, 88.5, 78.5)
+    }
+
+    expect flagged(lab) == ["A", "B"]
+  })
+}
+
 test "marks reach back just as far if the station is adjusted to the moved master on the spot" {
   with_lab(lab => {
     read_both(lab.gamma, 90, 80)
