@@ -261,6 +261,25 @@ test "odd readings of a new ball are found out when the master gets to it" {
   })
 }
 
+test "one reading of each new ball by the master is enough" {
+  was_out = each(true, false)
+  with_lab(lab => {
+    opening(lab)
+    stray(lab, [(3, 91), (4, 101)])
+    if was_out {
+      _ = measure_all(lab.alpha, [(3, 85), (4, 95)])
+      _ = measure(lab.beta, 4, 95)
+    } else {
+      _ = measure_all(lab.alpha, [(3, 91), (4, 101)])
+    }
+
+    expected: List<Text> = if was_out { ["A", "B"] } else { [] }
+    expect standing_of(lab.beta) == "in_agreement" and flagged(lab) == expected
+    closing(lab)
+    expect flagged(lab) == expected
+  })
+}
+
 test "the master's late reading adds or withdraws marks, even while the station is unlinked" {
   is_new_ball = each(false, true)
   (ball, odd, true_value) = if is_new_ball { (3, Points(76), Points(70)) } else { (1, 96, 96) }
