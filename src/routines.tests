@@ -56,6 +56,13 @@ fn Trial.check_in(edit self, station: Str, balls: [Int]) {
   @bench.now += 1m
 }
 
+// The station is out by so many points for just this check-in.
+fn Trial.misread(edit self, station: Str, balls: [Int], by: F64) {
+  @bench.knock(station, by)
+  @check_in(station, balls)
+  @bench.knock(station, -by)
+}
+
 // Every station measures these balls, three times over.
 fn Trial.settle(edit self, balls: [Int]) {
   for _ in 0..3 {
@@ -173,6 +180,53 @@ test "whatever the lab does until the master gets to the odd balls, the marks co
   trial.run_errand(errands[4], spare)
   trial.settle([4])
   expected: List<Text> = if visit.is_knock { ["beta before", "beta during"] } else { [] }
+  expect trial.marked() == expected
+}
+
+// Why the master's first readings of some new balls differ from beta's.
+type Cause = beta_was_out | fluke_at_master | all_balls_changed
+
+// Whether beta reads the first of them again, once it's sound, and when.
+type Recheck = not_at_all | before_master | after_master
+
+type NewBall = Int where 3 <= it <= 5
+type OddTenths = Int where 25 <= it <= 90
+data Debut { balls: [NewBall; 3], by: OddTenths, is_up: Bool, cause: Cause, recheck: Recheck }
+
+test "the master's first readings of new balls mark a station if it was out, and not otherwise" (
+  debut: Debut,
+  is_closed_meanwhile: Bool,
+  seed: u64,
+) {
+  Debut { cause, recheck, .. } = debut
+  var trial = Trial(seed)
+  trial.bench.scatter = 0.05
+  _ = trial.add_balls(5)
+  trial.settle([1, 2])
+  trial.take_results("before")
+
+  balls = debut.balls.map(ball => Int(ball))[..]
+  points = F64(if debut.is_up { debut.by } else { -debut.by }) / 10.0
+  trial.misread("beta", balls, if cause is :beta_was_out { points } else { 0.0 })
+  trial.check_in("beta", [1, 2])
+  trial.take_results("after")
+  if recheck is :before_master { trial.check_in("beta", balls[..1]) }
+  if is_closed_meanwhile { trial.run_errand(:close_for_a_week, []) }
+  if cause is :all_balls_changed {
+    for ball in 1..=5 { trial.bench.ball(ball).firmness += points }
+  }
+
+  distinct = Set.of(balls).keys()
+  for at, ball in distinct {
+    trial.misread("alpha", [ball], if cause is :fluke_at_master and at == 0 { points } else { 0.0 })
+  }
+
+  if recheck is :after_master { trial.check_in("beta", balls[..1]) }
+  trial.settle([1, 2])
+
+  // One reading by the master that nothing bears out looks just like a fluke.
+  is_shown = cause is :beta_was_out and (distinct.size >= 2 or recheck is not :not_at_all)
+  expected: List<Text> = if is_shown { ["beta before"] } else { [] }
   expect trial.marked() == expected
 }
 
