@@ -1,7 +1,11 @@
 # Notes
 
 ## Open questions
-None.
+SPEC.md is a brief, so these are decided here until the owner says otherwise.
+
+- **Should one reading by the master be enough, if a station read just one new ball, twice?** It
+  isn't, since it could be a fluke, and rule 9 comes first. The marks appear once something bears it
+  out: the master's next reading of that ball, a linked station's, or the station's own.
 
 ## Rules that must always hold
 1. A station gets a correction only when a chain of recent comparisons connects it to the master.
@@ -22,6 +26,8 @@ None.
    - Two incidents at once mislead the service, as when a fluke bears out a damaged ball, or the
      master or the tolerance changes before the balls are shown to have changed.
    - A changed ball is retired before the master has measured it.
+   - New balls change alike between a station's readings and the master's first, and no other ball is
+     seen to change. That looks just like a station that was out.
 10. If the master's move put a station out, its marks reach back to the master's last reading before
     the move. If the station moved, they reach back to its last good check. They also start at that
     check in these cases:

@@ -126,7 +126,7 @@ pub fn last_good_reading(state: State, survey: Survey, station: Str, check: Int)
   if start < check and verdicts.is_suspect(state, survey, check) { start } else { check }
 }
 
-// Judges each of the station's gaps again, if a ball that it awaited has been measured. An unlinked
+// Judges each of the station's gaps again, if there's news of the balls that it awaits. An unlinked
 // station is being given no `correction`, so its gaps keep the ones that they have.
 pub fn revise(edit state: State, survey: Survey, station: Str, correction: Int?) {
   proved require if correction is some(id) { validity.is_correction_of(state, id, station) }
@@ -152,18 +152,26 @@ fn gaps_with_news(state: State, survey: Survey, station: Str) -> List<(Int, Gap)
   for row in state.gaps.all().under(station).reversed() {
     gap = row.value()
     if not is_revisable(state, gap) { break }
-
-    // The station's own readings can clear it, by showing a change in a ball, but can't convict it.
-    has_news = survey.recent.any(reading => {
-      reading.id > gap.judged_at
-        and gap.awaited.has(reading.ball)
-        and (gap.was_out() or reading.station != station)
-    })
-
-    if has_news { due.push((row.key().1, gap)) }
+    if has_news(state, survey, station, gap) { due.push((row.key().1, gap)) }
   }
 
   due
+}
+
+// Whether a reading since the station's gap was judged may overturn it.
+fn has_news(state: State, survey: Survey, station: Str, gap: Gap) -> Bool {
+  if gap.awaited.is_empty() { return false }
+  if gap.was_out() and verdicts.balls_changed_since(survey, station, gap.judged_at) { return true }
+
+  // The station's own readings can clear it, by showing a change in a ball. They can only convict
+  // it by bearing out one of the master's.
+  survey.recent.any(reading => {
+    reading.id > gap.judged_at
+      and gap.awaited.has(reading.ball)
+      and (gap.was_out()
+        or reading.station != station
+        or state.reading_through(survey.master, reading.ball, reading.id) is not none)
+  })
 }
 
 // A gap stands once the fit has left it behind, and isn't judged by a later master or tolerance.
@@ -299,11 +307,15 @@ fn stretches(from: Int, judged: [Verdict]) -> List<Stretch> {
   found
 }
 
-// A lone odd reading may be a fluke, or of the wrong ball. One that's unclear shows nothing either
-// way, so it doesn't part its neighbors.
+// A lone odd reading may be a fluke, or of the wrong ball. So may a lone one of the master's.
+fn is_more_than_a_fluke(run: [Verdict]) -> Bool {
+  run.size >= 2 and run.any(it => it.rests_on is none or it.rests_on != run[0].rests_on)
+}
+
+// A reading that's unclear shows nothing either way, so it doesn't part its neighbors.
 fn fault_in(station: Str, stretch: Stretch) -> Fault? {
   odd = stretch.verdicts.filter(verdict => verdict.side is :high | :low)
-  run = try odd.chunks_by(verdict => verdict.side).first_where(alike => alike.size >= 2)
+  run = try odd.chunks_by(verdict => verdict.side).first_where(is_more_than_a_fluke)
   Fault {
     station,
     good_check: stretch.from,

@@ -19,7 +19,14 @@ pub type Side = within | high | low | unclear
 // A verdict is final if the master has measured the ball both before and since. Otherwise a later
 // reading of the ball may change it. It's contradicted if either of the master's is beyond the
 // tolerance from it.
-pub data Verdict { reading: Int, ball: Int, side: Side, is_final: Bool, is_contradicted: Bool }
+pub data Verdict {
+  reading: Int,
+  ball: Int,
+  side: Side,
+  is_final: Bool,
+  is_contradicted: Bool,
+  rests_on: Int? = none,  // the master's reading that decided it, if nothing bears that one out
+}
 
 spec fn are_of_past_readings(state: State, verdicts: [Verdict]) -> Bool {
   if validity.has_readings_by_id(state) {
@@ -79,7 +86,7 @@ fn judge_ball(
   }
 
   readings.map(reading => {
-    by_master = master_around(state, fitted, reading)
+    by_master = readings_around(state, fitted, fitted.master, reading)
     own = fitted.as_read(reading)
     side = match by_master {
       [earlier, later] => final_side(fitted, own, earlier, later)
@@ -87,7 +94,25 @@ fn judge_ball(
     }
 
     is_contradicted = contradicts(fitted, by_master, own)
-    Verdict { reading: reading.id, ball, side, is_final: by_master.size == 2, is_contradicted }
+    var verdict = Verdict {
+      reading: reading.id,
+      ball,
+      side,
+      is_final: by_master.size == 2,
+      is_contradicted,
+    }
+
+    // The master's first reading of a ball gives no sighting if it's a surprise, as it is after a
+    // station that was out. So it's taken at its word, unless something speaks against it.
+    if side is :unclear and by_master is [first] and first.reading.id > reading.id {
+      others = second_opinions(state, survey, fitted, own, first, seen)
+      verdict.side = late_side(fitted, own, first, others, steps)
+      if others.is_empty() and not is_matched_by(state, fitted, station, first) {
+        verdict.rests_on = first.reading.id
+      }
+    }
+
+    verdict
   })
 }
 
@@ -104,11 +129,11 @@ fn contradicts(fitted: Fit, by_master: [Sighting], own: Sighting) -> Bool {
   })
 }
 
-// The master's last reading of the same ball before this one, and its first since, if it has them.
-fn master_around(state: State, fitted: Fit, reading: Reading) -> List<Sighting> {
+// The station's last reading of the same ball before this one, and its first since, if it has them.
+fn readings_around(state: State, fitted: Fit, station: Str, reading: Reading) -> List<Sighting> {
   nearest = [
-    state.reading_through(fitted.master, reading.ball, reading.id),
-    state.reading_after(fitted.master, reading.ball, reading.id),
+    state.reading_through(station, reading.ball, reading.id),
+    state.reading_after(station, reading.ball, reading.id),
   ]
 
   nearest.filter_map(found => fitted.as_read(try found))
@@ -146,6 +171,12 @@ fn unanimous(sides: [Side]) -> Side {
 // One ball's sightings, at the station that's being judged and at the others.
 data Seen { own: List<Sighting>, others: List<Sighting> }
 
+// The others' last sighting before the reading with this id, and their first since.
+fn Seen.others_around(self, id: Int) -> (Sighting?, Sighting?) {
+  at = @others.partition_point(sighting => sighting.reading.id < id)
+  (@others.get(at - 1), @others.get(at))
+}
+
 // The nearest sightings at other stations stand in for the readings that the master hasn't made.
 fn provisional_side(
   survey: Survey,
@@ -156,8 +187,7 @@ fn provisional_side(
   steps: [Step],
 ) -> Side {
   (id, tolerance) = (own.reading.id, fitted.policy.tolerance)
-  at = seen.others.partition_point(sighting => sighting.reading.id < id)
-  (earlier, later) = (seen.others.get(at - 1), seen.others.get(at))
+  (earlier, later) = seen.others_around(id)
   witness = (earlier else later) else return :unclear
 
   // The station's own sighting can't show that it was right, but may be the only one of a change.
@@ -176,15 +206,63 @@ fn provisional_side(
   }
 
   if earlier is not none and later is not none { return side }
+  one_sided(fitted, side, own, witness, steps)
+}
 
-  // With a witness on one side only, the wear may be the station's own drift, and the ball may have
-  // changed along with the others.
+// With a witness on one side only, the wear may be the station's own drift, and the ball may have
+// changed along with the others. Returns `side` unless one of those puts it in doubt.
+fn one_sided(fitted: Fit, side: Side, own: Sighting, witness: Sighting, steps: [Step]) -> Side {
+  (id, tolerance) = (own.reading.id, fitted.policy.tolerance)
   is_sure = match side {
     :within => side_of(own.firmness.mean - witness.firmness.mean, tolerance) is :within
     else => not shows_change(steps, min(id, witness.reading.id), max(id, witness.reading.id))
   }
 
   if is_sure { side } else { :unclear }
+}
+
+// Judges a reading by the master's `first` of that ball, which came later, if the `others` agree.
+fn late_side(
+  fitted: Fit,
+  own: Sighting,
+  first: Sighting,
+  others: [Sighting],
+  steps: [Step],
+) -> Side {
+  sides = ([first] + others).map(value => {
+    side_of(fitted.excess(own, value).mean, fitted.policy.tolerance)
+  })
+
+  one_sided(fitted, unanimous(sides), own, first, steps)
+}
+
+// What else gives the ball's value at the `own` reading, besides the master's `first`: the master's
+// next reading, and the nearest sightings at stations that can vouch for this one.
+fn second_opinions(
+  state: State,
+  survey: Survey,
+  fitted: Fit,
+  own: Sighting,
+  first: Sighting,
+  seen: Seen,
+) -> List<Sighting> {
+  (earlier, later) = seen.others_around(own.reading.id)
+  var values = [earlier, later].filter_map(value => value)
+  values.retain(value => {
+    value.reading.station != fitted.master and vouches(survey, value, own.reading.station)
+  })
+
+  if state.reading_after(fitted.master, first.reading.ball, first.reading.id) is some(next) {
+    values.push(fitted.as_read(next))
+  }
+
+  values
+}
+
+// Whether the station read the ball much as this, at its last reading before or its first since.
+fn is_matched_by(state: State, fitted: Fit, station: Str, value: Sighting) -> Bool {
+  readings_around(state, fitted, station, value.reading)
+    .any(own => not contradicts(fitted, [value], own))
 }
 
 // A sighting that took a large offset to make is only as good as that offset, which may have come

@@ -86,3 +86,14 @@ test "a ball that the master never measures gets its value through a linked stat
   _ = bench.measure("beta", 3)
   expect last_sides(bench, "gamma", 3) == [:within, :unclear, :high]
 }
+
+test "the master's first reading of a ball decides, unless a second opinion is against it" {
+  second = each("nobody", "gamma", "alpha")
+  var bench = compared()
+  bench.pass_round(1, ["gamma"])
+  bench.pass_round(3, ["beta"])
+  if second == "gamma" { bench.pass_round(3, ["gamma"]) }
+  misread(edit bench, "alpha", 3, -6.0)
+  if second == "alpha" { bench.pass_round(3, ["alpha"]) }
+  expect last_sides(bench, "beta", 1) == [if second == "nobody" { :high } else { :unclear }]
+}
