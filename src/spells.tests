@@ -298,6 +298,55 @@ test "the master's late reading adds or withdraws marks, even while the station 
   })
 }
 
+// Beta reads both balls 6 points high, takes B, and is sent for repair until its chain has lapsed.
+// Returns the id of the last correction that it had.
+fn send_away(lab: Lab) -> Int {
+  opening(lab)
+  read_both(lab.beta, 96, 86)
+  last = report_result(lab.beta, "B", 85).int_at("corrected.correction")
+  expect lab.admin.delete("/stations/beta/key").status() == 204
+  wait(day * 8)
+  last
+}
+
+test "a station that's taken away is marked once the master finds the balls unchanged" {
+  with_lab(lab => {
+    last = send_away(lab)
+    before = lab.admin.get("/results?sample=B")
+    read_both(lab.alpha, 90, 80)
+    expect flagged(lab) == ["A", "B"]
+
+    kill()
+    start([])
+    expect flagged(lab) == ["A", "B"]
+    marked = lab.admin.get("/results?sample=B")
+    expect marked.int_at("items.0.shown_by") == last
+    for field in ["raw", "corrected", "standing", "taken_at"] {
+      expect marked.json_at("items.0.{field}") == before.json_at("items.0.{field}")
+    }
+  })
+}
+
+test "it isn't if the master finds that they had changed" {
+  with_lab(lab => {
+    _ = send_away(lab)
+    read_both(lab.alpha, 96, 86)
+    expect flagged(lab) == []
+  })
+}
+
+test "nor is a station that has never had a correction" {
+  with_lab(lab => {
+    read_both(lab.alpha, 90, 80)
+    wait(day * 8)
+    read_both(lab.beta, 96, 86)
+    take_result(lab.beta, "B")
+    wait(day * 8)
+    read_both(lab.alpha, 90, 80)
+    expect flagged(lab) == []
+  })
+}
+
 test "a station that's linked through another is marked too" {
   with_lab(lab => {
     opening(lab)
