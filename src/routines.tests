@@ -5,6 +5,7 @@
 import random
 import ./ball { Ball }
 import ./bench { Bench, TrueBall }
+import ./mark_rules
 import ./results
 import ./routes/check_ins { NewReading }
 import ./routes/stations
@@ -183,6 +184,55 @@ test "whatever the lab does until the master gets to the odd balls, the marks co
   expect trial.marked() == expected
 }
 
+// Beta may be put right, and read ball 4, before it's taken away.
+data Departure { visit: OddVisit, is_put_right: Bool, errands: [Errand; 3] }
+
+// What may happen after the master has had its say, and before beta is back.
+type Upheaval = nothing | flood_of_readings | new_tolerance | new_master
+
+fn Trial.go_through(edit self, upheaval: Upheaval) {
+  match upheaval {
+    :nothing => {}
+    :flood_of_readings => for ball in @add_balls(2) { @check_in("alpha", List.filled(501, ball)) }
+    :new_tolerance => @state.policy.tolerance = 3
+    :new_master => stations.make_master(edit @state, "gamma", @bench.now)
+  }
+}
+
+test "the master's readings decide a station's marks, whether or not it comes back" (
+  departure: Departure,
+  upheaval: Upheaval,
+  seed: u64,
+) {
+  Departure { visit, is_put_right, errands } = departure
+  var trial = Trial(seed)
+  trial.settle(trial.add_balls(4))
+  trial.take_results("before")
+  trial.visit_oddly(visit)
+  if is_put_right { trial.check_in("beta", [4]) }
+
+  var measured = List<Int>()
+  for at, errand in errands {
+    trial.run_errand(errand, measured)
+    trial.check_in("alpha", [at + 1])
+    measured.push(at + 1)
+  }
+
+  var expected: List<Text> = if visit.is_knock { ["beta before", "beta during"] } else { [] }
+  expect trial.marked() == expected
+
+  // A station that a correction has found out stays marked until another finds it in agreement.
+  trial.go_through(upheaval)
+  trial.take_results("unchecked")
+  is_in_spell = mark_rules.has_open_spell(trial.state, "beta", false)
+  if visit.is_knock and (is_in_spell or not is_put_right) { expected.push("beta unchecked") }
+  expect trial.marked() == expected
+
+  trial.settle([4])
+  trial.take_results("after")
+  expect trial.marked() == expected
+}
+
 // Why the master's first readings of some new balls differ from beta's.
 type Cause = beta_was_out | fluke_at_master | all_balls_changed
 
@@ -195,6 +245,7 @@ data Debut { balls: [NewBall; 3], by: OddTenths, is_up: Bool, cause: Cause, rech
 
 test "the master's first readings of new balls mark a station if it was out, and not otherwise" (
   debut: Debut,
+  is_checked: Bool,
   is_closed_meanwhile: Bool,
   seed: u64,
 ) {
@@ -208,8 +259,11 @@ test "the master's first readings of new balls mark a station if it was out, and
   balls = debut.balls.map(ball => Int(ball))[..]
   points = F64(if debut.is_up { debut.by } else { -debut.by }) / 10.0
   trial.misread("beta", balls, if cause is :beta_was_out { points } else { 0.0 })
-  trial.check_in("beta", [1, 2])
-  trial.take_results("after")
+  if is_checked {
+    trial.check_in("beta", [1, 2])
+    trial.take_results("after")
+  }
+
   if recheck is :before_master { trial.check_in("beta", balls[..1]) }
   if is_closed_meanwhile { trial.run_errand(:close_for_a_week, []) }
   if cause is :all_balls_changed {
@@ -222,11 +276,13 @@ test "the master's first readings of new balls mark a station if it was out, and
   }
 
   if recheck is :after_master { trial.check_in("beta", balls[..1]) }
-  trial.settle([1, 2])
 
   // One reading by the master that nothing bears out looks just like a fluke.
   is_shown = cause is :beta_was_out and (distinct.size >= 2 or recheck is not :not_at_all)
   expected: List<Text> = if is_shown { ["beta before"] } else { [] }
+  trial.check_in("alpha", [1, 2])
+  expect trial.marked() == expected
+  trial.settle([1, 2])
   expect trial.marked() == expected
 }
 
