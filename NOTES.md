@@ -6,6 +6,9 @@ SPEC.md is a brief, so these are decided here until the owner says otherwise.
 - **Should one reading by the master be enough, if a station read just one new ball, twice?** It
   isn't, since it could be a fluke, and rule 9 comes first. The marks appear once something bears it
   out: the master's next reading of that ball, a linked station's, or the station's own.
+- **Should a new master or tolerance end the inquiry into a station that's away?** It does, as it ends
+  any other, and so do 1,000 later readings. If the master only measures the odd balls after that,
+  the station stays unmarked until it comes back.
 
 ## Rules that must always hold
 1. A station gets a correction only when a chain of recent comparisons connects it to the master.
@@ -63,7 +66,11 @@ SPEC.md is a brief, so these are decided here until the owner says otherwise.
   reading that differs as much the other way, as of a damaged ball, doesn't date the move.
 - A late reading of a ball adds or withdraws marks only while the readings that it bears on are among
   the lab's newest 1,000, and the master and the tolerance are still the same. A master that's
-  chosen again, after readings under another, counts as a new one.
+  chosen again, after readings under another, counts as a new one. Readings that had yet to be judged
+  when either changed, or when they grew that old, wait for their station's next good check.
+- The marks of a station that hasn't come back wait for the master to measure the balls of two odd
+  readings, or one if the other is retired. They can't be withdrawn if the station's last correction
+  was by an earlier master or tolerance.
 - If a ball changes by as much as a station had been out, before the master has measured it again,
   that station's marks are withdrawn.
 - A master that moves, and is moved back before another station is found out of agreement with it,

@@ -1,4 +1,5 @@
-// Finds the times when a station was out and then put right, before any correction could say so.
+// Finds the times when a station was out, and was put right or taken away before any correction
+// could say so.
 //
 // A gap is a stretch of a station's readings in which none was within the tolerance. It runs from
 // one good reading to the next, and the station was out if two in a row were odd on the same side.
@@ -17,7 +18,7 @@ pub data Gap {
   until: Int,  // the good reading after it, or its own last if it hasn't ended
   has_ended: Bool,
   out_from: Int?,            // how far back its marks reach, if the station was out
-  correction: Int,           // the one that the station got when `out_from` was decided
+  correction: Int,           // the station's latest when `out_from` was decided
   awaited: List<Int>,        // the balls whose next readings may decide otherwise
   judged_at: Int,            // the lab's latest reading at the time
   last_result: Int? = none,  // if the station was still out at `until`, how far its marks go on
@@ -71,14 +72,14 @@ pub spec fn keeps_settled(after: State, before: State, station: Text) -> Bool {
   }
 }
 
-// Judges the station's readings from its last good check through a new one. `correction` is the id
-// of the one that it's being given.
+// Judges the station's readings from its last good check through a later one. `correction` is the
+// id of its latest.
 pub fn judge_new(
   edit state: State,
   survey: Survey,
   station: Str,
   last_good_check: Int,
-  check: Int,
+  through: Int,
   correction: Int,
 ) {
   proved require validity.is_correction_of(state, correction, station)
@@ -87,35 +88,102 @@ pub fn judge_new(
   claim changes_only(state, old state, station)
   claim keeps_ends_in_time(state, old state)
 
+  judged = last_judged(state, station, last_good_check)
   if start_of_unended(state, station) is some(start) {
-    judge_again(edit state, survey, station, start, check, correction)
-  } else {
-    judge(edit state, survey, station, last_good_check, check, correction)
+    judge_again(edit state, survey, station, start, max(judged, through), correction)
+  } else if judged < through {
+    judge(edit state, survey, station, judged, through, correction)
   }
 }
 
-// A station may seem to agree at a check that doesn't bear that out, as when the ball is in doubt.
-// Its latest gap then hasn't ended, and this returns the good reading before that.
+// A station may never have another good check. So if the master has shown it out since its last,
+// this judges its readings that far.
+pub fn judge_unchecked(edit state: State, survey: Survey, station: Str, correction: Int) {
+  proved require validity.is_correction_of(state, correction, station)
+
+  claim keeps_settled(state, old state, station)
+  claim changes_only(state, old state, station)
+  claim keeps_ends_in_time(state, old state)
+  claim if validity.marks_name_own_corrections(old state) {
+    validity.marks_name_own_corrections(state)
+  }
+
+  found = unjudged_stretches(state, survey, station)
+  shown = found.last_where(stretch => is_shown_out(state, stretch)) else return
+  judge_new(edit state, survey, station, state.last_good_check(station), shown.until, correction)
+}
+
+// The stretches of the station's readings that no good check or gap has dealt with, starting with
+// any gap that they'd continue. Like a settled gap, readings are left out if they're old, or came
+// before today's master or tolerance.
+fn unjudged_stretches(state: State, survey: Survey, station: Str) -> List<Stretch> {
+  too_old = max(
+    state.readings.size() - newest_readings_used,
+    max(state.master_since, state.tolerance_since),
+  )
+  judged = max(too_old, last_judged(state, station, state.last_good_check(station)))
+  of_station = state.readings.all_with_key(it => it.station, station)
+  latest = of_station.after(judged).reversed().limit(1).keys().first() else return []
+  from = start_of_unended(state, station) else judged
+  stretches(from, verdicts.judge(state, survey, station, from, latest))
+}
+
+// The station's latest gap, and the good reading before it.
+fn latest_gap(state: State, station: Str) -> (Int, Gap)? {
+  ((_, start), gap) = try state.gaps.all().under(station).reversed().limit(1).to_list().first()
+  (start, gap)
+}
+
+// The id of the last of the station's readings to have been judged.
+fn last_judged(state: State, station: Str, last_good_check: Int) -> Int {
+  (_, gap) = latest_gap(state, station) else return last_good_check
+  max(gap.until, last_good_check)
+}
+
+// A station may leave while it's out, or seem to agree at a check that doesn't bear that out, as
+// when the ball is in doubt. Its latest gap then hasn't ended, and this returns the good reading
+// before that.
 fn start_of_unended(state: State, station: Str) -> Int? {
   claim if result is some(start) { is_unsettled(state, (station, start)) }
 
-  ((_, start), gap) = try state.gaps.all().under(station).reversed().limit(1).to_list().first()
+  (start, gap) = try latest_gap(state, station)
   if not gap.has_ended and is_revisable(state, gap) { start } else { none }
 }
 
-// Whether the gap leaves its station out, with no check since.
+// Whether the gap leaves its station out, with no good check since. If its last reading seemed to
+// be one, it counts as such once the station is corrected by another master or tolerance.
 fn goes_on(state: State, station: Str, gap: Gap) -> Bool {
-  gap.was_out() and not gap.has_ended and state.stations.get(station)?.last_good_check == gap.until
+  check = state.last_good_check(station)
+  gap.was_out()
+    and not gap.has_ended
+    and (check < gap.until or check == gap.until and not is_superseded(state, station, gap))
 }
 
-// If the station's latest gap goes on, it takes in the result that the station has just saved.
+// Whether the station's last correction is by another master or tolerance than the gap's.
+fn is_superseded(state: State, station: Str, gap: Gap) -> Bool {
+  id = state.last_correction(station) else panic("a station with a gap has had a correction")
+  last = state.corrections.get(id) else panic("a correction is never removed")
+  decided = state.corrections.get(gap.correction) else panic("a correction is never removed")
+  last.master != decided.master or last.policy.tolerance != decided.policy.tolerance
+}
+
+// Each of the station's gaps that goes on takes in the result that the station has just saved.
 pub fn note_result(edit state: State, station: Str) {
   if state.master == station { return }
-  key = (station, start_of_unended(state, station) else return)
-  gap = state.gaps.get(key) else panic("that gap was just found")
-  if goes_on(state, station, gap) {
-    state.gaps.put(key, Gap { ..gap, last_result: state.results.size() })
+  for key in keys_going_on(state, station) {
+    id = state.results.size()
+    _ = state.gaps.update(key, gap => { gap.last_result = id })
   }
+}
+
+fn keys_going_on(state: State, station: Str) -> List<(Text, Int)> {
+  var keys = List<(Text, Int)>()
+  for row in state.gaps.all_by(it => it.last_result).under(station).reversed() {
+    if not goes_on(state, station, row.value()) { break }
+    keys.push(row.key())
+  }
+
+  keys
 }
 
 // The station's last good check, or the good reading before that if hindsight speaks against it.
@@ -126,10 +194,10 @@ pub fn last_good_reading(state: State, survey: Survey, station: Str, check: Int)
   if start < check and verdicts.is_suspect(state, survey, check) { start } else { check }
 }
 
-// Judges each of the station's gaps again, if there's news of the balls that it awaits. An unlinked
-// station is being given no `correction`, so its gaps keep the ones that they have.
-pub fn revise(edit state: State, survey: Survey, station: Str, correction: Int?) {
-  proved require if correction is some(id) { validity.is_correction_of(state, id, station) }
+// Judges each of the station's gaps again, if there's news of the balls that it awaits.
+// `correction` is the id of its latest.
+pub fn revise(edit state: State, survey: Survey, station: Str, correction: Int) {
+  proved require validity.is_correction_of(state, correction, station)
 
   claim keeps_settled(state, old state, station)
   claim changes_only(state, old state, station)
@@ -139,7 +207,7 @@ pub fn revise(edit state: State, survey: Survey, station: Str, correction: Int?)
   }
 
   for (from, gap) in reverse gaps_with_news(state, survey, station) {
-    judge_again(edit state, survey, station, from, gap.until, correction else gap.correction)
+    judge_again(edit state, survey, station, from, gap.until, correction)
   }
 }
 
@@ -313,9 +381,22 @@ fn is_more_than_a_fluke(run: [Verdict]) -> Bool {
 }
 
 // A reading that's unclear shows nothing either way, so it doesn't part its neighbors.
+fn Stretch.odd_runs(self) -> List<List<Verdict>> {
+  odd = @verdicts.filter(verdict => verdict.side is :high | :low)
+  odd.chunks_by(verdict => verdict.side).map(run => copy run)
+}
+
+// Whether the master has shown the station out by measuring the balls since. It can't measure a
+// retired one, so the others speak for that.
+fn is_shown_out(state: State, stretch: Stretch) -> Bool {
+  stretch.odd_runs().any(run => {
+    decided = run.filter(it => it.is_confirmed or state.balls.get(it.ball)?.is_retired() == true)
+    decided.any(it => it.is_confirmed) and is_more_than_a_fluke(decided)
+  })
+}
+
 fn fault_in(station: Str, stretch: Stretch) -> Fault? {
-  odd = stretch.verdicts.filter(verdict => verdict.side is :high | :low)
-  run = try odd.chunks_by(verdict => verdict.side).first_where(is_more_than_a_fluke)
+  run = try stretch.odd_runs().first_where(alike => is_more_than_a_fluke(alike))
   Fault {
     station,
     good_check: stretch.from,

@@ -69,6 +69,11 @@ pub fn gap_stands(earlier: Gap?, later: Gap?) -> Bool {
   keeps_marks and gap == Gap { ..was, out_from: gap.out_from }
 }
 
+// A gap stays as it was, except that marks which were going on may take in the lab's `results`.
+pub fn gap_only_goes_on(was: Gap, later: Gap?, results: Int) -> Bool {
+  was.last_result is some(last) and last <= results and later == Gap { ..was, last_result: results }
+}
+
 // All that may happen to a spell of the master's is that it ends, if it was open from before.
 pub fn spell_only_ends(earlier: Spell?, later: Spell?) -> Bool {
   earlier == later

@@ -6,9 +6,11 @@
 import random
 import ./ball { Ball }
 import ./bench { Bench }
+import ./policy { Policy }
 import ./reading { Points }
 import ./results { Result }
 import ./routes/check_ins { NewReading }
+import ./routes/corrections
 import ./routes/stations
 import ./spells
 import ./state { State }
@@ -135,8 +137,11 @@ fn Trial.take_step(edit self, step: Step) {
     }
 
     :new_tolerance(tolerance) => {
-      @state.policy.tolerance = Points(tolerance.points)
-      _ = survey.recalibrate(edit @state, @bench.now)
+      corrections.set_policy(
+        edit @state,
+        Policy { tolerance: Points(tolerance.points) },
+        @bench.now,
+      )
       @tolerance = tolerance.points
     }
 
@@ -188,13 +193,12 @@ fn Trial.is_covered(self, station: Name, step: Int) -> Bool {
   })
 }
 
-// A gap is judged again by itself, so no two may share a reading, or pass the last good check.
+// A gap is judged again by itself, so no two may share a reading.
 fn Trial.are_gaps_apart(self, station: Name) -> Bool {
   gaps = @state.gaps.all().under(station.name).to_list()
-  check = @state.stations.get(station.name)?.last_good_check else panic("the lab has each station")
   var ends = List<Int>()
   for ((_, start), gap) in gaps { ends.extend([start, start + 1, gap.until]) }
-  (ends + [check]).is_sorted()
+  ends.is_sorted()
 }
 
 // The first step after this one that settles the lab. A trial's last step always does.

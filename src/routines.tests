@@ -6,8 +6,10 @@ import random
 import ./ball { Ball }
 import ./bench { Bench, TrueBall }
 import ./mark_rules
+import ./policy { Policy }
 import ./results
 import ./routes/check_ins { NewReading }
+import ./routes/corrections
 import ./routes/stations
 import ./spells
 import ./state { State }
@@ -194,7 +196,7 @@ fn Trial.go_through(edit self, upheaval: Upheaval) {
   match upheaval {
     :nothing => {}
     :flood_of_readings => for ball in @add_balls(2) { @check_in("alpha", List.filled(501, ball)) }
-    :new_tolerance => @state.policy.tolerance = 3
+    :new_tolerance => corrections.set_policy(edit @state, Policy { tolerance: 3 }, @bench.now)
     :new_master => stations.make_master(edit @state, "gamma", @bench.now)
   }
 }

@@ -109,6 +109,11 @@ pub fn note_correction(edit state: State, survey: Survey, id: Int, correction: C
   }
 }
 
+pub fn is_in_one(state: State, station: Str) -> Bool {
+  key = (station, state.last_good_check(station))
+  state.spells.get(key) is some(spell) and spell.last_result is none
+}
+
 // Starts a spell, or goes on with one.
 fn note_out(edit state: State, survey: Survey, key: (Text, Int), id: Int, correction: Correction) {
   proved require state.stations.row(key.0)?.last_good_check == key.1

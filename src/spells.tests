@@ -1,6 +1,7 @@
 import server/scenarios { TestClient, day, kill, start, wait }
 import ./scenes {
-  Lab, add_ball, choose_master, flagged, measure, measure_all, report_result, standing_of, with_lab,
+  Lab, add_ball, choose_master, flagged, logged_in, measure, measure_all, report_result,
+  standing_of, with_lab,
 }
 import ./reading { Points }
 
@@ -175,6 +176,17 @@ test "a station that slips just past the tolerance stays marked until its next g
   })
 }
 
+test "a wider tolerance stops those marks, but only if it finds the station in agreement" {
+  is_away = each(false, true)
+  with_lab(lab => {
+    slip(lab)
+    if is_away { wait(day * 8) }
+    _ = lab.admin.patch("/policy", `{"tolerance":3}`)
+    take_result(lab.beta, "D")
+    expect flagged(lab).has("D") == is_away
+  })
+}
+
 test "marks that go on don't hide earlier ones" {
   with_lab(lab => {
     for _ in 0..2 { slip(lab) }
@@ -335,6 +347,22 @@ test "it isn't if the master finds that they had changed" {
   })
 }
 
+test "nor if the master's readings come too late" {
+  with_lab(lab => {
+    read_both(lab.gamma, 90, 80)
+    _ = add_ball(lab.admin, 5, limit: 2000)
+    _ = send_away(lab)
+    _ = match each("flood", "tolerance", "master") {
+      "flood" => measure_all(lab.alpha, List.filled(1000, (5, Points(70))))
+      "tolerance" => lab.admin.patch("/policy", `{"tolerance":3}`)
+      else => choose_master(lab.admin, "gamma")
+    }
+
+    for station in [lab.alpha, lab.gamma] { read_both(station, 90, 80) }
+    expect flagged(lab) == []
+  })
+}
+
 test "nor is a station that has never had a correction" {
   with_lab(lab => {
     read_both(lab.alpha, 90, 80)
@@ -344,6 +372,49 @@ test "nor is a station that has never had a correction" {
     wait(day * 8)
     read_both(lab.alpha, 90, 80)
     expect flagged(lab) == []
+  })
+}
+
+test "the marks of a station that's away wait for both balls, unless one is retired" {
+  is_retired = each(false, true)
+  with_lab(lab => {
+    _ = send_away(lab)
+    if is_retired { _ = lab.admin.post("/balls/1/retire", "") }
+    _ = measure(lab.alpha, 2, 80)
+    expected: List<Text> = if is_retired { ["A", "B"] } else { [] }
+    expect flagged(lab) == expected
+  })
+}
+
+test "a station that was last corrected under an earlier tolerance is marked until it's back" {
+  with_lab(lab => {
+    opening(lab)
+    last = lab.beta.get("/station").int_at("correction.id")
+    wait(day * 8)
+    _ = lab.admin.patch("/policy", `{"tolerance":3}`)
+    for sample in ["B", "B2"] {
+      read_both(lab.beta, 96, 86)
+      wait(day * 8)
+      read_both(lab.alpha, 90, 80)
+      wait(day * 8)
+      expect report_result(lab.beta, sample, 85).int_at("shown_by") == last
+    }
+
+    read_both(lab.beta, 90, 80)
+    closing(lab)
+    expect flagged(Lab { ..lab, admin: logged_in("admin") }) == ["A", "B", "B2"]
+  })
+}
+
+test "marks that appear while a station is unlinked name the last correction that it had" {
+  with_lab(lab => {
+    opening(lab)
+    stray(lab, [(3, 91), (4, 101)])
+    closing(lab)
+    last = lab.beta.get("/station").int_at("correction.id")
+    wait(day * 8)
+    _ = measure_all(lab.alpha, [(3, 85), (4, 95)])
+    expect lab.admin.get("/results?sample=B").int_at("items.0.shown_by") == last
   })
 }
 

@@ -32,16 +32,23 @@ pub ReadingIndexes is store.Indexes<Int, Reading> {
   }
 }
 
+pub data CorrectionIndexes { station: store.Index<Text> }
+
+pub CorrectionIndexes is store.Indexes<Int, Correction> {
+  fn add_keys(edit self, _id: Int, correction: Correction) { @station.add(correction.station) }
+}
+
 // Readings, corrections and results are numbered from 1 in the order that they're saved, which
 // doesn't depend on the clock.
 pub type State {
   pub master: Text? = none,   // none until a manager has chosen one
   pub master_since: Int = 0,  // the id of the lab's latest reading when it replaced another
   pub policy: Policy = Policy {},
+  pub tolerance_since: Int = 0,  // the id of the lab's latest reading when that last changed
   pub stations: store.Table<Text, Station> = store.Table(),
   pub balls: store.Table<BallNumber, Ball, store.InMemory, BallIndexes> = store.Table(),
   pub readings: store.Table<Int, Reading, store.InMemory, ReadingIndexes> = store.Table(),
-  pub corrections: store.Table<Int, Correction> = store.Table(),
+  pub corrections: store.Table<Int, Correction, store.InMemory, CorrectionIndexes> = store.Table(),
   pub results: store.Table<Int, Result> = store.Table(),
   pub spells: store.Table<(Text, Int), Spell, store.InMemory, SpellIndexes> = store.Table(),
   pub gaps: store.Table<(Text, Int), Gap, store.InMemory, GapIndexes> = store.Table(),
@@ -69,6 +76,17 @@ pub fn State.reading_after(self, station: Str, ball: Int, id: Int) -> Reading? {
   of_pair.after(id).limit(1).values().first()
 }
 
+pub fn State.last_good_check(self, station: Str) -> Int {
+  @stations.get(station)?.last_good_check else panic("a station is never removed")
+}
+
+// The id of the last correction that the station was given, even if it no longer has one.
+pub fn State.last_correction(self, station: Str) -> Int? {
+  claim if result is some(id) { validity.is_correction_of(self, id, station) }
+
+  @corrections.all_with_key(it => it.station, station).reversed().limit(1).keys().first()
+}
+
 // Returns the station's correction and its id, unless it has none that's in force.
 pub fn State.correction_for(self, station: Str, now: Moment) -> (Int, Correction)? {
   id = try @stations.get(station)?.correction
@@ -87,6 +105,7 @@ pub State is saved_state.Stored {
       master,
       master_since: _,
       policy,
+      tolerance_since: _,
       stations,
       balls,
       readings,
@@ -272,6 +291,7 @@ pub State is saved_state.Stored {
       was = earlier else return true
       not mark_rules.is_settled(was, before.corrections.get(was.correction), after)
         or mark_rules.gap_stands(earlier, later)
+        or mark_rules.gap_only_goes_on(was, later, results.size())
     })
 
     kept_gaps_stand = tx.keeps_rule("a gap that's settled keeps its marks", gaps_stand)

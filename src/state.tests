@@ -355,6 +355,17 @@ test "a gap that's settled keeps its marks" {
   expect broken_by(state => state.gaps.put(key, bad), before: before) == gaps_stand
 }
 
+test "a settled gap whose marks go on may take in new results, and give up none" {
+  var before = lab()
+  key = ("beta", 1)
+  (last, next, is_allowed) = each<(Int, Int?, Bool)>((0, 1, true), (1, 0, false), (1, none, false))
+  was = Gap { ..gap_of_beta(), has_ended: false, last_result: last }
+  before.gaps.insert(key, was)
+  before.master_since = 3
+  broken = broken_by(state => state.gaps.put(key, Gap { ..was, last_result: next }), before: before)
+  expect if is_allowed { broken is none } else { broken == gaps_stand }
+}
+
 fn may_withdraw(gap: Gap, meanwhile: fn(edit State)) -> Bool {
   var before = lab()
   before.gaps.insert(("beta", 0), gap)

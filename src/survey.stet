@@ -275,7 +275,13 @@ fn renew(edit state: State, survey: Survey, name: Text) {
   }
 
   id = issue_correction(edit state, survey, name)
-  if id is none { gaps.revise(edit state, survey, name, none) }
+  if name != survey.master and state.last_correction(name) is some(last) {
+    if id is none { gaps.revise(edit state, survey, name, last) }
+
+    // An open spell already marks all of its results since its last good check.
+    if not spells.is_in_one(state, name) { gaps.judge_unchecked(edit state, survey, name, last) }
+  }
+
   _ = state.stations.update(name, station => { station.correction = id })
 }
 

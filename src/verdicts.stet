@@ -16,13 +16,14 @@ const most_fitted_alone = max_balls_in_service
 // A reading is `high` or `low` if it's beyond the tolerance, and no change in its ball explains it.
 pub type Side = within | high | low | unclear
 
-// A verdict is final if the master has measured the ball both before and since. Otherwise a later
-// reading of the ball may change it. It's contradicted if either of the master's is beyond the
-// tolerance from it.
+// A verdict is confirmed if the master has measured the ball since, and final if it had before too.
+// Otherwise a later reading may change it. It's contradicted if either of the master's is beyond
+// the tolerance from it.
 pub data Verdict {
   reading: Int,
   ball: Int,
   side: Side,
+  is_confirmed: Bool,
   is_final: Bool,
   is_contradicted: Bool,
   rests_on: Int? = none,  // the master's reading that decided it, if nothing bears that one out
@@ -98,13 +99,14 @@ fn judge_ball(
       reading: reading.id,
       ball,
       side,
+      is_confirmed: by_master.any(value => value.reading.id > reading.id),
       is_final: by_master.size == 2,
       is_contradicted,
     }
 
     // The master's first reading of a ball gives no sighting if it's a surprise, as it is after a
     // station that was out. So it's taken at its word, unless something speaks against it.
-    if side is :unclear and by_master is [first] and first.reading.id > reading.id {
+    if side is :unclear and verdict.is_confirmed and by_master is [first] {
       others = second_opinions(state, survey, fitted, own, first, seen)
       verdict.side = late_side(fitted, own, first, others, steps)
       if others.is_empty() and not is_matched_by(state, fitted, station, first) {

@@ -8,7 +8,7 @@ import /src/chain { Comparison }
 import /src/policy { Amount, Hours, Policy }
 import /src/reading { Points }
 import /src/roles { Manager }
-import /src/state { database }
+import /src/state { State, database }
 import /src/survey
 
 pub fn add_routes(edit router: http.Router<Text>) {
@@ -66,7 +66,7 @@ PolicyChange is Json { null_is_none = false }
 
 fn change_policy(caller: Manager, request: Request, change: PolicyChange) -> Response {
   database.write(request, caller, (state, tx) => {
-    state.policy = Policy {
+    policy = Policy {
       tolerance: change.tolerance else state.policy.tolerance,
       recent_hours: change.recent_hours else state.policy.recent_hours,
       repeatability: change.repeatability else state.policy.repeatability,
@@ -74,7 +74,13 @@ fn change_policy(caller: Manager, request: Request, change: PolicyChange) -> Res
       typical_wear: change.typical_wear else state.policy.typical_wear,
     }
 
-    _ = survey.recalibrate(edit state, tx.now)
-    http.json_of(200, state.policy)
+    set_policy(edit state, policy, tx.now)
+    http.json_of(200, policy)
   })
+}
+
+pub fn set_policy(edit state: State, policy: Policy, now: Moment) {
+  if policy.tolerance != state.policy.tolerance { state.tolerance_since = state.readings.size() }
+  state.policy = policy
+  _ = survey.recalibrate(edit state, now)
 }
