@@ -9,6 +9,9 @@ SPEC.md is a brief, so these are decided here until the owner says otherwise.
 - **Should a new master or tolerance end the inquiry into a station that's away?** It does, as it ends
   any other, and so do 1,000 later readings. If the master only measures the odd balls after that,
   the station stays unmarked until it comes back.
+- **Should the master be asked for the odd balls of a station that's already `out_of_agreement`?** It
+  is, although that seldom changes the marks. A station that's left out can so cost one more
+  compression at each comparison.
 
 ## Rules that must always hold
 1. A station gets a correction only when a chain of recent comparisons connects it to the master.
@@ -93,6 +96,8 @@ SPEC.md is a brief, so these are decided here until the owner says otherwise.
   for each of those balls that's in service and that it hasn't measured since. The request waits
   while a comparison holds the ball. It ends when the master measures the ball, the ball is retired,
   or a late reading could no longer add or withdraw marks.
+- A new comparison may take a ball that the master is asked for. If several stations' marks wait for
+  one ball, its trip names the first of them by name.
 - A ball with one compression left stays in service. It's listed as spent unless somebody is asked to
   measure it.
 - A lab has at most 32 stations, and 64 balls in service. A station can't be removed, and a ball's

@@ -8,8 +8,9 @@ pub type BallNumber = Int where it >= 1
 pub type CompressionLimit = Int where it >= 1
 
 // Why a station needs a comparison: it has no chain, its correction is or will soon be doubtful, or
-// its chain will soon be too old.
-pub type Need = unlinked | doubtful | lapsing
+// its chain will soon be too old. `unconfirmed` is only a reason for a trip: the station's marks
+// wait for the master to measure the ball.
+pub type Need = unlinked | doubtful | lapsing | unconfirmed
 pub Need is Json
 
 // A request for a comparison, for the sake of `station`. `stops` are the stations that have yet to

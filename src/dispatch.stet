@@ -1,9 +1,11 @@
-// Assigns balls to the stations that need comparisons, and says what each should do next.
+// Assigns balls to the stations that need comparisons, asks the master for those that marks wait
+// for, and says what each station should do next.
 //
 // A comparison is only planned for a station when it asks, so that one that's switched off doesn't
 // tie up a ball.
 import json { Json }
-import ./ball { Assignment, BallNumber, Need }
+import ./ball { Assignment, Ball, BallNumber, Need }
+import ./gaps
 import ./planner
 import ./state { State }
 import ./survey { Survey }
@@ -29,6 +31,10 @@ spec fn has_same_wear(after: State, before: State) -> Bool {
 // A survey is slow, so pass any that this change has just taken.
 pub fn assign(edit state: State, station: Str, take surveyed: Survey?, now: Moment) {
   claim has_same_wear(state, old state)
+
+  if state.requests is none and survey.take_survey(state, now) is some(first) {
+    renew_requests(edit state, first)
+  }
 
   for (number, ball) in state.balls_in_service() {
     assignment = ball.assignment else continue
@@ -66,6 +72,35 @@ fn end_assignment(edit state: State, number: BallNumber) {
   _ = state.balls.update(number, ball => { ball.assignment = none })
 }
 
+// Works out afresh which balls the master is asked for. One that several stations wait for is
+// listed for the first by name.
+pub fn renew_requests(edit state: State, survey: Survey) {
+  var requests = Map<Int, Text>()
+  for station in state.stations.all().keys() {
+    if station == survey.master { continue }
+    for ball in gaps.unconfirmed_balls(state, survey, station) {
+      is_in_service = state.balls.get(ball)?.is_retired() == false
+      if is_in_service and not requests.has(ball) { requests[ball] = station }
+    }
+  }
+
+  state.requests = requests
+}
+
+// Where a ball is to be measured next, and why.
+data Errand { to: Text, for_station: Text, need: Need }
+
+// A comparison goes before a request to the master.
+fn errand_of(state: State, number: BallNumber, ball: Ball, now: Moment) -> Errand? {
+  if ball.is_retired() { return none }
+  if ball.open_assignment(now) is some(Assignment { station, need, stops, .. }) {
+    return Errand { to: stops[0], for_station: station, need }
+  }
+
+  station = try (try state.requests).get(number)
+  Errand { to: try state.master, for_station: station, need: :unconfirmed }
+}
+
 pub data OfBall { ball: Int }
 
 // A station waits for a ball that a technician has yet to bring.
@@ -83,8 +118,8 @@ pub fn next_for(state: State, station: Str, now: Moment) -> Instruction {
 
   var next = Instruction.nothing
   for (number, ball) in state.balls_in_service() {
-    assignment = ball.open_assignment(now) else continue
-    if assignment.stops[0] != station { continue }
+    errand = errand_of(state, number, ball, now) else continue
+    if errand.to != station { continue }
     if ball.is_at(station) { return :measure(OfBall { ball: number }) }
     next = :wait(OfBall { ball: number })
   }
@@ -97,9 +132,16 @@ pub data Move { ball: Int, from: Text?, to: Text, for_station: Text, need: Need 
 pub Move is Json { writes_null = true }
 
 pub fn moves(state: State, now: Moment) -> List<Move> {
+  // Nobody is sent with a ball that's retired, or can't take another compression.
+  claim every move in result {
+    state.balls.row(move.ball) is some(ball)
+      and ball.retired_at is none
+      and ball.compressions < ball.compression_limit
+  }
+
   state.balls_in_service().filter_map(((number, ball)) => {
-    Assignment { station, need, stops, .. } = try ball.open_assignment(now)
-    if ball.is_at(stops[0]) { return none }
-    Move { ball: number, from: ball.location, to: stops[0], for_station: station, need }
+    Errand { to, for_station, need } = try errand_of(state, number, ball, now)
+    if ball.is_at(to) { return none }
+    Move { ball: number, from: ball.location, to, for_station, need }
   })
 }

@@ -1,6 +1,12 @@
 import tasks
-import server/scenarios { TestClient, day, wait }
-import ./scenes { Lab, ask, carry, choose_master, measure, standing_of, with_lab }
+import server/scenarios { TestClient, day, kill, start, wait }
+import ./reading { Points }
+import ./routes/check_ins { NewReading }
+import ./scenes {
+  Lab, add_ball, ask, carry, choose_master, flagged, measure, measure_all, standing_of, with_lab,
+}
+import ./scenes { closing, compare_second, opening, read_both, send_away, stray, take_result }
+import ./station { Station }
 
 with scenarios
 
@@ -65,4 +71,131 @@ test "an assignment ends when it's no longer of use" {
 
     expect move_count(lab) == 0
   })
+}
+
+// Each trip, in a few words.
+fn trips(lab: Lab) -> List<Text> {
+  listed = lab.admin.get("/moves")
+  List.filled_by(listed.int_at("moves.size"), i => {
+    move = json.decode<Move>(listed.json_at("moves.{i}"))
+    "{move.ball} from {move.from else "store"} to {move.to} for {move.for_station}: {move.need}"
+  })
+}
+
+fn unconfirmed(balls: [Int]) -> List<Text> {
+  balls.map(ball => "{ball} from beta to alpha for beta: unconfirmed")
+}
+
+test "the master is asked for the odd balls of a station that has been taken away" {
+  change: Points = each(0, 6)
+  with_lab(lab => {
+    _ = send_away(lab)
+    expect ask(lab.alpha) == `{"action":"wait","ball":2}` and trips(lab) == unconfirmed([1, 2])
+
+    kill()
+    start([])
+    carry(lab.admin, 1, "alpha")
+    expect trips(lab) == unconfirmed([2]) and ask(lab.alpha) == `{"action":"measure","ball":1}`
+
+    read_both(lab.alpha, 90 + change, 80 + change)
+    expect trips(lab) == [] and ask(lab.alpha) == `{"action":"nothing"}`
+  })
+}
+
+test "and for the new balls of one that's in agreement, whose own need is unchanged" {
+  change: Points = each(-6, 0)
+  with_lab(lab => {
+    opening(lab)
+    stray(lab, [(3, 91), (4, 101)])
+    expect ask(lab.alpha) == `{"action":"wait","ball":4}` and trips(lab) == unconfirmed([3, 4])
+    expect lab.beta.get("/station").json_at("need") == "null"
+
+    _ = measure_all(lab.alpha, [(3, 91 + change), (4, 101 + change)])
+    closing(lab)
+    expect trips(lab) == [] and ask(lab.alpha) == `{"action":"nothing"}`
+  })
+}
+
+// Ball 1 has gone soft, and beta is marked for it.
+fn meet_damaged_ball(lab: Lab) {
+  opening(lab)
+  _ = measure_all(lab.beta, [(1, 84), (1, 84)])
+  take_result(lab.beta, "B")
+  compare_second(lab)
+  _ = ask(lab.alpha)
+  expect flagged(lab) == ["A", "B"] and trips(lab) == unconfirmed([1])
+}
+
+test "and for a ball that could clear a station, unless that's retired first" {
+  is_retired = each(false, true)
+  with_lab(lab => {
+    meet_damaged_ball(lab)
+    _ = if is_retired { lab.admin.post("/balls/1/retire", "") } else { measure(lab.alpha, 1, 84) }
+    expected: List<Text> = if is_retired { ["A", "B"] } else { [] }
+    expect trips(lab) == [] and flagged(lab) == expected
+    expect ask(lab.alpha) == `{"action":"nothing"}`
+  })
+}
+
+test "a request lasts just as long as a late reading could change the marks" {
+  (is_away, event) = (each(false, true), each("flood", "tolerance", "master", "drift", "time"))
+  with_lab(lab => {
+    _ = add_ball(lab.admin, 5, limit: 2000)
+    if is_away { _ = send_away(lab) } else { meet_damaged_ball(lab) }
+    asked = unconfirmed(if is_away { [1, 2] } else { [1] })
+    match event {
+      "flood" => _ = measure_all(lab.alpha, List.filled(1000, (5, Points(70))))
+      "tolerance" => _ = lab.admin.patch("/policy", `{"tolerance":3}`)
+      "master" => _ = choose_master(lab.admin, each("beta", "gamma"))
+      "drift" => _ = lab.admin.patch("/policy", `{"tolerance":2,"daily_drift":0.09}`)
+      else => wait(day * 8)
+    }
+
+    expect trips(lab) == if event is "drift" | "time" { asked } else { [] }
+  })
+}
+
+test "a lone reading asks for nothing, whether it's odd or of a new ball" {
+  with_lab(lab => {
+    opening(lab)
+    for _ in 0..2 {
+      _ = measure(lab.beta, each(1, 3), 96)
+      expect not trips(lab).any(trip => trip.ends_with("unconfirmed"))
+      _ = measure(lab.beta, 2, 80)
+    }
+
+    _ = lab.admin.delete("/stations/beta/key")
+    expect ask(lab.alpha) == `{"action":"nothing"}` and trips(lab) == []
+  })
+}
+
+test "a comparison that holds a ball goes first, and the request outlasts it" {
+  with_lab(lab => {
+    opening(lab)
+    read_both(lab.beta, 96, 86)
+    expect trips(lab)
+      == ["1 from beta to alpha for beta: unconfirmed", "2 from beta to alpha for beta: doubtful"]
+
+    if each(false, true) { wait(day * 8) } else { _ = lab.admin.delete("/stations/beta/key") }
+    expect trips(lab) == unconfirmed([1, 2])
+  })
+}
+
+test "requests don't keep a station from getting a comparison" {
+  with_lab(lab => {
+    for ball in [3, 4] { _ = lab.admin.post("/balls/{ball}/retire", "") }
+    _ = send_away(lab)
+    expect ask(lab.gamma) != `{"action":"nothing"}`
+    expect trips(lab).size == 2 and trips(lab).count(trip => trip.ends_with("unconfirmed")) == 1
+  })
+}
+
+test "in data from an older build, the first check-in finds the requests" {
+  var state = State { master: "alpha" }
+  now = Moment.epoch()
+  for name in ["alpha", "beta"] { state.stations.insert(name, Station { added_at: now }) }
+  state.balls.insert(1, Ball { compression_limit: 9 })
+  _ = check_ins.record_all(edit state, "beta", [NewReading { ball: 1, firmness: 90 }; 2], now)
+  assign(edit state, "alpha", none, now)
+  expect next_for(state, "alpha", now) == :wait(OfBall { ball: 1 })
 }

@@ -128,6 +128,35 @@ fn unjudged_stretches(state: State, survey: Survey, station: Str) -> List<Stretc
   stretches(from, verdicts.judge(state, survey, station, from, latest))
 }
 
+// The balls that the master should measure, since that could add or withdraw the station's marks.
+// They may repeat, and some may be retired.
+pub fn unconfirmed_balls(state: State, survey: Survey, station: Str) -> List<Int> {
+  var balls = List<Int>()
+  for stretch in unjudged_stretches(state, survey, station) {
+    if stretch.verdicts.size < 2 { continue }
+    balls.append(stretch.verdicts.filter(it => not it.is_confirmed).map(it => it.ball))
+  }
+
+  for row in state.gaps.all().under(station).reversed() {
+    if not is_revisable(state, row.value()) { break }
+    balls.append(unconfirmed_in(state, survey, row.key(), row.value()))
+  }
+
+  balls
+}
+
+// The gap's balls that the master hasn't measured since, unless it has just one reading.
+fn unconfirmed_in(state: State, survey: Survey, key: (Text, Int), gap: Gap) -> List<Int> {
+  (station, start) = key
+  end = if gap.has_ended { gap.until - 1 } else { gap.until }
+  own = state.readings.all_with_key(it => it.station, station).after(start).through(end)
+  if own.limit(2).count() < 2 { return [] }
+  gap.awaited.filter(ball => {
+    last = state.reading_through(station, ball, end) else panic("a gap has a reading of each")
+    state.reading_after(survey.master, ball, last.id) is none
+  })
+}
+
 // The station's latest gap, and the good reading before it.
 fn latest_gap(state: State, station: Str) -> (Int, Gap)? {
   ((_, start), gap) = try state.gaps.all().under(station).reversed().limit(1).to_list().first()

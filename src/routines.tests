@@ -5,6 +5,7 @@
 import random
 import ./ball { Ball }
 import ./bench { Bench, TrueBall }
+import ./dispatch
 import ./mark_rules
 import ./policy { Policy }
 import ./results
@@ -232,6 +233,47 @@ test "the master's readings decide a station's marks, whether or not it comes ba
 
   trial.settle([4])
   trial.take_results("after")
+  expect trial.marked() == expected
+}
+
+// The master measures each ball that it's asked for. Returns those, in order.
+fn Trial.obey_requests(edit self) -> List<Int> {
+  var measured = List<Int>()
+  while dispatch.next_for(@state, "alpha", @bench.now) is :measure(asked) | :wait(asked) {
+    expect not measured.has(asked.ball)
+    measured.push(asked.ball)
+    @check_in("alpha", [asked.ball])
+  }
+
+  measured
+}
+
+// What beta does after its odd visit.
+type Sequel = leaves | checks_itself | is_compared
+
+test "a master that measures just what it's asked for gets the marks right" (
+  visit: OddVisit,
+  sequel: Sequel,
+  errand: Errand,
+  seed: u64,
+) {
+  var trial = Trial(seed)
+  _ = trial.add_balls(4)
+  trial.settle([1, 2, 4])
+
+  // With a single new ball, the master's reading would need something to bear it out.
+  if visit.balls.all(ball => ball == 3) { trial.settle([3]) }
+  trial.take_results("before")
+  trial.visit_oddly(visit)
+  match sequel {
+    :leaves => {}
+    :checks_itself => trial.check_in("beta", [4])
+    :is_compared => trial.settle([4])
+  }
+
+  trial.run_errand(errand, [])
+  expect trial.obey_requests().all(ball => visit.balls.any(odd => odd == ball))
+  expected: List<Text> = if visit.is_knock { ["beta before", "beta during"] } else { [] }
   expect trial.marked() == expected
 }
 

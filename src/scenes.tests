@@ -1,6 +1,6 @@
 // Steps for the tests that run the real server on a simulated network, disk and clock.
 import json
-import server/scenarios { Reply, TestClient, anonymous, as_user }
+import server/scenarios { Reply, TestClient, anonymous, as_user, day, wait }
 import ./main
 import ./reading { Points }
 
@@ -94,4 +94,61 @@ pub fn carry(technician: TestClient, ball: Int, station: Str) {
 pub fn flagged(lab: Lab) -> List<Text> {
   page = lab.admin.get("/results?out_of_agreement=true")
   List.filled_by(page.int_at("items.size"), i => page.text_at("items.{i}.sample")).reversed()
+}
+
+// One check-in, of ball 1 and then ball 2.
+pub fn read_both(station: TestClient, first: Points, second: Points) {
+  expect measure_all(station, [(1, first), (2, second)]).status() == 200
+}
+
+pub fn take_result(station: TestClient, sample: Str) {
+  expect report_result(station, sample, 85).status() == 201
+}
+
+// Beta agrees with the master twice, and a day later they take the results A and M.
+pub fn opening(lab: Lab) {
+  for station in [lab.alpha, lab.beta] { read_both(station, 90, 80) }
+  wait(1h)
+  take_result(lab.beta, "early")
+  wait(1h)
+  for station in [lab.alpha, lab.beta] { read_both(station, 90, 80) }
+  wait(day)
+  take_result(lab.beta, "A")
+  take_result(lab.alpha, "M")
+  wait(day)
+}
+
+// Each station reads both balls twice, this much higher than in the opening. Then beta takes C.
+pub fn closing(lab: Lab, alpha: Points = 0, beta: Points = 0) {
+  for _ in 0..2 {
+    read_both(lab.alpha, 90 + alpha, 80 + alpha)
+    read_both(lab.beta, 90 + beta, 80 + beta)
+  }
+
+  take_result(lab.beta, "C")
+}
+
+// Beta sends these readings and takes B. An hour later it reads both balls as it used to.
+pub fn stray(lab: Lab, readings: [(Int, Points)]) {
+  for (ball, firmness) in readings { _ = measure(lab.beta, ball, firmness) }
+  take_result(lab.beta, "B")
+  wait(1h)
+  read_both(lab.beta, 90, 80)
+}
+
+// The master and beta compare ball 2 alone.
+pub fn compare_second(lab: Lab, firmness: Points = 80) {
+  for station in [lab.alpha, lab.beta, lab.alpha, lab.beta] { _ = measure(station, 2, firmness) }
+  expect standing_of(lab.beta) == "in_agreement"
+}
+
+// Beta reads both balls 6 points high, takes B, and is sent for repair until its chain has lapsed.
+// Returns the id of the last correction that it had.
+pub fn send_away(lab: Lab) -> Int {
+  opening(lab)
+  read_both(lab.beta, 96, 86)
+  last = report_result(lab.beta, "B", 85).int_at("corrected.correction")
+  expect lab.admin.delete("/stations/beta/key").status() == 204
+  wait(day * 8)
+  last
 }

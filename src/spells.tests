@@ -3,6 +3,7 @@ import ./scenes {
   Lab, add_ball, choose_master, flagged, logged_in, measure, measure_all, report_result,
   standing_of, with_lab,
 }
+import ./scenes { closing, compare_second, opening, read_both, send_away, stray, take_result }
 import ./reading { Points }
 
 with scenarios
@@ -85,46 +86,6 @@ test "nor is a reading of a ball that another station's surprise has put in doub
     for _ in 0..2 { check_beta(lab, 6) }
     expect flagged(lab) == ["unnoticed"]
   })
-}
-
-// One check-in, of ball 1 and then ball 2.
-fn read_both(station: TestClient, first: Points, second: Points) {
-  expect measure_all(station, [(1, first), (2, second)]).status() == 200
-}
-
-fn take_result(station: TestClient, sample: Str) {
-  expect report_result(station, sample, 85).status() == 201
-}
-
-// Beta agrees with the master twice, and a day later they take the results A and M.
-fn opening(lab: Lab) {
-  for station in [lab.alpha, lab.beta] { read_both(station, 90, 80) }
-  wait(1h)
-  take_result(lab.beta, "early")
-  wait(1h)
-  for station in [lab.alpha, lab.beta] { read_both(station, 90, 80) }
-  wait(day)
-  take_result(lab.beta, "A")
-  take_result(lab.alpha, "M")
-  wait(day)
-}
-
-// Each station reads both balls twice, this much higher than in the opening. Then beta takes C.
-fn closing(lab: Lab, alpha: Points = 0, beta: Points = 0) {
-  for _ in 0..2 {
-    read_both(lab.alpha, 90 + alpha, 80 + alpha)
-    read_both(lab.beta, 90 + beta, 80 + beta)
-  }
-
-  take_result(lab.beta, "C")
-}
-
-// Beta sends these readings and takes B. An hour later it reads both balls as it used to.
-fn stray(lab: Lab, readings: [(Int, Points)]) {
-  for (ball, firmness) in readings { _ = measure(lab.beta, ball, firmness) }
-  take_result(lab.beta, "B")
-  wait(1h)
-  read_both(lab.beta, 90, 80)
 }
 
 test "a station that's put right on the spot has its results marked, and otherwise unchanged" {
@@ -238,12 +199,6 @@ test "nor if the comparisons that follow show that the balls had changed" {
   })
 }
 
-// The master and beta compare ball 2 alone.
-fn compare_second(lab: Lab, firmness: Points = 80) {
-  for station in [lab.alpha, lab.beta, lab.alpha, lab.beta] { _ = measure(station, 2, firmness) }
-  expect standing_of(lab.beta) == "in_agreement"
-}
-
 test "marks don't wait for the master to measure the odd ball, and go if that had changed" {
   has_changed = each(false, true)
   with_lab(lab => {
@@ -308,17 +263,6 @@ test "the master's late reading adds or withdraws marks, even while the station 
     compare_second(lab)
     expect flagged(lab).has("A") == is_new_ball
   })
-}
-
-// Beta reads both balls 6 points high, takes B, and is sent for repair until its chain has lapsed.
-// Returns the id of the last correction that it had.
-fn send_away(lab: Lab) -> Int {
-  opening(lab)
-  read_both(lab.beta, 96, 86)
-  last = report_result(lab.beta, "B", 85).int_at("corrected.correction")
-  expect lab.admin.delete("/stations/beta/key").status() == 204
-  wait(day * 8)
-  last
 }
 
 test "a station that's taken away is marked once the master finds the balls unchanged" {

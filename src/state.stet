@@ -52,6 +52,10 @@ pub type State {
   pub results: store.Table<Int, Result> = store.Table(),
   pub spells: store.Table<(Text, Int), Spell, store.InMemory, SpellIndexes> = store.Table(),
   pub gaps: store.Table<(Text, Int), Gap, store.InMemory, GapIndexes> = store.Table(),
+
+  // The balls that the master is asked to measure, each with a station whose marks wait for that.
+  // It's none until they've been worked out, as in data from an older build.
+  pub requests: Map<Int, Text>? = none,
 }
 
 pub State is store.Tables
@@ -113,6 +117,7 @@ pub State is saved_state.Stored {
       results,
       spells,
       gaps,
+      requests: _,
     } = after
 
     stations_stay = stations.all_changes(before.stations, (_, _, later) => later is not none)

@@ -2,6 +2,7 @@
 // corrections that follow.
 import ./chain { Chain, Window }
 import ./correction { Correction }
+import ./dispatch
 import ./fit { Fit }
 import ./gaps
 import ./mark_rules
@@ -249,6 +250,7 @@ pub fn recalibrate(edit state: State, now: Moment) -> Survey? {
     renew(edit state, survey, name)
   }
 
+  dispatch.renew_requests(edit state, survey)
   survey
 }
 
