@@ -145,3 +145,17 @@ pub fn moves(state: State, now: Moment) -> List<Move> {
     Move { ball: number, from: ball.location, to, for_station, need }
   })
 }
+
+// The balls in service that can't make a comparison, which takes two compressions, and whose last
+// nobody is asked for. They're in order.
+pub fn spent_balls(state: State, now: Moment) -> List<Int> {
+  state.balls_in_service().filter_map(((number, ball)) => {
+    is_spent = ball.compressions_left() == 1 and errand_of(state, number, ball, now) is none
+    if is_spent { some(Int(number)) } else { none }
+  })
+}
+
+// How many balls can still make a comparison.
+pub fn usable_balls(state: State) -> Int {
+  state.balls_in_service().count(((_, ball)) => ball.compressions_left() >= 2)
+}

@@ -199,3 +199,39 @@ test "in data from an older build, the first check-in finds the requests" {
   assign(edit state, "alpha", none, now)
   expect next_for(state, "alpha", now) == :wait(OfBall { ball: 1 })
 }
+
+fn stock(lab: Lab) -> (Text, Int) {
+  listed = lab.admin.get("/moves")
+  (listed.json_at("spent_balls"), listed.int_at("usable_balls"))
+}
+
+test "technicians are told which balls are spent, and how many are usable" {
+  with_lab(lab => {
+    for ball in 1..=4 { _ = lab.admin.post("/balls/{ball}/retire", "") }
+    for ball in [10, 9] { _ = add_ball(lab.admin, ball, limit: 3) }
+    expect stock(lab) == ("[]", 2)
+
+    for station in [lab.alpha, lab.beta] { _ = measure_all(station, [(10, 90), (9, 80)]) }
+    wait(day * 8)
+    expect ask(lab.beta) == `{"action":"nothing"}` and stock(lab) == ("[9,10]", 0)
+    for at in 4..=5 {
+      expect lab.admin.get("/balls").json_at("items.{at}.retired_at") == "null"
+    }
+
+    _ = [lab.admin.post("/balls/9/retire", ""), add_ball(lab.admin, 11, limit: 2)]
+    expect stock(lab) == ("[10]", 1)
+  })
+}
+
+test "a ball isn't spent while somebody is asked for its last compression" {
+  readings = each(1, 2)  // One starts a comparison, and two make a request as well.
+  with_lab(lab => {
+    _ = add_ball(lab.admin, 5, limit: readings + 1)
+    _ = measure_all(lab.beta, List.filled(readings, (5, Points(90))))
+    if readings == 2 { _ = lab.admin.delete("/stations/beta/key") }
+    carry(lab.admin, 5, "alpha")
+    expect ask(lab.alpha) == `{"action":"measure","ball":5}` and stock(lab) == ("[]", 4)
+    expect measure(lab.alpha, 5, 90).text_at("next.action") == "nothing"
+    expect stock(lab) == ("[]", 4)
+  })
+}

@@ -96,10 +96,15 @@ fn wear_of(found: Survey, ball: Int) -> Wear? {
   }
 }
 
-data MoveList is Json { moves: List<Move> }
+data MoveList is Json { moves: List<Move>, spent_balls: List<Int>, usable_balls: Int }
 
 fn list_moves(_: SignedIn<Text>) -> MoveList {
-  MoveList { moves: dispatch.moves(database.state(), Clock.now()) }
+  (state, now) = (database.state(), Clock.now())
+  MoveList {
+    moves: dispatch.moves(state, now),
+    spent_balls: dispatch.spent_balls(state, now),
+    usable_balls: dispatch.usable_balls(state),
+  }
 }
 
 // A null is the storeroom.
