@@ -79,8 +79,7 @@ pub fn renew_requests(edit state: State, survey: Survey) {
   for station in state.stations.all().keys() {
     if station == survey.master { continue }
     for ball in gaps.unconfirmed_balls(state, survey, station) {
-      is_in_service = state.balls.get(ball)?.is_retired() == false
-      if is_in_service and not requests.has(ball) { requests[ball] = station }
+      if state.is_in_service(ball) and not requests.has(ball) { requests[ball] = station }
     }
   }
 
@@ -149,6 +148,13 @@ pub fn moves(state: State, now: Moment) -> List<Move> {
 // The balls in service that can't make a comparison, which takes two compressions, and whose last
 // nobody is asked for. They're in order.
 pub fn spent_balls(state: State, now: Moment) -> List<Int> {
+  // Nobody is told to replace a ball that could still make a comparison.
+  claim every number in result {
+    state.balls.row(number) is some(ball)
+      and ball.retired_at is none
+      and ball.compressions + 1 == ball.compression_limit
+  }
+
   state.balls_in_service().filter_map(((number, ball)) => {
     is_spent = ball.compressions_left() == 1 and errand_of(state, number, ball, now) is none
     if is_spent { some(Int(number)) } else { none }

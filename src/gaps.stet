@@ -196,16 +196,31 @@ fn is_superseded(state: State, station: Str, gap: Gap) -> Bool {
   last.master != decided.master or last.policy.tolerance != decided.policy.tolerance
 }
 
+spec fn only_go_on(after: State, before: State, station: Text) -> Bool {
+  every key: (Text, Int) {
+    after.gaps.row(key) == before.gaps.row(key)
+      or key.0 == station
+        and before.gaps.row(key) is some(was)
+        and mark_rules.gap_only_goes_on(was, after.gaps.row(key), after.results.size())
+  }
+}
+
 // Each of the station's gaps that goes on takes in the result that the station has just saved.
 pub fn note_result(edit state: State, station: Str) {
   if state.master == station { return }
+  id = state.results.size()
   for key in keys_going_on(state, station) {
-    id = state.results.size()
+    invariant only_go_on(state, old state, station)
+
     _ = state.gaps.update(key, gap => { gap.last_result = id })
   }
 }
 
 fn keys_going_on(state: State, station: Str) -> List<(Text, Int)> {
+  claim every key in result {
+    key.0 == station and state.gaps.row(key)?.last_result is not none
+  }
+
   var keys = List<(Text, Int)>()
   for row in state.gaps.all_by(it => it.last_result).under(station).reversed() {
     if not goes_on(state, station, row.value()) { break }
@@ -419,7 +434,7 @@ fn Stretch.odd_runs(self) -> List<List<Verdict>> {
 // retired one, so the others speak for that.
 fn is_shown_out(state: State, stretch: Stretch) -> Bool {
   stretch.odd_runs().any(run => {
-    decided = run.filter(it => it.is_confirmed or state.balls.get(it.ball)?.is_retired() == true)
+    decided = run.filter(it => it.is_confirmed or not state.is_in_service(it.ball))
     decided.any(it => it.is_confirmed) and is_more_than_a_fluke(decided)
   })
 }

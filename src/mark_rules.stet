@@ -69,9 +69,9 @@ pub fn gap_stands(earlier: Gap?, later: Gap?) -> Bool {
   keeps_marks and gap == Gap { ..was, out_from: gap.out_from }
 }
 
-// A gap stays as it was, except that marks which were going on may take in the lab's `results`.
+// A gap stays as it was, except that marks which were going on take in all the lab's `results`.
 pub fn gap_only_goes_on(was: Gap, later: Gap?, results: Int) -> Bool {
-  was.last_result is some(last) and last <= results and later == Gap { ..was, last_result: results }
+  was.last_result is not none and later == Gap { ..was, last_result: results }
 }
 
 // All that may happen to a spell of the master's is that it ends, if it was open from before.

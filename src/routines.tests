@@ -51,8 +51,6 @@ fn Trial.add_balls(edit self, count: Int) -> List<Int> {
   numbers
 }
 
-fn Trial.is_in_service(self, ball: Int) -> Bool { @state.balls.get(ball)?.is_retired() == false }
-
 fn Trial.check_in(edit self, station: Str, balls: [Int]) {
   sent = balls.map(ball => NewReading { ball, firmness: @bench.measure(station, ball) })
   _ = check_ins.record_all(edit @state, station, sent, @bench.now)
@@ -177,7 +175,7 @@ test "whatever the lab does until the master gets to the odd balls, the marks co
 
   for ball in 1..=3 {
     trial.run_errand(errands[ball], spare)
-    if trial.is_in_service(ball) { trial.check_in("alpha", [ball, ball]) }
+    if trial.state.is_in_service(ball) { trial.check_in("alpha", [ball, ball]) }
     spare.push_unique(ball)
   }
 

@@ -64,6 +64,10 @@ pub fn State.balls_in_service(self) -> List<(BallNumber, Ball)> {
   @balls.all_with_key(it => it.is_retired, false).to_list()
 }
 
+pub fn State.is_in_service(self, ball: BallNumber) -> Bool {
+  @balls.get(ball)?.is_retired() == false
+}
+
 // The station's last reading of the ball, of those up to and including this id.
 pub fn State.reading_through(self, station: Str, ball: Int, id: Int) -> Reading? {
   claim if validity.has_readings_by_id(self) and result is some(reading) {
