@@ -201,9 +201,10 @@ fn Trial.are_gaps_apart(self, station: Name) -> Bool {
   ends.is_sorted()
 }
 
-// The first step after this one that settles the lab. A trial's last step always does.
+// The first step after this one that settles the lab, or else the trial's last.
 fn Trial.next_settled(self, step: Int) -> Int {
-  later = @truths[step + 1..].find_where(truth => truth.step is :settle) else return step
+  later =
+    @truths[step + 1..].find_where(truth => truth.step is :settle) else return @truths.size - 1
   step + 1 + later
 }
 
@@ -339,6 +340,21 @@ test "whatever overlaps, a station that was seen out is marked, and a sound one 
   seed: u64,
 ) {
   for steps in labs { expect wrong_marks(steps, seed) == [] }
+}
+
+// Runs a lab that then closes until every chain has lapsed, after which only the master measures
+// the balls. Returns what's wrong with the marks.
+fn wrong_marks_after_leaving(steps: [Step], seed: u64) -> List<Text> {
+  var trial = Trial(seed)
+  trial.take_step(:settle)
+  for step in steps { trial.take_step(step) }
+  trial.bench.now += 24h * 8
+  for ball in 1..=4 { trial.take_step(:visit(at(trial.master, [ball]))) }
+  trial.judge_marks(is_put_right: true)
+}
+
+test "that holds even if no station but the master comes back" (labs: [[Step; 8]; 8], seed: u64) {
+  for steps in labs { expect wrong_marks_after_leaving(steps, seed) == [] }
 }
 
 fn at(station: Name, balls: [Number]) -> Visit {
