@@ -119,7 +119,12 @@ test "and for the new balls of one that's in agreement, whose own need is unchan
 // Ball 1 has gone soft, and beta is marked for it.
 fn meet_damaged_ball(lab: Lab) {
   opening(lab)
-  _ = measure_all(lab.beta, [(1, 84), (1, 84)])
+  if each(false, true) {
+    _ = measure_all(lab.beta, [(1, 84), (1, 84)])
+  } else {
+    for _ in 0..2 { _ = measure(lab.beta, 1, 84) }
+  }
+
   take_result(lab.beta, "B")
   compare_second(lab)
   _ = ask(lab.alpha)

@@ -105,10 +105,18 @@ fn main() {
   _ = check_in(client(keys[1]), 7, List.filled_by(most_readings, i => balls - i % 64))
   compare(keys[..2])
 
+  // Each of the others reads 30 balls oddly, so all their marks wait for the master at once.
+  odd_balls = List.filled_by(30, i => balls - i)
+  _ = send(client(keys[2]), "POST", "/results", `{"sample":"lot 3","firmness":108}`)
+  for number in 2..stations { _ = check_in(client(keys[number]), number + 6, odd_balls) }
+  if fetch(admin, "/moves").at("moves").items().count() < 30 { panic("a trip is missing") }
+  _ = check_in(client(keys[0]), 0, odd_balls)
+
   _ = exec.stop(server, :kill, 0s)
   server = start()
   if fetch(admin, "/results/1").at("raw").float() != 131.0 { panic("the result is lost") }
   if not fetch(admin, "/results/2").at("out_of_agreement").bool() { panic("a mark is missing") }
+  if not fetch(admin, "/results/3").at("out_of_agreement").bool() { panic("a mark is missing") }
   if fetch(admin, "/wear").at("balls").items().count() != 64 { panic("a ball's wear is missing") }
   for name in ["stations", "moves", "balls", "readings", "results"] { _ = fetch(admin, "/{name}") }
   if exec.stop(server, :term, 10s) is not :exited(0) { panic("the server didn't stop cleanly") }
