@@ -31,7 +31,7 @@ SPEC.md is a brief, so these are decided here until the owner says otherwise.
      doubt. The marks stand even if the ball changed between the two halves of that comparison.
    - Two incidents at once mislead the service, as when a fluke bears out a damaged ball, or the
      master or the tolerance changes before the balls are shown to have changed.
-   - A changed ball is retired before the master has measured it.
+   - A changed ball is retired before the master has measured it, or the master does so too late.
    - New balls change alike between a station's readings and the master's first, and no other ball is
      seen to change. That looks just like a station that was out.
 10. If the master's move put a station out, its marks reach back to the master's last reading before
@@ -43,7 +43,8 @@ SPEC.md is a brief, so these are decided here until the owner says otherwise.
 11. The master's own results stay unmarked, until another master is chosen.
 12. A marked result names a correction of its own station.
 13. Once the master's readings show that a station was out, its results are marked, whether or not it
-    comes back. A station that has never had a correction stays unmarked.
+    comes back. A station that has never had a correction stays unmarked, and so does one that's made
+    the master first.
 14. Nobody is asked to take a ball past its limit, and a ball has one errand at a time.
 
 ## Other rules
