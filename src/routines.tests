@@ -278,8 +278,8 @@ test "a master that measures just what it's asked for gets the marks right" (
 // Why the master's first readings of some new balls differ from beta's.
 type Cause = beta_was_out | fluke_at_master | all_balls_changed
 
-// Whether beta reads the first of them again, once it's sound, and when.
-type Recheck = not_at_all | before_master | after_master
+// Whether beta also reads the first of them while it's sound, and when.
+type Recheck = not_at_all | beforehand | before_master | after_master
 
 type NewBall = Int where 3 <= it <= 5
 type OddTenths = Int where 25 <= it <= 90
@@ -296,9 +296,10 @@ test "the master's first readings of new balls mark a station if it was out, and
   trial.bench.scatter = 0.05
   _ = trial.add_balls(5)
   trial.settle([1, 2])
+  balls = debut.balls.map(ball => Int(ball))[..]
+  if recheck is :beforehand { trial.check_in("beta", balls[..1]) }
   trial.take_results("before")
 
-  balls = debut.balls.map(ball => Int(ball))[..]
   points = F64(if debut.is_up { debut.by } else { -debut.by }) / 10.0
   trial.misread("beta", balls, if cause is :beta_was_out { points } else { 0.0 })
   if is_checked {
@@ -321,8 +322,14 @@ test "the master's first readings of new balls mark a station if it was out, and
 
   // One reading by the master that nothing bears out looks just like a fluke.
   is_shown = cause is :beta_was_out and (distinct.size >= 2 or recheck is not :not_at_all)
-  expected: List<Text> = if is_shown { ["beta before"] } else { [] }
+  var expected: List<Text> = if is_shown { ["beta before"] } else { [] }
   trial.check_in("alpha", [1, 2])
+
+  // If the balls were in doubt at beta's check, a correction may find it out even after that.
+  if is_shown and is_checked and recheck is :beforehand and trial.state.spells.size() > 0 {
+    expected.push("beta after")
+  }
+
   expect trial.marked() == expected
   trial.settle([1, 2])
   expect trial.marked() == expected

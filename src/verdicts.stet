@@ -109,7 +109,7 @@ fn judge_ball(
     if side is :unclear and verdict.is_confirmed and by_master is [first] {
       others = second_opinions(state, survey, fitted, own, first, seen)
       verdict.side = late_side(fitted, own, first, others, steps)
-      if others.is_empty() and not is_matched_by(state, fitted, station, first) {
+      if others.is_empty() and not is_matched_by_own(state, fitted, reading, first) {
         verdict.rests_on = first.reading.id
       }
     }
@@ -261,10 +261,15 @@ fn second_opinions(
   values
 }
 
-// Whether the station read the ball much as this, at its last reading before or its first since.
-fn is_matched_by(state: State, fitted: Fit, station: Str, value: Sighting) -> Bool {
-  readings_around(state, fitted, station, value.reading)
-    .any(own => not contradicts(fitted, [value], own))
+// Whether the station read the ball much as the master's `first`, either next to that reading or
+// just before the one that's being judged.
+fn is_matched_by_own(state: State, fitted: Fit, judged: Reading, first: Sighting) -> Bool {
+  var nearest = readings_around(state, fitted, judged.station, first.reading)
+  if state.reading_through(judged.station, judged.ball, judged.id - 1) is some(previous) {
+    nearest.push(fitted.as_read(previous))
+  }
+
+  nearest.any(own => not contradicts(fitted, [first], own))
 }
 
 // A sighting that took a large offset to make is only as good as that offset, which may have come
