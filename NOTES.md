@@ -3,15 +3,10 @@
 ## Open questions
 SPEC.md is a brief, so these are decided here until the owner says otherwise.
 
-- **Should one reading by the master be enough, if a station read just one new ball, twice?** It
-  isn't, since it could be a fluke, and rule 9 comes first. The marks appear once something bears it
-  out: the master's next reading of that ball, a linked station's, or the station's own.
-- **Should a new master or tolerance end the inquiry into a station that's away?** It does, as it ends
-  any other, and so do 1,000 later readings. If the master only measures the odd balls after that,
-  the station stays unmarked until it comes back.
-- **Should the master be asked for the odd balls of a station that's already `out_of_agreement`?** It
-  is, although that seldom changes the marks. A station that's left out can so cost one more
-  compression at each comparison.
+- **Should a revision have to fit the fault that it puts right?** It needn't. Any recent basis of the
+  station's is taken, even one from before a knock or after a repair, so the manager has to choose it.
+- **Should a revision end if its results' marks are withdrawn?** It doesn't, by rule 17. So a result
+  that proves to be sound stays revised until a manager withdraws the revision.
 
 ## Rules that must always hold
 1. A station gets a correction only when a chain of recent comparisons connects it to the master.
@@ -46,12 +41,21 @@ SPEC.md is a brief, so these are decided here until the owner says otherwise.
     comes back. A station that has never had a correction stays unmarked, and so does one that's made
     the master first.
 14. Nobody is asked to take a ball past its limit, and a ball has one errand at a time.
+15. A revised value is its raw value plus the offset of the revision that it names, and that rests on
+    comparisons with the master that are recent to the result. The master and `recent_hours` are those
+    of the day that the revision was made.
+16. Revising a result changes nothing else about it, and no mark, standing, correction or move.
+17. A revision is never removed, and never altered except by being withdrawn once.
 
 ## Other rules
 - If any reading in a check-in is of an unknown or retired ball, none of them is saved.
 - A station may measure a ball that it wasn't asked to. That counts, and the ball is then taken to
   be at that station.
-- A result keeps the correction that it was given. It isn't corrected again when more is known.
+- A result keeps the correction that it was given. When more is known, a manager may revise it, and
+  it then shows both values.
+- A revision's `correction` or `readings` counts as left out if it's null. Any integer can be an id, so
+  0 is a `mismatch`. Two of its readings may pair with the same reading of the master's.
+- A filter with an empty value, as in `?since=`, filters nothing.
 - Nothing is corrected or assigned until there's a master. The master's own correction is 0, and
   never lapses.
 - Every linked station gets a new correction after each check-in that has readings, and when the
@@ -60,6 +64,9 @@ SPEC.md is a brief, so these are decided here until the owner says otherwise.
   large that uncertainty is.
 - A reading that can't be judged, such as one of a ball that nobody else has measured, is no good
   check, and doesn't break a row of odd readings.
+- If a station read just one new ball, twice, one reading of it by the master marks nothing, since it
+  could be a fluke. The marks appear once something bears it out: the master's next reading of that
+  ball, a linked station's, or the station's own.
 - One station can't clear another's reading that the master's own reading of the ball contradicts.
   It can't be judged until the master measures the ball again.
 - Nor can a station that's linked through another clear that one's reading, if its own offset is
@@ -72,6 +79,8 @@ SPEC.md is a brief, so these are decided here until the owner says otherwise.
   the lab's newest 1,000, and the master and the tolerance are still the same. A master that's
   chosen again, after readings under another, counts as a new one. Readings that had yet to be judged
   when either changed, or when they grew that old, wait for their station's next good check.
+- So a new master or tolerance, or 1,000 later readings, ends the inquiry into a station that's away.
+  If the master only measures the odd balls after that, the station stays unmarked until it comes back.
 - The marks of a station that hasn't come back wait for the master to measure the balls of two odd
   readings, or one if the other is retired. They can't be withdrawn if the station's last correction
   was by an earlier master or tolerance.
@@ -97,6 +106,8 @@ SPEC.md is a brief, so these are decided here until the owner says otherwise.
   for each of those balls that's in service and that it hasn't measured since. The request waits
   while a comparison holds the ball. It ends when the master measures the ball, the ball is retired,
   or a late reading could no longer add or withdraw marks.
+- The master is asked for the odd balls even of a station that's already `out_of_agreement`, which can
+  cost one more compression at each comparison.
 - A new comparison may take a ball that the master is asked for. If several stations' marks wait for
   one ball, its trip names the first of them by name.
 - A ball with one compression left stays in service. It's listed as spent unless somebody is asked to
@@ -107,4 +118,5 @@ SPEC.md is a brief, so these are decided here until the owner says otherwise.
 - The fit uses the lab's newest 1,000 readings, and each station's latest of each ball. The fit and
   the chains use the balls in service, and the 32 that were retired last. Marks also rest on a
   station's readings of up to 64 balls that were retired earlier, if the master has measured them.
-- A reading that's dated in the future, because the clock was set back, is left out until then.
+- A reading that's dated in the future, because the clock was set back, is left out of the fit and
+  the chains until then. A revision goes only by how far a reading's time is from its results'.
