@@ -15,6 +15,7 @@ import ./routes/balls
 import ./routes/check_ins
 import ./routes/corrections
 import ./routes/results
+import ./routes/revisions
 import ./routes/stations
 import ./state { database }
 
@@ -25,6 +26,7 @@ fn add_routes(edit router: http.Router<Text>) {
   check_ins.add_routes(edit router)
   corrections.add_routes(edit router)
   results.add_routes(edit router)
+  revisions.add_routes(edit router)
   router.health("/healthz", () => true)
 }
 

@@ -5,7 +5,7 @@ import server/request_search
 import server/scenarios { Reply, TestClient, wait }
 import ./bench { Bench, TrueBall }
 import ./scenes {
-  Lab, add_ball, add_member, add_station, ask, carry, choose_master, hire, logged_in,
+  Lab, add_ball, add_member, add_station, ask, by_correction, carry, choose_master, hire, logged_in,
 }
 import ./scenes { flagged, measure, report_result, with_lab, with_server }
 
@@ -28,7 +28,10 @@ fn set_up(name: Str) -> Customer {
   _ = [add_ball(manager, ball, limit: 3), add_ball(manager, ball + 1, limit: 4)]
   _ = ask(station)
   carry(technician, ball, "{name}-bay")
-  _ = [measure(station, ball, 95), measure(master, ball, 90), report_result(station, name, 85)]
+  _ = [measure(station, ball, 95), measure(master, ball, 90)]
+  taken = report_result(station, name, 85)
+  id = taken.int_at("id")
+  expect by_correction(manager, id, id, taken.int_at("corrected.correction")).status() == 201
   _ = ask(add_station(manager, "{name}-new"))
   _ = manager.patch("/policy", `{"recent_hours":48}`)
 

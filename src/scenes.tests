@@ -152,3 +152,12 @@ pub fn send_away(lab: Lab) -> Int {
   wait(day * 8)
   last
 }
+
+// A request for a revision, which still needs its basis.
+pub fn proposal(first: Int, last: Int) -> json.Writer {
+  json.object().put("first", first).put("last", last).put("reason", "knocked")
+}
+
+pub fn by_correction(manager: TestClient, first: Int, last: Int, id: Int) -> Reply {
+  manager.post("/revisions", proposal(first, last).put("correction", id).finish())
+}

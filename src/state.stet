@@ -9,6 +9,7 @@ import ./mark_rules
 import ./policy { Policy }
 import ./reading { Reading }
 import ./results { Result }
+import ./revision { Revision }
 import ./roles { is_by_station }
 import ./spells { Spell, SpellIndexes, is_clear, shown_out_by }
 import ./station { Station }
@@ -38,8 +39,8 @@ pub CorrectionIndexes is store.Indexes<Int, Correction> {
   fn add_keys(edit self, _id: Int, correction: Correction) { @station.add(correction.station) }
 }
 
-// Readings, corrections and results are numbered from 1 in the order that they're saved, which
-// doesn't depend on the clock.
+// Readings, corrections, results and revisions are numbered from 1 in the order that they're saved,
+// which doesn't depend on the clock.
 pub type State {
   pub master: Text? = none,   // none until a manager has chosen one
   pub master_since: Int = 0,  // the id of the lab's latest reading when it replaced another
@@ -52,6 +53,7 @@ pub type State {
   pub results: store.Table<Int, Result> = store.Table(),
   pub spells: store.Table<(Text, Int), Spell, store.InMemory, SpellIndexes> = store.Table(),
   pub gaps: store.Table<(Text, Int), Gap, store.InMemory, GapIndexes> = store.Table(),
+  pub revisions: store.Table<Int, Revision> = store.Table(),
 
   // The balls that the master is asked to measure, each with a station whose marks wait for that.
   // It's none until they've been worked out, as in data from an older build.
@@ -121,6 +123,7 @@ pub State is saved_state.Stored {
       results,
       spells,
       gaps,
+      revisions: _,
       requests: _,
     } = after
 
