@@ -2,45 +2,45 @@
 import error
 import ./chain { Comparison }
 import ./policy { Policy }
+import ./reading { Points }
 import ./revision { Revision, Signature }
 import ./spells
 import ./state { State }
 
-// What a manager asks for: to revise the results from `first` to `last` by a correction.
-pub data Proposal { first: Int, last: Int, correction: Int } where first <= last
+// How many compressions after a station's reading the master's may come, so that wear is small.
+const max_compressions_apart = 10
 
-// Saves a revision, and returns it with its id. The refusals come in the order that README.md
-// gives.
+pub type ReadingIds = List<Int>
+  where 2 <= it.size <= 20 and Set.of(it).size == it.size, "must be 2 to 20 different ids"
+
+// Where an offset comes from: one of the station's corrections, or some of its readings.
+pub type Basis = correction(Int) | readings(ReadingIds)
+
+// What a manager asks for: to revise one station's results from `first` to `last`.
+pub data Proposal { first: Int, last: Int, basis: Basis } where first <= last
+
+// Saves a revision, and returns it with its id. The order of the refusals is part of the API.
 pub fn make(edit state: State, proposal: Proposal, made: Signature) -> (Int, Revision) {
-  Proposal { first, last, .. } = proposal
-  station = state.results.get(first)?.station else fail mismatch()
-  if state.results.get(last)?.station != station { fail mismatch() }
-  correction = state.corrections.get(proposal.correction) else fail mismatch()
-  if correction.station != station { fail mismatch() }
-
-  if state.master == station {
-    fail error.conflict("the master's results can't be revised", code: "wrong_master")
-  }
-
-  if state.master != correction.master {
-    fail error.conflict("that correction is by another master", code: "wrong_master")
-  }
-
+  Proposal { first, last, basis } = proposal
+  station = station_of(state, proposal)
+    else fail error.conflict("an id is unknown, or the ids aren't of one station", code: "mismatch")
+  check_master(state, station, basis)
   covered = cover(state, station, first, last)
-  if correction.uncertainty * 2 >= state.policy.tolerance {
-    fail error.conflict("that correction is too uncertain", code: "doubtful")
+  evidence = match basis {
+    :correction(id) => by_correction(state, id)
+    :readings(ids) => by_readings(state, ids)
   }
 
-  check_recent(correction.chain.links, covered, state.policy)
+  check_recent(evidence.comparisons, covered, state.policy)
   revision = Revision {
     station,
-    master: correction.master,
+    master: state.master else panic("there's no evidence without a master"),
     first,
     last,
     results: covered.count,
-    offset: correction.offset,
-    correction: proposal.correction,
-    comparisons: correction.chain.links,
+    offset: evidence.offset,
+    correction: evidence.correction,
+    comparisons: evidence.comparisons,
     made,
   }
 
@@ -49,8 +49,65 @@ pub fn make(edit state: State, proposal: Proposal, made: Signature) -> (Int, Rev
   (id, revision)
 }
 
-fn mismatch() -> error.Error {
-  error.conflict("an id is unknown, or the ids aren't all of one station", code: "mismatch")
+// The station that all of the proposal's ids belong to, if there is one.
+fn station_of(state: State, proposal: Proposal) -> Text? {
+  station = try state.results.get(proposal.first)?.station
+  has_basis = match proposal.basis {
+    :correction(id) => state.corrections.get(id)?.station == station
+    :readings(ids) => ids.all(id => state.readings.get(id)?.station == station)
+  }
+
+  if has_basis and state.results.get(proposal.last)?.station == station { station } else { none }
+}
+
+fn check_master(state: State, station: Str, basis: Basis) {
+  if state.master == station {
+    fail error.conflict("the master's results can't be revised", code: "wrong_master")
+  }
+
+  if basis is :correction(id) and state.corrections.get(id)?.master != state.master {
+    fail error.conflict("correction {id} is by another master", code: "wrong_master")
+  }
+}
+
+// An offset, and what it rests on.
+data Evidence { offset: Points, correction: Int?, comparisons: List<Comparison> }
+
+fn by_correction(state: State, id: Int) -> Evidence {
+  correction = state.corrections.get(id) else panic("`station_of` found it")
+  if correction.uncertainty * 2 >= state.policy.tolerance {
+    fail error.conflict("correction {id} is too uncertain", code: "doubtful")
+  }
+
+  Evidence { offset: correction.offset, correction: id, comparisons: correction.chain.links }
+}
+
+fn by_readings(state: State, ids: ReadingIds) -> Evidence {
+  var pairs = List<Comparison>()
+  for id in ids {
+    pair = pair_with_master(state, id)
+      else fail error.conflict("the master hasn't confirmed reading {id}", code: "unconfirmed")
+    pairs.push(pair)
+  }
+
+  differences = pairs.map(pair => pair.near.firmness - pair.far.firmness)
+  if differences.any(high => differences.any(low => high - low > state.policy.tolerance)) {
+    fail error.conflict("the pairs differ by more than the tolerance", code: "doubtful")
+  }
+
+  Evidence {
+    offset: differences.sum().div(pairs.size, :half_up),
+    correction: none,
+    comparisons: pairs,
+  }
+}
+
+// Pairs a reading with the master's next of the same ball, if that came soon enough.
+fn pair_with_master(state: State, id: Int) -> Comparison? {
+  far = state.readings.get(id) else panic("`station_of` found it")
+  near = try state.reading_after(try state.master, far.ball, id)
+  if near.compression - far.compression > max_compressions_apart { return none }
+  Comparison { near, far }
 }
 
 data Dated { result: Int, taken_at: Moment }

@@ -7,7 +7,7 @@ import server/verbs { Verbs }
 import /src/chain { Comparison }
 import /src/reading { Points }
 import /src/revision { Reason, Revision, Signature }
-import /src/revisions { Proposal }
+import /src/revisions { Basis, Proposal, ReadingIds }
 import /src/roles { Manager }
 import /src/state { database }
 
@@ -57,11 +57,18 @@ fn sign(tx: Tx, reason: Reason) -> Signature {
   Signature { reason, by: member.name, at: tx.now }
 }
 
-data NewRevision is Json { first: Int, last: Int, reason: Reason, correction: Int }
+data NewRevision { first: Int, last: Int, reason: Reason, correction: Int?, readings: ReadingIds? }
+NewRevision is Json
 
 fn NewRevision.proposal(self) -> Proposal {
   if @first > @last { fail error.bad_request("first can't be above last") }
-  Proposal { first: @first, last: @last, correction: @correction }
+  basis: Basis = match (@correction, @readings) {
+    (some(id), none) => :correction(id)
+    (none, some(ids)) => :readings(ids)
+    else => fail error.bad_request("give either a correction or readings")
+  }
+
+  Proposal { first: @first, last: @last, basis }
 }
 
 fn make(caller: Manager, request: Request, new: NewRevision) -> Response {

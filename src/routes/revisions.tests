@@ -2,6 +2,7 @@ import server/scenarios { TestClient, day, move_clock, wait }
 import /src/scenes {
   Lab, by_correction, choose_master, hire, read_both, report_result, take_result, with_lab,
 }
+import /src/scenes { add_ball, add_station, logged_in, measure, proposal, with_server }
 
 with scenarios
 
@@ -168,5 +169,99 @@ test "a result that was taken while the clock was wrong isn't recent, though tho
     refused = by_correction(lab.admin, 1, 3, correction_of(lab.beta))
     expect outcome(refused) == "not_recent" and refused.text_at("message").contains("result 2")
     expect outcome(by_correction(lab.admin, 3, 3, correction_of(lab.beta))) == "201"
+  })
+}
+
+fn by_readings(manager: TestClient, first: Int, last: Int, ids: [Int]) -> scenarios.Reply {
+  manager.post("/revisions", proposal(first, last).put("readings", ids).finish())
+}
+
+// Beta is put right on the spot, and is revised once the master has read its odd balls.
+fn revise_after_repair(lab: Lab) -> scenarios.Reply {
+  knock_beta(lab)
+  wait(1h)
+  read_both(lab.beta, 90, 80)
+  early = by_readings(lab.admin, 5, 5, [9, 10])
+  expect outcome(early) == "unconfirmed" and early.text_at("message").contains("reading 9")
+
+  read_both(lab.alpha, 90.03, 80)
+  expect lab.admin.post("/balls/2/retire", "").status() == 200
+  by_readings(lab.admin, 2, 5, [9, 10])
+}
+
+// The ids of the readings in a revision's comparisons, with the master's first.
+fn pairs_of(revision: scenarios.Reply) -> List<(Int, Int)> {
+  List.filled_by(revision.int_at("comparisons.size"), i => {
+    (revision.int_at("comparisons.{i}.near.id"), revision.int_at("comparisons.{i}.far.id"))
+  })
+}
+
+test "a revision by readings has their mean difference from the master's, with halves away from 0" {
+  with_lab(lab => {
+    made = revise_after_repair(lab)
+    expect made.int_at("results") == 3 and made.json_at("correction") == "null"
+    expect made.json_at("offset") == "-5.99" and pairs_of(made) == [(13, 9), (14, 10)]
+
+    earlier = by_readings(lab.admin, 2, 2, [8, 7])
+    expect earlier.json_at("offset") == "0.02" and pairs_of(earlier) == [(14, 8), (13, 7)]
+  })
+}
+
+test "the pairs' differences may span the tolerance, and no more" {
+  with_lab(lab => {
+    knock_beta(lab)
+    if each(true, false) {
+      read_both(lab.alpha, 90, 82)
+      expect by_readings(lab.admin, 5, 5, [9, 10]).json_at("offset") == "-5.00"
+    } else {
+      read_both(lab.alpha, 90, 82.01)
+      expect outcome(by_readings(lab.admin, 5, 5, [9, 10])) == "doubtful"
+    }
+  })
+}
+
+test "the master's reading has to come within 10 compressions" {
+  repeats = each(9, 10)
+  with_lab(lab => {
+    knock_beta(lab)
+    for _ in 0..repeats { _ = measure(lab.beta, 1, 96) }
+    read_both(lab.alpha, 90, 80)
+    reply = by_readings(lab.admin, 5, 5, [9, 10])
+    expect if repeats == 9 {
+      reply.json_at("offset") == "-6.00"
+    } else {
+      outcome(reply) == "unconfirmed"
+    }
+  })
+}
+
+test "a revision has one basis, and its readings are 2 to 20 different ones of the station's" {
+  with_lab(lab => {
+    id = find_beta_out(lab)
+    neither = proposal(4, 5).finish()
+    both = proposal(4, 5).put("correction", id).put("readings", [9, 10]).finish()
+    for body in [neither, both] { expect lab.admin.post("/revisions", body).status() == 400 }
+
+    malformed: List<List<Int>> = [[], [9], [9, 9], [9, 10, 9], List.filled_by(21, i => i + 1)]
+    for ids in malformed { expect by_readings(lab.admin, 4, 5, ids).status() == 400 }
+
+    not_all_own: List<List<Int>> = [[9, 11], [9, 99], [11, 12], List.filled_by(20, i => i + 1)]
+    for ids in not_all_own {
+      expect outcome(by_readings(lab.admin, 4, 5, ids)) == "mismatch"
+    }
+
+    expect outcome(by_readings(lab.admin, 3, 3, [11, 12])) == "wrong_master"
+    expect lab.admin.get("/revisions/1").status() == 404
+  })
+}
+
+test "a lab with no master can't confirm readings" {
+  with_server(() => {
+    admin = logged_in("admin")
+    beta = add_station(admin, "beta")
+    for ball in 1..=2 { _ = add_ball(admin, ball) }
+    read_both(beta, 90, 80)
+    take_result(beta, "1")
+    expect outcome(by_readings(admin, 1, 1, [1, 2])) == "unconfirmed"
   })
 }
