@@ -1,5 +1,6 @@
 // A manager's record of what to add to a run of one station's raw values, with hindsight.
 import json { Json }
+import server/store
 import ./chain { Comparison }
 import ./reading { Points }
 
@@ -20,4 +21,19 @@ pub data Revision {
   comparisons: List<Comparison>,
   made: Signature,
   withdrawn: Signature? = none,
+}
+
+// A revision that stands is filed under each block of result ids that it touches, so that finding a
+// result's doesn't mean going through all of its station's.
+pub fn block_of(result: Int) -> Int { result.floor_div(128) }
+
+pub data RevisionIndexes { block: store.Index<(Text, Int)> }
+
+pub RevisionIndexes is store.Indexes<Int, Revision> {
+  fn add_keys(edit self, _id: Int, revision: Revision) {
+    if revision.withdrawn is not none { return }
+    for block in block_of(revision.first)..=block_of(revision.last) {
+      @block.add((revision.station, block))
+    }
+  }
 }

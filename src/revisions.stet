@@ -1,9 +1,11 @@
-// Decides whether results may be revised, and saves their revisions.
+// Decides whether results may be revised, saves their revisions, and finds their revised values.
 import error
+import json { Json }
 import ./chain { Comparison }
 import ./policy { Policy }
 import ./reading { Points }
-import ./revision { Revision, Signature }
+import ./results { Result }
+import ./revision { Revision, Signature, block_of }
 import ./spells
 import ./state { State }
 
@@ -153,4 +155,19 @@ fn check_recent(comparisons: [Comparison], covered: Covered, policy: Policy) {
       }
     }
   }
+}
+
+pub data Revised is Json { firmness: Points, revision: Int }
+
+// The value of the result that has this id, by the newest revision that covers it and stands.
+pub fn revised(state: State, id: Int, taken: Result) -> Revised? {
+  nearby = state.revisions.all_with_key(it => it.block, (taken.station, block_of(id)))
+  for row in nearby.reversed() {
+    (first, last, offset) = row.read(it => (it.first, it.last, it.offset))
+    if first <= id <= last {
+      return Revised { firmness: taken.raw + offset, revision: row.key() }
+    }
+  }
+
+  none
 }

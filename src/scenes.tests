@@ -161,3 +161,9 @@ pub fn proposal(first: Int, last: Int) -> json.Writer {
 pub fn by_correction(manager: TestClient, first: Int, last: Int, id: Int) -> Reply {
   manager.post("/revisions", proposal(first, last).put("correction", id).finish())
 }
+
+// The ids on one page of a list.
+pub fn ids_at(lab: Lab, path: Str) -> List<Int> {
+  page = lab.admin.get(path)
+  List.filled_by(page.int_at("items.size"), i => page.int_at("items.{i}.id"))
+}

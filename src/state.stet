@@ -9,7 +9,7 @@ import ./mark_rules
 import ./policy { Policy }
 import ./reading { Reading }
 import ./results { Result }
-import ./revision { Revision }
+import ./revision { Revision, RevisionIndexes }
 import ./roles { is_by_station }
 import ./spells { Spell, SpellIndexes, is_clear, shown_out_by }
 import ./station { Station }
@@ -53,7 +53,7 @@ pub type State {
   pub results: store.Table<Int, Result> = store.Table(),
   pub spells: store.Table<(Text, Int), Spell, store.InMemory, SpellIndexes> = store.Table(),
   pub gaps: store.Table<(Text, Int), Gap, store.InMemory, GapIndexes> = store.Table(),
-  pub revisions: store.Table<Int, Revision> = store.Table(),
+  pub revisions: store.Table<Int, Revision, store.InMemory, RevisionIndexes> = store.Table(),
 
   // The balls that the master is asked to measure, each with a station whose marks wait for that.
   // It's none until they've been worked out, as in data from an older build.

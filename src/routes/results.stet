@@ -6,6 +6,7 @@ import server/verbs { Verbs }
 import /src/correction { Standing }
 import /src/reading { Firmness, Points }
 import /src/results { Corrected, Result, SampleName }
+import /src/revisions { Revised }
 import /src/roles { StationCaller }
 import /src/spells
 import /src/state { State, database }
@@ -25,6 +26,7 @@ data ResultView {
   sample: Text,
   raw: Points,
   corrected: Corrected?,
+  revised: Revised?,
   standing: Standing,
   out_of_agreement: Bool,
   shown_by: Int?,
@@ -37,7 +39,19 @@ fn view(state: State, id: Int, taken: Result) -> ResultView {
   Result { station, sample, raw, corrected, standing, taken_at, .. } = taken
   shown_by = spells.shown_out_by(state, id, taken)
   out_of_agreement = shown_by is not none
-  ResultView { id, station, sample, raw, corrected, standing, out_of_agreement, shown_by, taken_at }
+  revised = revisions.revised(state, id, taken)
+  ResultView {
+    id,
+    station,
+    sample,
+    raw,
+    corrected,
+    revised,
+    standing,
+    out_of_agreement,
+    shown_by,
+    taken_at,
+  }
 }
 
 data NewResult is Json { sample: SampleName, firmness: Firmness }
@@ -60,6 +74,9 @@ data Wanted is http.Query {
   sample: Text?,
   standing: Standing?,
   out_of_agreement: Bool?,
+  revised: Bool?,
+  since: Moment?,
+  until: Moment?,
   from: Text = "",
   limit: PageSize = 100,
 }
@@ -70,8 +87,14 @@ fn list(_: SignedIn<Text>, request: Request, wanted: Wanted) -> Page<ResultView>
       if wanted.station is some(name) and name != taken.station { return none }
       if wanted.sample is some(name) and name != taken.sample { return none }
       if wanted.standing is some(standing) and standing != taken.standing { return none }
+      if wanted.since is some(since) and taken.taken_at < since { return none }
+      if wanted.until is some(until) and taken.taken_at >= until { return none }
       shown = view(state, id, taken)
       if wanted.out_of_agreement is some(is_out) and is_out != shown.out_of_agreement {
+        return none
+      }
+
+      if wanted.revised is some(is_revised) and is_revised != (shown.revised is not none) {
         return none
       }
 

@@ -1,5 +1,5 @@
 import server/scenarios { day, kill, start, wait }
-import /src/scenes { measure, report_result, with_lab }
+import /src/scenes { ids_at, measure, report_result, with_lab }
 
 with scenarios
 
@@ -44,5 +44,22 @@ test "results are listed by station, sample or standing" {
     expect lab.admin.get("/results?station=beta&sample=a").int_at("items.0.id") == 2
     expect lab.admin.get("/results?standing=in_agreement").int_at("items.0.id") == 1
     expect report_result(lab.admin, "a", 1).status() == 401
+  })
+}
+
+test "results are listed from one time until just before another" {
+  with_lab(lab => {
+    times = List.filled_by(4, _ => {
+      wait(1s)
+      report_result(lab.beta, "a", 85).text_at("taken_at")
+    })
+
+    expect ids_at(lab, "/results?since={times[2]}") == [4, 3]
+    expect ids_at(lab, "/results?until={times[2]}") == [2, 1]
+    expect ids_at(lab, "/results?since={times[1]}&until={times[3]}&station=beta") == [3, 2]
+    expect ids_at(lab, "/results?since={times[3]}&until={times[1]}") == []
+    for bad in ["since=today", "since=1804582800", "until=2027-03-01", "revised=maybe"] {
+      expect lab.admin.get("/results?{bad}").status() == 400
+    }
   })
 }

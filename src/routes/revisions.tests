@@ -1,8 +1,9 @@
-import server/scenarios { TestClient, day, move_clock, wait }
+import server/scenarios { TestClient, day, kill, move_clock, start, wait }
+import /src/revisions { Revised }
 import /src/scenes {
   Lab, by_correction, choose_master, hire, read_both, report_result, take_result, with_lab,
 }
-import /src/scenes { add_ball, add_station, logged_in, measure, proposal, with_server }
+import /src/scenes { add_ball, add_station, ids_at, logged_in, measure, proposal, with_server }
 
 with scenarios
 
@@ -263,5 +264,48 @@ test "a lab with no master can't confirm readings" {
     read_both(beta, 90, 80)
     take_result(beta, "1")
     expect outcome(by_readings(admin, 1, 1, [1, 2])) == "unconfirmed"
+  })
+}
+
+fn revised(lab: Lab, result: Int) -> Revised? {
+  json.decode<Revised?>(lab.admin.get("/results/{result}").json_at("revised"))
+}
+
+fn by(revision: Int, firmness: Points) -> Revised? { Revised { firmness, revision } }
+
+test "a revised result is its raw value plus the offset, and keeps its mark and its correction" {
+  with_lab(lab => {
+    made = by_correction(lab.admin, 4, 5, find_beta_out(lab))
+    offset = json.decode<Points>(made.json_at("offset"))
+    expect -6.5 < offset < -5.5
+    if each(false, true) {
+      kill()
+      start([])
+    }
+
+    expect lab.admin.get("/revisions/1").body == made.body
+    for result in 1..=3 { expect revised(lab, result) is none }
+    for result in 4..=5 { expect revised(lab, result) == by(1, 91 + offset) }
+    fourth = lab.admin.get("/results/4")
+    expect fourth.json_at("out_of_agreement") == "true"
+    expect fourth.json_at("corrected.firmness") == "91.00"
+
+    expect ids_at(lab, "/results?revised=true") == [5, 4]
+    expect ids_at(lab, "/results?out_of_agreement=true&revised=false") == [2]
+    since = lab.admin.get("/results/3").text_at("taken_at")
+    until = lab.admin.get("/results/5").text_at("taken_at")
+    expect ids_at(lab, "/results?since={since}&until={until}") == [4, 3]
+    expect report_result(lab.beta, "6", 91).json_at("revised") == "null"
+  })
+}
+
+test "a result goes by the newest revision that covers it, and another station's isn't covered" {
+  with_lab(lab => {
+    _ = revise_after_repair(lab)
+    expect [2, 3, 4, 5].map(id => revised(lab, id))
+      == [by(1, 79.01), none, by(1, 85.01), by(1, 85.01)]
+
+    expect by_readings(lab.admin, 2, 2, [7, 8]).int_at("id") == 2
+    expect revised(lab, 2) == by(2, 85.02) and revised(lab, 4) == by(1, 85.01)
   })
 }
