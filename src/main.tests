@@ -7,7 +7,7 @@ import ./bench { Bench, TrueBall }
 import ./scenes {
   Lab, add_ball, add_member, add_station, ask, by_correction, carry, choose_master, hire, logged_in,
 }
-import ./scenes { flagged, measure, report_result, with_lab, with_server }
+import ./scenes { flagged, measure, report_result, with_lab, with_server, withdraw }
 
 with scenarios
 
@@ -30,8 +30,9 @@ fn set_up(name: Str) -> Customer {
   carry(technician, ball, "{name}-bay")
   _ = [measure(station, ball, 95), measure(master, ball, 90)]
   taken = report_result(station, name, 85)
-  id = taken.int_at("id")
-  expect by_correction(manager, id, id, taken.int_at("corrected.correction")).status() == 201
+  (id, correction) = (taken.int_at("id"), taken.int_at("corrected.correction"))
+  revisions = List.filled_by(2, _ => by_correction(manager, id, id, correction).int_at("id"))
+  expect withdraw(manager, revisions[0]).status() == 200
   _ = ask(add_station(manager, "{name}-new"))
   _ = manager.patch("/policy", `{"recent_hours":48}`)
 

@@ -157,6 +157,18 @@ fn check_recent(comparisons: [Comparison], covered: Covered, policy: Policy) {
   }
 }
 
+// Withdraws a revision for good, and returns it.
+pub fn withdraw(edit state: State, id: Int, withdrawn: Signature) -> Revision {
+  var revision = error.found(state.revisions.get(id))
+  if revision.withdrawn is not none {
+    fail error.conflict("revision {id} has been withdrawn", code: "already_withdrawn")
+  }
+
+  revision.withdrawn = withdrawn
+  state.revisions.put(id, revision)
+  revision
+}
+
 pub data Revised is Json { firmness: Points, revision: Int }
 
 // The value of the result that has this id, by the newest revision that covers it and stands.

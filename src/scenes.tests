@@ -167,3 +167,7 @@ pub fn ids_at(lab: Lab, path: Str) -> List<Int> {
   page = lab.admin.get(path)
   List.filled_by(page.int_at("items.size"), i => page.int_at("items.{i}.id"))
 }
+
+pub fn withdraw(manager: TestClient, revision: Int, reason: Str = "mistaken") -> Reply {
+  manager.post("/revisions/{revision}/withdraw", json.object().put("reason", reason).finish())
+}

@@ -10,9 +10,12 @@ import /src/revision { Reason, Revision, Signature }
 import /src/revisions { Basis, Proposal, ReadingIds }
 import /src/roles { Manager }
 import /src/state { database }
+import ./paging { Page, PageSize }
 
 pub fn add_routes(edit router: http.Router<Text>) {
   router.write("POST /revisions", make)
+  router.write("POST /revisions/:id/withdraw", withdraw)
+  router.read("GET /revisions", list)
   router.read("GET /revisions/:id", show)
 }
 
@@ -79,6 +82,25 @@ fn make(caller: Manager, request: Request, new: NewRevision) -> Response {
   })
 }
 
+data Withdrawal is Json { reason: Reason }
+
+fn withdraw(caller: Manager, request: Request, id: Int, sent: Withdrawal) -> Response {
+  database.write(request, caller, (state, tx) => {
+    http.json_of(200, view(id, revisions.withdraw(edit state, id, sign(tx, sent.reason))))
+  })
+}
+
 fn show(_: SignedIn<Text>, id: Int) -> RevisionView {
   view(id, error.found(database.state().revisions.get(id)))
+}
+
+data Wanted is http.Query { station: Text?, from: Text = "", limit: PageSize = 100 }
+
+fn list(_: SignedIn<Text>, request: Request, wanted: Wanted) -> Page<RevisionView> {
+  database.read(request, state => {
+    paging.of(state.revisions.all().reversed().page(wanted.from, wanted.limit, (id, revision) => {
+      if wanted.station is some(name) and name != revision.station { return none }
+      view(id, revision)
+    }))
+  })
 }

@@ -1,9 +1,11 @@
+import tasks
 import server/scenarios { TestClient, day, kill, move_clock, start, wait }
 import /src/revisions { Revised }
 import /src/scenes {
   Lab, by_correction, choose_master, hire, read_both, report_result, take_result, with_lab,
 }
 import /src/scenes { add_ball, add_station, ids_at, logged_in, measure, proposal, with_server }
+import /src/scenes
 
 with scenarios
 
@@ -95,7 +97,7 @@ test "a revision by a correction is refused for the first reason that applies" {
     expect by_correction(hire(lab.admin, "tom", "technician"), 4, 5, id).status() == 403
     _ = choose_master(lab.admin, "gamma")
     expect outcome(by_correction(lab.admin, 1, 5, id)) == "wrong_master"
-    expect lab.admin.get("/revisions/1").status() == 404
+    expect ids_at(lab, "/revisions") == []
   })
 }
 
@@ -252,7 +254,7 @@ test "a revision has one basis, and its readings are 2 to 20 different ones of t
     }
 
     expect outcome(by_readings(lab.admin, 3, 3, [11, 12])) == "wrong_master"
-    expect lab.admin.get("/revisions/1").status() == 404
+    expect ids_at(lab, "/revisions") == []
   })
 }
 
@@ -307,5 +309,88 @@ test "a result goes by the newest revision that covers it, and another station's
 
     expect by_readings(lab.admin, 2, 2, [7, 8]).int_at("id") == 2
     expect revised(lab, 2) == by(2, 85.02) and revised(lab, 4) == by(1, 85.01)
+  })
+}
+
+test "withdrawing a revision uncovers the one before it, and both stay on record" {
+  with_lab(lab => {
+    _ = revise_after_repair(lab)
+    made = by_readings(lab.admin, 2, 2, [7, 8])
+    wait(1h)
+    withdrawn = scenes.withdraw(hire(lab.admin, "mia", "manager"), 2, "too early")
+    expect withdrawn.status() == 200 and withdrawn.text_at("withdrawn.by") == "mia"
+    expect withdrawn.is_time_near("withdrawn.at", 0s)
+    expect withdrawn.body.replace(withdrawn.json_at("withdrawn"), "null") == made.body
+    expect revised(lab, 2) == by(1, 79.01)
+    expect outcome(scenes.withdraw(lab.admin, 2)) == "already_withdrawn"
+
+    expect scenes.withdraw(lab.admin, 1, "too late").status() == 200
+    expect ids_at(lab, "/results?revised=true") == [] and ids_at(lab, "/revisions") == [2, 1]
+    listed = lab.admin.get("/revisions")
+    for i, reason in ["too early", "too late"] {
+      expect listed.text_at("items.{i}.reason") == "knocked"
+      expect listed.text_at("items.{i}.withdrawn.reason") == reason
+    }
+  })
+}
+
+test "a withdrawal needs a manager, a reason and a revision" {
+  with_lab(lab => {
+    made = revise_after_repair(lab)
+    expect scenes.withdraw(hire(lab.admin, "tom", "technician"), 1).status() == 403
+    for reason in ["", "a".repeat(201)] {
+      expect scenes.withdraw(lab.admin, 1, reason).status() == 400
+    }
+
+    expect scenes.withdraw(lab.admin, 2).status() == 404
+    expect lab.admin.get("/revisions/1").body == made.body
+  })
+}
+
+test "revisions are listed newest first, in pages and by station" {
+  with_lab(lab => {
+    for station in [lab.beta, lab.gamma] { take_result(station, "early") }
+    for station in [lab.alpha, lab.beta, lab.gamma] { read_both(station, 90, 80) }
+    for (id, station) in [(1, lab.beta), (2, lab.gamma), (1, lab.beta)] {
+      expect by_correction(lab.admin, id, id, correction_of(station)).status() == 201
+    }
+
+    expect ids_at(lab, "/revisions?limit=2") == [3, 2]
+    next = lab.admin.get("/revisions?station=beta&limit=1").text_at("next")
+    expect ids_at(lab, "/revisions?station=beta&from={next}") == [1]
+  })
+}
+
+test "no later master, policy or reading changes a revision, nor does removing its maker" {
+  with_lab(lab => {
+    id = find_beta_out(lab)
+    mia = scenes.add_member(lab.admin, "mia", "manager").text_at("id")
+    made = by_correction(logged_in("mia"), 4, 5, id)
+    values = [4, 5].map(result => revised(lab, result))
+
+    expect choose_master(lab.admin, "gamma").status() == 200
+    set_policy(lab, "tolerance", 10)
+    for station in [lab.gamma, lab.beta] { read_both(station, 91, 81) }
+    expect lab.admin.delete("/members/{mia}").status() == 204
+    expect lab.admin.get("/revisions/1").body == made.body
+    expect [4, 5].map(result => revised(lab, result)) == values
+
+    expect outcome(by_correction(lab.admin, 4, 5, id)) == "wrong_master"
+    expect scenes.withdraw(lab.admin, 1).status() == 200
+  })
+}
+
+test "of managers who act at once, each gets a revision, and just one withdraws it" {
+  with_lab(lab => {
+    id = find_beta_out(lab)
+    (made, withdrawals) = simulate(only: [], () => {
+      ids = tasks.map_index(3, _ => by_correction(lab.admin, 4, 5, id).int_at("id"))
+      (ids, tasks.map_index(3, i => scenes.withdraw(lab.admin, 3, "reason {i}").status()))
+    })
+
+    expect made.sorted() == [1, 2, 3] and withdrawals.sorted() == [200, 409, 409]
+    reason = lab.admin.get("/revisions/3").text_at("withdrawn.reason")
+    expect some(reason) == withdrawals.find(200).map(i => "reason {i}")
+    expect revised(lab, 4)?.revision == 2
   })
 }
