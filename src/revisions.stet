@@ -122,14 +122,19 @@ fn cover(state: State, station: Str, first: Int, last: Int) -> Covered {
   taken_at = state.results.get(first)?.taken_at else panic("the first result was looked up")
   start = Dated { result: first, taken_at }
   var covered = Covered { count: 0, earliest: start, latest: start }
-  for row in state.results.all().from(first).through(last) {
+
+  // Marks start at a reading. So once a result is found to be marked, those before it that follow
+  // the same reading needn't be looked up, which would take most of the time.
+  var marked_from: Int? = none
+  for row in state.results.all().from(first).through(last).reversed() {
     (id, taken) = (row.key(), row.value())
     if taken.station != station { continue }
-    if taken.standing is :in_agreement and spells.shown_out_by(state, id, taken) is none {
-      fail error.conflict(
-        "result {id} was taken in agreement, and is unmarked",
-        code: "sound_result",
-      )
+    if taken.standing is :in_agreement and marked_from != taken.last_reading {
+      if spells.shown_out_by(state, id, taken) is none {
+        fail error.conflict("result {id} is in agreement, and unmarked", code: "sound_result")
+      }
+
+      marked_from = taken.last_reading
     }
 
     dated = Dated { result: id, taken_at: taken.taken_at }

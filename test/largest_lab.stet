@@ -3,6 +3,7 @@
 import exec
 import json { Json }
 import settings
+import tasks
 import web
 
 const stations = 32
@@ -11,6 +12,10 @@ const balls = 96
 
 // About as many as fit in a request.
 const most_readings = 2400
+
+// A revision may cover any number of results. This many are sent in a few seconds.
+const long_run = 32_000
+const senders = 64
 
 data SentReading is Json { ball: Int, firmness: Int }
 
@@ -63,6 +68,23 @@ fn compare(keys: [Text]) {
   }
 }
 
+// The station takes a great many results while it's out, and one revision covers them all.
+fn revise_long_run(admin: web.Client, station_key: Text) {
+  correction = fetch(client(station_key), "/station").at("correction").at("id").int()
+  first = fetch(admin, "/results?limit=1").at("items").item(0).at("id").int() + 1
+  _ = tasks.map_index(senders, _ => {
+    station = client(station_key)
+    for _ in 0..long_run / senders {
+      _ = send(station, "POST", "/results", `{"sample":"lot 4","firmness":131}`)
+    }
+  })
+
+  range = json.object().put("first", first).put("last", first + long_run - 1)
+  proposal = range.put("correction", correction).put("reason", "a".repeat(200)).finish()
+  made = send(admin, "POST", "/revisions", proposal)
+  if made.at("results").int() != long_run { panic("a result isn't covered") }
+}
+
 fn main() {
   var server = start()
   url = settings.url("URL") else panic("URL isn't set")
@@ -112,12 +134,22 @@ fn main() {
   if fetch(admin, "/moves").at("moves").items().count() < 30 { panic("a trip is missing") }
   _ = check_in(client(keys[0]), 0, odd_balls)
 
+  compare(keys[..4])
+  revise_long_run(admin, keys[3])
+
   _ = exec.stop(server, :kill, 0s)
   server = start()
   if fetch(admin, "/results/1").at("raw").float() != 131.0 { panic("the result is lost") }
   if not fetch(admin, "/results/2").at("out_of_agreement").bool() { panic("a mark is missing") }
   if not fetch(admin, "/results/3").at("out_of_agreement").bool() { panic("a mark is missing") }
   if fetch(admin, "/wear").at("balls").items().count() != 64 { panic("a ball's wear is missing") }
-  for name in ["stations", "moves", "balls", "readings", "results"] { _ = fetch(admin, "/{name}") }
+  if fetch(admin, "/results?revised=false").at("items").items().count() != 3 {
+    panic("a revised value is missing")
+  }
+
+  for name in ["stations", "moves", "balls", "readings", "results", "revisions"] {
+    _ = fetch(admin, "/{name}")
+  }
+
   if exec.stop(server, :term, 10s) is not :exited(0) { panic("the server didn't stop cleanly") }
 }

@@ -81,24 +81,22 @@ data Wanted is http.Query {
   limit: PageSize = 100,
 }
 
+// Marks and revisions have to be looked up, so those come last, and only if they're asked about.
+fn Wanted.has(self, state: State, id: Int, taken: Result) -> Bool {
+  if @station is some(name) and name != taken.station { return false }
+  if @sample is some(name) and name != taken.sample { return false }
+  if @standing is some(standing) and standing != taken.standing { return false }
+  if @since is some(since) and taken.taken_at < since { return false }
+  if @until is some(until) and taken.taken_at >= until { return false }
+  (@out_of_agreement is none
+      or @out_of_agreement == (spells.shown_out_by(state, id, taken) is not none))
+    and (@revised is none or @revised == (revisions.revised(state, id, taken) is not none))
+}
+
 fn list(_: SignedIn<Text>, request: Request, wanted: Wanted) -> Page<ResultView> {
   database.read(request, state => {
     paging.of(state.results.all().reversed().page(wanted.from, wanted.limit, (id, taken) => {
-      if wanted.station is some(name) and name != taken.station { return none }
-      if wanted.sample is some(name) and name != taken.sample { return none }
-      if wanted.standing is some(standing) and standing != taken.standing { return none }
-      if wanted.since is some(since) and taken.taken_at < since { return none }
-      if wanted.until is some(until) and taken.taken_at >= until { return none }
-      shown = view(state, id, taken)
-      if wanted.out_of_agreement is some(is_out) and is_out != shown.out_of_agreement {
-        return none
-      }
-
-      if wanted.revised is some(is_revised) and is_revised != (shown.revised is not none) {
-        return none
-      }
-
-      shown
+      if wanted.has(state, id, taken) { view(state, id, taken) } else { none }
     }))
   })
 }
