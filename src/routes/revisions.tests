@@ -394,3 +394,22 @@ test "of managers who act at once, each gets a revision, and just one withdraws 
     expect revised(lab, 4)?.revision == 2
   })
 }
+
+test "a sound result is found after a marked one, even with no reading between them" {
+  with_lab(lab => {
+    for _ in 0..3 {
+      read_both(lab.alpha, 90, 80)
+      read_both(lab.beta, 91.7, 81.7)
+    }
+
+    take_result(lab.beta, "1")
+    set_policy(lab, "tolerance", 1)
+    set_policy(lab, "tolerance", 2)
+    take_result(lab.beta, "2")
+    expect ids_at(lab, "/results?standing=in_agreement&out_of_agreement=true") == [1]
+
+    refused = by_correction(lab.admin, 1, 2, correction_of(lab.beta))
+    expect outcome(refused) == "sound_result" and refused.text_at("message").contains("result 2 ")
+    expect outcome(by_correction(lab.admin, 1, 1, correction_of(lab.beta))) == "201"
+  })
+}
