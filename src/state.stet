@@ -10,6 +10,7 @@ import ./policy { Policy }
 import ./reading { Reading }
 import ./results { Result }
 import ./revision { Revision, RevisionIndexes }
+import ./revision_rules
 import ./roles { is_by_station }
 import ./spells { Spell, SpellIndexes, is_clear, shown_out_by }
 import ./station { Station }
@@ -123,7 +124,7 @@ pub State is saved_state.Stored {
       results,
       spells,
       gaps,
-      revisions: _,
+      revisions,
       requests: _,
     } = after
 
@@ -335,6 +336,28 @@ pub State is saved_state.Stored {
 
     // It's proved below that a spell takes the result in, but not that the index finds that spell.
     tx.guard_rule("a result is marked if its station is known to be out", warns_at_once)
+
+    revisions_stay = revisions.all_changes(before.revisions, (_, earlier, later) => {
+      revision_rules.is_only_withdrawn(earlier else return true, later)
+    })
+
+    tx.guard_rule("a revision stays as it was, but for one withdrawal", revisions_stay)
+
+    rests_on_master = revisions.all_changes(before.revisions, (_, earlier, later) => {
+      earlier is not none or revision_rules.rests_on_master(later else return true, after)
+    })
+
+    tx.guard_rule("a revision rests on comparisons with the master", rests_on_master)
+
+    is_recent = revisions.all_changes(before.revisions, (_, earlier, later) => {
+      earlier is not none or revision_rules.is_recent(later else return true, after)
+    })
+
+    tx.guard_rule("a revision's comparisons are recent to its results", is_recent)
+
+    revises_only = revisions.all_changes(before.revisions, (_, _, _) => false)
+      or revision_rules.leaves_the_rest(before, after)
+    tx.guard_rule("a revision changes nothing else", revises_only)
 
     is_own_report = readings.all_new_values(
       before.readings,

@@ -3,6 +3,7 @@
 import ./chain { Chain, Comparison }
 import ./gaussian { Estimate }
 import ./results { Corrected }
+import ./revision { Signature }
 
 fn lab() -> State {
   var state = State { master: "alpha" }
@@ -426,6 +427,114 @@ test "a result is marked if its station is known to be out" {
   before.spells.put(("beta", 0), Spell { shown_by: 1, last_result: 1 })
   expect broken_by(state => state.results.insert(2, taken), before: before)
     == "a result is marked if its station is known to be out"
+}
+
+const signed = Signature { reason: "knocked", by: "mia", at: Moment.epoch() }
+
+fn revision_of_beta() -> Revision {
+  Revision {
+    station: "beta",
+    master: "alpha",
+    first: 1,
+    last: 1,
+    results: 1,
+    offset: 1,
+    correction: 1,
+    comparisons: correction_of_beta().chain.links,
+    made: signed,
+  }
+}
+
+fn broken_by_revision(revision: Revision, before: State = lab()) -> Text? {
+  broken_by(state => state.revisions.put(1, revision), before: before)
+}
+
+test "a revision stays as it was, but for one withdrawal" {
+  rule = "a revision stays as it was, but for one withdrawal"
+  var before = lab()
+  made = revision_of_beta()
+  withdrawn = Revision { ..made, withdrawn: signed }
+  before.revisions.insert(1, made)
+  expect broken_by_revision(withdrawn, before) is none
+  expect broken_by_revision(Revision { ..withdrawn, offset: 2 }, before) == rule
+  expect broken_by(state => state.revisions.remove(1), before: before) == rule
+
+  before.revisions.put(1, withdrawn)
+  again = Revision { ..made, withdrawn: Signature { ..signed, by: "max" } }
+  expect broken_by_revision(each(made, again), before) == rule
+}
+
+const rests_on_master = "a revision rests on comparisons with the master"
+
+test "a revision by a correction has the offset and chain of its own station's, by today's master" {
+  good = revision_of_beta()
+  expect broken_by_revision(good) is none
+
+  var replaced = lab()
+  replaced.master = "gamma"
+  expect broken_by_revision(good, replaced) == rests_on_master
+  expect broken_by_revision(Revision { ..good, master: "gamma" }, replaced) == rests_on_master
+
+  bad = each(
+    Revision { ..good, offset: 1.01 },
+    Revision { ..good, correction: 9 },
+    Revision { ..good, station: "gamma" },
+    Revision { ..good, comparisons: [] },
+  )
+
+  expect broken_by_revision(bad) == rests_on_master
+}
+
+test "a revision by readings has the mean of two or more stored pairs" {
+  var before = lab()
+  before.readings.insert(3, reading_of(3, "beta", 2))
+  pair = correction_of_beta().chain.links[0]
+  good = Revision { ..revision_of_beta(), correction: none, offset: 0, comparisons: [pair, pair] }
+  expect broken_by_revision(good, before) is none
+  expect broken_by_revision(Revision { ..good, offset: 0.01 }, before) == rests_on_master
+  expect broken_by_revision(Revision { ..good, comparisons: [pair] }, before) == rests_on_master
+
+  bad = each(
+    Comparison { ..pair, near: pair.far },
+    Comparison { ..pair, far: pair.near },
+    Comparison { ..pair, far: reading_of(3, "beta", 2) },
+    Comparison { ..pair, near: reading_of(9, "alpha", 1) },
+    Comparison { ..pair, far: reading_of(9, "beta", 1) },
+  )
+
+  expect broken_by_revision(Revision { ..good, comparisons: [pair, bad] }, before)
+    == rests_on_master
+}
+
+test "a revision's comparisons are recent to its results" {
+  rule = "a revision's comparisons are recent to its results"
+  wide = Revision { ..revision_of_beta(), last: 3 }
+  expect broken_by_revision(wide) == rule
+
+  (station, hours) = (each("beta", "alpha"), each(-168, -167, 167, 168))
+  var before = lab()
+  before.results.insert(2, Result {
+    ..result_of_beta(),
+    station,
+    taken_at: Moment.epoch() + 1h * hours,
+  })
+
+  before.results.insert(3, result_of_beta())
+  broken = broken_by_revision(wide, before)
+  expect if station == "beta" and hours.abs() == 168 { broken == rule } else { broken is none }
+}
+
+test "a revision changes nothing else" {
+  other = each("spell", "gap", "correction", "move")
+  expect broken_by(state => {
+    state.revisions.insert(1, revision_of_beta())
+    match other {
+      "spell" => state.spells.put(("beta", 0), Spell { shown_by: 1, last_result: 1 })
+      "gap" => state.gaps.insert(("beta", 0), gap_of_beta())
+      "correction" => issue(edit state, correction_of_beta())
+      else => state.requests = Map.of_pairs([(1, "beta")])
+    }
+  }) == "a revision changes nothing else"
 }
 
 test "only a station reports its readings and results" {

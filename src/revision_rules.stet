@@ -1,0 +1,83 @@
+// What a revision has to rest on, and how it may change, for `State.rules`. These are kept apart
+// from the code that makes revisions, and use none of it.
+import ./chain { Comparison }
+import ./revision { Revision }
+import ./state { State }
+
+pub fn is_only_withdrawn(was: Revision, later: Revision?) -> Bool {
+  revision = later else return false
+  was.withdrawn is none and revision == Revision { ..was, withdrawn: revision.withdrawn }
+}
+
+// Its offset and comparisons are those of a correction by today's master, or else it has pairs of
+// stored readings and their mean difference, to within half of a hundredth.
+pub fn rests_on_master(revision: Revision, state: State) -> Bool {
+  if state.master != revision.master or revision.station == revision.master { return false }
+  if revision.correction is some(id) {
+    return state.corrections.get(id) is some(correction)
+      and correction.station == revision.station
+      and correction.master == revision.master
+      and correction.offset == revision.offset
+      and correction.chain.links == revision.comparisons
+  }
+
+  pairs = revision.comparisons
+  total = pairs.sum(pair => pair.near.firmness.units - pair.far.firmness.units)
+  pairs.size >= 2
+    and pairs.all(pair => is_stored_pair(pair, revision, state))
+    and 2 * (revision.offset.units * pairs.size - total).abs() <= pairs.size
+}
+
+fn is_stored_pair(pair: Comparison, revision: Revision, state: State) -> Bool {
+  Comparison { near, far } = pair
+  state.readings.get(near.id) == near
+    and state.readings.get(far.id) == far
+    and near.station == revision.master
+    and far.station == revision.station
+    and near.ball == far.ball
+}
+
+// Each of its readings is recent to each result that it covers. Those have all been taken.
+pub fn is_recent(revision: Revision, state: State) -> Bool {
+  window = state.policy.window_length()
+  times = revision.comparisons.flat_map(link => [link.near.taken_at, link.far.taken_at])
+  (oldest, newest) = (times.min() else return false, times.max() else return false)
+  state.results.has(revision.last)
+    and state.results.all().from(revision.first).through(revision.last).all(row => {
+      taken = row.value()
+      taken.station != revision.station
+        or taken.taken_at - oldest < window and newest - taken.taken_at < window
+    })
+}
+
+// Whether all but the revisions is as it was.
+pub fn leaves_the_rest(before: State, after: State) -> Bool {
+  State {
+    master,
+    master_since,
+    policy,
+    tolerance_since,
+    stations,
+    balls,
+    readings,
+    corrections,
+    results,
+    spells,
+    gaps,
+    revisions: _,
+    requests,
+  } = after
+
+  master == before.master
+    and master_since == before.master_since
+    and policy == before.policy
+    and tolerance_since == before.tolerance_since
+    and requests == before.requests
+    and stations.all_changes(before.stations, (_, _, _) => false)
+    and balls.all_changes(before.balls, (_, _, _) => false)
+    and readings.all_changes(before.readings, (_, _, _) => false)
+    and corrections.all_changes(before.corrections, (_, _, _) => false)
+    and results.all_changes(before.results, (_, _, _) => false)
+    and spells.all_changes(before.spells, (_, _, _) => false)
+    and gaps.all_changes(before.gaps, (_, _, _) => false)
+}
