@@ -27,12 +27,25 @@ pub data Revision {
 // result's doesn't mean going through all of its station's.
 pub fn block_of(result: Int) -> Int { result.floor_div(128) }
 
+spec fn Revision.touches(self, key: (Text, Int), last_block: Int) -> Bool {
+  key.0 == @station and block_of(@first) <= key.1 <= last_block
+}
+
 pub data RevisionIndexes { block: store.Index<(Text, Int)> }
 
 pub RevisionIndexes is store.Indexes<Int, Revision> {
   fn add_keys(edit self, _id: Int, revision: Revision) {
+    claim every key: (Text, Int) {
+      is_touched = revision.touches(key, block_of(revision.last))
+      @block.has(key) == ((old self).block.has(key) or revision.withdrawn is none and is_touched)
+    }
+
     if revision.withdrawn is not none { return }
-    for block in block_of(revision.first)..=block_of(revision.last) {
+    for block in block_of(revision.first)..block_of(revision.last) + 1 {
+      invariant every key: (Text, Int) {
+        @block.has(key) == ((old self).block.has(key) or revision.touches(key, block - 1))
+      }
+
       @block.add((revision.station, block))
     }
   }

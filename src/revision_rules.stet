@@ -50,6 +50,28 @@ pub fn is_recent(revision: Revision, state: State) -> Bool {
     })
 }
 
+pub spec fn is_recent_to_each(
+  links: [Comparison],
+  station: Text,
+  first: Int,
+  last: Int,
+  state: State,
+) -> Bool {
+  window = state.policy.window_length()
+  every id: Int {
+    if first <= id <= last and state.results.row(id) is some(taken) and taken.station == station {
+      every link in links {
+        are_within(window, link.near.taken_at, taken.taken_at)
+          and are_within(window, link.far.taken_at, taken.taken_at)
+      }
+    }
+  }
+}
+
+spec fn are_within(window: Duration, one: Moment, other: Moment) -> Bool {
+  one - other < window and other - one < window
+}
+
 // Whether all but the revisions is as it was.
 pub fn leaves_the_rest(before: State, after: State) -> Bool {
   State {

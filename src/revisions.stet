@@ -6,8 +6,10 @@ import ./policy { Policy }
 import ./reading { Points }
 import ./results { Result }
 import ./revision { Revision, Signature, block_of }
+import ./revision_rules
 import ./spells
 import ./state { State }
+import ./validity
 
 // How many compressions after a station's reading the master's may come, so that wear is small.
 const max_compressions_apart = 10
@@ -23,6 +25,16 @@ pub data Proposal { first: Int, last: Int, basis: Basis } where first <= last
 
 // Saves a revision, and returns it with its id. The order of the refusals is part of the API.
 pub fn make(edit state: State, proposal: Proposal, made: Signature) -> (Int, Revision) {
+  claim if succeeds {
+    has_no_sound_result(old state, result.1.station, proposal.first, proposal.last)
+  }
+
+  claim if succeeds {
+    state.revisions.row(result.0) == result.1
+      and result.1.first == proposal.first
+      and result.1.last == proposal.last
+  }
+
   Proposal { first, last, basis } = proposal
   station = station_of(state, proposal)
     else fail error.conflict("an id is unknown, or the ids aren't of one station", code: "mismatch")
@@ -86,7 +98,12 @@ fn by_correction(state: State, id: Int) -> Evidence {
 
 fn by_readings(state: State, ids: ReadingIds) -> Evidence {
   var pairs = List<Comparison>()
-  for id in ids {
+  for done, id in ids {
+    invariant pairs.size == done
+    invariant if validity.has_readings_by_id(state) {
+      every i in 0..done { is_pair_for(pairs[i], ids[i], state) }
+    }
+
     pair = pair_with_master(state, id)
       else fail error.conflict("the master hasn't confirmed reading {id}", code: "unconfirmed")
     pairs.push(pair)
@@ -104,6 +121,13 @@ fn by_readings(state: State, ids: ReadingIds) -> Evidence {
   }
 }
 
+spec fn is_pair_for(pair: Comparison, id: Int, state: State) -> Bool {
+  state.readings.row(id) == pair.far
+    and state.readings.row(pair.near.id) == pair.near
+    and state.master == pair.near.station
+    and pair.near.ball == pair.far.ball
+}
+
 // Pairs a reading with the master's next of the same ball, if that came soon enough.
 fn pair_with_master(state: State, id: Int) -> Comparison? {
   far = state.readings.get(id) else panic("`station_of` found it")
@@ -117,8 +141,26 @@ data Dated { result: Int, taken_at: Moment }
 // If the clock was set back, the earliest and latest results needn't be the first and last.
 data Covered { count: Int, earliest: Dated, latest: Dated }
 
+// Each of these results that was taken in agreement falls in a spell or a gap.
+spec fn has_no_sound_result(state: State, station: Text, first: Int, last: Int) -> Bool {
+  every id: Int {
+    if first <= id <= last and state.results.row(id) is some(taken) and taken.station == station {
+      taken.standing is not :in_agreement or not spells.is_clear(state, id, taken)
+    }
+  }
+}
+
 // Goes through the station's results from `first` to `last`, and fails if one is sound.
 fn cover(state: State, station: Str, first: Int, last: Int) -> Covered {
+  claim if succeeds { has_no_sound_result(state, station, first, last) }
+  claim if succeeds {
+    every id: Int {
+      if first <= id <= last and state.results.row(id) is some(taken) and taken.station == station {
+        result.earliest.taken_at <= taken.taken_at <= result.latest.taken_at
+      }
+    }
+  }
+
   taken_at = state.results.get(first)?.taken_at else panic("the first result was looked up")
   start = Dated { result: first, taken_at }
   var covered = Covered { count: 0, earliest: start, latest: start }
@@ -127,11 +169,31 @@ fn cover(state: State, station: Str, first: Int, last: Int) -> Covered {
   // the same reading needn't be looked up, which would take most of the time.
   var marked_from: Int? = none
   for row in state.results.all().from(first).through(last).reversed() {
+    invariant every id: Int {
+      if first <= id <= last and state.results.row(id) is some(taken) and taken.station == station {
+        if _rest.rows_left().get(id) is none {
+          covered.earliest.taken_at <= taken.taken_at <= covered.latest.taken_at
+            and (taken.standing is not :in_agreement or not spells.is_clear(state, id, taken))
+        } else {
+          marked_from != taken.last_reading or not spells.is_clear(state, id, taken)
+        }
+      }
+    }
+
     (id, taken) = (row.key(), row.value())
     if taken.station != station { continue }
     if taken.standing is :in_agreement and marked_from != taken.last_reading {
       if spells.shown_out_by(state, id, taken) is none {
         fail error.conflict("result {id} is in agreement, and unmarked", code: "sound_result")
+      }
+
+      prove every earlier: Int {
+        if earlier <= id
+            and state.results.row(earlier) is some(other)
+            and other.station == station
+            and other.last_reading == taken.last_reading {
+          not spells.is_clear(state, earlier, other)
+        }
       }
 
       marked_from = taken.last_reading
@@ -176,8 +238,26 @@ pub fn withdraw(edit state: State, id: Int, withdrawn: Signature) -> Revision {
 
 pub data Revised is Json { firmness: Points, revision: Int }
 
+spec fn applies(revision: Revision, id: Int, taken: Result) -> Bool {
+  revision.withdrawn is none
+    and revision.station == taken.station
+    and revision.first <= id <= revision.last
+}
+
 // The value of the result that has this id, by the newest revision that covers it and stands.
 pub fn revised(state: State, id: Int, taken: Result) -> Revised? {
+  claim if result is some(found) {
+    state.revisions.row(found.revision) is some(revision)
+      and applies(revision, id, taken)
+      and found.firmness == taken.raw + revision.offset
+  }
+
+  claim every other: Int {
+    if state.revisions.row(other) is some(revision) and applies(revision, id, taken) {
+      result is some(found) and found.revision >= other
+    }
+  }
+
   nearby = state.revisions.all_with_key(it => it.block, (taken.station, block_of(id)))
   for row in nearby.reversed() {
     (first, last, offset) = row.read(it => (it.first, it.last, it.offset))

@@ -341,7 +341,9 @@ pub State is saved_state.Stored {
       revision_rules.is_only_withdrawn(earlier else return true, later)
     })
 
-    tx.guard_rule("a revision stays as it was, but for one withdrawal", revisions_stay)
+    kept_revisions_stay =
+      tx.keeps_rule("a revision stays as it was, but for one withdrawal", revisions_stay)
+    proved require kept_revisions_stay
 
     rests_on_master = revisions.all_changes(before.revisions, (_, earlier, later) => {
       earlier is not none or revision_rules.rests_on_master(later else return true, after)
@@ -353,11 +355,13 @@ pub State is saved_state.Stored {
       earlier is not none or revision_rules.is_recent(later else return true, after)
     })
 
+    // This is proved below, reading by reading.
     tx.guard_rule("a revision's comparisons are recent to its results", is_recent)
 
     revises_only = revisions.all_changes(before.revisions, (_, _, _) => false)
       or revision_rules.leaves_the_rest(before, after)
-    tx.guard_rule("a revision changes nothing else", revises_only)
+    kept_revises_only = tx.keeps_rule("a revision changes nothing else", revises_only)
+    proved require kept_revises_only
 
     is_own_report = readings.all_new_values(
       before.readings,
@@ -375,7 +379,7 @@ pub State is saved_state.Stored {
       }
 
       proved require if validity.has_readings_by_id(before) {
-        validity.has_readings_by_id(after) and chains_are_real
+        validity.has_readings_by_id(after) and chains_are_real and rests_on_master
       }
 
       proved require if validity.marks_name_own_corrections(before) {
@@ -403,6 +407,23 @@ pub State is saved_state.Stored {
           if before.results.row(id) is none and results.row(id) is some(taken) {
             taken.standing is not :out_of_agreement or not is_clear(after, id, taken)
           }
+        }
+      }
+
+      proved require every id: Int {
+        if before.revisions.row(id) is none and revisions.row(id) is some(revision) {
+          revision_rules.is_recent_to_each(
+            revision.comparisons, revision.station, revision.first, revision.last, after,
+          )
+        }
+      }
+
+      // So a revision never comes to cover a result that's taken after it.
+      proved require if validity.revises_only_the_past(before) {
+        validity.revises_only_the_past(after) and every id: Int {
+          before.results.row(id) is not none
+            or results.row(id) is none
+            or id > before.results.size()
         }
       }
 

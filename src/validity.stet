@@ -11,6 +11,7 @@ pub proof fn new_state_is_valid() {
   claim marks_name_own_corrections(State {})
   claim marks_end_in_time(State {}) and master_has_no_open_spell(State {})
   claim out_stations_have_spells(State {})
+  claim revises_only_the_past(State {})
 }
 
 // A reading is stored under its own id, which is no more than their count.
@@ -105,5 +106,13 @@ pub spec fn out_stations_have_spells(state: State) -> Bool {
       state.corrections.row(id) is some(correction)
         and (not correction.shows_out() or mark_rules.has_open_spell(state, name, false))
     }
+  }
+}
+
+// No result's id is above their count, and no revision reaches further.
+pub spec fn revises_only_the_past(state: State) -> Bool {
+  every id: Int {
+    (state.results.row(id) is none or id <= state.results.size())
+      and (if state.revisions.row(id) is some(revision) { revision.last <= state.results.size() })
   }
 }
