@@ -50,17 +50,12 @@ pub fn is_recent(revision: Revision, state: State) -> Bool {
     })
 }
 
-pub spec fn is_recent_to_each(
-  links: [Comparison],
-  station: Text,
-  first: Int,
-  last: Int,
-  state: State,
-) -> Bool {
+pub spec fn is_recent_to_each(revision: Revision, state: State) -> Bool {
   window = state.policy.window_length()
   every id: Int {
-    if first <= id <= last and state.results.row(id) is some(taken) and taken.station == station {
-      every link in links {
+    is_in_range = revision.first <= id <= revision.last
+    if is_in_range and state.results.row(id) is some(taken) and taken.station == revision.station {
+      every link in revision.comparisons {
         are_within(window, link.near.taken_at, taken.taken_at)
           and are_within(window, link.far.taken_at, taken.taken_at)
       }

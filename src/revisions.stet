@@ -187,15 +187,6 @@ fn cover(state: State, station: Str, first: Int, last: Int) -> Covered {
         fail error.conflict("result {id} is in agreement, and unmarked", code: "sound_result")
       }
 
-      prove every earlier: Int {
-        if earlier <= id
-            and state.results.row(earlier) is some(other)
-            and other.station == station
-            and other.last_reading == taken.last_reading {
-          not spells.is_clear(state, earlier, other)
-        }
-      }
-
       marked_from = taken.last_reading
     }
 

@@ -412,9 +412,7 @@ pub State is saved_state.Stored {
 
       proved require every id: Int {
         if before.revisions.row(id) is none and revisions.row(id) is some(revision) {
-          revision_rules.is_recent_to_each(
-            revision.comparisons, revision.station, revision.first, revision.last, after,
-          )
+          revision_rules.is_recent_to_each(revision, after)
         }
       }
 
