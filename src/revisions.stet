@@ -3,7 +3,7 @@ import error
 import json { Json }
 import ./chain { Comparison }
 import ./policy { Policy }
-import ./reading { Points }
+import ./reading { Points, Reading }
 import ./results { Result }
 import ./revision { Revision, Signature, block_of }
 import ./revision_rules
@@ -27,6 +27,11 @@ pub data Proposal { first: Int, last: Int, basis: Basis } where first <= last
 pub fn make(edit state: State, proposal: Proposal, made: Signature) -> (Int, Revision) {
   claim if succeeds {
     has_no_sound_result(old state, result.1.station, proposal.first, proposal.last)
+  }
+
+  claim if succeeds { revision_rules.is_recent_to_each(result.1, state) }
+  claim if succeeds and validity.has_readings_by_id(state) {
+    revision_rules.rests_on_master(result.1, state)
   }
 
   claim if succeeds {
@@ -97,6 +102,18 @@ fn by_correction(state: State, id: Int) -> Evidence {
 }
 
 fn by_readings(state: State, ids: ReadingIds) -> Evidence {
+  claim if succeeds {
+    links = result.comparisons
+    total = links.sum(pair => pair.near.firmness.units - pair.far.firmness.units)
+    links.size == ids.size
+      and result.correction is none
+      and 2 * (result.offset.units * links.size - total).abs() <= links.size
+  }
+
+  claim if succeeds and validity.has_readings_by_id(state) {
+    every i in 0..ids.size { is_pair_for(result.comparisons[i], ids[i], state) }
+  }
+
   var pairs = List<Comparison>()
   for done, id in ids {
     invariant pairs.size == done
@@ -201,6 +218,12 @@ fn cover(state: State, station: Str, first: Int, last: Int) -> Covered {
 
 // A reading that's recent to the earliest result and to the latest is recent to them all.
 fn check_recent(comparisons: [Comparison], covered: Covered, policy: Policy) {
+  claim if succeeds {
+    every link in comparisons {
+      covered.is_recent(link.near, policy) and covered.is_recent(link.far, policy)
+    }
+  }
+
   for link in comparisons {
     for reading in [link.near, link.far] {
       for dated in [covered.earliest, covered.latest] {
@@ -213,6 +236,11 @@ fn check_recent(comparisons: [Comparison], covered: Covered, policy: Policy) {
       }
     }
   }
+}
+
+spec fn Covered.is_recent(self, reading: Reading, policy: Policy) -> Bool {
+  reading.taken_at - @earliest.taken_at < policy.window_length()
+    and @latest.taken_at - reading.taken_at < policy.window_length()
 }
 
 // Withdraws a revision for good, and returns it.
