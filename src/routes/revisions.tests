@@ -382,16 +382,18 @@ test "no later master, policy or reading changes a revision, nor does removing i
 
 test "of managers who act at once, each gets a revision, and just one withdraws it" {
   with_lab(lab => {
-    id = find_beta_out(lab)
+    take_result(lab.beta, "unlinked")
+    for station in [lab.alpha, lab.beta] { read_both(station, 90, 80) }
+    id = correction_of(lab.beta)
     (made, withdrawals) = simulate(only: [], () => {
-      ids = tasks.map_index(3, _ => by_correction(lab.admin, 4, 5, id).int_at("id"))
+      ids = tasks.map_index(3, _ => by_correction(lab.admin, 1, 1, id).int_at("id"))
       (ids, tasks.map_index(3, i => scenes.withdraw(lab.admin, 3, "reason {i}").status()))
     })
 
     expect made.sorted() == [1, 2, 3] and withdrawals.sorted() == [200, 409, 409]
     reason = lab.admin.get("/revisions/3").text_at("withdrawn.reason")
     expect some(reason) == withdrawals.find(200).map(i => "reason {i}")
-    expect revised(lab, 4)?.revision == 2
+    expect revised(lab, 1)?.revision == 2
   })
 }
 
