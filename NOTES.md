@@ -3,10 +3,13 @@
 ## Open questions
 SPEC.md is a brief, so these are decided here until the owner says otherwise.
 
-- **Should a revision have to fit the fault that it puts right?** It needn't. Any recent basis of the
-  station's is taken, even one from before a knock or after a repair, so the manager has to choose it.
-- **Should a revision end if its results' marks are withdrawn?** It doesn't, by rule 17. So a result
-  that proves to be sound stays revised until a manager withdraws the revision.
+- **Should a limit that's no more than a ball's count retire it?** It does, at once, by rule 2. The
+  ball keeps its count, which may so be above its limit. A limit that's mistyped that low costs the ball.
+- **Should a higher limit bring a retired ball back?** It doesn't, by rule 2, even if the old limit is
+  what retired it. The new limit is recorded, and the ball keeps its `retired_at`.
+- **Should a comparison carry on if the new limit leaves too few compressions for it?** The ticket says
+  that comparisons carry on, but rule 14 comes first. So that one is dropped, with its trip, and another
+  is planned when its station next checks in.
 
 ## Rules that must always hold
 1. A station gets a correction only when a chain of recent comparisons connects it to the master.
@@ -46,6 +49,8 @@ SPEC.md is a brief, so these are decided here until the owner says otherwise.
     of the day that the revision was made.
 16. Revising a result changes nothing else about it, and no mark, standing, correction or move.
 17. A revision is never removed, and never altered except by being withdrawn once.
+18. Nothing but a manager's request changes a ball's limit.
+19. Changing a limit alters no reading, count of compressions, correction, result, mark or revision.
 
 ## Other rules
 - If any reading in a check-in is of an unknown or retired ball, none of them is saved.
@@ -53,6 +58,10 @@ SPEC.md is a brief, so these are decided here until the owner says otherwise.
   be at that station.
 - A result keeps the correction that it was given. When more is known, a manager may revise it, and
   it then shows both values.
+- A revision needn't fit the fault that it puts right. Any recent basis of the station's is taken, even
+  one from before a knock or after a repair, so the manager has to choose it.
+- A revision doesn't end if its results' marks are withdrawn. So a result that proves to be sound stays
+  revised until a manager withdraws the revision.
 - A revision's `correction` or `readings` counts as left out if it's null. Any integer can be an id, so
   0 is a `mismatch`. Two of its readings may pair with the same reading of the master's.
 - A filter with an empty value, as in `?since=`, filters nothing.
@@ -100,8 +109,8 @@ SPEC.md is a brief, so these are decided here until the owner says otherwise.
 - A comparison that wouldn't settle a station is asked for only if it renews the chain, or takes a
   tenth off the variance.
 - A comparison is dropped when it's no longer needed, after `recent_hours`, when its ball is
-  retired, or when one of its stations loses its key or stops being the master. A new one may still
-  be planned with a master that has no key.
+  retired or has too few compressions left for it, or when one of its stations loses its key or stops
+  being the master. A new one may still be planned with a master that has no key.
 - When two or more of a station's readings in a row are odd or can't be judged, the master is asked
   for each of those balls that's in service and that it hasn't measured since. The request waits
   while a comparison holds the ball. It ends when the master measures the ball, the ball is retired,
