@@ -17,6 +17,7 @@ pub Need is Json
 // measure the ball, in order.
 pub data Assignment { station: Text, need: Need, stops: List<Text>, lapses_at: Moment }
 
+// A retired ball's count may be above its limit, if that has been lowered.
 pub data Ball {
   compression_limit: CompressionLimit,
   compressions: Int = 0,
@@ -24,7 +25,7 @@ pub data Ball {
   location: Text? = none,  // a station, or none for the storeroom
   assignment: Assignment? = none,
 }
-  where 0 <= compressions <= compression_limit
+  where compressions >= 0
     and (compressions < compression_limit or retired_at is not none)
     and (if assignment is some(asked) {
       retired_at is none and 1 <= asked.stops.size <= compression_limit - compressions
@@ -77,4 +78,13 @@ fn Ball.assignment_after(self, station: Str, compressions_left: Int) -> Assignme
 // Retires a ball that's lost or damaged. One that's already retired keeps its date.
 pub fn Ball.retired(self, now: Moment) -> Ball {
   Ball { ..self, retired_at: @retired_at else now, assignment: none }
+}
+
+// A ball that has already reached its new limit is retired, and no limit brings one back. Its
+// assignment carries on, unless that would take it past the limit.
+pub fn Ball.with_limit(self, compression_limit: CompressionLimit, now: Moment) -> Ball {
+  left = compression_limit - @compressions
+  if left <= 0 { return Ball { ..@retired(now), compression_limit } }
+  has_room = @assignment is some(asked) and asked.stops.size <= left
+  Ball { ..self, compression_limit, assignment: if has_room { @assignment } else { none } }
 }

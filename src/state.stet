@@ -151,6 +151,13 @@ pub State is saved_state.Stored {
       tx.keeps_rule("a retired ball stays retired, and is never compressed again", stays_retired)
     proved require kept_stays_retired
 
+    stops_at_limit = balls.all_changes(before.balls, (_, earlier, later) => {
+      ball = later else return true
+      ball.compressions <= ball.compression_limit or earlier?.compressions == ball.compressions
+    })
+
+    tx.guard_rule("no compression takes a ball past its limit", stops_at_limit)
+
     counts_compressions = readings.totals_match(
       before.readings,
       key: reading => reading.ball,

@@ -96,6 +96,13 @@ test "a retired ball stays retired, and is never compressed again" {
   expect broken_by(state => add_reading(edit state, "beta", 2)) == rule
 }
 
+test "no compression takes a ball past its limit" {
+  overused = Ball { compression_limit: 5, compressions: 6, retired_at: Moment.epoch() }
+  number: BallNumber = each(1, 9)
+  expect broken_by(state => state.balls.put(number, overused))
+    == "no compression takes a ball past its limit"
+}
+
 test "each reading counts as one compression of its ball" {
   rule = "each reading counts as one compression of its ball"
   expect broken_by(state => {
