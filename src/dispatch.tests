@@ -5,7 +5,9 @@ import ./routes/check_ins { NewReading }
 import ./scenes {
   Lab, add_ball, ask, carry, choose_master, flagged, measure, measure_all, standing_of, with_lab,
 }
-import ./scenes { closing, compare_second, opening, read_both, send_away, stray, take_result }
+import ./scenes {
+  closing, compare_second, opening, read_both, send_away, stock, stray, take_result,
+}
 import ./station { Station }
 
 with scenarios
@@ -203,11 +205,6 @@ test "in data from an older build, the first check-in finds the requests" {
   _ = check_ins.record_all(edit state, "beta", [NewReading { ball: 1, firmness: 90 }; 2], now)
   assign(edit state, "alpha", none, now)
   expect next_for(state, "alpha", now) == :wait(OfBall { ball: 1 })
-}
-
-fn stock(lab: Lab) -> (Text, Int) {
-  listed = lab.admin.get("/moves")
-  (listed.json_at("spent_balls"), listed.int_at("usable_balls"))
 }
 
 test "technicians are told which balls are spent, and how many are usable" {

@@ -41,6 +41,7 @@ fn set_up(name: Str) -> Customer {
     refused: [
       (researcher, "POST PUT PATCH DELETE /* except /login /logout /password"),
       (technician, "POST PUT PATCH DELETE /* except /login /logout /password /balls/:number/*"),
+      (technician, "PATCH /balls/:number"),
       (station, "/* except /login /healthz /station /check-ins /results"),
     ],
   }

@@ -31,6 +31,10 @@ pub fn add_ball(manager: TestClient, number: Int, limit: Int = 200) -> Reply {
   manager.post("/balls", ball.finish())
 }
 
+pub fn set_limit(manager: TestClient, ball: Int, limit: Int) -> Reply {
+  manager.patch("/balls/{ball}", json.object().put("compression_limit", limit).finish())
+}
+
 pub fn with_key(name: Str, reply: Reply) -> TestClient {
   as_user(name).with_header("authorization", "Bearer {reply.text_at("key")}")
 }
@@ -57,10 +61,11 @@ pub fn measure(station: TestClient, ball: Int, firmness: Points) -> Reply {
   measure_all(station, [(ball, firmness)])
 }
 
-// A lab whose master is alpha. Its balls are numbered 1 to 4.
+// A lab whose master is alpha.
 pub data Lab { admin: TestClient, alpha: TestClient, beta: TestClient, gamma: TestClient }
 
-pub fn with_lab(scene: fn(Lab)) {
+// This one has no balls yet.
+pub fn with_bare_lab(scene: fn(Lab)) {
   with_server(() => {
     admin = logged_in("admin")
     lab = Lab {
@@ -71,7 +76,14 @@ pub fn with_lab(scene: fn(Lab)) {
     }
 
     expect choose_master(admin, "alpha").status() == 200
-    for number in 1..=4 { expect add_ball(admin, number).status() == 201 }
+    scene(lab)
+  })
+}
+
+// This one's balls are numbered 1 to 4.
+pub fn with_lab(scene: fn(Lab)) {
+  with_bare_lab(lab => {
+    for number in 1..=4 { expect add_ball(lab.admin, number).status() == 201 }
     scene(lab)
   })
 }
@@ -88,6 +100,12 @@ pub fn ask(station: TestClient) -> Text { station.post("/check-ins", `{}`).json_
 pub fn carry(technician: TestClient, ball: Int, station: Str) {
   location = json.object().put("station", station).finish()
   expect technician.put("/balls/{ball}/location", location).status() == 200
+}
+
+// The JSON of the spent balls, and how many are usable.
+pub fn stock(lab: Lab) -> (Text, Int) {
+  listed = lab.admin.get("/moves")
+  (listed.json_at("spent_balls"), listed.int_at("usable_balls"))
 }
 
 // The samples that researchers are warned about, oldest first.

@@ -11,7 +11,7 @@ import ./reading { Reading }
 import ./results { Result }
 import ./revision { Revision, RevisionIndexes }
 import ./revision_rules
-import ./roles { is_by_station }
+import ./roles { Role, is_by_station }
 import ./spells { Spell, SpellIndexes, is_clear, shown_out_by }
 import ./station { Station }
 import ./validity
@@ -132,14 +132,19 @@ pub State is saved_state.Stored {
     kept_stations_stay = tx.keeps_rule("a station stays on record", stations_stay)
     proved require kept_stations_stay
 
+    balls_stay = balls.all_changes(before.balls, (_, _, later) => later is not none)
+    kept_balls_stay = tx.keeps_rule("a ball stays on record", balls_stay)
+    proved require kept_balls_stay
+
     limits_stay = balls.all_changes(before.balls, (_, earlier, later) => {
       was = earlier else return true
       later is some(ball) and ball.compression_limit == was.compression_limit
     })
 
-    kept_limits_stay =
-      tx.keeps_rule("a ball stays on record, with the limit that it was given", limits_stay)
-    proved require kept_limits_stay
+    limit_is_managers = limits_stay or tx.role >= Role.manager.level
+    kept_limit_is_managers =
+      tx.keeps_rule("only a manager changes a ball's limit", limit_is_managers)
+    proved require kept_limit_is_managers
 
     stays_retired = balls.all_changes(before.balls, (_, earlier, later) => {
       was = earlier else return true

@@ -63,8 +63,13 @@ fn issue(edit state: State, correction: Correction) {
 
 // The name of the first rule that the edit breaks. A test names the rule that it expects, so that
 // another can't stand in for it.
-fn first_broken(make_edit: fn(edit State), later: Duration = 0s, before: State = lab()) -> Text? {
-  var after = copy before, tx = saved_state.fake_tx("someone", Moment.epoch() + later)
+fn first_broken(
+  make_edit: fn(edit State),
+  later: Duration = 0s,
+  before: State = lab(),
+  role: Role = :researcher,
+) -> Text? {
+  var after = copy before, tx = saved_state.fake_tx("someone", Moment.epoch() + later, role.level)
   make_edit(edit after)
   saved_state.run_rules(before, after, edit tx)
   "{try tx.broken_rule}"
@@ -78,12 +83,23 @@ fn broken_by(make_edit: fn(edit State), later: Duration = 0s, before: State = la
   if rule == own_reports { none } else { rule }
 }
 
-test "a ball stays on record, with the limit that it was given" {
-  rule = "a ball stays on record, with the limit that it was given"
+test "a ball stays on record" {
   expect broken_by(state => state.balls.insert(9, Ball { compression_limit: 9 })) is none
-  expect broken_by(state => state.balls.remove(1)) == rule
-  expect broken_by(state => state.balls.put(1, Ball { compression_limit: 9, compressions: 2 }))
-    == rule
+  expect broken_by(state => state.balls.remove(1)) == "a ball stays on record"
+}
+
+fn raise_limit(edit state: State) {
+  state.balls.put(1, Ball { compression_limit: 9, compressions: 2 })
+}
+
+test "only a manager changes a ball's limit" {
+  role = each(Role.all)
+  broken = first_broken(state => raise_limit(edit state), role: role)
+  expect if role is :manager | :admin {
+    broken is none
+  } else {
+    broken == "only a manager changes a ball's limit"
+  }
 }
 
 test "a station stays on record" {

@@ -15,6 +15,7 @@ import ./paging { Page, PageSize }
 pub fn add_routes(edit router: http.Router<Text>) {
   router.read("GET /balls", list)
   router.write("POST /balls", add)
+  router.write("PATCH /balls/:number", change_limit)
   router.read("GET /wear", list_wear)
   router.read("GET /moves", list_moves)
   router.write("PUT /balls/:number/location", move)
@@ -64,6 +65,16 @@ fn add(caller: Manager, request: Request, new: NewBall) -> Response {
     ball = Ball { compression_limit: new.compression_limit }
     state.balls.insert(new.number, ball)
     Created(view(new.number, ball)).respond()
+  })
+}
+
+data NewLimit is Json { compression_limit: CompressionLimit }
+
+fn change_limit(caller: Manager, request: Request, number: BallNumber, new: NewLimit) -> Response {
+  database.write(request, caller, (state, tx) => {
+    ball = error.found(state.balls.get(number)).with_limit(new.compression_limit, tx.now)
+    state.balls.put(number, ball)
+    http.json_of(200, view(number, ball))
   })
 }
 

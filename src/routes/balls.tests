@@ -1,5 +1,6 @@
 import server/scenarios { anonymous, kill, start }
-import /src/scenes { add_ball, hire, logged_in, measure, with_lab, with_server }
+import /src/scenes { Lab, add_ball, hire, logged_in, measure, with_lab, with_server }
+import /src/scenes { ask, set_limit, stock, take_result, with_bare_lab }
 
 with scenarios
 
@@ -58,5 +59,113 @@ test "a ball's wear is shown apart from the stations' offsets" {
     rate = wear.json_at("balls.0.per_compression").to_float()
     expect rate is some(points) and -0.055 < points < -0.045
     expect lab.beta.get("/station").json_at("correction.offset") == "-1.50"
+  })
+}
+
+// A lab that has only ball 1.
+fn with_one_ball(limit: Int, scene: fn(Lab)) {
+  with_bare_lab(lab => {
+    expect add_ball(lab.admin, 1, limit).status() == 201
+    scene(lab)
+  })
+}
+
+fn read_twice(lab: Lab) {
+  for _ in 0..2 { expect measure(lab.alpha, 1, 90).status() == 200 }
+}
+
+fn first_ball(lab: Lab) -> Text { lab.admin.get("/balls").json_at("items.0") }
+
+test "a manager changes a ball's limit, and it keeps its count and location" {
+  with_one_ball(200, lab => {
+    read_twice(lab)
+    manager = hire(lab.admin, "mia", "manager")
+    expected =
+      `{"number":1,"compression_limit":150,"compressions":2,"retired_at":null,"location":"alpha"}`
+    for _ in 0..2 {
+      changed = set_limit(manager, 1, 150)
+      expect changed.status() == 200 and changed.body == expected
+    }
+
+    kill()
+    start([])
+    expect first_ball(lab) == expected
+  })
+}
+
+test "a higher limit makes a spent ball usable, and it outlasts the old one" {
+  with_one_ball(3, lab => {
+    read_twice(lab)
+    expect stock(lab) == ("[1]", 0)
+    _ = set_limit(lab.admin, 1, each(10, Int.max_value()))
+    expect stock(lab) == ("[]", 1)
+
+    read_twice(lab)
+    listed = lab.admin.get("/balls")
+    expect listed.int_at("items.0.compressions") == 4
+    expect listed.json_at("items.0.retired_at") == "null"
+  })
+}
+
+test "a lower limit can make a ball spent" {
+  with_one_ball(200, lab => {
+    read_twice(lab)
+    _ = set_limit(lab.admin, 1, 3)
+    expect stock(lab) == ("[1]", 0)
+    _ = set_limit(lab.admin, 1, 4)
+    expect stock(lab) == ("[]", 1)
+  })
+}
+
+test "comparisons are planned by the new limit" {
+  with_one_ball(1, lab => {
+    expect ask(lab.beta) == `{"action":"nothing"}`
+    _ = set_limit(lab.admin, 1, 50)
+    expect ask(lab.beta) == `{"action":"wait","ball":1}`
+  })
+}
+
+test "a trip carries on under a new limit" {
+  with_one_ball(200, lab => {
+    expect ask(lab.beta) == `{"action":"wait","ball":1}`
+    before = lab.admin.get("/moves")
+    expect set_limit(lab.admin, 1, each(100, 2)).status() == 200
+    expect lab.admin.get("/moves").body == before.body
+    expect before.json_at("moves")
+      == `[{"ball":1,"from":null,"to":"beta","for_station":"beta","need":"unlinked"}]`
+  })
+}
+
+test "a new limit changes no correction, reading, result or wear" {
+  with_one_ball(200, lab => {
+    _ = [measure(lab.alpha, 1, 90), measure(lab.beta, 1, 91)]
+    take_result(lab.beta, "lot 12")
+    paths = ["/stations", "/readings", "/results", "/wear"]
+    before = paths.map(path => lab.admin.get(path).body)
+    expect set_limit(lab.admin, 1, 300).status() == 200
+    expect paths.map(path => lab.admin.get(path).body) == before
+  })
+}
+
+test "a change of limit needs a good limit, a ball and a manager" {
+  with_one_ball(200, lab => {
+    before = first_ball(lab)
+    for body in [
+      `{"compression_limit":0}`,
+      `{"compression_limit":-1}`,
+      `{"compression_limit":1.5}`,
+      `{"compression_limit":null}`,
+      `{}`,
+      `{"compression_limit":150,"compressions":0}`,
+    ] {
+      expect lab.admin.patch("/balls/1", body).status() == 400
+    }
+
+    expect set_limit(lab.admin, 2, 150).status() == 404
+    for role in ["technician", "researcher"] {
+      expect set_limit(hire(lab.admin, role, role), 1, 150).status() == 403
+    }
+
+    expect first_ball(lab) == before
   })
 }
