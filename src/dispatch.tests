@@ -6,7 +6,7 @@ import ./scenes {
   Lab, add_ball, ask, carry, choose_master, flagged, measure, measure_all, standing_of, with_lab,
 }
 import ./scenes {
-  closing, compare_second, opening, read_both, send_away, stock, stray, take_result,
+  closing, compare_second, opening, read_both, send_away, set_limit, stock, stray, take_result,
 }
 import ./station { Station }
 
@@ -235,5 +235,35 @@ test "a ball isn't spent while somebody is asked for its last compression" {
     expect ask(lab.alpha) == `{"action":"measure","ball":5}` and stock(lab) == ("[]", 4)
     expect measure(lab.alpha, 5, 90).text_at("next.action") == "nothing"
     expect stock(lab) == ("[]", 4)
+  })
+}
+
+test "a comparison that would pass a new limit is dropped, and another is planned" {
+  with_lab(lab => {
+    expect ask(lab.beta) == `{"action":"wait","ball":1}`
+    _ = set_limit(lab.admin, 1, 1)
+    expect trips(lab) == [] and stock(lab) == ("[1]", 3)
+    expect ask(lab.beta) == `{"action":"wait","ball":2}`
+  })
+}
+
+test "a comparison that's half made carries on, if a new limit leaves it one compression" {
+  with_lab(lab => {
+    _ = ask(lab.beta)
+    _ = [measure(lab.beta, 1, 91), set_limit(lab.admin, 1, 2)]
+    expect trips(lab) == ["1 from beta to alpha for beta: unlinked"] and stock(lab) == ("[]", 3)
+    _ = measure(lab.alpha, 1, 90)
+    expect standing_of(lab.beta) == "in_agreement"
+  })
+}
+
+test "a request outlasts a new limit unless that retires its ball, and the marks stay" {
+  left = each(0, 1)
+  with_lab(lab => {
+    meet_damaged_ball(lab)
+    count = lab.admin.get("/balls").int_at("items.0.compressions")
+    expect set_limit(lab.admin, 1, count + left).status() == 200
+    expect trips(lab) == unconfirmed(if left == 0 { [] } else { [1] })
+    expect flagged(lab) == ["A", "B"]
   })
 }

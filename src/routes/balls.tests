@@ -1,4 +1,5 @@
-import server/scenarios { anonymous, kill, start }
+import tasks
+import server/scenarios { anonymous, kill, start, wait }
 import /src/scenes { Lab, add_ball, hire, logged_in, measure, with_lab, with_server }
 import /src/scenes { ask, set_limit, stock, take_result, with_bare_lab }
 
@@ -167,5 +168,51 @@ test "a change of limit needs a good limit, a ball and a manager" {
     }
 
     expect first_ball(lab) == before
+  })
+}
+
+test "a limit that a ball has already reached retires it, and it keeps its count" {
+  limit = each(1, 2)
+  with_one_ball(200, lab => {
+    read_twice(lab)
+    expect ask(lab.beta) == `{"action":"wait","ball":1}`
+    changed = set_limit(lab.admin, 1, limit)
+    expect changed.int_at("compression_limit") == limit and changed.int_at("compressions") == 2
+    expect changed.is_time_near("retired_at", 0s)
+
+    kill()
+    start([])
+    expect first_ball(lab) == changed.body and stock(lab) == ("[]", 0)
+    expect ask(lab.beta) == `{"action":"nothing"}`
+    expect measure(lab.beta, 1, 90).text_at("error") == "ball_retired"
+  })
+}
+
+test "a higher limit doesn't bring back a ball that's worn out or was retired early" {
+  is_worn_out = each(false, true)
+  with_one_ball(2, lab => {
+    if is_worn_out { read_twice(lab) } else { _ = lab.admin.post("/balls/1/retire", "") }
+    retired_at = lab.admin.get("/balls").text_at("items.0.retired_at")
+    wait(1h)
+    changed = set_limit(lab.admin, 1, 50)
+    expect changed.int_at("compression_limit") == 50 and changed.text_at("retired_at") == retired_at
+    expect stock(lab) == ("[]", 0) and ask(lab.beta) == `{"action":"nothing"}`
+    expect measure(lab.beta, 1, 90).text_at("error") == "ball_retired"
+  })
+}
+
+test "readings that race a lower limit are each counted, until it retires the ball" {
+  with_one_ball(200, lab => {
+    stations = [lab.alpha, lab.beta, lab.gamma]
+    replies = simulate(only: [], () => tasks.map_index(4, i => {
+      if i == 0 { set_limit(lab.admin, 1, 2) } else { measure(stations[i - 1], 1, 90) }
+    }))
+
+    accepted = replies[1..].count(reply => reply.status() == 200)
+    expect accepted == max(2, replies[0].int_at("compressions"))
+    listed = lab.admin.get("/balls")
+    expect listed.int_at("items.0.compressions") == accepted
+    expect listed.int_at("items.0.compression_limit") == 2
+    expect listed.json_at("items.0.retired_at") != "null"
   })
 }
