@@ -66,35 +66,3 @@ pub spec fn is_recent_to_each(revision: Revision, state: State) -> Bool {
 spec fn are_within(window: Duration, one: Moment, other: Moment) -> Bool {
   one - other < window and other - one < window
 }
-
-// Whether all but the revisions is as it was.
-pub fn leaves_the_rest(before: State, after: State) -> Bool {
-  State {
-    master,
-    master_since,
-    policy,
-    tolerance_since,
-    stations,
-    balls,
-    readings,
-    corrections,
-    results,
-    spells,
-    gaps,
-    revisions: _,
-    requests,
-  } = after
-
-  master == before.master
-    and master_since == before.master_since
-    and policy == before.policy
-    and tolerance_since == before.tolerance_since
-    and requests == before.requests
-    and stations.all_changes(before.stations, (_, _, _) => false)
-    and balls.all_changes(before.balls, (_, _, _) => false)
-    and readings.all_changes(before.readings, (_, _, _) => false)
-    and corrections.all_changes(before.corrections, (_, _, _) => false)
-    and results.all_changes(before.results, (_, _, _) => false)
-    and spells.all_changes(before.spells, (_, _, _) => false)
-    and gaps.all_changes(before.gaps, (_, _, _) => false)
-}

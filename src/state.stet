@@ -106,6 +106,37 @@ pub fn State.correction_for(self, station: Str, now: Moment) -> (Int, Correction
   if correction.is_in_force(now) { (id, correction) } else { none }
 }
 
+// Whether all but the balls and the revisions is as it was.
+fn leaves_the_rest(before: State, after: State) -> Bool {
+  State {
+    master,
+    master_since,
+    policy,
+    tolerance_since,
+    stations,
+    balls: _,
+    readings,
+    corrections,
+    results,
+    spells,
+    gaps,
+    revisions: _,
+    requests,
+  } = after
+
+  master == before.master
+    and master_since == before.master_since
+    and policy == before.policy
+    and tolerance_since == before.tolerance_since
+    and requests == before.requests
+    and stations.all_changes(before.stations, (_, _, _) => false)
+    and readings.all_changes(before.readings, (_, _, _) => false)
+    and corrections.all_changes(before.corrections, (_, _, _) => false)
+    and results.all_changes(before.results, (_, _, _) => false)
+    and spells.all_changes(before.spells, (_, _, _) => false)
+    and gaps.all_changes(before.gaps, (_, _, _) => false)
+}
+
 pub const database = saved_state.Database<State>.new()
 
 pub State is saved_state.Stored {
@@ -370,8 +401,19 @@ pub State is saved_state.Stored {
     // This is proved below, reading by reading.
     tx.guard_rule("a revision's comparisons are recent to its results", is_recent)
 
-    revises_only = revisions.all_changes(before.revisions, (_, _, _) => false)
-      or revision_rules.leaves_the_rest(before, after)
+    revises_nothing = revisions.all_changes(before.revisions, (_, _, _) => false)
+    keeps_counts_and_places = balls.all_changes(before.balls, (_, earlier, later) => {
+      later?.compressions == earlier?.compressions and later?.location == earlier?.location
+    })
+
+    limits_only =
+      limits_stay or keeps_counts_and_places and revises_nothing and leaves_the_rest(before, after)
+    kept_limits_only =
+      tx.keeps_rule("a new limit changes no count, location or other record", limits_only)
+    proved require kept_limits_only
+
+    revises_only = revises_nothing
+      or balls.all_changes(before.balls, (_, _, _) => false) and leaves_the_rest(before, after)
     kept_revises_only = tx.keeps_rule("a revision changes nothing else", revises_only)
     proved require kept_revises_only
 

@@ -548,16 +548,36 @@ test "a revision's comparisons are recent to its results" {
 }
 
 test "a revision changes nothing else" {
-  other = each("spell", "gap", "correction", "move")
+  other = each("spell", "gap", "correction", "ball", "move")
   expect broken_by(state => {
     state.revisions.insert(1, revision_of_beta())
     match other {
       "spell" => state.spells.put(("beta", 0), Spell { shown_by: 1, last_result: 1 })
       "gap" => state.gaps.insert(("beta", 0), gap_of_beta())
       "correction" => issue(edit state, correction_of_beta())
+      "ball" => state.balls.insert(9, Ball { compression_limit: 9 })
       else => state.requests = Map.of_pairs([(1, "beta")])
     }
   }) == "a revision changes nothing else"
+}
+
+test "a new limit changes no count, location or other record" {
+  other = each("reading", "location", "correction", "result", "spell", "gap", "revision")
+  expect first_broken(role: :manager, state => {
+    raise_limit(edit state)
+    match other {
+      "reading" => {
+        add_reading(edit state, "beta", 1)
+        unlink_beta(edit state)
+      }
+      "location" => _ = state.balls.update(1, ball => { ball.location = "beta" })
+      "correction" => issue(edit state, correction_of_beta())
+      "result" => state.results.insert(2, result_of_beta())
+      "spell" => state.spells.put(("beta", 0), Spell { shown_by: 1, last_result: 1 })
+      "gap" => state.gaps.insert(("beta", 0), gap_of_beta())
+      else => state.revisions.insert(1, revision_of_beta())
+    }
+  }) == "a new limit changes no count, location or other record"
 }
 
 test "only a station reports its readings and results" {
