@@ -83,6 +83,20 @@ pub fn Ball.retired(self, now: Moment) -> Ball {
 // A ball that has already reached its new limit is retired, and no limit brings one back. Its
 // assignment carries on, unless that would take it past the limit.
 pub fn Ball.with_limit(self, compression_limit: CompressionLimit, now: Moment) -> Ball {
+  claim result.compression_limit == compression_limit
+  claim result.compressions == @compressions and result.location == @location
+  claim if @retired_at is none and @compressions >= compression_limit {
+    result.retired_at == now
+  } else {
+    result.retired_at == @retired_at
+  }
+
+  claim if @assignment is some(asked) and @compressions + asked.stops.size <= compression_limit {
+    result.assignment == asked
+  } else {
+    result.assignment is none
+  }
+
   left = compression_limit - @compressions
   if left <= 0 { return Ball { ..@retired(now), compression_limit } }
   has_room = @assignment is some(asked) and asked.stops.size <= left

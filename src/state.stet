@@ -192,7 +192,9 @@ pub State is saved_state.Stored {
       ball.compressions <= ball.compression_limit or earlier?.compressions == ball.compressions
     })
 
-    tx.guard_rule("no compression takes a ball past its limit", stops_at_limit)
+    kept_stops_at_limit =
+      tx.keeps_rule("no compression takes a ball past its limit", stops_at_limit)
+    proved require kept_stops_at_limit
 
     counts_compressions = readings.totals_match(
       before.readings,

@@ -7,7 +7,7 @@ import /src/ball { Ball, BallNumber, CompressionLimit, max_balls_in_service }
 import /src/dispatch { Move }
 import /src/gaussian
 import /src/reading { Points }
-import /src/roles { Manager, Technician }
+import /src/roles { Manager, Role, Technician }
 import /src/state { database }
 import /src/survey { Survey }
 import ./paging { Page, PageSize }
@@ -72,6 +72,9 @@ data NewLimit is Json { compression_limit: CompressionLimit }
 
 fn change_limit(caller: Manager, request: Request, number: BallNumber, new: NewLimit) -> Response {
   database.write(request, caller, (state, tx) => {
+    // `State.rules` goes by the change's own role, and its proof can't see the handler's caller.
+    if tx.role < Role.manager.level { fail error.forbidden() }
+
     ball = error.found(state.balls.get(number)).with_limit(new.compression_limit, tx.now)
     state.balls.put(number, ball)
     http.json_of(200, view(number, ball))

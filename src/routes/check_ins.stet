@@ -35,13 +35,15 @@ fn check_in(station: StationCaller, request: Request, sent: CheckIn) -> Response
   })
 }
 
-// Each ball's count has gone up by its new readings, of which a retired ball has none.
+// Each ball's count has gone up by its new readings, and not past its limit. A retired ball has
+// none.
 spec fn wears_by_readings(after: State, before: State) -> Bool {
   every number: BallNumber {
     added = validity.readings_of(after, number) - validity.readings_of(before, number)
     match (before.balls.row(number), after.balls.row(number)) {
       (some(was), some(ball)) => ball.compression_limit == was.compression_limit
         and ball.compressions == was.compressions + added
+        and (added == 0 or ball.compressions <= ball.compression_limit)
         and (was.retired_at is none or ball.retired_at is not none and added == 0)
       (none, none) => added == 0
       else => false
