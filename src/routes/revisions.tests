@@ -334,6 +334,25 @@ test "withdrawing a revision uncovers the one before it, and both stay on record
   })
 }
 
+test "a revision outlasts its results' marks, and the filters find those results" {
+  with_lab(lab => {
+    take_result(lab.beta, "never marked")
+    scenes.opening(lab)
+    for _ in 0..2 { _ = measure(lab.beta, 1, 84) }  // Ball 1 has gone soft.
+    scenes.compare_second(lab)
+    expect ids_at(lab, "/results?out_of_agreement=true") == [3]
+    for id in [1, 3] {
+      expect by_correction(lab.admin, id, id, correction_of(lab.beta)).status() == 201
+    }
+
+    unmarked = "/results?revised=true&out_of_agreement=false"
+    expect ids_at(lab, unmarked) == [1]
+    _ = measure(lab.alpha, 1, 84)
+    expect ids_at(lab, unmarked) == [3, 1]
+    expect ids_at(lab, "{unmarked}&standing=in_agreement") == [3]
+  })
+}
+
 test "a withdrawal needs a manager, a reason and a revision" {
   with_lab(lab => {
     made = revise_after_repair(lab)
