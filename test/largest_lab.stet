@@ -137,8 +137,14 @@ fn main() {
   compare(keys[..4])
   revise_long_run(admin, keys[3])
 
+  highest = json.object().put("compression_limit", Int.max_value()).finish()
+  for ball in 1..=balls { _ = send(admin, "PATCH", "/balls/{ball}", highest) }
+  _ = send(admin, "PATCH", "/balls/1", `{"compression_limit":1}`)
+
   _ = exec.stop(server, :kill, 0s)
   server = start()
+  first_ball = fetch(admin, "/balls?limit=1")
+  if first_ball.at("items").item(0).at("compression_limit").int() != 1 { panic("a limit is lost") }
   if fetch(admin, "/results/1").at("raw").float() != 131.0 { panic("the result is lost") }
   if not fetch(admin, "/results/2").at("out_of_agreement").bool() { panic("a mark is missing") }
   if not fetch(admin, "/results/3").at("out_of_agreement").bool() { panic("a mark is missing") }
