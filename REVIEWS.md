@@ -1,5 +1,79 @@
 # Reviews
 
+## 2027-01-08, at 0086355
+Four more bugs, all seen in the built server. The review below is of the same code, so its five are still open.
+
+**Tried,** where that review didn't look: labs with over 1,000 readings, changes of master, and a whole
+set of old balls replaced. Those gave the bugs. None showed in these:
+- Accounts, keys whose manager is removed, pages and cursors, and revisions that race or meet a crash.
+- 240 random labs that four older builds saved, and this one then went on with.
+- 200 random labs with extreme policies and readings.
+- A journal that's altered, emptied, removed, linked, replaced while in use, or opened twice. One that's
+  cut short is refused after a clean stop. After a crash it's taken for a torn write: the server starts
+  without the lost records, and only logs it.
+- 160 noisy labs with other policies and no incident, on a copy whose clock could be moved.
+
+Cases are written as in the review below, and start from its lab unless they say otherwise. A *bare lab*
+has the same stations and master, balls 1 and 2 with limits of 2,000, and no readings.
+
+### Bugs, worst first
+1. **After 1,000 more readings, a known incident is forgotten, and a station gets a sure but wrong offset.**
+   - Input: in a bare lab, `alpha 1=90`, `alpha 2=90`, `beta 1=90`, `gamma 2=90`. Gamma takes result 1.
+     Ball 2 is damaged: `alpha 2=70`, `alpha 2=70`, `beta 2=70`, and it's retired. Alpha and beta take
+     turns to read ball 1 as 90, 1,000 times in all. Gamma takes result 2, of 85.
+   - Right: gamma stays `doubtful` and unmarked, and is asked for a comparison, as it is after 990 such
+     readings. By rules 5 and 9, a change in a ball isn't blamed on a station. The master measured the
+     ball before and after the damage, and gamma's one reading equals the master's at the time.
+   - Seen: gamma is `out_of_agreement`, with the offset -20 and the uncertainty 0.76, and is told to do
+     `nothing`. Result 2 is corrected to 65, and both are marked. The marks stay after gamma agrees again.
+   - It also hides a station that's out. After the same first four readings, the master moves: `alpha 1=84`
+     and `beta 1=90` take turns. Gamma, which is now 6 high, is `doubtful` after 990 of those. After 1,002
+     it's `in_agreement` with the offset 0, its next result is unmarked, and nothing is asked for.
+   - Obeying doesn't prevent it all. In the first case, settle gamma by ball 1 before the 1,000 readings.
+     After them it's `doubtful` again, and 85 is corrected to 69.
+2. **When a knocked master is replaced, its bad results from before the knock was found stay unmarked.**
+   - Input: alpha is knocked 6 low, and takes result 1, of 79. `alpha 1=84`, `alpha 2=84`, `beta 1=90`,
+     `beta 2=90`, `gamma 1=90`, `gamma 2=90`. Alpha takes result 2, of 79. Beta is made the master.
+     `alpha 1=84`, `alpha 2=84`, `beta 1=90`, `beta 2=90`. Obey, with alpha reading 84.
+   - Right: both are marked, by rules 6 and 8. NOTES.md says that a former master "is judged like any
+     other station, from its last good check on", and a reading that's 6 from every other station's is no
+     good check. Both are marked if beta is made the master before result 1.
+   - Seen: alpha is out by 5.99, but only result 2 is marked. Result 1 is 79, `in_agreement` and unmarked.
+     Nor can it be put right: revising results 1 to 2 by readings 7 and 8 gets 409 `sound_result`.
+3. **Replacing a large lab's old balls can make it refuse every reading, until the tolerance is changed.**
+   - Input: a new lab has 32 stations, and 64 balls with limits of 2,500. The master reads 90, and the rest
+     93. Each station reads each ball 64 times, and then balls 1 to 30 once more. All 64 are retired, and
+     65 to 128 are added. Any station checks in with one reading of ball 65.
+   - Right: 200, and the reading is saved. The lab is within every stated limit, and its last check-in
+     before the retirements took 0.02 s.
+   - Seen: 422 `over_cpu` after 1 s, at each of three stations, the master included, and again after a
+     restart. So does a change of `recent_hours`. With no new readings, every chain would lapse. Setting
+     the tolerance to 2.01 ended it. With 30 readings in place of 64, each check-in passed, in 0.7 s, so
+     the size that fails depends on the machine.
+4. **A trip is still listed for a station that has just become the master.**
+   - Input: in a bare lab, `alpha 1=90`. Beta checks in with no readings, and is made the master.
+   - Right: no trip. NOTES.md says that a comparison is dropped when it's no longer needed.
+   - Seen: until the lab's next check-in, `GET /moves` says to carry ball 1 to beta because that's
+     `unlinked`. `GET /stations` shows it `in_agreement`, with no need.
+
+### For the owner to decide
+README.md or NOTES.md allows each of these, and each could hurt a user. The last three ran on the copy
+whose clock could be moved.
+- **A tolerance that's mistyped for a moment marks sound results for good.** In a bare lab, `alpha 1=90`,
+  `beta 1=91.5`, and beta takes a result. Setting the tolerance to 0.2, and straight back to 2, marks it.
+- **Retiring many balls clears a knocked station.** `beta 1=96`, `beta 1=96`. Ball 1 is retired, and then
+  32 unused ones. After `alpha 2=90`, beta is `in_agreement` with the offset 0, and nothing is asked for.
+- **A revision may rest on one fluke of the master's.** Beta takes a result of 91. `beta 1=96`,
+  `beta 1=96`, `alpha 1=84`, `alpha 1=90`, `alpha 1=90`, `beta 1=96`. Readings 7 and 8 both pair with the
+  84, so the result is revised to 79 and not 85.
+- **Setting the clock back clears a knocked station.** `beta 1=96`, `beta 1=96`, and the clock goes back an
+  hour. After `alpha 2=90`, beta's next result is `in_agreement`, with the offset 0.
+- **Readings from a clock that was ahead become recent when their date comes.** `beta 3=90` and
+  `alpha 3=90` are dated 30 days ahead, and the clock is put right. A month later, after `gamma 2=90`, beta
+  is linked and `in_agreement`, though it has measured nothing since.
+- **A tight tolerance uses up the balls.** With hourly check-ins, two sound stations were asked for 4
+  compressions in a week at the tolerance 2, and 68 at 1. At 0.5 it was 236, and both ended `doubtful`.
+
 ## 2027-01-08, at ecaf28a
 Five bugs, all seen in the built server. The first three give wrong marks that no later reading mended.
 
