@@ -1,16 +1,5 @@
 # Notes
 
-## Open questions
-SPEC.md is a brief, so these are decided here until the owner says otherwise.
-
-- **Should a limit that's no more than a ball's count retire it?** It does, at once, by rule 2. The
-  ball keeps its count, which may so be above its limit. A limit that's mistyped that low costs the ball.
-- **Should a higher limit bring a retired ball back?** It doesn't, by rule 2, even if the old limit is
-  what retired it. The new limit is recorded, and the ball keeps its `retired_at`.
-- **Should a comparison carry on if the new limit leaves too few compressions for it?** The ticket says
-  that comparisons carry on, but rule 14 comes first. So that one is dropped, with its trip, and another
-  is planned when its station next checks in.
-
 ## Rules that must always hold
 1. A station gets a correction only when a chain of recent comparisons connects it to the master.
 2. A ball is retired when it reaches its limit of compressions. Nobody is asked to measure it
@@ -119,6 +108,11 @@ SPEC.md is a brief, so these are decided here until the owner says otherwise.
   cost one more compression at each comparison.
 - A new comparison may take a ball that the master is asked for. If several stations' marks wait for
   one ball, its trip names the first of them by name.
+- A new limit that's no more than a ball's count retires it at once. The ball keeps its count, which
+  may so be above its limit.
+- No limit brings a retired ball back. The new limit is recorded, and the ball keeps its `retired_at`.
+- A comparison that a new limit leaves too few compressions for is dropped, with its trip. Another is
+  planned when its station next checks in.
 - A ball with one compression left stays in service. It's listed as spent unless somebody is asked to
   measure it.
 - A lab has at most 32 stations, and 64 balls in service. A station can't be removed, and a ball's
