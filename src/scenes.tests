@@ -102,6 +102,65 @@ pub fn carry(technician: TestClient, ball: Int, station: Str) {
   expect technician.put("/balls/{ball}/location", location).status() == 200
 }
 
+// Balls 1 and 2 are good for 2,000 compressions, and nobody has measured them.
+pub fn with_two_balls(scene: fn(Lab)) {
+  with_bare_lab(lab => {
+    for number in 1..=2 { expect add_ball(lab.admin, number, limit: 2000).status() == 201 }
+    scene(lab)
+  })
+}
+
+// Every station has read balls 1 and 2 as 90, and ball 3 is new.
+pub fn with_compared_lab(scene: fn(Lab)) {
+  with_bare_lab(lab => {
+    for number in 1..=2 { expect add_ball(lab.admin, number).status() == 201 }
+    play(lab, "alpha 1=90, alpha 2=90, beta 1=90, beta 2=90, gamma 1=90, gamma 2=90")
+    expect add_ball(lab.admin, 3).status() == 201
+    scene(lab)
+  })
+}
+
+// Makes some check-ins, which are written as in "beta 1=96, alpha 1=90".
+pub fn play(lab: Lab, check_ins: Str) {
+  for check_in in check_ins.split(',') {
+    (name, reading) = check_in.trim().cut(' ')
+    (ball, firmness) = (reading else panic("a check-in has a reading")).cut('=')
+    station = match name {
+      "alpha" => lab.alpha
+      "beta" => lab.beta
+      "gamma" => lab.gamma
+      else => panic("no such station")
+    }
+
+    value = json.decode<Points>(firmness else panic("a reading has a firmness"))
+    expect measure(station, json.decode<Int>(ball), value).status() == 200
+  }
+}
+
+// Makes each reading that's asked for, until none is. A station reads every ball alike.
+pub fn obey(lab: Lab, alpha: Points = 90, beta: Points = 90) {
+  for _ in 0..20 {
+    var is_done = true
+    for (station, firmness) in [(lab.alpha, alpha), (lab.beta, beta), (lab.gamma, Points(90))] {
+      told = station.post("/check-ins", `{}`)
+      if told.text_at("next.action") == "nothing" { continue }
+      expect measure(station, told.int_at("next.ball"), firmness).status() == 200
+      is_done = false
+    }
+
+    if is_done and ask(lab.alpha) == `{"action":"nothing"}` { return }
+  }
+
+  panic("the requests never end")
+}
+
+// Whether the station's offset is within its uncertainty of the truth.
+pub fn allows_offset(station: TestClient, truth: Points) -> Bool {
+  shown = station.get("/station")
+  offset = json.decode<Points>(shown.json_at("correction.offset"))
+  (offset - truth).abs() <= json.decode<Points>(shown.json_at("correction.uncertainty"))
+}
+
 // The JSON of the spent balls, and how many are usable.
 pub fn stock(lab: Lab) -> (Text, Int) {
   listed = lab.admin.get("/moves")

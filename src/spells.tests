@@ -4,6 +4,7 @@ import ./scenes {
   standing_of, with_lab,
 }
 import ./scenes { closing, compare_second, opening, read_both, send_away, stray, take_result }
+import ./scenes { allows_offset, obey, play, with_compared_lab }
 import ./reading { Points }
 
 with scenarios
@@ -728,5 +729,19 @@ test "a master that comes back doesn't judge what another did as the master mean
     _ = choose_master(lab.admin, "alpha")
     for _ in 0..3 { compare_three(lab) }
     expect flagged(lab) == []
+  })
+}
+
+test "a station that gives a second opinion isn't blamed for another's knock" {
+  with_compared_lab(lab => {
+    take_result(lab.gamma, "1")
+    take_result(lab.beta, "2")
+    play(lab, "beta 1=96, beta 1=96, gamma 1=90, alpha 2=90, beta 2=90")
+    take_result(lab.gamma, "3")
+    expect standing_of(lab.gamma) == "doubtful" and allows_offset(lab.gamma, 0)
+    expect flagged(lab).all(sample => sample == "2")
+
+    obey(lab)
+    expect standing_of(lab.gamma) == "in_agreement" and flagged(lab) == ["2"]
   })
 }
