@@ -5,6 +5,7 @@
 import random
 import ./ball { Ball }
 import ./bench { Bench, TrueBall }
+import ./correction { Standing }
 import ./dispatch
 import ./mark_rules
 import ./policy { Policy }
@@ -414,4 +415,69 @@ test "once a station is found out, all its results are marked until its next goo
   trial.settle(balls)
   trial.take_results("after")
   expect trial.marked() == expected
+}
+
+fn Trial.standing(self, station: Name) -> Standing {
+  mark_rules.standing_of(@state, station.name, @bench.now)
+}
+
+// Every station checks in, and measures what it's asked for, until nothing is.
+fn Trial.obey(edit self) {
+  for _ in 0..20 {
+    made = @state.readings.size()
+    for station in Name.all { dispatch.assign(edit @state, station.name, none, @bench.now) }
+    for station in Name.all {
+      if dispatch.next_for(@state, station.name, @bench.now) is :measure(asked) | :wait(asked) {
+        @check_in(station.name, [asked.ball])
+      }
+    }
+
+    if @state.readings.size() == made { return }
+  }
+
+  panic("the requests never end")
+}
+
+// A reading that nobody asked for. Balls 1 and 2 are known, and 3 and 4 are new.
+type AnyBall = Int where 1 <= it <= 4
+data Look { station: Name, ball: AnyBall }
+
+// How much gamma has measured by the time that beta is knocked.
+type Experience = nothing | one_ball | both_balls
+
+// Beta is knocked, and reads ball 1 among the first `looks`. It's put right after some more.
+data Mishap { shift: Shift, gamma: Experience, looks: [Look; 12], unseen: Few, until_repair: Few }
+type Few = Int where 0 <= it <= 4
+
+fn Trial.look_blamelessly(edit self, looks: [Look]) {
+  for Look { station, ball } in looks {
+    @check_in(station.name, [ball])
+    expect @standing(:gamma) != :out_of_agreement
+  }
+}
+
+test "whoever measures what, one station's knock doesn't put another out of agreement" (
+  mishaps: [Mishap; 16],
+  seed: u64,
+) {
+  for Mishap { shift, gamma, looks, unseen, until_repair } in mishaps {
+    var trial = Trial(seed)
+    _ = trial.add_balls(4)
+    for station in ["alpha", "beta"] { trial.check_in(station, [1, 2]) }
+    trial.check_in("gamma", [1, 2][..Int(gamma)])
+    trial.take_results("before")
+
+    // A first comparison is believed, so a newcomer has to come after the knock has shown.
+    shown = if gamma is :nothing { 0 } else { unseen }
+    trial.bench.knock("beta", shift.points())
+    trial.look_blamelessly(looks[..shown] + [Look { station: :beta, ball: 1 }])
+    trial.look_blamelessly(looks[shown..shown + until_repair])
+    trial.bench.knock("beta", -shift.points())
+    trial.look_blamelessly(looks[shown + until_repair..])
+
+    trial.take_results("after")
+    trial.obey()
+    expect trial.standing(:gamma) == :in_agreement
+    expect trial.marked().all(sample => sample.starts_with("beta"))
+  }
 }
