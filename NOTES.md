@@ -40,6 +40,8 @@
 17. A revision is never removed, and never altered except by being withdrawn once.
 18. Nothing but a manager's request changes a ball's limit.
 19. Changing a limit alters no reading, count of compressions, correction, result, mark or revision.
+20. One station's knock doesn't put a sound station out of agreement. A first comparison still can,
+    if it's with a station whose knock has yet to show.
 
 ## Other rules
 - If any reading in a check-in is of an unknown or retired ball, none of them is saved.
@@ -69,6 +71,9 @@
   It can't be judged until the master measures the ball again.
 - Nor can a station that's linked through another clear that one's reading, if its own offset is
   beyond the tolerance. The fault may be with either.
+- A station that may have caused a surprising reading can't put another out of agreement, until a
+  comparison finds it in agreement, or as it was before. The other stays `doubtful` until it's compared
+  with somebody else, even if it really is out.
 - For a ball that the master hasn't measured, its value comes by way of a linked station.
 - The master has moved if two of its readings differ from its earlier ones by more than scatter and
   wear explain, away from the station. If both moved, marks reach back to the earlier start. A

@@ -7,6 +7,8 @@
 //
 // The master drifts like any other station. Only the differences between biases can be known, so
 // the answers are measured from the master's.
+part blame
+
 import ./gaussian { Estimate, Gaussian }
 import ./policy { Policy }
 import ./reading { Reading }
@@ -17,11 +19,24 @@ const surprising = 3.0
 // The variance of something that could be anywhere on the scale.
 const unknown = 1e6
 
-// `expected_variance` is how unsure the fit was of this reading before it came.
-data LastReading { station: Text, compression: Int, expected_variance: F64 }
+// `expected_variance` is how unsure the fit was of this reading before it came. `run_variance` is
+// the most that it was of any, since another station last had the ball.
+data LastReading { station: Text, compression: Int, expected_variance: F64, run_variance: F64 }
 
 // `firmness` and `wear_rate` are positions in the fit's Gaussian.
-data TrackedBall { firmness: Int, wear_rate: Int, last: LastReading? = none }
+data TrackedBall {
+  firmness: Int,
+  wear_rate: Int,
+  last: LastReading? = none,
+  readers: Map<Text, Trust> = Map(),  // since the last surprise, each as it was at the time
+}
+
+// `bias` is a position in the fit's Gaussian.
+data TrackedStation {
+  bias: Int,
+  usual_offset: F64 = 0.0,  // what it had before it came into doubt
+  trust: Trust = :trusted,
+}
 
 // What the master would make of a ball, as that was known just after this reading of it.
 pub data Sighting { reading: Reading, firmness: Estimate }
@@ -32,7 +47,7 @@ pub type Fit {
   pub readonly master: Text,
   pub readonly policy: Policy,
   known: Gaussian,
-  biases: Map<Text, Int>,  // each station's position in `known`
+  stations: Map<Text, TrackedStation>,
   balls: Map<Int, TrackedBall>,
   time: Moment,
   pub readonly last_surprise: Int = 0,  // the id of the latest reading that was one
@@ -49,9 +64,10 @@ pub fn Fit.new(
   policy: Policy,
   now: Moment,
 ) -> Fit {
-  var guesses = List<Estimate>(), biases = Map<Text, Int>(), tracked = Map<Int, TrackedBall>()
+  var guesses = List<Estimate>()
+  var biases = Map<Text, TrackedStation>(), tracked = Map<Int, TrackedBall>()
   for station in stations {
-    biases[station] = guesses.size
+    biases[station] = TrackedStation { bias: guesses.size }
     guesses.push(Estimate { mean: 0.0, variance: unknown })
   }
 
@@ -64,17 +80,19 @@ pub fn Fit.new(
   time = readings.first()?.taken_at else now
   sightings = Map.of(balls, ball => (ball, List<Sighting>()))
   known = Gaussian(guesses)
-  var fit = Fit { master, policy, known, biases, balls: tracked, time, sightings }
+  var fit = Fit { master, policy, known, stations: biases, balls: tracked, time, sightings }
   for reading in readings { fit.add(reading) }
   fit.drift_until(now)
   fit
 }
 
-fn Fit.bias_of(self, station: Str) -> Int {
-  @biases.get(station) else panic("the fit was given every station")
+fn Fit.station(self, name: Str) -> edit TrackedStation {
+  @stations.get(name) else panic("the fit was given every station")
 }
 
-fn Fit.tracked(self, ball: Int) -> TrackedBall {
+fn Fit.bias_of(self, station: Str) -> Int { @station(station).bias }
+
+fn Fit.tracked(self, ball: Int) -> edit TrackedBall {
   @balls.get(ball) else panic("the fit was given every ball")
 }
 
@@ -83,66 +101,84 @@ fn Fit.scatter(self) -> F64 { F64(@policy.repeatability).powi(2) }
 fn Fit.drift_until(edit self, time: Moment) {
   if time <= @time { return }  // The clock may have been set back.
   variance = F64(@policy.daily_drift).powi(2) * (time - @time).float_seconds() / 86_400.0
-  for bias in @biases.values() { @known.loosen(bias, variance) }
+  for _, station in @stations { @known.loosen(station.bias, variance) }
   @time = time
 }
 
 // Wear isn't quite even, so the firmness also becomes a little less certain.
-fn Fit.wear(edit self, ball: TrackedBall, compressions: Int) {
-  @known.add_multiple(ball.firmness, F64(compressions), ball.wear_rate)
-  @known.loosen(ball.firmness, F64(compressions) * F64(@policy.typical_wear).powi(2))
+fn Fit.wear(edit self, ball: Int, compressions: Int) {
+  TrackedBall { firmness, wear_rate, .. } = @tracked(ball)
+  @known.add_multiple(firmness, F64(compressions), wear_rate)
+  @known.loosen(firmness, F64(compressions) * F64(@policy.typical_wear).powi(2))
 }
 
 fn Fit.add(edit self, reading: Reading) {
-  Reading { station, compression, .. } = reading
-  (bias, ball) = (@bias_of(station), @tracked(reading.ball))
+  Reading { station, ball, compression, .. } = reading
+  (bias, firmness, previous) = (@bias_of(station), @tracked(ball).firmness, @tracked(ball).last)
   @drift_until(reading.taken_at)
-  if ball.last is some(last) { @wear(ball, compression - last.compression) }
+  if previous is some(last) { @wear(ball, compression - last.compression) }
 
-  expected = @known.sum(bias, ball.firmness)
+  expected = @known.sum(bias, firmness)
   expected_variance = expected.variance + @scatter()
   miss = F64(reading.firmness) - expected.mean
-  var noise = @scatter()
   if is_surprise(miss, expected_variance) {
     // The station was knocked, the ball was damaged or the reading is a fluke. One reading can't
     // say which, so doubt all three. Whatever damaged this ball, such as heat, may have reached the
     // others, so doubt those too. Then only a fresh comparison can put the blame on the station.
     @last_surprise = reading.id
+    @note_usual_offsets()
     @doubt(station, miss * miss)
     @doubt_balls(miss * miss)
-    noise += miss * miss
-
-    // The fault may also be with the ball's last station, if it couldn't have shown at the time.
-    if ball.last is some(last) and not is_surprise(miss, last.expected_variance) {
-      @doubt(last.station, miss * miss)
-    }
+    if previous is some(last) { @doubt_last(last, miss) }
+    @known.observe_sum(bias, firmness, F64(reading.firmness), @scatter() + miss * miss)
+  } else {
+    before = @offsets_at_stake(expected_variance)
+    @known.observe_sum(bias, firmness, F64(reading.firmness), @scatter())
+    @tracked(ball).readers[station] = @station(station).trust
+    @spare_bystanders(before)
+    @clear_suspects(ball)
   }
 
-  @known.observe_sum(bias, ball.firmness, F64(reading.firmness), noise)
-  @balls[reading.ball] = TrackedBall {
-    ..ball,
-    last: LastReading { station, compression, expected_variance },
-  }
-
-  firmness = @firmness(reading.ball)
-  if firmness.uncertainty() < F64(@policy.tolerance) {
-    @sightings.get_or_insert(reading.ball, []).push(Sighting { reading, firmness })
+  run = if previous is some(last) and last.station == station { last.run_variance } else { 0.0 }
+  run_variance = max(run, expected_variance)
+  @tracked(ball).last = LastReading { station, compression, expected_variance, run_variance }
+  seen = @firmness(ball)
+  if @is_sure(seen) {
+    @sightings.get_or_insert(ball, []).push(Sighting { reading, firmness: seen })
   }
 }
 
+// Whether it's certain enough to judge a station by.
+fn Fit.is_sure(self, estimate: Estimate) -> Bool { estimate.uncertainty() < F64(@policy.tolerance) }
+
 // If the master is in doubt, so is each station by itself. Otherwise the first to be compared with
 // the master would decide for all the rest, even if it had changed too.
-fn Fit.doubt(edit self, station: Str, variance: F64) {
-  doubted = if station == @master { @biases.values() } else { [@bias_of(station)] }
-  for bias in doubted { @known.loosen(bias, variance) }
+fn Fit.doubt(edit self, name: Str, variance: F64) {
+  if name == @master {
+    for _, station in @stations { @known.loosen(station.bias, variance) }
+  } else {
+    @known.loosen(@bias_of(name), variance)
+    @station(name).trust = :suspect
+  }
+}
+
+// The fault may also be with the ball's last station, if it couldn't have shown at the time. One
+// that only agreed with itself keeps its offset, but is a suspect.
+fn Fit.doubt_last(edit self, last: LastReading, miss: F64) {
+  if not is_surprise(miss, last.expected_variance) {
+    @doubt(last.station, miss * miss)
+  } else if last.station != @master and not is_surprise(miss, last.run_variance) {
+    @station(last.station).trust = :suspect
+  }
 }
 
 // The balls may have changed alike, as well as each by itself. Otherwise enough of them would
 // outvote the station that met them first.
 fn Fit.doubt_balls(edit self, variance: F64) {
-  firmnesses = @balls.values().map(ball => ball.firmness)
+  firmnesses = @balls.map((_, ball) => ball.firmness)
   for firmness in firmnesses { @known.loosen(firmness, variance) }
   @known.loosen_together(firmnesses, variance)
+  for _, edit ball in @balls { ball.readers.clear() }
 }
 
 fn is_surprise(miss: F64, variance: F64) -> Bool { miss.abs() > surprising * variance.sqrt() }
@@ -157,7 +193,7 @@ pub fn Fit.after_visits(self, number: Int, stations: [Text]) -> Fit {
   ball = @tracked(number)
   for station in stations {
     bias = @bias_of(station)
-    later.wear(ball, 1)
+    later.wear(number, 1)
     later.known.observe_sum(
       bias,
       ball.firmness,

@@ -52,6 +52,15 @@ pub fn Gaussian.loosen_together(edit self, numbers: [Int], variance: F64) {
   }
 }
 
+// Some numbers have `risen`, and others have `fallen`, all by one amount.
+pub fn Gaussian.shift(edit self, risen: [Int], fallen: [Int], amount: Estimate) {
+  signed = risen.map(i => (i, 1.0)) + fallen.map(i => (i, -1.0))
+  for at, (i, sign) in signed {
+    @means[i] += sign * amount.mean
+    for (j, other) in signed[..at + 1] { @covariance[cell(i, j)] += sign * other * amount.variance }
+  }
+}
+
 // Number i has grown by `times` as much as number j.
 pub fn Gaussian.add_multiple(edit self, i: Int, times: F64, j: Int) {
   require i != j
