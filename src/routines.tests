@@ -7,6 +7,7 @@ import ./ball { Ball }
 import ./bench { Bench, TrueBall }
 import ./correction { Standing }
 import ./dispatch
+import ./fit { Fit }
 import ./mark_rules
 import ./policy { Policy }
 import ./results
@@ -42,10 +43,10 @@ fn Trial.new(seed: u64) -> Trial {
 }
 
 // Returns their numbers.
-fn Trial.add_balls(edit self, count: Int) -> List<Int> {
+fn Trial.add_balls(edit self, count: Int, limit: Int = 1000) -> List<Int> {
   numbers = List.filled_by(count, at => @state.balls.size() + at + 1)
   for number in numbers {
-    @state.balls.insert(number, Ball { compression_limit: 1000 })
+    @state.balls.insert(number, Ball { compression_limit: limit })
     @bench.balls[number] = TrueBall { firmness: 60.0 + F64(number % 40), wear_rate: -0.02 }
   }
 
@@ -479,5 +480,54 @@ test "whoever measures what, one station's knock doesn't put another out of agre
     trial.obey()
     expect trial.standing(:gamma) == :in_agreement
     expect trial.marked().all(sample => sample.starts_with("beta"))
+  }
+}
+
+type Event =
+  | look(Look)
+  | knock(Name, Shift)
+  | fluke(Look, Shift)
+  | damage(AnyBall, Shift)
+  | new_ball
+
+// After the `events`, two stations take turns at one ball each, for a few hundred readings or more.
+data Era { events: [Event; 8], busy: [Look; 2], turns: Few }
+
+fn Trial.live_through(edit self, era: Era) {
+  for event in era.events {
+    match event {
+      :look(look) => @check_in(look.station.name, [look.ball])
+      :knock(station, shift) => @bench.knock(station.name, shift.points())
+      :fluke(look, shift) => @misread(look.station.name, [look.ball], shift.points())
+      :damage(ball, shift) => @bench.ball(ball).firmness += shift.points()
+      :new_ball => @settle(@add_balls(1))
+    }
+  }
+
+  for _ in 0..=era.turns {
+    for look in era.busy {
+      @check_in(look.station.name, List.filled(170, Int(look.ball)))
+    }
+  }
+}
+
+test "however old the readings grow, each offset is what a fit of them all would give" (
+  eras: [Era; 3],
+  seed: u64,
+) {
+  var trial = Trial(seed)
+  for ball in trial.add_balls(4, limit: 10_000) { trial.bench.ball(ball).wear_rate = 0.001 }
+  for ball in 1..=4 { trial.bench.ball(ball).firmness += 300.0 }  // so that none falls below 0
+  trial.settle([1, 2])
+  for era in eras {
+    trial.live_through(era)
+    Bench { biases, balls, readings, now, .. } = trial.bench
+    whole = Fit("alpha", biases.keys(), balls.keys(), readings, Policy {}, now)
+    surveyed = survey.take_survey(trial.state, now) else panic("there's a master")
+    for station in biases.keys() {
+      (found, wanted) = (surveyed.fit.offset(station), whole.offset(station))
+      expect (found.mean - wanted.mean).abs() < 0.001
+      expect (found.uncertainty() - wanted.uncertainty()).abs() < 0.001
+    }
   }
 }
