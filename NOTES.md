@@ -40,8 +40,9 @@
 17. A revision is never removed, and never altered except by being withdrawn once.
 18. Nothing but a manager's request changes a ball's limit.
 19. Changing a limit alters no reading, count of compressions, correction, result, mark or revision.
-20. One station's knock doesn't put a sound station out of agreement. A first comparison still can,
-    if it's with a station whose knock has yet to show.
+20. One station's knock, or damage to a ball that the master has confirmed, doesn't put a sound station
+    out of agreement, however many readings follow. Rule 9's exceptions stand, so a first comparison
+    still can, if it's with a station whose knock has yet to show.
 
 ## Other rules
 - If any reading in a check-in is of an unknown or retired ball, none of them is saved.
@@ -123,8 +124,12 @@
 - A lab has at most 32 stations, and 64 balls in service. A station can't be removed, and a ball's
   number can't be used again.
 - A station's name is 1 to 40 lower-case letters, digits or hyphens. A sample's is 1 to 200 bytes.
-- The fit uses the lab's newest 1,000 readings, and each station's latest of each ball. The fit and
-  the chains use the balls in service, and the 32 that were retired last. Marks also rest on a
-  station's readings of up to 64 balls that were retired earlier, if the master has measured them.
-- A reading that's dated in the future, because the clock was set back, is left out of the fit and
-  the chains until then. A revision goes only by how far a reading's time is from its results'.
+- The fit forgets no reading because of its age. A new master or policy refits the lab's newest 1,000
+  to 1,250, and the older ones stay as they were fitted. In data from an older build, the fit takes in
+  10,000 old readings at each check-in that has readings, and may miss an incident until it has caught up.
+- The chains use the balls in service, and the 32 that were retired last. So does the fit, which also
+  keeps what it has learned from any ball's older readings. Marks also rest on a station's readings of
+  up to 64 balls that were retired earlier, if the master has measured them.
+- A reading that's dated in the future, because the clock was set back, is left out of the chains until
+  then, and out of the fit unless over 1,000 have followed it. A revision goes only by how far a
+  reading's time is from its results'.

@@ -9,6 +9,7 @@
 // the answers are measured from the master's.
 part blame
 
+import server/store
 import ./gaussian { Estimate, Gaussian }
 import ./policy { Policy }
 import ./reading { Reading }
@@ -54,6 +55,8 @@ pub type Fit {
   pub readonly sightings: Map<Int, List<Sighting>>,
 }
 
+pub Fit is store.Row
+
 // Returns what's known at `now`. The readings are in the order that they were made, and are all by
 // these stations and of these balls.
 pub fn Fit.new(
@@ -64,26 +67,81 @@ pub fn Fit.new(
   policy: Policy,
   now: Moment,
 ) -> Fit {
-  var guesses = List<Estimate>()
-  var biases = Map<Text, TrackedStation>(), tracked = Map<Int, TrackedBall>()
-  for station in stations {
-    biases[station] = TrackedStation { bias: guesses.size }
-    guesses.push(Estimate { mean: 0.0, variance: unknown })
+  blank = Fit {
+    master,
+    policy,
+    known: Gaussian([]),
+    stations: Map(),
+    balls: Map(),
+    time: readings.first()?.taken_at else now,
+    sightings: Map(),
   }
 
-  for ball in balls {
-    tracked[ball] = TrackedBall { firmness: guesses.size, wear_rate: guesses.size + 1 }
-    guesses.push(Estimate { mean: 0.0, variance: unknown })
-    guesses.push(Estimate { mean: 0.0, variance: F64(policy.typical_wear).powi(2) })
-  }
+  blank.continued(master, stations, balls, readings, policy, now)
+}
 
-  time = readings.first()?.taken_at else now
-  sightings = Map.of(balls, ball => (ball, List<Sighting>()))
-  known = Gaussian(guesses)
-  var fit = Fit { master, policy, known, stations: biases, balls: tracked, time, sightings }
+// The same, for readings that come after this fit's. The lab may have changed since.
+pub fn Fit.continued(
+  take self,
+  master: Str,
+  stations: [Text],
+  balls: [Int],
+  readings: [Reading],
+  policy: Policy,
+  now: Moment,
+) -> Fit {
+  var fit = self
+  fit.policy = policy
+  fit.track(stations, balls)
+  if master != fit.master { fit.change_master(master) }
+  if fit.time > now { fit.time = readings.first()?.taken_at else now }  // The clock was set back.
   for reading in readings { fit.add(reading) }
   fit.drift_until(now)
   fit
+}
+
+// Follows just these stations and balls from here on.
+fn Fit.track(edit self, names: [Text], numbers: [Int]) {
+  anywhere = Estimate { mean: 0.0, variance: unknown }
+  any_rate = Estimate { mean: 0.0, variance: F64(@policy.typical_wear).powi(2) }
+  var kept = List<Int>(), stations = Map<Text, TrackedStation>(), balls = Map<Int, TrackedBall>()
+  for name in names {
+    station = @stations.swap_remove(name) else TrackedStation { bias: @known.push(anywhere) }
+    stations[name] = TrackedStation { ..station, bias: kept.size }
+    kept.push(station.bias)
+  }
+
+  var sightings = Map<Int, List<Sighting>>()
+  for number in numbers {
+    ball = @balls.swap_remove(number)
+      else TrackedBall { firmness: @known.push(anywhere), wear_rate: @known.push(any_rate) }
+    balls[number] = TrackedBall { ..ball, firmness: kept.size, wear_rate: kept.size + 1 }
+    kept.extend([ball.firmness, ball.wear_rate])
+    seen = @sightings.swap_remove(number) else []
+    sightings[number] = seen.filter(sighting => @is_sure(sighting.firmness))
+  }
+
+  (@known, @stations, @balls, @sightings) = (@known.select(kept), stations, balls, sightings)
+}
+
+// The sightings were on the former master's scale, so only the new one's own are still of use.
+fn Fit.change_master(edit self, master: Str) {
+  @master = master
+  @station(master).trust = :trusted
+  origin = @station(master).usual_offset
+  for _, edit station in @stations { station.usual_offset -= origin }
+  @sightings = Map.of_pairs(@sightings.map((ball, seen) => {
+    own = seen.filter(sighting => sighting.reading.station == master)
+    (ball, own.map(sighting => @as_read(sighting.reading)))
+  }))
+}
+
+// Keeps just each station's latest sighting of each ball, so that the fit's size is bounded.
+pub fn Fit.thin_sightings(edit self) {
+  for _, edit seen in @sightings {
+    latest = Map.of(seen, sighting => (sighting.reading.station, sighting.reading.id))
+    seen.retain(sighting => latest.get(sighting.reading.station) == sighting.reading.id)
+  }
 }
 
 fn Fit.station(self, name: Str) -> edit TrackedStation {

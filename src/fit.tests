@@ -149,3 +149,29 @@ test "no readings or figures can make the fit blow up" (drawn: List<Wild>, polic
     expect found.mean.abs() < 1e12 and found.variance < 1e24
   }
 }
+
+test "nor can a long run of wild readings, though a saved fit never starts afresh" {
+  policy = Policy {
+    repeatability: 0.01,
+    daily_drift: each(0.01, 1000),
+    typical_wear: each(0.01, 1000),
+  }
+
+  var bench = Bench()
+  for _ in 0..40_000 {
+    station = ["alpha", "beta", "gamma"][bench.rng.below(3)]
+    bench.biases[station] = F64(bench.rng.below(800))
+    bench.pass_round(1 + bench.rng.below(2), ["alpha", "beta", "gamma", "alpha", "beta", "gamma"])
+    bench.now += 2h
+  }
+
+  for _ in 0..3 { bench.pass_round(1, ["alpha", "beta"]) }
+  fit = Fit("alpha", bench.biases.keys(), bench.balls.keys(), bench.readings, policy, bench.now)
+  found = fit.offset("beta")
+  expect found.mean.abs() < 1000.0 and found.variance < 1e6
+
+  // If wear can explain anything, it explains the knocks too.
+  if policy.typical_wear < 1 {
+    expect is_settled_at(found, bench.bias("alpha") - bench.bias("beta"), 0.05)
+  }
+}

@@ -1,8 +1,10 @@
 // What's known about some numbers that can't be observed directly: a mean for each, and how their
 // errors go together. These are the steps of a Kalman filter.
+import server/store
 
 // `covariance` is a symmetric matrix, so only its lower triangle is stored, by rows.
 pub type Gaussian { means: List<F64>, covariance: List<F64> }
+pub Gaussian is store.Row
 
 fn cell(i: Int, j: Int) -> Int {
   (row, column) = (max(i, j), min(i, j))
@@ -20,9 +22,28 @@ pub fn rounded<D: Decimal>(number: F64) -> D {
 
 // Starts from independent guesses.
 pub fn Gaussian.new(guesses: [Estimate]) -> Gaussian {
-  var covariance = List.filled(cell(guesses.size, 0), 0.0)
-  for i, guess in guesses { covariance[cell(i, i)] = guess.variance }
-  Gaussian { means: guesses.map(guess => guess.mean), covariance }
+  var known = Gaussian { means: [], covariance: [] }
+  for guess in guesses { _ = known.push(guess) }
+  known
+}
+
+// Adds a number that's independent of the rest, and returns its position.
+pub fn Gaussian.push(edit self, guess: Estimate) -> Int {
+  at = @means.size
+  @means.push(guess.mean)
+  @covariance.grow_by(at, 0.0)
+  @covariance.push(guess.variance)
+  at
+}
+
+// What's known of just the numbers at these positions, in this order.
+pub fn Gaussian.select(self, positions: [Int]) -> Gaussian {
+  var covariance = List<F64>()
+  for row, i in positions {
+    for j in positions[..row + 1] { covariance.push(@at(i, j)) }
+  }
+
+  Gaussian { means: positions.map(i => @means[i]), covariance }
 }
 
 fn Gaussian.at(self, i: Int, j: Int) -> F64 { @covariance[cell(i, j)] }

@@ -4,6 +4,7 @@ import server/store
 import ./ball { Ball, BallNumber }
 import ./chain { Window }
 import ./correction { Correction }
+import ./fit { Fit }
 import ./gaps { Gap, GapIndexes }
 import ./mark_rules
 import ./policy { Policy }
@@ -59,6 +60,9 @@ pub type State {
   // The balls that the master is asked to measure, each with a station whose marks wait for that.
   // It's none until they've been worked out, as in data from an older build.
   pub requests: Map<Int, Text>? = none,
+
+  // A fit of the lab's older readings, under the id of the last. It has at most one row.
+  pub past_fit: store.Table<Int, Fit> = store.Table(),
 }
 
 pub State is store.Tables
@@ -122,6 +126,7 @@ fn leaves_the_rest(before: State, after: State) -> Bool {
     gaps,
     revisions: _,
     requests,
+    past_fit,
   } = after
 
   master == before.master
@@ -135,6 +140,7 @@ fn leaves_the_rest(before: State, after: State) -> Bool {
     and results.all_changes(before.results, (_, _, _) => false)
     and spells.all_changes(before.spells, (_, _, _) => false)
     and gaps.all_changes(before.gaps, (_, _, _) => false)
+    and past_fit.all_changes(before.past_fit, (_, _, _) => false)
 }
 
 pub const database = saved_state.Database<State>.new()
@@ -157,6 +163,7 @@ pub State is saved_state.Stored {
       gaps,
       revisions,
       requests: _,
+      past_fit: _,
     } = after
 
     stations_stay = stations.all_changes(before.stations, (_, _, later) => later is not none)

@@ -16,6 +16,11 @@ import ./validity
 const retired_balls_used = 32
 pub const newest_readings_used = 1000
 
+// The older readings are added to a saved fit. That's large, so they wait until there's a batch of
+// them. Data from an older build may have more than one change has time for.
+const smallest_batch = 250
+const largest_batch = 10_000
+
 pub type Survey {
   pub readonly master: Text,
   pub readonly policy: Policy,
@@ -65,14 +70,7 @@ pub fn take_survey(state: State, now: Moment) -> Survey? {
     balls,
     chains: chain.find_chains(master, latest, window),
     recent: latest.filter(reading => window.has(reading)),
-    fit: Fit(
-      master,
-      stations,
-      balls,
-      readings_to_fit(state, balls, latest, now),
-      state.policy,
-      now,
-    ),
+    fit: fit_after_past(state, master, balls, readings_to_fit(state, balls, latest, now), now),
   }
 }
 
@@ -97,11 +95,53 @@ fn latest_readings(state: State, stations: [Text], balls: [Int]) -> List<Reading
   latest
 }
 
-// Chains are made of the `latest` readings, so those are always fitted, however many newer ones a
-// busy station has sent.
+// The id of the last reading in the saved fit, or 0.
+fn end_of_past(state: State) -> Int { state.past_fit.all().keys().first() else 0 }
+
+// Goes on from the saved fit with some later readings.
+fn fit_after_past(
+  state: State,
+  master: Str,
+  balls: [Int],
+  readings: [Reading],
+  now: Moment,
+) -> Fit {
+  stations = state.stations.all().keys()
+  past = state.past_fit.get(end_of_past(state))
+    else return Fit(master, stations, balls, readings, state.policy, now)
+  past.continued(master, stations, balls, readings, state.policy, now)
+}
+
+// Adds a batch of readings to the saved fit, if enough have grown old.
+fn extend_past(edit state: State, now: Moment) {
+  master = state.master else return
+  start = end_of_past(state)
+  end = min(state.readings.size() - newest_readings_used, start + largest_batch)
+  if end - start < smallest_batch { return }
+
+  // One that's dated in the future can't wait any longer for its time to come.
+  balls = balls_used(state)
+  batch = state.readings.all()
+    .after(start)
+    .through(end)
+    .values()
+    .map(reading => { Reading { ..reading, taken_at: min(reading.taken_at, now) } })
+
+  last = batch.last() else panic("a reading is never removed")
+  used = batch.filter(reading => balls.has(reading.ball))
+  var past = fit_after_past(state, master, balls, used, last.taken_at)
+  past.thin_sightings()
+  state.past_fit.remove(start)
+  state.past_fit.put(end, past)
+}
+
+// The readings since the saved fit. If that's far behind, some have to be left out, but never the
+// `latest`, which chains are made of.
 fn readings_to_fit(state: State, balls: [Int], latest: [Reading], now: Moment) -> List<Reading> {
-  var readings = state.readings.all().reversed().limit(newest_readings_used).values()
-  readings.extend(latest)
+  start = end_of_past(state)
+  newest = state.readings.all().after(start).reversed()
+  var readings = newest.limit(newest_readings_used + smallest_batch).values()
+  readings.append(latest.filter(reading => reading.id > start))
   readings.retain(reading => balls.has(reading.ball) and reading.taken_at <= now)
   readings.sort_by_int(reading => reading.id)
   readings.dedup()
@@ -217,6 +257,7 @@ pub fn recalibrate(edit state: State, now: Moment) -> Survey? {
     every name: Text { is_renewed(state, old state, name, now) }
   }
 
+  extend_past(edit state, now)
   survey = try take_survey(state, now)
   names = state.stations.all().keys()
   for done, name in names {

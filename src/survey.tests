@@ -1,7 +1,10 @@
 import server/scenarios { kill, start }
+import ./ball { Ball }
+import ./bench { Bench }
 import ./reading { Points }
 import ./scenes { Lab, allows_offset, flagged, measure_all, obey, play, report_result, standing_of }
-import ./scenes { take_result, with_two_balls }
+import ./scenes { add_station, choose_master, measure, take_result, with_two_balls }
+import ./station { Station }
 
 with scenarios
 
@@ -58,4 +61,58 @@ test "nor is a station cleared that the master's move put out, even after a cras
     obey(lab, alpha: 84)
     expect flagged(lab) == ["1"]
   })
+}
+
+test "a new station, master or policy goes on from the old readings" {
+  with_two_balls(lab => {
+    play(lab, "alpha 1=84, alpha 2=84, beta 1=90, gamma 2=91")
+    take_turns(lab, 16, alpha: 84)
+    delta = add_station(lab.admin, "delta")
+    expect measure(delta, 1, 83).json_at("station.correction.offset") == "1.00"
+
+    expect choose_master(lab.admin, "beta").status() == 200
+    expect lab.admin.patch("/policy", `{"tolerance":3}`).status() == 200
+    expect standing_of(lab.gamma) == "in_agreement"
+    expect lab.gamma.get("/station").json_at("correction.offset") == "-1.00"
+  })
+}
+
+// Gamma's ball is damaged, and then the master makes this many readings. None has been fitted.
+fn unfitted_lab(count: Int, now: Moment) -> State {
+  var bench = Bench { ..Bench(), now }
+  bench.pass_round(2, ["alpha", "gamma"])
+  bench.ball(2).firmness -= 20.0
+  bench.pass_round(2, ["alpha", "alpha"])
+  bench.pass_round(1, ["alpha", "gamma"])
+  for _ in 0..count { _ = bench.measure("alpha", 1) }
+
+  var state = State { master: "alpha" }
+  for name in bench.biases.keys() { state.stations.insert(name, Station { added_at: now }) }
+  for ball in bench.balls.keys() { state.balls.insert(ball, Ball { compression_limit: 99_999 }) }
+  for reading in bench.readings { state.readings.insert(reading.id, reading) }
+  state
+}
+
+test "in data from an older build, the saved fit catches up a batch at a time" {
+  now = Moment.epoch()
+  var state = unfitted_lab(14_994, now)
+  for end in [10_000, 14_000, 14_000] {
+    found = recalibrate(edit state, now) else panic("there's a master")
+    expect state.past_fit.all().keys() == [end] and found.fit.offset("gamma").mean.abs() < 0.01
+  }
+}
+
+test "stations go on drifting after a clock that was ahead is put right" {
+  now = Moment.epoch()
+  var state = unfitted_lab(2000, now + 24h * 30)
+  _ = recalibrate(edit state, now + 24h * 30)
+  id = state.readings.size() + 1
+  reading = Reading { id, station: "alpha", ball: 3, compression: 1, firmness: 90, taken_at: now }
+  state.readings.insert(id, reading)
+  variances = [now, now + 24h * 6].map(time => {
+    take_survey(state, time)?.fit.offset("gamma").variance else panic("there's a master")
+  })
+
+  // Both gamma and the master drift by 0.1 a day.
+  expect (variances[1] - variances[0] - 6.0 * 0.02).abs() < 0.001
 }
