@@ -24,7 +24,7 @@
 10. If the master's move put a station out, its marks reach back to the master's last reading before
     the move. If the station moved, they reach back to its last good check. They also start at that
     check in these cases:
-    - It came before today's master was chosen.
+    - It came before today's master was chosen, and rule 21 doesn't apply.
     - The master's readings don't show its move. One changed reading isn't enough, and those of new
       balls don't count, so it may move unseen as its balls are being replaced.
 11. The master's own results stay unmarked, until another master is chosen.
@@ -43,6 +43,8 @@
 20. One station's knock, or damage to a ball that the master has confirmed, doesn't put a sound station
     out of agreement, however many readings follow. Rule 9's exceptions stand, so a first comparison
     still can, if it's with a station whose knock has yet to show.
+21. If a former master is found out, and its own readings show that it moved, its marks reach back to
+    its last reading before the move.
 
 ## Other rules
 - If any reading in a check-in is of an unknown or retired ball, none of them is saved.
@@ -93,7 +95,10 @@
 - A master that moves, and is moved back before another station is found out of agreement with it,
   marks nobody.
 - A former master is judged like any other station, from its last good check on. So the results that
-  it took as the master, after that check, can be marked, and stay so if it's chosen again.
+  it took as the master, after that check, can be marked, and stay so if it's chosen again. A reading
+  that it made after moving is no good check, unless today's master bears it out.
+- A change in a former master's readings isn't a move if today's master saw it in the same ball, or if
+  the former one went on reading other balls as before. Marks reach back over at most five moves.
 - Marks are decided as readings arrive, and not for a lab's whole past. In data from a build that had
   no rules 8 to 10, those apply from each station's last good check on.
 - The service can't know that a station was adjusted until it measures a reference ball, so have

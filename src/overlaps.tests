@@ -222,6 +222,25 @@ fn was_sound(station: Name, period: [Truth]) -> Bool {
   period.all(truth => masters.all(bias => (truth.bias(station) - bias).abs() <= F64(tolerance)))
 }
 
+// Rule 10. The station had moved by the end of this step's period, and was the master then or
+// afterward. As it was then, it's out by some later master.
+fn Trial.is_moved_master(self, station: Name, step: Int) -> Bool {
+  steps = List.filled_by(@truths.size, at => at)
+  reign = steps[step..].first_where(at => @truths[at].master == station) else return false
+  steps[..step + 1].any(at => seems_to_move(station, @period(at, at)))
+    and steps[reign..].any(at => {
+      @truths[at].master != station
+        and not was_sound(station, @period(step, step) + @period(at, at))
+    })
+}
+
+// Damage to every ball looks just like a move, if a knock hides that damage from another station.
+fn seems_to_move(station: Name, period: [Truth]) -> Bool {
+  (first, last) = (period[0], period[period.size - 1])
+  period.any(truth => truth.bias(station) != first.bias(station))
+    or [0, 1, 2, 3].all(at => last.damages[at] != first.damages[at]) and last.biases != first.biases
+}
+
 // NOTES.md lets some marks stand when two things happen at once: the service may wrongly find a
 // station out, a fluke may bear out the other, or a new master or tolerance may end the inquiry.
 fn Trial.may_be_misled(self, station: Name, period: [Truth]) -> Bool {
@@ -324,7 +343,9 @@ fn Trial.judge_marks(self, is_put_right: Bool) -> List<Text> {
       (is_marked, which) = (@is_marked(station, step), "{station.name} after step {step}")
       if is_marked != @is_covered(station, step) { wrong.push("looked up wrongly: {which}") }
       if is_marked {
-        is_wrong = was_sound(station, period) and not @may_be_misled(station, period)
+        is_wrong = was_sound(station, period)
+          and not @is_moved_master(station, step)
+          and not @may_be_misled(station, period)
         if is_wrong { wrong.push("marked: {which}") }
       } else if @was_seen_out(station, step) and (is_put_right or @is_still_out(station, step)) {
         wrong.push("unmarked: {which}")
@@ -385,4 +406,32 @@ test "a spell that starts late doesn't hide the next one's marks" {
   ]
 
   expect wrong_marks(steps, 1) == []
+}
+
+test "a damaged ball isn't taken for a former master's move" {
+  steps: List<Step> = [
+    :damage([true, false, false, false]),
+    :knock(at(:gamma, []), false),
+    :settle,
+    :settle,
+    :settle,
+    :new_master(:gamma),
+  ]
+
+  expect wrong_marks(steps, 0) == []
+}
+
+test "a master that moved isn't marked if the next one is adjusted to it first" {
+  var trial = Trial(0)
+  steps: List<Step> = [
+    :settle,
+    :knock(at(:alpha, []), false),
+    :settle,
+    :adjust(at(:gamma, [1])),
+    :new_master(:gamma),
+    :settle,
+  ]
+
+  for step in steps { trial.take_step(step) }
+  for step in 0..steps.size { expect not trial.is_marked(:alpha, step) }
 }

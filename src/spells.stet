@@ -188,7 +188,8 @@ fn note_agreement(edit state: State, survey: Survey, key: (Text, Int), correctio
   if check <= good_check { return }
   _ = state.stations.update(name, station => { station.last_good_check = check })
   if name != survey.master {
-    gaps.judge_new(edit state, survey, name, good_check, check, correction)
+    from = onset.last_sound_check(state, survey, name, good_check)
+    gaps.judge_new(edit state, survey, name, from, check, correction)
   }
 }
 

@@ -35,10 +35,13 @@ pub ReadingIndexes is store.Indexes<Int, Reading> {
   }
 }
 
-pub data CorrectionIndexes { station: store.Index<Text> }
+pub data CorrectionIndexes { station: store.Index<Text>, as_master: store.Index<Text> }
 
 pub CorrectionIndexes is store.Indexes<Int, Correction> {
-  fn add_keys(edit self, _id: Int, correction: Correction) { @station.add(correction.station) }
+  fn add_keys(edit self, _id: Int, correction: Correction) {
+    @station.add(correction.station)
+    if correction.station == correction.master { @as_master.add(correction.station) }
+  }
 }
 
 // Readings, corrections, results and revisions are numbered from 1 in the order that they're saved,
@@ -100,6 +103,10 @@ pub fn State.last_correction(self, station: Str) -> Int? {
   claim if result is some(id) { validity.is_correction_of(self, id, station) }
 
   @corrections.all_with_key(it => it.station, station).reversed().limit(1).keys().first()
+}
+
+pub fn State.has_been_master(self, station: Str) -> Bool {
+  @corrections.count_by(it => it.as_master, station) > 0
 }
 
 // Returns the station's correction and its id, unless it has none that's in force.

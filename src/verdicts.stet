@@ -118,11 +118,15 @@ fn judge_ball(
   })
 }
 
+pub fn judge_one(state: State, survey: Survey, id: Int) -> Verdict {
+  reading = state.readings.get(id) else panic("a reading is never removed")
+  judge(state, survey, reading.station, id - 1, id).first() else panic("a lone reading is judged")
+}
+
 // Whether the reading with this id is odd, or is at odds with one of the master's.
 pub fn is_suspect(state: State, survey: Survey, id: Int) -> Bool {
-  reading = state.readings.get(id) else panic("a reading is never removed")
-  judged = judge(state, survey, reading.station, id - 1, id)
-  judged.any(verdict => verdict.side is :high | :low or verdict.is_contradicted)
+  verdict = judge_one(state, survey, id)
+  verdict.side is :high | :low or verdict.is_contradicted
 }
 
 fn contradicts(fitted: Fit, by_master: [Sighting], own: Sighting) -> Bool {
