@@ -745,3 +745,13 @@ test "a station that gives a second opinion isn't blamed for another's knock" {
     expect standing_of(lab.gamma) == "in_agreement" and flagged(lab) == ["2"]
   })
 }
+
+test "another station's fluke doesn't hide one that was out" {
+  with_compared_lab(lab => {
+    take_result(lab.beta, "1")
+    take_result(lab.gamma, "2")
+    play(lab, "beta 3=96, beta 2=96, gamma 1=96, alpha 1=90, alpha 2=90, alpha 3=90")
+    play(lab, "gamma 1=90, beta 1=90, alpha 1=90")
+    expect flagged(lab) == ["1"]
+  })
+}
