@@ -604,3 +604,50 @@ test "a move that the whole lab followed isn't held against a former master" (
   trial.settle([ball])
   expect trial.marked() == ["alpha knocked"]
 }
+
+// Beta reads two balls oddly, and may be put right and read a third. Then the master measures both.
+// A fluke comes after so many of those readings.
+data Cover { shift: Shift, odd: [AnyBall; 2], recheck: AnyBall?, fluke: Fluke, fluke_after: Few }
+
+// Without a shift of its own, it's just as far out as beta.
+data Fluke { ball: AnyBall, shift: Shift? }
+
+// NOTES.md lets a fluke on a new ball hide beta if its own balls are new too, since that looks like
+// damage, or if it bears out one of beta's readings until beta has been put right.
+fn Cover.may_hide(self) -> Bool {
+  is_alike = ((@fluke.shift else @shift).points() - @shift.points()).abs() <= 2.0
+  bears_out = is_alike and @odd.has(@fluke.ball) and @recheck is not none
+  @fluke.ball > 2 and (@odd.all(ball => ball > 2) or bears_out)
+}
+
+fn marks_under(cover: Cover, has_fluke: Bool, seed: u64) -> List<Text> {
+  Cover { shift, odd, recheck, fluke, fluke_after } = cover
+  var trial = Trial(seed)
+  _ = trial.add_balls(4)
+  trial.settle([1, 2])
+  trial.take_results("before")
+
+  var readings: List<(Name, Int, F64)> = odd.map(ball => (Name.beta, Int(ball), shift.points()))
+  if recheck is some(ball) { readings.push((:beta, ball, 0.0)) }
+  for ball in odd { readings.push((:alpha, ball, 0.0)) }
+  if has_fluke {
+    readings.insert(fluke_after, (:gamma, fluke.ball, (fluke.shift else shift).points()))
+  }
+
+  for (station, ball, by) in readings { trial.misread(station.name, [ball], by) }
+
+  // New balls may have changed along with the fluke's, until that's seen to be as it was.
+  if odd.all(ball => ball > 2) { trial.check_in("alpha", [fluke.ball]) }
+  trial.marked().filter(sample => sample.starts_with("beta"))
+}
+
+test "whenever another station has a fluke, one that the master has shown out is marked" (
+  covers: [Cover; 16],
+  seed: u64,
+) {
+  for cover in covers {
+    expect marks_under(cover, has_fluke: false, seed) == ["beta before"]
+    if cover.may_hide() { continue }
+    expect marks_under(cover, has_fluke: true, seed) == ["beta before"]
+  }
+}
