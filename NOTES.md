@@ -1,5 +1,10 @@
 # Notes
 
+## Open questions
+- **Should a station be marked if another's fluke makes its odd readings look like damage?** It isn't,
+  since rules 9 and 20 clash with rule 6 there. That happens only if all its odd balls were new, and
+  either the fluke's ball was new too, or nobody has measured that ball since.
+
 ## Rules that must always hold
 1. A station gets a correction only when a chain of recent comparisons connects it to the master.
 2. A ball is retired when it reaches its limit of compressions. Nobody is asked to measure it
@@ -9,7 +14,8 @@
 4. Each corrected result names the correction used, and is its raw value plus that correction.
 5. Wear in a ball isn't blamed on a station, and a station's drift isn't blamed on a ball.
 6. Researchers can see every result that was taken while its station was out of agreement, even
-   if that was only found out afterward, and even if the station has been put right since.
+   if that was only found out afterward, and even if the station has been put right since, or was
+   the master then, or another station had a fluke.
 7. Only a station itself can report its readings and results.
 8. A station was out if two or more of its readings in a row were beyond the tolerance from the
    master's value for the ball, allowing for wear, and on the same side.
@@ -74,6 +80,12 @@
   It can't be judged until the master measures the ball again.
 - Nor can a station that's linked through another clear that one's reading, if its own offset is
   beyond the tolerance. The fault may be with either.
+- A change that a station other than the master sees in a ball was a fluke, if the ball is next found as
+  it was. Even before that, one changed ball doesn't excuse an odd reading of a new ball that's next to
+  a reading which is odd by the master's before and after it.
+- A check on a new ball stops being good if the master's first reading of that ball finds it odd, unless
+  the station has had another good check by then. So a fluke that matches one of just two odd readings
+  can hide a station that's put right first.
 - A station that may have caused a surprising reading can't put another out of agreement, until a
   comparison finds it in agreement, or as it was before. The other stays `doubtful` until it's compared
   with somebody else, even if it really is out.

@@ -10,7 +10,7 @@ import ./results { Result }
 import ./state { State }
 import ./survey { Survey, newest_readings_used }
 import ./validity
-import ./verdicts { Verdict }
+import ./verdicts { Outcome, Verdict }
 
 // A gap's key is its station, and the id of the good reading before it. Its other ids are of
 // readings too, but for `correction` and `last_result`.
@@ -110,7 +110,8 @@ pub fn judge_unchecked(edit state: State, survey: Survey, station: Str, correcti
 
   found = unjudged_stretches(state, survey, station)
   shown = found.last_where(stretch => is_shown_out(state, stretch)) else return
-  judge_new(edit state, survey, station, state.last_good_check(station), shown.until, correction)
+  check = verdicts.unless_disputed(state, survey, state.last_good_check(station))
+  judge_new(edit state, survey, station, check, shown.until, correction)
 }
 
 // The stretches of the station's readings that no good check or gap has dealt with, starting with
@@ -121,7 +122,8 @@ fn unjudged_stretches(state: State, survey: Survey, station: Str) -> List<Stretc
     state.readings.size() - newest_readings_used,
     max(state.master_since, state.tolerance_since),
   )
-  judged = max(too_old, last_judged(state, station, state.last_good_check(station)))
+  check = verdicts.unless_disputed(state, survey, state.last_good_check(station))
+  judged = max(too_old, last_judged(state, station, check))
   of_station = state.readings.all_with_key(it => it.station, station)
   latest = of_station.after(judged).reversed().limit(1).keys().first() else return []
   from = start_of_unended(state, station) else judged
@@ -234,7 +236,8 @@ fn keys_going_on(state: State, station: Str) -> List<(Text, Int)> {
 pub fn last_good_reading(state: State, survey: Survey, station: Str, check: Int) -> Int {
   claim result <= check
 
-  start = start_of_unended(state, station) else return check
+  start =
+    start_of_unended(state, station) else return verdicts.unless_disputed(state, survey, check)
   if start < check and verdicts.is_suspect(state, survey, check) { start } else { check }
 }
 
@@ -273,7 +276,8 @@ fn gaps_with_news(state: State, survey: Survey, station: Str) -> List<(Int, Gap)
 // Whether a reading since the station's gap was judged may overturn it.
 fn has_news(state: State, survey: Survey, station: Str, gap: Gap) -> Bool {
   if gap.awaited.is_empty() { return false }
-  if gap.was_out() and verdicts.balls_changed_since(survey, station, gap.judged_at) { return true }
+  telling = if gap.was_out() { Outcome.changed } else { Outcome.fluke }
+  if verdicts.is_seen_since(state, survey, station, telling, gap.judged_at) { return true }
 
   // The station's own readings can clear it, by showing a change in a ball. They can only convict
   // it by bearing out one of the master's.

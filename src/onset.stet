@@ -33,9 +33,9 @@ pub fn last_reading_before(state: State, survey: Survey, fault: Fault) -> Int {
 }
 
 // For a station that agrees, the reading from which its others should be judged. That's its last
-// good check, unless it's a former master that had moved by then, and has been put right since.
+// good check, unless that's disputed, or it's a former master that had moved and been put right.
 pub fn last_sound_check(state: State, survey: Survey, station: Str, good_check: Int) -> Int {
-  if good_check > state.master_since { return good_check }
+  if good_check > state.master_since { return verdicts.unless_disputed(state, survey, good_check) }
   high = Fault { station, good_check, out_by: state.master_since, reads_high: true }
 
   // If it still reads as it did, it's today's master that has come into line with it.

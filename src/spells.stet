@@ -179,7 +179,8 @@ fn note_agreement(edit state: State, survey: Survey, key: (Text, Int), correctio
 
   (name, good_check) = key
   if state.spells.get(key) is some(open) and open.last_result is none {
-    is_mistaken = open.basis is :inferred and verdicts.balls_changed_since(survey, name, good_check)
+    is_mistaken =
+      open.basis is :inferred and verdicts.is_seen_since(state, survey, name, :changed, good_check)
     basis = if is_mistaken { Basis.withdrawn } else { open.basis }
     state.spells.put(key, Spell { ..open, last_result: state.results.size(), basis })
   }

@@ -27,6 +27,9 @@ pub data Verdict {
   is_final: Bool,
   is_contradicted: Bool,
   rests_on: Int? = none,  // the master's reading that decided it, if nothing bears that one out
+
+  // What the master's readings make of it, if no more than one ball speaks against them.
+  leaning: Side = :unclear,
 }
 
 spec fn are_of_past_readings(state: State, verdicts: [Verdict]) -> Bool {
@@ -45,7 +48,7 @@ pub fn judge(
 ) -> List<Verdict> {
   claim are_of_past_readings(state, result)
 
-  steps = steps_seen_by_others(survey.fit, station)
+  steps = steps_seen_by_others(state, survey.fit, station)
   own = state.readings.all_with_key(it => it.station, station).after(after).through(through)
   latest_first = Set.of(own.reversed().values().map(reading => reading.ball)).keys()
   dropped = latest_first.filter(ball => not survey.balls.has(ball)).first_items(most_fitted_alone)
@@ -65,7 +68,25 @@ pub fn judge(
   }
 
   verdicts.sort_by_int(verdict => verdict.reading)
-  verdicts
+  borne_out(borne_out(verdicts.reversed()).reversed())
+}
+
+// A reading that's odd for certain bears out those after it that lean the same way. Whatever speaks
+// against those may be another station's fluke.
+fn borne_out(verdicts: [Verdict]) -> List<Verdict> {
+  claim every verdict in result { verdicts.any(it => it.reading == verdict.reading) }
+
+  var decided = List<Verdict>(), run = Side.unclear
+  for verdict in verdicts {
+    side = if verdict.side is :unclear and verdict.leaning == run { run } else { verdict.side }
+    if side is not :unclear and side != run {
+      run = if verdict.is_final and side is :high | :low { side } else { :unclear }
+    }
+
+    decided.push(Verdict { ..verdict, side })
+  }
+
+  decided
 }
 
 // Judges some of the station's readings of one ball.
@@ -109,6 +130,7 @@ fn judge_ball(
     if side is :unclear and verdict.is_confirmed and by_master is [first] {
       others = second_opinions(state, survey, fitted, own, first, seen)
       verdict.side = late_side(fitted, own, first, others, steps)
+      verdict.leaning = leaning(fitted, own, first, others, steps)
       if others.is_empty() and not is_matched_by_own(state, fitted, reading, first) {
         verdict.rests_on = first.reading.id
       }
@@ -127,6 +149,24 @@ pub fn judge_one(state: State, survey: Survey, id: Int) -> Verdict {
 pub fn is_suspect(state: State, survey: Survey, id: Int) -> Bool {
   verdict = judge_one(state, survey, id)
   verdict.side is :high | :low or verdict.is_contradicted
+}
+
+// A check on a new ball may have rested on another station's fluke. If the master has since found
+// it odd, this returns the id of its station's reading before that, or two before if that one is
+// suspect too, or 0. Otherwise it returns the check.
+pub fn unless_disputed(state: State, survey: Survey, check: Int) -> Int {
+  claim result <= check
+
+  if check <= 0 or check <= max(state.master_since, state.tolerance_since) { return check }
+  Reading { station, ball, .. } = state.readings.get(check) else panic("a reading is never removed")
+  first = state.reading_after(survey.master, ball, 0) else return check
+  if first.id <= check { return check }
+  verdict = judge_one(state, survey, check)
+  if verdict.side is :within or verdict.leaning is not :high | :low { return check }
+  own = state.readings.all_with_key(it => it.station, station)
+  earlier = own.before(check).reversed().limit(2).keys()
+  previous = earlier.first() else return 0
+  if is_suspect(state, survey, previous) { earlier.get(1) else 0 } else { previous }
 }
 
 fn contradicts(fitted: Fit, by_master: [Sighting], own: Sighting) -> Bool {
@@ -221,7 +261,7 @@ fn one_sided(fitted: Fit, side: Side, own: Sighting, witness: Sighting, steps: [
   (id, tolerance) = (own.reading.id, fitted.policy.tolerance)
   is_sure = match side {
     :within => side_of(own.firmness.mean - witness.firmness.mean, tolerance) is :within
-    else => not shows_change(steps, min(id, witness.reading.id), max(id, witness.reading.id))
+    else => count_changed(steps, min(id, witness.reading.id), max(id, witness.reading.id)) == 0
   }
 
   if is_sure { side } else { :unclear }
@@ -235,11 +275,17 @@ fn late_side(
   others: [Sighting],
   steps: [Step],
 ) -> Side {
-  sides = ([first] + others).map(value => {
-    side_of(fitted.excess(own, value).mean, fitted.policy.tolerance)
-  })
+  one_sided(fitted, side_by(fitted, own, [first] + others), own, first, steps)
+}
 
-  one_sided(fitted, unanimous(sides), own, first, steps)
+// The same by the master's readings alone, unless more than one ball was seen to change meanwhile.
+fn leaning(fitted: Fit, own: Sighting, first: Sighting, others: [Sighting], steps: [Step]) -> Side {
+  if count_changed(steps, own.reading.id, first.reading.id) > 1 { return :unclear }
+  side_by(fitted, own, [first] + others.filter(value => value.reading.station == fitted.master))
+}
+
+fn side_by(fitted: Fit, own: Sighting, values: [Sighting]) -> Side {
+  unanimous(values.map(value => side_of(fitted.excess(own, value).mean, fitted.policy.tolerance)))
 }
 
 // What else gives the ball's value at the `own` reading, besides the master's `first`: the master's
@@ -286,25 +332,43 @@ fn vouches(survey: Survey, sighting: Sighting, station: Str) -> Bool {
       and side_of(offset - survey.fit.offset(witness).mean, tolerance) is :within
 }
 
-// Whether other stations have seen the balls change since this station's reading with this id.
-pub fn balls_changed_since(survey: Survey, station: Str, id: Int) -> Bool {
-  steps_seen_by_others(survey.fit, station).any(step => step.to > id and step.is_change)
+// What became of a ball between two sightings. After a `fluke`, it seemed to change and hadn't.
+pub type Outcome = same | changed | fluke
+
+// Whether other stations have seen this become of any ball, since the reading with this id.
+pub fn is_seen_since(
+  state: State,
+  survey: Survey,
+  station: Str,
+  outcome: Outcome,
+  id: Int,
+) -> Bool {
+  steps = steps_seen_by_others(state, survey.fit, station)
+  steps.any(step => step.to > id and step.outcome == outcome)
 }
 
-// What became of a ball between one sighting and the next, whose readings have these ids.
-data Step { from: Int, to: Int, is_change: Bool }
+// `from` and `to` are the ids of readings.
+data Step { ball: Int, from: Int, to: Int, outcome: Outcome }
 
 // They're in the order that they end.
-fn steps_seen_by_others(fitted: Fit, station: Str) -> List<Step> {
+fn steps_seen_by_others(state: State, fitted: Fit, station: Str) -> List<Step> {
   var steps = List<Step>()
-  for _, sightings in fitted.sightings {
+  for ball, sightings in fitted.sightings {
     var last: Int? = none
     for at, later in sightings {
       if later.reading.station == station { continue }
       if last is some(previous) {
         earlier = sightings[previous]
-        is_change = fit.is_real(fitted.excess(later, earlier))
-        steps.push(Step { from: earlier.reading.id, to: later.reading.id, is_change })
+        var step = Step { ball, from: earlier.reading.id, to: later.reading.id, outcome: :same }
+        if fit.is_real(fitted.excess(later, earlier)) {
+          step = match refutation(state, fitted, earlier, later, sightings.get(at + 1)) {
+            some(id) => Step { ..step, to: id, outcome: :fluke }
+            none => Step { ..step, outcome: :changed }
+          }
+        }
+
+        steps.push(step)
+        if step.outcome is :fluke { continue }
       }
 
       last = at
@@ -315,12 +379,31 @@ fn steps_seen_by_others(fitted: Fit, station: Str) -> List<Step> {
   steps
 }
 
-// Whether a ball may have changed between these readings. The first to be seen unchanged across
-// the later one settles that none did.
-fn shows_change(steps: [Step], from: Int, to: Int) -> Bool {
+// If the `next` sighting, or the master's next reading, finds the ball as it was before the `odd`
+// one, returns that reading's id. The master's own odd sighting stands, since it may have moved and
+// back.
+fn refutation(state: State, fitted: Fit, before: Sighting, odd: Sighting, next: Sighting?) -> Int? {
+  if odd.reading.station == fitted.master { return none }
+  by_master = state.reading_after(fitted.master, odd.reading.ball, odd.reading.id)
+  values = [next, by_master.map(reading => fitted.as_read(reading))].filter_map(value => value)
+  values.first_where(value => {
+    fit.is_real(fitted.excess(value, odd)) and not fit.is_real(fitted.excess(value, before))
+  })?.reading.id
+}
+
+// Whether 0, 1, or 2 or more balls may have changed between these readings. The first to be seen
+// unchanged across the later one settles that no more did.
+fn count_changed(steps: [Step], from: Int, to: Int) -> Int {
+  var changed: Int? = none
   for step in steps[steps.partition_point(step => step.to < from)..] {
-    if step.from < to and (step.is_change or step.to > to) { return step.is_change }
+    if step.from >= to { continue }
+    if step.outcome is :changed {
+      if changed is some(ball) and ball != step.ball { return 2 }
+      changed = step.ball
+    } else if step.to > to {
+      break
+    }
   }
 
-  false
+  if changed is none { 0 } else { 1 }
 }
