@@ -517,7 +517,7 @@ test "however old the readings grow, each offset is what a fit of them all would
 ) {
   var trial = Trial(seed)
   for ball in trial.add_balls(4, limit: 10_000) { trial.bench.ball(ball).wear_rate = 0.001 }
-  for ball in 1..=4 { trial.bench.ball(ball).firmness += 300.0 }  // so that none falls below 0
+  for station in Name.all { trial.bench.knock(station.name, 300.0) }  // so that none reads below 0
   trial.settle([1, 2])
   for era in eras {
     trial.live_through(era)
