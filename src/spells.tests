@@ -4,7 +4,7 @@ import ./scenes {
   standing_of, with_lab,
 }
 import ./scenes { closing, compare_second, opening, read_both, send_away, stray, take_result }
-import ./scenes { allows_offset, obey, play, with_compared_lab }
+import ./scenes { allows_offset, obey, play, with_compared_lab, with_two_balls }
 import ./reading { Points }
 
 with scenarios
@@ -753,5 +753,17 @@ test "another station's fluke doesn't hide one that was out" {
     play(lab, "beta 3=96, beta 2=96, gamma 1=96, alpha 1=90, alpha 2=90, alpha 3=90")
     play(lab, "gamma 1=90, beta 1=90, alpha 1=90")
     expect flagged(lab) == ["1"]
+  })
+}
+
+test "a wider tolerance and another station's fluke don't wipe out a mark" {
+  with_two_balls(lab => {
+    _ = lab.admin.patch("/policy", `{"tolerance":0.5}`)
+    play(lab, "alpha 1=90, gamma 1=90, beta 1=91.5, beta 1=91.5")
+    expect report_result(lab.beta, "B", 85).text_at("standing") == "out_of_agreement"
+    play(lab, "gamma 2=93, alpha 2=90")
+    _ = lab.admin.patch("/policy", `{"tolerance":2}`)
+    obey(lab, beta: 91.5)
+    expect standing_of(lab.beta) == "in_agreement" and flagged(lab) == ["B"]
   })
 }
