@@ -651,3 +651,48 @@ test "whenever another station has a fluke, one that the master has shown out is
     expect marks_under(cover, has_fluke: true, seed) == ["beta before"]
   }
 }
+
+// What goes wrong elsewhere after beta is found out, and how beta comes to agree.
+type Distraction = fluke(AnyBall) | damage_to_new_ball
+type Reprieve = put_right | wider_tolerance | made_master
+
+test "however a station that was out comes to agree, and whatever else happens, its marks stay" (
+  distraction: Distraction,
+  shift: Shift,
+  reprieve: Reprieve,
+  is_strict: Bool,
+) {
+  var trial = Trial(1)
+  trial.bench.scatter = 0.0
+  _ = trial.add_balls(4)
+
+  // Either is so tight that one comparison leaves an uncertainty beyond it.
+  policy = Policy { tolerance: if is_strict { 0.5 } else { 0.8 } }
+  corrections.set_policy(edit trial.state, policy, trial.bench.now)
+  for _ in 0..6 {
+    for station in ["alpha", "gamma"] { trial.check_in(station, [2]) }
+  }
+
+  trial.bench.knock("beta", 1.8)
+  for station in ["alpha", "beta"] { trial.check_in(station, [1]) }
+  trial.take_results("out")
+  expect trial.standing(:beta) == :out_of_agreement
+
+  match distraction {
+    :fluke(ball) => trial.misread("gamma", [ball], shift.points())
+    :damage_to_new_ball => {
+      trial.check_in("alpha", [3])
+      trial.bench.ball(3).firmness += shift.points()
+    }
+  }
+
+  for _ in 0..2 { trial.check_in("alpha", [2, 3, 4]) }
+  match reprieve {
+    :put_right => trial.bench.knock("beta", -1.8)
+    :wider_tolerance => corrections.set_policy(edit trial.state, Policy {}, trial.bench.now)
+    :made_master => stations.make_master(edit trial.state, "beta", trial.bench.now)
+  }
+
+  for _ in 0..3 { trial.settle([1, 2, 3, 4]) }
+  expect trial.standing(:beta) == :in_agreement and trial.marked().has("beta out")
+}
