@@ -102,6 +102,8 @@
 - The marks of a station that hasn't come back wait for the master to measure the balls of two odd
   readings, or one if the other is retired. They can't be withdrawn if the station's last correction
   was by an earlier master or tolerance.
+- Marks that came from the standing `out_of_agreement` are only withdrawn for a change in the balls that
+  may have come before that finding, and not if the station agrees by another master or a wider tolerance.
 - If a ball changes by as much as a station had been out, before the master has measured it again,
   that station's marks are withdrawn.
 - A master that moves, and is moved back before another station is found out of agreement with it,

@@ -179,8 +179,7 @@ fn note_agreement(edit state: State, survey: Survey, key: (Text, Int), correctio
 
   (name, good_check) = key
   if state.spells.get(key) is some(open) and open.last_result is none {
-    is_mistaken =
-      open.basis is :inferred and verdicts.is_seen_since(state, survey, name, :changed, good_check)
+    is_mistaken = open.basis is :inferred and is_explained(state, survey, key, open.shown_by)
     basis = if is_mistaken { Basis.withdrawn } else { open.basis }
     state.spells.put(key, Spell { ..open, last_result: state.results.size(), basis })
   }
@@ -192,6 +191,20 @@ fn note_agreement(edit state: State, survey: Survey, key: (Text, Int), correctio
     from = onset.last_sound_check(state, survey, name, good_check)
     gaps.judge_new(edit state, survey, name, from, check, correction)
   }
+}
+
+// Whether a change in the balls explains why a station that now agrees was found out. A new master
+// or a wider tolerance would make it agree in any case, and a later change explains nothing.
+fn is_explained(state: State, survey: Survey, key: (Text, Int), shown_by: Int) -> Bool {
+  (station, good_check) = key
+  shown = state.corrections.get(shown_by) else panic("a correction is never removed")
+  if shown.master != survey.master or shown.policy.tolerance < survey.policy.tolerance {
+    return false
+  }
+
+  found_at = shown.chain.links.map(link => max(link.near.id, link.far.id)).max()
+    else panic("only the master's chain is empty, and it's never out")
+  verdicts.may_have_changed(state, survey, station, good_check, found_at)
 }
 
 // None of its station's spells or gaps takes in the result, which has this id.

@@ -347,6 +347,12 @@ pub fn is_seen_since(
   steps.any(step => step.to > id and step.outcome == outcome)
 }
 
+// Whether they've seen a change in a ball that may have come between the readings with these ids.
+pub fn may_have_changed(state: State, survey: Survey, station: Str, from: Int, to: Int) -> Bool {
+  steps = steps_seen_by_others(state, survey.fit, station)
+  steps.any(step => step.outcome is :changed and step.to > from and step.from < to)
+}
+
 // `from` and `to` are the ids of readings.
 data Step { ball: Int, from: Int, to: Int, outcome: Outcome }
 
