@@ -1,10 +1,10 @@
 // Runs the built server with the largest lab that it allows: 32 stations, which have all measured
 // 64 balls in service and 32 retired ones. Then it kills the server, to see that the data is saved.
 import exec
-import json { Json }
-import settings
+import json
 import tasks
 import web
+import ./driver { add_balls, add_stations, client, fetch, log_in, measure, send, start }
 
 const stations = 32
 const retired_balls = 32
@@ -17,47 +17,9 @@ const most_readings = 2400
 const long_run = 32_000
 const senders = 64
 
-data SentReading is Json { ball: Int, firmness: Int }
-
-fn start() -> exec.Child {
-  program = settings.program("PROGRAM") else panic("PROGRAM isn't set")
-  options = exec.Start {
-    output: :pipe,
-    error: :inherit,
-    env: [
-      exec.Variable { name: "ADMIN_NAME", value: "admin" },
-      exec.Variable { name: "ADMIN_PASSWORD", value: "a long password" },
-    ],
-    overrides: exec.any_environment(),
-  }
-
-  :started(server) = exec.start(program, options) else panic("the server didn't start")
-  if Exec.stream(server, :output)?.next() is none { panic("the server didn't start") }
-  server
-}
-
-fn client(token: Str) -> web.Client {
-  url = settings.url("URL") else panic("URL isn't set")
-  web.Client { site: web.site(url), auth: web.bearer_from_secret(copy token, url) }
-}
-
-fn send(api: web.Client, method: Str, path: Url, body: Str) -> json.Doc {
-  started = Clock.monotonic()
-  request = web.Request { method, body: :bytes("application/json", body) }
-  reply = json.parse(api.request(path, request).body)
-  if Clock.monotonic() - started > 100ms {
-    Console.print("{method} of {body.size} bytes: {Clock.monotonic() - started}")
-  }
-
-  reply
-}
-
-fn fetch(api: web.Client, path: Url) -> json.Doc { json.parse(api.get(path).body) }
-
 // Station n reads n points too high, and ball n's firmness is n.
 fn check_in(station: web.Client, number: Int, measured: [Int]) -> json.Doc {
-  readings = measured.map(ball => SentReading { ball, firmness: ball + number })
-  send(station, "POST", "/check-ins", json.object().put("readings", readings).finish())
+  measure(station, measured, ball => ball + number)
 }
 
 // Each of the first few stations measures every ball in service, twice.
@@ -87,29 +49,11 @@ fn revise_long_run(admin: web.Client, station_key: Text) {
 
 fn main() {
   var server = start()
-  url = settings.url("URL") else panic("URL isn't set")
-  login = `{"name":"admin","password":"a long password"}`
-  admin =
-    client(send(web.Client { site: web.site(url) }, "POST", "/login", login).at("token").text())
-
-  var keys = List<Text>()
-  for number in 0..stations {
-    added = send(admin, "POST", "/stations", json.object().put("name", "bay-{number}").finish())
-    keys.push(added.at("key").text())
-  }
-
-  _ = send(admin, "PUT", "/master", `{"station":"bay-0"}`)
+  admin = log_in()
+  keys = add_stations(admin, stations)
   for (first, last, limit) in [(1, retired_balls, stations), (retired_balls + 1, balls, 100_000)] {
     numbers = List.filled_by(last - first + 1, i => first + i)
-    for ball in numbers {
-      _ = send(
-        admin,
-        "POST",
-        "/balls",
-        json.object().put("number", ball).put("compression_limit", limit).finish(),
-      )
-    }
-
+    add_balls(admin, numbers, limit)
     for number, key in keys { _ = check_in(client(key), number, numbers) }
   }
 
