@@ -51,6 +51,7 @@
     still can, if it's with a station whose knock has yet to show.
 21. If a former master is found out, and its own readings show that it moved, its marks reach back to
     its last reading before the move.
+22. A lab that's within the stated limits can save a reading, however long its history.
 
 ## Other rules
 - If any reading in a check-in is of an unknown or retired ball, none of them is saved.
@@ -149,6 +150,8 @@
 - The chains use the balls in service, and the 32 that were retired last. So does the fit, which also
   keeps what it has learned from any ball's older readings. Marks also rest on a station's readings of
   up to 64 balls that were retired earlier, if the master has measured them.
-- A reading that's dated in the future, because the clock was set back, is left out of the chains until
+- Of a station's readings between two good checks, the first and last 200 are judged, and any among the
+  lab's newest 4,000. Odd ones in between only mark it if the master confirmed them in time.
+, because the clock was set back, is left out of the chains until
   then, and out of the fit unless over 1,000 have followed it. A revision goes only by how far a
   reading's time is from its results'.

@@ -111,14 +111,14 @@ fn own_move(state: State, survey: Survey, mover: Mover, anchor: Reading, through
   moves.first_where(move => move.after < changed.id)
 }
 
-// Looks for the last reading that `is_wanted`, among the same station's of the same ball before the
-// `later` one. Beyond the nearest, it takes ever longer steps, and so may miss a short run.
+// Looks for the last reading that `is_wanted`, among the same station's of the same ball through
+// the `later` one. Beyond the nearest, it takes ever longer steps, and so may miss a short run.
 fn search_back(state: State, later: Reading, is_wanted: fn(Reading) -> Bool) -> Reading? {
   claim if result is some(reading) { is_past(state, reading.id) }
 
   Reading { station, ball, .. } = later
   first = try state.reading_after(station, ball, 0)
-  var end = later.id, step = 1, tried = 0
+  var end = later.id + 1, step = 1, tried = 0
   while end > first.id {
     found = try state.reading_through(station, ball, max(end - step, first.id))
     if is_wanted(found) { return end_of_run(state, found, end, is_wanted) }
@@ -177,22 +177,28 @@ fn move_since(state: State, survey: Survey, mover: Mover, anchor: Int, through: 
 
   var after = anchor, moved_readings = 0
   for Remeasured { baseline, latest } in balls {
+    unmoved = search_back(state, latest, reading => {
+      reading.id <= baseline.id or is_unmoved(retreat(survey, mover, baseline, reading), whole)
+    }) else panic("the baseline is one")
+
+    after = max(after, unmoved.id)
     last = state.reading_after(mover.station, latest.ball, latest.id)?.id else latest.id
     of_pair = state.readings.all_with_key(it => it.ball_and_station, (latest.ball, mover.station))
-    for row in of_pair.through(last).reversed() {
-      so_far = retreat(survey, mover, baseline, row.value())
-      if is_retreat(so_far) or so_far.mean > whole.mean / 2.0 {
-        moved_readings += 1
-      } else if row.key() <= latest.id and not fit.is_real(so_far) {
-        // A reading that went the other way, as of a damaged ball, doesn't date the move.
-        after = max(after, row.key())
-        break
-      }
-    }
+    since = of_pair.after(unmoved.id).through(last).reversed().limit(most_scanned).values()
+    moved_readings += since.count(it => has_moved(retreat(survey, mover, baseline, it), whole))
   }
 
   // As at any station, a lone reading may be a fluke.
   if moved_readings >= 2 { Move { after, distance: whole.mean } } else { none }
+}
+
+fn has_moved(so_far: Estimate, whole: Estimate) -> Bool {
+  is_retreat(so_far) or so_far.mean > whole.mean / 2.0
+}
+
+// A reading that went the other way, as of a damaged ball, doesn't date the move.
+fn is_unmoved(so_far: Estimate, whole: Estimate) -> Bool {
+  not has_moved(so_far, whole) and not fit.is_real(so_far)
 }
 
 // The id of the master's reading that a good check rested on, or 0. If the check was by way of

@@ -382,11 +382,14 @@ test "a station that's linked through another is marked too" {
 
 test "a flood of later readings doesn't hide the odd ones" {
   with_lab(lab => {
-    _ = add_ball(lab.admin, 5, limit: 2000)
+    _ = add_ball(lab.admin, 5, limit: 9000)
     opening(lab)
     stray(lab, [(1, 96), (2, 86)])
-    expect measure_all(each(lab.beta, lab.gamma), List.filled(1100, (5, Points(70)))).status()
-      == 200
+    busy = each(lab.beta, lab.gamma)
+    for _ in 0..each(1, 5) {
+      expect measure_all(busy, List.filled(1100, (5, Points(70)))).status() == 200
+    }
+
     closing(lab)
     expect flagged(lab) == ["A", "B"]
   })

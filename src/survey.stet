@@ -148,13 +148,34 @@ fn readings_to_fit(state: State, balls: [Int], latest: [Reading], now: Moment) -
   readings
 }
 
-// The survey's own fit leaves out balls that were retired long ago. This is a fit of one of them,
-// by its own readings alone.
-pub fn Survey.fit_alone(self, state: State, ball: Int) -> Fit {
-  var readings = state.readings.all_by(it => it.ball_and_station).under(ball).values()
+// The survey's own fit leaves out balls that were retired long ago. This is a fit of one of them, for
+// the sake of some of a station's readings of it. The ball may have any number of others, so it takes
+// just those within `reach` of the first, the last, and the master's on either side.
+pub fn Survey.fit_alone(self, state: State, judged: [Reading], reach: Size) -> Fit {
+  require not judged.is_empty()
+
+  (first, last) = (judged[0], judged[judged.size - 1])
+  Reading { station, ball, .. } = first
+  var readings = copy judged, centers = Set.of([first.id, last.id])
+  if state.reading_after(@master, ball, last.id) is some(later) { centers.add(later.id) }
+  if state.reading_through(@master, ball, first.id) is some(earlier) {
+    centers.add(earlier.id)
+
+    // This shows how much the ball has worn since.
+    readings.push(state.reading_after(station, ball, earlier.id) else first)
+  }
+
+  of_ball = state.readings.all_with_key(it => it.ball, ball)
+  for id in centers {
+    readings.append(of_ball.through(id).reversed().limit(reach).values())
+    readings.append(of_ball.after(id).limit(reach).values())
+  }
+
   readings.retain(reading => reading.taken_at <= @now)
   readings.sort_by_int(reading => reading.id)
-  Fit(@master, state.stations.all().keys(), [ball], readings, @policy, @now)
+  readings.dedup()
+  stations = Set.of([@master] + readings.map(reading => reading.station)).keys()
+  Fit(@master, stations, [ball], readings, @policy, @now)
 }
 
 // How much longer a reading from this time will be recent.

@@ -13,6 +13,15 @@ import ./validity
 // make the work grow with the lab's history.
 const most_fitted_alone = max_balls_in_service
 
+// How many readings the fits of those balls reach on either side: each, and between them.
+const most_reach = 64
+const shared_reach = 200
+
+// A station may make any number of readings between good checks. The first and last few are judged,
+// and any among the lab's newest, which take in the largest check-in.
+const judged_at_each_end = 200
+const newest_judged = 4000
+
 // A reading is `high` or `low` if it's beyond the tolerance, and no change in its ball explains it.
 pub type Side = within | high | low | unclear
 
@@ -49,26 +58,36 @@ pub fn judge(
   claim are_of_past_readings(state, result)
 
   steps = steps_seen_by_others(state, survey.fit, station)
-  own = state.readings.all_with_key(it => it.station, station).after(after).through(through)
-  latest_first = Set.of(own.reversed().values().map(reading => reading.ball)).keys()
+  own = readings_to_judge(state, station, after, through)
+  latest_first = Set.of(own.map(reading => reading.ball).reversed()).keys()
   dropped = latest_first.filter(ball => not survey.balls.has(ball)).first_items(most_fitted_alone)
   var verdicts = List<Verdict>()
-  for ball in latest_first {
+  for ball, readings in own.group_by(reading => reading.ball) {
     invariant are_of_past_readings(state, verdicts)
 
-    of_pair = state.readings.all_with_key(it => it.ball_and_station, (ball, station))
-    readings = of_pair.after(after).through(through).values()
     if survey.balls.has(ball) {
       verdicts.append(judge_ball(state, survey, survey.fit, station, ball, readings, steps))
     } else if dropped.has(ball) {
-      verdicts.append(
-        judge_ball(state, survey, survey.fit_alone(state, ball), station, ball, readings, steps)
-      )
+      alone = survey.fit_alone(state, readings, min(most_reach, shared_reach / dropped.size))
+      verdicts.append(judge_ball(state, survey, alone, station, ball, readings, steps))
     }
   }
 
   verdicts.sort_by_int(verdict => verdict.reading)
   borne_out(borne_out(verdicts.reversed()).reversed())
+}
+
+fn readings_to_judge(state: State, station: Str, after: Int, through: Int) -> List<Reading> {
+  claim if validity.has_readings_by_id(state) {
+    every reading in result { reading.id <= state.readings.size() }
+  }
+
+  own = state.readings.all_with_key(it => it.station, station).through(through)
+  first = own.after(after).limit(judged_at_each_end).values()
+  end_of_first = first.last()?.id else return []
+  last = own.after(end_of_first).reversed().limit(judged_at_each_end).keys()
+  start_of_last = min(last.last() else return first, state.readings.size() - newest_judged + 1)
+  first + own.after(max(end_of_first, start_of_last - 1)).values()
 }
 
 // A reading that's odd for certain bears out those after it that lean the same way. Whatever speaks
