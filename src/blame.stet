@@ -83,6 +83,7 @@ fn Fit.keep_in_doubt(edit self, names: Set<Text>) {
 // Clears the suspects that this ball's readings show not to have strayed.
 fn Fit.clear_suspects(edit self, ball: Int) {
   readers = @tracked(ball).readers
+  if not readers.any((_, trust) => trust is :suspect) { return }
   if not readers.any((name, trust) => trust is :trusted and @is_sure(@offset(name))) { return }
   cleared = readers.filter_map((name, trust) => {
     is_clear = trust is :suspect and @is_sure(@offset(name)) and not @has_strayed(name)

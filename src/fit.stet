@@ -37,6 +37,7 @@ data TrackedStation {
   bias: Int,
   usual_offset: F64 = 0.0,  // what it had before it came into doubt
   trust: Trust = :trusted,
+  run_variance: F64 = unknown,  // as of its latest reading of any ball, unless that was a surprise
 }
 
 // What the master would make of a ball, as that was known just after this reading of it.
@@ -200,6 +201,8 @@ fn Fit.add(edit self, reading: Reading) {
   run = if previous is some(last) and last.station == station { last.run_variance } else { 0.0 }
   run_variance = max(run, expected_variance)
   @tracked(ball).last = LastReading { station, compression, expected_variance, run_variance }
+  @station(station).run_variance = if @last_surprise == reading.id { unknown } else { run_variance }
+
   seen = @firmness(ball)
   if @is_sure(seen) {
     @sightings.get_or_insert(ball, []).push(Sighting { reading, firmness: seen })
@@ -220,9 +223,11 @@ fn Fit.doubt(edit self, name: Str, variance: F64) {
   }
 }
 
-// The fault may also be with the ball's last station, if it couldn't have shown at the time. One
-// that only agreed with itself keeps its offset, but is a suspect.
+// The fault may also be with the ball's last station, if it couldn't have shown at the time, or in
+// that station's latest reading. One that only agreed with itself keeps its offset, but is a
+// suspect.
 fn Fit.doubt_last(edit self, last: LastReading, miss: F64) {
+  if last.station != @master and is_surprise(miss, @station(last.station).run_variance) { return }
   if not is_surprise(miss, last.expected_variance) {
     @doubt(last.station, miss * miss)
   } else if last.station != @master and not is_surprise(miss, last.run_variance) {

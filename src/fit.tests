@@ -111,6 +111,14 @@ test "a surprise on a new ball puts its first station in doubt too" {
   expect offset_of(bench, "beta").variance > 4.0
 }
 
+test "but not one whose later reading has shown that it's sound" {
+  var bench = Bench()
+  for ball in 1..=2 { bench.pass_round(ball, ["alpha", "beta", "gamma"]) }
+  bench.knock("beta", 6.0)
+  _ = bench.measure("beta", 1)
+  expect is_settled_at(offset_of(bench, "gamma"), 0.0, 0.05)
+}
+
 test "in noisy labs, the truth is within two standard deviations about 95 times in 100" {
   var within = 0
   for seed in 0..5000 {

@@ -148,9 +148,9 @@ fn readings_to_fit(state: State, balls: [Int], latest: [Reading], now: Moment) -
   readings
 }
 
-// The survey's own fit leaves out balls that were retired long ago. This is a fit of one of them, for
-// the sake of some of a station's readings of it. The ball may have any number of others, so it takes
-// just those within `reach` of the first, the last, and the master's on either side.
+// The survey's own fit leaves out balls that were retired long ago. This is a fit of one of them,
+// for the sake of some of a station's readings of it. The ball may have any number of others, so it
+// takes just those within `reach` of the first, the last, and the master's on either side.
 pub fn Survey.fit_alone(self, state: State, judged: [Reading], reach: Size) -> Fit {
   require not judged.is_empty()
 
