@@ -236,9 +236,9 @@ fn Fit.doubt_last(edit self, last: LastReading, miss: F64) {
 }
 
 // The balls may have changed alike, as well as each by itself. Otherwise enough of them would
-// outvote the station that met them first.
+// outvote the station that met them first. One that nobody has measured is unknown in any case.
 fn Fit.doubt_balls(edit self, variance: F64) {
-  firmnesses = @balls.map((_, ball) => ball.firmness)
+  firmnesses = @balls.filter_map((_, ball) => ball.last.map(_ => ball.firmness))
   for firmness in firmnesses { @known.loosen(firmness, variance) }
   @known.loosen_together(firmnesses, variance)
   for _, edit ball in @balls { ball.readers.clear() }
