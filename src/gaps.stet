@@ -110,7 +110,7 @@ pub fn judge_unchecked(edit state: State, survey: Survey, station: Str, correcti
 
   found = unjudged_stretches(state, survey, station)
   shown = found.last_where(stretch => is_shown_out(state, stretch)) else return
-  check = verdicts.unless_disputed(state, survey, state.last_good_check(station))
+  check = onset.unless_disputed(state, survey, state.last_good_check(station))
   judge_new(edit state, survey, station, check, shown.until, correction)
 }
 
@@ -122,7 +122,7 @@ fn unjudged_stretches(state: State, survey: Survey, station: Str) -> List<Stretc
     state.readings.size() - newest_readings_used,
     max(state.master_since, state.tolerance_since),
   )
-  check = verdicts.unless_disputed(state, survey, state.last_good_check(station))
+  check = onset.unless_disputed(state, survey, state.last_good_check(station))
   judged = max(too_old, last_judged(state, station, check))
   of_station = state.readings.all_with_key(it => it.station, station)
   latest = of_station.after(judged).reversed().limit(1).keys().first() else return []
@@ -236,8 +236,7 @@ fn keys_going_on(state: State, station: Str) -> List<(Text, Int)> {
 pub fn last_good_reading(state: State, survey: Survey, station: Str, check: Int) -> Int {
   claim result <= check
 
-  start =
-    start_of_unended(state, station) else return verdicts.unless_disputed(state, survey, check)
+  start = start_of_unended(state, station) else return onset.unless_disputed(state, survey, check)
   if start < check and verdicts.is_suspect(state, survey, check) { start } else { check }
 }
 

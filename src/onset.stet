@@ -35,7 +35,7 @@ pub fn last_reading_before(state: State, survey: Survey, fault: Fault) -> Int {
 // For a station that agrees, the reading from which its others should be judged. That's its last
 // good check, unless that's disputed, or it's a former master that had moved and been put right.
 pub fn last_sound_check(state: State, survey: Survey, station: Str, good_check: Int) -> Int {
-  if good_check > state.master_since { return verdicts.unless_disputed(state, survey, good_check) }
+  if good_check > state.master_since { return unless_disputed(state, survey, good_check) }
   high = Fault { station, good_check, out_by: state.master_since, reads_high: true }
 
   // If it still reads as it did, it's today's master that has come into line with it.
@@ -263,3 +263,28 @@ fn retreat(survey: Survey, mover: Mover, earlier: Reading, later: Reading) -> Es
 }
 
 fn is_retreat(distance: Estimate) -> Bool { distance.mean > 0.0 and fit.is_real(distance) }
+
+// A check on a new ball may have rested on another station's fluke. If the master has since found
+// it odd, this returns the id of its station's reading before that, or two before if that one is
+// suspect too, or 0. Otherwise it returns the check.
+pub fn unless_disputed(state: State, survey: Survey, check: Int) -> Int {
+  claim result <= check
+
+  if check <= 0 or check <= max(state.master_since, state.tolerance_since) { return check }
+  Reading { station, ball, .. } = state.readings.get(check) else panic("a reading is never removed")
+  first = state.reading_after(survey.master, ball, 0) else return check
+  if first.id <= check { return check }
+  verdict = verdicts.judge_one(state, survey, check)
+  if verdict.side is :within or verdict.leaning is not :high | :low { return check }
+  previous = id_before(state, station, check)
+  is_odd_too = previous > 0 and verdicts.is_suspect(state, survey, previous)
+  if is_odd_too { id_before(state, station, previous) } else { previous }
+}
+
+// The id of the station's last reading before this one, or 0.
+fn id_before(state: State, station: Str, id: Int) -> Int {
+  claim result == 0 or result < id
+
+  own = state.readings.all_with_key(it => it.station, station)
+  own.before(id).reversed().limit(1).keys().first() else 0
+}

@@ -105,7 +105,10 @@ pub fn carry(technician: TestClient, ball: Int, station: Str) {
 // Balls 1 and 2 are good for 2,000 compressions, and nobody has measured them.
 pub fn with_two_balls(scene: fn(Lab)) {
   with_bare_lab(lab => {
-    for number in 1..=2 { expect add_ball(lab.admin, number, limit: 2000).status() == 201 }
+    for number in 1..=2 {
+      expect add_ball(lab.admin, number, limit: 2000).status() == 201
+    }
+
     scene(lab)
   })
 }

@@ -177,6 +177,10 @@ fn note_agreement(edit state: State, survey: Survey, key: (Text, Int), correctio
   proved require validity.is_correction_of(state, correction, key.0)
   proved require survey.is_of(state)
 
+  claim if validity.marks_name_own_corrections(old state) {
+    validity.marks_name_own_corrections(state)
+  }
+
   (name, good_check) = key
   if state.spells.get(key) is some(open) and open.last_result is none {
     is_mistaken = open.basis is :inferred and is_explained(state, survey, key, open.shown_by)

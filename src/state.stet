@@ -26,7 +26,11 @@ pub BallIndexes is store.Indexes<BallNumber, Ball> {
   }
 }
 
-pub data ReadingIndexes { station: store.Index<Text>, ball: store.Index<Int>, ball_and_station: store.Index<(Int, Text)> }
+pub data ReadingIndexes {
+  station: store.Index<Text>,
+  ball: store.Index<Int>,
+  ball_and_station: store.Index<(Int, Text)>,
+}
 
 pub ReadingIndexes is store.Indexes<Int, Reading> {
   fn add_keys(edit self, _id: Int, reading: Reading) {

@@ -170,24 +170,6 @@ pub fn is_suspect(state: State, survey: Survey, id: Int) -> Bool {
   verdict.side is :high | :low or verdict.is_contradicted
 }
 
-// A check on a new ball may have rested on another station's fluke. If the master has since found
-// it odd, this returns the id of its station's reading before that, or two before if that one is
-// suspect too, or 0. Otherwise it returns the check.
-pub fn unless_disputed(state: State, survey: Survey, check: Int) -> Int {
-  claim result <= check
-
-  if check <= 0 or check <= max(state.master_since, state.tolerance_since) { return check }
-  Reading { station, ball, .. } = state.readings.get(check) else panic("a reading is never removed")
-  first = state.reading_after(survey.master, ball, 0) else return check
-  if first.id <= check { return check }
-  verdict = judge_one(state, survey, check)
-  if verdict.side is :within or verdict.leaning is not :high | :low { return check }
-  own = state.readings.all_with_key(it => it.station, station)
-  earlier = own.before(check).reversed().limit(2).keys()
-  previous = earlier.first() else return 0
-  if is_suspect(state, survey, previous) { earlier.get(1) else 0 } else { previous }
-}
-
 fn contradicts(fitted: Fit, by_master: [Sighting], own: Sighting) -> Bool {
   by_master.any(value => {
     side_of(fitted.excess(own, value).mean, fitted.policy.tolerance) is not :within
