@@ -119,6 +119,32 @@ test "but not one whose later reading has shown that it's sound" {
   expect is_settled_at(offset_of(bench, "gamma"), 0.0, 0.05)
 }
 
+test "a station isn't blamed by way of a suspect that it met before the last surprise" {
+  var bench = Bench()
+  bench.biases["delta"] = 0.0
+  for ball in 1..=2 { bench.pass_round(ball, ["alpha", "beta"]) }
+  bench.knock("beta", 4.0)
+  bench.pass_round(1, ["beta", "delta", "beta", "gamma"])
+  bench.knock("beta", -4.0)
+  bench.pass_round(2, ["beta", "beta", "gamma"])
+  bench.pass_round(1, ["alpha", "beta"])
+  found = offset_of(bench, "delta")
+  expect found.mean.abs() < found.uncertainty()
+}
+
+test "a suspect that would take another out with it may have been put right" {
+  var bench = Bench()
+  for ball in 1..=2 { bench.pass_round(ball, ["alpha", "beta"]) }
+  bench.knock("beta", 6.0)
+  for ball in 1..=2 { _ = bench.measure("beta", ball) }
+  bench.knock("beta", -6.0)
+  bench.pass_round(1, ["beta", "gamma"])
+  for ball in [2, 1] { _ = bench.measure("alpha", ball) }
+  found = offset_of(bench, "beta")
+  expect found.mean.abs() < found.uncertainty()
+  expect is_settled_at(offset_of(bench, "gamma"), 0.0, 0.05)
+}
+
 test "in noisy labs, the truth is within two standard deviations about 95 times in 100" {
   var within = 0
   for seed in 0..5000 {
