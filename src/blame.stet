@@ -40,7 +40,7 @@ fn Fit.spare_bystanders(edit self, before: [(Text, Estimate)]) {
     if @offset(name).variance * settling < was.variance { settled.push(name) }
   }
 
-  if settled.any(name => @has_strayed(name)) { @keep_in_doubt(@unvouched(settled)) }
+  if settled.any(name => @has_strayed(name)) { @keep_in_doubt(settled) }
 }
 
 // Those of the stations that no comparisons link to the rest of the lab, except through a suspect.
@@ -58,10 +58,12 @@ fn Fit.unvouched(self, names: [Text]) -> Set<Text> {
   }
 }
 
-// If one of these stations has strayed by the word of a suspect, puts it back where it was, give or
-// take as much. The others go with it, and so do the balls that they've measured.
-fn Fit.keep_in_doubt(edit self, names: Set<Text>) {
-  var firmnesses = List<Int>(), suspects = List<Text>()
+// If one of these stations has strayed only by the word of a suspect, puts it back where it was,
+// give or take as much. The others that nobody vouches for go with it, and so do the balls that
+// they've measured. A suspect that seems to be out may have been put right, so that's doubted too.
+fn Fit.keep_in_doubt(edit self, settled: [Text]) {
+  names = @unvouched(settled)
+  var firmnesses = List<Int>(), suspects = settled.filter(name => @station(name).trust is :suspect)
   for _, ball in @balls {
     if not ball.readers.any((name, _) => names.has(name)) { continue }
     firmnesses.push(ball.firmness)
@@ -78,6 +80,9 @@ fn Fit.keep_in_doubt(edit self, names: Set<Text>) {
   distance = @offset(blamed).mean - @station(blamed).usual_offset
   biases = stations.map(name => @bias_of(name))
   @known.shift(biases, firmnesses, Estimate { mean: distance, variance: distance * distance })
+  for name in suspects {
+    if @has_strayed(name) { @known.loosen(@bias_of(name), distance * distance) }
+  }
 }
 
 // Clears the suspects that this ball's readings show not to have strayed.
