@@ -3,7 +3,7 @@
 ## Open questions
 - **Should a station be marked if another's fluke makes its odd readings look like damage?** It isn't,
   since rules 9 and 20 clash with rule 6 there. That happens only if all its odd balls were new, and
-  either the fluke's ball was new too, or nobody has measured that ball since.
+  the fluke was on a new ball too, or on one that nobody has measured since, or was the master's own.
 
 ## Rules that must always hold
 1. A station gets a correction only when a chain of recent comparisons connects it to the master.

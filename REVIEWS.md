@@ -1,7 +1,8 @@
 # Reviews
+Bugs 1 to 3 of the review at 0086355 are fixed, and so are 1 and 2 of that at ecaf28a. The rest are open.
 
 ## 2027-01-08, at 0086355
-Four more bugs, all seen in the built server. The review below is of the same code, so its five are still open.
+Four more bugs, all seen in the built server. The review below is of the same code.
 
 **Tried,** where that review didn't look: labs with over 1,000 readings, changes of master, and a whole
 set of old balls replaced. Those gave the bugs. None showed in these:
