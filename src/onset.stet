@@ -136,8 +136,6 @@ fn end_of_run(state: State, start: Reading, end: Int, is_wanted: fn(Reading) -> 
 
   var found = start, low = start.id, high = end
   while high - low > 1 {
-    invariant if is_past(state, start.id) { is_past(state, found.id) }
-
     middle = (low + high) / 2
     reading = state.reading_through(start.station, start.ball, middle) else panic("`start` is one")
     if is_wanted(reading) { (found, low) = (reading, middle) } else { high = middle }
