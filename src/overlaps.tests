@@ -284,7 +284,7 @@ fn Trial.odd_side(self, at: Int) -> Int {
   if not is_alike or excess.abs() <= F64(tolerance) { 0 } else if excess > 0.0 { 1 } else { -1 }
 }
 
-// Rules 6 and 8. The station was out, and showed it by two odd readings in a row next to the
+// Rules 7 and 8. The station was out, and showed it by two odd readings in a row next to the
 // result. The master was true meanwhile, and it and the tolerance stayed until the lab was next
 // settled.
 fn Trial.was_seen_out(self, station: Name, step: Int) -> Bool {
