@@ -8,6 +8,7 @@ import ./scenes {
 import ./scenes {
   closing, compare_second, opening, read_both, send_away, set_limit, stock, stray, take_result,
 }
+import ./scenes { play, with_new_balls }
 import ./station { Station }
 
 with scenarios
@@ -56,6 +57,17 @@ test "a station's need shows even if there's no ball for it" {
     for ball in 1..=4 { _ = lab.admin.post("/balls/{ball}/retire", "") }
     expect ask(lab.beta) == `{"action":"nothing"}`
     expect lab.admin.get("/stations").text_at("stations.1.need") == "unlinked"
+  })
+}
+
+test "a need shows a quarter of `recent_hours` ahead, if that's less than a day" {
+  with_new_balls(2, lab => {
+    expect lab.admin.patch("/policy", `{"recent_hours":8}`).status() == 200
+    play(lab, "alpha 1=90, beta 1=90")
+    wait(5h + 59m)
+    expect lab.beta.get("/station").json_at("need") == "null"
+    wait(2m)
+    expect lab.beta.get("/station").text_at("need") == "lapsing"
   })
 }
 
@@ -185,6 +197,17 @@ test "a comparison that holds a ball goes first, and the request outlasts it" {
 
     if each(false, true) { wait(day * 8) } else { _ = lab.admin.delete("/stations/beta/key") }
     expect trips(lab) == unconfirmed([1, 2])
+  })
+}
+
+test "a ball that two stations' marks wait for makes one trip, for the first by name" {
+  with_new_balls(2, lab => {
+    play(lab, "gamma 2=90, gamma 2=90, beta 2=90, beta 2=90")
+    for name in ["beta", "gamma"] {
+      expect lab.admin.delete("/stations/{name}/key").status() == 204
+    }
+
+    expect trips(lab) == ["2 from beta to alpha for beta: unconfirmed"]
   })
 }
 

@@ -80,6 +80,14 @@ pub fn with_bare_lab(scene: fn(Lab)) {
   })
 }
 
+// This one's balls are numbered from 1, and nobody has measured them.
+pub fn with_new_balls(count: Int, limit: Int = 200, scene: fn(Lab)) {
+  with_bare_lab(lab => {
+    for number in 1..=count { expect add_ball(lab.admin, number, limit).status() == 201 }
+    scene(lab)
+  })
+}
+
 // This one's balls are numbered 1 to 4.
 pub fn with_lab(scene: fn(Lab)) {
   with_bare_lab(lab => {

@@ -35,3 +35,12 @@ test "a member can replace the password that they were given" {
       == 200
   })
 }
+
+test "logging out ends just that session" {
+  with_server(() => {
+    (first, second) = (logged_in("admin"), logged_in("admin"))
+    _ = first.post("/logout", "")
+    expect first.get("/results").status() == 401
+    expect second.get("/results").status() == 200
+  })
+}

@@ -1,7 +1,7 @@
 import tasks
 import server/scenarios { anonymous, kill, start, wait }
 import /src/scenes { Lab, add_ball, hire, logged_in, measure, with_lab, with_server }
-import /src/scenes { ask, set_limit, stock, take_result, with_bare_lab }
+import /src/scenes { ask, set_limit, stock, take_result, with_bare_lab, with_new_balls }
 
 with scenarios
 
@@ -23,6 +23,21 @@ test "a technician can retire a ball early" {
     expect hire(lab.admin, "ray", "researcher").post("/balls/1/retire", "").status() == 403
     expect hire(lab.admin, "tom", "technician").post("/balls/1/retire", "").status() == 200
     expect measure(lab.beta, 1, 90).text_at("error") == "ball_retired"
+  })
+}
+
+test "a ball that's retired again keeps its date, and its place in the pages" {
+  with_new_balls(2, lab => {
+    retired_at = lab.admin.post("/balls/1/retire", "").text_at("retired_at")
+    wait(1h)
+    again = lab.admin.post("/balls/1/retire", "")
+    expect again.status() == 200 and again.text_at("retired_at") == retired_at
+
+    first = lab.admin.get("/balls?limit=1")
+    expect first.int_at("items.size") == 1 and first.int_at("items.0.number") == 1
+    second = lab.admin.get("/balls?limit=1&from={first.text_at("next")}")
+    expect second.int_at("items.size") == 1 and second.int_at("items.0.number") == 2
+    expect second.json_at("next") == "null"
   })
 }
 

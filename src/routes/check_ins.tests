@@ -1,6 +1,6 @@
 import tasks
 import server/scenarios { Reply, TestClient }
-import /src/scenes { add_ball, measure, with_lab }
+import /src/scenes { add_ball, measure, measure_all, with_lab, with_new_balls }
 
 with scenarios
 
@@ -27,6 +27,23 @@ test "a check-in is saved whole or not at all" {
     expect reply.status() == status
     expect lab.admin.get("/readings").int_at("items.size") == 0
     expect lab.admin.get("/balls").int_at("items.0.compressions") == 0
+  })
+}
+
+test "a check-in that's refused partway through wears and retires no ball" {
+  with_new_balls(2, lab => {
+    _ = add_ball(lab.admin, 3, limit: 2)
+    unknown = measure_all(lab.beta, [(1, 90), (9, 90)])
+    expect unknown.status() == 409 and unknown.text_at("error") == "unknown_ball"
+    overused = measure_all(lab.beta, [(3, 90), (3, 90), (3, 90)])
+    expect overused.status() == 409 and overused.text_at("error") == "ball_retired"
+
+    expect lab.admin.get("/readings").int_at("items.size") == 0
+    balls = lab.admin.get("/balls")
+    for at in 0..3 {
+      expect balls.int_at("items.{at}.compressions") == 0
+      expect balls.json_at("items.{at}.retired_at") == "null"
+    }
   })
 }
 

@@ -1,5 +1,5 @@
 import server/scenarios { day, kill, start, wait }
-import /src/scenes { ids_at, measure, report_result, with_lab }
+import /src/scenes { ids_at, measure, report_result, with_lab, with_new_balls }
 
 with scenarios
 
@@ -61,5 +61,17 @@ test "results are listed from one time until just before another" {
     for bad in ["since=today", "since=1804582800", "until=2027-03-01", "revised=maybe"] {
       expect lab.admin.get("/results?{bad}").status() == 400
     }
+  })
+}
+
+test "a sample's name is 1 to 200 bytes, and an empty filter hides no result" {
+  with_new_balls(2, lab => {
+    longest = "é".repeat(100)
+    expect report_result(lab.beta, "", 85).status() == 400
+    expect report_result(lab.beta, "{longest}!", 85).status() == 400
+    expect report_result(lab.beta, longest, 85).status() == 201
+
+    listed = lab.admin.get("/results?since=&station=")
+    expect listed.int_at("items.size") == 1 and listed.text_at("items.0.sample") == longest
   })
 }

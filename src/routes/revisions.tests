@@ -5,7 +5,7 @@ import /src/scenes {
   Lab, by_correction, choose_master, hire, read_both, report_result, take_result, with_lab,
 }
 import /src/scenes { add_ball, add_station, ids_at, logged_in, measure, proposal, with_server }
-import /src/scenes
+import /src/scenes { play, with_new_balls }
 
 with scenarios
 
@@ -274,6 +274,20 @@ fn revised(lab: Lab, result: Int) -> Revised? {
 }
 
 fn by(revision: Int, firmness: Points) -> Revised? { Revised { firmness, revision } }
+
+test "a correction of 0 is an unknown id, and a null one counts as left out" {
+  with_new_balls(2, lab => {
+    play(lab, "alpha 1=90, beta 1=90")
+    expect report_result(lab.beta, "1", 91).status() == 201
+    play(lab, "beta 1=96, beta 1=96, alpha 1=90")
+    expect outcome(by_correction(lab.admin, 1, 1, 0)) == "mismatch"
+
+    body = `{"first":1,"last":1,"reason":"knocked","correction":null,"readings":[3,4]}`
+    made = lab.admin.post("/revisions", body)
+    expect made.status() == 201 and made.json_at("offset") == "-6.00"
+    expect pairs_of(made) == [(5, 3), (5, 4)] and revised(lab, 1) == by(1, 85)
+  })
+}
 
 test "a revised result is its raw value plus the offset, and keeps its mark and its correction" {
   with_lab(lab => {
