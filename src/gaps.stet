@@ -8,9 +8,12 @@ import ./mark_rules
 import ./onset { Fault }
 import ./results { Result }
 import ./state { State }
-import ./survey { Survey, newest_readings_used }
+import ./survey { Survey }
 import ./validity
 import ./verdicts { Outcome, Verdict }
+
+// Hindsight can change the marks that rest on a reading until the lab has made this many more.
+pub const readings_until_settled = 1000
 
 // A gap's key is its station, and the id of the good reading before it. Its other ids are of
 // readings too, but for `correction` and `last_result`.
@@ -119,7 +122,7 @@ pub fn judge_unchecked(edit state: State, survey: Survey, station: Str, correcti
 // before today's master or tolerance.
 fn unjudged_stretches(state: State, survey: Survey, station: Str) -> List<Stretch> {
   too_old = max(
-    state.readings.size() - newest_readings_used,
+    state.readings.size() - readings_until_settled,
     max(state.master_since, state.tolerance_since),
   )
   check = onset.unless_disputed(state, survey, state.last_good_check(station))
@@ -289,11 +292,11 @@ fn has_news(state: State, survey: Survey, station: Str, gap: Gap) -> Bool {
   })
 }
 
-// A gap stands once the fit has left it behind, and isn't judged by a later master or tolerance.
-// A master that's chosen again counts as a later one.
+// A gap stands once enough readings have followed it, and isn't judged by a later master or
+// tolerance. A master that's chosen again counts as a later one.
 fn is_revisable(state: State, gap: Gap) -> Bool {
   decided = state.corrections.get(gap.correction) else panic("a correction is never removed")
-  gap.until > state.readings.size() - newest_readings_used
+  gap.until > state.readings.size() - readings_until_settled
     and gap.judged_at >= state.master_since
     and state.master == decided.master
     and decided.policy.tolerance == state.policy.tolerance

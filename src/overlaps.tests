@@ -8,6 +8,7 @@ import ./ball { Ball }
 import ./bench { Bench }
 import ./policy { Policy }
 import ./reading { Points }
+import ./recalibration
 import ./results { Result }
 import ./routes/check_ins { NewReading }
 import ./routes/corrections
@@ -15,7 +16,6 @@ import ./routes/stations
 import ./spells
 import ./state { State }
 import ./station { Station }
-import ./survey
 
 type Name = alpha | beta | gamma
 type Number = Int where 1 <= it <= 4
@@ -100,7 +100,7 @@ fn Trial.check_in(edit self, station: Name, balls: [Number]) {
 
   sent = balls.map(ball => NewReading { ball, firmness: @bench.measure(station.name, ball) })
   _ = check_ins.record_all(edit @state, station.name, sent, @bench.now)
-  _ = survey.recalibrate(edit @state, @bench.now)
+  _ = recalibration.recalibrate(edit @state, @bench.now)
 }
 
 fn Trial.visit(edit self, visit: Visit, knocked_by: F64) {

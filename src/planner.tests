@@ -1,5 +1,6 @@
 import ./bench { Bench }
 import ./reading { Points }
+import ./recalibration
 import ./state { State }
 import ./station { Station }
 
@@ -25,7 +26,7 @@ fn plan_for(bench: Bench, station: Str) -> Plan? { plan_in(state_of(bench), stat
 fn need_after(bench: Bench, station: Str, later: Duration, policy: Policy = Policy {}) -> Need? {
   var state = state_of(bench)
   state.policy = policy
-  _ = survey.recalibrate(edit state, bench.now)
+  _ = recalibration.recalibrate(edit state, bench.now)
   need_of(state.correction_for(station, bench.now + later).map(found => found.1), bench.now + later)
 }
 
@@ -54,7 +55,7 @@ test "a station's need names what would happen to it within a day" (
   for _ in 0..rounds { bench.pass_round(1, ["alpha", "beta"]) }
   var state = state_of(bench)
   state.policy.tolerance = Points(tolerance)
-  _ = survey.recalibrate(edit state, bench.now + 1h * hours_to_issue)
+  _ = recalibration.recalibrate(edit state, bench.now + 1h * hours_to_issue)
 
   now = bench.now + 1h * (hours_to_issue + hours_later)
   current = state.correction_for("beta", now).map(found => found.1)

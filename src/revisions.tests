@@ -5,12 +5,12 @@
 import random
 import ./ball { Ball }
 import ./reading { Firmness, Reading }
+import ./recalibration
 import ./results
 import ./routes/check_ins { NewReading }
 import ./routes/corrections
 import ./routes/stations
 import ./station { Station }
-import ./survey
 
 const names: List<Text> = ["alpha", "beta", "gamma"]
 
@@ -109,7 +109,7 @@ fn Trial.check_in(edit self, station: Int) {
   })
 
   _ = check_ins.record_all(edit @state, names[station], sent, @now)
-  _ = survey.recalibrate(edit @state, @now)
+  _ = recalibration.recalibrate(edit @state, @now)
 }
 
 // Some runs are long enough to cross the blocks that revisions are filed under.

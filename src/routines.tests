@@ -10,6 +10,7 @@ import ./dispatch
 import ./fit { Fit }
 import ./mark_rules
 import ./policy { Policy }
+import ./recalibration
 import ./results
 import ./routes/check_ins { NewReading }
 import ./routes/corrections
@@ -56,7 +57,7 @@ fn Trial.add_balls(edit self, count: Int, limit: Int = 1000) -> List<Int> {
 fn Trial.check_in(edit self, station: Str, balls: [Int]) {
   sent = balls.map(ball => NewReading { ball, firmness: @bench.measure(station, ball) })
   _ = check_ins.record_all(edit @state, station, sent, @bench.now)
-  _ = survey.recalibrate(edit @state, @bench.now)
+  _ = recalibration.recalibrate(edit @state, @bench.now)
   @bench.now += 1m
 }
 

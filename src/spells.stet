@@ -10,7 +10,7 @@ import ./mark_rules
 import ./onset { Fault }
 import ./results { Result }
 import ./state { State }
-import ./survey { Survey, newest_readings_used }
+import ./survey { Survey }
 import ./validity
 import ./verdicts
 
@@ -163,11 +163,11 @@ fn starting_after(state: State, key: (Text, Int), from: Int) -> List<(Text, Int)
 }
 
 // That the master moved, or that the last check wasn't good, may only show after a spell has begun.
-// So those are looked for until the fit has left that check behind.
+// So those are looked for until enough readings have followed that check to settle it.
 fn revised_start(state: State, survey: Survey, fault: Fault, check: Int, start: Int) -> Int {
   claim result <= start
 
-  if check <= fault.out_by - newest_readings_used { return start }
+  if check <= fault.out_by - gaps.readings_until_settled { return start }
   found = onset.last_reading_before(state, survey, fault)
   if found < check { min(found, start) } else { start }
 }

@@ -7,9 +7,9 @@ import server/verbs { Verbs }
 import /src/ball { BallNumber }
 import /src/dispatch { Instruction }
 import /src/reading { Firmness, Reading }
+import /src/recalibration { recalibrate }
 import /src/roles { StationCaller }
 import /src/state { State, database }
-import /src/survey
 import /src/validity
 import ./paging { Page, PageSize }
 import ./stations { StationView }
@@ -28,7 +28,7 @@ fn check_in(station: StationCaller, request: Request, sent: CheckIn) -> Response
   database.write(request, station.caller, (state, tx) => {
     name = station.name_in(tx)
     readings = record_all(edit state, name, sent.readings, tx.now)
-    surveyed = if readings.is_empty() { none } else { survey.recalibrate(edit state, tx.now) }
+    surveyed = if readings.is_empty() { none } else { recalibrate(edit state, tx.now) }
     dispatch.assign(edit state, name, surveyed, tx.now)
     next = dispatch.next_for(state, name, tx.now)
     http.json_of(200, CheckedIn { readings, station: stations.view(state, name, tx.now), next })

@@ -7,9 +7,9 @@ import /src/correction { Correction, Standing }
 import /src/chain { Comparison }
 import /src/policy { Amount, Hours, Policy }
 import /src/reading { Points }
+import /src/recalibration
 import /src/roles { Manager }
 import /src/state { State, database }
-import /src/survey
 
 pub fn add_routes(edit router: http.Router<Text>) {
   router.read("GET /corrections/:id", show)
@@ -82,5 +82,5 @@ fn change_policy(caller: Manager, request: Request, change: PolicyChange) -> Res
 pub fn set_policy(edit state: State, policy: Policy, now: Moment) {
   if policy.tolerance != state.policy.tolerance { state.tolerance_since = state.readings.size() }
   state.policy = policy
-  _ = survey.recalibrate(edit state, now)
+  _ = recalibration.recalibrate(edit state, now)
 }

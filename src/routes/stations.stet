@@ -9,10 +9,10 @@ import server/verbs { Verbs }
 import /src/ball { Need }
 import /src/correction { Standing }
 import /src/dispatch
+import /src/recalibration
 import /src/roles { Manager, StationCaller }
 import /src/state { State, database }
 import /src/station { Station, StationName, max_stations }
-import /src/survey
 import ./corrections { CorrectionView }
 
 pub fn add_routes(edit router: http.Router<Text>) {
@@ -114,5 +114,5 @@ pub fn make_master(edit state: State, name: Str, now: Moment) {
   }
 
   state.master = name
-  _ = survey.recalibrate(edit state, now)
+  _ = recalibration.recalibrate(edit state, now)
 }

@@ -2,9 +2,11 @@ import server/scenarios { kill, start }
 import ./ball { Ball }
 import ./bench { Bench }
 import ./reading { Points }
+import ./recalibration { recalibrate }
 import ./scenes { Lab, allows_offset, flagged, measure_all, obey, play, report_result, standing_of }
 import ./scenes { add_station, choose_master, measure, take_result, with_two_balls }
 import ./station { Station }
+import ./survey { take_survey }
 
 with scenarios
 
