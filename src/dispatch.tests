@@ -1,7 +1,7 @@
 import tasks
 import server/scenarios { TestClient, day, kill, start, wait }
 import ./reading { Points }
-import ./routes/check_ins { NewReading }
+import ./readings { NewReading, record_all }
 import ./scenes {
   Lab, add_ball, ask, carry, choose_master, flagged, measure, measure_all, standing_of, with_lab,
 }
@@ -225,7 +225,7 @@ test "in data from an older build, the first check-in finds the requests" {
   now = Moment.epoch()
   for name in ["alpha", "beta"] { state.stations.insert(name, Station { added_at: now }) }
   state.balls.insert(1, Ball { compression_limit: 9 })
-  _ = check_ins.record_all(edit state, "beta", [NewReading { ball: 1, firmness: 90 }; 2], now)
+  _ = record_all(edit state, "beta", [NewReading { ball: 1, firmness: 90 }; 2], now)
   assign(edit state, "alpha", none, now)
   expect next_for(state, "alpha", now) == :wait(OfBall { ball: 1 })
 }

@@ -8,11 +8,9 @@ import ./ball { Ball }
 import ./bench { Bench }
 import ./policy { Policy }
 import ./reading { Points }
+import ./readings { NewReading, record_all }
 import ./recalibration
 import ./results { Result }
-import ./routes/check_ins { NewReading }
-import ./routes/corrections
-import ./routes/stations
 import ./spells
 import ./state { State }
 import ./station { Station }
@@ -99,7 +97,7 @@ fn Trial.check_in(edit self, station: Name, balls: [Number]) {
   }
 
   sent = balls.map(ball => NewReading { ball, firmness: @bench.measure(station.name, ball) })
-  _ = check_ins.record_all(edit @state, station.name, sent, @bench.now)
+  _ = record_all(edit @state, station.name, sent, @bench.now)
   _ = recalibration.recalibrate(edit @state, @bench.now)
 }
 
@@ -132,12 +130,12 @@ fn Trial.take_step(edit self, step: Step) {
     }
 
     :new_master(station) => {
-      stations.make_master(edit @state, station.name, @bench.now)
+      recalibration.make_master(edit @state, station.name, @bench.now)
       @master = station
     }
 
     :new_tolerance(tolerance) => {
-      corrections.set_policy(
+      recalibration.set_policy(
         edit @state,
         Policy { tolerance: Points(tolerance.points) },
         @bench.now,

@@ -1,4 +1,5 @@
-// Issues the corrections that follow from a survey, and brings the marks up to date with them.
+// Issues new corrections when the readings, the master or the policy change, and brings the marks
+// up to date with them.
 import ./chain { Window }
 import ./correction { Correction }
 import ./dispatch
@@ -9,6 +10,25 @@ import ./spells
 import ./state { State }
 import ./survey { Survey, has_stored_links, take_survey }
 import ./validity
+import ./policy { Policy }
+
+pub fn make_master(edit state: State, name: Str, now: Moment) {
+  proved require state.stations.row(name) is not none
+
+  if state.master is some(former) and former != name {
+    dispatch.withdraw(edit state, former)
+    state.master_since = state.readings.size()
+  }
+
+  state.master = name
+  _ = recalibrate(edit state, now)
+}
+
+pub fn set_policy(edit state: State, policy: Policy, now: Moment) {
+  if policy.tolerance != state.policy.tolerance { state.tolerance_since = state.readings.size() }
+  state.policy = policy
+  _ = recalibrate(edit state, now)
+}
 
 // If the station has a correction, it's one that has been issued for it since `before`, and its
 // marks have followed from that. Otherwise only its unsettled gaps may have changed. The master

@@ -5,11 +5,9 @@
 import random
 import ./ball { Ball }
 import ./reading { Firmness, Reading }
+import ./readings { NewReading, record_all }
 import ./recalibration
 import ./results
-import ./routes/check_ins { NewReading }
-import ./routes/corrections
-import ./routes/stations
 import ./station { Station }
 
 const names: List<Text> = ["alpha", "beta", "gamma"]
@@ -108,7 +106,7 @@ fn Trial.check_in(edit self, station: Int) {
     NewReading { ball: 1 + i % 2, firmness: Points.units(hundredths) }
   })
 
-  _ = check_ins.record_all(edit @state, names[station], sent, @now)
+  _ = record_all(edit @state, names[station], sent, @now)
   _ = recalibration.recalibrate(edit @state, @now)
 }
 
@@ -176,10 +174,10 @@ fn Trial.step(edit self) {
     8..=13 => @take_results(station)
     14..=15 => @biases[station] = @pick([0, 0, 6, -4])
     16..=18 => @now += 1h * @pick([1, 24, 24, 168, -24])
-    19 => stations.make_master(edit @state, names[@pick([0, 0, 2])], @now)
+    19 => recalibration.make_master(edit @state, names[@pick([0, 0, 2])], @now)
     20 => {
       policy = Policy { tolerance: @pick<Points>([1, 2, 2, 3]), recent_hours: @pick([48, 168]) }
-      corrections.set_policy(edit @state, policy, @now)
+      recalibration.set_policy(edit @state, policy, @now)
     }
     21..=22 => @withdraw_one()
     else => for _ in 0..4 { @revise(station) }

@@ -10,11 +10,9 @@ import ./dispatch
 import ./fit { Fit }
 import ./mark_rules
 import ./policy { Policy }
+import ./readings { NewReading, record_all }
 import ./recalibration
 import ./results
-import ./routes/check_ins { NewReading }
-import ./routes/corrections
-import ./routes/stations
 import ./spells
 import ./state { State }
 import ./station { Station }
@@ -56,7 +54,7 @@ fn Trial.add_balls(edit self, count: Int, limit: Int = 1000) -> List<Int> {
 
 fn Trial.check_in(edit self, station: Str, balls: [Int]) {
   sent = balls.map(ball => NewReading { ball, firmness: @bench.measure(station, ball) })
-  _ = check_ins.record_all(edit @state, station, sent, @bench.now)
+  _ = record_all(edit @state, station, sent, @bench.now)
   _ = recalibration.recalibrate(edit @state, @bench.now)
   @bench.now += 1m
 }
@@ -198,8 +196,8 @@ fn Trial.go_through(edit self, upheaval: Upheaval) {
   match upheaval {
     :nothing => {}
     :flood_of_readings => for ball in @add_balls(2) { @check_in("alpha", List.filled(501, ball)) }
-    :new_tolerance => corrections.set_policy(edit @state, Policy { tolerance: 3 }, @bench.now)
-    :new_master => stations.make_master(edit @state, "gamma", @bench.now)
+    :new_tolerance => recalibration.set_policy(edit @state, Policy { tolerance: 3 }, @bench.now)
+    :new_master => recalibration.make_master(edit @state, "gamma", @bench.now)
   }
 }
 
@@ -410,7 +408,7 @@ test "once a station is found out, all its results are marked until its next goo
   match change {
     :nothing => {}
     :wider_tolerance => trial.state.policy.tolerance = 4
-    :new_master => stations.make_master(edit trial.state, "gamma", trial.bench.now)
+    :new_master => recalibration.make_master(edit trial.state, "gamma", trial.bench.now)
   }
 
   trial.bench.knock("beta", -trial.bench.bias("beta"))
@@ -575,7 +573,7 @@ test "whenever a master is replaced, what it took since it moved is marked, and 
     trial.bench.knock("alpha", -trial.bench.bias("alpha"))
   }
 
-  stations.make_master(edit trial.state, "beta", trial.bench.now)
+  recalibration.make_master(edit trial.state, "beta", trial.bench.now)
   trial.settle(balls)
   expected: List<Text> = match (has_moved, handover) {
     (true, _) => ["alpha unnoticed", "alpha last"]
@@ -599,7 +597,7 @@ test "a move that the whole lab followed isn't held against a former master" (
   trial.take_results("followed")
   trial.settle([1, 2])
 
-  stations.make_master(edit trial.state, "beta", trial.bench.now)
+  recalibration.make_master(edit trial.state, "beta", trial.bench.now)
   trial.bench.knock("alpha", second.points())
   trial.take_results("knocked")
   trial.settle([ball])
@@ -669,7 +667,7 @@ test "however a station that was out comes to agree, and whatever else happens, 
 
   // Either is so tight that one comparison leaves an uncertainty beyond it.
   policy = Policy { tolerance: if is_strict { 0.5 } else { 0.8 } }
-  corrections.set_policy(edit trial.state, policy, trial.bench.now)
+  recalibration.set_policy(edit trial.state, policy, trial.bench.now)
   for _ in 0..6 {
     for station in ["alpha", "gamma"] { trial.check_in(station, [2]) }
   }
@@ -690,8 +688,8 @@ test "however a station that was out comes to agree, and whatever else happens, 
   for _ in 0..2 { trial.check_in("alpha", [2, 3, 4]) }
   match reprieve {
     :put_right => trial.bench.knock("beta", -1.8)
-    :wider_tolerance => corrections.set_policy(edit trial.state, Policy {}, trial.bench.now)
-    :made_master => stations.make_master(edit trial.state, "beta", trial.bench.now)
+    :wider_tolerance => recalibration.set_policy(edit trial.state, Policy {}, trial.bench.now)
+    :made_master => recalibration.make_master(edit trial.state, "beta", trial.bench.now)
   }
 
   for _ in 0..3 { trial.settle([1, 2, 3, 4]) }

@@ -9,7 +9,7 @@ import /src/policy { Amount, Hours, Policy }
 import /src/reading { Points }
 import /src/recalibration
 import /src/roles { Manager }
-import /src/state { State, database }
+import /src/state { database }
 
 pub fn add_routes(edit router: http.Router<Text>) {
   router.read("GET /corrections/:id", show)
@@ -74,13 +74,7 @@ fn change_policy(caller: Manager, request: Request, change: PolicyChange) -> Res
       typical_wear: change.typical_wear else state.policy.typical_wear,
     }
 
-    set_policy(edit state, policy, tx.now)
+    recalibration.set_policy(edit state, policy, tx.now)
     http.json_of(200, policy)
   })
-}
-
-pub fn set_policy(edit state: State, policy: Policy, now: Moment) {
-  if policy.tolerance != state.policy.tolerance { state.tolerance_since = state.readings.size() }
-  state.policy = policy
-  _ = recalibration.recalibrate(edit state, now)
 }

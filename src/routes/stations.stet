@@ -100,19 +100,7 @@ data NewMaster is Json { station: StationName }
 fn set_master(caller: Manager, request: Request, new: NewMaster) -> Response {
   database.write(request, caller, (state, tx) => {
     if not state.stations.has(new.station) { fail error.not_found("there's no such station") }
-    make_master(edit state, new.station, tx.now)
+    recalibration.make_master(edit state, new.station, tx.now)
     http.json_of(200, view(state, new.station, tx.now))
   })
-}
-
-pub fn make_master(edit state: State, name: Str, now: Moment) {
-  require state.stations.has(name)
-
-  if state.master is some(former) and former != name {
-    dispatch.withdraw(edit state, former)
-    state.master_since = state.readings.size()
-  }
-
-  state.master = name
-  _ = recalibration.recalibrate(edit state, now)
 }
