@@ -5,12 +5,12 @@ import ./correction { Correction }
 import ./dispatch
 import ./gaps
 import ./mark_rules
+import ./policy { Policy }
 import ./saved_fit
 import ./spells
 import ./state { State }
 import ./survey { Survey, has_stored_links, take_survey }
 import ./validity
-import ./policy { Policy }
 
 pub fn make_master(edit state: State, name: Str, now: Moment) {
   proved require state.stations.row(name) is not none

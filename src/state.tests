@@ -4,6 +4,7 @@ import ./chain { Chain, Comparison }
 import ./gaussian { Estimate }
 import ./results { Corrected }
 import ./revision { Signature }
+import ./roles { Role }
 
 fn lab() -> State {
   var state = State { master: "alpha" }
