@@ -127,13 +127,13 @@ pub fn next_for(state: State, station: Str, now: Moment) -> Instruction {
 }
 
 // A trip for a technician. A `from` of none is the storeroom.
-pub data Move { ball: Int, from: Text?, to: Text, for_station: Text, need: Need }
-pub Move is Json { writes_null = true }
+pub data Trip { ball: Int, from: Text?, to: Text, for_station: Text, need: Need }
+pub Trip is Json { writes_null = true }
 
-pub fn moves(state: State, now: Moment) -> List<Move> {
+pub fn trips(state: State, now: Moment) -> List<Trip> {
   // Nobody is sent with a ball that's retired, or can't take another compression.
-  claim every move in result {
-    state.balls.row(move.ball) is some(ball)
+  claim every trip in result {
+    state.balls.row(trip.ball) is some(ball)
       and ball.retired_at is none
       and ball.compressions < ball.compression_limit
   }
@@ -141,7 +141,7 @@ pub fn moves(state: State, now: Moment) -> List<Move> {
   state.balls_in_service().filter_map(((number, ball)) => {
     Errand { to, for_station, need } = try errand_of(state, number, ball, now)
     if ball.is_at(to) { return none }
-    Move { ball: number, from: ball.location, to, for_station, need }
+    Trip { ball: number, from: ball.location, to, for_station, need }
   })
 }
 

@@ -13,17 +13,17 @@ import ./station { Station }
 
 with scenarios
 
-fn move_count(lab: Lab) -> Int { lab.admin.get("/moves").int_at("moves.size") }
+fn trip_count(lab: Lab) -> Int { lab.admin.get("/moves").int_at("moves.size") }
 
 test "a technician carries a ball to a new station, and on to the master" {
   with_lab(lab => {
-    expect ask(lab.alpha) == `{"action":"nothing"}` and move_count(lab) == 0
+    expect ask(lab.alpha) == `{"action":"nothing"}` and trip_count(lab) == 0
     expect ask(lab.beta) == `{"action":"wait","ball":1}`
     expect lab.admin.get("/moves").json_at("moves")
       == `[{"ball":1,"from":null,"to":"beta","for_station":"beta","need":"unlinked"}]`
 
     carry(lab.admin, 1, "beta")
-    expect ask(lab.beta) == `{"action":"measure","ball":1}` and move_count(lab) == 0
+    expect ask(lab.beta) == `{"action":"measure","ball":1}` and trip_count(lab) == 0
     expect measure(lab.beta, 1, 91).text_at("next.action") == "nothing"
     expect lab.admin.get("/moves").text_at("moves.0.to") == "alpha"
 
@@ -31,7 +31,7 @@ test "a technician carries a ball to a new station, and on to the master" {
     expect ask(lab.alpha) == `{"action":"measure","ball":1}`
     _ = measure(lab.alpha, 1, 90)
     expect standing_of(lab.beta) == "in_agreement"
-    expect ask(lab.beta) == `{"action":"nothing"}` and move_count(lab) == 0
+    expect ask(lab.beta) == `{"action":"nothing"}` and trip_count(lab) == 0
   })
 }
 
@@ -40,7 +40,7 @@ test "stations that ask at the same time get a ball each, however often they ask
     stations = [lab.beta, lab.gamma, lab.beta, lab.gamma]
     told = simulate(only: [], () => tasks.map_index(4, i => ask(stations[i])))
     expect told[0] == told[2] and told[1] == told[3] and told[0] != told[1]
-    expect move_count(lab) == 2
+    expect trip_count(lab) == 2
   })
 }
 
@@ -75,7 +75,7 @@ test "an assignment ends when it's no longer of use" {
   why = each("settled", "lapsed", "key revoked", "new master")
   with_lab(lab => {
     _ = ask(lab.beta)
-    expect move_count(lab) == 1
+    expect trip_count(lab) == 1
     match why {
       "settled" => _ = [measure(lab.alpha, 2, 90), measure(lab.beta, 2, 90)]
       "lapsed" => wait(day * 7)
@@ -83,16 +83,16 @@ test "an assignment ends when it's no longer of use" {
       else => _ = choose_master(lab.admin, "gamma")
     }
 
-    expect move_count(lab) == 0
+    expect trip_count(lab) == 0
   })
 }
 
 // Each trip, in a few words.
-fn trips(lab: Lab) -> List<Text> {
+fn listed_trips(lab: Lab) -> List<Text> {
   listed = lab.admin.get("/moves")
   List.filled_by(listed.int_at("moves.size"), i => {
-    move = json.decode<Move>(listed.json_at("moves.{i}"))
-    "{move.ball} from {move.from else "store"} to {move.to} for {move.for_station}: {move.need}"
+    trip = json.decode<Trip>(listed.json_at("moves.{i}"))
+    "{trip.ball} from {trip.from else "store"} to {trip.to} for {trip.for_station}: {trip.need}"
   })
 }
 
@@ -104,15 +104,17 @@ test "the master is asked for the odd balls of a station that has been taken awa
   change: Points = each(0, 6)
   with_lab(lab => {
     _ = send_away(lab)
-    expect ask(lab.alpha) == `{"action":"wait","ball":2}` and trips(lab) == unconfirmed([1, 2])
+    expect ask(lab.alpha) == `{"action":"wait","ball":2}`
+      and listed_trips(lab) == unconfirmed([1, 2])
 
     kill()
     start([])
     carry(lab.admin, 1, "alpha")
-    expect trips(lab) == unconfirmed([2]) and ask(lab.alpha) == `{"action":"measure","ball":1}`
+    expect listed_trips(lab) == unconfirmed([2])
+      and ask(lab.alpha) == `{"action":"measure","ball":1}`
 
     read_both(lab.alpha, 90 + change, 80 + change)
-    expect trips(lab) == [] and ask(lab.alpha) == `{"action":"nothing"}`
+    expect listed_trips(lab) == [] and ask(lab.alpha) == `{"action":"nothing"}`
   })
 }
 
@@ -121,12 +123,13 @@ test "and for the new balls of one that's in agreement, whose own need is unchan
   with_lab(lab => {
     opening(lab)
     stray(lab, [(3, 91), (4, 101)])
-    expect ask(lab.alpha) == `{"action":"wait","ball":4}` and trips(lab) == unconfirmed([3, 4])
+    expect ask(lab.alpha) == `{"action":"wait","ball":4}`
+      and listed_trips(lab) == unconfirmed([3, 4])
     expect lab.beta.get("/station").json_at("need") == "null"
 
     _ = measure_all(lab.alpha, [(3, 91 + change), (4, 101 + change)])
     closing(lab)
-    expect trips(lab) == [] and ask(lab.alpha) == `{"action":"nothing"}`
+    expect listed_trips(lab) == [] and ask(lab.alpha) == `{"action":"nothing"}`
   })
 }
 
@@ -142,7 +145,7 @@ fn meet_damaged_ball(lab: Lab) {
   take_result(lab.beta, "B")
   compare_second(lab)
   _ = ask(lab.alpha)
-  expect flagged(lab) == ["A", "B"] and trips(lab) == unconfirmed([1])
+  expect flagged(lab) == ["A", "B"] and listed_trips(lab) == unconfirmed([1])
 }
 
 test "and for a ball that could clear a station, unless that's retired first" {
@@ -151,7 +154,7 @@ test "and for a ball that could clear a station, unless that's retired first" {
     meet_damaged_ball(lab)
     _ = if is_retired { lab.admin.post("/balls/1/retire", "") } else { measure(lab.alpha, 1, 84) }
     expected: List<Text> = if is_retired { ["A", "B"] } else { [] }
-    expect trips(lab) == [] and flagged(lab) == expected
+    expect listed_trips(lab) == [] and flagged(lab) == expected
     expect ask(lab.alpha) == `{"action":"nothing"}`
   })
 }
@@ -170,7 +173,7 @@ test "a request lasts just as long as a late reading could change the marks" {
       else => wait(day * 8)
     }
 
-    expect trips(lab) == if event is "drift" | "time" { asked } else { [] }
+    expect listed_trips(lab) == if event is "drift" | "time" { asked } else { [] }
   })
 }
 
@@ -179,12 +182,12 @@ test "a lone reading asks for nothing, whether it's odd or of a new ball" {
     opening(lab)
     for _ in 0..2 {
       _ = measure(lab.beta, each(1, 3), 96)
-      expect not trips(lab).any(trip => trip.ends_with("unconfirmed"))
+      expect not listed_trips(lab).any(trip => trip.ends_with("unconfirmed"))
       _ = measure(lab.beta, 2, 80)
     }
 
     _ = lab.admin.delete("/stations/beta/key")
-    expect ask(lab.alpha) == `{"action":"nothing"}` and trips(lab) == []
+    expect ask(lab.alpha) == `{"action":"nothing"}` and listed_trips(lab) == []
   })
 }
 
@@ -192,11 +195,11 @@ test "a comparison that holds a ball goes first, and the request outlasts it" {
   with_lab(lab => {
     opening(lab)
     read_both(lab.beta, 96, 86)
-    expect trips(lab)
+    expect listed_trips(lab)
       == ["1 from beta to alpha for beta: unconfirmed", "2 from beta to alpha for beta: doubtful"]
 
     if each(false, true) { wait(day * 8) } else { _ = lab.admin.delete("/stations/beta/key") }
-    expect trips(lab) == unconfirmed([1, 2])
+    expect listed_trips(lab) == unconfirmed([1, 2])
   })
 }
 
@@ -207,7 +210,7 @@ test "a ball that two stations' marks wait for makes one trip, for the first by 
       expect lab.admin.delete("/stations/{name}/key").status() == 204
     }
 
-    expect trips(lab) == ["2 from beta to alpha for beta: unconfirmed"]
+    expect listed_trips(lab) == ["2 from beta to alpha for beta: unconfirmed"]
   })
 }
 
@@ -216,7 +219,8 @@ test "requests don't keep a station from getting a comparison" {
     for ball in [3, 4] { _ = lab.admin.post("/balls/{ball}/retire", "") }
     _ = send_away(lab)
     expect ask(lab.gamma) != `{"action":"nothing"}`
-    expect trips(lab).size == 2 and trips(lab).count(trip => trip.ends_with("unconfirmed")) == 1
+    expect listed_trips(lab).size == 2
+      and listed_trips(lab).count(trip => trip.ends_with("unconfirmed")) == 1
   })
 }
 
@@ -265,7 +269,7 @@ test "a comparison that would pass a new limit is dropped, and another is planne
   with_lab(lab => {
     expect ask(lab.beta) == `{"action":"wait","ball":1}`
     _ = set_limit(lab.admin, 1, 1)
-    expect trips(lab) == [] and stock(lab) == ("[1]", 3)
+    expect listed_trips(lab) == [] and stock(lab) == ("[1]", 3)
     expect ask(lab.beta) == `{"action":"wait","ball":2}`
   })
 }
@@ -274,7 +278,8 @@ test "a comparison that's half made carries on, if a new limit leaves it one com
   with_lab(lab => {
     _ = ask(lab.beta)
     _ = [measure(lab.beta, 1, 91), set_limit(lab.admin, 1, 2)]
-    expect trips(lab) == ["1 from beta to alpha for beta: unlinked"] and stock(lab) == ("[]", 3)
+    expect listed_trips(lab) == ["1 from beta to alpha for beta: unlinked"]
+      and stock(lab) == ("[]", 3)
     _ = measure(lab.alpha, 1, 90)
     expect standing_of(lab.beta) == "in_agreement"
   })
@@ -286,7 +291,7 @@ test "a request outlasts a new limit unless that retires its ball, and the marks
     meet_damaged_ball(lab)
     count = lab.admin.get("/balls").int_at("items.0.compressions")
     expect set_limit(lab.admin, 1, count + left).status() == 200
-    expect trips(lab) == unconfirmed(if left == 0 { [] } else { [1] })
+    expect listed_trips(lab) == unconfirmed(if left == 0 { [] } else { [1] })
     expect flagged(lab) == ["A", "B"]
   })
 }

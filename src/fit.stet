@@ -246,8 +246,9 @@ fn Fit.doubt_balls(edit self, variance: F64) {
 
 fn is_surprise(miss: F64, variance: F64) -> Bool { miss.abs() > surprising * variance.sqrt() }
 
-// Whether a difference is too large to put down to scatter.
-pub fn is_real(difference: Estimate) -> Bool { is_surprise(difference.mean, difference.variance) }
+pub fn is_beyond_scatter(difference: Estimate) -> Bool {
+  is_surprise(difference.mean, difference.variance)
+}
 
 // Returns the fit as it would be if these stations measured the ball now, and there were no
 // surprises. Its variances don't depend on what they'd read.

@@ -196,7 +196,7 @@ fn has_moved(so_far: Estimate, whole: Estimate) -> Bool {
 
 // A reading that went the other way, as of a damaged ball, doesn't date the move.
 fn is_unmoved(so_far: Estimate, whole: Estimate) -> Bool {
-  not has_moved(so_far, whole) and not fit.is_real(so_far)
+  not has_moved(so_far, whole) and not fit.is_beyond_scatter(so_far)
 }
 
 // The id of the master's reading that a good check rested on, or 0. If the check was by way of
@@ -247,7 +247,7 @@ fn is_steady(state: State, survey: Survey, fault: Fault) -> Bool {
     if later.id == earlier.id { none } else { some(change(survey, earlier, later)) }
   })
 
-  not changes.is_empty() and not changes.any(fit.is_real)
+  not changes.is_empty() and not changes.any(fit.is_beyond_scatter)
 }
 
 // How much higher the later of two readings of a ball is, allowing for wear.
@@ -260,7 +260,9 @@ fn retreat(survey: Survey, mover: Mover, earlier: Reading, later: Reading) -> Es
   if mover.goes_up { change(survey, earlier, later) } else { change(survey, later, earlier) }
 }
 
-fn is_retreat(distance: Estimate) -> Bool { distance.mean > 0.0 and fit.is_real(distance) }
+fn is_retreat(distance: Estimate) -> Bool {
+  distance.mean > 0.0 and fit.is_beyond_scatter(distance)
+}
 
 // A check on a new ball may have rested on another station's fluke. If the master has since found
 // it odd, this returns the id of its station's reading before that, or two before if that one is

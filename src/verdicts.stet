@@ -197,7 +197,7 @@ fn side_of(excess: F64, tolerance: Points, margin: F64 = 0.0) -> Side {
 fn final_side(fitted: Fit, own: Sighting, earlier: Sighting, later: Sighting) -> Side {
   // The fit takes part of a station's slow drift for wear, so it's only believed if the master has
   // seen the ball change.
-  has_changed = fit.is_real(Estimate {
+  has_changed = fit.is_beyond_scatter(Estimate {
     mean: later.firmness.mean - earlier.firmness.mean,
     variance: later.firmness.variance + earlier.firmness.variance,
   })
@@ -367,7 +367,7 @@ fn steps_seen_by_others(state: State, fitted: Fit, station: Str) -> List<Step> {
       if last is some(previous) {
         earlier = sightings[previous]
         var step = Step { ball, from: earlier.reading.id, to: later.reading.id, outcome: :same }
-        if fit.is_real(fitted.excess(later, earlier)) {
+        if fit.is_beyond_scatter(fitted.excess(later, earlier)) {
           step = match refutation(state, fitted, earlier, later, sightings.get(at + 1)) {
             some(id) => Step { ..step, to: id, outcome: :fluke }
             none => Step { ..step, outcome: :changed }
@@ -394,7 +394,8 @@ fn refutation(state: State, fitted: Fit, before: Sighting, odd: Sighting, next: 
   by_master = state.reading_after(fitted.master, odd.reading.ball, odd.reading.id)
   values = [next, by_master.map(reading => fitted.as_read(reading))].filter_map(value => value)
   values.first_where(value => {
-    fit.is_real(fitted.excess(value, odd)) and not fit.is_real(fitted.excess(value, before))
+    fit.is_beyond_scatter(fitted.excess(value, odd))
+      and not fit.is_beyond_scatter(fitted.excess(value, before))
   })?.reading.id
 }
 

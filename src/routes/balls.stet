@@ -4,7 +4,7 @@ import json { Json }
 import server/http { Created, Reply, Request, Response, SignedIn }
 import server/verbs { Verbs }
 import /src/ball { Ball, BallNumber, CompressionLimit, max_balls_in_service }
-import /src/dispatch { Move }
+import /src/dispatch { Trip }
 import /src/gaussian
 import /src/reading { Points }
 import /src/roles { Manager, Role, Technician }
@@ -17,8 +17,8 @@ pub fn add_routes(edit router: http.Router<Text>) {
   router.write("POST /balls", add)
   router.write("PATCH /balls/:number", change_limit)
   router.read("GET /wear", list_wear)
-  router.read("GET /moves", list_moves)
-  router.write("PUT /balls/:number/location", move)
+  router.read("GET /moves", list_trips)
+  router.write("PUT /balls/:number/location", set_location)
   router.write("POST /balls/:number/retire", retire)
 }
 
@@ -110,12 +110,12 @@ fn wear_of(found: Survey, ball: Int) -> Wear? {
   }
 }
 
-data MoveList is Json { moves: List<Move>, spent_balls: List<Int>, usable_balls: Int }
+data TripList is Json { moves: List<Trip>, spent_balls: List<Int>, usable_balls: Int }
 
-fn list_moves(_: SignedIn<Text>) -> MoveList {
+fn list_trips(_: SignedIn<Text>) -> TripList {
   (state, now) = (database.state(), Clock.now())
-  MoveList {
-    moves: dispatch.moves(state, now),
+  TripList {
+    moves: dispatch.trips(state, now),
     spent_balls: dispatch.spent_balls(state, now),
     usable_balls: dispatch.usable_balls(state),
   }
@@ -124,7 +124,7 @@ fn list_moves(_: SignedIn<Text>) -> MoveList {
 // A null is the storeroom.
 data NewLocation is Json { station: Text?? }
 
-fn move(
+fn set_location(
   technician: Technician,
   request: Request,
   number: BallNumber,
