@@ -4,13 +4,14 @@
 // A gap is a stretch of a station's readings in which none was within the tolerance. It runs from
 // one good reading to the next, and the station was out if two in a row were odd on the same side.
 import server/store
+import ./ball_changes { Outcome }
 import ./mark_rules
 import ./onset { Fault }
 import ./results { Result }
 import ./state { State }
 import ./survey { Survey }
 import ./validity
-import ./verdicts { Outcome, Verdict }
+import ./verdicts { Verdict }
 
 // Hindsight can change the marks that rest on a reading until the lab has made this many more.
 pub const readings_until_settled = 1000
@@ -279,7 +280,8 @@ fn gaps_with_news(state: State, survey: Survey, station: Str) -> List<(Int, Gap)
 fn has_news(state: State, survey: Survey, station: Str, gap: Gap) -> Bool {
   if gap.awaited.is_empty() { return false }
   telling = if gap.was_out() { Outcome.changed } else { Outcome.fluke }
-  if verdicts.is_seen_since(state, survey, station, telling, gap.judged_at) { return true }
+  changes = ball_changes.seen_by_others(state, survey.fit, station)
+  if changes.has_since(telling, gap.judged_at) { return true }
 
   // The station's own readings can clear it, by showing a change in a ball. They can only convict
   // it by bearing out one of the master's.

@@ -4,6 +4,7 @@
 // reading that's known to come before that, and lasts until it's found in agreement again. Both
 // ends are ids and not times, so they don't depend on the clock.
 import server/store
+import ./ball_changes
 import ./correction { Correction }
 import ./gaps
 import ./mark_rules
@@ -12,7 +13,6 @@ import ./results { Result }
 import ./state { State }
 import ./survey { Survey }
 import ./validity
-import ./verdicts
 
 // A station may read so far off that it's out even by balls that are in doubt. Such a spell is only
 // inferred. It's withdrawn if the balls turn out to have changed, and then marks nothing.
@@ -208,7 +208,7 @@ fn is_explained(state: State, survey: Survey, key: (Text, Int), shown_by: Int) -
 
   found_at = shown.chain.links.map(link => max(link.near.id, link.far.id)).max()
     else panic("only the master's chain is empty, and it's never out")
-  verdicts.may_have_changed(state, survey, station, good_check, found_at)
+  ball_changes.seen_by_others(state, survey.fit, station).may_fall_between(good_check, found_at)
 }
 
 // None of its station's spells or gaps takes in the result, which has this id.

@@ -2,6 +2,7 @@
 //
 // The fit only says where a station stands now, so it forgets a fault that has been put right.
 import ./ball { max_balls_in_service }
+import ./ball_changes { BallChanges }
 import ./fit { Fit, Sighting }
 import ./gaussian { Estimate }
 import ./reading { Points, Reading }
@@ -57,7 +58,7 @@ pub fn judge(
 ) -> List<Verdict> {
   claim are_of_past_readings(state, result)
 
-  steps = steps_seen_by_others(state, survey.fit, station)
+  changes = ball_changes.seen_by_others(state, survey.fit, station)
   own = readings_to_judge(state, station, after, through)
   latest_first = Set.of(own.map(reading => reading.ball).reversed()).keys()
   dropped = latest_first.filter(ball => not survey.balls.has(ball)).first_items(most_fitted_alone)
@@ -66,10 +67,10 @@ pub fn judge(
     invariant are_of_past_readings(state, verdicts)
 
     if survey.balls.has(ball) {
-      verdicts.append(judge_ball(state, survey, survey.fit, station, ball, readings, steps))
+      verdicts.append(judge_ball(state, survey, survey.fit, station, ball, readings, changes))
     } else if dropped.has(ball) {
       alone = survey.fit_alone(state, readings, min(most_reach, shared_reach / dropped.size))
-      verdicts.append(judge_ball(state, survey, alone, station, ball, readings, steps))
+      verdicts.append(judge_ball(state, survey, alone, station, ball, readings, changes))
     }
   }
 
@@ -116,7 +117,7 @@ fn judge_ball(
   station: Str,
   ball: Int,
   readings: [Reading],
-  steps: [Step],
+  changes: BallChanges,
 ) -> List<Verdict> {
   claim every verdict in result { readings.any(reading => reading.id == verdict.reading) }
 
@@ -131,7 +132,7 @@ fn judge_ball(
     own = fitted.as_read(reading)
     side = match by_master {
       [earlier, later] => final_side(fitted, own, earlier, later)
-      else => provisional_side(survey, fitted, own, by_master, seen, steps)
+      else => provisional_side(survey, fitted, own, by_master, seen, changes)
     }
 
     is_contradicted = contradicts(fitted, by_master, own)
@@ -148,8 +149,8 @@ fn judge_ball(
     // station that was out. So it's taken at its word, unless something speaks against it.
     if side is :unclear and verdict.is_confirmed and by_master is [first] {
       others = second_opinions(state, survey, fitted, own, first, seen)
-      verdict.side = late_side(fitted, own, first, others, steps)
-      verdict.leaning = leaning(fitted, own, first, others, steps)
+      verdict.side = late_side(fitted, own, first, others, changes)
+      verdict.leaning = leaning(fitted, own, first, others, changes)
       if others.is_empty() and not is_matched_by_own(state, fitted, reading, first) {
         verdict.rests_on = first.reading.id
       }
@@ -231,7 +232,7 @@ fn provisional_side(
   own: Sighting,
   by_master: [Sighting],
   seen: Seen,
-  steps: [Step],
+  changes: BallChanges,
 ) -> Side {
   (id, tolerance) = (own.reading.id, fitted.policy.tolerance)
   (earlier, later) = seen.others_around(id)
@@ -253,16 +254,22 @@ fn provisional_side(
   }
 
   if earlier is not none and later is not none { return side }
-  one_sided(fitted, side, own, witness, steps)
+  one_sided(fitted, side, own, witness, changes)
 }
 
 // With a witness on one side only, the wear may be the station's own drift, and the ball may have
 // changed along with the others. Returns `side` unless one of those puts it in doubt.
-fn one_sided(fitted: Fit, side: Side, own: Sighting, witness: Sighting, steps: [Step]) -> Side {
+fn one_sided(
+  fitted: Fit,
+  side: Side,
+  own: Sighting,
+  witness: Sighting,
+  changes: BallChanges,
+) -> Side {
   (id, tolerance) = (own.reading.id, fitted.policy.tolerance)
   is_sure = match side {
     :within => side_of(own.firmness.mean - witness.firmness.mean, tolerance) is :within
-    else => count_changed(steps, min(id, witness.reading.id), max(id, witness.reading.id)) == 0
+    else => changes.count_between(min(id, witness.reading.id), max(id, witness.reading.id)) == 0
   }
 
   if is_sure { side } else { :unclear }
@@ -274,14 +281,20 @@ fn late_side(
   own: Sighting,
   first: Sighting,
   others: [Sighting],
-  steps: [Step],
+  changes: BallChanges,
 ) -> Side {
-  one_sided(fitted, side_by(fitted, own, [first] + others), own, first, steps)
+  one_sided(fitted, side_by(fitted, own, [first] + others), own, first, changes)
 }
 
 // The same by the master's readings alone, unless more than one ball was seen to change meanwhile.
-fn leaning(fitted: Fit, own: Sighting, first: Sighting, others: [Sighting], steps: [Step]) -> Side {
-  if count_changed(steps, own.reading.id, first.reading.id) > 1 { return :unclear }
+fn leaning(
+  fitted: Fit,
+  own: Sighting,
+  first: Sighting,
+  others: [Sighting],
+  changes: BallChanges,
+) -> Side {
+  if changes.count_between(own.reading.id, first.reading.id) > 1 { return :unclear }
   side_by(fitted, own, [first] + others.filter(value => value.reading.station == fitted.master))
 }
 
@@ -331,87 +344,4 @@ fn vouches(survey: Survey, sighting: Sighting, station: Str) -> Bool {
   side_of(offset, tolerance) is :within
     or survey.can_vouch(witness, station)
       and side_of(offset - survey.fit.offset(witness).mean, tolerance) is :within
-}
-
-// What became of a ball between two sightings. After a `fluke`, it seemed to change and hadn't.
-pub type Outcome = same | changed | fluke
-
-// Whether other stations have seen this become of any ball, since the reading with this id.
-pub fn is_seen_since(
-  state: State,
-  survey: Survey,
-  station: Str,
-  outcome: Outcome,
-  id: Int,
-) -> Bool {
-  steps = steps_seen_by_others(state, survey.fit, station)
-  steps.any(step => step.to > id and step.outcome == outcome)
-}
-
-// Whether they've seen a change in a ball that may have come between the readings with these ids.
-pub fn may_have_changed(state: State, survey: Survey, station: Str, from: Int, to: Int) -> Bool {
-  steps = steps_seen_by_others(state, survey.fit, station)
-  steps.any(step => step.outcome is :changed and step.to > from and step.from < to)
-}
-
-// `from` and `to` are the ids of readings.
-data Step { ball: Int, from: Int, to: Int, outcome: Outcome }
-
-// They're in the order that they end.
-fn steps_seen_by_others(state: State, fitted: Fit, station: Str) -> List<Step> {
-  var steps = List<Step>()
-  for ball, sightings in fitted.sightings {
-    var last: Int? = none
-    for at, later in sightings {
-      if later.reading.station == station { continue }
-      if last is some(previous) {
-        earlier = sightings[previous]
-        var step = Step { ball, from: earlier.reading.id, to: later.reading.id, outcome: :same }
-        if fit.is_beyond_scatter(fitted.excess(later, earlier)) {
-          step = match refutation(state, fitted, earlier, later, sightings.get(at + 1)) {
-            some(id) => Step { ..step, to: id, outcome: :fluke }
-            none => Step { ..step, outcome: :changed }
-          }
-        }
-
-        steps.push(step)
-        if step.outcome is :fluke { continue }
-      }
-
-      last = at
-    }
-  }
-
-  steps.sort_by_int(step => step.to)
-  steps
-}
-
-// If the `next` sighting, or the master's next reading, finds the ball as it was before the `odd`
-// one, returns that reading's id. The master's own odd sighting stands, since it may have moved and
-// back.
-fn refutation(state: State, fitted: Fit, before: Sighting, odd: Sighting, next: Sighting?) -> Int? {
-  if odd.reading.station == fitted.master { return none }
-  by_master = state.reading_after(fitted.master, odd.reading.ball, odd.reading.id)
-  values = [next, by_master.map(reading => fitted.as_read(reading))].filter_map(value => value)
-  values.first_where(value => {
-    fit.is_beyond_scatter(fitted.excess(value, odd))
-      and not fit.is_beyond_scatter(fitted.excess(value, before))
-  })?.reading.id
-}
-
-// Whether 0, 1, or 2 or more balls may have changed between these readings. The first to be seen
-// unchanged across the later one settles that no more did.
-fn count_changed(steps: [Step], from: Int, to: Int) -> Int {
-  var changed: Int? = none
-  for step in steps[steps.partition_point(step => step.to < from)..] {
-    if step.from >= to { continue }
-    if step.outcome is :changed {
-      if changed is some(ball) and ball != step.ball { return 2 }
-      changed = step.ball
-    } else if step.to > to {
-      break
-    }
-  }
-
-  if changed is none { 0 } else { 1 }
 }
