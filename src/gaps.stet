@@ -11,7 +11,8 @@ import ./results { Result }
 import ./state { State }
 import ./survey { Survey }
 import ./validity
-import ./verdicts { Verdict }
+import ./verdict { Verdict }
+import ./verdicts
 
 // Hindsight can change the marks that rest on a reading until the lab has made this many more.
 pub const readings_until_settled = 1000
@@ -140,7 +141,7 @@ pub fn unconfirmed_balls(state: State, survey: Survey, station: Str) -> List<Int
   var balls = List<Int>()
   for stretch in unjudged_stretches(state, survey, station) {
     if stretch.verdicts.size < 2 { continue }
-    balls.append(stretch.verdicts.filter(it => not it.is_confirmed).map(it => it.ball))
+    balls.append(stretch.verdicts.filter(it => not it.is_confirmed()).map(it => it.ball))
   }
 
   for row in state.gaps.all().under(station).reversed() {
@@ -241,7 +242,11 @@ pub fn last_good_reading(state: State, survey: Survey, station: Str, check: Int)
   claim result <= check
 
   start = start_of_unended(state, station) else return onset.unless_disputed(state, survey, check)
-  if start < check and verdicts.is_suspect(state, survey, check) { start } else { check }
+  if start < check and verdicts.judge_one(state, survey, check).is_questionable() {
+    start
+  } else {
+    check
+  }
 }
 
 // Judges each of the station's gaps again, if there's news of the balls that it awaits.
@@ -366,7 +371,7 @@ fn gap_of(
     has_ended: stretch.has_ended,
     out_from: fault.map(found => onset.last_reading_before(state, survey, found)),
     correction,
-    awaited: Set.of(stretch.verdicts.filter(it => not it.is_final).map(it => it.ball)).keys(),
+    awaited: Set.of(stretch.verdicts.filter(it => not it.is_final()).map(it => it.ball)).keys(),
     judged_at: state.readings.size(),
   }
 
@@ -429,12 +434,14 @@ fn stretches(from: Int, judged: [Verdict]) -> List<Stretch> {
 
 // A lone odd reading may be a fluke, or of the wrong ball. So may a lone one of the master's.
 fn is_more_than_a_fluke(run: [Verdict]) -> Bool {
-  run.size >= 2 and run.any(it => it.rests_on is none or it.rests_on != run[0].rests_on)
+  if run.size < 2 { return false }
+  lone = run[0].rests_only_on() else return true
+  run.any(it => it.rests_only_on() != lone)
 }
 
 // A reading that's unclear shows nothing either way, so it doesn't part its neighbors.
 fn Stretch.odd_runs(self) -> List<List<Verdict>> {
-  odd = @verdicts.filter(verdict => verdict.side is :high | :low)
+  odd = @verdicts.filter(verdict => verdict.side.is_odd())
   odd.chunks_by(verdict => verdict.side).map(run => copy run)
 }
 
@@ -442,8 +449,8 @@ fn Stretch.odd_runs(self) -> List<List<Verdict>> {
 // retired one, so the others speak for that.
 fn is_shown_out(state: State, stretch: Stretch) -> Bool {
   stretch.odd_runs().any(run => {
-    decided = run.filter(it => it.is_confirmed or not state.is_in_service(it.ball))
-    decided.any(it => it.is_confirmed) and is_more_than_a_fluke(decided)
+    decided = run.filter(it => it.is_confirmed() or not state.is_in_service(it.ball))
+    decided.any(it => it.is_confirmed()) and is_more_than_a_fluke(decided)
   })
 }
 

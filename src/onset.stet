@@ -5,7 +5,8 @@ import ./reading { Reading }
 import ./state { State }
 import ./survey { Survey }
 import ./validity
-import ./verdicts { Side }
+import ./verdict { Side }
+import ./verdicts
 
 // These keep the search for a move from growing with the lab's history. `most_scanned` is how many
 // readings of a ball are looked at one by one.
@@ -266,7 +267,7 @@ fn is_retreat(distance: Estimate) -> Bool {
 
 // A check on a new ball may have rested on another station's fluke. If the master has since found
 // it odd, this returns the id of its station's reading before that, or two before if that one is
-// suspect too, or 0. Otherwise it returns the check.
+// questionable too, or 0. Otherwise it returns the check.
 pub fn unless_disputed(state: State, survey: Survey, check: Int) -> Int {
   claim result <= check
 
@@ -275,9 +276,9 @@ pub fn unless_disputed(state: State, survey: Survey, check: Int) -> Int {
   first = state.reading_after(survey.master, ball, 0) else return check
   if first.id <= check { return check }
   verdict = verdicts.judge_one(state, survey, check)
-  if verdict.side is :within or verdict.leaning is not :high | :low { return check }
+  if verdict.side is :within or not verdict.leaning().is_odd() { return check }
   previous = id_before(state, station, check)
-  is_odd_too = previous > 0 and verdicts.is_suspect(state, survey, previous)
+  is_odd_too = previous > 0 and verdicts.judge_one(state, survey, previous).is_questionable()
   if is_odd_too { id_before(state, station, previous) } else { previous }
 }
 
