@@ -115,7 +115,7 @@ pub fn judge_unchecked(edit state: State, survey: Survey, station: Str, correcti
 
   found = unjudged_stretches(state, survey, station)
   shown = found.last_where(stretch => is_shown_out(state, stretch)) else return
-  check = onset.unless_disputed(state, survey, state.last_good_check(station))
+  check = onset.trusted_check(state, survey, station, state.last_good_check(station), :unchecked)
   judge_new(edit state, survey, station, check, shown.until, correction)
 }
 
@@ -127,7 +127,7 @@ fn unjudged_stretches(state: State, survey: Survey, station: Str) -> List<Stretc
     state.readings.size() - readings_until_settled,
     max(state.master_since, state.tolerance_since),
   )
-  check = onset.unless_disputed(state, survey, state.last_good_check(station))
+  check = onset.trusted_check(state, survey, station, state.last_good_check(station), :unchecked)
   judged = max(too_old, last_judged(state, station, check))
   of_station = state.readings.all_with_key(it => it.station, station)
   latest = of_station.after(judged).reversed().limit(1).keys().first() else return []
@@ -179,7 +179,7 @@ fn last_judged(state: State, station: Str, last_good_check: Int) -> Int {
 // A station may leave while it's out, or seem to agree at a check that doesn't bear that out, as
 // when the ball is in doubt. Its latest gap then hasn't ended, and this returns the good reading
 // before that.
-fn start_of_unended(state: State, station: Str) -> Int? {
+pub fn start_of_unended(state: State, station: Str) -> Int? {
   claim if result is some(start) { is_unsettled(state, (station, start)) }
 
   (start, gap) = try latest_gap(state, station)
@@ -235,18 +235,6 @@ fn keys_going_on(state: State, station: Str) -> List<(Text, Int)> {
   }
 
   keys
-}
-
-// The station's last good check, or the good reading before that if hindsight speaks against it.
-pub fn last_good_reading(state: State, survey: Survey, station: Str, check: Int) -> Int {
-  claim result <= check
-
-  start = start_of_unended(state, station) else return onset.unless_disputed(state, survey, check)
-  if start < check and verdicts.judge_one(state, survey, check).is_questionable() {
-    start
-  } else {
-    check
-  }
 }
 
 // Judges each of the station's gaps again, if there's news of the balls that it awaits.
@@ -369,7 +357,7 @@ fn gap_of(
   var gap = Gap {
     until: stretch.until,
     has_ended: stretch.has_ended,
-    out_from: fault.map(found => onset.last_reading_before(state, survey, found)),
+    out_from: fault.map(found => onset.start_of_marks(state, survey, found)),
     correction,
     awaited: Set.of(stretch.verdicts.filter(it => not it.is_final()).map(it => it.ball)).keys(),
     judged_at: state.readings.size(),

@@ -123,7 +123,7 @@ fn note_out(edit state: State, survey: Survey, key: (Text, Int), id: Int, correc
   (station, good_check) = key
   fault = Fault {
     station,
-    good_check: gaps.last_good_reading(state, survey, station, good_check),
+    good_check: onset.trusted_check(state, survey, station, good_check, :found_out),
     out_by: state.readings.size(),
     reads_high: correction.offset < 0,
   }
@@ -136,7 +136,7 @@ fn note_out(edit state: State, survey: Survey, key: (Text, Int), id: Int, correc
       from: revised_start(state, survey, fault, good_check, earlier.start(key)),
     }
   } else {
-    Spell { shown_by: id, from: onset.last_reading_before(state, survey, fault), basis: :inferred }
+    Spell { shown_by: id, from: onset.start_of_marks(state, survey, fault), basis: :inferred }
   }
 
   if correction.uncertainty < correction.policy.tolerance { spell.basis = :compared }
@@ -168,7 +168,7 @@ fn revised_start(state: State, survey: Survey, fault: Fault, check: Int, start: 
   claim result <= start
 
   if check <= fault.out_by - gaps.readings_until_settled { return start }
-  found = onset.last_reading_before(state, survey, fault)
+  found = onset.start_of_marks(state, survey, fault)
   if found < check { min(found, start) } else { start }
 }
 
@@ -192,7 +192,7 @@ fn note_agreement(edit state: State, survey: Survey, key: (Text, Int), correctio
   if check <= good_check { return }
   _ = state.stations.update(name, station => { station.last_good_check = check })
   if name != survey.master {
-    from = onset.last_sound_check(state, survey, name, good_check)
+    from = onset.trusted_check(state, survey, name, good_check, :new_check)
     gaps.judge_new(edit state, survey, name, from, check, correction)
   }
 }

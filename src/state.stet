@@ -102,6 +102,14 @@ pub fn State.reading_after(self, station: Str, ball: Int, id: Int) -> Reading? {
   of_pair.after(id).limit(1).values().first()
 }
 
+// The id of the station's last reading before this one, or 0.
+pub fn State.id_before(self, station: Str, id: Int) -> Int {
+  claim result == 0 or result < id
+
+  own = @readings.all_with_key(it => it.station, station)
+  own.before(id).reversed().limit(1).keys().first() else 0
+}
+
 pub fn State.last_good_check(self, station: Str) -> Int {
   @stations.get(station)?.last_good_check else panic("a station is never removed")
 }

@@ -21,6 +21,10 @@ pub spec fn has_readings_by_id(state: State) -> Bool {
   }
 }
 
+pub spec fn is_past(state: State, reading: Int) -> Bool {
+  if has_readings_by_id(state) { reading <= state.readings.size() }
+}
+
 pub spec fn readings_of(state: State, number: BallNumber) -> Int {
   state.readings.sum(reading => if reading.ball == number { 1 } else { 0 })
 }
