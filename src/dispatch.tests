@@ -3,12 +3,10 @@ import server/scenarios { TestClient, day, kill, start, wait }
 import ./reading { Points }
 import ./readings { NewReading, record_all }
 import ./scenes {
-  Lab, add_ball, ask, carry, choose_master, flagged, measure, measure_all, standing_of, with_lab,
+  Lab, add_ball, agree_then_take_a, ask, carry, choose_master, compare_second, compare_then_take_c,
+  marked_samples, measure, measure_all, misread_take_b_and_recover, play, read_both, send_away,
+  set_limit, standing_of, stock, take_result, with_new_balls,
 }
-import ./scenes {
-  closing, compare_second, opening, read_both, send_away, set_limit, stock, stray, take_result,
-}
-import ./scenes { play, with_new_balls }
 import ./station { Station }
 
 with scenarios
@@ -16,7 +14,7 @@ with scenarios
 fn trip_count(lab: Lab) -> Int { lab.admin.get("/moves").int_at("moves.size") }
 
 test "a technician carries a ball to a new station, and on to the master" {
-  with_lab(lab => {
+  with_new_balls(4, lab => {
     expect ask(lab.alpha) == `{"action":"nothing"}` and trip_count(lab) == 0
     expect ask(lab.beta) == `{"action":"wait","ball":1}`
     expect lab.admin.get("/moves").json_at("moves")
@@ -36,7 +34,7 @@ test "a technician carries a ball to a new station, and on to the master" {
 }
 
 test "stations that ask at the same time get a ball each, however often they ask" {
-  with_lab(lab => {
+  with_new_balls(4, lab => {
     stations = [lab.beta, lab.gamma, lab.beta, lab.gamma]
     told = simulate(only: [], () => tasks.map_index(4, i => ask(stations[i])))
     expect told[0] == told[2] and told[1] == told[3] and told[0] != told[1]
@@ -45,7 +43,7 @@ test "stations that ask at the same time get a ball each, however often they ask
 }
 
 test "a lost ball is replaced by another" {
-  with_lab(lab => {
+  with_new_balls(4, lab => {
     expect ask(lab.beta) == `{"action":"wait","ball":1}`
     _ = lab.admin.post("/balls/1/retire", "")
     expect ask(lab.beta) == `{"action":"wait","ball":2}`
@@ -53,7 +51,7 @@ test "a lost ball is replaced by another" {
 }
 
 test "a station's need shows even if there's no ball for it" {
-  with_lab(lab => {
+  with_new_balls(4, lab => {
     for ball in 1..=4 { _ = lab.admin.post("/balls/{ball}/retire", "") }
     expect ask(lab.beta) == `{"action":"nothing"}`
     expect lab.admin.get("/stations").text_at("stations.1.need") == "unlinked"
@@ -73,7 +71,7 @@ test "a need shows a quarter of `recent_hours` ahead, if that's less than a day"
 
 test "an assignment ends when it's no longer of use" {
   why = each("settled", "lapsed", "key revoked", "new master")
-  with_lab(lab => {
+  with_new_balls(4, lab => {
     _ = ask(lab.beta)
     expect trip_count(lab) == 1
     match why {
@@ -102,7 +100,7 @@ fn unconfirmed(balls: [Int]) -> List<Text> {
 
 test "the master is asked for the odd balls of a station that has been taken away" {
   change: Points = each(0, 6)
-  with_lab(lab => {
+  with_new_balls(4, lab => {
     _ = send_away(lab)
     expect ask(lab.alpha) == `{"action":"wait","ball":2}`
       and listed_trips(lab) == unconfirmed([1, 2])
@@ -120,22 +118,22 @@ test "the master is asked for the odd balls of a station that has been taken awa
 
 test "and for the new balls of one that's in agreement, whose own need is unchanged" {
   change: Points = each(-6, 0)
-  with_lab(lab => {
-    opening(lab)
-    stray(lab, [(3, 91), (4, 101)])
+  with_new_balls(4, lab => {
+    agree_then_take_a(lab)
+    misread_take_b_and_recover(lab, [(3, 91), (4, 101)])
     expect ask(lab.alpha) == `{"action":"wait","ball":4}`
       and listed_trips(lab) == unconfirmed([3, 4])
     expect lab.beta.get("/station").json_at("need") == "null"
 
     _ = measure_all(lab.alpha, [(3, 91 + change), (4, 101 + change)])
-    closing(lab)
+    compare_then_take_c(lab)
     expect listed_trips(lab) == [] and ask(lab.alpha) == `{"action":"nothing"}`
   })
 }
 
 // Ball 1 has gone soft, and beta is marked for it.
 fn meet_damaged_ball(lab: Lab) {
-  opening(lab)
+  agree_then_take_a(lab)
   if each(false, true) {
     _ = measure_all(lab.beta, [(1, 84), (1, 84)])
   } else {
@@ -145,23 +143,23 @@ fn meet_damaged_ball(lab: Lab) {
   take_result(lab.beta, "B")
   compare_second(lab)
   _ = ask(lab.alpha)
-  expect flagged(lab) == ["A", "B"] and listed_trips(lab) == unconfirmed([1])
+  expect marked_samples(lab) == ["A", "B"] and listed_trips(lab) == unconfirmed([1])
 }
 
 test "and for a ball that could clear a station, unless that's retired first" {
   is_retired = each(false, true)
-  with_lab(lab => {
+  with_new_balls(4, lab => {
     meet_damaged_ball(lab)
     _ = if is_retired { lab.admin.post("/balls/1/retire", "") } else { measure(lab.alpha, 1, 84) }
     expected: List<Text> = if is_retired { ["A", "B"] } else { [] }
-    expect listed_trips(lab) == [] and flagged(lab) == expected
+    expect listed_trips(lab) == [] and marked_samples(lab) == expected
     expect ask(lab.alpha) == `{"action":"nothing"}`
   })
 }
 
 test "a request lasts just as long as a late reading could change the marks" {
   (is_away, event) = (each(false, true), each("flood", "tolerance", "master", "drift", "time"))
-  with_lab(lab => {
+  with_new_balls(4, lab => {
     _ = add_ball(lab.admin, 5, limit: 2000)
     if is_away { _ = send_away(lab) } else { meet_damaged_ball(lab) }
     asked = unconfirmed(if is_away { [1, 2] } else { [1] })
@@ -178,8 +176,8 @@ test "a request lasts just as long as a late reading could change the marks" {
 }
 
 test "a lone reading asks for nothing, whether it's odd or of a new ball" {
-  with_lab(lab => {
-    opening(lab)
+  with_new_balls(4, lab => {
+    agree_then_take_a(lab)
     for _ in 0..2 {
       _ = measure(lab.beta, each(1, 3), 96)
       expect not listed_trips(lab).any(trip => trip.ends_with("unconfirmed"))
@@ -192,8 +190,8 @@ test "a lone reading asks for nothing, whether it's odd or of a new ball" {
 }
 
 test "a comparison that holds a ball goes first, and the request outlasts it" {
-  with_lab(lab => {
-    opening(lab)
+  with_new_balls(4, lab => {
+    agree_then_take_a(lab)
     read_both(lab.beta, 96, 86)
     expect listed_trips(lab)
       == ["1 from beta to alpha for beta: unconfirmed", "2 from beta to alpha for beta: doubtful"]
@@ -215,7 +213,7 @@ test "a ball that two stations' marks wait for makes one trip, for the first by 
 }
 
 test "requests don't keep a station from getting a comparison" {
-  with_lab(lab => {
+  with_new_balls(4, lab => {
     for ball in [3, 4] { _ = lab.admin.post("/balls/{ball}/retire", "") }
     _ = send_away(lab)
     expect ask(lab.gamma) != `{"action":"nothing"}`
@@ -235,7 +233,7 @@ test "in data from an older build, the first check-in finds the requests" {
 }
 
 test "technicians are told which balls are spent, and how many are usable" {
-  with_lab(lab => {
+  with_new_balls(4, lab => {
     for ball in 1..=4 { _ = lab.admin.post("/balls/{ball}/retire", "") }
     for ball in [10, 9] { _ = add_ball(lab.admin, ball, limit: 3) }
     expect stock(lab) == ("[]", 2)
@@ -254,7 +252,7 @@ test "technicians are told which balls are spent, and how many are usable" {
 
 test "a ball isn't spent while somebody is asked for its last compression" {
   readings = each(1, 2)  // One starts a comparison, and two make a request as well.
-  with_lab(lab => {
+  with_new_balls(4, lab => {
     _ = add_ball(lab.admin, 5, limit: readings + 1)
     _ = measure_all(lab.beta, List.filled(readings, (5, Points(90))))
     if readings == 2 { _ = lab.admin.delete("/stations/beta/key") }
@@ -266,7 +264,7 @@ test "a ball isn't spent while somebody is asked for its last compression" {
 }
 
 test "a comparison that would pass a new limit is dropped, and another is planned" {
-  with_lab(lab => {
+  with_new_balls(4, lab => {
     expect ask(lab.beta) == `{"action":"wait","ball":1}`
     _ = set_limit(lab.admin, 1, 1)
     expect listed_trips(lab) == [] and stock(lab) == ("[1]", 3)
@@ -275,7 +273,7 @@ test "a comparison that would pass a new limit is dropped, and another is planne
 }
 
 test "a comparison that's half made carries on, if a new limit leaves it one compression" {
-  with_lab(lab => {
+  with_new_balls(4, lab => {
     _ = ask(lab.beta)
     _ = [measure(lab.beta, 1, 91), set_limit(lab.admin, 1, 2)]
     expect listed_trips(lab) == ["1 from beta to alpha for beta: unlinked"]
@@ -287,11 +285,11 @@ test "a comparison that's half made carries on, if a new limit leaves it one com
 
 test "a request outlasts a new limit unless that retires its ball, and the marks stay" {
   left = each(0, 1)
-  with_lab(lab => {
+  with_new_balls(4, lab => {
     meet_damaged_ball(lab)
     count = lab.admin.get("/balls").int_at("items.0.compressions")
     expect set_limit(lab.admin, 1, count + left).status() == 200
     expect listed_trips(lab) == unconfirmed(if left == 0 { [] } else { [1] })
-    expect flagged(lab) == ["A", "B"]
+    expect marked_samples(lab) == ["A", "B"]
   })
 }

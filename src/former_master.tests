@@ -1,6 +1,7 @@
 import server/scenarios
-import ./scenes { choose_master, flagged, play, proposal, take_result }
-import ./scenes { with_compared_lab, with_two_balls }
+import ./scenes {
+  choose_master, marked_samples, play, proposal, take_result, with_compared_lab, with_new_balls,
+}
 
 with scenarios
 
@@ -11,11 +12,11 @@ test "a former master's marks reach back to its last reading before it moved" {
     take_result(lab.alpha, "2")
     play(lab, "alpha 1=84, alpha 2=84, beta 1=90, beta 2=90, gamma 1=90, gamma 2=90")
     take_result(lab.alpha, "3")
-    expect flagged(lab) == []
+    expect marked_samples(lab) == []
 
     _ = choose_master(lab.admin, "beta")
     play(lab, "alpha 1=84, alpha 2=84, beta 1=90, beta 2=90")
-    expect flagged(lab) == ["2", "3"]
+    expect marked_samples(lab) == ["2", "3"]
 
     readings: List<Int> = [9, 10]
     revised = lab.admin.post("/revisions", proposal(2, 3).put("readings", readings).finish())
@@ -24,7 +25,7 @@ test "a former master's marks reach back to its last reading before it moved" {
 }
 
 test "if its readings show no move, they start at its last check" {
-  with_two_balls(lab => {
+  with_new_balls(2, limit: 2000, lab => {
     play(lab, "alpha 1=90, beta 1=96")
     take_result(lab.alpha, "1")
 
@@ -33,6 +34,6 @@ test "if its readings show no move, they start at its last check" {
     play(lab, "alpha 1=90, alpha 2=90, beta 1=96, beta 2=96")
     take_result(lab.alpha, "2")
     _ = choose_master(lab.admin, "beta")
-    expect flagged(lab) == ["2"]
+    expect marked_samples(lab) == ["2"]
   })
 }

@@ -3,7 +3,7 @@
 import random
 import server/scenarios { TestClient, wait }
 import ./bench { Bench }
-import ./scenes { Lab, flagged, measure_all, report_result, standing_of, with_lab }
+import ./scenes { Lab, marked_samples, measure_all, report_result, standing_of, with_new_balls }
 
 with scenarios
 
@@ -84,7 +84,7 @@ fn Trial.knock(edit self, knock: Knock) {
   for _ in 0..2 {
     for reader in [station, Name.alpha] {
       @check_in(reader, [knock.recheck])
-      if standing_of(@client(station)) == "in_agreement" { expect flagged(@lab) == @marked }
+      if standing_of(@client(station)) == "in_agreement" { expect marked_samples(@lab) == @marked }
     }
   }
 }
@@ -128,7 +128,7 @@ fn Trial.move_master(edit self, move: MasterMove) {
 }
 
 test "just the results of stations that were out are marked" (incidents: [Incident; 3], seed: u64) {
-  with_lab(lab => {
+  with_new_balls(4, lab => {
     var trial = Trial { lab, bench: Bench { ..Bench(), scatter: 0.2, rng: random.new(seed) } }
     for ball in 1..=4 { trial.bench.ball(ball).wear_rate = -0.015 * F64(ball) }
     trial.compare_all()
@@ -143,7 +143,7 @@ test "just the results of stations that were out are marked" (incidents: [Incide
       }
 
       for _ in 0..2 { trial.compare_all() }
-      expect flagged(lab) == trial.marked
+      expect marked_samples(lab) == trial.marked
     }
   })
 }

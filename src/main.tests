@@ -6,8 +6,8 @@ import server/scenarios { Reply, TestClient, wait }
 import ./bench { Bench, TrueBall }
 import ./scenes {
   Lab, add_ball, add_member, add_station, ask, by_correction, carry, choose_master, hire, logged_in,
+  marked_samples, measure, report_result, with_new_balls, with_server, withdraw,
 }
-import ./scenes { flagged, measure, report_result, with_lab, with_server, withdraw }
 
 with scenarios
 
@@ -110,19 +110,19 @@ fn run_four_weeks(lab: Lab, edit bench: Bench) -> List<TrueResult> {
 test "a lab that does as it's directed for four weeks catches a fault, and blames nothing else" {
   set_time_limit(120s)
   seed = each(0..4)
-  with_lab(lab => {
+  with_new_balls(4, lab => {
     var bench = Bench { ..Bench(), scatter: 0.3, rng: random.new(u64(seed)) }
     for ball in 1..=4 { bench.ball(ball).wear_rate = -0.02 * F64(ball) }
     for truth in run_four_weeks(lab, edit bench) {
       shown = lab.admin.get("/results/{truth.id}")
-      is_flagged = shown.json_at("out_of_agreement") == "true"
-      if truth.offset.abs() > 2.0 { expect is_flagged }
+      is_marked = shown.json_at("out_of_agreement") == "true"
+      if truth.offset.abs() > 2.0 { expect is_marked }
 
       // A spell reaches out to the checks on either side, which are up to five days apart.
-      if truth.station != "beta" or not (5 <= truth.day <= 22) { expect not is_flagged }
+      if truth.station != "beta" or not (5 <= truth.day <= 22) { expect not is_marked }
 
       if truth.day > 0 { expect shown.text_at("standing") != "unlinked" }
-      if shown.text_at("standing") == "in_agreement" and not is_flagged {
+      if shown.text_at("standing") == "in_agreement" and not is_marked {
         corrected = shown.json_at("corrected.firmness").to_float() else panic("it's a number")
         expect (corrected - (85.0 + truth.offset)).abs() < 1.0
       }
@@ -148,7 +148,7 @@ fn adjust_on_the_spot(lab: Lab, edit bench: Bench) -> Bool {
 test "in a lab that does as it's directed, a fault that's put right on the spot is still marked" {
   set_time_limit(120s)
   seed = each(0..8)
-  with_lab(lab => {
+  with_new_balls(4, lab => {
     var bench = Bench { ..Bench(), scatter: 0.3, rng: random.new(u64(seed)) }
     for ball in 1..=4 { bench.ball(ball).wear_rate = -0.02 * F64(ball) }
     var expected = List<Text>(), is_adjusted = false
@@ -168,6 +168,6 @@ test "in a lab that does as it's directed, a fault that's put right on the spot 
       wait(4h)
     }
 
-    expect is_adjusted and flagged(lab) == expected
+    expect is_adjusted and marked_samples(lab) == expected
   })
 }

@@ -3,8 +3,10 @@ import ./ball { Ball }
 import ./bench { Bench }
 import ./reading { Points }
 import ./recalibration { recalibrate }
-import ./scenes { Lab, allows_offset, flagged, measure_all, obey, play, report_result, standing_of }
-import ./scenes { add_station, choose_master, measure, take_result, with_two_balls }
+import ./scenes {
+  Lab, add_station, allows_offset, choose_master, marked_samples, measure, measure_all, obey, play,
+  report_result, standing_of, take_result, with_new_balls,
+}
 import ./station { Station }
 import ./survey { take_survey }
 
@@ -27,30 +29,30 @@ fn damage_second(lab: Lab) {
 }
 
 test "a sound station isn't blamed for a damaged ball once the readings are old" {
-  with_two_balls(lab => {
+  with_new_balls(2, limit: 2000, lab => {
     damage_second(lab)
     take_turns(lab, each(10, 16))
     take_result(lab.gamma, "2")
     expect standing_of(lab.gamma) == "doubtful" and allows_offset(lab.gamma, 0)
-    expect lab.gamma.get("/station").text_at("need") == "doubtful" and flagged(lab) == []
+    expect lab.gamma.get("/station").text_at("need") == "doubtful" and marked_samples(lab) == []
 
     obey(lab)
-    expect standing_of(lab.gamma) == "in_agreement" and flagged(lab) == []
+    expect standing_of(lab.gamma) == "in_agreement" and marked_samples(lab) == []
   })
 }
 
 test "nor is its offset spoiled, if that had been settled" {
-  with_two_balls(lab => {
+  with_new_balls(2, limit: 2000, lab => {
     damage_second(lab)
     obey(lab)
     take_turns(lab, each(10, 16))
     expect report_result(lab.gamma, "2", 85).json_at("corrected.firmness") == "85.00"
-    expect standing_of(lab.gamma) == "in_agreement" and flagged(lab) == []
+    expect standing_of(lab.gamma) == "in_agreement" and marked_samples(lab) == []
   })
 }
 
 test "nor is a station cleared that the master's move put out, even after a crash" {
-  with_two_balls(lab => {
+  with_new_balls(2, limit: 2000, lab => {
     play(lab, "alpha 1=90, alpha 2=90, beta 1=90, gamma 2=90")
     take_turns(lab, each(10, 16), alpha: 84)
     kill()
@@ -61,12 +63,12 @@ test "nor is a station cleared that the master's move put out, even after a cras
 
     take_result(lab.gamma, "1")
     obey(lab, alpha: 84)
-    expect flagged(lab) == ["1"]
+    expect marked_samples(lab) == ["1"]
   })
 }
 
 test "a new station, master or policy goes on from the old readings" {
-  with_two_balls(lab => {
+  with_new_balls(2, limit: 2000, lab => {
     play(lab, "alpha 1=84, alpha 2=84, beta 1=90, gamma 2=91")
     take_turns(lab, 16, alpha: 84)
     delta = add_station(lab.admin, "delta")

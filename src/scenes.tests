@@ -88,14 +88,6 @@ pub fn with_new_balls(count: Int, limit: Int = 200, scene: fn(Lab)) {
   })
 }
 
-// This one's balls are numbered 1 to 4.
-pub fn with_lab(scene: fn(Lab)) {
-  with_bare_lab(lab => {
-    for number in 1..=4 { expect add_ball(lab.admin, number).status() == 201 }
-    scene(lab)
-  })
-}
-
 pub fn standing_of(station: TestClient) -> Text { station.get("/station").text_at("standing") }
 
 pub fn report_result(station: TestClient, sample: Str, firmness: Points) -> Reply {
@@ -110,21 +102,9 @@ pub fn carry(technician: TestClient, ball: Int, station: Str) {
   expect technician.put("/balls/{ball}/location", location).status() == 200
 }
 
-// Balls 1 and 2 are good for 2,000 compressions, and nobody has measured them.
-pub fn with_two_balls(scene: fn(Lab)) {
-  with_bare_lab(lab => {
-    for number in 1..=2 {
-      expect add_ball(lab.admin, number, limit: 2000).status() == 201
-    }
-
-    scene(lab)
-  })
-}
-
 // Every station has read balls 1 and 2 as 90, and ball 3 is new.
 pub fn with_compared_lab(scene: fn(Lab)) {
-  with_bare_lab(lab => {
-    for number in 1..=2 { expect add_ball(lab.admin, number).status() == 201 }
+  with_new_balls(2, lab => {
     play(lab, "alpha 1=90, alpha 2=90, beta 1=90, beta 2=90, gamma 1=90, gamma 2=90")
     expect add_ball(lab.admin, 3).status() == 201
     scene(lab)
@@ -178,8 +158,8 @@ pub fn stock(lab: Lab) -> (Text, Int) {
   (listed.json_at("spent_balls"), listed.int_at("usable_balls"))
 }
 
-// The samples that researchers are warned about, oldest first.
-pub fn flagged(lab: Lab) -> List<Text> {
+// The samples of the marked results, oldest first.
+pub fn marked_samples(lab: Lab) -> List<Text> {
   page = lab.admin.get("/results?out_of_agreement=true")
   List.filled_by(page.int_at("items.size"), i => page.text_at("items.{i}.sample")).reversed()
 }
@@ -193,8 +173,9 @@ pub fn take_result(station: TestClient, sample: Str) {
   expect report_result(station, sample, 85).status() == 201
 }
 
-// Beta agrees with the master twice, and a day later they take the results A and M.
-pub fn opening(lab: Lab) {
+// Beta and the master both read balls 1 and 2 as 90 and 80, twice, and beta takes the result
+// "early" in between. A day later they take the results A and M, and then another day passes.
+pub fn agree_then_take_a(lab: Lab) {
   for station in [lab.alpha, lab.beta] { read_both(station, 90, 80) }
   wait(1h)
   take_result(lab.beta, "early")
@@ -206,8 +187,8 @@ pub fn opening(lab: Lab) {
   wait(day)
 }
 
-// Each station reads both balls twice, this much higher than in the opening. Then beta takes C.
-pub fn closing(lab: Lab, alpha: Points = 0, beta: Points = 0) {
+// The master and beta read balls 1 and 2 twice, this much above 90 and 80. Then beta takes C.
+pub fn compare_then_take_c(lab: Lab, alpha: Points = 0, beta: Points = 0) {
   for _ in 0..2 {
     read_both(lab.alpha, 90 + alpha, 80 + alpha)
     read_both(lab.beta, 90 + beta, 80 + beta)
@@ -217,7 +198,7 @@ pub fn closing(lab: Lab, alpha: Points = 0, beta: Points = 0) {
 }
 
 // Beta sends these readings and takes B. An hour later it reads both balls as it used to.
-pub fn stray(lab: Lab, readings: [(Int, Points)]) {
+pub fn misread_take_b_and_recover(lab: Lab, readings: [(Int, Points)]) {
   for (ball, firmness) in readings { _ = measure(lab.beta, ball, firmness) }
   take_result(lab.beta, "B")
   wait(1h)
@@ -233,7 +214,7 @@ pub fn compare_second(lab: Lab, firmness: Points = 80) {
 // Beta reads both balls 6 points high, takes B, and is sent for repair until its chain has lapsed.
 // Returns the id of the last correction that it had.
 pub fn send_away(lab: Lab) -> Int {
-  opening(lab)
+  agree_then_take_a(lab)
   read_both(lab.beta, 96, 86)
   last = report_result(lab.beta, "B", 85).int_at("corrected.correction")
   expect lab.admin.delete("/stations/beta/key").status() == 204

@@ -1,7 +1,9 @@
 import tasks
 import server/scenarios { anonymous, kill, start, wait }
-import /src/scenes { Lab, add_ball, hire, logged_in, measure, with_lab, with_server }
-import /src/scenes { ask, set_limit, stock, take_result, with_bare_lab, with_new_balls }
+import /src/scenes {
+  Lab, add_ball, ask, hire, logged_in, measure, set_limit, stock, take_result, with_bare_lab,
+  with_new_balls, with_server,
+}
 
 with scenarios
 
@@ -19,7 +21,7 @@ test "a ball's number is given out once, even after a crash" {
 }
 
 test "a technician can retire a ball early" {
-  with_lab(lab => {
+  with_new_balls(4, lab => {
     expect hire(lab.admin, "ray", "researcher").post("/balls/1/retire", "").status() == 403
     expect hire(lab.admin, "tom", "technician").post("/balls/1/retire", "").status() == 200
     expect measure(lab.beta, 1, 90).text_at("error") == "ball_retired"
@@ -42,7 +44,7 @@ test "a ball that's retired again keeps its date, and its place in the pages" {
 }
 
 test "at most 64 balls are in service, however many are retired" {
-  with_lab(lab => {
+  with_new_balls(4, lab => {
     for number in 5..=64 { expect add_ball(lab.admin, number).status() == 201 }
     expect add_ball(lab.admin, 65).text_at("error") == "too_many_balls"
     expect lab.admin.post("/balls/1/retire", "").status() == 200
@@ -51,7 +53,7 @@ test "at most 64 balls are in service, however many are retired" {
 }
 
 test "a ball is where a technician left it, or where it was last measured" {
-  with_lab(lab => {
+  with_new_balls(4, lab => {
     technician = hire(lab.admin, "tom", "technician")
     expect technician.put("/balls/1/location", `{"station":"beta"}`).text_at("location") == "beta"
     expect technician.put("/balls/1/location", `{"station":"delta"}`).status() == 404
@@ -63,7 +65,7 @@ test "a ball is where a technician left it, or where it was last measured" {
 }
 
 test "a ball's wear is shown apart from the stations' offsets" {
-  with_lab(lab => {
+  with_new_balls(4, lab => {
     _ = measure(lab.gamma, 2, 80)
     for round in 0..20 {
       firmness = Points.units(9000 - 10 * round)

@@ -1,11 +1,11 @@
 import tasks
 import server/scenarios { Reply, TestClient }
-import /src/scenes { add_ball, measure, measure_all, with_lab, with_new_balls }
+import /src/scenes { add_ball, measure, measure_all, with_new_balls }
 
 with scenarios
 
 test "a ball is retired by the reading that reaches its limit" {
-  with_lab(lab => {
+  with_new_balls(4, lab => {
     _ = add_ball(lab.admin, 5, limit: 2)
     expect measure(lab.alpha, 5, 90).int_at("readings.0.compression") == 1
     expect lab.admin.get("/balls").json_at("items.4.retired_at") == "null"
@@ -22,7 +22,7 @@ test "a check-in is saved whole or not at all" {
     (`{"ball":2,"firmness":90.001}`, 400),
   )
 
-  with_lab(lab => {
+  with_new_balls(4, lab => {
     reply = lab.beta.post("/check-ins", `{"readings":[{"ball":1,"firmness":90},` + bad + `]}`)
     expect reply.status() == status
     expect lab.admin.get("/readings").int_at("items.size") == 0
@@ -48,14 +48,14 @@ test "a check-in that's refused partway through wears and retires no ball" {
 }
 
 test "only a station reports readings, and only as itself" {
-  with_lab(lab => {
+  with_new_balls(4, lab => {
     expect measure(lab.admin, 1, 90).status() == 401
     expect measure(lab.beta, 1, 90).text_at("readings.0.station") == "beta"
   })
 }
 
 test "readings are listed newest first, by station or ball" {
-  with_lab(lab => {
+  with_new_balls(4, lab => {
     _ = [measure(lab.alpha, 1, 90.25), measure(lab.beta, 1, 91), measure(lab.alpha, 2, 80)]
     first = lab.admin.get("/readings?station=alpha&limit=1")
     expect first.int_at("items.0.ball") == 2
@@ -66,7 +66,7 @@ test "readings are listed newest first, by station or ball" {
 }
 
 test "when stations race for a ball's last compression, one gets it" {
-  with_lab(lab => {
+  with_new_balls(4, lab => {
     _ = add_ball(lab.admin, 5, limit: 1)
     stations = [lab.alpha, lab.beta, lab.gamma]
     statuses =
@@ -80,7 +80,7 @@ fn measure_once(station: TestClient, ball: Int) -> Reply {
 }
 
 test "whatever fails, an acknowledged reading is kept, and a retry doesn't count it twice" {
-  with_lab(lab => {
+  with_new_balls(4, lab => {
     replies = simulate(() => tasks.map_index(3, i => measure_once(lab.beta, i + 1)))
     for i, reply in replies {
       if reply.end is :status(200) {

@@ -1,10 +1,10 @@
 import server/scenarios { day, wait }
-import /src/scenes { add_ball, choose_master, measure, standing_of, with_lab }
+import /src/scenes { add_ball, choose_master, measure, standing_of, with_new_balls }
 
 with scenarios
 
 test "a station is corrected once a chain reaches it, and the correction shows the chain" {
-  with_lab(lab => {
+  with_new_balls(4, lab => {
     _ = [measure(lab.gamma, 2, 79), measure(lab.beta, 2, 81), measure(lab.beta, 1, 91.5)]
     expect standing_of(lab.beta) == "unlinked" and standing_of(lab.gamma) == "unlinked"
     expect lab.beta.get("/station").json_at("correction") == "null"
@@ -21,7 +21,7 @@ test "a station is corrected once a chain reaches it, and the correction shows t
 }
 
 test "a correction lapses with its chain, even if nobody checks in" {
-  with_lab(lab => {
+  with_new_balls(4, lab => {
     _ = measure(lab.alpha, 1, 90)
     wait(day * 6)
     expect measure(lab.beta, 1, 91).json_at("station.correction.offset") == "-1.00"
@@ -32,7 +32,7 @@ test "a correction lapses with its chain, even if nobody checks in" {
 }
 
 test "a retired ball's readings still link stations" {
-  with_lab(lab => {
+  with_new_balls(4, lab => {
     _ = add_ball(lab.admin, 5, limit: 2)
     _ = measure(lab.alpha, 5, 90)
     expect measure(lab.beta, 5, 95).text_at("station.standing") == "out_of_agreement"
@@ -40,7 +40,7 @@ test "a retired ball's readings still link stations" {
 }
 
 test "a busy station doesn't crowd out another's comparison" {
-  with_lab(lab => {
+  with_new_balls(4, lab => {
     _ = add_ball(lab.admin, 5, limit: 2000)
     _ = [measure(lab.alpha, 1, 90), measure(lab.beta, 1, 91)]
     readings = List.filled(1100, `{"ball":5,"firmness":70}`).join(",")
@@ -50,7 +50,7 @@ test "a busy station doesn't crowd out another's comparison" {
 }
 
 test "a new master takes effect at once" {
-  with_lab(lab => {
+  with_new_balls(4, lab => {
     _ = [measure(lab.alpha, 1, 90), measure(lab.beta, 1, 91)]
     _ = choose_master(lab.admin, "beta")
     expect lab.alpha.get("/station").json_at("correction.offset") == "1.00"
@@ -60,7 +60,7 @@ test "a new master takes effect at once" {
 }
 
 test "a new policy takes effect at once" {
-  with_lab(lab => {
+  with_new_balls(4, lab => {
     _ = [measure(lab.alpha, 1, 90), measure(lab.beta, 1, 93)]
     expect standing_of(lab.beta) == "out_of_agreement"
     expect lab.admin.patch("/policy", `{"tolerance":0}`).status() == 400

@@ -1,10 +1,10 @@
 import server/scenarios { day, kill, start, wait }
-import /src/scenes { ids_at, measure, report_result, with_lab, with_new_balls }
+import /src/scenes { ids_at, measure, report_result, with_new_balls }
 
 with scenarios
 
 test "a result is corrected only while its station is linked" {
-  with_lab(lab => {
+  with_new_balls(4, lab => {
     early = report_result(lab.beta, "early", 85)
     expect early.json_at("corrected") == "null" and early.text_at("standing") == "unlinked"
 
@@ -21,7 +21,7 @@ test "a result is corrected only while its station is linked" {
 }
 
 test "neither a later correction nor a crash changes a result" {
-  with_lab(lab => {
+  with_new_balls(4, lab => {
     _ = [measure(lab.alpha, 1, 90), measure(lab.beta, 1, 91)]
     reported = report_result(lab.beta, "lot 12", 85)
     _ = [measure(lab.alpha, 2, 80), measure(lab.beta, 2, 81.5)]
@@ -34,7 +34,7 @@ test "neither a later correction nor a crash changes a result" {
 }
 
 test "results are listed by station, sample or standing" {
-  with_lab(lab => {
+  with_new_balls(4, lab => {
     _ = [
       report_result(lab.alpha, "a", 1),
       report_result(lab.beta, "a", 2),
@@ -48,7 +48,7 @@ test "results are listed by station, sample or standing" {
 }
 
 test "results are listed from one time until just before another" {
-  with_lab(lab => {
+  with_new_balls(4, lab => {
     times = List.filled_by(4, _ => {
       wait(1s)
       report_result(lab.beta, "a", 85).text_at("taken_at")

@@ -2,10 +2,9 @@ import tasks
 import server/scenarios { TestClient, day, kill, move_clock, start, wait }
 import /src/revisions { Revised }
 import /src/scenes {
-  Lab, by_correction, choose_master, hire, read_both, report_result, take_result, with_lab,
+  Lab, add_ball, add_station, by_correction, choose_master, hire, ids_at, logged_in, measure, play,
+  proposal, read_both, report_result, take_result, with_new_balls, with_server,
 }
-import /src/scenes { add_ball, add_station, ids_at, logged_in, measure, proposal, with_server }
-import /src/scenes { play, with_new_balls }
 
 with scenarios
 
@@ -47,7 +46,7 @@ fn own_correction(lab: Lab, result: Int) -> Int {
 }
 
 test "a revision by a correction has its offset and chain, and says who made it and why" {
-  with_lab(lab => {
+  with_new_balls(4, lab => {
     id = find_beta_out(lab)
     made = by_correction(hire(lab.admin, "mia", "manager"), 4, 5, id)
     correction = lab.admin.get("/corrections/{id}")
@@ -75,7 +74,7 @@ test "a revision by a correction has its offset and chain, and says who made it 
 }
 
 test "a revision by a correction is refused for the first reason that applies" {
-  with_lab(lab => {
+  with_new_balls(4, lab => {
     id = find_beta_out(lab)
     sound = by_correction(lab.admin, 1, 5, id)
     expect outcome(sound) == "sound_result" and sound.text_at("message").contains("result 1 ")
@@ -102,7 +101,7 @@ test "a revision by a correction is refused for the first reason that applies" {
 }
 
 test "a reason has 1 to 200 bytes" {
-  with_lab(lab => {
+  with_new_balls(4, lab => {
     id = find_beta_out(lab)
     for (reason, status) in [("", 400), ("é".repeat(100) + "!", 400), ("é".repeat(100), 201)] {
       sent = json.object().put("first", 4).put("last", 5).put("correction", id)
@@ -117,7 +116,7 @@ fn set_policy(lab: Lab, name: Str, value: Points) {
 }
 
 test "a correction is doubtful from half of today's tolerance" {
-  with_lab(lab => {
+  with_new_balls(4, lab => {
     id = find_beta_out(lab)
     uncertainty = json.decode<Points>(lab.admin.get("/corrections/{id}").json_at("uncertainty"))
     set_policy(lab, "tolerance", uncertainty * 2)
@@ -138,7 +137,7 @@ fn let_chain_lapse(lab: Lab) -> Int {
 
 test "an uncorrected result can be revised by a chain from within a week of it" {
   (hours, expected) = each((167, "201"), (168, "not_recent"))
-  with_lab(lab => {
+  with_new_balls(4, lab => {
     stale = by_correction(lab.admin, 1, 1, let_chain_lapse(lab))
     expect outcome(stale) == "not_recent" and stale.text_at("message").contains("result 1")
 
@@ -151,7 +150,7 @@ test "an uncorrected result can be revised by a chain from within a week of it" 
 }
 
 test "a lapsed correction serves if it's recent to the result by today's policy" {
-  with_lab(lab => {
+  with_new_balls(4, lab => {
     lapsed = let_chain_lapse(lab)
     set_policy(lab, "recent_hours", 192)
     expect outcome(by_correction(lab.admin, 1, 1, lapsed)) == "not_recent"
@@ -162,7 +161,7 @@ test "a lapsed correction serves if it's recent to the result by today's policy"
 
 test "a result that was taken while the clock was wrong isn't recent, though those around it are" {
   error = each(day * 8, day * -8)
-  with_lab(lab => {
+  with_new_balls(4, lab => {
     take_result(lab.beta, "1")
     move_clock(error)
     take_result(lab.beta, "2")
@@ -200,7 +199,7 @@ fn pairs_of(revision: scenarios.Reply) -> List<(Int, Int)> {
 }
 
 test "a revision by readings has their mean difference from the master's, with halves away from 0" {
-  with_lab(lab => {
+  with_new_balls(4, lab => {
     made = revise_after_repair(lab)
     expect made.int_at("results") == 3 and made.json_at("correction") == "null"
     expect made.json_at("offset") == "-5.99" and pairs_of(made) == [(13, 9), (14, 10)]
@@ -211,7 +210,7 @@ test "a revision by readings has their mean difference from the master's, with h
 }
 
 test "the pairs' differences may span the tolerance, and no more" {
-  with_lab(lab => {
+  with_new_balls(4, lab => {
     knock_beta(lab)
     if each(true, false) {
       read_both(lab.alpha, 90, 82)
@@ -225,7 +224,7 @@ test "the pairs' differences may span the tolerance, and no more" {
 
 test "the master's reading has to come within 10 compressions" {
   repeats = each(9, 10)
-  with_lab(lab => {
+  with_new_balls(4, lab => {
     knock_beta(lab)
     for _ in 0..repeats { _ = measure(lab.beta, 1, 96) }
     read_both(lab.alpha, 90, 80)
@@ -239,7 +238,7 @@ test "the master's reading has to come within 10 compressions" {
 }
 
 test "a revision has one basis, and its readings are 2 to 20 different ones of the station's" {
-  with_lab(lab => {
+  with_new_balls(4, lab => {
     id = find_beta_out(lab)
     neither = proposal(4, 5).finish()
     both = proposal(4, 5).put("correction", id).put("readings", [9, 10]).finish()
@@ -290,7 +289,7 @@ test "a correction of 0 is an unknown id, and a null one counts as left out" {
 }
 
 test "a revised result is its raw value plus the offset, and keeps its mark and its correction" {
-  with_lab(lab => {
+  with_new_balls(4, lab => {
     made = by_correction(lab.admin, 4, 5, find_beta_out(lab))
     offset = json.decode<Points>(made.json_at("offset"))
     expect -6.5 < offset < -5.5
@@ -316,7 +315,7 @@ test "a revised result is its raw value plus the offset, and keeps its mark and 
 }
 
 test "a result goes by the newest revision that covers it, and another station's isn't covered" {
-  with_lab(lab => {
+  with_new_balls(4, lab => {
     _ = revise_after_repair(lab)
     expect [2, 3, 4, 5].map(id => revised(lab, id))
       == [by(1, 79.01), none, by(1, 85.01), by(1, 85.01)]
@@ -327,7 +326,7 @@ test "a result goes by the newest revision that covers it, and another station's
 }
 
 test "withdrawing a revision uncovers the one before it, and both stay on record" {
-  with_lab(lab => {
+  with_new_balls(4, lab => {
     _ = revise_after_repair(lab)
     made = by_readings(lab.admin, 2, 2, [7, 8])
     wait(1h)
@@ -349,9 +348,9 @@ test "withdrawing a revision uncovers the one before it, and both stay on record
 }
 
 test "a revision outlasts its results' marks, and the filters find those results" {
-  with_lab(lab => {
+  with_new_balls(4, lab => {
     take_result(lab.beta, "never marked")
-    scenes.opening(lab)
+    scenes.agree_then_take_a(lab)
     for _ in 0..2 { _ = measure(lab.beta, 1, 84) }  // Ball 1 has gone soft.
     scenes.compare_second(lab)
     expect ids_at(lab, "/results?out_of_agreement=true") == [3]
@@ -368,7 +367,7 @@ test "a revision outlasts its results' marks, and the filters find those results
 }
 
 test "a withdrawal needs a manager, a reason and a revision" {
-  with_lab(lab => {
+  with_new_balls(4, lab => {
     made = revise_after_repair(lab)
     expect scenes.withdraw(hire(lab.admin, "tom", "technician"), 1).status() == 403
     for reason in ["", "a".repeat(201)] {
@@ -381,7 +380,7 @@ test "a withdrawal needs a manager, a reason and a revision" {
 }
 
 test "revisions are listed newest first, in pages and by station" {
-  with_lab(lab => {
+  with_new_balls(4, lab => {
     for station in [lab.beta, lab.gamma] { take_result(station, "early") }
     for station in [lab.alpha, lab.beta, lab.gamma] { read_both(station, 90, 80) }
     for (id, station) in [(1, lab.beta), (2, lab.gamma), (1, lab.beta)] {
@@ -395,7 +394,7 @@ test "revisions are listed newest first, in pages and by station" {
 }
 
 test "no later master, policy or reading changes a revision, nor does removing its maker" {
-  with_lab(lab => {
+  with_new_balls(4, lab => {
     id = find_beta_out(lab)
     mia = scenes.add_member(lab.admin, "mia", "manager").text_at("id")
     made = by_correction(logged_in("mia"), 4, 5, id)
@@ -414,7 +413,7 @@ test "no later master, policy or reading changes a revision, nor does removing i
 }
 
 test "of managers who act at once, each gets a revision, and just one withdraws it" {
-  with_lab(lab => {
+  with_new_balls(4, lab => {
     take_result(lab.beta, "unlinked")
     for station in [lab.alpha, lab.beta] { read_both(station, 90, 80) }
     id = correction_of(lab.beta)
@@ -431,7 +430,7 @@ test "of managers who act at once, each gets a revision, and just one withdraws 
 }
 
 test "a sound result is found after a marked one, even with no reading between them" {
-  with_lab(lab => {
+  with_new_balls(4, lab => {
     for _ in 0..3 {
       read_both(lab.alpha, 90, 80)
       read_both(lab.beta, 91.7, 81.7)
