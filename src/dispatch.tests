@@ -1,13 +1,12 @@
 import tasks
 import server/scenarios { TestClient, day, kill, start, wait }
+import ./bench { Bench }
 import ./reading { Points }
-import ./readings { NewReading, record_all }
 import ./scenes {
   Lab, add_ball, agree_then_take_a, ask, carry, choose_master, compare_second, compare_then_take_c,
   marked_samples, measure, measure_all, misread_take_b_and_recover, play, read_both, send_away,
   set_limit, standing_of, stock, take_result, with_new_balls,
 }
-import ./station { Station }
 
 with scenarios
 
@@ -223,13 +222,11 @@ test "requests don't keep a station from getting a comparison" {
 }
 
 test "in data from an older build, the first check-in finds the requests" {
-  var state = State { master: "alpha" }
-  now = Moment.epoch()
-  for name in ["alpha", "beta"] { state.stations.insert(name, Station { added_at: now }) }
-  state.balls.insert(1, Ball { compression_limit: 9 })
-  _ = record_all(edit state, "beta", [NewReading { ball: 1, firmness: 90 }; 2], now)
-  assign(edit state, "alpha", none, now)
-  expect next_for(state, "alpha", now) == :wait(OfBall { ball: 1 })
+  var bench = Bench()
+  bench.pass_round(1, ["beta", "beta"])
+  var state = bench.to_state()
+  assign(edit state, "alpha", none, bench.now)
+  expect next_for(state, "alpha", bench.now) == :wait(OfBall { ball: 1 })
 }
 
 test "technicians are told which balls are spent, and how many are usable" {

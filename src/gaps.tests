@@ -1,9 +1,7 @@
 // These set up gaps by hand, for cases that would take a long run of readings to reach.
-import ./ball { Ball }
 import ./bench { Bench }
 import ./chain { Chain }
 import ./correction { Correction }
-import ./station { Station }
 
 // Beta's readings 2 and 4 are good, 5 and 6 are odd, and 7 is good again.
 fn lab() -> (State, Survey) {
@@ -14,10 +12,7 @@ fn lab() -> (State, Survey) {
   bench.knock("beta", -6.0)
   bench.pass_round(1, ["beta", "alpha", "beta"])
 
-  var state = State { master: "alpha" }
-  for name in bench.biases.keys() { state.stations.insert(name, Station { added_at: bench.now }) }
-  state.balls.insert(1, Ball { compression_limit: 99 })
-  for reading in bench.readings { state.readings.insert(reading.id, reading) }
+  state = bench.to_state()
   found = survey.take_survey(state, bench.now) else panic("there's a master")
   (state, found)
 }

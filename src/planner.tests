@@ -2,29 +2,15 @@ import ./bench { Bench }
 import ./reading { Points }
 import ./recalibration
 import ./state { State }
-import ./station { Station }
-
-fn state_of(bench: Bench) -> State {
-  var state = State { master: "alpha" }
-  for name, _ in bench.biases { state.stations.insert(name, Station { added_at: bench.now }) }
-  for number in 1..=4 { state.balls.insert(number, Ball { compression_limit: 1000 }) }
-  for reading in bench.readings {
-    state.readings.insert(reading.id, reading)
-    ball = state.balls.get(reading.ball)?.compressed(reading.station, reading.taken_at)
-    state.balls.put(reading.ball, ball else panic("the ball has compressions left"))
-  }
-
-  state
-}
 
 fn plan_in(state: State, station: Str, now: Moment) -> Plan? {
   choose(try survey.take_survey(state, now), station, state.balls_in_service())
 }
 
-fn plan_for(bench: Bench, station: Str) -> Plan? { plan_in(state_of(bench), station, bench.now) }
+fn plan_for(bench: Bench, station: Str) -> Plan? { plan_in(bench.to_state(), station, bench.now) }
 
 fn need_after(bench: Bench, station: Str, later: Duration, policy: Policy = Policy {}) -> Need? {
-  var state = state_of(bench)
+  var state = bench.to_state()
   state.policy = policy
   _ = recalibration.recalibrate(edit state, bench.now)
   need_of(state.correction_for(station, bench.now + later).map(found => found.1), bench.now + later)
@@ -53,7 +39,7 @@ test "a station's need names what would happen to it within a day" (
 ) {
   var bench = Bench()
   for _ in 0..rounds { bench.pass_round(1, ["alpha", "beta"]) }
-  var state = state_of(bench)
+  var state = bench.to_state()
   state.policy.tolerance = Points(tolerance)
   _ = recalibration.recalibrate(edit state, bench.now + 1h * hours_to_issue)
 
@@ -84,7 +70,7 @@ test "a well linked station can stand in for the master" {
   var bench = Bench()
   for _ in 0..6 { bench.pass_round(1, ["alpha", "beta"]) }
   bench.pass_round(2, ["beta", "beta", "beta"])
-  var state = state_of(bench)
+  var state = bench.to_state()
   _ = state.balls.update(1, ball => { ball = ball.retired(bench.now) })
   expect plan_in(state, "gamma", bench.now) == Plan { ball: 2, stops: ["gamma"] }
 }
@@ -120,7 +106,7 @@ test "a surprise that may be the master's fault goes to the master too" {
 }
 
 test "a ball isn't planned past its limit" {
-  var state = state_of(Bench())
+  var state = Bench().to_state()
   for number in 1..=4 { state.balls.put(number, Ball { compression_limit: 1 }) }
   expect plan_in(state, "beta", Moment.epoch()) is none
 }
@@ -128,7 +114,7 @@ test "a ball isn't planned past its limit" {
 test "a tolerance that can't be met doesn't use up the balls" {
   var bench = Bench()
   loop {
-    var state = state_of(bench)
+    var state = bench.to_state()
     state.policy.tolerance = 0.01
     plan = plan_in(state, "beta", bench.now) else break
     for stop in plan.stops { _ = bench.measure(stop, plan.ball) }

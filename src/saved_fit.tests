@@ -1,5 +1,4 @@
 import server/scenarios { kill, start }
-import ./ball { Ball }
 import ./bench { Bench }
 import ./reading { Points }
 import ./recalibration { recalibrate }
@@ -7,7 +6,6 @@ import ./scenes {
   Lab, add_station, allows_offset, choose_master, marked_samples, measure, measure_all, obey, play,
   report_result, standing_of, take_result, with_new_balls,
 }
-import ./station { Station }
 import ./survey { take_survey }
 
 with scenarios
@@ -89,12 +87,7 @@ fn unfitted_lab(count: Int, now: Moment) -> State {
   bench.pass_round(2, ["alpha", "alpha"])
   bench.pass_round(1, ["alpha", "gamma"])
   for _ in 0..count { _ = bench.measure("alpha", 1) }
-
-  var state = State { master: "alpha" }
-  for name in bench.biases.keys() { state.stations.insert(name, Station { added_at: now }) }
-  for ball in bench.balls.keys() { state.balls.insert(ball, Ball { compression_limit: 99_999 }) }
-  for reading in bench.readings { state.readings.insert(reading.id, reading) }
-  state
+  bench.to_state()
 }
 
 test "in data from an older build, the saved fit catches up a batch at a time" {
