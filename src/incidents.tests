@@ -4,63 +4,54 @@ import random
 import server/scenarios { TestClient, wait }
 import ./bench { Bench }
 import ./scenes { Lab, marked_samples, measure_all, report_result, standing_of, with_new_balls }
+import ./trials { AnyBall, Distance, Look, Name, Shift }
 
 with scenarios
 
-type Name = alpha | beta | gamma
 type NotMaster = Name where it != :alpha
-type Number = Int where 1 <= it <= 4
 type Several = Int where 2 <= it <= 4
 
-// These are far enough beyond the tolerance that scatter can't decide anything.
-type Distance = Int where 4 <= it <= 12
-data Shift { distance: Distance, is_up: Bool }
-
-fn Shift.points(self) -> F64 {
-  F64(if @is_up { @distance } else { -@distance })
-}
-
 // Readings in a row at one station, of the first `count` of these balls.
-data Visit { balls: [Number; 4], count: Several, is_one_check_in: Bool }
+data Visit { balls: [AnyBall; 4], count: Several, is_one_check_in: Bool }
 
 // A station is adjusted on the spot, unless the master confirms its fault first.
-data Knock { station: NotMaster, shift: Shift, visit: Visit, is_confirmed: Bool, recheck: Number }
-data Fluke { station: Name, shift: Shift, ball: Number }
+data Knock { station: NotMaster, shift: Shift, visit: Visit, is_confirmed: Bool, recheck: AnyBall }
+data Fluke { station: Name, shift: Shift, ball: AnyBall }
 
 // Each ball changes by its own amount, if at all. Without a `visit`, the station measures them all.
 data Damage { distances: [Distance?; 4], is_up: Bool, met_by: Name, visit: Visit? }
 
 // The master moves after some lone checks. The others are adjusted to follow it, on the spot or
 // after a full comparison.
-data Check { station: Name, ball: Number }
-data MasterMove { checks: [Check; 3], shift: Shift, visit: Visit, is_confirmed: Bool }
+data MasterMove { checks: [Look; 3], shift: Shift, visit: Visit, is_confirmed: Bool }
 
 type Incident = knock(Knock) | fluke(Fluke) | damage(Damage) | master_move(MasterMove)
 
-// `marked` is the samples that should be.
-data Trial { lab: Lab, bench: Bench, samples: Int = 0, marked: List<Text> = [] }
+// Unlike a `trials.Trial`, this goes through the real server. `marked` is the samples that should
+// be.
+data ServedLab { lab: Lab, bench: Bench, samples: Int = 0, marked: List<Text> = [] }
 
-fn Trial.client(self, station: Name) -> TestClient {
+fn ServedLab.client(self, station: Name) -> TestClient {
   [@lab.alpha, @lab.beta, @lab.gamma][Int(station)]
 }
 
-fn Trial.check_in(edit self, station: Name, balls: [Number]) {
-  readings = balls.map(ball => (Int(ball), @bench.measure(station.name, ball) + 0))
+fn ServedLab.check_in(edit self, station: Name, balls: [AnyBall], off_by: F64 = 0.0) {
+  readings = balls.map(ball => (Int(ball), @bench.measure(station.name, ball, off_by) + 0))
   expect measure_all(@client(station), readings).status() == 200
 }
 
-fn Trial.visit(edit self, station: Name, visit: Visit) {
+fn ServedLab.visit(edit self, station: Name, visit: Visit) {
   balls = visit.balls[..visit.count]
   if visit.is_one_check_in { return @check_in(station, balls) }
   for ball in balls { @check_in(station, [ball]) }
 }
 
-fn Trial.compare_all(edit self) {
+fn ServedLab.compare_all(edit self) {
   for station in Name.all { @check_in(station, [1, 2, 3, 4]) }
 }
 
 // Each station takes a result. Those of the stations that are `out` should end up marked.
-fn Trial.take_results(edit self, out: [Name]) {
+fn ServedLab.take_results(edit self, out: [Name]) {
   for station in Name.all {
     @samples += 1
     sample = "{@samples} at {station.name}"
@@ -71,7 +62,7 @@ fn Trial.take_results(edit self, out: [Name]) {
   wait(8h)
 }
 
-fn Trial.knock(edit self, knock: Knock) {
+fn ServedLab.knock(edit self, knock: Knock) {
   Knock { station, shift, .. } = knock
   @take_results([station])
   @bench.knock(station.name, shift.points())
@@ -89,15 +80,13 @@ fn Trial.knock(edit self, knock: Knock) {
   }
 }
 
-fn Trial.fluke(edit self, fluke: Fluke) {
+fn ServedLab.fluke(edit self, fluke: Fluke) {
   @take_results([])
-  @bench.knock(fluke.station.name, fluke.shift.points())
-  @check_in(fluke.station, [fluke.ball])
-  @bench.knock(fluke.station.name, -fluke.shift.points())
+  @check_in(fluke.station, [fluke.ball], off_by: fluke.shift.points())
   @take_results([])
 }
 
-fn Trial.damage(edit self, damage: Damage) {
+fn ServedLab.damage(edit self, damage: Damage) {
   @take_results([])
   for at, drawn in damage.distances {
     distance = drawn else continue
@@ -109,7 +98,7 @@ fn Trial.damage(edit self, damage: Damage) {
   @take_results([])
 }
 
-fn Trial.move_master(edit self, move: MasterMove) {
+fn ServedLab.move_master(edit self, move: MasterMove) {
   others = [Name.beta, Name.gamma]
   marked_before = @marked.size
   for check in move.checks {
@@ -129,21 +118,21 @@ fn Trial.move_master(edit self, move: MasterMove) {
 
 test "just the results of stations that were out are marked" (incidents: [Incident; 3], seed: u64) {
   with_new_balls(4, lab => {
-    var trial = Trial { lab, bench: Bench { ..Bench(), scatter: 0.2, rng: random.new(seed) } }
-    for ball in 1..=4 { trial.bench.ball(ball).wear_rate = -0.015 * F64(ball) }
-    trial.compare_all()
+    var served = ServedLab { lab, bench: Bench { ..Bench(), scatter: 0.2, rng: random.new(seed) } }
+    for ball in 1..=4 { served.bench.ball(ball).wear_rate = -0.015 * F64(ball) }
+    served.compare_all()
     for incident in incidents {
-      trial.take_results([])
-      trial.compare_all()
+      served.take_results([])
+      served.compare_all()
       match incident {
-        :knock(knock) => trial.knock(knock)
-        :fluke(fluke) => trial.fluke(fluke)
-        :damage(damage) => trial.damage(damage)
-        :master_move(move) => trial.move_master(move)
+        :knock(knock) => served.knock(knock)
+        :fluke(fluke) => served.fluke(fluke)
+        :damage(damage) => served.damage(damage)
+        :master_move(move) => served.move_master(move)
       }
 
-      for _ in 0..2 { trial.compare_all() }
-      expect marked_samples(lab) == trial.marked
+      for _ in 0..2 { served.compare_all() }
+      expect marked_samples(lab) == served.marked
     }
   })
 }

@@ -1,22 +1,14 @@
 // Draws labs in which things go wrong at the same time, and the master and the tolerance change
 // meanwhile. The readings can't always show who was out then, so the test works out from the truth
 // which results have to be marked and which mustn't be, and leaves the rest open.
-//
-// It works on a State without a server, so as to get through many labs.
 import random
-import ./ball { Ball }
 import ./bench { Bench }
 import ./policy { Policy }
 import ./reading { Points }
-import ./readings { NewReading, record_all }
-import ./recalibration
 import ./results { Result }
 import ./spells
-import ./state { State }
-import ./station { Station }
+import ./trials { AnyBall, Name, Trial }
 
-type Name = alpha | beta | gamma
-type Number = Int where 1 <= it <= 4
 type Count = Int where 0 <= it <= 3
 
 // A station is knocked by 6 points at a time, so it's never near the edge of any of these.
@@ -30,8 +22,8 @@ table Tolerance | points: Int {
 const damage_to = [3.0, 9.25, 3.25, 9.0]
 
 // Readings in a row at one station, of the first `count` of these balls.
-data Visit { station: Name, balls: [Number; 3], count: Count }
-data Fluke { station: Name, ball: Number, is_up: Bool }
+data Visit { station: Name, balls: [AnyBall; 3], count: Count }
+data Fluke { station: Name, ball: AnyBall, is_up: Bool }
 
 // A station is knocked, or adjusted to the master, just before its visit. To `settle` is to compare
 // every station on every ball, three times over.
@@ -64,10 +56,10 @@ fn Truth.is_out(self, station: Name) -> Bool {
 // A reading, of which `error` was the station's doing.
 data Seen { step: Int, station: Name, ball: Int, error: F64 }
 
-// Every station takes a result after each step, so a step's number also stands for those.
-data Trial {
-  state: State,
-  bench: Bench,
+// A trial, and the truth about each of its steps. Every station takes a result after each step, so
+// a step's number also stands for those.
+data History {
+  trial: Trial,
   master: Name = :alpha,
   tolerance: Int = 2,
   damages: [F64; 4] = [0.0; 4],
@@ -75,81 +67,66 @@ data Trial {
   seen: List<Seen> = [],
 }
 
-fn Trial.new(seed: u64) -> Trial {
-  var state = State { master: "alpha" }
+fn History.new(seed: u64) -> History {
   var bench = Bench { ..Bench(), scatter: 0.2, rng: random.new(seed) }
-  for name in Name.all {
-    state.stations.insert(name.name, Station { added_at: bench.now })
-  }
-
-  for ball in 1..=4 {
-    state.balls.insert(ball, Ball { compression_limit: 1000 })
-    bench.ball(ball).wear_rate = -0.01 * F64(ball)
-  }
-
-  Trial { state, bench }
+  for ball in 1..=4 { bench.ball(ball).wear_rate = -0.01 * F64(ball) }
+  History { trial: Trial.of(bench) }
 }
 
-fn Trial.check_in(edit self, station: Name, balls: [Number]) {
-  error = @bench.bias(station.name)
+fn History.measure(edit self, station: Name, balls: [Int], off_by: F64 = 0.0) {
+  error = @trial.bench.bias(station.name) + off_by
   for ball in balls {
     @seen.push(Seen { step: @truths.size, station, ball, error })
   }
 
-  sent = balls.map(ball => NewReading { ball, firmness: @bench.measure(station.name, ball) })
-  _ = record_all(edit @state, station.name, sent, @bench.now)
-  _ = recalibration.recalibrate(edit @state, @bench.now)
+  @trial.check_in(station.name, balls, off_by, lasts: 0s)
 }
 
-fn Trial.visit(edit self, visit: Visit, knocked_by: F64) {
-  @bench.knock(visit.station.name, knocked_by)
-  for ball in visit.balls[..visit.count] { @check_in(visit.station, [ball]) }
+fn History.visit(edit self, visit: Visit, knocked_by: F64) {
+  @trial.bench.knock(visit.station.name, knocked_by)
+  for ball in visit.balls[..visit.count] { @measure(visit.station, [ball]) }
 }
 
-fn shift(is_up: Bool) -> F64 {
+fn six_points(is_up: Bool) -> F64 {
   if is_up { 6.0 } else { -6.0 }
 }
 
-fn Trial.take_step(edit self, step: Step) {
+fn History.take_step(edit self, step: Step) {
   match step {
     :visit(visit) => @visit(visit, 0.0)
-    :knock(visit, is_up) => @visit(visit, shift(is_up))
-    :adjust(visit) => @visit(visit, @bench.bias(@master.name) - @bench.bias(visit.station.name))
-    :fluke(Fluke { station, ball, is_up }) => {
-      @bench.knock(station.name, shift(is_up))
-      @check_in(station, [ball])
-      @bench.knock(station.name, -shift(is_up))
+    :knock(visit, is_up) => @visit(visit, six_points(is_up))
+    :adjust(visit) => {
+      offset = @trial.bench.bias(@master.name) - @trial.bench.bias(visit.station.name)
+      @visit(visit, offset)
     }
+
+    :fluke(Fluke { station, ball, is_up }) => @measure(station, [ball], off_by: six_points(is_up))
 
     // A ball that changed and changed back would look just like a fault in whoever met it
     // meanwhile.
     :damage(balls) => for at, is_damaged in balls {
       if not is_damaged { continue }
-      @bench.ball(at + 1).firmness += damage_to[at]
+      @trial.bench.ball(at + 1).firmness += damage_to[at]
       @damages[at] += damage_to[at]
     }
 
     :new_master(station) => {
-      recalibration.make_master(edit @state, station.name, @bench.now)
+      @trial.make_master(station.name)
       @master = station
     }
 
     :new_tolerance(tolerance) => {
-      recalibration.set_policy(
-        edit @state,
-        Policy { tolerance: Points(tolerance.points) },
-        @bench.now,
-      )
+      @trial.set_policy(Policy { tolerance: Points(tolerance.points) })
       @tolerance = tolerance.points
     }
 
     :settle => for _ in 0..3 {
-      for station in Name.all { @check_in(station, [1, 2, 3, 4]) }
+      for station in Name.all { @measure(station, [1, 2, 3, 4]) }
     }
   }
 
   for station in Name.all {
-    _ = results.record(edit @state, station.name, "lot", 85, @bench.now)
+    _ = results.record(edit @trial.state, station.name, "lot", 85, @trial.bench.now)
     expect @are_gaps_apart(station)
   }
 
@@ -157,34 +134,34 @@ fn Trial.take_step(edit self, step: Step) {
     step,
     master: @master,
     tolerance: @tolerance,
-    biases: Name.all.map(station => @bench.bias(station.name)),
+    biases: Name.all.map(station => @trial.bench.bias(station.name)),
     damages: @damages,
-    corrections: @state.corrections.size(),
+    corrections: @trial.state.corrections.size(),
   })
 
-  @bench.now += 1h
+  @trial.bench.now += 1h
 }
 
-fn Trial.result(self, station: Name, step: Int) -> (Int, Result) {
+fn History.result(self, station: Name, step: Int) -> (Int, Result) {
   id = 3 * step + Int(station) + 1
-  (id, @state.results.get(id) else panic("each step has its results"))
+  (id, @trial.state.results.get(id) else panic("each step has its results"))
 }
 
-fn Trial.is_marked(self, station: Name, step: Int) -> Bool {
+fn History.is_marked(self, station: Name, step: Int) -> Bool {
   (id, taken) = @result(station, step)
-  spells.shown_out_by(@state, id, taken) is not none
+  spells.shown_out_by(@trial.state, id, taken) is not none
 }
 
 // A slow model of that, which looks at every spell and gap.
-fn Trial.is_covered(self, station: Name, step: Int) -> Bool {
+fn History.is_covered(self, station: Name, step: Int) -> Bool {
   (id, taken) = @result(station, step)
-  in_spell = @state.spells.all().under(station.name).to_list().any((((_, check), spell)) => {
+  in_spell = @trial.state.spells.all().under(station.name).to_list().any((((_, check), spell)) => {
     spell.basis is not :withdrawn
       and (spell.from else check) <= taken.last_reading
       and id <= (spell.last_result else id)
   })
 
-  in_spell or @state.gaps.all().under(station.name).values().any(gap => {
+  in_spell or @trial.state.gaps.all().under(station.name).values().any(gap => {
     gap.out_from is some(from)
       and from <= taken.last_reading
       and (taken.last_reading < gap.until or id <= (gap.last_result else 0))
@@ -192,22 +169,22 @@ fn Trial.is_covered(self, station: Name, step: Int) -> Bool {
 }
 
 // A gap is judged again by itself, so no two may share a reading.
-fn Trial.are_gaps_apart(self, station: Name) -> Bool {
-  gaps = @state.gaps.all().under(station.name).to_list()
+fn History.are_gaps_apart(self, station: Name) -> Bool {
+  gaps = @trial.state.gaps.all().under(station.name).to_list()
   var ends = List<Int>()
   for ((_, start), gap) in gaps { ends.extend([start, start + 1, gap.until]) }
   ends.is_sorted()
 }
 
-// The first step after this one that settles the lab, or else the trial's last.
-fn Trial.next_settled(self, step: Int) -> Int {
+// The first step after this one that settles the lab, or else the history's last.
+fn History.next_settled(self, step: Int) -> Int {
   later =
     @truths[step + 1..].find_where(truth => truth.step is :settle) else return @truths.size - 1
   step + 1 + later
 }
 
 // The steps from the last settling at or before `from`, through the next after `to`.
-fn Trial.period(self, from: Int, to: Int) -> [Truth] {
+fn History.period(self, from: Int, to: Int) -> [Truth] {
   first = @truths[..from + 1].find_last_where(truth => truth.step is :settle) else 0
   @truths[first..@next_settled(to) + 1]
 }
@@ -222,7 +199,7 @@ fn was_sound(station: Name, period: [Truth]) -> Bool {
 
 // Rule 10. The station had moved by the end of this step's period, and was the master then or
 // afterward. As it was then, it's out by some later master.
-fn Trial.is_moved_master(self, station: Name, step: Int) -> Bool {
+fn History.is_moved_master(self, station: Name, step: Int) -> Bool {
   steps = List.filled_by(@truths.size, at => at)
   reign = steps[step..].first_where(at => @truths[at].master == station) else return false
   steps[..step + 1].any(at => seems_to_move(station, @period(at, at)))
@@ -241,13 +218,14 @@ fn seems_to_move(station: Name, period: [Truth]) -> Bool {
 
 // NOTES.md lets some marks stand when two things happen at once: the service may wrongly find a
 // station out, a fluke may bear out the other, or a new master or tolerance may end the inquiry.
-fn Trial.may_be_misled(self, station: Name, period: [Truth]) -> Bool {
+fn History.may_be_misled(self, station: Name, period: [Truth]) -> Bool {
   (first, last) = (period[0], period[period.size - 1])
   was_off = first.bias(station) != first.bias(first.master)
   events = period.count(truth => truth.step is not :visit(_) | :settle)
   if events < (if was_off { 1 } else { 2 }) { return false }
 
-  issued = @state.corrections.all().after(first.corrections).through(last.corrections).values()
+  issued =
+    @trial.state.corrections.all().after(first.corrections).through(last.corrections).values()
   issued.any(it => it.station == station.name and it.standing(it.issued_at) is :out_of_agreement)
     or period.any(truth => truth.step is :fluke(_))
     or first.damages != last.damages
@@ -271,7 +249,7 @@ fn is_disguised(master: Name, period: [Truth]) -> Bool {
 
 // The side on which a reading was beyond the tolerance from the master's readings before and after
 // it, or 0. Those only count if they show the same ball alike.
-fn Trial.odd_side(self, at: Int) -> Int {
+fn History.odd_side(self, at: Int) -> Int {
   own = @seen[at]
   Truth { master, tolerance, .. } = @truths[own.step]
   earlier = @seen[..at].last_where(it => it.station == master and it.ball == own.ball) else return 0
@@ -285,7 +263,7 @@ fn Trial.odd_side(self, at: Int) -> Int {
 // Rules 7 and 8. The station was out, and showed it by two odd readings in a row next to the
 // result. The master was true meanwhile, and it and the tolerance stayed until the lab was next
 // settled.
-fn Trial.was_seen_out(self, station: Name, step: Int) -> Bool {
+fn History.was_seen_out(self, station: Name, step: Int) -> Bool {
   truth = @truths[step]
   Truth { master, tolerance, .. } = truth
   if not truth.is_out(station) { return false }
@@ -309,7 +287,7 @@ fn Trial.was_seen_out(self, station: Name, step: Int) -> Bool {
 
 // Whether the station is as it was at this step, and neither the master nor a ball has changed
 // since the lab was settled before it. Otherwise some marks may wait until it's next in agreement.
-fn Trial.is_still_out(self, station: Name, step: Int) -> Bool {
+fn History.is_still_out(self, station: Name, step: Int) -> Bool {
   truth = @truths[step]
   @truths[step..].all(later => later.bias(station) == truth.bias(station))
     and @period(max(step - 1, 0), @truths.size - 1).all(other => {
@@ -319,21 +297,21 @@ fn Trial.is_still_out(self, station: Name, step: Int) -> Bool {
 
 // Runs a lab, and then adjusts every station to the master. Returns what's wrong with the marks.
 fn wrong_marks(steps: [Step], seed: u64) -> List<Text> {
-  var trial = Trial(seed), wrong = List<Text>()
-  trial.take_step(:settle)
-  for step in steps { trial.take_step(step) }
-  trial.take_step(:settle)
-  wrong.append(trial.judge_marks(is_put_right: false))
+  var history = History(seed), wrong = List<Text>()
+  history.take_step(:settle)
+  for step in steps { history.take_step(step) }
+  history.take_step(:settle)
+  wrong.append(history.judge_marks(is_put_right: false))
 
   for station in Name.all {
-    trial.take_step(:adjust(Visit { station, balls: [1; 3], count: 0 }))
+    history.take_step(:adjust(Visit { station, balls: [1; 3], count: 0 }))
   }
 
-  trial.take_step(:settle)
-  wrong + trial.judge_marks(is_put_right: true)
+  history.take_step(:settle)
+  wrong + history.judge_marks(is_put_right: true)
 }
 
-fn Trial.judge_marks(self, is_put_right: Bool) -> List<Text> {
+fn History.judge_marks(self, is_put_right: Bool) -> List<Text> {
   var wrong = List<Text>()
   for step in 0..@truths.size {
     period = @period(step, step)
@@ -364,19 +342,19 @@ test "whatever overlaps, a station that was seen out is marked, and a sound one 
 // Runs a lab that then closes until every chain has lapsed, after which only the master measures
 // the balls. Returns what's wrong with the marks.
 fn wrong_marks_after_leaving(steps: [Step], seed: u64) -> List<Text> {
-  var trial = Trial(seed)
-  trial.take_step(:settle)
-  for step in steps { trial.take_step(step) }
-  trial.bench.now += 24h * 8
-  for ball in 1..=4 { trial.take_step(:visit(at(trial.master, [ball]))) }
-  trial.judge_marks(is_put_right: true)
+  var history = History(seed)
+  history.take_step(:settle)
+  for step in steps { history.take_step(step) }
+  history.trial.let_chains_lapse()
+  for ball in 1..=4 { history.take_step(:visit(at(history.master, [ball]))) }
+  history.judge_marks(is_put_right: true)
 }
 
 test "that holds even if no station but the master comes back" (labs: [[Step; 8]; 8], seed: u64) {
   for steps in labs { expect wrong_marks_after_leaving(steps, seed) == [] }
 }
 
-fn at(station: Name, balls: [Number]) -> Visit {
+fn at(station: Name, balls: [AnyBall]) -> Visit {
   var visit = Visit { station, balls: [1; 3], count: balls.size }
   for i, ball in balls { visit.balls[i] = ball }
   visit
@@ -420,7 +398,7 @@ test "a damaged ball isn't taken for a former master's move" {
 }
 
 test "a master that moved isn't marked if the next one is adjusted to it first" {
-  var trial = Trial(0)
+  var history = History(0)
   steps: List<Step> = [
     :settle,
     :knock(at(:alpha, []), false),
@@ -430,6 +408,6 @@ test "a master that moved isn't marked if the next one is adjusted to it first" 
     :settle,
   ]
 
-  for step in steps { trial.take_step(step) }
-  for step in 0..steps.size { expect not trial.is_marked(:alpha, step) }
+  for step in steps { history.take_step(step) }
+  for step in 0..steps.size { expect not history.is_marked(:alpha, step) }
 }

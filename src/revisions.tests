@@ -1,16 +1,8 @@
 // Checks revisions against a slow model of README.md's words, in drawn labs. Their stations are
 // knocked and put right, their master and policy change, and their clock may be set back.
-//
-// It works on a State without a server, so as to get through many labs.
 import random
-import ./ball { Ball }
-import ./reading { Firmness, Reading }
-import ./readings { NewReading, record_all }
-import ./recalibration
-import ./results
-import ./station { Station }
-
-const names: List<Text> = ["alpha", "beta", "gamma"]
+import ./bench { Bench }
+import ./trials { Name, Trial }
 
 // What the model knows of a revision.
 data Expected { covered: List<Int>, offset: Points, links: List<Comparison>, stands: Bool = true }
@@ -76,73 +68,57 @@ fn slow_pair(state: State, id: Int) -> Comparison? {
   Comparison { near, far }
 }
 
-data Trial {
-  state: State,
+// A trial, and what the model expects of its revisions.
+data Audit {
+  trial: Trial,
   rng: random.Rng,
-  now: Moment = Moment.from_seconds(1_800_000_000),
-  biases: [Int; 3] = [0; 3],
   model: List<Expected> = [],
   outcomes: Set<Text> = Set(),
 }
 
-fn Trial.new(seed: u64) -> Trial {
-  var trial = Trial { state: State { master: "alpha" }, rng: random.new(seed) }
-  for name in names {
-    trial.state.stations.insert(name, Station { added_at: trial.now })
-  }
-
-  for ball in 1..=2 {
-    trial.state.balls.insert(ball, Ball { compression_limit: 1000 })
-  }
-
-  trial
+fn Audit.new(seed: u64) -> Audit {
+  bench = Bench { ..Bench(), scatter: 0.12, rng: random.new(seed) }
+  Audit { trial: Trial.of(bench), rng: random.new(seed) }
 }
 
-fn Trial.pick<T: Copy + Owned>(edit self, choices: [T]) -> T { choices[@rng.below(choices.size)] }
-
-fn Trial.check_in(edit self, station: Int) {
-  sent = List.filled_by(@pick([2, 2, 2, 8]), i => {
-    hundredths = 100 * (80 + 10 * (i % 2) + @biases[station]) + @rng.below(40)
-    NewReading { ball: 1 + i % 2, firmness: Points.units(hundredths) }
-  })
-
-  _ = record_all(edit @state, names[station], sent, @now)
-  _ = recalibration.recalibrate(edit @state, @now)
-}
+fn Audit.pick<T: Copy + Owned>(edit self, choices: [T]) -> T { choices[@rng.below(choices.size)] }
 
 // Some runs are long enough to cross the blocks that revisions are filed under.
-fn Trial.take_results(edit self, station: Int) {
+fn Audit.take_results(edit self, station: Str) {
   for _ in 0..@pick([1, 1, 2, 3, 90]) {
-    _ = results.record(edit @state, names[station], "lot", Points.units(@rng.below(9999)), @now)
+    raw = Points.units(@rng.below(9999))
+    _ = results.record(edit @trial.state, station, "lot", raw, @trial.bench.now)
   }
 }
 
 // One of these ids, which is usually among the last few. Now and then it's another.
-fn Trial.draw_id(edit self, ids: [Int]) -> Int {
+fn Audit.draw_id(edit self, ids: [Int]) -> Int {
   if ids.is_empty() or @rng.below(30) == 0 { return @rng.below(40) }
   @pick(ids.last_items(@pick([8, 200])))
 }
 
-fn Trial.propose(edit self, name: Text) -> Proposal {
-  own = @state.results.all().to_list().filter(it => it.1.station == name).map(it => it.0)
+fn Audit.propose(edit self, name: Text) -> Proposal {
+  own = @trial.state.results.all().to_list().filter(it => it.1.station == name).map(it => it.0)
   (one, other) = (@draw_id(own), @draw_id(own))
-  readings = @state.readings.all_with_key(it => it.station, name).keys()
+  readings = @trial.state.readings.all_with_key(it => it.station, name).keys()
   drawn = Set.of(List.filled_by(@rng.below(5), _ => @draw_id(readings))).keys()
   basis: Basis = if ReadingIds.of(drawn) is some(ids) {
     :readings(ids)
   } else {
-    :correction(@draw_id(@state.corrections.all_with_key(it => it.station, name).keys()))
+    :correction(@draw_id(@trial.state.corrections.all_with_key(it => it.station, name).keys()))
   }
 
   Proposal { first: min(one, other), last: max(one, other), basis }
 }
 
-fn Trial.signature(self) -> Signature { Signature { reason: "why", by: "mia", at: @now } }
+fn Audit.signature(self) -> Signature {
+  Signature { reason: "why", by: "mia", at: @trial.bench.now }
+}
 
-fn Trial.revise(edit self, station: Int) {
-  proposal = @propose(names[station])
-  expected = answer(@state, proposal)
-  (id, revision) = make(edit @state, proposal, @signature()) catch e {
+fn Audit.revise(edit self, station: Str) {
+  proposal = @propose(station)
+  expected = answer(@trial.state, proposal)
+  (id, revision) = make(edit @trial.state, proposal, @signature()) catch e {
     expect expected == :refused("{e.code}")
     @outcomes.add("{e.code}")
     return
@@ -155,10 +131,10 @@ fn Trial.revise(edit self, station: Int) {
   expect revision.offset == made.offset and revision.comparisons == made.links
 }
 
-fn Trial.withdraw_one(edit self) {
+fn Audit.withdraw_one(edit self) {
   id = 1 + @rng.below(@model.size + 1)
   stands = @model.get(id - 1)?.stands == true
-  _ = withdraw(edit @state, id, @signature()) catch _ {
+  _ = withdraw(edit @trial.state, id, @signature()) catch _ {
     expect not stands
     return
   }
@@ -167,29 +143,33 @@ fn Trial.withdraw_one(edit self) {
   @model[id - 1].stands = false
 }
 
-fn Trial.step(edit self) {
-  station = @rng.below(3)
+fn Audit.step(edit self) {
+  station = @pick(Name.all).name
   match @rng.below(30) {
-    0..=7 => @check_in(station)
+    // Time passes only in whole hours, so that some readings are just on the edge of being recent.
+    0..=7 => {
+      balls = List.filled_by(@pick([2, 2, 2, 8]), i => 1 + i % 2)
+      @trial.check_in(station, balls, lasts: 0s)
+    }
     8..=13 => @take_results(station)
-    14..=15 => @biases[station] = @pick([0, 0, 6, -4])
-    16..=18 => @now += 1h * @pick([1, 24, 24, 168, -24])
-    19 => recalibration.make_master(edit @state, names[@pick([0, 0, 2])], @now)
+    14..=15 => @trial.bench.biases[station] = @pick([0.0, 0.0, 6.0, -4.0])
+    16..=18 => @trial.bench.now += 1h * @pick([1, 24, 24, 168, -24])
+    19 => @trial.make_master(@pick([Name.alpha, :alpha, :gamma]).name)
     20 => {
       policy = Policy { tolerance: @pick<Points>([1, 2, 2, 3]), recent_hours: @pick([48, 168]) }
-      recalibration.set_policy(edit @state, policy, @now)
+      @trial.set_policy(policy)
     }
     21..=22 => @withdraw_one()
     else => for _ in 0..4 { @revise(station) }
   }
 }
 
-fn Trial.run(edit self) {
+fn Audit.run(edit self) {
   for _ in 0..8 {
     for _ in 0..15 { @step() }
-    for (id, taken) in @state.results.all().to_list() {
+    for (id, taken) in @trial.state.results.all().to_list() {
       newest = @model.find_last_where(it => it.stands and it.covered.has(id))
-      expect revised(@state, id, taken)
+      expect revised(@trial.state, id, taken)
         == newest.map(at => Revised { firmness: taken.raw + @model[at].offset, revision: at + 1 })
     }
   }
@@ -197,16 +177,16 @@ fn Trial.run(edit self) {
 
 test "revisions, refusals and revised values are as the model says" (seed: u64) {
   set_time_limit(120s)
-  var trial = Trial(seed)
-  trial.run()
+  var audit = Audit(seed)
+  audit.run()
 }
 
 test "the drawn labs reach both bases and all six refusals" {
   var outcomes = Set<Text>()
   for seed in 0..10 {
-    var trial = Trial(u64(seed))
-    trial.run()
-    outcomes.add_all(trial.outcomes)
+    var audit = Audit(u64(seed))
+    audit.run()
+    outcomes.add_all(audit.outcomes)
   }
 
   expect outcomes.size == 8

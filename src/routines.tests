@@ -2,90 +2,14 @@
 // change which results end up marked.
 //
 // It works on a State without a server, so as to get through many labs.
-import random
-import ./ball { Ball }
-import ./bench { Bench, TrueBall }
-import ./correction { Standing }
+import ./bench { Bench }
 import ./dispatch
 import ./fit { Fit }
 import ./mark_rules
 import ./policy { Policy }
-import ./readings { NewReading, record_all }
-import ./recalibration
-import ./results
-import ./spells
-import ./state { State }
 import ./station { Station }
 import ./survey
-
-type Name = alpha | beta | gamma
-
-// These are far enough beyond the tolerance that scatter can't decide anything.
-type Distance = Int where 4 <= it <= 9
-data Shift { distance: Distance, is_up: Bool }
-
-fn Shift.points(self) -> F64 {
-  F64(if @is_up { @distance } else { -@distance })
-}
-
-data Trial { state: State, bench: Bench }
-
-// The master is alpha, and there are no balls yet.
-fn Trial.new(seed: u64) -> Trial {
-  bench = Bench { ..Bench(), balls: Map(), scatter: 0.1, rng: random.new(seed) }
-  var state = State { master: "alpha" }
-  for name in Name.all {
-    state.stations.insert(name.name, Station { added_at: bench.now })
-  }
-
-  Trial { state, bench }
-}
-
-// Returns their numbers.
-fn Trial.add_balls(edit self, count: Int, limit: Int = 1000) -> List<Int> {
-  numbers = List.filled_by(count, at => @state.balls.size() + at + 1)
-  for number in numbers {
-    @state.balls.insert(number, Ball { compression_limit: limit })
-    @bench.balls[number] = TrueBall { firmness: 60.0 + F64(number % 40), wear_rate: -0.02 }
-  }
-
-  numbers
-}
-
-fn Trial.check_in(edit self, station: Str, balls: [Int]) {
-  sent = balls.map(ball => NewReading { ball, firmness: @bench.measure(station, ball) })
-  _ = record_all(edit @state, station, sent, @bench.now)
-  _ = recalibration.recalibrate(edit @state, @bench.now)
-  @bench.now += 1m
-}
-
-// The station is out by so many points for just this check-in.
-fn Trial.misread(edit self, station: Str, balls: [Int], by: F64) {
-  @bench.knock(station, by)
-  @check_in(station, balls)
-  @bench.knock(station, -by)
-}
-
-// Every station measures these balls, three times over.
-fn Trial.settle(edit self, balls: [Int]) {
-  for _ in 0..3 {
-    for station in Name.all { @check_in(station.name, balls) }
-  }
-}
-
-fn Trial.take_results(edit self, sample: Str) {
-  for station in Name.all {
-    _ = results.record(edit @state, station.name, "{station.name} {sample}", 85, @bench.now)
-  }
-}
-
-// The samples that are marked, oldest first.
-fn Trial.marked(self) -> List<Text> {
-  @state.results.all().to_list().filter_map(((id, taken)) => {
-    _ = try spells.shown_out_by(@state, id, taken)
-    "{taken.sample}"
-  })
-}
+import ./trials { AnyBall, Few, Look, Name, Shift, Trial }
 
 // How many balls a lab has in service.
 table Stock | count: Int {
@@ -138,7 +62,7 @@ type Errand = nothing | close_for_a_week | replace_balls
 fn Trial.run_errand(edit self, errand: Errand, spare: [Int]) {
   match errand {
     :nothing => {}
-    :close_for_a_week => @bench.now += 24h * 8
+    :close_for_a_week => @let_chains_lapse()
     :replace_balls => for ball in spare + @add_balls(32) {
       _ = @state.balls.update(ball, it => { it = it.retired(@bench.now) })
     }
@@ -196,8 +120,8 @@ fn Trial.go_through(edit self, upheaval: Upheaval) {
   match upheaval {
     :nothing => {}
     :flood_of_readings => for ball in @add_balls(2) { @check_in("alpha", List.filled(501, ball)) }
-    :new_tolerance => recalibration.set_policy(edit @state, Policy { tolerance: 3 }, @bench.now)
-    :new_master => recalibration.make_master(edit @state, "gamma", @bench.now)
+    :new_tolerance => @set_policy(Policy { tolerance: 3 })
+    :new_master => @make_master("gamma")
   }
 }
 
@@ -302,21 +226,22 @@ test "the master's first readings of new balls mark a station if it was out, and
   trial.take_results("before")
 
   points = F64(if debut.is_up { debut.by } else { -debut.by }) / 10.0
-  trial.misread("beta", balls, if cause is :beta_was_out { points } else { 0.0 })
+  trial.check_in("beta", balls, off_by: if cause is :beta_was_out { points } else { 0.0 })
   if is_checked {
     trial.check_in("beta", [1, 2])
     trial.take_results("after")
   }
 
   if recheck is :before_master { trial.check_in("beta", balls[..1]) }
-  if is_closed_meanwhile { trial.run_errand(:close_for_a_week, []) }
+  if is_closed_meanwhile { trial.let_chains_lapse() }
   if cause is :all_balls_changed {
     for ball in 1..=5 { trial.bench.ball(ball).firmness += points }
   }
 
   distinct = Set.of(balls).keys()
   for at, ball in distinct {
-    trial.misread("alpha", [ball], if cause is :fluke_at_master and at == 0 { points } else { 0.0 })
+    is_fluke = cause is :fluke_at_master and at == 0
+    trial.check_in("alpha", [ball], off_by: if is_fluke { points } else { 0.0 })
   }
 
   if recheck is :after_master { trial.check_in("beta", balls[..1]) }
@@ -408,17 +333,13 @@ test "once a station is found out, all its results are marked until its next goo
   match change {
     :nothing => {}
     :wider_tolerance => trial.state.policy.tolerance = 4
-    :new_master => recalibration.make_master(edit trial.state, "gamma", trial.bench.now)
+    :new_master => trial.make_master("gamma")
   }
 
   trial.bench.knock("beta", -trial.bench.bias("beta"))
   trial.settle(balls)
   trial.take_results("after")
   expect trial.marked() == expected
-}
-
-fn Trial.standing(self, station: Name) -> Standing {
-  mark_rules.standing_of(@state, station.name, @bench.now)
 }
 
 // Every station checks in, and measures what it's asked for, until nothing is.
@@ -438,16 +359,11 @@ fn Trial.obey(edit self) {
   panic("the requests never end")
 }
 
-// A reading that nobody asked for. Balls 1 and 2 are known, and 3 and 4 are new.
-type AnyBall = Int where 1 <= it <= 4
-data Look { station: Name, ball: AnyBall }
-
 // How much gamma has measured by the time that beta is knocked.
 type Experience = nothing | one_ball | both_balls
 
 // Beta is knocked, and reads ball 1 among the first `looks`. It's put right after some more.
 data Mishap { shift: Shift, gamma: Experience, looks: [Look; 12], unseen: Few, until_repair: Few }
-type Few = Int where 0 <= it <= 4
 
 fn Trial.look_blamelessly(edit self, looks: [Look]) {
   for Look { station, ball } in looks {
@@ -497,7 +413,7 @@ fn Trial.live_through(edit self, era: Era) {
     match event {
       :look(look) => @check_in(look.station.name, [look.ball])
       :knock(station, shift) => @bench.knock(station.name, shift.points())
-      :fluke(look, shift) => @misread(look.station.name, [look.ball], shift.points())
+      :fluke(look, shift) => @check_in(look.station.name, [look.ball], off_by: shift.points())
       :damage(ball, shift) => @bench.ball(ball).firmness += shift.points()
       :new_ball => @settle(@add_balls(1))
     }
@@ -553,7 +469,7 @@ test "whenever a master is replaced, what it took since it moved is marked, and 
   trial.settle(balls)
   trial.take_results("early")
   trial.check_in("alpha", balls)
-  if decline is :one_fluke(fluke) { trial.misread("alpha", [1], fluke.points()) }
+  if decline is :one_fluke(fluke) { trial.check_in("alpha", [1], off_by: fluke.points()) }
   if decline is :damaged_balls(damage) {
     for ball in balls { trial.bench.ball(ball).firmness += damage.points() }
   }
@@ -569,11 +485,11 @@ test "whenever a master is replaced, what it took since it moved is marked, and 
   trial.settle(balls)
   trial.take_results("last")
   if handover is :put_right_unseen {
-    trial.run_errand(:close_for_a_week, [])
+    trial.let_chains_lapse()
     trial.bench.knock("alpha", -trial.bench.bias("alpha"))
   }
 
-  recalibration.make_master(edit trial.state, "beta", trial.bench.now)
+  trial.make_master("beta")
   trial.settle(balls)
   expected: List<Text> = match (has_moved, handover) {
     (true, _) => ["alpha unnoticed", "alpha last"]
@@ -597,7 +513,7 @@ test "a move that the whole lab followed isn't held against a former master" (
   trial.take_results("followed")
   trial.settle([1, 2])
 
-  recalibration.make_master(edit trial.state, "beta", trial.bench.now)
+  trial.make_master("beta")
   trial.bench.knock("alpha", second.points())
   trial.take_results("knocked")
   trial.settle([ball])
@@ -633,7 +549,7 @@ fn marks_under(cover: Cover, has_fluke: Bool, seed: u64) -> List<Text> {
     readings.insert(fluke_after, (:gamma, fluke.ball, (fluke.shift else shift).points()))
   }
 
-  for (station, ball, by) in readings { trial.misread(station.name, [ball], by) }
+  for (station, ball, by) in readings { trial.check_in(station.name, [ball], off_by: by) }
 
   // New balls may have changed along with the fluke's, until that's seen to be as it was.
   if odd.all(ball => ball > 2) { trial.check_in("alpha", [fluke.ball]) }
@@ -667,7 +583,7 @@ test "however a station that was out comes to agree, and whatever else happens, 
 
   // Either is so tight that one comparison leaves an uncertainty beyond it.
   policy = Policy { tolerance: if is_strict { 0.5 } else { 0.8 } }
-  recalibration.set_policy(edit trial.state, policy, trial.bench.now)
+  trial.set_policy(policy)
   for _ in 0..6 {
     for station in ["alpha", "gamma"] { trial.check_in(station, [2]) }
   }
@@ -678,7 +594,7 @@ test "however a station that was out comes to agree, and whatever else happens, 
   expect trial.standing(:beta) == :out_of_agreement
 
   match distraction {
-    :fluke(ball) => trial.misread("gamma", [ball], shift.points())
+    :fluke(ball) => trial.check_in("gamma", [ball], off_by: shift.points())
     :damage_to_new_ball => {
       trial.check_in("alpha", [3])
       trial.bench.ball(3).firmness += shift.points()
@@ -688,8 +604,8 @@ test "however a station that was out comes to agree, and whatever else happens, 
   for _ in 0..2 { trial.check_in("alpha", [2, 3, 4]) }
   match reprieve {
     :put_right => trial.bench.knock("beta", -1.8)
-    :wider_tolerance => recalibration.set_policy(edit trial.state, Policy {}, trial.bench.now)
-    :made_master => recalibration.make_master(edit trial.state, "beta", trial.bench.now)
+    :wider_tolerance => trial.set_policy(Policy {})
+    :made_master => trial.make_master("beta")
   }
 
   for _ in 0..3 { trial.settle([1, 2, 3, 4]) }
