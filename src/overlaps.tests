@@ -1,6 +1,7 @@
 // Draws labs in which things go wrong at the same time, and the master and the tolerance change
 // meanwhile. The readings can't always show who was out then, so the test works out from the truth
-// which results have to be marked and which mustn't be, and leaves the rest open.
+// which results have to be marked and which mustn't be, and leaves the rest open. The rules'
+// numbers are those in NOTES.md.
 import random
 import ./bench { Bench }
 import ./policy { Policy }

@@ -1,5 +1,6 @@
 import server/scenarios { kill, start }
 import ./bench { Bench }
+import ./policy { Policy }
 import ./reading { Points }
 import ./recalibration { recalibrate }
 import ./scenes {
@@ -7,8 +8,7 @@ import ./scenes {
   report_result, standing_of, take_result, with_new_balls,
 }
 import ./survey { take_survey }
-
-with scenarios
+import ./trials { AnyBall, Few, Look, Name, Shift, Trial }
 
 // Alpha and beta take turns to read ball 1, for this many hundred readings in all.
 fn take_turns(lab: Lab, hundreds: Int, alpha: Points = 90) {
@@ -26,7 +26,7 @@ fn damage_second(lab: Lab) {
   expect lab.admin.post("/balls/2/retire", "").status() == 200
 }
 
-test "a sound station isn't blamed for a damaged ball once the readings are old" {
+test "a sound station isn't blamed for a damaged ball once the readings are old" with scenarios {
   with_new_balls(2, limit: 2000, lab => {
     damage_second(lab)
     take_turns(lab, each(10, 16))
@@ -39,7 +39,7 @@ test "a sound station isn't blamed for a damaged ball once the readings are old"
   })
 }
 
-test "nor is its offset spoiled, if that had been settled" {
+test "nor is its offset spoiled, if that had been settled" with scenarios {
   with_new_balls(2, limit: 2000, lab => {
     damage_second(lab)
     obey(lab)
@@ -49,7 +49,7 @@ test "nor is its offset spoiled, if that had been settled" {
   })
 }
 
-test "nor is a station cleared that the master's move put out, even after a crash" {
+test "nor is a station cleared that the master's move put out, even after a crash" with scenarios {
   with_new_balls(2, limit: 2000, lab => {
     play(lab, "alpha 1=90, alpha 2=90, beta 1=90, gamma 2=90")
     take_turns(lab, each(10, 16), alpha: 84)
@@ -65,7 +65,7 @@ test "nor is a station cleared that the master's move put out, even after a cras
   })
 }
 
-test "a new station, master or policy goes on from the old readings" {
+test "a new station, master or policy goes on from the old readings" with scenarios {
   with_new_balls(2, limit: 2000, lab => {
     play(lab, "alpha 1=84, alpha 2=84, beta 1=90, gamma 2=91")
     take_turns(lab, 16, alpha: 84)
@@ -112,4 +112,53 @@ test "stations go on drifting after a clock that was ahead is put right" {
 
   // Both gamma and the master drift by 0.1 a day.
   expect (variances[1] - variances[0] - 6.0 * 0.02).abs() < 0.001
+}
+
+type Event =
+  | look(Look)
+  | knock(Name, Shift)
+  | fluke(Look, Shift)
+  | damage(AnyBall, Shift)
+  | new_ball
+
+// After the `events`, two stations take turns at one ball each, for a few hundred readings or more.
+data Era { events: [Event; 8], busy: [Look; 2], turns: Few }
+
+fn Trial.live_through(edit self, era: Era) {
+  for event in era.events {
+    match event {
+      :look(look) => @check_in(look.station.name, [look.ball])
+      :knock(station, shift) => @bench.knock(station.name, shift.points())
+      :fluke(look, shift) => @check_in(look.station.name, [look.ball], off_by: shift.points())
+      :damage(ball, shift) => @bench.ball(ball).firmness += shift.points()
+      :new_ball => @settle(@add_balls(1))
+    }
+  }
+
+  for _ in 0..=era.turns {
+    for look in era.busy {
+      @check_in(look.station.name, List.filled(170, Int(look.ball)))
+    }
+  }
+}
+
+test "however old the readings grow, each offset is what a fit of them all would give" (
+  eras: [Era; 3],
+  seed: u64,
+) {
+  var trial = Trial(seed)
+  for ball in trial.add_balls(4, limit: 10_000) { trial.bench.ball(ball).wear_rate = 0.001 }
+  for station in Name.all { trial.bench.knock(station.name, 300.0) }  // so that none reads below 0
+  trial.settle([1, 2])
+  for era in eras {
+    trial.live_through(era)
+    Bench { biases, balls, readings, now, .. } = trial.bench
+    whole = Fit("alpha", biases.keys(), balls.keys(), readings, Policy {}, now)
+    surveyed = take_survey(trial.state, now) else panic("there's a master")
+    for station in biases.keys() {
+      (found, wanted) = (surveyed.fit.offset(station), whole.offset(station))
+      expect (found.mean - wanted.mean).abs() < 0.001
+      expect (found.uncertainty() - wanted.uncertainty()).abs() < 0.001
+    }
+  }
 }
