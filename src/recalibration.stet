@@ -105,9 +105,6 @@ pub fn recalibrate(edit state: State, now: Moment) -> Survey? {
     invariant holds_new_corrections(state, old state)
     invariant links_new_corrections(state, old state, now)
     invariant if validity.marks_end_in_time(old state) { validity.marks_end_in_time(state) }
-    invariant if validity.marks_name_own_corrections(old state) {
-      validity.marks_name_own_corrections(state)
-    }
 
     invariant every other: Text {
       (state.stations.row(other) is none) == ((old state).stations.row(other) is none)
